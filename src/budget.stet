@@ -1,0 +1,83 @@
+// What the freelancer knows: her cash, what she is owed and what she owes.
+import time
+import unicode
+import ./money { Money }
+
+pub type Day = time.DayNumber
+pub type Amount = Money where it > 0
+pub type Fee = Money where it >= 0
+
+// The client pays all of `amount` on some day from `early` to `late`.
+pub data Invoice { name: Text, amount: Amount, early: Day, late: Day } where early <= late
+
+// An optional bill is a purchase: it's made by the end of its grace period, or not at all.
+pub type Importance = essential | normal | optional
+
+pub data Bill {
+  name: Text,
+  amount: Amount,
+  due: Day,
+  grace_end: Day,      // The last day on which a payment is on time.
+  late_fee: Fee = 0,   // Charged once.
+  daily_fee: Fee = 0,  // Charged for each day after the grace period.
+  importance: Importance = :normal,
+  can_split: Bool = false,
+} where due <= grace_end
+
+pub data Budget {
+  today: Day,
+  cash: Money,
+  floor: Money,
+  invoices: List<Invoice>,
+  bills: List<Bill>,
+}
+
+// "Acme (logo)" and "ACME (site)" are two invoices to the same client.
+pub fn Invoice.client(self) -> Str { unicode.trim(@name.cut('(').0) }
+
+pub fn Invoice.has_same_client(self, other: Invoice) -> Bool {
+  unicode.name_key(@client()) == unicode.name_key(other.client())
+}
+
+// How late the bill is if its last installment is paid on `day`.
+pub fn Bill.days_late(self, day: Int) -> Int { max(day - @grace_end, 0) }
+
+// The fees that the bill has run up if its last installment is paid on `day`.
+pub fn Bill.fees_on(self, day: Int) -> Money {
+  claim if day <= @grace_end { result == 0 }
+  claim if day > @grace_end { result == @late_fee + @daily_fee * (day - @grace_end) }
+  claim result >= 0
+
+  days = @days_late(day)
+  if days == 0 { 0 } else { @late_fee + @daily_fee * days }
+}
+
+// The day after every date that the budget mentions. A bill that's never paid is charged fees as if
+// it were paid then.
+pub fn Budget.horizon(self) -> Int {
+  var last: Day = @today
+  for invoice in @invoices { last = max(last, invoice.late) }
+  for bill in @bills { last = max(last, bill.grace_end) }
+  last + 1
+}
+
+test "fees begin on the day after the grace period" {
+  rent = Bill { name: "Rent", amount: 900, due: 10, grace_end: 15, late_fee: 50, daily_fee: 2 }
+  expect rent.fees_on(each(0, 10, 15)) == 0
+  expect rent.fees_on(16) == 52 and rent.fees_on(25) == 70
+}
+
+test "an invoice's client is its name up to a parenthesis" {
+  logo = Invoice { name: "Acme (logo)", amount: 1, early: 0, late: 0 }
+  expect logo.client() == "Acme"
+  expect logo.has_same_client(Invoice { ..logo, name: "ACME" })
+  expect not logo.has_same_client(Invoice { ..logo, name: "Acme Labs (logo)" })
+}
+
+test "the horizon is past every invoice and every grace period" {
+  invoices: List<Invoice> = [Invoice { name: "Acme", amount: 1, early: 5, late: 20 }]
+  bills: List<Bill> = [Bill { name: "Rent", amount: 1, due: 10, grace_end: 15 }]
+  budget = Budget { today: 1, cash: 0, floor: 0, invoices, bills }
+  expect budget.horizon() == 21
+  expect Budget { ..budget, invoices: [] }.horizon() == 16
+}
