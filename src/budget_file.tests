@@ -1,0 +1,99 @@
+// Days count from 1970-01-01, so dates in that January are easy to read as numbers.
+const start = "today 1970-01-01\ncash 100\n"
+
+fn mistake_in(text: Str) -> Text {
+  _ = parse(text) catch e {
+    return if e.line is some(line) { "{line}: {e.message}" } else { e.message }
+  }
+
+  "no mistake"
+}
+
+test "every part of the format is read" {
+  text = """
+    # March
+    today 1970-01-02
+    cash 1,200.50  # checking
+    floor -300
+
+    invoice Acme (#42): 2,400, early 1970-01-05, late 1970-01-25
+    bill Rent: 1400 essential split daily 1.50 fee 75 grace 5 due 1970-01-11
+    """
+  expect parse(text) == Budget {
+    today: 1,
+    cash: 1200.50,
+    floor: -300,
+    invoices: [Invoice { name: "Acme (#42)", amount: 2400, early: 4, late: 24 }],
+    bills: [
+      Bill {
+        name: "Rent",
+        amount: 1400,
+        due: 10,
+        grace_end: 15,
+        late_fee: 75,
+        daily_fee: 1.50,
+        importance: :essential,
+        can_split: true,
+      },
+    ],
+  }
+}
+
+test "what is left out has a default" {
+  budget = parse("{start}invoice A: 5 late 1970-01-03\nbill B: 7 due 1970-01-04")
+  expect budget.floor == 0
+  expect budget.invoices == [Invoice { name: "A", amount: 5, early: 2, late: 2 }]
+  expect budget.bills == [Bill { name: "B", amount: 7, due: 3, grace_end: 3 }]
+}
+
+test "a file from Windows is read" {
+  expect parse("\u{feff}today 1970-01-01\r\ncash 100\r\n") == parse(start)
+}
+
+test "a name can't control the terminal" {
+  expect parse("{start}bill a\u{1b}b: 7 due 1970-01-04").bills[0].name == "a\u{fffd}b"
+}
+
+fn mistake_in_third_line(line: Str) -> Text { mistake_in("{start}{line}") }
+
+test mistake_in_third_line {
+  "bil A: 5"                                      => "3: expected today, cash, floor, invoice or bill, but found 'bil'"
+  "cash 5"                                        => "3: 'cash' is given twice"
+  "floor 5 6"                                     => "3: expected the end of the line, but found '6'"
+  "floor"                                         => "3: expected an amount such as 1,200.50, but the line ends"
+  "bill A 5"                                      => "3: expected a name and a colon"
+  "bill : 5"                                      => "3: the name is blank"
+  "bill A: 0"                                     => "3: expected an amount above zero, such as 1,200.50, but found '0'"
+  "bill A: 5"                                     => "3: a bill needs a 'due' date"
+  "bill A: 5 due 1970-02-30"                      => "3: expected a date such as 2027-03-01, but found '1970-02-30'"
+  "bill A: 5 fee -1"                              => "3: expected a fee such as 25 or 1.50, but found '-1'"
+  "bill A: 5 fee 1 fee 2"                         => "3: 'fee' is given twice"
+  "bill A: 5 grace -1"                            => "3: expected a number of days, but found '-1'"
+  "bill A: 5 essential optional"                  => "3: a bill has one importance"
+  "bill A: 5 due 9999-12-31 grace 1"              => "3: the grace period ends after the year 9999"
+  "invoice A: 5 due 1970-01-02"                   => "3: expected early or late, but found 'due'"
+  "invoice A: 5 early 1970-01-02"                 => "3: an invoice needs a 'late' date"
+  "invoice A: 5 early 1970-01-03 late 1970-01-02" => "3: the early date is after the late date"
+}
+
+test "an optional purchase can't be late or split" {
+  expect mistake_in("{start}bill A: 5 due 1970-01-02 optional {each("fee 1", "daily 1", "split")}")
+    .starts_with("3: an optional purchase is bought whole or skipped")
+}
+
+test "mistakes in the file as a whole" {
+  expect mistake_in("") == "a line such as 'today 2027-03-01' is missing"
+  expect mistake_in("today 1970-01-01") == "a line such as 'cash 1200' is missing"
+  expect mistake_in("{start}invoice Acme: 5 late 1969-12-31")
+    == "the late date of Acme has passed: give a new one, or remove the invoice"
+}
+
+test "amounts that could overflow are refused" {
+  line = each(
+    "floor -92233720368547758.08",
+    "invoice A: 999,999,999,999,900.01 late 1970-01-01",
+    "bill A: 1 due 0000-01-01 daily 92233720368547758.07",
+  )
+  expect mistake_in("{start}{line}")
+    == "the amounts and possible fees add up to more than 1,000,000,000,000,000.00"
+}
