@@ -1,0 +1,122 @@
+// A set of payments for a budget. Every Plan keeps the rules below, whatever code chose its
+// payments.
+import ./budget { Bill, Budget, Day, Invoice }
+import ./funds { Arrival, Funds, Payment, spent_by }
+import ./money { Money }
+
+// Where one bill stands after all of a plan's payments.
+pub data Account { paid: Money, fees: Money, unpaid: Money, last_paid_on: Day? }
+
+pub type Plan {
+  pub readonly budget: Budget,
+  pub readonly horizon: Int,
+  pub readonly funds: Funds,
+  pub readonly accounts: List<Account>,  // One for each bill.
+}
+  // A plan counts on each invoice only from its latest date.
+  claim @funds.headroom == @budget.cash - @budget.floor
+  claim @funds.arrivals == @budget.invoices.map(latest_arrival)
+
+  claim @accounts.size == @budget.bills.size
+  claim every payment in @funds.payments { payment.bill < @accounts.size }
+
+  // A bill's installments and its unpaid remainder add up to its amount and its fees.
+  claim every i, account in @accounts {
+    account.paid.units == paid_toward(@funds.payments, i)
+      and account.paid + account.unpaid == @budget.bills[i].amount + account.fees
+      and account.unpaid >= 0
+  }
+
+  // Fees run until the last installment, or to the horizon if something is left unpaid.
+  claim every payment in @funds.payments {
+    @accounts[payment.bill].last_paid_on is some(last) and payment.day <= last
+  }
+  claim every i, account in @accounts {
+    if account.unpaid > 0 {
+      account.fees == @budget.bills[i].fees_on(@horizon)
+    } else {
+      account.last_paid_on is some(last) and account.fees == @budget.bills[i].fees_on(last)
+    }
+  }
+
+  // A bill that can't be split is paid all at once, or not at all.
+  claim every i, bill in @budget.bills {
+    if not bill.can_split {
+      @funds.payments.count(payment => payment.bill == i)
+        == if @accounts[i].unpaid == 0 { 1 } else { 0 }
+    }
+  }
+
+spec fn paid_toward(payments: [Payment], bill: Int) -> Int {
+  payments.sum(payment => if payment.bill == bill { payment.amount.units } else { 0 })
+}
+
+fn latest_arrival(invoice: Invoice) -> Arrival {
+  claim result.day == invoice.late and result.amount == invoice.amount
+
+  Arrival { day: invoice.late, amount: invoice.amount }
+}
+
+// A plan in which nothing is paid yet.
+pub fn Plan.new(budget: Budget, horizon: Int) -> Plan {
+  claim result.budget == budget and result.funds.payments.is_empty()
+
+  funds = Funds(budget.today, budget.cash - budget.floor, budget.invoices.map(latest_arrival))
+  accounts = budget.bills.map(bill => untouched_account(bill, horizon))
+  Plan { budget, horizon, funds, accounts }
+}
+
+fn untouched_account(bill: Bill, horizon: Int) -> Account {
+  fees = bill.fees_on(horizon)
+  Account { paid: 0, fees, unpaid: bill.amount + fees, last_paid_on: none }
+}
+
+// The day of the bill's last installment, or none if some of it is never paid.
+pub fn Account.settled_on(self) -> Day? {
+  if @unpaid == 0 { @last_paid_on } else { none }
+}
+
+// What it would take to settle an open bill on `day`.
+pub fn Plan.owed_on(self, bill: Size, day: Int) -> Money {
+  terms = @budget.bills[bill]
+  terms.amount + terms.fees_on(day) - @accounts[bill].paid
+}
+
+// Adds the payment and returns true, unless it would break a rule. A bill's installments have to be
+// added in order.
+pub fn Plan.try_pay(edit self, payment: Payment) -> Bool {
+  claim @budget == old @budget
+  claim @funds.payments
+    == if result { old @funds.payments + [payment] } else { old @funds.payments }
+
+  bill = @budget.bills[payment.bill]
+  account = @accounts[payment.bill]
+  if account.unpaid == 0 or payment.day >= @horizon { return false }
+  if account.last_paid_on is some(last) and payment.day < last { return false }
+
+  owed = @owed_on(payment.bill, payment.day)
+  if payment.amount > owed or (payment.amount < owed and not bill.can_split) { return false }
+  if not @funds.try_spend(payment) { return false }
+
+  paid = account.paid + payment.amount
+  fees = bill.fees_on(if payment.amount == owed { payment.day } else { @horizon })
+  unpaid = bill.amount + fees - paid
+  @accounts[payment.bill] = Account { paid, fees, unpaid, last_paid_on: payment.day }
+  true
+}
+
+// Whenever each client pays, up to the latest date, cash is at or above the floor on every day. The
+// one exception is cash that started below the floor, and from which nothing has been paid yet.
+pub proof fn cash_keeps_the_floor(plan: Plan, actual: [Arrival], day: Int) {
+  require actual.size == plan.budget.invoices.size
+  require every i, invoice in plan.budget.invoices {
+    actual[i].amount == invoice.amount and actual[i].day <= invoice.late
+  }
+
+  claim if plan.budget.cash >= plan.budget.floor or spent_by(plan.funds.payments, day) > 0 {
+    plan.budget.cash.units + funds.received_by(actual, day) - spent_by(plan.funds.payments, day)
+      >= plan.budget.floor.units
+  }
+
+  funds.floor_holds(plan.funds, actual, day)
+}
