@@ -1,0 +1,58 @@
+import ./cost { Lateness }
+
+type Digit = Int where 0 <= it <= 9
+type Period = Int where 0 <= it <= 2
+data Sample { period: Period, amount: Digit, fee: Digit, is_essential: Bool }
+type Samples = List<Sample> where it.size <= 6
+
+// The choices for a bill whose fee is charged for each period that it's late.
+fn Sample.choices(self, periods: Size) -> Choices {
+  var choices = List<Choice>()
+  for period in @period..=periods {
+    fees = Money(@fee * (period - @period))
+    lateness = Lateness { fees, days_late: period - @period }
+    cost = if @is_essential { Cost { essential: lateness } } else { Cost { normal: lateness } }
+    choices.push(Choice { period, price: Money(@amount + 1) + fees, cost })
+  }
+
+  choices
+}
+
+fn is_affordable(income_so_far: [Money], picks: [Choice]) -> Bool {
+  for period, income in income_so_far {
+    if picks.filter(pick => pick.period <= period).sum(pick => pick.price) > income { return false }
+  }
+
+  true
+}
+
+fn every_combination(bills: [Choices]) -> List<List<Choice>> {
+  last = bills.last() else return [[]]
+  every_combination(bills[..bills.size - 1]).flat_map(picks => last.map(pick => picks + [pick]))
+}
+
+test "the search agrees with trying every combination" (incomes: [Digit; 3], samples: Samples) {
+  totals = [1, 2, 3].map(count => Money(2 * incomes[..count].sum()))
+  bills = samples.map(sample => sample.choices(3))
+  answer = cheapest(Slack(totals), bills, 1_000_000)
+  affordable = every_combination(bills).filter(picks => is_affordable(totals, picks))
+  expect answer.is_cheapest and affordable.has(answer.picks)
+  expect affordable.all(picks => total_cost(picks) >= total_cost(answer.picks))
+}
+
+// There's 10 now. One bill of 6 has a fee of 4, and two bills of 5 have a fee of 3 each.
+fn knapsack() -> List<Choices> {
+  large = Sample { period: 0, amount: 5, fee: 4, is_essential: false }
+  small = Sample { ..large, amount: 4, fee: 3 }
+  [large.choices(2), small.choices(2), small.choices(2)]
+}
+
+test "two small bills can be worth more than the one with the dearest fee" {
+  answer = cheapest(Slack([10, 99]), knapsack(), 1000)
+  expect answer.is_cheapest and answer.picks.map(pick => pick.period) == [1, 0, 0]
+}
+
+test "a search that runs out of steps says so, and still has an answer" {
+  answer = cheapest(Slack([10, 99]), knapsack(), 0)
+  expect not answer.is_cheapest and answer.picks.map(pick => pick.period) == [0, 1, 1]
+}

@@ -1,0 +1,32 @@
+// A worksheet for trying payments and taking them back. Money only comes in on paydays, so it's
+// enough to know what's left at the end of each period from one payday to the next.
+import ./money { Money }
+
+pub type Slack { pub readonly left: List<Money> }
+
+// `left` has all the money that's there by each period, including what earlier ones brought.
+pub fn Slack.new(take left: List<Money>) -> Slack { Slack { left } }
+
+// The most that can be paid in a period without leaving a later one short.
+pub fn Slack.available(self, period: Size) -> Money {
+  @left[period..].min() else panic("there is no such period")
+}
+
+// The period after the last one stands for "never", and anything fits there.
+pub fn Slack.fits(self, period: Size, price: Money) -> Bool {
+  @left[period..].all(left => left >= price)
+}
+
+pub fn Slack.reserve(edit self, period: Size, price: Money) {
+  for edit left in @left[period..] { left -= price }
+}
+
+pub fn Slack.release(edit self, period: Size, price: Money) { @reserve(period, -price) }
+
+test "money that's reserved for later can't be spent sooner" {
+  var slack = Slack([100, 150])
+  slack.reserve(1, 120)
+  expect slack.available(0) == 30 and slack.fits(0, 30) and not slack.fits(0, 30.01)
+  slack.release(1, 120)
+  expect slack.available(0) == 100 and slack.fits(2, 999)
+}
