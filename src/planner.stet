@@ -1,0 +1,117 @@
+// Chooses the payments for a plan. The search decides which bills are late and until when, and then
+// each bill gets its dates and installments.
+import ./budget { Bill, Budget, Day }
+import ./cost { Cost }
+import ./funds { Payment }
+import ./plan { Plan }
+import ./search { Choice, Choices }
+import ./slack { Slack }
+
+// A count and not a time, so that a budget gets the same plan on every machine.
+const max_search_steps = 5_000_000
+
+// `is_cheapest` is false if the search was cut short.
+pub data Schedule { plan: Plan, is_cheapest: Bool }
+
+// The plan for when every client pays on the latest date.
+pub fn schedule(budget: Budget) -> Schedule {
+  claim result.plan.budget == budget
+
+  complete(Plan(budget, budget.horizon()), budget.today)
+}
+
+// Adds payments from `start` on.
+fn complete(take plan: Plan, start: Day) -> Schedule {
+  claim result.plan.budget == (old plan).budget
+
+  paydays = Paydays(plan, start)
+  var slack = Slack(paydays.days.map(day => plan.funds.spare_on(day)))
+  open = open_bills(plan)
+  choices = open.map(bill => choices_for(plan, paydays, bill))
+  answer = search.cheapest(slack, choices, max_search_steps)
+  for pick in answer.picks { slack.reserve(pick.period, pick.price) }
+
+  // Each bill in turn trades the money that was reserved for it for real payments. Those that can
+  // be split go last, so that an installment doesn't keep a whole bill from its due date.
+  var turns = List.filled_by(open.size, at => at)
+  turns.sort_by(at => turn_order(plan.budget.bills[open[at]]))
+  for at in turns {
+    slack.release(answer.picks[at].period, answer.picks[at].price)
+    pay_soonest(edit plan, edit slack, paydays, open[at])
+  }
+
+  Schedule { plan, is_cheapest: answer.is_cheapest }
+}
+
+fn turn_order(bill: Bill) -> (Bool, Int, Int) { (bill.can_split, Int(bill.importance), bill.due) }
+
+// The first day that's being planned, and then each later day on which money arrives.
+type Paydays { days: List<Day> }
+
+fn Paydays.new(plan: Plan, start: Day) -> Paydays {
+  var days = plan.funds.arrivals.map(arrival => arrival.day).filter(day => day > start) + [start]
+  days.sort()
+  days.dedup()
+  Paydays { days }
+}
+
+fn Paydays.period_of(self, day: Day) -> Size { @days.partition_point(payday => payday <= day) - 1 }
+
+// The days on which it's worth trying to pay: `wanted`, unless that has passed, and each payday
+// after it.
+fn Paydays.chances_from(self, wanted: Day) -> List<Day> {
+  first = max(wanted, @days[0])
+  [first] + @days[@period_of(first) + 1..]
+}
+
+// The bills that still have to be paid. Essential ones come first, and then those that are dearest
+// to put off for their size.
+fn open_bills(plan: Plan) -> List<Size> {
+  var open = List<Size>()
+  for at, bill in plan.budget.bills {
+    if bill.importance is not :optional and plan.accounts[at].unpaid > 0 { open.push(at) }
+  }
+
+  open.sorted_by(at => {
+    bill = plan.budget.bills[at]
+    (Int(bill.importance), -F64(plan.accounts[at].fees) / F64(bill.amount), bill.grace_end)
+  })
+}
+
+fn choices_for(plan: Plan, paydays: Paydays, bill: Size) -> Choices {
+  terms = plan.budget.bills[bill]
+  var choices = paydays.chances_from(terms.grace_end).map(day => Choice {
+    period: paydays.period_of(day),
+    price: plan.owed_on(bill, day),
+    cost: Cost.of(terms, day, plan.horizon),
+  })
+
+  choices.push(Choice {
+    period: paydays.days.size,
+    price: 0,
+    cost: Cost.of(terms, none, plan.horizon),
+  })
+
+  choices
+}
+
+// Pays the bill on its due date or as soon after as it can. Until then, a bill that can be split
+// gets whatever no other bill needs.
+fn pay_soonest(edit plan: Plan, edit slack: Slack, paydays: Paydays, bill: Size) {
+  claim plan.budget == old plan.budget
+
+  can_split = plan.budget.bills[bill].can_split
+  for day in paydays.chances_from(plan.budget.bills[bill].due) {
+    period = paydays.period_of(day)
+    owed = plan.owed_on(bill, day)
+    amount = min(owed, slack.available(period))
+    if amount == owed or (can_split and amount > 0) {
+      slack.reserve(period, amount)
+      if not plan.try_pay(Payment { bill, day, amount }) {
+        panic("the slack allowed a bad payment")
+      }
+    }
+
+    if amount == owed { return }
+  }
+}

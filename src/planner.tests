@@ -1,0 +1,71 @@
+import ./samples {
+  budget_of, keeps_the_floor, model_cost, model_least_cost, payments_of, small_budget,
+}
+
+fn planned(lines: [Str]) -> Text { payments_of(schedule(budget_of(lines)).plan) }
+
+const acme = "invoice Acme: 1000 early @2 late @20"
+
+test "a bill is paid on its due date, down to the floor and no further" {
+  rent = "bill Rent: 400 due @5"
+  expect planned(["cash 500", "floor 100", acme, rent]) == "Rent 400.00 @5"
+  expect planned(["cash 500", "floor 100.01", acme, rent]) == "Rent 400.00 @20"
+}
+
+test "a grace period is used only when it's needed, and has no fee" {
+  expect planned(["cash 400", acme, "bill Rent: 400 due @15 grace 5 fee 50"]) == "Rent 400.00 @15"
+  expect planned(["cash 0", acme, "bill Rent: 400 due @15 grace 5 fee 50"]) == "Rent 400.00 @20"
+  expect planned(["cash 0", acme, "bill Rent: 400 due @15 grace 4 fee 50"]) == "Rent 450.00 @20"
+}
+
+test "the bill that's cheapest to put off is the late one" {
+  card = "bill Card: 100 due @5 fee 20"
+  expect planned(["cash 100", acme, card, "bill Loan: 100 due @10 daily 1.99"])
+    == "Card 100.00 @5, Loan 119.90 @20"
+  expect planned(["cash 100", acme, card, "bill Loan: 100 due @10 daily 2.01"])
+    == "Loan 100.00 @10, Card 120.00 @20"
+}
+
+test "money is kept for an essential bill, whatever a normal one charges" {
+  expect planned([
+    "cash 100",
+    acme,
+    "bill Card: 100 due @5 fee 500",
+    "bill Rent: 100 due @10 essential",
+  ]) == "Rent 100.00 @10, Card 600.00 @20"
+}
+
+test "a bill that can be split gets what the others don't need" {
+  beta = "invoice Beta: 50 late @12"
+  tax = "bill Tax: 900 due @5 fee 10 split"
+  expect planned(["cash 300.01", acme, beta, tax, "bill Phone: 100 due @8"])
+    == "Tax 200.01 @5, Phone 100.00 @8, Tax 50.00 @12, Tax 659.99 @20"
+}
+
+test "what there's no money for is left unpaid" {
+  budget = budget_of(["cash 300", "bill Tax: 900 due @5 fee 10 split", "bill Rent: 400 due @5"])
+  plan = schedule(budget).plan
+  expect payments_of(plan) == "Tax 300.00 @5"
+  expect plan.accounts.map(account => "{account.unpaid}") == ["610.00", "400.00"]
+}
+
+test "an overdue bill is paid today, with its fees so far" {
+  expect planned(["cash 500", "bill Card: 100 due 1969-12-29 fee 20 daily 1"]) == "Card 123.00 @0"
+}
+
+test "dates may be far apart, and there may be no bills" {
+  expect planned(["cash 0", "invoice A: 9 late 9999-12-31", "bill B: 9 due 0000-01-01"])
+    == "B 9.00 @2932896"
+  expect planned(["cash 0"]) == ""
+}
+
+test "a plan keeps the floor, and costs the least of any that does" (seed: u64) {
+  for offset in 0..10 {
+    budget = small_budget(seed +% u64(offset))
+    result = schedule(budget)
+    payments = result.plan.funds.payments
+    expect result.is_cheapest and keeps_the_floor(budget, payments)
+    expect model_cost(budget, payments, result.plan.horizon)
+      == model_least_cost(budget, [], 0, result.plan.horizon)
+  }
+}

@@ -1,0 +1,135 @@
+// Budgets for tests, and a slow model of the rules that calls nothing of the planner's.
+import random
+import ./budget { Bill, Budget, Importance, Invoice }
+import ./budget_file
+import ./funds { Payment }
+import ./money { Money }
+import ./plan { Plan }
+
+// Reads a budget for January 1970, in which `@5` stands for day 5. Today is day 0.
+pub fn budget_of(lines: [Str]) -> Budget {
+  var text = "today @0\n" + lines.join("\n")
+  for day in reverse 0..=30 {
+    text = text.replace("@{day}", "1970-01-{(day + 1).zero_pad(2)}")
+  }
+
+  budget_file.parse(text)
+}
+
+// A plan's payments in order of their days, as in "Rent 300.00 @5".
+pub fn payments_of(plan: Plan) -> Text {
+  plan.funds.payments
+    .sorted_by(payment => (payment.day, payment.bill))
+    .map(payment => "{plan.budget.bills[payment.bill].name} {payment.amount} @{payment.day}")
+    .join(", ")
+}
+
+// A small budget in which money is usually tight. No date is after `last_day`.
+pub const last_day = 6
+
+pub fn small_budget(seed: u64) -> Budget {
+  var rng = random.new(seed), invoices = List<Invoice>(), bills = List<Bill>()
+  for at in 0..rng.between(0, 3) {
+    late = rng.between(0, last_day)
+    name = "Client {rng.below(3)} ({at})"
+    amount = Money.units(rng.between(1, 30))
+    invoices.push(Invoice { name, amount, early: rng.between(-1, late), late })
+  }
+
+  for at in 0..rng.between(1, 4) {
+    due = rng.between(-1, last_day - 2)
+    importance = Importance.all[rng.below(3)]
+    is_purchase = importance is :optional
+    bills.push(Bill {
+      name: "Bill {at}",
+      amount: Money.units(rng.between(1, 15)),
+      due,
+      grace_end: due + rng.below(3),
+      late_fee: Money.units(if is_purchase { 0 } else { rng.below(4) }),
+      daily_fee: Money.units(if is_purchase { 0 } else { rng.below(2) }),
+      importance,
+      can_split: not is_purchase and rng.chance(0.4),
+    })
+  }
+
+  cash = Money.units(rng.between(-2, 25))
+  Budget { today: 0, cash, floor: Money.units(rng.between(-2, 5)), invoices, bills }
+}
+
+// Whether no payment goes below the floor when each client pays on the latest date.
+pub fn keeps_the_floor(budget: Budget, payments: [Payment]) -> Bool {
+  var cash = budget.cash
+  for day in 0..=last_day {
+    for invoice in budget.invoices {
+      if invoice.late == day { cash += invoice.amount }
+    }
+
+    for payment in payments.filter(payment => payment.day == day) {
+      cash -= payment.amount
+      if cash < budget.floor { return false }
+    }
+  }
+
+  payments.all(payment => 0 <= payment.day <= last_day)
+}
+
+pub fn model_fees(bill: Bill, settled_on: Int) -> Money {
+  var fees = Money(0)
+  for day in bill.grace_end + 1..=settled_on {
+    fees += bill.daily_fee
+    if day == bill.grace_end + 1 { fees += bill.late_fee }
+  }
+
+  fees
+}
+
+// The day on which the payments settle a bill, if they do.
+pub fn model_settled_on(budget: Budget, payments: [Payment], bill: Int) -> Int? {
+  own = payments.filter(payment => payment.bill == bill)
+  last = try own.map(payment => Int(payment.day)).max()
+  terms = budget.bills[bill]
+  if own.sum(payment => payment.amount) == terms.amount + model_fees(terms, last) {
+    last
+  } else {
+    none
+  }
+}
+
+// Fees, unpaid bills, late bills and days late: first for essential bills, and then for normal
+// ones.
+pub fn model_cost(budget: Budget, payments: [Payment], horizon: Int) -> List<Int> {
+  var totals = List.filled(8, 0)
+  for at, bill in budget.bills {
+    if bill.importance is :optional { continue }
+    first = if bill.importance is :essential { 0 } else { 4 }
+    settled_on = model_settled_on(budget, payments, at)
+    day = settled_on else horizon
+    totals[first] += model_fees(bill, day).units
+    if settled_on is none { totals[first + 1] += 1 }
+    if day > bill.grace_end {
+      totals[first + 2] += 1
+      totals[first + 3] += day - bill.grace_end
+    }
+  }
+
+  totals
+}
+
+// The least cost of any way to settle each bill on some day from `start` on, or never, after the
+// payments that were `made`.
+pub fn model_least_cost(budget: Budget, made: [Payment], start: Int, horizon: Int) -> List<Int> {
+  var ways: List<List<Payment>> = [copy made]
+  for at, bill in budget.bills {
+    if bill.importance is :optional or model_settled_on(budget, made, at) is not none { continue }
+    paid = made.filter(payment => payment.bill == at).sum(payment => payment.amount)
+    for way in copy ways {
+      for day in start..horizon {
+        longer =
+          way + [Payment { bill: at, day, amount: bill.amount + model_fees(bill, day) - paid }]
+        if keeps_the_floor(budget, longer) { ways.push(longer) }
+      }
+    }
+  }
+
+  ways.map(way => model_cost(budget, way, horizon)).min() else panic("paying nothing is a way")
+}
