@@ -1,0 +1,26 @@
+You have 2,300.00 on 2027-03-01, and your floor is 300.00.
+This calendar holds even if every client pays on the latest date.
+Late fees come to 27.50.
+
+CALENDAR
+  Date            What                In       Out      Cash  Note
+  Mon 2027-03-01  Cash in hand                      2,300.00
+  Wed 2027-03-03  Rent                    1,450.00    850.00
+  Tue 2027-03-09  Card                      420.00    430.00
+  Mon 2027-03-15  Tax                       130.00    300.00  installment
+  Tue 2027-03-16  Birch Books     900.00            1,200.00  at the latest
+  Tue 2027-03-16  Health cover              380.00    820.00  within grace
+  Tue 2027-03-16  Software                  165.00    655.00  5 days late
+  Tue 2027-03-16  Tax                       355.00    300.00  installment
+  Wed 2027-03-24  Acme (logo)   2,400.00            2,700.00  at the latest
+  Wed 2027-03-24  Tax                       837.50  1,862.50  last installment, 9 days late
+
+BILLS
+  Bill          Importance  Due           Amount   Fees      Paid    Unpaid  Status
+  Rent          essential   2027-03-03  1,450.00   0.00  1,450.00      0.00  on time
+  Health cover  essential   2027-03-12    380.00   0.00    380.00      0.00  within grace
+  Card          normal      2027-03-09    420.00   0.00    420.00      0.00  on time
+  Software      normal      2027-03-11    160.00   5.00    165.00      0.00  5 days late
+  Tax           normal      2027-03-15  1,300.00  22.50  1,322.50      0.00  9 days late
+  Chair         optional    2027-03-06    450.00   0.00      0.00    450.00  skipped
+  Laptop        optional    2027-03-20  1,900.00   0.00      0.00  1,900.00  skipped

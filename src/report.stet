@@ -1,0 +1,123 @@
+// Writes plans for a person to read.
+import time
+import unicode { Align }
+import zone
+import ./budget { Bill, Day }
+import ./funds { Payment }
+import ./money { Money, show }
+import ./plan { Account, Plan }
+import ./planner { Schedule }
+
+pub fn write(schedule: Schedule) -> Text {
+  plan = schedule.plan
+  [summary(schedule), calendar(plan), bills(plan)].join("\n")
+}
+
+fn summary(schedule: Schedule) -> Text {
+  plan = schedule.plan
+  budget = plan.budget
+  var text = "You have {show(budget.cash)} on {date(budget.today)}, and your floor is {show(budget.floor)}.\n"
+  if budget.cash < budget.floor {
+    text.add("You're below it, so nothing is paid until you're above it again.\n")
+  }
+
+  text.add("This calendar holds even if every client pays on the latest date.\n")
+
+  var fees = Money(0), unpaid = Money(0)
+  for at, account in plan.accounts {
+    fees += account.fees
+    if budget.bills[at].importance is not :optional { unpaid += account.unpaid }
+  }
+
+  if fees > 0 { text.add("Late fees come to {show(fees)}.\n") }
+  if unpaid > 0 {
+    text.add(
+      "{show(unpaid)} is left unpaid, counting fees to the day after {date(plan.horizon - 1)}.\n"
+    )
+  }
+
+  if not schedule.is_cheapest { text.add(search_warning) }
+  text
+}
+
+const search_warning = "There were too many choices to try them all, so a cheaper plan may exist.\n"
+
+// A line of the calendar. `change` is negative for a payment.
+type Entry { day: Day, name: Text, change: Money, note: Text }
+
+fn calendar(plan: Plan) -> Text {
+  var entries = plan.budget.invoices.map(invoice => {
+    Entry { day: invoice.late, name: invoice.name, change: invoice.amount, note: "at the latest" }
+  })
+
+  for payment in plan.funds.payments.sorted_by(payment => payment.bill) {
+    name = plan.budget.bills[payment.bill].name
+    note = payment_note(plan, payment)
+    entries.push(Entry { day: payment.day, name, change: -payment.amount, note })
+  }
+
+  // The sort is stable, so a day's invoices stay ahead of the payments that they fund.
+  entries.sort_by(entry => entry.day)
+  var cash = plan.budget.cash
+  var rows: List<List<Text>> = [
+    ["Date", "What", "In", "Out", "Cash", "Note"],
+    [weekday_and_date(plan.budget.today), "Cash in hand", "", "", show(cash)],
+  ]
+  for entry in entries {
+    cash += entry.change
+    (incoming, outgoing) = (show_if_positive(entry.change), show_if_positive(-entry.change))
+    rows.push([weekday_and_date(entry.day), entry.name, incoming, outgoing, show(cash), entry.note])
+  }
+
+  "CALENDAR\n" + layout(rows, [:left, :left, :right, :right, :right])
+}
+
+fn payment_note(plan: Plan, payment: Payment) -> Text {
+  bill = plan.budget.bills[payment.bill]
+  account = plan.accounts[payment.bill]
+  if account.settled_on() != payment.day { return "installment" }
+
+  var notes = List<Text>()
+  if payment.amount < account.paid { notes.push("last installment") }
+  if payment.day > bill.due { notes.push(status(bill, account)) }
+  notes.join(", ")
+}
+
+fn bills(plan: Plan) -> Text {
+  if plan.accounts.is_empty() { return "BILLS\n  There are none.\n" }
+
+  var rows: List<List<Text>> = [
+    ["Bill", "Importance", "Due", "Amount", "Fees", "Paid", "Unpaid", "Status"],
+  ]
+  for at, bill in plan.budget.bills {
+    account = plan.accounts[at]
+    amounts = [bill.amount, account.fees, account.paid, account.unpaid].map(show)
+    rows.push([bill.name, bill.importance.name, date(bill.due)] + amounts + [status(bill, account)])
+  }
+
+  "BILLS\n" + layout(rows, [:left, :left, :left, :right, :right, :right, :right])
+}
+
+fn status(bill: Bill, account: Account) -> Text {
+  day = account.settled_on() else {
+    return if bill.importance is :optional { "skipped" } else { "not enough money" }
+  }
+
+  if day <= bill.due { return "on time" }
+  if day <= bill.grace_end { return "within grace" }
+  "{bill.days_late(day).with_noun("day", "days")} late"
+}
+
+fn layout(rows: [List<Text>], alignments: [Align]) -> Text {
+  unicode.format_table(rows, alignments).lines().map(line => "  {line.trim_end()}\n").join("")
+}
+
+fn show_if_positive(amount: Money) -> Text {
+  if amount > 0 { show(amount) } else { "" }
+}
+
+fn date(day: Day) -> Text { "{time.Date.from_day_number(day)}" }
+
+fn weekday_and_date(day: Day) -> Text {
+  zone.format("%a %F", time.Date.from_day_number(day).start_of_day())
+}

@@ -1,0 +1,25 @@
+import ./planner
+import ./samples { budget_of }
+
+fn report_on(lines: [Str]) -> Text { write(planner.schedule(budget_of(lines))) }
+
+test "the summary owns up to low cash and to what can't be paid" {
+  text = report_on([
+    "cash 10",
+    "floor 50",
+    "invoice A: 100 late @3",
+    "bill Tax: 90 due @5 daily 2 split",
+  ])
+  expect text.contains("You're below it, so nothing is paid until you're above it again.\n")
+  expect text.contains("32.00 is left unpaid, counting fees to the day after 1970-01-06.\n")
+  expect text.contains("Tue 1970-01-06  Tax                   60.00   50.00  installment\n")
+  expect text.contains(
+    "Tax   normal      1970-01-06   90.00  2.00  60.00   32.00  not enough money\n"
+  )
+}
+
+test "a search that was cut short is mentioned" {
+  schedule = planner.schedule(budget_of(["cash 0"]))
+  expect not write(schedule).contains("a cheaper plan may exist")
+  expect write(Schedule { ..schedule, is_cheapest: false }).contains("a cheaper plan may exist")
+}
