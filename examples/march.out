@@ -14,6 +14,7 @@ CALENDAR
   Tue 2027-03-16  Tax                       355.00    300.00  installment
   Wed 2027-03-24  Acme (logo)   2,400.00            2,700.00  at the latest
   Wed 2027-03-24  Tax                       837.50  1,862.50  last installment, 9 days late
+  Wed 2027-03-24  Chair                     450.00  1,412.50  optional
 
 BILLS
   Bill          Importance  Due           Amount   Fees      Paid    Unpaid  Status
@@ -22,5 +23,5 @@ BILLS
   Card          normal      2027-03-09    420.00   0.00    420.00      0.00  on time
   Software      normal      2027-03-11    160.00   5.00    165.00      0.00  5 days late
   Tax           normal      2027-03-15  1,300.00  22.50  1,322.50      0.00  9 days late
-  Chair         optional    2027-03-06    450.00   0.00      0.00    450.00  skipped
-  Laptop        optional    2027-03-20  1,900.00   0.00      0.00  1,900.00  skipped
+  Chair         optional    2027-03-06    450.00   0.00    450.00      0.00  bought
+  Laptop        optional    2027-03-20  1,900.00   0.00      0.00  1,900.00  skipped: not enough money

@@ -52,12 +52,16 @@ pub fn Bill.fees_on(self, day: Int) -> Money {
   if days == 0 { 0 } else { @late_fee + @daily_fee * days }
 }
 
-// The day after every date that the budget mentions. A bill that's never paid is charged fees as if
-// it were paid then.
+// The day after the last invoice and the last grace period. A bill that's never paid is charged
+// fees as if it were paid then. Purchases are left out, so that listing one can't change a bill's
+// plan.
 pub fn Budget.horizon(self) -> Int {
   var last: Day = @today
   for invoice in @invoices { last = max(last, invoice.late) }
-  for bill in @bills { last = max(last, bill.grace_end) }
+  for bill in @bills {
+    if bill.importance is not :optional { last = max(last, bill.grace_end) }
+  }
+
   last + 1
 }
 
@@ -80,4 +84,9 @@ test "the horizon is past every invoice and every grace period" {
   budget = Budget { today: 1, cash: 0, floor: 0, invoices, bills }
   expect budget.horizon() == 21
   expect Budget { ..budget, invoices: [] }.horizon() == 16
+  expect Budget {
+    ..budget,
+    invoices: [],
+    bills: [Bill { ..bills[0], importance: :optional }],
+  }.horizon() == 2
 }

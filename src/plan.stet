@@ -47,6 +47,24 @@ pub type Plan {
     }
   }
 
+  // If anything optional is bought, each other bill is either on time or was settled by that day.
+  // So no late bill ever waits for money that a purchase took.
+  claim every payment in @funds.payments {
+    if @budget.bills[payment.bill].importance is :optional {
+      no_bill_waits(@budget.bills, @accounts, payment.day)
+    }
+  }
+
+spec fn no_bill_waits(bills: [Bill], accounts: [Account], day: Int) -> Bool {
+  accounts.size == bills.size and every i, bill in bills {
+    if bill.importance is not :optional {
+      accounts[i].unpaid == 0
+        and accounts[i].last_paid_on is some(last)
+        and (last <= bill.grace_end or last <= day)
+    }
+  }
+}
+
 spec fn paid_toward(payments: [Payment], bill: Int) -> Int {
   payments.sum(payment => if payment.bill == bill { payment.amount.units } else { 0 })
 }
@@ -82,20 +100,39 @@ pub fn Plan.owed_on(self, bill: Size, day: Int) -> Money {
   terms.amount + terms.fees_on(day) - @accounts[bill].paid
 }
 
+// Whether every bill that's late has been settled by `day`.
+pub fn Plan.allows_purchases_on(self, day: Day) -> Bool {
+  claim result == no_bill_waits(@budget.bills, @accounts, day)
+
+  for at, bill in @budget.bills {
+    if bill.importance is :optional { continue }
+    settled_on = @accounts[at].settled_on() else return false
+    if settled_on > max(bill.grace_end, day) { return false }
+  }
+
+  true
+}
+
 // Adds the payment and returns true, unless it would break a rule. A bill's installments have to be
 // added in order.
 pub fn Plan.try_pay(edit self, payment: Payment) -> Bool {
   claim @budget == old @budget
+  claim every i, account in old @accounts {
+    if i != payment.bill { @accounts[i] == account }
+  }
+
   claim @funds.payments
     == if result { old @funds.payments + [payment] } else { old @funds.payments }
 
   bill = @budget.bills[payment.bill]
   account = @accounts[payment.bill]
-  if account.unpaid == 0 or payment.day >= @horizon { return false }
+  if account.unpaid == 0 { return false }
+  if bill.importance is :optional and not @allows_purchases_on(payment.day) { return false }
   if account.last_paid_on is some(last) and payment.day < last { return false }
 
   owed = @owed_on(payment.bill, payment.day)
-  if payment.amount > owed or (payment.amount < owed and not bill.can_split) { return false }
+  if payment.amount > owed { return false }
+  if payment.amount < owed and (not bill.can_split or payment.day >= @horizon) { return false }
   if not @funds.try_spend(payment) { return false }
 
   paid = account.paid + payment.amount

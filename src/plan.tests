@@ -29,3 +29,14 @@ test "a bill that can be split stays open until its last installment" {
   expect plan.try_pay(Payment { bill: 0, day: 20, amount: 233.01 })
   expect plan.accounts[0].settled_on() == 20
 }
+
+test "nothing optional is bought before a late bill is settled" {
+  var plan = plan_for([
+    rent,
+    Bill { name: "Lamp", amount: 10, due: 0, grace_end: 30, importance: :optional },
+  ])
+  expect not plan.try_pay(Payment { bill: 1, day: 20, amount: 10 })
+  expect plan.try_pay(Payment { bill: 0, day: 20, amount: 333 })
+  expect not plan.try_pay(Payment { bill: 1, day: 19, amount: 10 })
+  expect plan.try_pay(Payment { bill: 1, day: 20, amount: 10 })
+}

@@ -40,6 +40,7 @@ fn complete(take plan: Plan, start: Day) -> Schedule {
     pay_soonest(edit plan, edit slack, paydays, open[at])
   }
 
+  add_purchases(edit plan, paydays)
   Schedule { plan, is_cheapest: answer.is_cheapest }
 }
 
@@ -113,5 +114,25 @@ fn pay_soonest(edit plan: Plan, edit slack: Slack, paydays: Paydays, bill: Size)
     }
 
     if amount == owed { return }
+  }
+}
+
+// Makes each optional purchase, in the order listed, on the first day that money is left over for
+// it.
+fn add_purchases(edit plan: Plan, paydays: Paydays) {
+  claim plan.budget == old plan.budget
+
+  // A purchase changes nothing about when another bill is settled, or what it costs.
+  claim every i, bill in plan.budget.bills {
+    if bill.importance is not :optional { plan.accounts[i] == (old plan.accounts)[i] }
+  }
+
+  for at, bill in copy plan.budget.bills {
+    if bill.importance is not :optional { continue }
+    for day in paydays.chances_from(bill.due) {
+      if day > bill.grace_end or plan.try_pay(Payment { bill: at, day, amount: bill.amount }) {
+        break
+      }
+    }
   }
 }

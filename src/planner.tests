@@ -69,3 +69,43 @@ test "a plan keeps the floor, and costs the least of any that does" (seed: u64) 
       == model_least_cost(budget, [], 0, result.plan.horizon)
   }
 }
+
+test "a purchase waits for money that no bill needs, and is skipped if that comes too late" {
+  rent = "bill Rent: 400 due @10 essential"
+  expect planned(["cash 500", acme, "bill Desk: 100 due @3 optional", rent])
+    == "Desk 100.00 @3, Rent 400.00 @10"
+  expect planned(["cash 500", acme, "bill Desk: 100.01 due @3 grace 17 optional", rent])
+    == "Rent 400.00 @10, Desk 100.01 @20"
+  expect planned(["cash 500", acme, "bill Desk: 100.01 due @3 grace 16 optional", rent])
+    == "Rent 400.00 @10"
+}
+
+// The rent is late either way if Acme is. But if Acme is early, the desk would be what made it
+// late.
+test "idle cash isn't spent while a bill is waiting for a client" {
+  rent = "bill Rent: 1400 due @10 essential"
+  beta = "invoice Beta: 500 late @20"
+  expect planned(["cash 500", acme, beta, "bill Desk: 300 due @1 grace 25 optional", rent])
+    == "Desk 300.00 @20, Rent 1400.00 @20"
+}
+
+test "purchases are made in the order listed" {
+  expect planned(["cash 100", "bill Desk: 80 due @9 optional", "bill Lamp: 30 due @1 optional"])
+    == "Desk 80.00 @9"
+}
+
+test "listing purchases changes no other bill's payments" (seed: u64) {
+  budget = small_budget(seed)
+  without = Budget {
+    ..budget,
+    bills: budget.bills.filter(bill => bill.importance is not :optional),
+  }
+
+  expect bill_payments(budget) == bill_payments(without)
+}
+
+fn bill_payments(budget: Budget) -> List<Text> {
+  schedule(budget).plan.funds.payments
+    .filter(payment => budget.bills[payment.bill].importance is not :optional)
+    .map(payment => "{budget.bills[payment.bill].name} {payment.amount} {payment.day}")
+}

@@ -5,7 +5,7 @@ import zone
 import ./budget { Bill, Day }
 import ./funds { Payment }
 import ./money { Money, show }
-import ./plan { Account, Plan }
+import ./plan { Plan }
 import ./planner { Schedule }
 
 pub fn write(schedule: Schedule) -> Text {
@@ -75,11 +75,12 @@ fn calendar(plan: Plan) -> Text {
 fn payment_note(plan: Plan, payment: Payment) -> Text {
   bill = plan.budget.bills[payment.bill]
   account = plan.accounts[payment.bill]
+  if bill.importance is :optional { return "optional" }
   if account.settled_on() != payment.day { return "installment" }
 
   var notes = List<Text>()
   if payment.amount < account.paid { notes.push("last installment") }
-  if payment.day > bill.due { notes.push(status(bill, account)) }
+  if payment.day > bill.due { notes.push(status(plan, payment.bill)) }
   notes.join(", ")
 }
 
@@ -92,20 +93,28 @@ fn bills(plan: Plan) -> Text {
   for at, bill in plan.budget.bills {
     account = plan.accounts[at]
     amounts = [bill.amount, account.fees, account.paid, account.unpaid].map(show)
-    rows.push([bill.name, bill.importance.name, date(bill.due)] + amounts + [status(bill, account)])
+    rows.push([bill.name, bill.importance.name, date(bill.due)] + amounts + [status(plan, at)])
   }
 
   "BILLS\n" + layout(rows, [:left, :left, :left, :right, :right, :right, :right])
 }
 
-fn status(bill: Bill, account: Account) -> Text {
-  day = account.settled_on() else {
-    return if bill.importance is :optional { "skipped" } else { "not enough money" }
+fn status(plan: Plan, at: Size) -> Text {
+  bill = plan.budget.bills[at]
+  settled_on = plan.accounts[at].settled_on()
+  if bill.importance is :optional {
+    return if settled_on is none { "skipped: {reason_to_skip(plan, bill)}" } else { "bought" }
   }
 
+  day = settled_on else return "not enough money"
   if day <= bill.due { return "on time" }
   if day <= bill.grace_end { return "within grace" }
   "{bill.days_late(day).with_noun("day", "days")} late"
+}
+
+fn reason_to_skip(plan: Plan, purchase: Bill) -> Text {
+  if purchase.grace_end < plan.budget.today { return "its date has passed" }
+  if plan.allows_purchases_on(purchase.grace_end) { "not enough money" } else { "late bills first" }
 }
 
 fn layout(rows: [List<Text>], alignments: [Align]) -> Text {

@@ -23,3 +23,16 @@ test "a search that was cut short is mentioned" {
   expect not write(schedule).contains("a cheaper plan may exist")
   expect write(Schedule { ..schedule, is_cheapest: false }).contains("a cheaper plan may exist")
 }
+
+test "a skipped purchase has its reason" {
+  text = report_on([
+    "cash 50",
+    "invoice A: 100 late @9",
+    "bill Rent: 100 due @2",
+    "bill Ticket: 1 due 1969-12-31 optional",
+    "bill Lamp: 1 due @8 optional",
+    "bill Desk: 51 due @9 optional",
+  ])
+  statuses = text.lines().filter_map(line => line.cut_text("skipped: ").1)
+  expect statuses.join("; ") == "its date has passed; late bills first; not enough money"
+}
