@@ -10,6 +10,7 @@ pub data Account { paid: Money, fees: Money, unpaid: Money, last_paid_on: Day? }
 pub type Plan {
   pub readonly budget: Budget,
   pub readonly horizon: Int,
+  pub readonly revised_on: Int? = none,  // Payments before this day came from an earlier plan.
   pub readonly funds: Funds,
   pub readonly accounts: List<Account>,  // One for each bill.
 }
@@ -48,12 +49,19 @@ pub type Plan {
   }
 
   // If anything optional is bought, each other bill is either on time or was settled by that day.
-  // So no late bill ever waits for money that a purchase took.
+  // So no late bill ever waits for money that a purchase took. A revision can't undo a purchase
+  // that was made before it.
   claim every payment in @funds.payments {
-    if @budget.bills[payment.bill].importance is :optional {
+    if @budget.bills[payment.bill].importance is :optional and not is_past(payment, @revised_on) {
       no_bill_waits(@budget.bills, @accounts, payment.day)
     }
   }
+
+fn is_past(payment: Payment, revised_on: Int?) -> Bool {
+  claim result == (revised_on is some(day) and payment.day < day)
+
+  revised_on is some(day) and payment.day < day
+}
 
 spec fn no_bill_waits(bills: [Bill], accounts: [Account], day: Int) -> Bool {
   accounts.size == bills.size and every i, bill in bills {
@@ -78,10 +86,33 @@ fn latest_arrival(invoice: Invoice) -> Arrival {
 // A plan in which nothing is paid yet.
 pub fn Plan.new(budget: Budget, horizon: Int) -> Plan {
   claim result.budget == budget and result.funds.payments.is_empty()
+  claim result.revised_on is none
 
   funds = Funds(budget.today, budget.cash - budget.floor, budget.invoices.map(latest_arrival))
   accounts = budget.bills.map(bill => untouched_account(bill, horizon))
   Plan { budget, horizon, funds, accounts }
+}
+
+// The payments that this plan makes before `day`, as the start of a plan that counts on other
+// invoices. It's none if those invoices can't fund them.
+pub fn Plan.carried_over(self, day: Int, invoices: [Invoice]) -> Plan? {
+  claim if result is some(revision) {
+    revision.budget == Budget { ..@budget, invoices }
+      and revision.revised_on == day
+      and revision.funds.payments == @payments_before(day)
+  }
+
+  var revision = Plan(Budget { ..@budget, invoices }, @horizon)
+  revision.revised_on = day
+  for payment in @payments_before(day) {
+    if not revision.try_pay(payment) { return none }
+  }
+
+  revision
+}
+
+pub fn Plan.payments_before(self, day: Int) -> List<Payment> {
+  @funds.payments.filter(payment => payment.day < day)
 }
 
 fn untouched_account(bill: Bill, horizon: Int) -> Account {
@@ -116,7 +147,7 @@ pub fn Plan.allows_purchases_on(self, day: Day) -> Bool {
 // Adds the payment and returns true, unless it would break a rule. A bill's installments have to be
 // added in order.
 pub fn Plan.try_pay(edit self, payment: Payment) -> Bool {
-  claim @budget == old @budget
+  claim @budget == old @budget and @revised_on == old @revised_on
   claim every i, account in old @accounts {
     if i != payment.bill { @accounts[i] == account }
   }
@@ -127,7 +158,8 @@ pub fn Plan.try_pay(edit self, payment: Payment) -> Bool {
   bill = @budget.bills[payment.bill]
   account = @accounts[payment.bill]
   if account.unpaid == 0 { return false }
-  if bill.importance is :optional and not @allows_purchases_on(payment.day) { return false }
+  is_new_purchase = bill.importance is :optional and not is_past(payment, @revised_on)
+  if is_new_purchase and not @allows_purchases_on(payment.day) { return false }
   if account.last_paid_on is some(last) and payment.day < last { return false }
 
   owed = @owed_on(payment.bill, payment.day)

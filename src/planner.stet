@@ -1,6 +1,6 @@
 // Chooses the payments for a plan. The search decides which bills are late and until when, and then
 // each bill gets its dates and installments.
-import ./budget { Bill, Budget, Day }
+import ./budget { Bill, Budget, Day, Invoice }
 import ./cost { Cost }
 import ./funds { Payment }
 import ./plan { Plan }
@@ -15,14 +15,30 @@ pub data Schedule { plan: Plan, is_cheapest: Bool }
 
 // The plan for when every client pays on the latest date.
 pub fn schedule(budget: Budget) -> Schedule {
-  claim result.plan.budget == budget
+  claim result.plan.budget == budget and result.plan.revised_on is none
 
   complete(Plan(budget, budget.horizon()), budget.today)
 }
 
+// Plans again from `day` on, now counting on `invoices`. They have to bring the same money before
+// that day as the plan's own do.
+pub fn revise(plan: Plan, day: Day, invoices: [Invoice]) -> Schedule {
+  claim result.plan.budget == Budget { ..plan.budget, invoices }
+  claim result.plan.payments_before(day) == plan.payments_before(day)
+
+  past = plan.carried_over(day, invoices) else panic("a revision doesn't change the past")
+  complete(past, day)
+}
+
+spec fn has_same_past(plan: Plan, earlier: Plan, start: Int) -> Bool {
+  plan.budget == earlier.budget
+    and plan.revised_on == earlier.revised_on
+    and plan.payments_before(start) == earlier.payments_before(start)
+}
+
 // Adds payments from `start` on.
 fn complete(take plan: Plan, start: Day) -> Schedule {
-  claim result.plan.budget == (old plan).budget
+  claim has_same_past(result.plan, old plan, start)
 
   paydays = Paydays(plan, start)
   var slack = Slack(paydays.days.map(day => plan.funds.spare_on(day)))
@@ -47,13 +63,13 @@ fn complete(take plan: Plan, start: Day) -> Schedule {
 fn turn_order(bill: Bill) -> (Bool, Int, Int) { (bill.can_split, Int(bill.importance), bill.due) }
 
 // The first day that's being planned, and then each later day on which money arrives.
-type Paydays { days: List<Day> }
+type Paydays { start: Day, days: List<Day> }
 
 fn Paydays.new(plan: Plan, start: Day) -> Paydays {
   var days = plan.funds.arrivals.map(arrival => arrival.day).filter(day => day > start) + [start]
   days.sort()
   days.dedup()
-  Paydays { days }
+  Paydays { start, days }
 }
 
 fn Paydays.period_of(self, day: Day) -> Size { @days.partition_point(payday => payday <= day) - 1 }
@@ -61,8 +77,10 @@ fn Paydays.period_of(self, day: Day) -> Size { @days.partition_point(payday => p
 // The days on which it's worth trying to pay: `wanted`, unless that has passed, and each payday
 // after it.
 fn Paydays.chances_from(self, wanted: Day) -> List<Day> {
-  first = max(wanted, @days[0])
-  [first] + @days[@period_of(first) + 1..]
+  claim every day in result { day >= @start }
+
+  first = max(wanted, @start)
+  [first] + @days.filter(day => day > first)
 }
 
 // The bills that still have to be paid. Essential ones come first, and then those that are dearest
@@ -99,7 +117,7 @@ fn choices_for(plan: Plan, paydays: Paydays, bill: Size) -> Choices {
 // Pays the bill on its due date or as soon after as it can. Until then, a bill that can be split
 // gets whatever no other bill needs.
 fn pay_soonest(edit plan: Plan, edit slack: Slack, paydays: Paydays, bill: Size) {
-  claim plan.budget == old plan.budget
+  claim has_same_past(plan, old plan, paydays.start)
 
   can_split = plan.budget.bills[bill].can_split
   for day in paydays.chances_from(plan.budget.bills[bill].due) {
@@ -120,7 +138,7 @@ fn pay_soonest(edit plan: Plan, edit slack: Slack, paydays: Paydays, bill: Size)
 // Makes each optional purchase, in the order listed, on the first day that money is left over for
 // it.
 fn add_purchases(edit plan: Plan, paydays: Paydays) {
-  claim plan.budget == old plan.budget
+  claim has_same_past(plan, old plan, paydays.start)
 
   // A purchase changes nothing about when another bill is settled, or what it costs.
   claim every i, bill in plan.budget.bills {

@@ -109,3 +109,28 @@ fn bill_payments(budget: Budget) -> List<Text> {
     .filter(payment => budget.bills[payment.bill].importance is not :optional)
     .map(payment => "{budget.bills[payment.bill].name} {payment.amount} {payment.day}")
 }
+
+test "a revision keeps what was paid, and pays only the rest of a bill" {
+  budget = budget_of(["cash 300", acme, "bill Tax: 900 due @5 daily 1 split"])
+  plan = schedule(budget).plan
+  expect payments_of(plan) == "Tax 300.00 @5, Tax 615.00 @20"
+  sooner = revise(plan, 8, [Invoice { ..budget.invoices[0], late: 8 }]).plan
+  expect payments_of(sooner) == "Tax 300.00 @5, Tax 603.00 @8"
+  expect payments_of(revise(plan, 20, []).plan) == "Tax 300.00 @5"
+}
+
+test "a revision costs the least of any plan with the same past" (seed: u64) {
+  for offset in 0..10 {
+    budget = small_budget(seed +% u64(offset))
+    plan = schedule(budget).plan
+    day = offset % 6
+    invoices =
+      budget.invoices.filter(invoice => invoice.late < day or invoice.amount.units % 2 == 0)
+    revised_budget = Budget { ..budget, invoices }
+    payments = revise(plan, day, invoices).plan.funds.payments
+    made = plan.funds.payments.filter(payment => payment.day < day)
+    expect keeps_the_floor(revised_budget, payments)
+    expect model_cost(budget, payments, plan.horizon)
+      == model_least_cost(revised_budget, made, day, plan.horizon)
+  }
+}
