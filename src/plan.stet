@@ -115,6 +115,13 @@ pub fn Plan.payments_before(self, day: Int) -> List<Payment> {
   @funds.payments.filter(payment => payment.day < day)
 }
 
+// Each bill's payments, in order.
+pub fn Plan.installments(self) -> List<List<Payment>> {
+  var by_bill = List.filled(@accounts.size, List<Payment>())
+  for payment in @funds.payments { by_bill[payment.bill].push(payment) }
+  by_bill
+}
+
 fn untouched_account(bill: Bill, horizon: Int) -> Account {
   fees = bill.fees_on(horizon)
   Account { paid: 0, fees, unpaid: bill.amount + fees, last_paid_on: none }
