@@ -25,3 +25,24 @@ BILLS
   Tax           normal      2027-03-15  1,300.00  22.50  1,322.50      0.00  9 days late
   Chair         optional    2027-03-06    450.00   0.00    450.00      0.00  bought
   Laptop        optional    2027-03-20  1,900.00   0.00      0.00  1,900.00  skipped: not enough money
+
+PAYMENTS THAT DEPEND ON A CLIENT
+  Date            Bill          Amount  Depends on
+  Tue 2027-03-16  Health cover  380.00  Birch Books
+  Tue 2027-03-16  Software      165.00  Birch Books
+  Tue 2027-03-16  Tax           355.00  Birch Books
+  Wed 2027-03-24  Tax           837.50  Acme (logo)
+  Wed 2027-03-24  Chair         450.00  Acme (logo)
+
+IF A CLIENT MISSES THE LATEST DATE
+  If Birch Books hasn't paid by Tue 2027-03-16, count on nothing more from Birch Books:
+    Bill                      Due                   Instead of                     Pay   Fees  Status
+    Health cover (essential)  2027-03-12  380.00 on 2027-03-16    380.00 on 2027-03-24         2 days late
+    Software                  2027-03-11  165.00 on 2027-03-16    165.00 on 2027-03-24   5.00  13 days late
+    Tax                       2027-03-15  355.00 on 2027-03-16  1,192.50 on 2027-03-24  22.50  9 days late
+                                          837.50 on 2027-03-24
+
+  If Acme (logo) hasn't paid by Wed 2027-03-24, count on nothing more from Acme:
+    Bill   Due                   Instead of      Pay   Fees  Status
+    Tax    2027-03-15  837.50 on 2027-03-24  nothing  25.00  840.00 left unpaid
+    Chair  2027-03-06  450.00 on 2027-03-24  nothing         skipped: late bills first

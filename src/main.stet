@@ -5,6 +5,7 @@ import cli
 import io
 import system
 import ./budget_file
+import ./fallback
 import ./planner
 import ./report
 
@@ -39,7 +40,8 @@ fn main() -> u8 {
     )
   }
 
-  output = report.write(planner.schedule(budget))
+  schedule = planner.schedule(budget)
+  output = report.write(schedule, fallback.fallbacks(schedule.plan))
   io.with_stdout(printer => printer(output)) catch e {
     return report_error(3, "the output is incomplete: {e.text()}")
   }

@@ -3,14 +3,22 @@ import time
 import unicode { Align }
 import zone
 import ./budget { Bill, Day }
+import ./fallback { Fallback }
 import ./funds { Payment }
 import ./money { Money, show }
 import ./plan { Plan }
 import ./planner { Schedule }
 
-pub fn write(schedule: Schedule) -> Text {
+pub fn write(schedule: Schedule, fallbacks: [Fallback]) -> Text {
   plan = schedule.plan
-  [summary(schedule), calendar(plan), bills(plan)].join("\n")
+  sections = [
+    summary(schedule),
+    calendar(plan),
+    bills(plan),
+    dependent_payments(plan, fallbacks),
+    fallback_plans(plan, fallbacks),
+  ]
+  sections.join("\n")
 }
 
 fn summary(schedule: Schedule) -> Text {
@@ -106,7 +114,7 @@ fn status(plan: Plan, at: Size) -> Text {
     return if settled_on is none { "skipped: {reason_to_skip(plan, bill)}" } else { "bought" }
   }
 
-  day = settled_on else return "not enough money"
+  day = settled_on else return "{show(plan.accounts[at].unpaid)} left unpaid"
   if day <= bill.due { return "on time" }
   if day <= bill.grace_end { return "within grace" }
   "{bill.days_late(day).with_noun("day", "days")} late"
@@ -117,9 +125,77 @@ fn reason_to_skip(plan: Plan, purchase: Bill) -> Text {
   if plan.allows_purchases_on(purchase.grace_end) { "not enough money" } else { "late bills first" }
 }
 
-fn layout(rows: [List<Text>], alignments: [Align]) -> Text {
-  unicode.format_table(rows, alignments).lines().map(line => "  {line.trim_end()}\n").join("")
+fn dependent_payments(plan: Plan, fallbacks: [Fallback]) -> Text {
+  heading = "PAYMENTS THAT DEPEND ON A CLIENT\n"
+  var invoices_needed = Map<Payment, List<Text>>()
+  for fallback in fallbacks {
+    for payment in fallback.delayed {
+      invoices_needed.get_or_insert(payment, []).push_unique(fallback.invoice.name)
+    }
+  }
+
+  if invoices_needed.is_empty() { return "{heading}  None needs any one client to pay.\n" }
+
+  var rows: List<List<Text>> = [["Date", "Bill", "Amount", "Depends on"]]
+  for payment in invoices_needed.keys().sorted_by(payment => (payment.day, payment.bill)) {
+    name = plan.budget.bills[payment.bill].name
+    needed = invoices_needed[payment].join(", ")
+    rows.push([weekday_and_date(payment.day), name, show(payment.amount), needed])
+  }
+
+  heading + layout(rows, [:left, :left, :right])
 }
+
+fn fallback_plans(plan: Plan, fallbacks: [Fallback]) -> Text {
+  heading = "IF A CLIENT MISSES THE LATEST DATE\n"
+  if fallbacks.is_empty() {
+    return "{heading}  The calendar stands, whichever one it is.\n"
+  }
+
+  heading
+    + fallbacks
+      .map(fallback => {
+        invoice = fallback.invoice
+        "  If {invoice.name} hasn't paid by {weekday_and_date(invoice.late)}, "
+          + "count on nothing more from {invoice.client()}:\n"
+          + changes(plan, fallback.schedule, invoice.late)
+      })
+      .join("\n")
+}
+
+// The bills that a revision pays differently, with their payments from `start` on.
+fn changes(plan: Plan, revision: Schedule, start: Day) -> Text {
+  planned = plan.installments()
+  revised = revision.plan.installments()
+  var rows: List<List<Text>> = [["Bill", "Due", "Instead of", "Pay", "Fees", "Status"]]
+  for at, bill in plan.budget.bills {
+    if planned[at] == revised[at] { continue }
+    account = revision.plan.accounts[at]
+    was = payment_cells(planned[at], start)
+    now = payment_cells(revised[at], start)
+    name = if bill.importance is :essential { "{bill.name} (essential)" } else { bill.name }
+    fees = show_if_positive(account.fees)
+    rows.push([name, date(bill.due), was[0], now[0], fees, status(revision.plan, at)])
+    for line in 1..max(was.size, now.size) {
+      rows.push(["", "", was.get(line) else "", now.get(line) else ""])
+    }
+  }
+
+  text = layout(rows, [:left, :left, :right, :right, :right])
+  indent(if revision.is_cheapest { text } else { text + indent(search_warning) })
+}
+
+fn payment_cells(installments: [Payment], start: Day) -> List<Text> {
+  remaining = installments.filter(payment => payment.day >= start)
+  if remaining.is_empty() { return ["nothing"] }
+  remaining.map(payment => "{show(payment.amount)} on {date(payment.day)}")
+}
+
+fn layout(rows: [List<Text>], alignments: [Align]) -> Text {
+  indent(unicode.format_table(rows, alignments))
+}
+
+fn indent(text: Str) -> Text { text.lines().map(line => "  {line.trim_end()}\n").join("") }
 
 fn show_if_positive(amount: Money) -> Text {
   if amount > 0 { show(amount) } else { "" }

@@ -1,7 +1,10 @@
 import ./planner
 import ./samples { budget_of }
 
-fn report_on(lines: [Str]) -> Text { write(planner.schedule(budget_of(lines))) }
+fn report_on(lines: [Str]) -> Text {
+  schedule = planner.schedule(budget_of(lines))
+  write(schedule, fallback.fallbacks(schedule.plan))
+}
 
 test "the summary owns up to low cash and to what can't be paid" {
   text = report_on([
@@ -14,14 +17,14 @@ test "the summary owns up to low cash and to what can't be paid" {
   expect text.contains("32.00 is left unpaid, counting fees to the day after 1970-01-06.\n")
   expect text.contains("Tue 1970-01-06  Tax                   60.00   50.00  installment\n")
   expect text.contains(
-    "Tax   normal      1970-01-06   90.00  2.00  60.00   32.00  not enough money\n"
+    "Tax   normal      1970-01-06   90.00  2.00  60.00   32.00  32.00 left unpaid\n"
   )
 }
 
 test "a search that was cut short is mentioned" {
   schedule = planner.schedule(budget_of(["cash 0"]))
-  expect not write(schedule).contains("a cheaper plan may exist")
-  expect write(Schedule { ..schedule, is_cheapest: false }).contains("a cheaper plan may exist")
+  expect not write(schedule, []).contains("a cheaper plan may exist")
+  expect write(Schedule { ..schedule, is_cheapest: false }, []).contains("a cheaper plan may exist")
 }
 
 test "a skipped purchase has its reason" {
@@ -35,4 +38,17 @@ test "a skipped purchase has its reason" {
   ])
   statuses = text.lines().filter_map(line => line.cut_text("skipped: ").1)
   expect statuses.join("; ") == "its date has passed; late bills first; not enough money"
+}
+
+test "a payment that either of two clients could fund depends on neither" {
+  text =
+    report_on(["cash 0", "invoice A: 90 late @3", "invoice B: 90 late @4", "bill Tax: 90 due @5"])
+  expect text.contains("None needs any one client to pay.")
+  expect text.contains("The calendar stands, whichever one it is.")
+}
+
+test "a payment that needs two clients names both" {
+  text =
+    report_on(["cash 0", "invoice A: 50 late @3", "invoice B: 40 late @4", "bill Tax: 90 due @5"])
+  expect text.contains("Tue 1970-01-06  Tax    90.00  A, B\n")
 }
