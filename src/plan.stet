@@ -1,6 +1,7 @@
 // A set of payments for a budget. Every Plan keeps the rules below, whatever code chose its
 // payments.
 import ./budget { Bill, Budget, Day, Invoice }
+import ./cost { Cost }
 import ./funds { Arrival, Funds, Payment, spent_by }
 import ./money { Money }
 
@@ -121,6 +122,18 @@ pub fn Plan.installments(self) -> List<List<Payment>> {
   for payment in @funds.payments { by_bill[payment.bill].push(payment) }
   by_bill
 }
+
+pub fn Plan.cost(self) -> Cost {
+  var total = Cost {}
+  for at, bill in @budget.bills {
+    total = total.plus(Cost.of(bill, @accounts[at].settled_on(), @horizon))
+  }
+
+  total
+}
+
+// Lower is better. Of two plans with the same lateness, the better one makes more purchases.
+pub fn Plan.rank(self) -> (Cost, Int) { (@cost(), @accounts.count(account => account.unpaid > 0)) }
 
 fn untouched_account(bill: Bill, horizon: Int) -> Account {
   fees = bill.fees_on(horizon)

@@ -1,0 +1,56 @@
+import ./budget { Budget }
+import ./samples { budget_of, keeps_the_floor, model_cost, payments_of, small_budget }
+
+fn early_plans_for(lines: [Str]) -> Text {
+  early_plans(planner.schedule(budget_of(lines)).plan)
+    .map(early => "{early.invoice.name} by @{early.paid_by}: {payments_of(early.schedule.plan)}")
+    .join("; ")
+}
+
+const acme = "invoice Acme: 100 early @2 late @20"
+
+test "the money is asked for by the day that it's first needed" {
+  expect early_plans_for(["cash 0", acme, "bill Rent: 90 due @10 fee 5"])
+    == "Acme by @10: Rent 90.00 @10"
+  expect early_plans_for(["cash 0", acme, "bill Rent: 90 due @0 fee 5"])
+    == "Acme by @2: Rent 95.00 @2"
+}
+
+test "an early date that has passed means today" {
+  expect early_plans_for([
+    "cash 0",
+    "invoice A: 9 early 1969-12-01 late @5",
+    "bill B: 9 due 1969-12-20",
+  ]) == "A by @0: B 9.00 @0"
+}
+
+test "there's no early plan if it wouldn't help" {
+  expect early_plans_for(["cash 90", acme, "bill Rent: 90 due @10 fee 5"]) == ""
+  expect early_plans_for(["cash 0", acme, "invoice B: 50 late @20", "bill Rent: 101 due @10"]) == ""
+}
+
+test "a purchase can be the only gain" {
+  expect early_plans_for(["cash 0", acme, "bill Lamp: 90 due @10 optional"])
+    == "Acme by @10: Lamp 90.00 @10"
+}
+
+test "switching plans keeps the floor if the client pays on the last day asked for" (seed: u64) {
+  for offset in 0..10 {
+    budget = small_budget(seed +% u64(offset))
+    calendar = planner.schedule(budget).plan
+    for early in early_plans(calendar) {
+      payments = calendar.funds.payments.filter(payment => payment.day < early.paid_by)
+        + early.schedule.plan.funds.payments.filter(payment => payment.day >= early.paid_by)
+      invoices = budget.invoices.map(invoice => {
+        Invoice {
+          ..invoice,
+          late: if invoice == early.invoice { early.paid_by } else { invoice.late },
+        }
+      })
+
+      expect keeps_the_floor(Budget { ..budget, invoices }, payments)
+      expect model_cost(budget, payments, calendar.horizon)
+        <= model_cost(budget, calendar.funds.payments, calendar.horizon)
+    }
+  }
+}
