@@ -46,6 +46,8 @@ pub fn Cost.plus(self, other: Cost) -> Cost {
   Cost { essential: @essential.plus(other.essential), normal: @normal.plus(other.normal) }
 }
 
+pub fn Cost.overall(self) -> Lateness { @essential.plus(@normal) }
+
 test "a day's lateness on an essential bill outweighs any fee on a normal one" {
   card = Bill { name: "Card", amount: 10, due: 0, grace_end: 0, late_fee: 1_000_000 }
   rent = Bill { ..card, late_fee: 0, importance: :essential }

@@ -4,9 +4,8 @@
 import cli
 import io
 import system
+import ./advice
 import ./budget_file
-import ./fallback
-import ./planner
 import ./report
 
 // Picks a payment date for each bill, given clients who may pay early or late. FILE is like this:
@@ -40,8 +39,7 @@ fn main() -> u8 {
     )
   }
 
-  schedule = planner.schedule(budget)
-  output = report.write(schedule, fallback.fallbacks(schedule.plan))
+  output = report.write(advice.advise(budget))
   io.with_stdout(printer => printer(output)) catch e {
     return report_error(3, "the output is incomplete: {e.text()}")
   }

@@ -1,6 +1,6 @@
 // A set of payments for a budget. Every Plan keeps the rules below, whatever code chose its
 // payments.
-import ./budget { Bill, Budget, Day, Invoice }
+import ./budget { Bill, Budget, Day, Importance, Invoice }
 import ./cost { Cost }
 import ./funds { Arrival, Funds, Payment, spent_by }
 import ./money { Money }
@@ -121,6 +121,16 @@ pub fn Plan.installments(self) -> List<List<Payment>> {
   var by_bill = List.filled(@accounts.size, List<Payment>())
   for payment in @funds.payments { by_bill[payment.bill].push(payment) }
   by_bill
+}
+
+// What's left unpaid on the bills of one importance.
+pub fn Plan.unpaid(self, importance: Importance) -> Money {
+  var total = Money(0)
+  for at, bill in @budget.bills {
+    if bill.importance == importance { total += @accounts[at].unpaid }
+  }
+
+  total
 }
 
 pub fn Plan.cost(self) -> Cost {

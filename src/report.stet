@@ -2,21 +2,25 @@
 import time
 import unicode { Align }
 import zone
+import ./advice { Advice }
 import ./budget { Bill, Day }
+import ./early { EarlyPlan }
 import ./fallback { Fallback }
 import ./funds { Payment }
 import ./money { Money, show }
 import ./plan { Plan }
 import ./planner { Schedule }
 
-pub fn write(schedule: Schedule, fallbacks: [Fallback]) -> Text {
-  plan = schedule.plan
+pub fn write(advice: Advice) -> Text {
+  plan = advice.schedule.plan
   sections = [
-    summary(schedule),
+    summary(advice.schedule),
     calendar(plan),
     bills(plan),
-    dependent_payments(plan, fallbacks),
-    fallback_plans(plan, fallbacks),
+    dependent_payments(plan, advice.fallbacks),
+    fallback_plans(plan, advice.fallbacks),
+    early_plans(plan, advice.early_plans),
+    invoice_to_chase(advice),
   ]
   sections.join("\n")
 }
@@ -31,12 +35,8 @@ fn summary(schedule: Schedule) -> Text {
 
   text.add("This calendar holds even if every client pays on the latest date.\n")
 
-  var fees = Money(0), unpaid = Money(0)
-  for at, account in plan.accounts {
-    fees += account.fees
-    if budget.bills[at].importance is not :optional { unpaid += account.unpaid }
-  }
-
+  fees = plan.cost().overall().fees
+  unpaid = plan.unpaid(:essential) + plan.unpaid(:normal)
   if fees > 0 { text.add("Late fees come to {show(fees)}.\n") }
   if unpaid > 0 {
     text.add(
@@ -161,6 +161,63 @@ fn fallback_plans(plan: Plan, fallbacks: [Fallback]) -> Text {
           + changes(plan, fallback.schedule, invoice.late)
       })
       .join("\n")
+}
+
+fn early_plans(plan: Plan, choices: [EarlyPlan]) -> Text {
+  heading = "IF A CLIENT PAYS EARLY\n"
+  if choices.is_empty() {
+    return "{heading}  The calendar stands, whichever one it is.\n"
+  }
+
+  texts = choices.map(early => {
+    "  If {early.invoice.name} has paid by {weekday_and_date(early.paid_by)}:\n"
+      + changes(plan, early.schedule, early.paid_by)
+  })
+
+  heading + texts.join("\n")
+}
+
+fn invoice_to_chase(advice: Advice) -> Text {
+  heading = "INVOICE MOST WORTH CHASING\n"
+  chase = advice.chase() else return "{heading}  None. No one invoice changes what you can pay.\n"
+  heading + indent(match chase {
+    :for_gain(early) => "{early.invoice.name}, {show(early.invoice.amount)}. "
+      + "If it's paid by {weekday_and_date(early.paid_by)}:\n"
+      + indent(gains(advice.schedule.plan, early.schedule.plan))
+    :for_risk(fallback) => "{fallback.invoice.name}, {show(fallback.invoice.amount)}. "
+      + "If it isn't paid by {weekday_and_date(fallback.invoice.late)}, "
+      + "{show(fallback.delayed.sum(payment => payment.amount))} of your payments may have to wait."
+  })
+}
+
+// A line for each measure on which two plans differ.
+fn gains(plan: Plan, better: Plan) -> Text {
+  after = measures(better)
+  var text = ""
+  for name, before in measures(plan) {
+    if after[name] != before { text.add("{name} go from {before} to {after[name]}.\n") }
+  }
+
+  text
+}
+
+fn measures(plan: Plan) -> Map<Text, Text> {
+  cost = plan.cost()
+  overall = cost.overall()
+  purchases = plan.funds.payments.count(payment => {
+    plan.budget.bills[payment.bill].importance is :optional
+  })
+
+  Map.of_pairs([
+    ("Late essential bills", "{cost.essential.late_bills}"),
+    ("Days late on essential bills", "{cost.essential.days_late}"),
+    ("Fees on essential bills", show(cost.essential.fees)),
+    ("Late fees", show(overall.fees)),
+    ("Unpaid bills", "{overall.unpaid_bills}"),
+    ("Late bills", "{overall.late_bills}"),
+    ("Days late", "{overall.days_late}"),
+    ("Optional purchases", "{purchases}"),
+  ])
 }
 
 // The bills that a revision pays differently, with their payments from `start` on.

@@ -1,10 +1,6 @@
-import ./planner
-import ./samples { budget_of }
+import ./samples { budget_of, small_budget }
 
-fn report_on(lines: [Str]) -> Text {
-  schedule = planner.schedule(budget_of(lines))
-  write(schedule, fallback.fallbacks(schedule.plan))
-}
+fn report_on(lines: [Str]) -> Text { write(advice.advise(budget_of(lines))) }
 
 test "the summary owns up to low cash and to what can't be paid" {
   text = report_on([
@@ -21,10 +17,14 @@ test "the summary owns up to low cash and to what can't be paid" {
   )
 }
 
-test "a search that was cut short is mentioned" {
-  schedule = planner.schedule(budget_of(["cash 0"]))
-  expect not write(schedule, []).contains("a cheaper plan may exist")
-  expect write(Schedule { ..schedule, is_cheapest: false }, []).contains("a cheaper plan may exist")
+test "a search that was cut short is mentioned, for each plan" {
+  budget = budget_of(["cash 0", "invoice A: 9 early @1 late @5", "bill B: 9 due @2"])
+  var result = advice.advise(budget)
+  expect write(result).count("a cheaper plan may exist") == 0
+  result.schedule.is_cheapest = false
+  result.fallbacks[0].schedule.is_cheapest = false
+  result.early_plans[0].schedule.is_cheapest = false
+  expect write(result).count("a cheaper plan may exist") == 3
 }
 
 test "a skipped purchase has its reason" {
@@ -51,4 +51,15 @@ test "a payment that needs two clients names both" {
   text =
     report_on(["cash 0", "invoice A: 50 late @3", "invoice B: 40 late @4", "bill Tax: 90 due @5"])
   expect text.contains("Tue 1970-01-06  Tax    90.00  A, B\n")
+}
+
+test "an invoice that's chased for its risk says what's at stake" {
+  expect report_on(["cash 0", "invoice A: 50 late @3", "bill Tax: 40 due @5"]).ends_with(
+    "A, 50.00. If it isn't paid by Sun 1970-01-04, 40.00 of your payments may have to wait.\n"
+  )
+}
+
+test "any budget gets a whole report, which gives a reason for chasing" (seed: u64) {
+  text = write(advice.advise(small_budget(seed)))
+  expect text.contains("INVOICE MOST WORTH CHASING") and text.ends_with(".\n")
 }

@@ -1,0 +1,38 @@
+// All that the program works out for a budget.
+import ./budget { Budget }
+import ./cost { Cost }
+import ./early { EarlyPlan }
+import ./fallback { Fallback }
+import ./money { Money }
+import ./planner { Schedule }
+
+pub data Advice { schedule: Schedule, fallbacks: List<Fallback>, early_plans: List<EarlyPlan> }
+
+// The invoice most worth chasing: for what it gains if it's early, or what it risks if it's missed.
+pub type Chase = for_gain(EarlyPlan) | for_risk(Fallback)
+
+pub fn advise(budget: Budget) -> Advice {
+  claim result.schedule.plan.budget == budget and result.schedule.plan.revised_on is none
+
+  schedule = planner.schedule(budget)
+  fallbacks = fallback.fallbacks(schedule.plan)
+  early_plans = early.early_plans(schedule.plan)
+  Advice { schedule, fallbacks, early_plans }
+}
+
+// Lateness that's sure to happen comes first, then payments at risk, and then purchases. A tie goes
+// to the invoice that's needed soonest.
+pub fn Advice.chase(self) -> Chase? {
+  best_gain = @early_plans.min_by(early => early.schedule.plan.rank())
+  if best_gain is some(early) and early.schedule.plan.cost() < @schedule.plan.cost() {
+    return :for_gain(early)
+  }
+
+  if @fallbacks.max_by(harm) is some(worst) { return :for_risk(worst) }
+  :for_gain(try best_gain)
+}
+
+fn harm(fallback: Fallback) -> (Money, Money, Cost, Money) {
+  plan = fallback.schedule.plan
+  (plan.unpaid(:essential), plan.unpaid(:normal), plan.cost(), plan.unpaid(:optional))
+}
