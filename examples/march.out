@@ -48,14 +48,14 @@ IF A CLIENT MISSES THE LATEST DATE
     Chair  2027-03-06  450.00 on 2027-03-24  nothing         skipped: late bills first
 
 IF A CLIENT PAYS EARLY
-  If Acme (logo) has paid by Sat 2027-03-06:
+  If Acme (logo) has paid by Thu 2027-03-11:
     Bill                      Due                   Instead of                     Pay  Fees  Status
     Health cover (essential)  2027-03-12  380.00 on 2027-03-16    380.00 on 2027-03-12        on time
     Software                  2027-03-11  165.00 on 2027-03-16    160.00 on 2027-03-11        on time
     Tax                       2027-03-15  130.00 on 2027-03-15  1,300.00 on 2027-03-15        on time
                                           355.00 on 2027-03-16
                                           837.50 on 2027-03-24
-    Chair                     2027-03-06  450.00 on 2027-03-24    450.00 on 2027-03-06        bought
+    Chair                     2027-03-06  450.00 on 2027-03-24    450.00 on 2027-03-11        bought
 
   If Birch Books has paid by Thu 2027-03-11:
     Bill                      Due                   Instead of                   Pay   Fees  Status
@@ -66,7 +66,7 @@ IF A CLIENT PAYS EARLY
                                           837.50 on 2027-03-24
 
 INVOICE MOST WORTH CHASING
-  Acme (logo), 2,400.00. If it's paid by Sat 2027-03-06:
+  Acme (logo), 2,400.00. If it's paid by Thu 2027-03-11:
     Late fees go from 27.50 to 0.00.
     Late bills go from 2 to 0.
     Days late go from 14 to 0.

@@ -17,19 +17,37 @@ fn if_early(calendar: Plan, at: Size) -> EarlyPlan? {
   earliest = max(invoice.early, calendar.budget.today)
   if earliest >= invoice.late { return none }
 
-  var invoices = calendar.budget.invoices
-  invoices[at].late = earliest
-  schedule = planner.revise(calendar, earliest, invoices)
-  if schedule.plan.rank() >= calendar.rank() { return none }
+  var best = plan_if_paid_on(calendar, at, earliest)
+  goal = best.schedule.plan.rank()
+  if goal >= calendar.rank() { return none }
 
-  // Until the plans part ways she's following the calendar, so the money isn't needed before then.
-  paid_by = first_difference(calendar, schedule.plan) else panic("a better plan is a different one")
-  if paid_by >= invoice.late { return none }
-  EarlyPlan { invoice, paid_by, schedule }
+  // Bisect for the last day that gains as much, so that she doesn't chase sooner than she has to.
+  // Searches that were cut short can't be compared that finely.
+  var too_late = invoice.late
+  while best.schedule.is_cheapest and too_late - best.paid_by > 1 {
+    candidate = plan_if_paid_on(calendar, at, best.paid_by + (too_late - best.paid_by) / 2)
+    if candidate.schedule.plan.rank() <= goal {
+      best = candidate
+    } else {
+      too_late = candidate.paid_by
+    }
+  }
+
+  best
 }
 
-fn first_difference(plan: Plan, other: Plan) -> Day? {
-  ours = Set.of(plan.funds.payments)
-  theirs = Set.of(other.funds.payments)
-  ours.difference(theirs).union(theirs.difference(ours)).map(payment => payment.day).min()
+fn plan_if_paid_on(calendar: Plan, at: Size, day: Day) -> EarlyPlan {
+  // She follows the calendar until that day, and no other invoice is counted on any sooner.
+  claim result.paid_by == day and result.invoice == calendar.budget.invoices[at]
+  claim result.schedule.plan.payments_before(day) == calendar.payments_before(day)
+  claim result.schedule.plan.budget.invoices.size == calendar.budget.invoices.size
+  claim every i, invoice in calendar.budget.invoices {
+    counted = result.schedule.plan.budget.invoices[i]
+    counted.amount == invoice.amount and counted.late == if i == at { day } else { invoice.late }
+  }
+
+  var invoices = calendar.budget.invoices
+  invoices[at].late = day
+  schedule = planner.revise(calendar, day, invoices)
+  EarlyPlan { invoice: calendar.budget.invoices[at], paid_by: day, schedule }
 }

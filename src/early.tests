@@ -54,3 +54,12 @@ test "switching plans keeps the floor if the client pays on the last day asked f
     }
   }
 }
+
+test "neither a purchase that can wait nor a grace period makes her chase sooner" {
+  expect early_plans_for([
+    "cash 0",
+    acme,
+    "bill Rent: 90 due @10 grace 3 fee 5",
+    "bill Lamp: 5 due @3 grace 20 optional",
+  ]) == "Acme by @13: Rent 90.00 @13, Lamp 5.00 @13"
+}
