@@ -1,5 +1,6 @@
 // Chooses the period in which to settle each bill, at the least cost. That's a knapsack problem, so
 // the search has a limit on its effort, and says whether it finished.
+import random
 import ./cost { Cost }
 import ./money { Money }
 import ./slack { Slack }
@@ -17,7 +18,41 @@ pub data Answer { picks: List<Choice>, is_cheapest: Bool }
 // bills that matter most should come first.
 pub fn cheapest(slack: Slack, bills: [Choices], max_steps: Int) -> Answer {
   useful = without_needless_delays(slack, bills)
-  improve(slack, useful, first_fit(slack, useful), max_steps)
+  var steps_left = max_steps
+  answer = improve(slack, useful, first_fit(slack, useful), edit steps_left)
+  if answer.is_cheapest { return answer }
+
+  Answer { picks: improve_in_groups(slack, useful, answer.picks, max_steps), is_cheapest: false }
+}
+
+const group_size = 12
+
+// A search that's cut short has only varied its last bills. This frees a few bills at a time from
+// anywhere in the list, and searches those while the others stay as they are.
+fn improve_in_groups(
+  take slack: Slack,
+  bills: [Choices],
+  take picks: List<Choice>,
+  max_steps: Int,
+) -> List<Choice> {
+  for pick in picks { slack.reserve(pick.period, pick.price) }
+
+  contested = List.filled_by(bills.size, at => at).filter(at => bills[at].size > 1)
+  var rng = random.new(1), steps_left = max_steps
+  while steps_left > 0 {
+    group = rng.sample(contested, min(group_size, contested.size)).sorted()
+    for at in group { slack.release(picks[at].period, picks[at].price) }
+    answer = improve(slack, group.map(at => bills[at]), group.map(at => picks[at]), edit steps_left)
+    for member, pick in answer.picks {
+      picks[group[member]] = pick
+      slack.reserve(pick.period, pick.price)
+    }
+
+    // Choosing a group and copying its choices is work too.
+    steps_left -= contested.size + group_size * slack.left.size
+  }
+
+  picks
 }
 
 // It only helps to put a bill off past a period in which money could run short.
@@ -52,9 +87,15 @@ fn total_cost(picks: [Choice]) -> Cost {
 }
 
 // Looks for picks that cost less than `known`, by branch and bound.
-fn improve(slack: Slack, bills: [Choices], take known: List<Choice>, max_steps: Int) -> Answer {
-  var search = Search { slack, best_cost: total_cost(known), best: known, steps_left: max_steps }
+fn improve(
+  slack: Slack,
+  bills: [Choices],
+  take known: List<Choice>,
+  edit steps_left: Int,
+) -> Answer {
+  var search = Search { slack, best_cost: total_cost(known), best: known, steps_left }
   is_cheapest = search.explore(bills, Cost {})
+  steps_left = search.steps_left
   Answer { picks: search.best, is_cheapest }
 }
 

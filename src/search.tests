@@ -56,3 +56,29 @@ test "a search that runs out of steps says so, and still has an answer" {
   answer = cheapest(Slack([10, 99]), knapsack(), 0)
   expect not answer.is_cheapest and answer.picks.map(pick => pick.period) == [0, 1, 1]
 }
+
+// The search spends its steps on the many ways to order the last 30 bills, which all cost the same.
+fn knapsack_before_a_crowd() -> List<Choices> {
+  late = Choice { period: 2, price: 1, cost: Cost { normal: Lateness { days_late: 1 } } }
+  crowd: Choices = [Choice { period: 1, price: 1, cost: Cost {} }, late]
+  knapsack() + List.filled(30, crowd)
+}
+
+test "a search that's cut short still reconsiders its first bills" {
+  answer = cheapest(Slack([10, 35]), knapsack_before_a_crowd(), 1_000_000)
+  expect not answer.is_cheapest and is_affordable([10, 35], answer.picks)
+  expect answer.picks[..3].map(pick => pick.period) == [1, 0, 0]
+}
+
+test "with any number of steps, the answer is affordable and no worse than the first fit" (
+  incomes: [Digit; 3],
+  samples: List<Sample>,
+  max_steps: u8,
+) {
+  totals = [1, 2, 3].map(count => Money(2 * incomes[..count].sum()))
+  bills = samples.map(sample => sample.choices(3))
+  picks = cheapest(Slack(totals), bills, max_steps).picks
+  expect is_affordable(totals, picks)
+  expect total_cost(picks) <= total_cost(first_fit(Slack(totals), bills))
+  for at, pick in picks { expect bills[at].has(pick) }
+}
