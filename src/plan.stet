@@ -34,6 +34,11 @@ pub type Plan {
     @accounts[payment.bill].last_paid_on is some(last) and payment.day <= last
   }
   claim every i, account in @accounts {
+    if account.last_paid_on is some(last) {
+      @funds.payments.any(payment => payment.bill == i and payment.day == last)
+    }
+  }
+  claim every i, account in @accounts {
     if account.unpaid > 0 {
       account.fees == @budget.bills[i].fees_on(@horizon)
     } else {
