@@ -70,3 +70,6 @@ INVOICE MOST WORTH CHASING
     Late fees go from 27.50 to 0.00.
     Late bills go from 2 to 0.
     Days late go from 14 to 0.
+
+Each "If" assumes that the other invoices are paid on their latest dates. Don't combine two:
+once you've switched plans, update your budget and plan again.

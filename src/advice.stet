@@ -20,6 +20,13 @@ pub fn advise(budget: Budget) -> Advice {
   Advice { schedule, fallbacks, early_plans }
 }
 
+// Whether every plan is known to be the cheapest of its kind.
+pub fn Advice.is_exact(self) -> Bool {
+  @schedule.is_cheapest
+    and @fallbacks.all(fallback => fallback.schedule.is_cheapest)
+    and @early_plans.all(early => early.schedule.is_cheapest)
+}
+
 // Lateness that's sure to happen comes first, then payments at risk, and then purchases. A tie goes
 // to the invoice that's needed soonest.
 pub fn Advice.chase(self) -> Chase? {

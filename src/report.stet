@@ -13,7 +13,7 @@ import ./planner { Schedule }
 
 pub fn write(advice: Advice) -> Text {
   plan = advice.schedule.plan
-  sections = [
+  var sections: List<Text> = [
     summary(advice.schedule),
     calendar(plan),
     bills(plan),
@@ -22,8 +22,14 @@ pub fn write(advice: Advice) -> Text {
     early_plans(plan, advice.early_plans),
     invoice_to_chase(advice),
   ]
+  if advice.fallbacks.size + advice.early_plans.size > 1 { sections.push(one_change_at_a_time) }
   sections.join("\n")
 }
+
+// Two revisions may count on the same money, so following both could break the floor.
+const one_change_at_a_time =
+  "Each \"If\" assumes that the other invoices are paid on their latest dates. Don't combine two:\n"
+    + "once you've switched plans, update your budget and plan again.\n"
 
 fn summary(schedule: Schedule) -> Text {
   plan = schedule.plan
@@ -178,7 +184,13 @@ fn early_plans(plan: Plan, choices: [EarlyPlan]) -> Text {
 }
 
 fn invoice_to_chase(advice: Advice) -> Text {
-  heading = "INVOICE MOST WORTH CHASING\n"
+  caveat = if advice.is_exact() {
+    ""
+  } else {
+    "  This is a best guess, since a search was cut short.\n"
+  }
+
+  heading = "INVOICE MOST WORTH CHASING\n" + caveat
   chase = advice.chase() else return "{heading}  None. No one invoice changes what you can pay.\n"
   heading + indent(match chase {
     :for_gain(early) => "{early.invoice.name}, {show(early.invoice.amount)}. "

@@ -21,10 +21,12 @@ test "a search that was cut short is mentioned, for each plan" {
   budget = budget_of(["cash 0", "invoice A: 9 early @1 late @5", "bill B: 9 due @2"])
   var result = advice.advise(budget)
   expect write(result).count("a cheaper plan may exist") == 0
+  expect not write(result).contains("best guess")
   result.schedule.is_cheapest = false
   result.fallbacks[0].schedule.is_cheapest = false
   result.early_plans[0].schedule.is_cheapest = false
   expect write(result).count("a cheaper plan may exist") == 3
+  expect write(result).contains("This is a best guess")
 }
 
 test "a skipped purchase has its reason" {
