@@ -97,3 +97,8 @@ test "amounts that could overflow are refused" {
   expect mistake_in("{start}{line}")
     == "the amounts and possible fees add up to more than 1,000,000,000,000,000.00"
 }
+
+test "a misspelled word in a bill isn't ignored" {
+  expect mistake_in_third_line("bill A: 5 due 1970-01-02 esential")
+    == "3: expected due, grace, fee, daily, split, essential, normal or optional, but found 'esential'"
+}

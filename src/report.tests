@@ -65,3 +65,9 @@ test "any budget gets a whole report, which gives a reason for chasing" (seed: u
   text = write(advice.advise(small_budget(seed)))
   expect text.contains("INVOICE MOST WORTH CHASING") and text.ends_with(".\n")
 }
+
+test "a budget with no bills or invoices says so" {
+  text = report_on(["cash 5"])
+  expect text.contains("BILLS\n  There are none.\n")
+  expect text.ends_with("None. No one invoice changes what you can pay.\n")
+}
