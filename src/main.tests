@@ -4,6 +4,9 @@ import server/scenarios { CommandResult, run_command, start_command }
 const march: [u8] = embed "../examples/march.txt"
 const march_report: [u8] = embed "../examples/march.out"
 
+// Budgets in which money runs out. Each NAME.txt has its report in NAME.out.
+const reports = embed "reports/"
+
 fn with_tool(scene: fn()) {
   scenarios.run(main, autostart: false, files: [("march.txt", march.utf8_lossy())], scene)
 }
@@ -14,6 +17,26 @@ test "the example is planned from a file or from standard input" with scenarios 
     expect run_command("march.txt") == expected
     expect run_command("", input: march) == expected
     expect run_command("-", input: march) == expected
+  })
+}
+
+fn report_file(name: Str) -> [u8] {
+  reports.first_where(file => file.0 == name)?.1 else panic("there is no such file")
+}
+
+test "essential bills come first when money runs out" with scenarios {
+  name = each(
+    "split_rent",
+    "whole_rent",
+    "two_essentials",
+    "two_split",
+    "too_little",
+    "fallback",
+    "early",
+  )
+  with_tool(() => {
+    expect run_command("", input: report_file("{name}.txt"))
+      == CommandResult { stdout: report_file("{name}.out").utf8_lossy() }
   })
 }
 
