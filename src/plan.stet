@@ -138,6 +138,30 @@ pub fn Plan.unpaid(self, importance: Importance) -> Money {
   total
 }
 
+// Whether every essential bill that's left unpaid is out of reach, even with the money that this
+// plan leaves idle or spends on other kinds of bill. Payments before a revision can't be undone.
+pub fn Plan.puts_essentials_first(self) -> Bool {
+  var within_reach = Funds(@budget.today, @funds.headroom, @funds.arrivals)
+  for payment in @funds.payments {
+    if @budget.bills[payment.bill].importance is :essential or is_past(payment, @revised_on) {
+      if not within_reach.try_spend(payment) { panic("fewer payments always fit") }
+    }
+  }
+
+  // Fees never fall, so the best chances are the first day and the days on which money arrives.
+  start: Int = @revised_on else @budget.today
+  days = [start] + @funds.arrivals.map(arrival => Int(arrival.day)).filter(day => day > start)
+  for day in days {
+    spare = within_reach.spare_on(day)
+    for at, bill in @budget.bills {
+      if bill.importance is not :essential or @accounts[at].unpaid == 0 { continue }
+      if spare >= @owed_on(at, day) or (bill.can_split and spare > 0) { return false }
+    }
+  }
+
+  true
+}
+
 pub fn Plan.cost(self) -> Cost {
   var total = Cost {}
   for at, bill in @budget.bills {

@@ -1,3 +1,6 @@
+import random
+import ./samples { last_day, model_shortchanges_essentials, short_budget }
+
 // There's 100 to spend at first, and 500 more from day 20.
 fn plan_for(bills: List<Bill>) -> Plan {
   invoices: List<Invoice> = [Invoice { name: "Acme", amount: 500, early: 5, late: 20 }]
@@ -39,4 +42,23 @@ test "nothing optional is bought before a late bill is settled" {
   expect plan.try_pay(Payment { bill: 0, day: 20, amount: 333 })
   expect not plan.try_pay(Payment { bill: 1, day: 19, amount: 10 })
   expect plan.try_pay(Payment { bill: 1, day: 20, amount: 10 })
+}
+
+test "the check that essential bills come first agrees with the model, on any payments" (
+  seed: u64,
+) {
+  var rng = random.new(seed)
+  budget = short_budget(seed, 4)
+  var plan = Plan(budget, budget.horizon())
+  for _ in 0..20 {
+    (bill, day) = (rng.below(4), rng.below(plan.horizon))
+    amount = if rng.chance(0.5) { plan.owed_on(bill, day) } else { Money.units(1) }
+    if amount > 0 { _ = plan.try_pay(Payment { bill, day, amount }) }
+    expect plan.puts_essentials_first()
+      != model_shortchanges_essentials(budget, plan.funds.payments, 0)
+
+    revision = plan.carried_over(day, budget.invoices) else panic("the invoices are the same")
+    expect revision.puts_essentials_first()
+      != model_shortchanges_essentials(budget, revision.funds.payments, day)
+  }
 }

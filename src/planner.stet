@@ -10,24 +10,29 @@ import ./slack { Slack }
 // A count and not a time, so that a budget gets the same plan on every machine.
 const max_search_steps = 5_000_000
 
-// `is_cheapest` is false if the search was cut short.
-pub data Schedule { plan: Plan, is_cheapest: Bool }
+// `is_cheapest` is false if the search was cut short. Essential bills come first even then.
+pub data Schedule { plan: Plan, is_cheapest: Bool } where plan.puts_essentials_first()
 
 // The plan for when every client pays on the latest date.
-pub fn schedule(budget: Budget) -> Schedule {
+pub fn schedule(budget: Budget, max_steps: Int = max_search_steps) -> Schedule {
   claim result.plan.budget == budget and result.plan.revised_on is none
 
-  complete(Plan(budget, budget.horizon()), budget.today)
+  complete(Plan(budget, budget.horizon()), budget.today, max_steps)
 }
 
 // Plans again from `day` on, now counting on `invoices`. They have to bring the same money before
 // that day as the plan's own do.
-pub fn revise(plan: Plan, day: Day, invoices: [Invoice]) -> Schedule {
+pub fn revise(
+  plan: Plan,
+  day: Day,
+  invoices: [Invoice],
+  max_steps: Int = max_search_steps,
+) -> Schedule {
   claim result.plan.budget == Budget { ..plan.budget, invoices }
   claim result.plan.payments_before(day) == plan.payments_before(day)
 
   past = plan.carried_over(day, invoices) else panic("a revision doesn't change the past")
-  complete(past, day)
+  complete(past, day, max_steps)
 }
 
 spec fn has_same_past(plan: Plan, earlier: Plan, start: Int) -> Bool {
@@ -37,14 +42,14 @@ spec fn has_same_past(plan: Plan, earlier: Plan, start: Int) -> Bool {
 }
 
 // Adds payments from `start` on.
-fn complete(take plan: Plan, start: Day) -> Schedule {
+fn complete(take plan: Plan, start: Day, max_steps: Int) -> Schedule {
   claim has_same_past(result.plan, old plan, start)
 
   paydays = Paydays(plan, start)
   var slack = Slack(paydays.days.map(day => plan.funds.spare_on(day)))
   open = open_bills(plan)
   choices = open.map(bill => choices_for(plan, paydays, bill))
-  answer = search.cheapest(slack, choices, max_search_steps)
+  answer = search.cheapest(slack, choices, max_steps)
   for pick in answer.picks { slack.reserve(pick.period, pick.price) }
 
   // Each bill in turn trades the money that was reserved for it for real payments. Those that can
@@ -57,6 +62,8 @@ fn complete(take plan: Plan, start: Day) -> Schedule {
   }
 
   add_purchases(edit plan, paydays)
+
+  // allow(slow-guard): checking a plan costs far less than searching for it.
   Schedule { plan, is_cheapest: answer.is_cheapest }
 }
 

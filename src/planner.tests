@@ -1,5 +1,6 @@
 import ./samples {
-  budget_of, keeps_the_floor, model_cost, model_least_cost, payments_of, small_budget,
+  budget_of, keeps_the_floor, model_cost, model_least_cost, model_shortchanges_essentials,
+  payments_of, short_budget, small_budget,
 }
 
 fn planned(lines: [Str]) -> Text { payments_of(schedule(budget_of(lines)).plan) }
@@ -59,9 +60,13 @@ test "dates may be far apart, and there may be no bills" {
   expect planned(["cash 0"]) == ""
 }
 
+fn sample_budgets(seed: u64) -> List<Budget> {
+  List.filled_by(10, offset => small_budget(seed +% u64(offset)))
+    + List.filled_by(6, offset => short_budget(seed +% u64(offset), 4))
+}
+
 test "a plan keeps the floor, and costs the least of any that does" (seed: u64) {
-  for offset in 0..10 {
-    budget = small_budget(seed +% u64(offset))
+  for budget in sample_budgets(seed) {
     result = schedule(budget)
     payments = result.plan.funds.payments
     expect result.is_cheapest and keeps_the_floor(budget, payments)
@@ -120,8 +125,7 @@ test "a revision keeps what was paid, and pays only the rest of a bill" {
 }
 
 test "a revision costs the least of any plan with the same past" (seed: u64) {
-  for offset in 0..10 {
-    budget = small_budget(seed +% u64(offset))
+  for offset, budget in sample_budgets(seed) {
     plan = schedule(budget).plan
     day = offset % 6
     invoices =
@@ -132,5 +136,20 @@ test "a revision costs the least of any plan with the same past" (seed: u64) {
     expect keeps_the_floor(revised_budget, payments)
     expect model_cost(budget, payments, plan.horizon)
       == model_least_cost(revised_budget, made, day, plan.horizon)
+  }
+}
+
+test "however soon the search is cut short, no normal bill has money that an essential one could use" (
+  seed: u64,
+) {
+  for offset, max_steps in [0, 0, 0, 10, 50, 200, 1000, 5000] {
+    budget = short_budget(seed +% u64(offset), 6 + 3 * offset)
+    plan = schedule(budget, max_steps).plan
+    expect not model_shortchanges_essentials(budget, plan.funds.payments, 0)
+
+    day = offset % 6
+    revision =
+      revise(plan, day, budget.invoices.filter(invoice => invoice.late != day), max_steps).plan
+    expect not model_shortchanges_essentials(revision.budget, revision.funds.payments, day)
   }
 }

@@ -56,6 +56,35 @@ pub fn small_budget(seed: u64) -> Budget {
   Budget { today: 0, cash, floor: Money.units(rng.between(-2, 5)), invoices, bills }
 }
 
+// A budget with `count` bills, most of them essential, and about half the money that they need.
+pub fn short_budget(seed: u64, count: Int) -> Budget {
+  var rng = random.new(seed), invoices = List<Invoice>(), bills = List<Bill>()
+  for at in 0..rng.between(0, 3) {
+    late = rng.between(0, last_day)
+    amount = Money.units(rng.between(1, 4 * count))
+    invoices.push(Invoice { name: "Client {at}", amount, early: rng.between(-1, late), late })
+  }
+
+  split_chance = [0.0, 0.1, 0.5][rng.below(3)]
+  for at in 0..count {
+    due = rng.between(-1, last_day - 2)
+    is_essential = rng.chance(0.65)
+    bills.push(Bill {
+      name: "Bill {at}",
+      amount: Money.units(rng.between(1, if is_essential { 15 } else { 5 })),
+      due,
+      grace_end: due + rng.below(3),
+      late_fee: Money.units(rng.below(4)),
+      daily_fee: Money.units(rng.below(2)),
+      importance: if is_essential { :essential } else { :normal },
+      can_split: rng.chance(split_chance),
+    })
+  }
+
+  cash = Money.units(rng.between(0, 5 * count))
+  Budget { today: 0, cash, floor: Money.units(rng.between(-2, 2)), invoices, bills }
+}
+
 // Whether no payment goes below the floor when each client pays on the latest date.
 pub fn keeps_the_floor(budget: Budget, payments: [Payment]) -> Bool {
   var cash = budget.cash
@@ -95,15 +124,23 @@ pub fn model_settled_on(budget: Budget, payments: [Payment], bill: Int) -> Int? 
   }
 }
 
-// Fees, unpaid bills, late bills and days late: first for essential bills, and then for normal
-// ones.
+fn model_paid(payments: [Payment], bill: Int) -> Money {
+  payments.filter(payment => payment.bill == bill).sum(payment => payment.amount)
+}
+
+// The cents left unpaid on essential bills. Then fees, unpaid bills, late bills and days late:
+// first for essential bills, and then for normal ones.
 pub fn model_cost(budget: Budget, payments: [Payment], horizon: Int) -> List<Int> {
-  var totals = List.filled(8, 0)
+  var totals = List.filled(9, 0)
   for at, bill in budget.bills {
     if bill.importance is :optional { continue }
-    first = if bill.importance is :essential { 0 } else { 4 }
+    first = if bill.importance is :essential { 1 } else { 5 }
     settled_on = model_settled_on(budget, payments, at)
     day = settled_on else horizon
+    if bill.importance is :essential {
+      totals[0] += (bill.amount + model_fees(bill, day) - model_paid(payments, at)).units
+    }
+
     totals[first] += model_fees(bill, day).units
     if settled_on is none { totals[first + 1] += 1 }
     if day > bill.grace_end {
@@ -116,12 +153,12 @@ pub fn model_cost(budget: Budget, payments: [Payment], horizon: Int) -> List<Int
 }
 
 // The least cost of any way to settle each bill on some day from `start` on, or never, after the
-// payments that were `made`.
+// payments that were `made`. What's left over may go toward a bill that can be split.
 pub fn model_least_cost(budget: Budget, made: [Payment], start: Int, horizon: Int) -> List<Int> {
   var ways: List<List<Payment>> = [copy made]
   for at, bill in budget.bills {
     if bill.importance is :optional or model_settled_on(budget, made, at) is not none { continue }
-    paid = made.filter(payment => payment.bill == at).sum(payment => payment.amount)
+    paid = model_paid(made, at)
     for way in copy ways {
       for day in start..horizon {
         longer =
@@ -131,5 +168,42 @@ pub fn model_least_cost(budget: Budget, made: [Payment], start: Int, horizon: In
     }
   }
 
+  for at, bill in budget.bills {
+    if not bill.can_split { continue }
+    owed = bill.amount + model_fees(bill, horizon - 1) - model_paid(made, at)
+    for way in copy ways {
+      if model_settled_on(budget, way, at) is not none { continue }
+      left_over = budget.cash
+        - budget.floor
+        + budget.invoices.sum(invoice => invoice.amount)
+        - way.sum(payment => payment.amount)
+      if left_over > 0 {
+        ways.push(way + [Payment { bill: at, day: horizon - 1, amount: min(left_over, owed) }])
+      }
+    }
+  }
+
   ways.map(way => model_cost(budget, way, horizon)).min() else panic("paying nothing is a way")
+}
+
+// Whether an essential bill that's left unpaid could be paid, or a cent of it if it can be split,
+// by dropping the payments on other kinds of bill from `start` on.
+pub fn model_shortchanges_essentials(budget: Budget, payments: [Payment], start: Int) -> Bool {
+  kept = payments.filter(payment => {
+    payment.day < start or budget.bills[payment.bill].importance is :essential
+  })
+
+  for at, bill in budget.bills {
+    if bill.importance is not :essential or model_settled_on(budget, kept, at) is not none {
+      continue
+    }
+
+    for day in start..=last_day {
+      owed = bill.amount + model_fees(bill, day) - model_paid(kept, at)
+      amount = if bill.can_split { Money.units(1) } else { owed }
+      if keeps_the_floor(budget, kept + [Payment { bill: at, day, amount }]) { return true }
+    }
+  }
+
+  false
 }
