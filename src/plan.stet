@@ -155,7 +155,8 @@ pub fn Plan.puts_essentials_first(self) -> Bool {
     spare = within_reach.spare_on(day)
     for at, bill in @budget.bills {
       if bill.importance is not :essential or @accounts[at].unpaid == 0 { continue }
-      if spare >= @owed_on(at, day) or (bill.can_split and spare > 0) { return false }
+      least_payment = if bill.can_split { Money.units(1) } else { @owed_on(at, day) }
+      if spare >= least_payment { return false }
     }
   }
 

@@ -44,6 +44,14 @@ test "nothing optional is bought before a late bill is settled" {
   expect plan.try_pay(Payment { bill: 1, day: 20, amount: 10 })
 }
 
+test "installments may pass a bill's amount and still leave some of its fees out of reach" {
+  var plan = plan_for([Bill { ..rent, amount: 590, importance: :essential, can_split: true }])
+  expect plan.try_pay(Payment { bill: 0, day: 20, amount: 599.99 })
+  expect not plan.puts_essentials_first()
+  expect plan.try_pay(Payment { bill: 0, day: 20, amount: 0.01 })
+  expect plan.accounts[0].unpaid == 24 and plan.puts_essentials_first()
+}
+
 test "the check that essential bills come first agrees with the model, on any payments" (
   seed: u64,
 ) {
