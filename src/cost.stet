@@ -1,4 +1,4 @@
-// How bad a plan's lateness is. Costs compare field by field, so the order of the fields is the
+// How bad a plan is. Costs compare field by field, so the order of the fields is the
 // order of what matters.
 import ./budget { Bill, Day }
 import ./money { Money }
@@ -10,13 +10,18 @@ pub data Lateness {
   days_late: Int = 0,
 }
 
-pub data Cost { essential: Lateness = Lateness {}, normal: Lateness = Lateness {} }
+pub data Cost {
+  unpaid_essentials: Money = 0,  // This includes their fees.
+  essential: Lateness = Lateness {},
+  normal: Lateness = Lateness {},
+}
 
 Lateness is Ordered
 Cost is Ordered
 
-// The cost of settling a bill on a day, or never. Skipping a purchase isn't lateness.
-pub fn Cost.of(bill: Bill, settled_on: Day?, horizon: Int) -> Cost {
+// The cost of settling a bill on a day, or never, after `paid` has gone toward it. Skipping a
+// purchase isn't lateness.
+pub fn Cost.of(bill: Bill, settled_on: Day?, horizon: Int, paid: Money = 0) -> Cost {
   day: Int = settled_on else horizon
   days_late = bill.days_late(day)
   lateness = Lateness {
@@ -26,8 +31,9 @@ pub fn Cost.of(bill: Bill, settled_on: Day?, horizon: Int) -> Cost {
     days_late,
   }
 
+  unpaid = if settled_on is none { bill.amount + lateness.fees - paid } else { Money(0) }
   match bill.importance {
-    :essential => Cost { essential: lateness }
+    :essential => Cost { unpaid_essentials: unpaid, essential: lateness }
     :normal => Cost { normal: lateness }
     :optional => Cost {}
   }
@@ -43,7 +49,11 @@ pub fn Lateness.plus(self, other: Lateness) -> Lateness {
 }
 
 pub fn Cost.plus(self, other: Cost) -> Cost {
-  Cost { essential: @essential.plus(other.essential), normal: @normal.plus(other.normal) }
+  Cost {
+    unpaid_essentials: @unpaid_essentials + other.unpaid_essentials,
+    essential: @essential.plus(other.essential),
+    normal: @normal.plus(other.normal),
+  }
 }
 
 pub fn Cost.overall(self) -> Lateness { @essential.plus(@normal) }
@@ -53,6 +63,11 @@ test "a day's lateness on an essential bill outweighs any fee on a normal one" {
   rent = Bill { ..card, late_fee: 0, importance: :essential }
   expect Cost.of(rent, 0, 9) == Cost {}
   expect Cost.of(rent, 1, 9) > Cost.of(card, none, 9)
+}
+
+test "a cent unpaid on an essential bill outweighs any fee that's paid" {
+  rent = Bill { name: "Rent", amount: 10, due: 0, grace_end: 0, importance: :essential }
+  expect Cost.of(rent, none, 9, paid: 9.99) > Cost.of(Bill { ..rent, late_fee: 1_000_000 }, 8, 9)
 }
 
 test "one fee outweighs any number of free days" {

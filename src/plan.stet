@@ -166,7 +166,8 @@ pub fn Plan.puts_essentials_first(self) -> Bool {
 pub fn Plan.cost(self) -> Cost {
   var total = Cost {}
   for at, bill in @budget.bills {
-    total = total.plus(Cost.of(bill, @accounts[at].settled_on(), @horizon))
+    account = @accounts[at]
+    total = total.plus(Cost.of(bill, account.settled_on(), @horizon, account.paid))
   }
 
   total

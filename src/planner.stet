@@ -50,14 +50,22 @@ fn complete(take plan: Plan, start: Day, max_steps: Int) -> Schedule {
   open = open_bills(plan)
   choices = open.map(bill => choices_for(plan, paydays, bill))
   answer = search.cheapest(slack, choices, max_steps)
-  for pick in answer.picks { slack.reserve(pick.period, pick.price) }
+  var picks = answer.picks
+  for pick in picks { slack.reserve(pick.period, pick.price) }
+
+  // What's left over is reserved too, if an essential bill can take it in installments.
+  if first_to_absorb(plan, open, picks) is some(at) {
+    picks[at].period = paydays.days.size - 1
+    picks[at].price = slack.left_over()
+    slack.reserve(picks[at].period, picks[at].price)
+  }
 
   // Each bill in turn trades the money that was reserved for it for real payments. Those that can
   // be split go last, so that an installment doesn't keep a whole bill from its due date.
   var turns = List.filled_by(open.size, at => at)
   turns.sort_by(at => turn_order(plan.budget.bills[open[at]]))
   for at in turns {
-    slack.release(answer.picks[at].period, answer.picks[at].price)
+    slack.release(picks[at].period, picks[at].price)
     pay_soonest(edit plan, edit slack, paydays, open[at])
   }
 
@@ -65,6 +73,15 @@ fn complete(take plan: Plan, start: Day, max_steps: Int) -> Schedule {
 
   // allow(slow-guard): checking a plan costs far less than searching for it.
   Schedule { plan, is_cheapest: answer.is_cheapest }
+}
+
+// Of the essential bills that can be split and are never paid off, the one that's due first, and
+// then listed first. The result is a position in `open`.
+fn first_to_absorb(plan: Plan, open: [Size], picks: [Choice]) -> Size? {
+  List
+    .filled_by(open.size, at => at)
+    .filter(at => picks[at].can_absorb > 0)
+    .min_by(at => (plan.budget.bills[open[at]].due, open[at]))
 }
 
 fn turn_order(bill: Bill) -> (Bool, Int, Int) { (bill.can_split, Int(bill.importance), bill.due) }
@@ -106,16 +123,21 @@ fn open_bills(plan: Plan) -> List<Size> {
 
 fn choices_for(plan: Plan, paydays: Paydays, bill: Size) -> Choices {
   terms = plan.budget.bills[bill]
+  account = plan.accounts[bill]
+  is_essential = terms.importance is :essential
   var choices = paydays.chances_from(terms.grace_end).map(day => Choice {
     period: paydays.period_of(day),
     price: plan.owed_on(bill, day),
     cost: Cost.of(terms, day, plan.horizon),
+    is_essential,
   })
 
   choices.push(Choice {
     period: paydays.days.size,
     price: 0,
-    cost: Cost.of(terms, none, plan.horizon),
+    cost: Cost.of(terms, none, plan.horizon, account.paid),
+    is_essential,
+    can_absorb: if is_essential and terms.can_split { account.unpaid } else { 0 },
   })
 
   choices

@@ -221,6 +221,7 @@ fn measures(plan: Plan) -> Map<Text, Text> {
   })
 
   Map.of_pairs([
+    ("Unpaid essential amounts", show(cost.unpaid_essentials)),
     ("Late essential bills", "{cost.essential.late_bills}"),
     ("Days late on essential bills", "{cost.essential.days_late}"),
     ("Fees on essential bills", show(cost.essential.fees)),

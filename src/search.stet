@@ -6,7 +6,13 @@ import ./money { Money }
 import ./slack { Slack }
 
 // One way to settle a bill. `price` includes its fees.
-pub data Choice { period: Size, price: Money, cost: Cost }
+pub data Choice {
+  period: Size,
+  price: Money,
+  cost: Cost,
+  is_essential: Bool = false,
+  can_absorb: Money = 0,  // How much of `cost.unpaid_essentials` installments could pay.
+}
 
 // A bill's choices: one for each period from the last in which it's on time, and then "never".
 // Neither the price nor the cost may fall from one period to the next.
@@ -15,14 +21,61 @@ pub type Choices = List<Choice>
 pub data Answer { picks: List<Choice>, is_cheapest: Bool }
 
 // The answer is never worse than giving each bill in turn its soonest choice that fits, so the
-// bills that matter most should come first.
+// bills that matter most should come first, and the essential ones have to. The money that's left
+// over is counted as going to the picks that can absorb it.
 pub fn cheapest(slack: Slack, bills: [Choices], max_steps: Int) -> Answer {
   useful = without_needless_delays(slack, bills)
+  first = first_fit(slack, useful)
+  if first.all(pick => pick.cost.unpaid_essentials == 0) {
+    return search_from(slack, useful, first, max_steps)
+  }
+
+  // Money may run out. The essential bills are searched alone first, so that they come first even
+  // if a search is cut short.
+  count = first.count(pick => pick.is_essential)
+  alone = search_from(slack, useful[..count], copy first[..count], max_steps)
+  essential = brought_forward(slack, useful[..count], alone.picks)
+  if essential.any(pick => pick.can_absorb > 0) {
+    never_paid = bills[count..].map(choices => choices[choices.size - 1])
+    return Answer { picks: essential + never_paid, is_cheapest: alone.is_cheapest }
+  }
+
+  var rest = slack
+  for pick in essential { rest.reserve(pick.period, pick.price) }
+  if not alone.is_cheapest {
+    normal = cheapest(rest, bills[count..], max_steps).picks
+    return Answer { picks: essential + normal, is_cheapest: false }
+  }
+
+  // Other picks that are as good for the essential bills may be better for the normal ones.
+  search_from(slack, useful, essential + first_fit(rest, useful[count..]), max_steps)
+}
+
+fn search_from(slack: Slack, bills: [Choices], take known: List<Choice>, max_steps: Int) -> Answer {
   var steps_left = max_steps
-  answer = improve(slack, useful, first_fit(slack, useful), edit steps_left)
+  answer = improve(slack, bills, known, 0, edit steps_left)
   if answer.is_cheapest { return answer }
 
-  Answer { picks: improve_in_groups(slack, useful, answer.picks, max_steps), is_cheapest: false }
+  Answer { picks: improve_in_groups(slack, bills, answer.picks, max_steps), is_cheapest: false }
+}
+
+// A search that's cut short may leave a bill waiting for money that's there. This moves bills to
+// their soonest choices that fit, until the fees that it saves make room for no more.
+fn brought_forward(take slack: Slack, bills: [Choices], take picks: List<Choice>) -> List<Choice> {
+  for pick in picks { slack.reserve(pick.period, pick.price) }
+
+  loop {
+    var has_moved = false
+    for at, choices in bills {
+      slack.release(picks[at].period, picks[at].price)
+      soonest = choices[soonest_fit(slack, choices)]
+      slack.reserve(soonest.period, soonest.price)
+      if soonest.period < picks[at].period { has_moved = true }
+      picks[at] = soonest
+    }
+
+    if not has_moved { return picks }
+  }
 }
 
 const group_size = 12
@@ -42,7 +95,9 @@ fn improve_in_groups(
   while steps_left > 0 {
     group = rng.sample(contested, min(group_size, contested.size)).sorted()
     for at in group { slack.release(picks[at].period, picks[at].price) }
-    answer = improve(slack, group.map(at => bills[at]), group.map(at => picks[at]), edit steps_left)
+    known = group.map(at => picks[at])
+    others_absorb = picks.sum(pick => pick.can_absorb) - known.sum(pick => pick.can_absorb)
+    answer = improve(slack, group.map(at => bills[at]), known, others_absorb, edit steps_left)
     for member, pick in answer.picks {
       picks[group[member]] = pick
       slack.reserve(pick.period, pick.price)
@@ -68,11 +123,15 @@ fn without_needless_delays(slack: Slack, bills: [Choices]) -> List<Choices> {
   }))
 }
 
+fn soonest_fit(slack: Slack, choices: [Choice]) -> Size {
+  choices.find_where(choice => slack.fits(choice.period, choice.price))
+    else panic("a bill's last choice always fits")
+}
+
 fn first_fit(take slack: Slack, bills: [Choices]) -> List<Choice> {
   var picks = List<Choice>()
   for choices in bills {
-    pick = choices.first_where(choice => slack.fits(choice.period, choice.price))
-      else panic("a bill's last choice always fits")
+    pick = choices[soonest_fit(slack, choices)]
     slack.reserve(pick.period, pick.price)
     picks.push(pick)
   }
@@ -86,15 +145,25 @@ fn total_cost(picks: [Choice]) -> Cost {
   total
 }
 
-// Looks for picks that cost less than `known`, by branch and bound.
+// The cost once the money that's `left_over` has gone to the bills that can absorb it.
+fn after_installments(cost: Cost, can_absorb: Money, left_over: Money) -> Cost {
+  Cost { ..cost, unpaid_essentials: cost.unpaid_essentials - min(can_absorb, left_over) }
+}
+
+// Looks for picks that cost less than `known`, by branch and bound. `others_absorb` is what the
+// bills outside this search can absorb.
 fn improve(
   slack: Slack,
   bills: [Choices],
   take known: List<Choice>,
+  others_absorb: Money,
   edit steps_left: Int,
 ) -> Answer {
-  var search = Search { slack, best_cost: total_cost(known), best: known, steps_left }
-  is_cheapest = search.explore(bills, Cost {})
+  can_absorb = others_absorb + known.sum(pick => pick.can_absorb)
+  left_over = slack.left_over() - known.sum(pick => pick.price)
+  best_cost = after_installments(total_cost(known), can_absorb, left_over)
+  var search = Search { slack, best_cost, best: known, steps_left }
+  is_cheapest = search.explore(bills, Cost {}, others_absorb)
   steps_left = search.steps_left
   Answer { picks: search.best, is_cheapest }
 }
@@ -109,11 +178,12 @@ type Search {
 
 // Tries every way to settle the `undecided` bills. Returns false if it ran out of steps. Each level
 // takes a step for each bill below it, so the depth is at most the square root of twice the steps.
-fn Search.explore(edit self, undecided: [Choices], cost: Cost) -> Bool {
-  if @lower_bound(undecided, cost) >= @best_cost { return true }
+fn Search.explore(edit self, undecided: [Choices], cost: Cost, can_absorb: Money) -> Bool {
+  bound = @lower_bound(undecided, cost, can_absorb)
+  if bound >= @best_cost { return true }
   if undecided.is_empty() {
     @best = @picks
-    @best_cost = cost
+    @best_cost = bound
     return true
   }
 
@@ -122,7 +192,7 @@ fn Search.explore(edit self, undecided: [Choices], cost: Cost) -> Bool {
     if not @slack.fits(choice.period, choice.price) { continue }
     @slack.reserve(choice.period, choice.price)
     @picks.push(choice)
-    is_finished = @explore(undecided[1..], cost.plus(choice.cost))
+    is_finished = @explore(undecided[1..], cost.plus(choice.cost), can_absorb + choice.can_absorb)
     _ = @picks.pop()
     @slack.release(choice.period, choice.price)
     if not is_finished { return false }
@@ -131,15 +201,18 @@ fn Search.explore(edit self, undecided: [Choices], cost: Cost) -> Bool {
   true
 }
 
-// The total cost if each undecided bill could have all of the remaining money to itself.
-fn Search.lower_bound(edit self, undecided: [Choices], cost: Cost) -> Cost {
-  var bound = cost
+// The total cost if each undecided bill could have all of the remaining money to itself. But if the
+// essential ones need more than there is between them, at least the difference is left unpaid, so
+// `left_over` may be negative.
+fn Search.lower_bound(edit self, undecided: [Choices], cost: Cost, can_absorb: Money) -> Cost {
+  var bound = cost, absorbable = can_absorb, left_over = @slack.left_over()
   for choices in undecided {
-    at = choices.find_where(choice => @slack.fits(choice.period, choice.price))
-      else panic("a bill's last choice always fits")
+    at = soonest_fit(@slack, choices)
     bound = bound.plus(choices[at].cost)
+    absorbable += choices[at].can_absorb
+    if choices[at].is_essential { left_over -= choices[at].price }
     @steps_left -= at + 1
   }
 
-  bound
+  after_installments(bound, absorbable, left_over)
 }

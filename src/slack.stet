@@ -12,6 +12,9 @@ pub fn Slack.available(self, period: Size) -> Money {
   @left[period..].min() else panic("there is no such period")
 }
 
+// What's still there at the end of the last period.
+pub fn Slack.left_over(self) -> Money { @available(@left.size - 1) }
+
 // The period after the last one stands for "never", and anything fits there.
 pub fn Slack.fits(self, period: Size, price: Money) -> Bool {
   @left[period..].all(left => left >= price)
