@@ -1,4 +1,5 @@
-import ./samples { budget_of }
+import ./budget { Invoice }
+import ./samples { budget_of, model_cost, model_least_cost, short_budget }
 
 fn chase_for(lines: [Str]) -> Text {
   chase = advise(budget_of(lines)).chase() else return "none"
@@ -52,4 +53,37 @@ test "an invoice may be worth chasing only for a purchase, or not at all" {
   acme = "invoice Acme: 100 early @1 late @9"
   expect chase_for(["cash 0", acme, "bill Lamp: 50 due @2 optional"]) == "gain Acme"
   expect chase_for(["cash 50", acme, "bill Rent: 50 due @2"]) == "none"
+}
+
+test "when money runs out, the model agrees on which early payments help, and which helps most" (
+  seed: u64,
+) {
+  for offset in 0..6 {
+    budget = short_budget(seed +% u64(offset), 3)
+    advice = advise(budget)
+    calendar = advice.schedule.plan
+    var gains = List<List<Int>>()
+    for at, invoice in budget.invoices {
+      day = max(invoice.early, 0)
+      var sooner = copy budget
+      sooner.invoices[at] = Invoice { ..invoice, late: day }
+      least = model_least_cost(sooner, calendar.payments_before(day), day, calendar.horizon)
+      offered = advice.early_plans.first_where(early => early.invoice == invoice)
+      helps = least < cost_by_model(advice.schedule)
+      expect offered.map(early => cost_by_model(early.schedule)) == if helps { least } else { none }
+      if helps { gains.push(least) }
+    }
+
+    chased: List<Int>? = if advice.chase() is some(:for_gain(early)) {
+      cost_by_model(early.schedule)
+    } else {
+      none
+    }
+
+    expect chased == gains.min()
+  }
+}
+
+fn cost_by_model(schedule: Schedule) -> List<Int> {
+  model_cost(schedule.plan.budget, schedule.plan.funds.payments, schedule.plan.horizon)
 }

@@ -1,6 +1,6 @@
 import ./samples {
-  budget_of, keeps_the_floor, model_cost, model_least_cost, model_shortchanges_essentials,
-  payments_of, short_budget, small_budget,
+  budget_of, keeps_the_floor, model_cost, model_least_cost, model_settled_on,
+  model_shortchanges_essentials, payments_of, short_budget, small_budget,
 }
 
 fn planned(lines: [Str]) -> Text { payments_of(schedule(budget_of(lines)).plan) }
@@ -48,6 +48,35 @@ test "what there's no money for is left unpaid" {
   plan = schedule(budget).plan
   expect payments_of(plan) == "Tax 300.00 @5"
   expect plan.accounts.map(account => "{account.unpaid}") == ["610.00", "400.00"]
+}
+
+test "an essential bill that's never paid off gets each payday's money as soon as it can be spared" {
+  expect planned([
+    "cash 300",
+    "invoice Beta: 50 late @12",
+    acme,
+    "bill Card: 1 due @1 fee 500",
+    "bill Tax: 5000 due @5 essential split",
+    "bill Rent: 200 due @10 essential",
+  ]) == "Tax 100.00 @5, Rent 200.00 @10, Tax 50.00 @12, Tax 1000.00 @20"
+}
+
+test "of those that are never paid off, the money goes to the one due first, and then listed first" {
+  tax = "bill Tax: 900 due @5 grace 9 essential split"
+  expect planned(["cash 100", "bill Rent: 900 due @6 fee 50 essential split", tax])
+    == "Tax 100.00 @5"
+  expect planned(["cash 100", tax, "bill Rent: 900 due @5 fee 50 essential split"])
+    == "Tax 100.00 @5"
+}
+
+test "two smaller essential bills are paid instead of a large one, if that leaves less unpaid" {
+  expect planned([
+    "cash 100",
+    "bill Rent: 90 due @1 fee 4 essential",
+    "bill Power: 50 due @2 essential",
+    "bill Water: 45 due @3 essential",
+    "bill Card: 5 due @4",
+  ]) == "Power 50.00 @2, Water 45.00 @3, Card 5.00 @4"
 }
 
 test "an overdue bill is paid today, with its fees so far" {
@@ -151,5 +180,37 @@ test "however soon the search is cut short, no normal bill has money that an ess
     revision =
       revise(plan, day, budget.invoices.filter(invoice => invoice.late != day), max_steps).plan
     expect not model_shortchanges_essentials(revision.budget, revision.funds.payments, day)
+  }
+}
+
+test "only the first bill that's never paid off gets installments, and no cent could go sooner" (
+  seed: u64,
+) {
+  for offset, max_steps in [0, 50, 5000, 5000] {
+    budget = short_budget(seed +% u64(offset), 8)
+    payments = schedule(budget, max_steps).plan.funds.payments
+    unsettled = List.filled_by(8, at => at).filter(at => {
+      bill = budget.bills[at]
+      bill.importance is :essential
+        and bill.can_split
+        and model_settled_on(budget, payments, at) is none
+    })
+
+    first = unsettled.min_by(at => (budget.bills[at].due, at)) else continue
+    due = max(budget.bills[first].due, 0)
+    for at, payment in payments {
+      expect budget.bills[payment.bill].importance is :essential
+      if not unsettled.has(payment.bill) { continue }
+      expect payment.bill == first and payment.day >= due
+      if payment.day == due { continue }
+
+      var sooner = payments + [Payment { bill: first, day: payment.day - 1, amount: 0.01 }]
+      _ = sooner.remove(at)
+      if payment.amount > 0.01 {
+        sooner.push(Payment { ..payment, amount: payment.amount - 0.01 })
+      }
+
+      expect not keeps_the_floor(budget, sooner)
+    }
   }
 }

@@ -82,3 +82,34 @@ test "with any number of steps, the answer is affordable and no worse than the f
   expect total_cost(picks) <= total_cost(first_fit(Slack(totals), bills))
   for at, pick in picks { expect bills[at].has(pick) }
 }
+
+// An essential bill that's on time only in period 0, of two.
+fn essential_choices(amount: Money, fee: Money) -> Choices {
+  late = Cost { essential: Lateness { fees: fee, days_late: 1 } }
+  on_time = Choice { period: 0, price: amount, cost: Cost {}, is_essential: true }
+  [
+    on_time,
+    Choice { ..on_time, period: 1, price: amount + fee, cost: late },
+    Choice {
+      ..on_time,
+      period: 2,
+      price: 0,
+      cost: Cost { ..late, unpaid_essentials: amount + fee },
+    },
+  ]
+}
+
+test "a fee that's saved by bringing one bill forward can pay for an earlier one" {
+  bills = [essential_choices(5, 0), essential_choices(4, 3)]
+  picks = brought_forward(Slack([4, 9]), bills, [bills[0][2], bills[1][1]])
+  expect picks.map(pick => pick.period) == [1, 0]
+}
+
+// Paying either essential bill costs the same, but only the second leaves money in period 0.
+test "a tie between essential bills is decided by the normal ones" {
+  sooner = essential_choices(10, 0)
+  later: Choices = [Choice { ..sooner[0], period: 1 }, sooner[2]]
+  normal = Sample { period: 0, amount: 4, fee: 1, is_essential: false }.choices(2)
+  answer = cheapest(Slack([10, 16]), [sooner, later, normal], 1000)
+  expect answer.is_cheapest and answer.picks.map(pick => pick.period) == [2, 1, 0]
+}
