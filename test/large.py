@@ -30,9 +30,10 @@ def cents(text):
     return int(re.sub("[,.]", "", text))
 
 
-def random_bill(rng, days):
+def random_bill(rng, days, split_chance):
     importance = rng.choice(["essential"] * 2 + ["normal"] * 5 + ["optional"])
-    terms = (rng.choice([0, 500, 3500]), rng.choice([0, 0, 75]), importance, rng.random() < 0.3)
+    fees = (rng.choice([0, 500, 3500]), rng.choice([0, 0, 75]))
+    terms = (*fees, importance, rng.random() < split_chance)
     if importance == "optional":
         terms = (0, 0, importance, False)
     return Bill(rng.randint(1000, 90_000), rng.randint(0, days), rng.choice([0, 5, 40]), *terms)
@@ -56,10 +57,11 @@ def table(report, heading):
     return [re.split(" {2,}", line.strip()) for line in lines[1:]]
 
 
-def check(seed, bill_count, invoice_count, days):
+# `income` is a percentage. At 100, the invoices can pay nearly all of the bills.
+def check(seed, bill_count, invoice_count, days, income=100, split_chance=0.3):
     rng = random.Random(seed)
-    bills = {f"B{at}": random_bill(rng, days) for at in range(bill_count)}
-    share = sum(bill.amount for bill in bills.values()) // invoice_count
+    bills = {f"B{at}": random_bill(rng, days, split_chance) for at in range(bill_count)}
+    share = sum(bill.amount for bill in bills.values()) * income // 100 // invoice_count
     invoices = {
         f"C{at}": Invoice(rng.randint(share // 2, share * 5 // 4), rng.randint(0, days + 25))
         for at in range(invoice_count)
@@ -82,7 +84,7 @@ def check(seed, bill_count, invoice_count, days):
 
     rows = table(report, "BILLS")
     assert [row[0] for row in rows] == list(bills)
-    late_essentials = []
+    late_essentials, unpaid_essentials = [], []
     for name, _, _, amount, fees, paid, unpaid, _ in rows:
         bill, parts = bills[name], installments[name]
         assert cents(amount) == bill.amount and cents(paid) == sum(part for _, part in parts)
@@ -94,10 +96,27 @@ def check(seed, bill_count, invoice_count, days):
             assert cents(fees) == (bill.fee + bill.daily * days_late if days_late > 0 else 0)
         if bill.importance == "essential" and days_late > 0:
             late_essentials.append(settled_on)
+        if bill.importance == "essential" and cents(unpaid) > 0:
+            unpaid_essentials.append(bill)
 
     for name, bill in bills.items():
         if bill.importance == "optional":
             assert all(day >= settled for day, _ in installments[name] for settled in late_essentials)
+
+    # No unpaid essential bill could have had the money that the essential bills don't take.
+    changes = [(late, amount) for amount, late in invoices.values()] + [
+        (day, -part)
+        for name, bill in bills.items() if bill.importance == "essential"
+        for day, part in installments[name]
+    ]
+    spare = float("inf")
+    for day in reversed(range(days + 41)):
+        balance = opening_cash + sum(change for when, change in changes if when <= day)
+        spare = min(spare, balance - FLOOR)
+        for bill in unpaid_essentials:
+            days_late = day - bill.due - bill.grace
+            owed = bill.amount + (bill.fee + bill.daily * days_late if days_late > 0 else 0)
+            assert spare < (1 if bill.can_split else owed)
 
     # An essential bill is late only if the essential bills alone are more than she can pay in time.
     essentials = [bill for bill in bills.values() if bill.importance == "essential"]
@@ -110,4 +129,6 @@ def check(seed, bill_count, invoice_count, days):
 
 for seed in range(30):
     check(seed, bill_count=25, invoice_count=5, days=60)
+    check(seed, bill_count=60, invoice_count=5, days=60, income=15, split_chance=seed % 2 * 0.3)
 check(0, bill_count=1000, invoice_count=100, days=365)
+check(0, bill_count=1000, invoice_count=100, days=365, income=20, split_chance=0)
