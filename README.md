@@ -40,11 +40,22 @@ An invoice needs a `late` date, and its client is its name up to any parenthesis
 | `essential`, `normal` | Essential bills come first. The default is normal. |
 | `optional` | It's a purchase, made between its due date and the end of its grace, or skipped. |
 
-When something has to be late, essential bills get the best plan that they can, and normal bills the
-best after that. Best means the lowest fees, then the fewest bills unpaid, the fewest late, and the
-fewest days late. With more than about 25 bills and tight money, there may be too many choices to
-try. The report then says so, and gives the best plan that it found. 1,000 bills and 100 invoices
-take about five seconds.
+## The best plan
+
+The best plan leaves the least money unpaid on essential bills, fees included. Among plans that tie
+on that, essential bills get the cheapest lateness that they can, and normal bills the cheapest after
+that: the lowest fees, then the fewest bills unpaid, the fewest late, and the fewest days late. The
+same order holds for each fallback and early plan from its day on, and decides whether an early
+payment helps.
+
+- An essential `split` bill that's never paid off gets all the money above the floor that other
+  essential bills don't take, as soon as it can be spared from its due date on. That plan pays no
+  normal bill. If there are several, the money goes to the one due first, and then listed first.
+- Money that's too little for any unpaid essential bill without `split` may still pay normal bills.
+
+With tight money and more than about 25 bills, or a dozen that have no fees, there may be too many
+choices to try. The report then says so, and gives the best plan that it found. 1,000 bills and 100
+invoices take about seven seconds.
 
 ## What's proved
 
@@ -63,11 +74,18 @@ For the calendar, and for each fallback and early plan on the invoices that it c
 
 ## What's only tested
 
-- That bills get paid at all, as soon as they can be, and with the cheapest lateness. The cost is
-  compared with trying every day for every bill, on small generated budgets.
+- That bills get paid at all, as soon as they can be, with the least left unpaid on essential ones
+  and then the cheapest lateness. The cost is compared with trying every day for every bill, on small
+  generated budgets.
+- Which essential bill gets the money that's left over, and when.
 - Which payments depend on a client, and which invoice to chase.
-- Reading the budget and printing the report. test/large.py checks the floor, the sums and the
-  purchases again on the printed calendar and bills, for up to 1,000 bills.
+- Reading the budget and printing the report. test/large.py checks the floor, the sums, the purchases
+  and that essential bills come first on the printed calendar and bills, for up to 1,000 bills.
 
 At run time, each payment that the planner proposes is checked against the proved rules. If a bill's
 payment broke one, the program would stop without printing a plan.
+
+One more rule isn't proved, but is checked in the same way on every plan, even if its search was cut
+short: the money that it leaves idle or spends on normal bills couldn't have paid an unpaid essential
+bill, or any part of one with `split`. That check leaves the other essential payments as they are,
+and doesn't count what was paid before a fallback or an early plan begins.
