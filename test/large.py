@@ -1,17 +1,21 @@
 #!/usr/bin/env python3
 # Runs the built program on generated budgets, up to far more than a freelancer has, and checks the
-# rules on what it prints.
+# rules on what it prints: the calendar, and each fallback and early plan as she would follow it.
 import datetime
 import os
 import random
 import re
 import subprocess
 from collections import defaultdict, namedtuple
+from itertools import accumulate
 
 TODAY = datetime.date(2027, 3, 1)
 FLOOR = 30_000
+NEVER = float("inf")
+DAYS_EARLY = 20
 Invoice = namedtuple("Invoice", "amount late")
 Bill = namedtuple("Bill", "amount due grace fee daily importance can_split")
+Budget = namedtuple("Budget", "cash invoices bills horizon")
 
 
 def date(day):
@@ -39,11 +43,27 @@ def random_bill(rng, days, split_chance):
     return Bill(rng.randint(1000, 90_000), rng.randint(0, days), rng.choice([0, 5, 40]), *terms)
 
 
-def budget_text(cash, invoices, bills):
-    lines = [f"today {TODAY}", f"cash {money(cash)}", f"floor {money(FLOOR)}"]
-    for name, (amount, late) in invoices.items():
-        lines.append(f"invoice {name}: {money(amount)} early {date(late - 20)} late {date(late)}")
-    for name, bill in bills.items():
+# `income` is a percentage. At 100, the invoices can pay nearly all of the bills.
+def random_budget(seed, bill_count, invoice_count, days, income=100, split_chance=0.3, jobs=1):
+    rng = random.Random(seed)
+    bills = {f"B{at}": random_bill(rng, days, split_chance) for at in range(bill_count)}
+    share = sum(bill.amount for bill in bills.values()) * income // 100 // invoice_count
+    invoices = {
+        f"C{at // jobs} (job {at})":
+            Invoice(rng.randint(share // 2, share * 5 // 4), rng.randint(0, days + 25))
+        for at in range(invoice_count)
+    }
+    ends = [bill.due + bill.grace for bill in bills.values() if bill.importance != "optional"]
+    horizon = max(ends + [invoice.late for invoice in invoices.values()]) + 1
+    return Budget(FLOOR + share, invoices, bills, horizon)
+
+
+def budget_text(budget):
+    lines = [f"today {TODAY}", f"cash {money(budget.cash)}", f"floor {money(FLOOR)}"]
+    for name, (amount, late) in budget.invoices.items():
+        early = date(late - DAYS_EARLY)
+        lines.append(f"invoice {name}: {money(amount)} early {early} late {date(late)}")
+    for name, bill in budget.bills.items():
         lines.append(
             f"bill {name}: {money(bill.amount)} due {date(bill.due)} grace {bill.grace}"
             f" fee {money(bill.fee)} daily {money(bill.daily)} {bill.importance}"
@@ -52,83 +72,248 @@ def budget_text(cash, invoices, bills):
     return "\n".join(lines)
 
 
-def table(report, heading):
-    lines = report.split(f"\n{heading}\n")[1].split("\n\n")[0].splitlines()
-    return [re.split(" {2,}", line.strip()) for line in lines[1:]]
+# The rules. A plan maps each bill's name to its payments, as (day, amount), in order.
 
 
-# `income` is a percentage. At 100, the invoices can pay nearly all of the bills.
-def check(seed, bill_count, invoice_count, days, income=100, split_chance=0.3):
-    rng = random.Random(seed)
-    bills = {f"B{at}": random_bill(rng, days, split_chance) for at in range(bill_count)}
-    share = sum(bill.amount for bill in bills.values()) * income // 100 // invoice_count
-    invoices = {
-        f"C{at}": Invoice(rng.randint(share // 2, share * 5 // 4), rng.randint(0, days + 25))
-        for at in range(invoice_count)
-    }
-    opening_cash = FLOOR + share
-    report = subprocess.run(
-        [os.environ["PROGRAM"]], input=budget_text(opening_cash, invoices, bills),
-        text=True, capture_output=True, check=True, timeout=300,
-    ).stdout
+def days_late(bill, day):
+    return max(day - bill.due - bill.grace, 0)
 
-    cash, installments = opening_cash, defaultdict(list)
-    for when, name, amount, balance, *_ in table(report, "CALENDAR")[1:]:
-        if name in invoices:
-            assert invoices[name] == (cents(amount), day_of(when))
-            cash += cents(amount)
-        else:
-            installments[name].append((day_of(when), cents(amount)))
-            cash -= cents(amount)
-        assert cash == cents(balance) and cash >= FLOOR
 
-    rows = table(report, "BILLS")
-    assert [row[0] for row in rows] == list(bills)
-    late_essentials, unpaid_essentials = [], []
-    for name, _, _, amount, fees, paid, unpaid, _ in rows:
-        bill, parts = bills[name], installments[name]
-        assert cents(amount) == bill.amount and cents(paid) == sum(part for _, part in parts)
-        assert cents(paid) + cents(unpaid) == bill.amount + cents(fees)
-        assert bill.can_split or len(parts) <= 1
-        settled_on = parts[-1][0] if cents(unpaid) == 0 else float("inf")
-        days_late = settled_on - bill.due - bill.grace
-        if cents(unpaid) == 0:
-            assert cents(fees) == (bill.fee + bill.daily * days_late if days_late > 0 else 0)
-        if bill.importance == "essential" and days_late > 0:
-            late_essentials.append(settled_on)
-        if bill.importance == "essential" and cents(unpaid) > 0:
-            unpaid_essentials.append(bill)
+def fees_on(bill, day):
+    return bill.fee + bill.daily * days_late(bill, day) if days_late(bill, day) else 0
 
-    for name, bill in bills.items():
+
+def paid_by(payments, day=NEVER):
+    return sum(amount for when, amount in payments if when <= day)
+
+
+def settled_on(bill, payments):
+    last = payments[-1][0] if payments else NEVER
+    return last if payments and paid_by(payments) == bill.amount + fees_on(bill, last) else NEVER
+
+
+# The bill's fees, and what's left unpaid.
+def account(budget, name, payments):
+    bill = budget.bills[name]
+    fees = fees_on(bill, min(settled_on(bill, payments), budget.horizon))
+    return fees, bill.amount + fees - paid_by(payments)
+
+
+# The money above the floor at the end of each day.
+def headroom(budget, payments):
+    changes = defaultdict(int, {0: budget.cash - FLOOR})
+    for amount, late in budget.invoices.values():
+        changes[late] += amount
+    for day, amount in payments:
+        changes[day] -= amount
+    return list(accumulate(changes[day] for day in range(max(*changes, budget.horizon) + 1)))
+
+
+def keeps_the_floor(budget, plan):
+    return min(headroom(budget, [part for parts in plan.values() for part in parts])) >= 0
+
+
+# Lower is better, in README.md's order, with the purchases that are skipped last.
+def rank(budget, plan):
+    totals = [0] * 10
+    for name, bill in budget.bills.items():
+        fees, unpaid = account(budget, name, plan[name])
         if bill.importance == "optional":
-            assert all(day >= settled for day, _ in installments[name] for settled in late_essentials)
+            totals[9] += unpaid > 0
+            continue
+        late = days_late(bill, min(settled_on(bill, plan[name]), budget.horizon))
+        totals[0] += unpaid if bill.importance == "essential" else 0
+        first = 1 if bill.importance == "essential" else 5
+        for at, measure in enumerate([fees, unpaid > 0, late > 0, late], first):
+            totals[at] += measure
+    return totals
+
+
+# Payments before `start` were made under the calendar.
+def check_rules(budget, plan, start):
+    assert keeps_the_floor(budget, plan)
+
+    last_late, purchases, unpaid_essentials, committed = 0, [], [], []
+    for name, bill in budget.bills.items():
+        parts, settled = plan[name], settled_on(bill, plan[name])
+        days = [day for day, _ in parts]
+        assert days == sorted(days) and all(day >= bill.due and part > 0 for day, part in parts)
+        assert bill.can_split or len(parts) == (settled != NEVER)
+        assert (account(budget, name, parts)[1] > 0) == (settled == NEVER)
+        if bill.importance == "optional":
+            assert not any(days_late(bill, day) for day in days)
+            purchases += [day for day in days if day >= start]
+        elif days_late(bill, settled):
+            last_late = max(last_late, settled)
+        if bill.importance == "essential" and settled == NEVER:
+            unpaid_essentials.append(bill)
+        committed += [part for part in parts if bill.importance == "essential" or part[0] < start]
+
+    assert all(day >= last_late for day in purchases)
 
     # No unpaid essential bill could have had the money that the essential bills don't take.
-    changes = [(late, amount) for amount, late in invoices.values()] + [
-        (day, -part)
-        for name, bill in bills.items() if bill.importance == "essential"
-        for day, part in installments[name]
-    ]
-    spare = float("inf")
-    for day in reversed(range(days + 41)):
-        balance = opening_cash + sum(change for when, change in changes if when <= day)
-        spare = min(spare, balance - FLOOR)
+    spare, balances = NEVER, headroom(budget, committed)
+    for day in reversed(range(start, len(balances))):
+        spare = min(spare, balances[day])
         for bill in unpaid_essentials:
-            days_late = day - bill.due - bill.grace
-            owed = bill.amount + (bill.fee + bill.daily * days_late if days_late > 0 else 0)
-            assert spare < (1 if bill.can_split else owed)
+            assert spare < (1 if bill.can_split else bill.amount + fees_on(bill, day))
+
+
+def check_status(budget, name, payments, fees, status):
+    bill, settled = budget.bills[name], settled_on(budget.bills[name], payments)
+    expected_fees, unpaid = account(budget, name, payments)
+    assert cents(fees or "0") == expected_fees
+    if bill.importance == "optional":
+        assert status.startswith("skipped: " if unpaid else "bought")
+    elif unpaid:
+        assert cents(status.removesuffix(" left unpaid")) == unpaid
+    elif days_late(bill, settled):
+        assert re.fullmatch(f"{days_late(bill, settled)} days? late", status)
+    else:
+        assert status == ("on time" if settled == bill.due else "within grace")
+
+
+# Reading the report.
+
+
+def section(report, heading):
+    return re.split("\n\n(?! )", report.split(f"\n{heading}\n")[1])[0]
+
+
+def table(report, heading):
+    return [re.split(" {2,}", line.strip()) for line in section(report, heading).splitlines()[1:]]
+
+
+def read_calendar(budget, report):
+    cash, plan, received = budget.cash, {name: [] for name in budget.bills}, {}
+    for when, name, amount, balance, *_ in table(report, "CALENDAR")[1:]:
+        if name in budget.invoices:
+            received[name] = (cents(amount), day_of(when))
+            cash += cents(amount)
+        else:
+            plan[name].append((day_of(when), cents(amount)))
+            cash -= cents(amount)
+        assert cash == cents(balance) and cash >= FLOOR
+    assert received == budget.invoices
+
+    rows = table(report, "BILLS")
+    assert [row[0] for row in rows] == list(budget.bills)
+    for name, _, _, amount, fees, paid, unpaid, status in rows:
+        assert cents(amount) == budget.bills[name].amount and cents(paid) == paid_by(plan[name])
+        assert cents(paid) + cents(unpaid) == cents(amount) + cents(fees)
+        check_status(budget, name, plan[name], fees, status)
+    return plan
+
+
+def read_payment(cell):
+    return [(day_of(day), cents(amount)) for amount, day in re.findall(r"(\S+) on (\S+)", cell)]
+
+
+# The plan that she gets by making the changes in a table to the calendar, from `start` on.
+def follow_changes(budget, calendar, start, text):
+    header, *lines = [line for line in text.splitlines() if not line.endswith(".")]
+
+    # A bill's later payments have a line each, with the other cells blank, so go by position.
+    edges = [0, header.index("Due"), header.index("Due") + len("2027-03-01")]
+    edges += [header.index(title) + len(title) for title in ["Instead of", "Pay", "Fees"]]
+    rows = []
+    for line in lines:
+        name, _, old, new, fees, status = [
+            line[left:right].strip() for left, right in zip(edges, edges[1:] + [None])
+        ]
+        if name:
+            rows.append((name.removesuffix(" (essential)"), [], [], fees, status))
+        rows[-1][1].extend(read_payment(old))
+        rows[-1][2].extend(read_payment(new))
+
+    plan = dict(calendar)
+    for name, old, new, fees, status in rows:
+        made = [part for part in calendar[name] if part[0] < start]
+        assert made + old == calendar[name] and new != old and all(day >= start for day, _ in new)
+        plan[name] = made + new
+        check_status(budget, name, plan[name], fees, status)
+    return plan
+
+
+# Maps the name of each invoice that has a plan under this heading to the plan's day and payments.
+def read_revisions(budget, calendar, report, heading):
+    pattern = r"^  If (.+) has(?:n't)? paid by \w+ ([\d-]+).*:\n((?:    .*\n)+)"
+    text = section(report, heading) + "\n"
+    found = re.findall(pattern, text, re.MULTILINE)
+    assert len(found) == text.count(" paid by ") == len({name for name, _, _ in found})
+    return {
+        name: (day_of(when), follow_changes(budget, calendar, day_of(when), changes))
+        for name, when, changes in found
+    }
+
+
+def check_fallbacks(budget, calendar, report):
+    fallbacks = read_revisions(budget, calendar, report, "IF A CLIENT MISSES THE LATEST DATE")
+    depends_on = defaultdict(set)
+    for missed, (_, late) in budget.invoices.items():
+        without = budget._replace(invoices={
+            name: invoice for name, invoice in budget.invoices.items()
+            if invoice.late < late or name.split()[0] != missed.split()[0]
+        })
+        assert (missed in fallbacks) != keeps_the_floor(without, calendar)
+        if missed not in fallbacks:
+            continue
+
+        start, plan = fallbacks[missed]
+        assert start == late
+        check_rules(without, plan, start)
+        for name, parts in calendar.items():
+            for day, amount in parts:
+                if paid_by(plan[name], day) < paid_by(parts, day):
+                    depends_on[name, day, amount].add(missed)
+
+    assert depends_on == {
+        (name, day_of(when), cents(amount)): set(invoices.split(", "))
+        for when, name, amount, invoices in table(report, "PAYMENTS THAT DEPEND ON A CLIENT")
+    }
+    return len(fallbacks)
+
+
+def check_early_plans(budget, calendar, report):
+    early_plans = read_revisions(budget, calendar, report, "IF A CLIENT PAYS EARLY")
+    for name, (start, plan) in early_plans.items():
+        amount, late = budget.invoices[name]
+        assert max(late - DAYS_EARLY, 0) <= start < late
+        sooner = budget._replace(invoices={**budget.invoices, name: Invoice(amount, start)})
+        check_rules(sooner, plan, start)
+        assert rank(budget, plan) < rank(budget, calendar)
+    return len(early_plans)
+
+
+# Returns how many fallbacks and early plans it followed.
+def check(budget):
+    report = subprocess.run(
+        [os.environ["PROGRAM"]], input=budget_text(budget),
+        text=True, capture_output=True, check=True, timeout=300,
+    ).stdout
+    calendar = read_calendar(budget, report)
+    check_rules(budget, calendar, 0)
 
     # An essential bill is late only if the essential bills alone are more than she can pay in time.
-    essentials = [bill for bill in bills.values() if bill.importance == "essential"]
-    assert bool(late_essentials) == any(
-        sum(bill.amount for bill in essentials if bill.due + bill.grace <= day)
-        > opening_cash - FLOOR + sum(amount for amount, late in invoices.values() if late <= day)
-        for day in range(days + 41)
+    essentials = {n: bill for n, bill in budget.bills.items() if bill.importance == "essential"}
+    on_time = {name: [(bill.due + bill.grace, bill.amount)] for name, bill in essentials.items()}
+    assert keeps_the_floor(budget, on_time) == all(
+        days_late(bill, settled_on(bill, calendar[name])) == 0 for name, bill in essentials.items()
     )
 
+    return check_fallbacks(budget, calendar, report), check_early_plans(budget, calendar, report)
 
+
+budgets = [
+    random_budget(0, bill_count=1000, invoice_count=100, days=365),
+    random_budget(0, bill_count=1000, invoice_count=100, days=365, income=20, split_chance=0),
+]
 for seed in range(30):
-    check(seed, bill_count=25, invoice_count=5, days=60)
-    check(seed, bill_count=60, invoice_count=5, days=60, income=15, split_chance=seed % 2 * 0.3)
-check(0, bill_count=1000, invoice_count=100, days=365)
-check(0, bill_count=1000, invoice_count=100, days=365, income=20, split_chance=0)
+    budgets += [
+        random_budget(seed, bill_count=25, invoice_count=5, days=60),
+        random_budget(seed, bill_count=12, invoice_count=6, days=60, jobs=3),
+        random_budget(seed, 60, invoice_count=5, days=60, income=15, split_chance=seed % 2 * 0.3),
+    ]
+
+fallback_counts, early_plan_counts = zip(*map(check, budgets))
+assert sum(fallback_counts) >= len(budgets) and sum(early_plan_counts) >= len(budgets)
