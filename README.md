@@ -68,9 +68,12 @@ For the calendar, and for each fallback and early plan on the invoices that it c
 - An optional purchase is scheduled only if every other bill is on time or is settled by that day,
   and it doesn't change when they're settled or what they cost. A fallback or an early plan can't
   undo a purchase that was already made, so that one is left out.
-- A fallback or an early plan keeps all of the calendar's payments before its day. A fallback counts
-  on no money from the missed invoice, or from that client's later ones. Telling which invoices share
-  a client is only tested.
+- A fallback or an early plan begins on the day that it names. It keeps the calendar's cash, floor
+  and bills, and all of its payments before that day. Nothing is paid before today.
+- A fallback counts on every invoice but the missed one and that client's later ones. An invoice has
+  no fallback only if the calendar keeps the floor without those. Telling which invoices share a
+  client is only tested.
+- An early plan counts on just one invoice any sooner, and not before its early date or today.
 
 ## What's only tested
 
@@ -80,7 +83,8 @@ For the calendar, and for each fallback and early plan on the invoices that it c
 - Which essential bill gets the money that's left over, and when.
 - Which payments depend on a client, and which invoice to chase.
 - Reading the budget and printing the report. test/large.py checks the floor, the sums, the purchases
-  and that essential bills come first on the printed calendar and bills, for up to 1,000 bills.
+  and that essential bills come first on the printed calendar, fallbacks and early plans, for up to
+  1,000 bills.
 
 At run time, each payment that the planner proposes is checked against the proved rules. If a bill's
 payment broke one, the program would stop without printing a plan.

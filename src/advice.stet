@@ -13,6 +13,17 @@ pub type Chase = for_gain(EarlyPlan) | for_risk(Fallback)
 
 pub fn advise(budget: Budget) -> Advice {
   claim result.schedule.plan.budget == budget and result.schedule.plan.revised_on is none
+  claim result.schedule.plan.horizon == budget.horizon()
+  claim result.schedule.plan.payments_before(budget.today).is_empty()
+  claim every fallback in result.fallbacks {
+    budget.invoices.has(fallback.invoice) and fallback.follows(result.schedule.plan)
+  }
+
+  claim every invoice in budget.invoices {
+    fallback.covers(result.fallbacks, result.schedule.plan, invoice)
+  }
+
+  claim every early in result.early_plans { early.follows(result.schedule.plan) }
 
   schedule = planner.schedule(budget)
   fallbacks = fallback.fallbacks(schedule.plan)

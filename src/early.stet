@@ -6,13 +6,32 @@ import ./planner { Schedule }
 // A better plan, which she can switch to if the invoice is paid by `paid_by`.
 pub data EarlyPlan { invoice: Invoice, paid_by: Day, schedule: Schedule }
 
+// She follows the calendar until `paid_by`, which is a day on which the client could pay, and no
+// other invoice is counted on any sooner.
+pub spec fn EarlyPlan.follows(self, calendar: Plan) -> Bool {
+  invoices = calendar.budget.invoices
+  if @paid_by < max(@invoice.early, calendar.budget.today) or @paid_by >= @invoice.late {
+    return false
+  }
+
+  sooner = Invoice { ..@invoice, late: @paid_by }
+  any at, invoice in invoices {
+    invoice == @invoice
+      and @schedule.plan.revises(calendar, @paid_by, invoices.with_item_at(at, sooner))
+  }
+}
+
 // An early plan for each invoice whose early payment would help, in the order that they're needed.
 pub fn early_plans(calendar: Plan) -> List<EarlyPlan> {
+  claim every early in result { early.follows(calendar) }
+
   plans = List.filled_by(calendar.budget.invoices.size, at => if_early(calendar, at))
   plans.filter_map(plan => plan).sorted_by(plan => plan.paid_by)
 }
 
 fn if_early(calendar: Plan, at: Size) -> EarlyPlan? {
+  claim if result is some(early) { early.follows(calendar) }
+
   invoice = calendar.budget.invoices[at]
   earliest = max(invoice.early, calendar.budget.today)
   if earliest >= invoice.late { return none }
@@ -25,6 +44,8 @@ fn if_early(calendar: Plan, at: Size) -> EarlyPlan? {
   // Searches that were cut short can't be compared that finely.
   var too_late = invoice.late
   while best.schedule.is_cheapest and too_late - best.paid_by > 1 {
+    invariant best.follows(calendar) and too_late <= invoice.late
+
     candidate = plan_if_paid_on(calendar, at, best.paid_by + (too_late - best.paid_by) / 2)
     if candidate.schedule.plan.rank() <= goal {
       best = candidate
@@ -37,14 +58,8 @@ fn if_early(calendar: Plan, at: Size) -> EarlyPlan? {
 }
 
 fn plan_if_paid_on(calendar: Plan, at: Size, day: Day) -> EarlyPlan {
-  // She follows the calendar until that day, and no other invoice is counted on any sooner.
   claim result.paid_by == day and result.invoice == calendar.budget.invoices[at]
-  claim result.schedule.plan.payments_before(day) == calendar.payments_before(day)
-  claim result.schedule.plan.budget.invoices.size == calendar.budget.invoices.size
-  claim every i, invoice in calendar.budget.invoices {
-    counted = result.schedule.plan.budget.invoices[i]
-    counted.amount == invoice.amount and counted.late == if i == at { day } else { invoice.late }
-  }
+  claim if calendar.budget.today <= day < result.invoice.late { result.follows(calendar) }
 
   var invoices = calendar.budget.invoices
   invoices[at].late = day

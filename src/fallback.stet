@@ -8,8 +8,35 @@ import ./planner { Schedule }
 // `delayed` has the calendar's payments that the fallback can't make on their day.
 pub data Fallback { invoice: Invoice, schedule: Schedule, delayed: List<Payment> }
 
+// She follows the calendar until the day that's missed. From then on she counts on no money from
+// that client, and on everyone else's as before.
+pub spec fn Fallback.follows(self, calendar: Plan) -> Bool {
+  @schedule.plan.revises(
+    calendar,
+    @invoice.late,
+    still_expected(calendar.budget.invoices, @invoice),
+  )
+}
+
+spec fn still_expected(invoices: [Invoice], missed: Invoice) -> [Invoice] {
+  invoices.filter(invoice => not (invoice.late >= missed.late and invoice.has_same_client(missed)))
+}
+
+// Whether she knows what to do if this invoice is missed: it has a fallback, or the calendar
+// stands.
+pub spec fn covers(fallbacks: [Fallback], calendar: Plan, missed: Invoice) -> Bool {
+  fallbacks.any(fallback => fallback.invoice == missed)
+    or calendar.is_funded_by(still_expected(calendar.budget.invoices, missed))
+}
+
 // A fallback for each invoice that the calendar can't do without, in order of their latest dates.
 pub fn fallbacks(calendar: Plan) -> List<Fallback> {
+  claim every fallback in result {
+    calendar.budget.invoices.has(fallback.invoice) and fallback.follows(calendar)
+  }
+
+  claim every invoice in calendar.budget.invoices { covers(result, calendar, invoice) }
+
   in_order = calendar.budget.invoices.sorted_by(invoice => invoice.late)
   in_order.filter_map(invoice => if_missed(calendar, invoice))
 }
@@ -17,14 +44,9 @@ pub fn fallbacks(calendar: Plan) -> List<Fallback> {
 // On the day, she can't know how late the money will be, or whether the client's next invoice will
 // be paid either. So the fallback counts on nothing more from that client.
 fn if_missed(calendar: Plan, missed: Invoice) -> Fallback? {
-  claim if result is some(fallback) {
-    plan = fallback.schedule.plan
-    plan.payments_before(missed.late) == calendar.payments_before(missed.late)
-      and plan.budget == Budget { ..calendar.budget, invoices: plan.budget.invoices }
-      and every invoice in plan.budget.invoices {
-        calendar.budget.invoices.has(invoice)
-          and not (invoice.late >= missed.late and invoice.has_same_client(missed))
-      }
+  claim if result is some(fallback) { fallback.invoice == missed and fallback.follows(calendar) }
+  claim if result is none {
+    calendar.is_funded_by(still_expected(calendar.budget.invoices, missed))
   }
 
   trusted = calendar.budget.invoices.filter(invoice => {

@@ -92,20 +92,40 @@ fn latest_arrival(invoice: Invoice) -> Arrival {
 // A plan in which nothing is paid yet.
 pub fn Plan.new(budget: Budget, horizon: Int) -> Plan {
   claim result.budget == budget and result.funds.payments.is_empty()
-  claim result.revised_on is none
+  claim result.horizon == horizon and result.revised_on is none
 
   funds = Funds(budget.today, budget.cash - budget.floor, budget.invoices.map(latest_arrival))
   accounts = budget.bills.map(bill => untouched_account(bill, horizon))
   Plan { budget, horizon, funds, accounts }
 }
 
+// Whether this plan takes over from `calendar` on `day`, and counts on `invoices` instead. It keeps
+// the cash, the floor, the bills and all that was paid before that day.
+pub spec fn Plan.revises(self, calendar: Plan, day: Int, invoices: [Invoice]) -> Bool {
+  @budget.today == calendar.budget.today
+    and @budget.cash == calendar.budget.cash
+    and @budget.floor == calendar.budget.floor
+    and @budget.bills == calendar.budget.bills
+    and @budget.invoices == invoices
+    and @horizon == calendar.horizon
+    and @revised_on is some(start)
+    and start == day
+    and @payments_before(day) == calendar.payments_before(day)
+}
+
+// Whether this plan's payments would keep the floor with only these invoices.
+pub spec fn Plan.is_funded_by(self, invoices: [Invoice]) -> Bool {
+  every day: Int {
+    spent_by(@funds.payments, day)
+      <= max(0, @funds.headroom.units + funds.received_by(invoices.map(latest_arrival), day))
+  }
+}
+
 // The payments that this plan makes before `day`, as the start of a plan that counts on other
 // invoices. It's none if those invoices can't fund them.
 pub fn Plan.carried_over(self, day: Int, invoices: [Invoice]) -> Plan? {
   claim if result is some(revision) {
-    revision.budget == Budget { ..@budget, invoices }
-      and revision.revised_on == day
-      and revision.funds.payments == @payments_before(day)
+    revision.revises(self, day, invoices) and revision.funds.payments == @payments_before(day)
   }
 
   var revision = Plan(Budget { ..@budget, invoices }, @horizon)
@@ -208,7 +228,7 @@ pub fn Plan.allows_purchases_on(self, day: Day) -> Bool {
 // Adds the payment and returns true, unless it would break a rule. A bill's installments have to be
 // added in order.
 pub fn Plan.try_pay(edit self, payment: Payment) -> Bool {
-  claim @budget == old @budget and @revised_on == old @revised_on
+  claim @budget == old @budget and @horizon == old @horizon and @revised_on == old @revised_on
   claim every i, account in old @accounts {
     if i != payment.bill { @accounts[i] == account }
   }

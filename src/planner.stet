@@ -16,6 +16,8 @@ pub data Schedule { plan: Plan, is_cheapest: Bool } where plan.puts_essentials_f
 // The plan for when every client pays on the latest date.
 pub fn schedule(budget: Budget, max_steps: Int = max_search_steps) -> Schedule {
   claim result.plan.budget == budget and result.plan.revised_on is none
+  claim result.plan.horizon == budget.horizon()
+  claim result.plan.payments_before(budget.today).is_empty()
 
   complete(Plan(budget, budget.horizon()), budget.today, max_steps)
 }
@@ -28,8 +30,7 @@ pub fn revise(
   invoices: [Invoice],
   max_steps: Int = max_search_steps,
 ) -> Schedule {
-  claim result.plan.budget == Budget { ..plan.budget, invoices }
-  claim result.plan.payments_before(day) == plan.payments_before(day)
+  claim result.plan.revises(plan, day, invoices)
 
   past = plan.carried_over(day, invoices) else panic("a revision doesn't change the past")
   complete(past, day, max_steps)
@@ -37,6 +38,7 @@ pub fn revise(
 
 spec fn has_same_past(plan: Plan, earlier: Plan, start: Int) -> Bool {
   plan.budget == earlier.budget
+    and plan.horizon == earlier.horizon
     and plan.revised_on == earlier.revised_on
     and plan.payments_before(start) == earlier.payments_before(start)
 }
