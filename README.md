@@ -54,8 +54,9 @@ payment helps.
 - Money that's too little for any unpaid essential bill without `split` may still pay normal bills.
 
 With tight money and more than about 25 bills, or a dozen that have no fees, there may be too many
-choices to try. The report then says so, and gives the best plan that it found. 1,000 bills and 100
-invoices take about seven seconds.
+choices to try. The report then says so, and gives the best plan that it found. It also names each
+invoice for which such a search found no early plan. 1,000 bills and 100 invoices take about seven
+seconds.
 
 ## What's proved
 
@@ -81,7 +82,7 @@ For the calendar, and for each fallback and early plan on the invoices that it c
   and then the cheapest lateness. The cost is compared with trying every day for every bill, on small
   generated budgets.
 - Which essential bill gets the money that's left over, and when.
-- Which payments depend on a client, and which invoice to chase.
+- Which payments depend on a client, which early payments help, and which invoice to chase.
 - Reading the budget and printing the report. test/large.py checks the floor, the sums, the purchases
   and that essential bills come first on the printed calendar, fallbacks and early plans, for up to
   1,000 bills.

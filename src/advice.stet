@@ -1,12 +1,12 @@
 // All that the program works out for a budget.
 import ./budget { Budget }
 import ./cost { Cost }
-import ./early { EarlyPlan }
+import ./early { EarlyPlan, EarlyPlans }
 import ./fallback { Fallback }
 import ./money { Money }
 import ./planner { Schedule }
 
-pub data Advice { schedule: Schedule, fallbacks: List<Fallback>, early_plans: List<EarlyPlan> }
+pub data Advice { schedule: Schedule, fallbacks: List<Fallback>, early: EarlyPlans }
 
 // The invoice most worth chasing: for what it gains if it's early, or what it risks if it's missed.
 pub type Chase = for_gain(EarlyPlan) | for_risk(Fallback)
@@ -23,25 +23,25 @@ pub fn advise(budget: Budget) -> Advice {
     fallback.covers(result.fallbacks, result.schedule.plan, invoice)
   }
 
-  claim every early in result.early_plans { early.follows(result.schedule.plan) }
+  claim every early in result.early.plans { early.follows(result.schedule.plan) }
 
   schedule = planner.schedule(budget)
   fallbacks = fallback.fallbacks(schedule.plan)
-  early_plans = early.early_plans(schedule.plan)
-  Advice { schedule, fallbacks, early_plans }
+  Advice { schedule, fallbacks, early: early.early_plans(schedule.plan) }
 }
 
-// Whether every plan is known to be the cheapest of its kind.
+// Whether every plan is known to be the cheapest of its kind, and none may be missing.
 pub fn Advice.is_exact(self) -> Bool {
   @schedule.is_cheapest
     and @fallbacks.all(fallback => fallback.schedule.is_cheapest)
-    and @early_plans.all(early => early.schedule.is_cheapest)
+    and @early.plans.all(early => early.schedule.is_cheapest)
+    and @early.undecided.is_empty()
 }
 
 // Lateness that's sure to happen comes first, then payments at risk, and then purchases. A tie goes
 // to the invoice that's needed soonest.
 pub fn Advice.chase(self) -> Chase? {
-  best_gain = @early_plans.min_by(early => early.schedule.plan.rank())
+  best_gain = @early.plans.min_by(early => early.schedule.plan.rank())
   if best_gain is some(early) and early.schedule.plan.cost() < @schedule.plan.cost() {
     return :for_gain(early)
   }

@@ -68,7 +68,7 @@ test "when money runs out, the model agrees on which early payments help, and wh
       var sooner = copy budget
       sooner.invoices[at] = Invoice { ..invoice, late: day }
       least = model_least_cost(sooner, calendar.payments_before(day), day, calendar.horizon)
-      offered = advice.early_plans.first_where(early => early.invoice == invoice)
+      offered = advice.early.plans.first_where(early => early.invoice == invoice)
       helps = least < cost_by_model(advice.schedule)
       expect offered.map(early => cost_by_model(early.schedule)) == if helps { least } else { none }
       if helps { gains.push(least) }

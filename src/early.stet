@@ -21,24 +21,41 @@ pub spec fn EarlyPlan.follows(self, calendar: Plan) -> Bool {
   }
 }
 
-// An early plan for each invoice whose early payment would help, in the order that they're needed.
-pub fn early_plans(calendar: Plan) -> List<EarlyPlan> {
-  claim every early in result { early.follows(calendar) }
+// What one invoice would change by coming early. It's `undecided` if the search found no gain, but
+// was cut short.
+type Outcome = gain(EarlyPlan) | no_gain | undecided(Invoice)
 
-  plans = List.filled_by(calendar.budget.invoices.size, at => if_early(calendar, at))
-  plans.filter_map(plan => plan).sorted_by(plan => plan.paid_by)
+// An early plan for each invoice whose early payment would help, in the order that they're needed,
+// and the invoices that are undecided.
+pub data EarlyPlans { plans: List<EarlyPlan>, undecided: List<Invoice> }
+
+pub fn early_plans(calendar: Plan, max_steps: Int = planner.max_search_steps) -> EarlyPlans {
+  claim every early in result.plans { early.follows(calendar) }
+
+  var plans = List<EarlyPlan>(), undecided = List<Invoice>()
+  for at in 0..calendar.budget.invoices.size {
+    match if_early(calendar, at, max_steps) {
+      :gain(plan) => plans.push(plan)
+      :undecided(invoice) => undecided.push(invoice)
+      :no_gain => {}
+    }
+  }
+
+  EarlyPlans { plans: plans.sorted_by(plan => plan.paid_by), undecided }
 }
 
-fn if_early(calendar: Plan, at: Size) -> EarlyPlan? {
-  claim if result is some(early) { early.follows(calendar) }
+fn if_early(calendar: Plan, at: Size, max_steps: Int) -> Outcome {
+  claim if result is :gain(early) { early.follows(calendar) }
 
   invoice = calendar.budget.invoices[at]
   earliest = max(invoice.early, calendar.budget.today)
-  if earliest >= invoice.late { return none }
+  if earliest >= invoice.late { return :no_gain }
 
-  var best = plan_if_paid_on(calendar, at, earliest)
+  var best = plan_if_paid_on(calendar, at, earliest, max_steps)
   goal = best.schedule.plan.rank()
-  if goal >= calendar.rank() { return none }
+  if goal >= calendar.rank() {
+    return if best.schedule.is_cheapest { :no_gain } else { :undecided(invoice) }
+  }
 
   // Bisect for the last day that gains as much, so that she doesn't chase sooner than she has to.
   // Searches that were cut short can't be compared that finely.
@@ -46,7 +63,8 @@ fn if_early(calendar: Plan, at: Size) -> EarlyPlan? {
   while best.schedule.is_cheapest and too_late - best.paid_by > 1 {
     invariant best.follows(calendar) and too_late <= invoice.late
 
-    candidate = plan_if_paid_on(calendar, at, best.paid_by + (too_late - best.paid_by) / 2)
+    midway = best.paid_by + (too_late - best.paid_by) / 2
+    candidate = plan_if_paid_on(calendar, at, midway, max_steps)
     if candidate.schedule.plan.rank() <= goal {
       best = candidate
     } else {
@@ -54,15 +72,15 @@ fn if_early(calendar: Plan, at: Size) -> EarlyPlan? {
     }
   }
 
-  best
+  :gain(best)
 }
 
-fn plan_if_paid_on(calendar: Plan, at: Size, day: Day) -> EarlyPlan {
+fn plan_if_paid_on(calendar: Plan, at: Size, day: Day, max_steps: Int) -> EarlyPlan {
   claim result.paid_by == day and result.invoice == calendar.budget.invoices[at]
   claim if calendar.budget.today <= day < result.invoice.late { result.follows(calendar) }
 
   var invoices = calendar.budget.invoices
   invoices[at].late = day
-  schedule = planner.revise(calendar, day, invoices)
+  schedule = planner.revise(calendar, day, invoices, max_steps)
   EarlyPlan { invoice: calendar.budget.invoices[at], paid_by: day, schedule }
 }

@@ -1,8 +1,10 @@
 import ./budget { Budget }
-import ./samples { budget_of, keeps_the_floor, model_cost, payments_of, small_budget }
+import ./samples {
+  budget_of, keeps_the_floor, model_cost, model_least_cost, payments_of, short_budget, small_budget,
+}
 
 fn early_plans_for(lines: [Str]) -> Text {
-  early_plans(planner.schedule(budget_of(lines)).plan)
+  early_plans(planner.schedule(budget_of(lines)).plan).plans
     .map(early => "{early.invoice.name} by @{early.paid_by}: {payments_of(early.schedule.plan)}")
     .join("; ")
 }
@@ -38,7 +40,7 @@ test "switching plans keeps the floor if the client pays on the last day asked f
   for offset in 0..10 {
     budget = small_budget(seed +% u64(offset))
     calendar = planner.schedule(budget).plan
-    for early in early_plans(calendar) {
+    for early in early_plans(calendar).plans {
       payments = calendar.funds.payments.filter(payment => payment.day < early.paid_by)
         + early.schedule.plan.funds.payments.filter(payment => payment.day >= early.paid_by)
       invoices = budget.invoices.map(invoice => {
@@ -62,4 +64,39 @@ test "neither a purchase that can wait nor a grace period makes her chase sooner
     "bill Rent: 90 due @10 grace 3 fee 5",
     "bill Lamp: 5 due @3 grace 20 optional",
   ]) == "Acme by @13: Rent 90.00 @13, Lamp 5.00 @13"
+}
+
+// With Acme's money, the two small bills would save more than the large one, which is tried first.
+test "an invoice is undecided if its search is cut short before it finds a gain" {
+  calendar = planner.schedule(budget_of([
+    "cash 6",
+    "invoice Acme: 4 early @1 late @9",
+    "invoice Beta: 50 late @9",
+    "bill Large: 6 due @2 fee 4",
+    "bill Small: 5 due @2 fee 3",
+    "bill Small: 5 due @2 fee 3",
+  ])).plan
+  cut_short = early_plans(calendar, max_steps: 0)
+  expect cut_short.plans.is_empty() and cut_short.undecided.map(invoice => invoice.name) == ["Acme"]
+
+  finished = early_plans(calendar)
+  expect finished.plans.map(early => early.invoice.name) == ["Acme"]
+    and finished.undecided.is_empty()
+}
+
+test "however soon the search is cut short, an invoice that would help is mentioned" (seed: u64) {
+  for offset, max_steps in [0, 0, 0, 0, 5, 20] {
+    budget = short_budget(seed +% u64(offset), 4)
+    calendar = planner.schedule(budget).plan
+    found = early_plans(calendar, max_steps)
+    for at, invoice in budget.invoices {
+      day = max(invoice.early, 0)
+      var sooner = copy budget
+      sooner.invoices[at] = Invoice { ..invoice, late: day }
+      least = model_least_cost(sooner, calendar.payments_before(day), day, calendar.horizon)
+      if least < model_cost(budget, calendar.funds.payments, calendar.horizon) {
+        expect found.plans.any(early => early.invoice == invoice) or found.undecided.has(invoice)
+      }
+    }
+  }
 }

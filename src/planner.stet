@@ -8,7 +8,7 @@ import ./search { Choice, Choices }
 import ./slack { Slack }
 
 // A count and not a time, so that a budget gets the same plan on every machine.
-const max_search_steps = 5_000_000
+pub const max_search_steps = 5_000_000
 
 // `is_cheapest` is false if the search was cut short. Essential bills come first even then.
 pub data Schedule { plan: Plan, is_cheapest: Bool } where plan.puts_essentials_first()

@@ -4,7 +4,7 @@ import unicode { Align }
 import zone
 import ./advice { Advice }
 import ./budget { Bill, Day }
-import ./early { EarlyPlan }
+import ./early { EarlyPlans }
 import ./fallback { Fallback }
 import ./funds { Payment }
 import ./money { Money, show }
@@ -19,10 +19,10 @@ pub fn write(advice: Advice) -> Text {
     bills(plan),
     dependent_payments(plan, advice.fallbacks),
     fallback_plans(plan, advice.fallbacks),
-    early_plans(plan, advice.early_plans),
+    early_plans(plan, advice.early),
     invoice_to_chase(advice),
   ]
-  if advice.fallbacks.size + advice.early_plans.size > 1 { sections.push(one_change_at_a_time) }
+  if advice.fallbacks.size + advice.early.plans.size > 1 { sections.push(one_change_at_a_time) }
   sections.join("\n")
 }
 
@@ -169,16 +169,21 @@ fn fallback_plans(plan: Plan, fallbacks: [Fallback]) -> Text {
       .join("\n")
 }
 
-fn early_plans(plan: Plan, choices: [EarlyPlan]) -> Text {
+fn early_plans(plan: Plan, found: EarlyPlans) -> Text {
   heading = "IF A CLIENT PAYS EARLY\n"
-  if choices.is_empty() {
-    return "{heading}  The calendar stands, whichever one it is.\n"
-  }
-
-  texts = choices.map(early => {
+  var texts = found.plans.map(early => {
     "  If {early.invoice.name} has paid by {weekday_and_date(early.paid_by)}:\n"
       + changes(plan, early.schedule, early.paid_by)
   })
+
+  if not found.undecided.is_empty() {
+    names = found.undecided.map(invoice => invoice.name).join(", ")
+    texts.push("  No better plan was found for {names}.\n" + indent(search_warning))
+  }
+
+  if texts.is_empty() {
+    return "{heading}  The calendar stands, whichever one it is.\n"
+  }
 
   heading + texts.join("\n")
 }

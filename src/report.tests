@@ -24,9 +24,24 @@ test "a search that was cut short is mentioned, for each plan" {
   expect not write(result).contains("best guess")
   result.schedule.is_cheapest = false
   result.fallbacks[0].schedule.is_cheapest = false
-  result.early_plans[0].schedule.is_cheapest = false
+  result.early.plans[0].schedule.is_cheapest = false
   expect write(result).count("a cheaper plan may exist") == 3
   expect write(result).contains("This is a best guess")
+}
+
+test "an early plan that may have been missed is mentioned, even if every other search finished" {
+  var result = advice.advise(budget_of(["cash 0", "invoice A: 9 late @5", "invoice B: 9 late @5"]))
+  result.early.undecided = result.schedule.plan.budget.invoices
+  expect write(result).ends_with("""
+    IF A CLIENT PAYS EARLY
+      No better plan was found for A, B.
+      There were too many choices to try them all, so a cheaper plan may exist.
+
+    INVOICE MOST WORTH CHASING
+      This is a best guess, since a search was cut short.
+      None. No one invoice changes what you can pay.
+
+    """)
 }
 
 test "a skipped purchase has its reason" {
