@@ -12,17 +12,42 @@ pub data Payment { bill: Size, day: Day, amount: Amount }
 type Pot { day: Day, left: Money } where left >= 0
 
 pub type Funds {
+  pub readonly today: Day,
   pub readonly headroom: Money,  // Cash in hand less the floor. It may be negative.
   pub readonly arrivals: List<Arrival>,
   pub readonly payments: List<Payment>,
-  pots: List<Pot>,  // In order of their days.
+  pots: List<Pot>,
 }
+  claim every j, pot in @pots {
+    @today <= pot.day and every i in 0..j { @pots[i].day <= pot.day }
+  }
+  claim every payment in @payments { payment.day >= @today }
   claim every day: Int {
-    spent_by(@payments, day) + left_by(@pots, day)
-      <= max(0, @headroom.units + received_by(@arrivals, day))
+    spent_by(@payments, day) + left_by(@pots, day) <= spendable_by(@headroom, @arrivals, day)
   }
 
-// These three are in cents.
+  // No money is lost: the pots hold all that's unspent, unless a later payment needs some of it.
+  claim every day: Day {
+    if day >= @today {
+      holds_all_it_can(
+        @pots,
+        day,
+        spendable_by(@headroom, @arrivals, day) - spent_by(@payments, day),
+      )
+    }
+  }
+
+const last_day: Day = 2_932_896  // 9999-12-31, after which there is no Day.
+
+spec fn holds_all_it_can(pots: [Pot], day: Int, unspent: Int) -> Bool {
+  left_by(pots, day) == unspent or (day < last_day and left_by(pots, day) == left_by(pots, day + 1))
+}
+
+// These four are in cents.
+pub spec fn spendable_by(headroom: Money, arrivals: [Arrival], day: Int) -> Int {
+  max(0, headroom.units + received_by(arrivals, day))
+}
+
 pub spec fn received_by(arrivals: [Arrival], day: Int) -> Int {
   arrivals.sum(arrival => if arrival.day <= day { arrival.amount.units } else { 0 })
 }
@@ -35,9 +60,10 @@ spec fn left_by(pots: [Pot], day: Int) -> Int {
   pots.sum(pot => if pot.day <= day { pot.left.units } else { 0 })
 }
 
-// No arrival may be before `today`.
+// Money that arrived before `today` is there from today.
 pub fn Funds.new(today: Day, headroom: Money, arrivals: [Arrival]) -> Funds {
   claim result.headroom == headroom and result.arrivals == arrivals and result.payments.is_empty()
+  claim result.today == today
 
   in_order = arrivals.sorted_by(arrival => arrival.day)
   var pots: List<Pot> = [Pot { day: today, left: max(headroom, 0) }]
@@ -51,12 +77,21 @@ pub fn Funds.new(today: Day, headroom: Money, arrivals: [Arrival]) -> Funds {
       left_by(pots, day) <= max(0, headroom.units + received_by(in_order[..at], day))
     }
 
+    invariant every day: Int {
+      if day >= today {
+        left_by(pots, day) == spendable_by(headroom, in_order[..at], day)
+      }
+    }
+
+    invariant pots.size == at + 1 and pots[0].day == today
+    invariant every i in 0..at { pots[i + 1].day == max(in_order[i].day, today) }
+
     made_up = min(shortfall, arrival.amount)
     shortfall -= made_up
-    pots.push(Pot { day: arrival.day, left: arrival.amount - made_up })
+    pots.push(Pot { day: max(arrival.day, today), left: arrival.amount - made_up })
   }
 
-  Funds { headroom, arrivals, payments: [], pots }
+  Funds { today, headroom, arrivals, payments: [], pots }
 }
 
 // The most that can still be paid on `day`, without harm to a payment on any other day.
@@ -69,9 +104,11 @@ pub fn Funds.spare_on(self, day: Int) -> Money {
 // Plans the payment and returns true, if there's money for it.
 pub fn Funds.try_spend(edit self, payment: Payment) -> Bool {
   claim result == (payment.amount <= old @spare_on(payment.day))
+  claim result == (old self).has_room_for(payment.amount.units, payment.day)
   claim @payments == if result { old @payments + [payment] } else { old @payments }
-  claim @headroom == old @headroom and @arrivals == old @arrivals
+  claim @today == old @today and @headroom == old @headroom and @arrivals == old @arrivals
 
+  proof room_is_spare(self, payment.amount.units, payment.day)
   if payment.amount > @spare_on(payment.day) { return false }
 
   // The newest money goes first, since older money could also pay for something sooner.
@@ -81,6 +118,18 @@ pub fn Funds.try_spend(edit self, payment: Payment) -> Bool {
     invariant every day: Int {
       left_by(@pots, day) + (if day >= payment.day { (payment.amount - needed).units } else { 0 })
         <= left_by(old @pots, day)
+    }
+
+    invariant @pots.size == (old @pots).size
+      and every i, pot in @pots { pot.day == (old @pots)[i].day }
+    invariant needed == 0 or left_by(@pots[at..], payment.day) == 0
+    invariant every day: Int {
+      if day >= payment.day {
+        left_by(@pots, day) + (payment.amount - needed).units == left_by(old @pots, day)
+      } else {
+        left_by(@pots, day) == left_by(old @pots, day)
+          or left_by(@pots, day) == left_by(@pots, payment.day)
+      }
     }
 
     if @pots[at].day <= payment.day {
@@ -103,4 +152,21 @@ pub proof fn floor_holds(funds: Funds, actual: [Arrival], day: Int) {
   }
 
   claim spent_by(funds.payments, day) <= max(0, funds.headroom.units + received_by(actual, day))
+}
+
+// Whether `amount` cents could be paid on `day`, and still keep the floor on every later day.
+pub spec fn Funds.has_room_for(self, amount: Int, day: Day) -> Bool {
+  day >= @today and every later: Day {
+    if later >= day {
+      spent_by(@payments, later) + amount <= spendable_by(@headroom, @arrivals, later)
+    }
+  }
+}
+
+proof fn room_is_spare(funds: Funds, amount: Int, day: Day) {
+  decreases last_day - day
+
+  claim if funds.has_room_for(amount, day) { amount <= left_by(funds.pots, day) }
+
+  if day < last_day { room_is_spare(funds, amount, day + 1) }
 }

@@ -4,6 +4,7 @@ import ./budget { Bill, Budget, Day, Importance, Invoice }
 import ./cost { Cost }
 import ./funds { Arrival, Funds, Payment, spent_by }
 import ./money { Money }
+import ./unreachable { ruled_out }
 
 // Where one bill stands after all of a plan's payments.
 pub data Account { paid: Money, fees: Money, unpaid: Money, last_paid_on: Day? }
@@ -16,6 +17,7 @@ pub type Plan {
   pub readonly accounts: List<Account>,  // One for each bill.
 }
   // A plan counts on each invoice only from its latest date.
+  claim @funds.today == @budget.today
   claim @funds.headroom == @budget.cash - @budget.floor
   claim @funds.arrivals == @budget.invoices.map(latest_arrival)
 
@@ -162,9 +164,13 @@ pub fn Plan.unpaid(self, importance: Importance) -> Money {
 // plan leaves idle or spends on other kinds of bill. Payments before a revision can't be undone.
 pub fn Plan.puts_essentials_first(self) -> Bool {
   var within_reach = Funds(@budget.today, @funds.headroom, @funds.arrivals)
-  for payment in @funds.payments {
+  for at, payment in @funds.payments {
+    invariant every day: Int {
+      spent_by(within_reach.payments, day) <= spent_by(@funds.payments[..at], day)
+    }
+
     if @budget.bills[payment.bill].importance is :essential or is_past(payment, @revised_on) {
-      if not within_reach.try_spend(payment) { panic("fewer payments always fit") }
+      if not within_reach.try_spend(payment) { ruled_out("fewer payments always fit") }
     }
   }
 
