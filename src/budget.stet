@@ -52,6 +52,13 @@ pub fn Bill.fees_on(self, day: Int) -> Money {
   if days == 0 { 0 } else { @late_fee + @daily_fee * days }
 }
 
+// The same fees in cents, and the bill's amount with them. Unlike `fees_on`, these can't overflow.
+pub spec fn Bill.fee_cents_on(self, day: Int) -> Int {
+  if day <= @grace_end { 0 } else { @late_fee.units + @daily_fee.units * (day - @grace_end) }
+}
+
+pub spec fn Bill.total_on(self, day: Int) -> Int { @amount.units + @fee_cents_on(day) }
+
 // The day after the last invoice and the last grace period. A bill that's never paid is charged
 // fees as if it were paid then. Purchases are left out, so that listing one can't change a bill's
 // plan.

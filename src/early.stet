@@ -76,6 +76,7 @@ fn if_early(calendar: Plan, at: Size, max_steps: Int) -> Outcome {
 }
 
 fn plan_if_paid_on(calendar: Plan, at: Size, day: Day, max_steps: Int) -> EarlyPlan {
+  proved require at < calendar.budget.invoices.size and day <= calendar.budget.invoices[at].late
   claim result.paid_by == day and result.invoice == calendar.budget.invoices[at]
   claim if calendar.budget.today <= day < result.invoice.late { result.follows(calendar) }
 

@@ -6,6 +6,8 @@ import ./funds { Arrival, Funds, Payment, spent_by }
 import ./money { Money }
 import ./unreachable { ruled_out }
 
+part proofs/plan
+
 // Where one bill stands after all of a plan's payments.
 pub data Account { paid: Money, fees: Money, unpaid: Money, last_paid_on: Day? }
 
@@ -42,9 +44,20 @@ pub type Plan {
   }
   claim every i, account in @accounts {
     if account.unpaid > 0 {
-      account.fees == @budget.bills[i].fees_on(@horizon)
+      account.fees.units == @budget.bills[i].fee_cents_on(@horizon)
     } else {
-      account.last_paid_on is some(last) and account.fees == @budget.bills[i].fees_on(last)
+      account.last_paid_on is some(last)
+        and account.fees.units == @budget.bills[i].fee_cents_on(last)
+    }
+  }
+
+  // Each payment was in order when it was made, and a bill stays open until one settles it.
+  claim every at, payment in @funds.payments {
+    may_follow(@funds.payments[..at], payment, @budget.bills[payment.bill], @horizon)
+  }
+  claim every i, account in @accounts {
+    if account.unpaid > 0 and account.last_paid_on is some(last) {
+      account.paid.units < @budget.bills[i].total_on(last)
     }
   }
 
@@ -79,6 +92,18 @@ spec fn no_bill_waits(bills: [Bill], accounts: [Account], day: Int) -> Bool {
         and (last <= bill.grace_end or last <= day)
     }
   }
+}
+
+// Whether the bill is still open after the `earlier` payments, and `payment` either settles it or
+// is an installment that its terms allow.
+spec fn may_follow(earlier: [Payment], payment: Payment, bill: Bill, horizon: Int) -> Bool {
+  paid = paid_toward(earlier, payment.bill)
+  owed = bill.total_on(payment.day) - paid
+  earlier.all(other => other.bill != payment.bill or other.day <= payment.day)
+    and (paid == 0
+      or earlier.any(other => other.bill == payment.bill and paid < bill.total_on(other.day)))
+    and (payment.amount.units == owed
+      or (payment.amount.units < owed and bill.can_split and payment.day < horizon))
 }
 
 spec fn paid_toward(payments: [Payment], bill: Int) -> Int {
@@ -123,6 +148,16 @@ pub spec fn Plan.is_funded_by(self, invoices: [Invoice]) -> Bool {
   }
 }
 
+// Whether the invoices bring at least as much as this plan's do, by each day before `day`.
+pub spec fn Plan.has_its_past_funded_by(self, invoices: [Invoice], day: Int) -> Bool {
+  every earlier: Int {
+    if earlier < day {
+      funds.received_by(@funds.arrivals, earlier)
+        <= funds.received_by(invoices.map(latest_arrival), earlier)
+    }
+  }
+}
+
 // The payments that this plan makes before `day`, as the start of a plan that counts on other
 // invoices. It's none if those invoices can't fund them.
 pub fn Plan.carried_over(self, day: Int, invoices: [Invoice]) -> Plan? {
@@ -130,9 +165,15 @@ pub fn Plan.carried_over(self, day: Int, invoices: [Invoice]) -> Plan? {
     revision.revises(self, day, invoices) and revision.funds.payments == @payments_before(day)
   }
 
+  claim if @has_its_past_funded_by(invoices, day) { result is not none }
+
   var revision = Plan(Budget { ..@budget, invoices }, @horizon)
   revision.revised_on = day
-  for payment in @payments_before(day) {
+  for at, payment in @funds.payments {
+    invariant revision.funds.payments == @funds.payments[..at].filter(each => each.day < day)
+
+    if payment.day >= day { continue }
+    proof past_payment_is_allowed(self, revision, at, day)
     if not revision.try_pay(payment) { return none }
   }
 
@@ -231,9 +272,20 @@ pub fn Plan.allows_purchases_on(self, day: Day) -> Bool {
   true
 }
 
+// Whether the payment would keep every rule.
+pub spec fn Plan.allows(self, payment: Payment) -> Bool {
+  bill = @budget.bills.get(payment.bill) else return false
+  may_follow(@funds.payments, payment, bill, @horizon)
+    and @funds.has_room_for(payment.amount.units, payment.day)
+    and (bill.importance is not :optional
+      or is_past(payment, @revised_on)
+      or no_bill_waits(@budget.bills, @accounts, payment.day))
+}
+
 // Adds the payment and returns true, unless it would break a rule. A bill's installments have to be
 // added in order.
 pub fn Plan.try_pay(edit self, payment: Payment) -> Bool {
+  claim result == (old self).allows(payment)
   claim @budget == old @budget and @horizon == old @horizon and @revised_on == old @revised_on
   claim every i, account in old @accounts {
     if i != payment.bill { @accounts[i] == account }

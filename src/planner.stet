@@ -6,6 +6,7 @@ import ./funds { Payment }
 import ./plan { Plan }
 import ./search { Choice, Choices }
 import ./slack { Slack }
+import ./unreachable { ruled_out }
 
 // A count and not a time, so that a budget gets the same plan on every machine.
 pub const max_search_steps = 5_000_000
@@ -22,17 +23,17 @@ pub fn schedule(budget: Budget, max_steps: Int = max_search_steps) -> Schedule {
   complete(Plan(budget, budget.horizon()), budget.today, max_steps)
 }
 
-// Plans again from `day` on, now counting on `invoices`. They have to bring the same money before
-// that day as the plan's own do.
+// Plans again from `day` on, now counting on `invoices`.
 pub fn revise(
   plan: Plan,
   day: Day,
   invoices: [Invoice],
   max_steps: Int = max_search_steps,
 ) -> Schedule {
+  proved require plan.has_its_past_funded_by(invoices, day)
   claim result.plan.revises(plan, day, invoices)
 
-  past = plan.carried_over(day, invoices) else panic("a revision doesn't change the past")
+  past = plan.carried_over(day, invoices) else ruled_out("a revision doesn't change the past")
   complete(past, day, max_steps)
 }
 
