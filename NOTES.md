@@ -1,7 +1,10 @@
 # Notes
 
 ## Open questions
-None.
+- **Should rule 7 outrank paying normal bills when the program can't tell whether it's at stake?**
+  Here it does. If a search is cut short with an essential bill unpaid, and can't show that no other
+  choice of essential payments would leave less unpaid, no normal bill is paid. That money may turn
+  out to be of no use to the essential bills, and the normal ones still run up their fees.
 
 ## Rules that must always hold
 1. No payment takes my cash below my floor, even if every client pays on the latest date I gave.
@@ -13,8 +16,8 @@ None.
    isn't sure that it found the best plan, it says so.
 6. A fallback never asks me to undo a payment, or to spend money from the client who hasn't paid.
 7. Even if its search was cut short, a plan never spends on normal bills money that would have
-   reduced what it leaves unpaid on an essential one. Payments made before a fallback or an early
-   plan begins don't count.
+   reduced what it leaves unpaid on an essential one, even by paying other essential bills or paying
+   them on other days. Payments made before a fallback or an early plan begins don't count.
 
 ## Other rules
 - Money that arrives on a day can be spent that day. Weekends and holidays are ordinary days.

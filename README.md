@@ -55,8 +55,9 @@ payment helps.
 
 With tight money and more than about 25 bills, or a dozen that have no fees, there may be too many
 choices to try. The report then says so, and gives the best plan that it found. It also names each
-invoice for which such a search found no early plan. 1,000 bills and 100 invoices take about seven
-seconds.
+invoice for which such a search found no early plan. If it can't rule out a plan that leaves less
+unpaid on essential bills, it pays no normal bill, and says that too. 1,000 bills and 100 invoices
+take about ten seconds.
 
 ## What's proved
 

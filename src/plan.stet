@@ -201,6 +201,12 @@ pub fn Plan.unpaid(self, importance: Importance) -> Money {
   total
 }
 
+pub fn Plan.pays_normal_bills_from(self, day: Int) -> Bool {
+  @funds.payments.any(
+    payment => payment.day >= day and @budget.bills[payment.bill].importance is :normal
+  )
+}
+
 // Whether every essential bill that's left unpaid is out of reach, even with the money that this
 // plan leaves idle or spends on other kinds of bill. Payments before a revision can't be undone.
 pub fn Plan.puts_essentials_first(self) -> Bool {

@@ -11,8 +11,12 @@ import ./unreachable { ruled_out }
 // A count and not a time, so that a budget gets the same plan on every machine.
 pub const max_search_steps = 5_000_000
 
-// `is_cheapest` is false if the search was cut short. Essential bills come first even then.
-pub data Schedule { plan: Plan, is_cheapest: Bool } where plan.puts_essentials_first()
+// Essential bills come first even if the search was cut short.
+pub data Schedule {
+  plan: Plan,
+  is_cheapest: Bool,               // It's false if the search was cut short.
+  holds_money_back: Bool = false,  // From normal bills, in case the essential ones could use it.
+} where plan.puts_essentials_first()
 
 // The plan for when every client pays on the latest date.
 pub fn schedule(budget: Budget, max_steps: Int = max_search_steps) -> Schedule {
@@ -45,15 +49,40 @@ spec fn has_same_past(plan: Plan, earlier: Plan, start: Int) -> Bool {
 }
 
 // Adds payments from `start` on.
-fn complete(take plan: Plan, start: Day, max_steps: Int) -> Schedule {
-  claim has_same_past(result.plan, old plan, start)
+fn complete(past: Plan, start: Day, max_steps: Int) -> Schedule {
+  claim has_same_past(result.plan, past, start)
 
-  paydays = Paydays(plan, start)
-  var slack = Slack(paydays.days.map(day => plan.funds.spare_on(day)))
-  open = open_bills(plan)
-  choices = open.map(bill => choices_for(plan, paydays, bill))
-  answer = search.cheapest(slack, choices, max_steps)
-  var picks = answer.picks
+  paydays = Paydays(past, start)
+  slack = Slack(paydays.days.map(day => past.funds.spare_on(day)))
+  open = open_bills(past)
+  answer = search.cheapest(slack, open.map(bill => choices_for(past, paydays, bill)), max_steps)
+  var plan = pay_bills(past, slack, paydays, open, answer.picks, pays_normal: true)
+
+  // Unless no plan could leave less unpaid on essential bills, a better one might need the money
+  // that the normal bills took.
+  leaves_least = plan.unpaid(:essential) <= answer.least_unpaid
+  holds_money_back = not leaves_least and plan.pays_normal_bills_from(start)
+  if holds_money_back {
+    plan = pay_bills(past, slack, paydays, open, answer.picks, pays_normal: false)
+  }
+
+  add_purchases(edit plan, paydays)
+
+  // allow(slow-guard): checking a plan costs far less than searching for it.
+  Schedule { plan, is_cheapest: answer.is_cheapest and leaves_least, holds_money_back }
+}
+
+// Pays the `open` bills, or just the essential ones. Each has a pick.
+fn pay_bills(
+  take plan: Plan,
+  take slack: Slack,
+  paydays: Paydays,
+  open: [Size],
+  take picks: List<Choice>,
+  pays_normal: Bool,
+) -> Plan {
+  claim has_same_past(result, old plan, paydays.start)
+
   for pick in picks { slack.reserve(pick.period, pick.price) }
 
   // What's left over is reserved too, if an essential bill can take it in installments.
@@ -69,13 +98,12 @@ fn complete(take plan: Plan, start: Day, max_steps: Int) -> Schedule {
   turns.sort_by(at => turn_order(plan.budget.bills[open[at]]))
   for at in turns {
     slack.release(picks[at].period, picks[at].price)
-    pay_soonest(edit plan, edit slack, paydays, open[at])
+    if pays_normal or plan.budget.bills[open[at]].importance is :essential {
+      pay_soonest(edit plan, edit slack, paydays, open[at])
+    }
   }
 
-  add_purchases(edit plan, paydays)
-
-  // allow(slow-guard): checking a plan costs far less than searching for it.
-  Schedule { plan, is_cheapest: answer.is_cheapest }
+  plan
 }
 
 // Of the essential bills that can be split and are never paid off, the one that's due first, and

@@ -183,6 +183,70 @@ test "however soon the search is cut short, no normal bill has money that an ess
   }
 }
 
+// Without the gym, the rent could be paid instead of the power, and 10 less would be left unpaid.
+test "a search that's cut short holds back money that other essential payments might need" {
+  budget = budget_of([
+    "cash 100",
+    "bill Power: 90 due @1 essential",
+    "bill Rent: 100 due @2 essential",
+    "bill Gym: 10 due @3",
+  ])
+  cut_short = schedule(budget, max_steps: 0)
+  expect payments_of(cut_short.plan) == "Power 90.00 @1" and cut_short.holds_money_back
+  finished = schedule(budget)
+  expect payments_of(finished.plan) == "Rent 100.00 @2" and not finished.holds_money_back
+}
+
+fn with_small_bills(lines: [Str]) -> Budget {
+  budget_of(List.filled(30, "bill Small: 100 due @1 essential") + lines)
+}
+
+test "one large essential bill is found behind many small ones, before the gym is paid" {
+  budget =
+    with_small_bills(["cash 1550", "bill Rent: 1550 due @2 essential", "bill Gym: 50 due @3"])
+  expect payments_of(schedule(budget, max_steps: 20_000).plan) == "Rent 1550.00 @2"
+}
+
+test "a search that's cut short still pays normal bills from money that's plainly of no other use" {
+  budget = with_small_bills([
+    "cash 19,000",
+    "bill Rent: 10,000 due @2 essential",
+    "bill Tax: 10,000 due @2 essential",
+    "bill Gym: 50 due @3",
+  ])
+  result = schedule(budget, max_steps: 20_000)
+  expect not result.is_cheapest and not result.holds_money_back
+  expect payments_of(result.plan).ends_with("Rent 10000.00 @2, Gym 50.00 @3")
+}
+
+fn expect_essentials_first(result: Schedule, made: [Payment], start: Int) {
+  plan = result.plan
+  payments = plan.funds.payments
+  pays_normal = payments.any(
+    payment => payment.day >= start and plan.budget.bills[payment.bill].importance is :normal
+  )
+  expect not (result.holds_money_back and (pays_normal or result.is_cheapest))
+  if pays_normal or result.is_cheapest {
+    expect model_cost(plan.budget, payments, plan.horizon)[0]
+      == model_least_cost(plan.budget, made, start, plan.horizon)[0]
+  }
+}
+
+test "however soon the search is cut short, a normal bill is paid only if no plan leaves less unpaid" (
+  seed: u64,
+) {
+  for offset, max_steps in [0, 0, 0, 0, 0, 0, 4, 8, 16, 32] {
+    budget = short_budget(seed +% u64(offset), 4)
+    calendar = schedule(budget, max_steps)
+    expect_essentials_first(calendar, [], 0)
+
+    day = offset % 6
+    invoices = budget.invoices.filter(invoice => invoice.late != day)
+    revision = revise(calendar.plan, day, invoices, max_steps)
+    expect_essentials_first(revision, calendar.plan.payments_before(day), day)
+  }
+}
+
 test "only the first bill that's never paid off gets installments, and no cent could go sooner" (
   seed: u64,
 ) {

@@ -50,7 +50,16 @@ fn summary(schedule: Schedule) -> Text {
     )
   }
 
+  text + warnings(schedule)
+}
+
+fn warnings(schedule: Schedule) -> Text {
+  var text = ""
   if not schedule.is_cheapest { text.add(search_warning) }
+  if schedule.holds_money_back {
+    text.add("It might need what's left for essential bills, so that isn't spent on normal ones.\n")
+  }
+
   text
 }
 
@@ -256,8 +265,7 @@ fn changes(plan: Plan, revision: Schedule, start: Day) -> Text {
     }
   }
 
-  text = layout(rows, [:left, :left, :right, :right, :right])
-  indent(if revision.is_cheapest { text } else { text + indent(search_warning) })
+  indent(layout(rows, [:left, :left, :right, :right, :right]) + indent(warnings(revision)))
 }
 
 fn payment_cells(installments: [Payment], start: Day) -> List<Text> {

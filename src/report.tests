@@ -29,6 +29,16 @@ test "a search that was cut short is mentioned, for each plan" {
   expect write(result).contains("This is a best guess")
 }
 
+test "money that's held back is mentioned, for each plan" {
+  var result =
+    advice.advise(budget_of(["cash 0", "invoice A: 9 early @1 late @5", "bill B: 9 due @2"]))
+  expect write(result).count("isn't spent on normal ones") == 0
+  result.schedule.holds_money_back = true
+  result.fallbacks[0].schedule.holds_money_back = true
+  result.early.plans[0].schedule.holds_money_back = true
+  expect write(result).count("isn't spent on normal ones") == 3
+}
+
 test "an early plan that may have been missed is mentioned, even if every other search finished" {
   var result = advice.advise(budget_of(["cash 0", "invoice A: 9 late @5", "invoice B: 9 late @5"]))
   result.early.undecided = result.schedule.plan.budget.invoices

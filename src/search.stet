@@ -18,11 +18,13 @@ pub data Choice {
 // Neither the price nor the cost may fall from one period to the next.
 pub type Choices = List<Choice>
 
-pub data Answer { picks: List<Choice>, is_cheapest: Bool }
+// No picks leave less than `least_unpaid` on the essential bills. It's 0 if nothing more is known.
+pub data Answer { picks: List<Choice>, is_cheapest: Bool, least_unpaid: Money = 0 }
 
 // The answer is never worse than giving each bill in turn its soonest choice that fits, so the
 // bills that matter most should come first, and the essential ones have to. The money that's left
-// over is counted as going to the picks that can absorb it.
+// over is counted as going to the picks that can absorb it. Normal bills are picked for a period
+// only if the essential ones are known to be left with the least unpaid.
 pub fn cheapest(slack: Slack, bills: [Choices], max_steps: Int) -> Answer {
   useful = without_needless_delays(slack, bills)
   first = first_fit(slack, useful)
@@ -33,22 +35,44 @@ pub fn cheapest(slack: Slack, bills: [Choices], max_steps: Int) -> Answer {
   // Money may run out. The essential bills are searched alone first, so that they come first even
   // if a search is cut short.
   count = first.count(pick => pick.is_essential)
-  alone = search_from(slack, useful[..count], copy first[..count], max_steps)
+  var alone = search_from(slack, useful[..count], copy first[..count], max_steps)
+  if not alone.is_cheapest and alone.picks.all(pick => pick.can_absorb == 0) {
+    alone = search_largest_first(slack, useful[..count], alone.picks, max_steps / 4)
+  }
+
   essential = brought_forward(slack, useful[..count], alone.picks)
-  if essential.any(pick => pick.can_absorb > 0) {
+  may_leave_less = total_cost(essential).unpaid_essentials > alone.least_unpaid
+  if may_leave_less or essential.any(pick => pick.can_absorb > 0) {
     never_paid = bills[count..].map(choices => choices[choices.size - 1])
-    return Answer { picks: essential + never_paid, is_cheapest: alone.is_cheapest }
+    return Answer { ..alone, picks: essential + never_paid }
   }
 
   var rest = slack
   for pick in essential { rest.reserve(pick.period, pick.price) }
   if not alone.is_cheapest {
-    normal = cheapest(rest, bills[count..], max_steps).picks
-    return Answer { picks: essential + normal, is_cheapest: false }
+    return Answer { ..alone, picks: essential + cheapest(rest, bills[count..], max_steps).picks }
   }
 
   // Other picks that are as good for the essential bills may be better for the normal ones.
-  search_from(slack, useful, essential + first_fit(rest, useful[count..]), max_steps)
+  all = search_from(slack, useful, essential + first_fit(rest, useful[count..]), max_steps)
+  Answer { ..all, least_unpaid: alone.least_unpaid }
+}
+
+// Looks only for picks that leave less unpaid. With no ties to break, and the largest bills decided
+// first, this often finishes where the whole search didn't.
+fn search_largest_first(
+  slack: Slack,
+  bills: [Choices],
+  take picks: List<Choice>,
+  max_steps: Int,
+) -> Answer {
+  order = List.filled_by(bills.size, at => at).sorted_by(at => -bills[at][0].price)
+  best_cost = Cost { unpaid_essentials: total_cost(picks).unpaid_essentials }
+  var search = Search { slack, best_cost, best: order.map(at => picks[at]), steps_left: max_steps }
+  is_finished = search.explore(order.map(at => bills[at]), Cost {}, 0)
+  for member, pick in search.best { picks[order[member]] = pick }
+  least_unpaid = if is_finished { search.best_cost.unpaid_essentials } else { Money(0) }
+  Answer { picks, is_cheapest: false, least_unpaid }
 }
 
 fn search_from(slack: Slack, bills: [Choices], take known: List<Choice>, max_steps: Int) -> Answer {
@@ -165,7 +189,8 @@ fn improve(
   var search = Search { slack, best_cost, best: known, steps_left }
   is_cheapest = search.explore(bills, Cost {}, others_absorb)
   steps_left = search.steps_left
-  Answer { picks: search.best, is_cheapest }
+  least_unpaid = if is_cheapest { search.best_cost.unpaid_essentials } else { Money(0) }
+  Answer { picks: search.best, is_cheapest, least_unpaid }
 }
 
 type Search {

@@ -7,6 +7,7 @@ import random
 import re
 import subprocess
 from collections import defaultdict, namedtuple
+from concurrent.futures import ThreadPoolExecutor
 from itertools import accumulate
 
 TODAY = datetime.date(2027, 3, 1)
@@ -285,12 +286,16 @@ def check_early_plans(budget, calendar, report):
     return len(early_plans)
 
 
-# Returns how many fallbacks and early plans it followed.
-def check(budget):
-    report = subprocess.run(
+def run(budget):
+    return subprocess.run(
         [os.environ["PROGRAM"]], input=budget_text(budget),
         text=True, capture_output=True, check=True, timeout=300,
     ).stdout
+
+
+# Returns how many fallbacks and early plans it followed.
+def check(budget):
+    report = run(budget)
     calendar = read_calendar(budget, report)
     check_rules(budget, calendar, 0)
 
@@ -304,6 +309,36 @@ def check(budget):
     return check_fallbacks(budget, calendar, report), check_early_plans(budget, calendar, report)
 
 
+# With no invoices and one due date, the least unpaid is a knapsack problem, which is solved exactly
+# here. The program's search is usually cut short, and then may only pay the gym if it's right.
+def check_knapsack(seed):
+    rng = random.Random(seed)
+    amounts = [rng.randint(100, 2000) * 100 + rng.choice([0, 0, 50, 99]) for _ in range(60)]
+    bills = {
+        f"B{at}": Bill(amount, 4, 0, rng.choice([0, 10, 25, 50, 75]) * 100, 0, "essential", False)
+        for at, amount in enumerate(amounts)
+    }
+    spare = sum(amounts) // 200 * 100
+    cleared = [(0, 0)]  # What's spent, and the most that it takes off the unpaid total.
+    for bill in bills.values():
+        more = [(spent + bill.amount, gain + bill.amount + bill.fee) for spent, gain in cleared]
+        ways, cleared = sorted(cleared + more), []
+        for spent, gain in ways:
+            if spent <= spare and (not cleared or gain > cleared[-1][1]):
+                cleared.append((spent, gain))
+    least_unpaid = sum(bill.amount + bill.fee for bill in bills.values()) - cleared[-1][1]
+
+    budget = Budget(FLOOR + spare, {}, {**bills, "Gym": Bill(300, 4, 0, 0, 0, "normal", False)}, 5)
+    report = run(budget)
+    calendar = read_calendar(budget, report)
+    check_rules(budget, calendar, 0)
+    if calendar["Gym"] or "too many choices" not in report:
+        assert rank(budget, calendar)[0] == least_unpaid
+
+
+for seed in range(15):
+    check_knapsack(seed)
+
 budgets = [
     random_budget(0, bill_count=1000, invoice_count=100, days=365),
     random_budget(0, bill_count=1000, invoice_count=100, days=365, income=20, split_chance=0),
@@ -315,5 +350,6 @@ for seed in range(30):
         random_budget(seed, 60, invoice_count=5, days=60, income=15, split_chance=seed % 2 * 0.3),
     ]
 
-fallback_counts, early_plan_counts = zip(*map(check, budgets))
+with ThreadPoolExecutor(3) as pool:
+    fallback_counts, early_plan_counts = zip(*pool.map(check, budgets))
 assert sum(fallback_counts) >= len(budgets) and sum(early_plan_counts) >= len(budgets)
