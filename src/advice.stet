@@ -12,6 +12,7 @@ pub data Advice { schedule: Schedule, fallbacks: List<Fallback>, early: EarlyPla
 pub type Chase = for_gain(EarlyPlan) | for_risk(Fallback)
 
 pub fn advise(budget: Budget) -> Advice {
+  proved require budget.is_current()
   claim result.schedule.plan.budget == budget and result.schedule.plan.revised_on is none
   claim result.schedule.plan.horizon == budget.horizon()
   claim result.schedule.plan.payments_before(budget.today).is_empty()

@@ -59,10 +59,22 @@ pub spec fn Bill.fee_cents_on(self, day: Int) -> Int {
 
 pub spec fn Bill.total_on(self, day: Int) -> Int { @amount.units + @fee_cents_on(day) }
 
+// Whether no invoice's latest date has passed.
+pub spec fn Budget.is_current(self) -> Bool { @invoices.all(invoice => invoice.late >= @today) }
+
+// Whether all that a plan has to look at is from today until before `horizon`.
+pub spec fn Budget.fits_before(self, horizon: Int) -> Bool {
+  @today < horizon
+    and @invoices.all(invoice => @today <= invoice.late < horizon)
+    and @bills.all(bill => bill.importance is :optional or bill.grace_end < horizon)
+}
+
 // The day after the last invoice and the last grace period. A bill that's never paid is charged
 // fees as if it were paid then. Purchases are left out, so that listing one can't change a bill's
 // plan.
 pub fn Budget.horizon(self) -> Int {
+  claim if @is_current() { @fits_before(result) }
+
   var last: Day = @today
   for invoice in @invoices { last = max(last, invoice.late) }
   for bill in @bills {

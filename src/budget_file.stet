@@ -24,6 +24,8 @@ type Draft {
 }
 
 pub fn parse(text: Str) -> Budget {
+  claim if succeeds { result.is_current() }
+
   var draft = Draft {}
   for index, line in text.trim_prefix("\u{feff}").lines() {
     draft.add(line.trim()) catch e { fail Mistake { line: index + 1, message: e.message } }

@@ -76,9 +76,10 @@ fn if_early(calendar: Plan, at: Size, max_steps: Int) -> Outcome {
 }
 
 fn plan_if_paid_on(calendar: Plan, at: Size, day: Day, max_steps: Int) -> EarlyPlan {
-  proved require at < calendar.budget.invoices.size and day <= calendar.budget.invoices[at].late
+  proved require at < calendar.budget.invoices.size
+  proved require calendar.budget.today <= day < calendar.budget.invoices[at].late
   claim result.paid_by == day and result.invoice == calendar.budget.invoices[at]
-  claim if calendar.budget.today <= day < result.invoice.late { result.follows(calendar) }
+  claim result.follows(calendar)
 
   var invoices = calendar.budget.invoices
   invoices[at].late = day

@@ -38,12 +38,20 @@ pub fn fallbacks(calendar: Plan) -> List<Fallback> {
   claim every invoice in calendar.budget.invoices { covers(result, calendar, invoice) }
 
   in_order = calendar.budget.invoices.sorted_by(invoice => invoice.late)
-  in_order.filter_map(invoice => if_missed(calendar, invoice))
+  var found = List<Fallback>()
+  for at, invoice in in_order {
+    invariant every earlier in in_order[..at] { covers(found, calendar, earlier) }
+
+    if if_missed(calendar, invoice) is some(fallback) { found.push(fallback) }
+  }
+
+  found
 }
 
 // On the day, she can't know how late the money will be, or whether the client's next invoice will
 // be paid either. So the fallback counts on nothing more from that client.
 fn if_missed(calendar: Plan, missed: Invoice) -> Fallback? {
+  proved require calendar.budget.invoices.has(missed)
   claim if result is some(fallback) { fallback.invoice == missed and fallback.follows(calendar) }
   claim if result is none {
     calendar.is_funded_by(still_expected(calendar.budget.invoices, missed))

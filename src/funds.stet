@@ -37,7 +37,7 @@ pub type Funds {
     }
   }
 
-const last_day: Day = 2_932_896  // 9999-12-31, after which there is no Day.
+pub const last_day: Day = 2_932_896  // 9999-12-31, after which there is no Day.
 
 spec fn holds_all_it_can(pots: [Pot], day: Int, unspent: Int) -> Bool {
   left_by(pots, day) == unspent or (day < last_day and left_by(pots, day) == left_by(pots, day + 1))

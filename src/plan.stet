@@ -18,6 +18,8 @@ pub type Plan {
   pub readonly funds: Funds,
   pub readonly accounts: List<Account>,  // One for each bill.
 }
+  claim @budget.fits_before(@horizon)
+
   // A plan counts on each invoice only from its latest date.
   claim @funds.today == @budget.today
   claim @funds.headroom == @budget.cash - @budget.floor
@@ -118,6 +120,7 @@ fn latest_arrival(invoice: Invoice) -> Arrival {
 
 // A plan in which nothing is paid yet.
 pub fn Plan.new(budget: Budget, horizon: Int) -> Plan {
+  proved require budget.fits_before(horizon)
   claim result.budget == budget and result.funds.payments.is_empty()
   claim result.horizon == horizon and result.revised_on is none
 
@@ -142,6 +145,7 @@ pub spec fn Plan.revises(self, calendar: Plan, day: Int, invoices: [Invoice]) ->
 
 // Whether this plan's payments would keep the floor with only these invoices.
 pub spec fn Plan.is_funded_by(self, invoices: [Invoice]) -> Bool {
+  opaque
   every day: Int {
     spent_by(@funds.payments, day)
       <= max(0, @funds.headroom.units + funds.received_by(invoices.map(latest_arrival), day))
@@ -161,6 +165,7 @@ pub spec fn Plan.has_its_past_funded_by(self, invoices: [Invoice], day: Int) -> 
 // The payments that this plan makes before `day`, as the start of a plan that counts on other
 // invoices. It's none if those invoices can't fund them.
 pub fn Plan.carried_over(self, day: Int, invoices: [Invoice]) -> Plan? {
+  proved require every invoice in invoices { @budget.today <= invoice.late < @horizon }
   claim if result is some(revision) {
     revision.revises(self, day, invoices) and revision.funds.payments == @payments_before(day)
   }

@@ -2,11 +2,13 @@
 // each bill gets its dates and installments.
 import ./budget { Bill, Budget, Day, Invoice }
 import ./cost { Cost }
-import ./funds { Payment }
+import ./funds { Payment, spendable_by, spent_by }
 import ./plan { Plan }
 import ./search { Choice, Choices }
 import ./slack { Slack }
 import ./unreachable { ruled_out }
+
+part proofs/payments
 
 // A count and not a time, so that a budget gets the same plan on every machine.
 pub const max_search_steps = 5_000_000
@@ -20,6 +22,7 @@ pub data Schedule {
 
 // The plan for when every client pays on the latest date.
 pub fn schedule(budget: Budget, max_steps: Int = max_search_steps) -> Schedule {
+  proved require budget.is_current()
   claim result.plan.budget == budget and result.plan.revised_on is none
   claim result.plan.horizon == budget.horizon()
   claim result.plan.payments_before(budget.today).is_empty()
@@ -34,6 +37,8 @@ pub fn revise(
   invoices: [Invoice],
   max_steps: Int = max_search_steps,
 ) -> Schedule {
+  proved require plan.budget.today <= day < plan.horizon
+  proved require every invoice in invoices { plan.budget.today <= invoice.late < plan.horizon }
   proved require plan.has_its_past_funded_by(invoices, day)
   claim result.plan.revises(plan, day, invoices)
 
@@ -50,6 +55,8 @@ spec fn has_same_past(plan: Plan, earlier: Plan, start: Int) -> Bool {
 
 // Adds payments from `start` on.
 fn complete(past: Plan, start: Day, max_steps: Int) -> Schedule {
+  proved require past.budget.today <= start < past.horizon
+  proved require every payment in past.funds.payments { payment.day < start }
   claim has_same_past(result.plan, past, start)
 
   paydays = Paydays(past, start)
@@ -81,14 +88,28 @@ fn pay_bills(
   take picks: List<Choice>,
   pays_normal: Bool,
 ) -> Plan {
+  proved require paydays.suits(plan) and is_backed(slack, plan, paydays) and picks.size == open.size
+  proved require every j, bill in open {
+    is_open(plan, bill, paydays.start) and every i in 0..j { open[i] != bill }
+  }
+
   claim has_same_past(result, old plan, paydays.start)
 
-  for pick in picks { slack.reserve(pick.period, pick.price) }
+  for at, pick in picks {
+    invariant slack.left.size == paydays.days.size
+    invariant every period, left in slack.left {
+      left.units + picks[..at].sum(each => each.held_in(period))
+        <= unspent_in(plan, paydays, period)
+    }
+
+    slack.reserve(pick.period, pick.price)
+  }
 
   // What's left over is reserved too, if an essential bill can take it in installments.
-  if first_to_absorb(plan, open, picks) is some(at) {
+  left_over = slack.left_over()
+  if left_over > 0 and first_to_absorb(plan, open, picks) is some(at) {
     picks[at].period = paydays.days.size - 1
-    picks[at].price = slack.left_over()
+    picks[at].price = left_over
     slack.reserve(picks[at].period, picks[at].price)
   }
 
@@ -96,7 +117,23 @@ fn pay_bills(
   // be split go last, so that an installment doesn't keep a whole bill from its due date.
   var turns = List.filled_by(open.size, at => at)
   turns.sort_by(at => turn_order(plan.budget.bills[open[at]]))
-  for at in turns {
+  prove every period, left in slack.left {
+    left.units + turns.sum(at => picks[at].held_in(period)) <= unspent_in(plan, paydays, period)
+  } by {
+    prove left.units + picks.sum(each => each.held_in(period)) <= unspent_in(plan, paydays, period)
+    prove turns.sum(at => picks[at].held_in(period))
+      == range_list(0, picks.size).sum(at => picks[at].held_in(period))
+  }
+
+  for turn, at in turns {
+    invariant has_same_past(plan, old plan, paydays.start)
+    invariant every later in turn..turns.size { is_open(plan, open[turns[later]], paydays.start) }
+    invariant slack.left.size == paydays.days.size
+    invariant every period, left in slack.left {
+      left.units + turns[turn..].sum(each => picks[each].held_in(period))
+        <= unspent_in(plan, paydays, period)
+    }
+
     slack.release(picks[at].period, picks[at].price)
     if pays_normal or plan.budget.bills[open[at]].importance is :essential {
       pay_soonest(edit plan, edit slack, paydays, open[at])
@@ -119,20 +156,38 @@ fn turn_order(bill: Bill) -> (Bool, Int, Int) { (bill.can_split, Int(bill.import
 
 // The first day that's being planned, and then each later day on which money arrives.
 type Paydays { start: Day, days: List<Day> }
+  claim @days.size > 0 and @days[0] == @start
+  claim every j, day in @days {
+    every i in 0..j { @days[i] < day }
+  }
 
 fn Paydays.new(plan: Plan, start: Day) -> Paydays {
+  claim result.start == start
+  claim every day in result.days {
+    day == start or plan.funds.arrivals.any(arrival => arrival.day == day)
+  }
+
   var days = plan.funds.arrivals.map(arrival => arrival.day).filter(day => day > start) + [start]
   days.sort()
   days.dedup()
   Paydays { start, days }
 }
 
-fn Paydays.period_of(self, day: Day) -> Size { @days.partition_point(payday => payday <= day) - 1 }
+fn Paydays.period_of(self, day: Day) -> Size {
+  claim result < @days.size
+  claim every period, payday in @days { (payday <= day) == (period <= result) }
+
+  @days.partition_point(payday => payday <= day) - 1
+}
 
 // The days on which it's worth trying to pay: `wanted`, unless that has passed, and each payday
 // after it.
 fn Paydays.chances_from(self, wanted: Day) -> List<Day> {
   claim every day in result { day >= @start }
+  claim every day in result { day == wanted or @days.has(day) }
+  claim every j, day in result {
+    every i in 0..j { result[i] < day }
+  }
 
   first = max(wanted, @start)
   [first] + @days.filter(day => day > first)
@@ -141,10 +196,16 @@ fn Paydays.chances_from(self, wanted: Day) -> List<Day> {
 // The bills that still have to be paid. Essential ones come first, and then those that are dearest
 // to put off for their size.
 fn open_bills(plan: Plan) -> List<Size> {
-  var open = List<Size>()
-  for at, bill in plan.budget.bills {
-    if bill.importance is not :optional and plan.accounts[at].unpaid > 0 { open.push(at) }
+  claim every j, bill in result {
+    bill < plan.accounts.size
+      and plan.budget.bills[bill].importance is not :optional
+      and plan.accounts[bill].unpaid > 0
+      and every i in 0..j { result[i] != bill }
   }
+
+  open = List.filled_by(plan.accounts.size, at => Size(at)).filter(at => {
+    plan.budget.bills[at].importance is not :optional and plan.accounts[at].unpaid > 0
+  })
 
   open.sorted_by(at => {
     bill = plan.budget.bills[at]
@@ -177,18 +238,34 @@ fn choices_for(plan: Plan, paydays: Paydays, bill: Size) -> Choices {
 // Pays the bill on its due date or as soon after as it can. Until then, a bill that can be split
 // gets whatever no other bill needs.
 fn pay_soonest(edit plan: Plan, edit slack: Slack, paydays: Paydays, bill: Size) {
+  proved require paydays.suits(plan) and is_backed(slack, plan, paydays)
+  proved require is_open(plan, bill, paydays.start)
   claim has_same_past(plan, old plan, paydays.start)
+  claim every other, account in old plan.accounts {
+    if other != bill { plan.accounts[other] == account }
+  }
+
+  claim is_in_step(slack, plan, old slack, old plan, paydays)
 
   can_split = plan.budget.bills[bill].can_split
-  for day in paydays.chances_from(plan.budget.bills[bill].due) {
+  chances = paydays.chances_from(plan.budget.bills[bill].due)
+  for at, day in chances {
+    invariant has_same_past(plan, old plan, paydays.start)
+    invariant every other, account in old plan.accounts {
+      if other != bill { plan.accounts[other] == account }
+    }
+
+    invariant is_in_step(slack, plan, old slack, old plan, paydays)
+    invariant every later in chances[at..] { is_open(plan, bill, later) }
+
     period = paydays.period_of(day)
     owed = plan.owed_on(bill, day)
     amount = min(owed, slack.available(period))
     if amount == owed or (can_split and amount > 0) {
+      payment = Payment { bill, day, amount }
+      proof slack_leaves_room(slack, plan, paydays, payment, period)
       slack.reserve(period, amount)
-      if not plan.try_pay(Payment { bill, day, amount }) {
-        panic("the slack allowed a bad payment")
-      }
+      if not plan.try_pay(payment) { ruled_out("the slack allowed a bad payment") }
     }
 
     if amount == owed { return }

@@ -5,13 +5,20 @@ import ./cost { Cost }
 import ./money { Money }
 import ./slack { Slack }
 
+pub type Price = Money where it >= 0
+
 // One way to settle a bill. `price` includes its fees.
 pub data Choice {
   period: Size,
-  price: Money,
+  price: Price,
   cost: Cost,
   is_essential: Bool = false,
   can_absorb: Money = 0,  // How much of `cost.unpaid_essentials` installments could pay.
+}
+
+// The cents that this choice has taken by the end of a period.
+pub spec fn Choice.held_in(self, period: Int) -> Int {
+  if @period <= period { @price.units } else { 0 }
 }
 
 // A bill's choices: one for each period from the last in which it's on time, and then "never".
@@ -26,6 +33,8 @@ pub data Answer { picks: List<Choice>, is_cheapest: Bool, least_unpaid: Money = 
 // over is counted as going to the picks that can absorb it. Normal bills are picked for a period
 // only if the essential ones are known to be left with the least unpaid.
 pub fn cheapest(slack: Slack, bills: [Choices], max_steps: Int) -> Answer {
+  claim result.picks.size == bills.size
+
   useful = without_needless_delays(slack, bills)
   first = first_fit(slack, useful)
   if first.all(pick => pick.cost.unpaid_essentials == 0) {
@@ -76,6 +85,8 @@ fn search_largest_first(
 }
 
 fn search_from(slack: Slack, bills: [Choices], take known: List<Choice>, max_steps: Int) -> Answer {
+  claim if known.size == bills.size { result.picks.size == bills.size }
+
   var steps_left = max_steps
   answer = improve(slack, bills, known, 0, edit steps_left)
   if answer.is_cheapest { return answer }
@@ -183,6 +194,8 @@ fn improve(
   others_absorb: Money,
   edit steps_left: Int,
 ) -> Answer {
+  claim if known.size == bills.size { result.picks.size == bills.size }
+
   can_absorb = others_absorb + known.sum(pick => pick.can_absorb)
   left_over = slack.left_over() - known.sum(pick => pick.price)
   best_cost = after_installments(total_cost(known), can_absorb, left_over)
@@ -204,6 +217,9 @@ type Search {
 // Tries every way to settle the `undecided` bills. Returns false if it ran out of steps. Each level
 // takes a step for each bill below it, so the depth is at most the square root of twice the steps.
 fn Search.explore(edit self, undecided: [Choices], cost: Cost, can_absorb: Money) -> Bool {
+  claim @picks == old @picks
+  claim if @picks.size + undecided.size == (old @best).size { @best.size == (old @best).size }
+
   bound = @lower_bound(undecided, cost, can_absorb)
   if bound >= @best_cost { return true }
   if undecided.is_empty() {

@@ -9,6 +9,8 @@ pub fn Slack.new(take left: List<Money>) -> Slack { Slack { left } }
 
 // The most that can be paid in a period without leaving a later one short.
 pub fn Slack.available(self, period: Size) -> Money {
+  claim every later in period..@left.size { result <= @left[later] }
+
   @left[period..].min() else panic("there is no such period")
 }
 
@@ -21,6 +23,11 @@ pub fn Slack.fits(self, period: Size, price: Money) -> Bool {
 }
 
 pub fn Slack.reserve(edit self, period: Size, price: Money) {
+  claim @left.size == (old @left).size
+  claim every at, left in old @left {
+    @left[at].units == left.units - if at >= period { price.units } else { 0 }
+  }
+
   for edit left in @left[period..] { left -= price }
 }
 

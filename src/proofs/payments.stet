@@ -1,0 +1,73 @@
+// Why the plan accepts every payment that the slack allows. This holds whatever the search picked.
+part of planner
+
+spec fn Paydays.suits(self, plan: Plan) -> Bool {
+  plan.budget.today <= @start and @days.all(day => day < plan.horizon)
+}
+
+// Whether the bill still has to be paid, and has no installment after `day`.
+spec fn is_open(plan: Plan, bill: Int, day: Int) -> Bool {
+  0 <= bill < plan.accounts.size
+    and plan.budget.bills[bill].importance is not :optional
+    and plan.accounts[bill].unpaid > 0
+    and (plan.accounts[bill].last_paid_on else day) <= day
+}
+
+spec fn Paydays.last_day_of(self, period: Int) -> Int {
+  if 0 <= period < @days.size - 1 { @days[period + 1] - 1 } else { funds.last_day }
+}
+
+// The cents above the floor at the end of a period.
+spec fn unspent_in(plan: Plan, paydays: Paydays, period: Int) -> Int {
+  payday = paydays.days.get(period) else return 0
+  spendable_by(plan.funds.headroom, plan.funds.arrivals, payday)
+    - spent_by(plan.funds.payments, paydays.last_day_of(period))
+}
+
+// Whether the plan really has all the money that the slack shows.
+spec fn is_backed(slack: Slack, plan: Plan, paydays: Paydays) -> Bool {
+  slack.left.size == paydays.days.size
+    and every period, left in slack.left { left.units <= unspent_in(plan, paydays, period) }
+}
+
+// Whether the slack has fallen by just what the plan has spent.
+spec fn is_in_step(
+  slack: Slack,
+  plan: Plan,
+  old_slack: Slack,
+  old_plan: Plan,
+  paydays: Paydays,
+) -> Bool {
+  slack.left.size == old_slack.left.size and every period, left in slack.left {
+    old_slack.left[period].units - left.units
+      == unspent_in(old_plan, paydays, period) - unspent_in(plan, paydays, period)
+  }
+}
+
+proof fn slack_leaves_room(
+  slack: Slack,
+  plan: Plan,
+  paydays: Paydays,
+  payment: Payment,
+  period: Size,
+) {
+  require paydays.suits(plan) and is_backed(slack, plan, paydays)
+  require period < paydays.days.size and paydays.days[period] <= payment.day
+  require every later in period..slack.left.size { payment.amount <= slack.left[later] }
+
+  claim plan.funds.has_room_for(payment.amount.units, payment.day)
+
+  prove every day: Day {
+    if day >= payment.day {
+      spent_by(plan.funds.payments, day) + payment.amount.units
+        <= spendable_by(plan.funds.headroom, plan.funds.arrivals, day)
+    }
+  } by {
+    later = paydays.period_of(day)
+    prove payment.amount.units <= unspent_in(plan, paydays, later)
+    prove spent_by(plan.funds.payments, day)
+      <= spent_by(plan.funds.payments, paydays.last_day_of(later))
+    prove funds.received_by(plan.funds.arrivals, paydays.days[later])
+      <= funds.received_by(plan.funds.arrivals, day)
+  }
+}
