@@ -3,7 +3,10 @@
 import random
 import ./cost { Cost }
 import ./money { Money }
+import ./proofs/sums { sum_le_by_position }
 import ./slack { Slack }
+
+part proofs/search
 
 pub type Price = Money where it >= 0
 
@@ -25,6 +28,62 @@ pub spec fn Choice.held_in(self, period: Int) -> Int {
 // Neither the price nor the cost may fall from one period to the next.
 pub type Choices = List<Choice>
 
+// That rule for an essential bill, as far as it's about prices and what's left unpaid.
+pub spec fn is_full_range(choices: [Choice], periods: Int) -> Bool {
+  choices.size > 0
+    and is_in_order(choices, periods)
+    and every at, choice in choices { choice.period == periods + 1 - choices.size + at }
+}
+
+// The part of it that still holds when some choices are left out.
+pub spec fn is_in_order(choices: [Choice], periods: Int) -> Bool {
+  every j, later in choices {
+    later.is_essential
+      and later.period <= periods
+      and (later.period < periods or later.price == 0)
+      and every i in 0..j {
+        choices[i].out_of_reach() <= later.out_of_reach()
+          and choices[i].demand() <= later.demand()
+          and (choices[i].price <= later.price or later.period == periods)
+      }
+  }
+}
+
+// The cents that this choice leaves unpaid, however much money is left over.
+pub spec fn Choice.out_of_reach(self) -> Int { @cost.unpaid_essentials.units - @can_absorb.units }
+
+// The cents that it either takes or leaves unpaid.
+pub spec fn Choice.demand(self) -> Int { @price.units + @cost.unpaid_essentials.units }
+
+// Whether `picks` has one of each bill's choices, and there's money for them all.
+pub spec fn is_possible(picks: [Choice], slack: Slack, bills: [Choices]) -> Bool {
+  picks.size == bills.size
+    and (every at, pick in picks { bills[at].has(pick) })
+    and every period, left in slack.left { picks.sum(pick => pick.held_in(period)) <= left.units }
+}
+
+// The cents that the picks leave unpaid, once what's left over has gone to those that can absorb
+// it. Bills that have already been picked can absorb `absorbable` more.
+pub spec fn left_unpaid(picks: [Choice], slack: Slack, absorbable: Int) -> Int {
+  money = slack.left.last()?.units else 0
+  max(picks.sum(pick => pick.out_of_reach()) - absorbable, picks.sum(pick => pick.demand()) - money)
+}
+
+// Whether there's no way to leave less than `cents` unpaid.
+pub spec fn must_leave(cents: Int, slack: Slack, bills: [Choices], absorbable: Int) -> Bool {
+  every picks: List<Choice> {
+    if is_possible(picks, slack, bills) { left_unpaid(picks, slack, absorbable) >= cents }
+  }
+}
+
+// How many of the first bills are essential.
+pub fn essential_count(bills: [Choices]) -> Size {
+  claim result <= bills.size
+  claim every choices in bills[..result] { choices.any(choice => choice.is_essential) }
+
+  bills.find_where(choices => not choices.any(choice => choice.is_essential)) else bills.size
+}
+
 // No picks leave less than `least_unpaid` on the essential bills. It's 0 if nothing more is known.
 pub data Answer { picks: List<Choice>, is_cheapest: Bool, least_unpaid: Money = 0 }
 
@@ -34,21 +93,28 @@ pub data Answer { picks: List<Choice>, is_cheapest: Bool, least_unpaid: Money = 
 // only if the essential ones are known to be left with the least unpaid.
 pub fn cheapest(slack: Slack, bills: [Choices], max_steps: Int) -> Answer {
   claim result.picks.size == bills.size
+  claim if every choices in bills[..essential_count(bills)] {
+    is_full_range(choices, slack.left.size)
+  } {
+    result.least_unpaid == 0
+      or must_leave(result.least_unpaid.units, slack, bills[..essential_count(bills)], 0)
+  }
 
   useful = without_needless_delays(slack, bills)
   first = first_fit(slack, useful)
   if first.all(pick => pick.cost.unpaid_essentials == 0) {
-    return search_from(slack, useful, first, max_steps)
+    return Answer { ..search_from(slack, useful, first, max_steps), least_unpaid: 0 }
   }
 
   // Money may run out. The essential bills are searched alone first, so that they come first even
   // if a search is cut short.
-  count = first.count(pick => pick.is_essential)
+  count = essential_count(bills)
   var alone = search_from(slack, useful[..count], copy first[..count], max_steps)
   if not alone.is_cheapest and alone.picks.all(pick => pick.can_absorb == 0) {
     alone = search_largest_first(slack, useful[..count], alone.picks, max_steps / 4)
   }
 
+  proof needless_delays_gain_nothing(alone.least_unpaid.units, slack, bills, useful, count)
   essential = brought_forward(slack, useful[..count], alone.picks)
   may_leave_less = total_cost(essential).unpaid_essentials > alone.least_unpaid
   if may_leave_less or essential.any(pick => pick.can_absorb > 0) {
@@ -75,10 +141,14 @@ fn search_largest_first(
   take picks: List<Choice>,
   max_steps: Int,
 ) -> Answer {
+  claim result.picks.size == (old picks).size
+  claim result.is_right_about(slack, bills)
+
   order = List.filled_by(bills.size, at => at).sorted_by(at => -bills[at][0].price)
   best_cost = Cost { unpaid_essentials: total_cost(picks).unpaid_essentials }
   var search = Search { slack, best_cost, best: order.map(at => picks[at]), steps_left: max_steps }
   is_finished = search.explore(order.map(at => bills[at]), Cost {}, 0)
+  proof order_makes_no_difference(search.best_cost.unpaid_essentials.units, slack, bills, order)
   for member, pick in search.best { picks[order[member]] = pick }
   least_unpaid = if is_finished { search.best_cost.unpaid_essentials } else { Money(0) }
   Answer { picks, is_cheapest: false, least_unpaid }
@@ -86,6 +156,7 @@ fn search_largest_first(
 
 fn search_from(slack: Slack, bills: [Choices], take known: List<Choice>, max_steps: Int) -> Answer {
   claim if known.size == bills.size { result.picks.size == bills.size }
+  claim result.is_right_about(slack, bills)
 
   var steps_left = max_steps
   answer = improve(slack, bills, known, 0, edit steps_left)
@@ -147,9 +218,23 @@ fn improve_in_groups(
 
 // It only helps to put a bill off past a period in which money could run short.
 fn without_needless_delays(slack: Slack, bills: [Choices]) -> List<Choices> {
+  claim is_trimmed(result, slack, bills)
+
   var greatest_demand = List.filled(slack.left.size, Money(0))
-  for choices in bills {
-    for choice in choices[..choices.size - 1] { greatest_demand[choice.period] += choice.price }
+  for at, choices in bills {
+    invariant greatest_demand.size == slack.left.size
+    invariant every period, demand in greatest_demand {
+      demand.units == demand_in(bills[..at], period)
+    }
+
+    for done, choice in choices[..choices.size - 1] {
+      invariant greatest_demand.size == slack.left.size
+      invariant every period, demand in greatest_demand {
+        demand.units == demand_in(bills[..at], period) + price_in(choices[..done], period)
+      }
+
+      greatest_demand[choice.period] += choice.price
+    }
   }
 
   bills.map(choices => choices.filter(choice => {
@@ -159,6 +244,9 @@ fn without_needless_delays(slack: Slack, bills: [Choices]) -> List<Choices> {
 }
 
 fn soonest_fit(slack: Slack, choices: [Choice]) -> Size {
+  claim result < choices.size
+  claim every choice in choices[..result] { not choice.fits_in(slack) }
+
   choices.find_where(choice => slack.fits(choice.period, choice.price))
     else panic("a bill's last choice always fits")
 }
@@ -195,6 +283,7 @@ fn improve(
   edit steps_left: Int,
 ) -> Answer {
   claim if known.size == bills.size { result.picks.size == bills.size }
+  claim if others_absorb == 0 { result.is_right_about(slack, bills) }
 
   can_absorb = others_absorb + known.sum(pick => pick.can_absorb)
   left_over = slack.left_over() - known.sum(pick => pick.price)
@@ -219,6 +308,16 @@ type Search {
 fn Search.explore(edit self, undecided: [Choices], cost: Cost, can_absorb: Money) -> Bool {
   claim @picks == old @picks
   claim if @picks.size + undecided.size == (old @best).size { @best.size == (old @best).size }
+  claim @slack.left == old @slack.left
+  claim @best_cost.unpaid_essentials <= old @best_cost.unpaid_essentials
+  claim if result and are_in_order(undecided, @slack) {
+    must_leave(
+      @best_cost.unpaid_essentials.units - cost.unpaid_essentials.units,
+      @slack,
+      undecided,
+      can_absorb.units,
+    )
+  }
 
   bound = @lower_bound(undecided, cost, can_absorb)
   if bound >= @best_cost { return true }
@@ -229,11 +328,33 @@ fn Search.explore(edit self, undecided: [Choices], cost: Cost, can_absorb: Money
   }
 
   if @steps_left <= 0 { return false }
-  for choice in undecided[0] {
+  for at, choice in undecided[0] {
+    invariant @slack.left == old @slack.left
+    invariant @best_cost.unpaid_essentials <= old @best_cost.unpaid_essentials
+    invariant if are_in_order(undecided, @slack) {
+      every tried in undecided[0][..at] {
+        must_leave_after(
+          tried,
+          @best_cost.unpaid_essentials.units - cost.unpaid_essentials.units,
+          old @slack,
+          undecided,
+          can_absorb.units,
+        )
+      }
+    }
+
     if not @slack.fits(choice.period, choice.price) { continue }
     @slack.reserve(choice.period, choice.price)
     @picks.push(choice)
     is_finished = @explore(undecided[1..], cost.plus(choice.cost), can_absorb + choice.can_absorb)
+    proof first_pick_leaves(
+      choice,
+      @best_cost.unpaid_essentials.units - cost.unpaid_essentials.units,
+      old @slack,
+      @slack,
+      undecided,
+      can_absorb.units,
+    )
     _ = @picks.pop()
     @slack.release(choice.period, choice.price)
     if not is_finished { return false }
@@ -246,9 +367,33 @@ fn Search.explore(edit self, undecided: [Choices], cost: Cost, can_absorb: Money
 // essential ones need more than there is between them, at least the difference is left unpaid, so
 // `left_over` may be negative.
 fn Search.lower_bound(edit self, undecided: [Choices], cost: Cost, can_absorb: Money) -> Cost {
+  claim @slack == old @slack
+    and @picks == old @picks
+    and @best == old @best
+    and @best_cost == old @best_cost
+  claim if are_in_order(undecided, @slack) {
+    must_leave(
+      result.unpaid_essentials.units - cost.unpaid_essentials.units,
+      @slack,
+      undecided,
+      can_absorb.units,
+    )
+  }
+
   var bound = cost, absorbable = can_absorb, left_over = @slack.left_over()
-  for choices in undecided {
+  for done, choices in undecided {
+    invariant every picks: List<Choice> {
+      if are_in_order(undecided, @slack) and is_possible(picks, @slack, undecided) {
+        added = bound.unpaid_essentials.units - cost.unpaid_essentials.units
+        added - (absorbable.units - can_absorb.units)
+            <= picks[..done].sum(pick => pick.out_of_reach())
+          and added + (@slack.left[@slack.left.size - 1].units - left_over.units)
+            <= picks[..done].sum(pick => pick.demand())
+      }
+    }
+
     at = soonest_fit(@slack, choices)
+    proof soonest_leaves_least(@slack, undecided, done, at)
     bound = bound.plus(choices[at].cost)
     absorbable += choices[at].can_absorb
     if choices[at].is_essential { left_over -= choices[at].price }

@@ -15,10 +15,16 @@ pub fn Slack.available(self, period: Size) -> Money {
 }
 
 // What's still there at the end of the last period.
-pub fn Slack.left_over(self) -> Money { @available(@left.size - 1) }
+pub fn Slack.left_over(self) -> Money {
+  claim @left.last() == result
+
+  @available(@left.size - 1)
+}
 
 // The period after the last one stands for "never", and anything fits there.
 pub fn Slack.fits(self, period: Size, price: Money) -> Bool {
+  claim result == every later in period..@left.size { price <= @left[later] }
+
   @left[period..].all(left => left >= price)
 }
 

@@ -1,0 +1,244 @@
+// Why no picks leave less unpaid than a search that finished says.
+part of search
+
+spec fn are_in_order(bills: [Choices], slack: Slack) -> Bool {
+  every choices in bills { is_in_order(choices, slack.left.size) }
+}
+
+spec fn Answer.is_right_about(self, slack: Slack, bills: [Choices]) -> Bool {
+  @least_unpaid == 0
+    or not are_in_order(bills, slack)
+    or must_leave(@least_unpaid.units, slack, bills, 0)
+}
+
+spec fn Choice.fits_in(self, slack: Slack) -> Bool {
+  every later in @period..slack.left.size { @price <= slack.left[later] }
+}
+
+// The bound: a pick that fits beside the others fits by itself, so it's no sooner than the soonest.
+proof fn each_pick_fits(picks: [Choice], slack: Slack, bills: [Choices], at: Int) {
+  require is_possible(picks, slack, bills) and 0 <= at < picks.size
+
+  claim picks[at].fits_in(slack)
+
+  prove every period, left in slack.left { picks[at].held_in(period) <= left.units }
+}
+
+proof fn soonest_leaves_least(slack: Slack, bills: [Choices], bill: Int, soonest: Int) {
+  require 0 <= bill < bills.size and 0 <= soonest < bills[bill].size
+  require every choice in bills[bill][..soonest] { not choice.fits_in(slack) }
+
+  claim every picks: List<Choice> {
+    if are_in_order(bills, slack) and is_possible(picks, slack, bills) {
+      bills[bill][soonest].out_of_reach() <= picks[bill].out_of_reach()
+        and bills[bill][soonest].demand() <= picks[bill].demand()
+    }
+  } by {
+    each_pick_fits(picks, slack, bills, bill)
+  }
+}
+
+// The branches: `must_leave`, for the picks that begin with `first`.
+spec fn must_leave_after(
+  first: Choice,
+  cents: Int,
+  slack: Slack,
+  bills: [Choices],
+  absorbable: Int,
+) -> Bool {
+  every picks: List<Choice> {
+    if is_possible(picks, slack, bills) and picks.first() == first {
+      left_unpaid(picks, slack, absorbable) >= cents
+    }
+  }
+}
+
+proof fn first_pick_leaves(
+  first: Choice,
+  cents: Int,
+  slack: Slack,
+  rest: Slack,
+  bills: [Choices],
+  absorbable: Int,
+) {
+  require bills.size > 0 and bills[0].has(first) and rest.left.size == slack.left.size > 0
+  require every period, left in slack.left {
+    rest.left[period].units == left.units - first.held_in(period)
+  }
+
+  claim if are_in_order(bills, slack)
+      and must_leave(
+        cents - first.cost.unpaid_essentials.units,
+        rest,
+        bills[1..],
+        absorbable + first.can_absorb.units,
+      ) {
+    must_leave_after(first, cents, slack, bills, absorbable)
+  }
+
+  if not are_in_order(bills, slack) { return }
+  prove every picks: List<Choice> {
+    if is_possible(picks, slack, bills) and picks.first() == first {
+      is_possible(picks[1..], rest, bills[1..])
+        and left_unpaid(picks, slack, absorbable)
+          == first.cost.unpaid_essentials.units
+            + left_unpaid(picks[1..], rest, absorbable + first.can_absorb.units)
+    }
+  }
+}
+
+// The order of the bills.
+proof fn order_makes_no_difference(cents: Int, slack: Slack, bills: [Choices], order: [Int]) {
+  require is_permutation(order, range_list(0, bills.size))
+  require every at in order { 0 <= at < bills.size }
+
+  claim if must_leave(cents, slack, order.map(at => bills[at]), 0) {
+    must_leave(cents, slack, bills, 0)
+  }
+
+  if not must_leave(cents, slack, order.map(at => bills[at]), 0) { return }
+  prove every picks: List<Choice> {
+    if is_possible(picks, slack, bills) { left_unpaid(picks, slack, 0) >= cents }
+  } by {
+    reordered = order.map(at => picks[at])
+    prove is_permutation(reordered, picks)
+    prove is_possible(reordered, slack, order.map(at => bills[at]))
+    prove left_unpaid(reordered, slack, 0) == left_unpaid(picks, slack, 0)
+  }
+}
+
+// The choices that are left out. A period is safe if every bill could be settled in it.
+spec fn price_in(choices: [Choice], period: Int) -> Int {
+  claim result >= 0
+
+  choices.sum(choice => if choice.period == period { choice.price.units } else { 0 })
+}
+
+spec fn demand_in(bills: [Choices], period: Int) -> Int {
+  bills.sum(choices => price_in(choices[..max(choices.size - 1, 0)], period))
+}
+
+spec fn is_safe(period: Int, slack: Slack, bills: [Choices]) -> Bool {
+  0 <= period < slack.left.size and demand_in(bills, period) <= slack.left[period].units
+}
+
+spec fn is_trimmed(useful: [Choices], slack: Slack, bills: [Choices]) -> Bool {
+  useful.size == bills.size and every at, choices in bills {
+    useful[at] == choices.filter(
+      choice => choice.period == choices[0].period or not is_safe(choice.period - 1, slack, bills)
+    )
+  }
+}
+
+// The last choice that's kept, of those up to `at`.
+spec fn last_kept(choices: [Choice], at: Int, slack: Slack, bills: [Choices]) -> Int {
+  claim 0 <= result <= max(at, 0)
+  claim if at < choices.size {
+    result == 0 or not is_safe(choices[result].period - 1, slack, bills)
+  }
+
+  claim if at < choices.size {
+    every dropped in result + 1..=at { is_safe(choices[dropped].period - 1, slack, bills) }
+  }
+
+  if at <= 0 { return 0 }
+  if at < choices.size and is_safe(choices[at].period - 1, slack, bills) {
+    last_kept(choices, at - 1, slack, bills)
+  } else {
+    at
+  }
+}
+
+spec fn without_delay(pick: Choice, choices: [Choice], slack: Slack, bills: [Choices]) -> Choice {
+  at = choices.find(pick) else return pick
+  choices[last_kept(choices, at, slack, bills)]
+}
+
+// Moving a pick back to a choice that's kept leaves no more unpaid, and takes more only in periods
+// that are safe.
+proof fn moving_back_does_no_harm(
+  pick: Choice,
+  bill: Int,
+  slack: Slack,
+  bills: [Choices],
+  useful: [Choices],
+) {
+  require is_trimmed(useful, slack, bills) and 0 <= bill < bills.size
+  require is_full_range(bills[bill], slack.left.size) and bills[bill].has(pick)
+
+  spec choices = bills[bill]
+  spec moved = without_delay(pick, choices, slack, bills)
+  claim useful[bill].has(moved)
+  claim moved.out_of_reach() <= pick.out_of_reach() and moved.demand() <= pick.demand()
+  claim every period in 0..slack.left.size {
+    moved.held_in(period) <= price_in(choices[..choices.size - 1], period)
+  } by {
+    if moved.period <= period { prove choices[period - choices[0].period].period == period }
+  }
+
+  claim every period in 0..slack.left.size {
+    is_safe(period, slack, bills) or moved.held_in(period) <= pick.held_in(period)
+  } by {
+    if moved.period <= period {
+      prove choices[period + 1 - choices[0].period].period == period + 1
+    }
+  }
+}
+
+proof fn needless_delays_gain_nothing(
+  cents: Int,
+  slack: Slack,
+  bills: [Choices],
+  useful: [Choices],
+  count: Int,
+) {
+  require is_trimmed(useful, slack, bills) and 0 <= count <= bills.size
+
+  spec are_full = every choices in bills[..count] { is_full_range(choices, slack.left.size) }
+  claim if are_full { are_in_order(useful[..count], slack) }
+  claim if are_full and must_leave(cents, slack, useful[..count], 0) {
+    must_leave(cents, slack, bills[..count], 0)
+  }
+
+  if not (are_full and must_leave(cents, slack, useful[..count], 0)) { return }
+  prove every picks: List<Choice> {
+    if is_possible(picks, slack, bills[..count]) { left_unpaid(picks, slack, 0) >= cents }
+  } by {
+    moved = range_list(0, count).map(at => without_delay(picks[at], bills[at], slack, bills))
+    prove every at in 0..count {
+      useful[at].has(moved[at])
+        and moved[at].out_of_reach() <= picks[at].out_of_reach()
+        and moved[at].demand() <= picks[at].demand()
+    } by {
+      moving_back_does_no_harm(picks[at], at, slack, bills, useful)
+    }
+
+    prove every period, left in slack.left {
+      moved.sum(pick => pick.held_in(period)) <= left.units
+    } by {
+      prove every at in 0..count {
+        moved[at].held_in(period) <= price_in(bills[at][..bills[at].size - 1], period)
+          and (is_safe(period, slack, bills)
+            or moved[at].held_in(period) <= picks[at].held_in(period))
+      } by {
+        moving_back_does_no_harm(picks[at], at, slack, bills, useful)
+      }
+
+      if is_safe(period, slack, bills) {
+        sum_le_by_position(
+          moved,
+          bills[..count],
+          pick => pick.held_in(period),
+          choices => price_in(choices[..max(choices.size - 1, 0)], period),
+        )
+        prove demand_in(bills[..count], period) <= demand_in(bills, period)
+      } else {
+        sum_le_by_position(moved, picks, pick => pick.held_in(period), pick => pick.held_in(period))
+      }
+    }
+
+    sum_le_by_position(moved, picks, pick => pick.out_of_reach(), pick => pick.out_of_reach())
+    sum_le_by_position(moved, picks, pick => pick.demand(), pick => pick.demand())
+    prove is_possible(moved, slack, useful[..count])
+  }
+}
