@@ -16,6 +16,7 @@ pub fn advise(budget: Budget) -> Advice {
   claim result.schedule.plan.budget == budget and result.schedule.plan.revised_on is none
   claim result.schedule.plan.horizon == budget.horizon()
   claim result.schedule.plan.payments_before(budget.today).is_empty()
+  claim result.schedule.leaves_least_unpaid(budget.today)
   claim every fallback in result.fallbacks {
     budget.invoices.has(fallback.invoice) and fallback.follows(result.schedule.plan)
   }

@@ -15,7 +15,7 @@ pub spec fn EarlyPlan.follows(self, calendar: Plan) -> Bool {
   }
 
   sooner = Invoice { ..@invoice, late: @paid_by }
-  any at, invoice in invoices {
+  @schedule.leaves_least_unpaid(@paid_by) and any at, invoice in invoices {
     invoice == @invoice
       and @schedule.plan.revises(calendar, @paid_by, invoices.with_item_at(at, sooner))
   }

@@ -15,7 +15,7 @@ pub spec fn Fallback.follows(self, calendar: Plan) -> Bool {
     calendar,
     @invoice.late,
     still_expected(calendar.budget.invoices, @invoice),
-  )
+  ) and @schedule.leaves_least_unpaid(@invoice.late)
 }
 
 spec fn still_expected(invoices: [Invoice], missed: Invoice) -> [Invoice] {

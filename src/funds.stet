@@ -170,3 +170,20 @@ proof fn room_is_spare(funds: Funds, amount: Int, day: Day) {
 
   if day < last_day { room_is_spare(funds, amount, day + 1) }
 }
+
+// After the last payment, all the money that's unspent is spare.
+pub proof fn unspent_is_spare(funds: Funds, day: Day) {
+  require day >= funds.today and every payment in funds.payments { payment.day <= day }
+
+  spec unspent = spendable_by(funds.headroom, funds.arrivals, day) - spent_by(funds.payments, day)
+  claim left_by(funds.pots, day) == unspent
+
+  prove every later: Day {
+    if later >= day {
+      spent_by(funds.payments, later) == spent_by(funds.payments, day)
+        and received_by(funds.arrivals, day) <= received_by(funds.arrivals, later)
+    }
+  }
+
+  room_is_spare(funds, unspent, day)
+}

@@ -198,15 +198,46 @@ pub fn Plan.installments(self) -> List<List<Payment>> {
 
 // What's left unpaid on the bills of one importance.
 pub fn Plan.unpaid(self, importance: Importance) -> Money {
+  claim result.units == @unpaid_cents(importance)
+
   var total = Money(0)
   for at, bill in @budget.bills {
+    invariant total.units == range_list(0, at).sum(each => @unpaid_cents_on(each, importance))
+
     if bill.importance == importance { total += @accounts[at].unpaid }
   }
 
   total
 }
 
+pub spec fn Plan.unpaid_cents(self, importance: Importance) -> Int {
+  range_list(0, @accounts.size).sum(bill => @unpaid_cents_on(bill, importance))
+}
+
+pub spec fn Plan.unpaid_cents_on(self, bill: Int, importance: Importance) -> Int {
+  if @budget.bills.get(bill)?.importance == importance { @accounts[bill].unpaid.units } else { 0 }
+}
+
+// Whether the two plans are for the same budget, and make the same payments before `day`.
+pub spec fn Plan.has_same_start(self, other: Plan, day: Int) -> Bool {
+  @budget == other.budget
+    and @horizon == other.horizon
+    and @payments_before(day) == other.payments_before(day)
+}
+
+// Whether at least `cents` is left unpaid on essential bills, whatever is paid from `day` on. The
+// other plan can be any that keeps the rules on Plan, and not just one that the planner would try.
+pub spec fn Plan.must_leave_unpaid(self, cents: Int, day: Int) -> Bool {
+  every other: Plan {
+    if other.has_same_start(self, day) { other.unpaid_cents(:essential) >= cents }
+  }
+}
+
 pub fn Plan.pays_normal_bills_from(self, day: Int) -> Bool {
+  claim result == any i, account in @accounts {
+    @budget.bills[i].importance is :normal and account.last_paid_on is some(last) and last >= day
+  }
+
   @funds.payments.any(
     payment => payment.day >= day and @budget.bills[payment.bill].importance is :normal
   )

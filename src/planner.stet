@@ -1,14 +1,15 @@
 // Chooses the payments for a plan. The search decides which bills are late and until when, and then
 // each bill gets its dates and installments.
-import ./budget { Bill, Budget, Day, Invoice }
+import ./budget { Bill, Budget, Day, Importance, Invoice }
 import ./cost { Cost }
 import ./funds { Payment, spendable_by, spent_by }
 import ./plan { Plan }
+import ./proofs/sums { sum_le_by_position, sum_over_keys }
 import ./search { Choice, Choices }
 import ./slack { Slack }
 import ./unreachable { ruled_out }
 
-part proofs/payments
+part proofs/payments, proofs/least_unpaid
 
 // A count and not a time, so that a budget gets the same plan on every machine.
 pub const max_search_steps = 5_000_000
@@ -20,12 +21,20 @@ pub data Schedule {
   holds_money_back: Bool = false,  // From normal bills, in case the essential ones could use it.
 } where plan.puts_essentials_first()
 
+// Rules 5 and 7: no payments from `start` on could leave less unpaid on essential bills, unless the
+// schedule says that its search was cut short, and pays no normal bill.
+pub spec fn Schedule.leaves_least_unpaid(self, start: Int) -> Bool {
+  @plan.must_leave_unpaid(@plan.unpaid_cents(:essential), start)
+    or not (@is_cheapest or @plan.pays_normal_bills_from(start))
+}
+
 // The plan for when every client pays on the latest date.
 pub fn schedule(budget: Budget, max_steps: Int = max_search_steps) -> Schedule {
   proved require budget.is_current()
   claim result.plan.budget == budget and result.plan.revised_on is none
   claim result.plan.horizon == budget.horizon()
   claim result.plan.payments_before(budget.today).is_empty()
+  claim result.leaves_least_unpaid(budget.today)
 
   complete(Plan(budget, budget.horizon()), budget.today, max_steps)
 }
@@ -41,6 +50,7 @@ pub fn revise(
   proved require every invoice in invoices { plan.budget.today <= invoice.late < plan.horizon }
   proved require plan.has_its_past_funded_by(invoices, day)
   claim result.plan.revises(plan, day, invoices)
+  claim result.leaves_least_unpaid(day)
 
   past = plan.carried_over(day, invoices) else ruled_out("a revision doesn't change the past")
   complete(past, day, max_steps)
@@ -53,16 +63,41 @@ spec fn has_same_past(plan: Plan, earlier: Plan, start: Int) -> Bool {
     and plan.payments_before(start) == earlier.payments_before(start)
 }
 
+spec fn has_same_accounts(plan: Plan, earlier: Plan, importance: Importance) -> Bool {
+  every i, bill in plan.budget.bills {
+    if bill.importance == importance { earlier.accounts.get(i) == plan.accounts[i] }
+  }
+}
+
 // Adds payments from `start` on.
 fn complete(past: Plan, start: Day, max_steps: Int) -> Schedule {
   proved require past.budget.today <= start < past.horizon
   proved require every payment in past.funds.payments { payment.day < start }
   claim has_same_past(result.plan, past, start)
+  claim result.leaves_least_unpaid(start)
 
   paydays = Paydays(past, start)
   slack = Slack(paydays.days.map(day => past.funds.spare_on(day)))
   open = open_bills(past)
-  answer = search.cheapest(slack, open.map(bill => choices_for(past, paydays, bill)), max_steps)
+  choices = open.map(bill => choices_for(past, paydays, bill))
+  answer = search.cheapest(slack, choices, max_steps)
+  prove past.must_leave_unpaid(answer.least_unpaid.units, start) by {
+    count = search.essential_count(choices)
+    prove every period, left in slack.left { left.units == unspent_in(past, paydays, period) } by {
+      funds.unspent_is_spare(past.funds, paydays.days[period])
+    }
+
+    prove every at, bill in open[..count] { are_choices_for(choices[at], past, paydays, bill) }
+    no_plan_beats_the_search(
+      answer.least_unpaid.units,
+      past,
+      paydays,
+      slack,
+      open[..count],
+      choices[..count],
+    )
+  }
+
   var plan = pay_bills(past, slack, paydays, open, answer.picks, pays_normal: true)
 
   // Unless no plan could leave less unpaid on essential bills, a better one might need the money
@@ -94,6 +129,7 @@ fn pay_bills(
   }
 
   claim has_same_past(result, old plan, paydays.start)
+  claim pays_normal or has_same_accounts(result, old plan, :normal)
 
   for at, pick in picks {
     invariant slack.left.size == paydays.days.size
@@ -127,6 +163,7 @@ fn pay_bills(
 
   for turn, at in turns {
     invariant has_same_past(plan, old plan, paydays.start)
+    invariant pays_normal or has_same_accounts(plan, old plan, :normal)
     invariant every later in turn..turns.size { is_open(plan, open[turns[later]], paydays.start) }
     invariant slack.left.size == paydays.days.size
     invariant every period, left in slack.left {
@@ -162,7 +199,7 @@ type Paydays { start: Day, days: List<Day> }
   }
 
 fn Paydays.new(plan: Plan, start: Day) -> Paydays {
-  claim result.start == start
+  claim result.start == start and result.has_every_payday(plan)
   claim every day in result.days {
     day == start or plan.funds.arrivals.any(arrival => arrival.day == day)
   }
@@ -174,6 +211,8 @@ fn Paydays.new(plan: Plan, start: Day) -> Paydays {
 }
 
 fn Paydays.period_of(self, day: Day) -> Size {
+  require day >= @start
+  claim never panics
   claim result < @days.size
   claim every period, payday in @days { (payday <= day) == (period <= result) }
 
@@ -189,8 +228,11 @@ fn Paydays.chances_from(self, wanted: Day) -> List<Day> {
     every i in 0..j { result[i] < day }
   }
 
+  claim result.size == @days.size - @period_of(max(wanted, @start))
+  claim every at, day in result { day == max(wanted, @days[@days.size - result.size + at]) }
+
   first = max(wanted, @start)
-  [first] + @days.filter(day => day > first)
+  [first] + @days[@period_of(first) + 1..]
 }
 
 // The bills that still have to be paid. Essential ones come first, and then those that are dearest
@@ -214,6 +256,15 @@ fn open_bills(plan: Plan) -> List<Size> {
 }
 
 fn choices_for(plan: Plan, paydays: Paydays, bill: Size) -> Choices {
+  proved require paydays.suits(plan) and is_open(plan, bill, paydays.start)
+  claim every choice in result {
+    choice.is_essential == (plan.budget.bills[bill].importance is :essential)
+  }
+
+  claim if plan.budget.bills[bill].importance is :essential {
+    are_choices_for(result, plan, paydays, bill)
+  }
+
   terms = plan.budget.bills[bill]
   account = plan.accounts[bill]
   is_essential = terms.importance is :essential
@@ -264,6 +315,7 @@ fn pay_soonest(edit plan: Plan, edit slack: Slack, paydays: Paydays, bill: Size)
     if amount == owed or (can_split and amount > 0) {
       payment = Payment { bill, day, amount }
       proof slack_leaves_room(slack, plan, paydays, payment, period)
+      proof open_bill_accepts(plan, payment)
       slack.reserve(period, amount)
       if not plan.try_pay(payment) { ruled_out("the slack allowed a bad payment") }
     }

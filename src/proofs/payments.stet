@@ -71,3 +71,14 @@ proof fn slack_leaves_room(
       <= funds.received_by(plan.funds.arrivals, day)
   }
 }
+
+proof fn open_bill_accepts(plan: Plan, payment: Payment) {
+  require is_open(plan, payment.bill, payment.day) and payment.day < plan.horizon
+  require plan.funds.has_room_for(payment.amount.units, payment.day)
+
+  spec terms = plan.budget.bills[payment.bill]
+  spec owed = terms.total_on(payment.day) - plan.accounts[payment.bill].paid.units
+  claim if payment.amount.units == owed or (terms.can_split and payment.amount.units < owed) {
+    plan.allows(payment)
+  }
+}

@@ -1,0 +1,235 @@
+// Why what the search says of its picks is true of every plan. Any plan settles each essential bill
+// in some period or never, and those picks need no more money and leave no more unpaid than it
+// does.
+part of planner
+
+spec fn Paydays.has_every_payday(self, plan: Plan) -> Bool {
+  every arrival in plan.funds.arrivals { arrival.day <= @start or @days.has(arrival.day) }
+}
+
+// What `choices_for` gives an essential bill.
+spec fn are_choices_for(choices: [Choice], plan: Plan, paydays: Paydays, bill: Int) -> Bool {
+  if not is_open(plan, bill, paydays.start) { return false }
+
+  terms = plan.budget.bills[bill]
+  account = plan.accounts[bill]
+  periods = paydays.days.size
+  terms.importance is :essential
+    and search.is_full_range(choices, periods)
+    and choices[0].period == paydays.period_of(max(terms.grace_end, paydays.start))
+    and every choice in choices {
+      if choice.period < periods {
+        day = max(terms.grace_end, paydays.days[choice.period])
+        choice.price.units == terms.total_on(day) - account.paid.units
+          and choice.out_of_reach() == 0
+          and choice.demand() == choice.price.units
+      } else {
+        choice.demand() == account.unpaid.units
+          and choice.out_of_reach() == if terms.can_split { 0 } else { account.unpaid.units }
+      }
+    }
+}
+
+// The cents of a payment, if it's made from `first` to `last`.
+spec fn cents_between(payment: Payment, first: Int, last: Int) -> Int {
+  if first <= payment.day <= last { payment.amount.units } else { 0 }
+}
+
+spec fn paid_between(plan: Plan, bill: Int, first: Int, last: Int) -> Int {
+  plan.funds.payments.sum(payment => if payment.bill == bill {
+    cents_between(payment, first, last)
+  } else {
+    0
+  })
+}
+
+// The choice that stands for how a plan pays a bill.
+spec fn pick_of(plan: Plan, bill: Int, choices: [Choice], paydays: Paydays) -> Choice? {
+  account = try plan.accounts.get(bill)
+  if account.unpaid > 0 { return choices.last() }
+
+  settled_in = paydays.period_of(max(try account.last_paid_on, paydays.start))
+  choices.get(max(settled_in - (try choices.first()).period, 0))
+}
+
+spec fn continues(other: Plan, past: Plan, start: Int) -> Bool {
+  other.has_same_start(past, start) and past.funds.payments.all(payment => payment.day < start)
+}
+
+proof fn past_is_paid(other: Plan, past: Plan, start: Int, bill: Int) {
+  require continues(other, past, start) and 0 <= bill < past.accounts.size
+
+  claim other.accounts[bill].paid.units
+    == past.accounts[bill].paid.units + paid_between(other, bill, start, funds.last_day)
+
+  prove past.funds.payments == other.funds.payments.filter(payment => payment.day < start)
+}
+
+// Whether the pick needs no more money than the plan pays on the bill, and leaves no more unpaid.
+spec fn is_no_worse(pick: Choice, plan: Plan, bill: Int, paydays: Paydays) -> Bool {
+  unpaid = plan.unpaid_cents_on(bill, :essential)
+  pick.out_of_reach() <= unpaid
+    and pick.demand() <= unpaid + paid_between(plan, bill, paydays.start, funds.last_day)
+    and every period in 0..paydays.days.size {
+      pick.held_in(period) <= paid_between(plan, bill, paydays.start, paydays.last_day_of(period))
+    }
+}
+
+proof fn pick_is_no_worse(other: Plan, past: Plan, paydays: Paydays, bill: Int, choices: [Choice]) {
+  require continues(other, past, paydays.start) and are_choices_for(choices, past, paydays, bill)
+
+  claim pick_of(other, bill, choices, paydays) is some(pick)
+    and choices.has(pick)
+    and is_no_worse(pick, other, bill, paydays)
+
+  past_is_paid(other, past, paydays.start, bill)
+  terms = past.budget.bills[bill]
+  account = other.accounts[bill]
+  if account.unpaid > 0 {
+    prove terms.can_split or account.paid == 0
+    prove is_no_worse(choices[choices.size - 1], other, bill, paydays)
+    return
+  }
+
+  last = account.last_paid_on else return
+  prove last >= paydays.start by {
+    prove past.funds.payments == other.funds.payments.filter(payment => payment.day < paydays.start)
+    if last < paydays.start {
+      prove paid_between(other, bill, paydays.start, funds.last_day) == 0
+      prove past.accounts[bill].last_paid_on is some(before) and before <= last
+    }
+  }
+
+  settled_in = paydays.period_of(last)
+  pick = choices[max(settled_in - choices[0].period, 0)]
+  prove pick.period == max(settled_in, choices[0].period) < paydays.days.size
+  prove terms.total_on(max(terms.grace_end, paydays.days[pick.period])) <= terms.total_on(last)
+  prove pick.price.units <= paid_between(other, bill, paydays.start, funds.last_day)
+  prove every period in pick.period..paydays.days.size {
+    paid_between(other, bill, paydays.start, paydays.last_day_of(period))
+      == paid_between(other, bill, paydays.start, funds.last_day)
+  } by {
+    prove last <= paydays.last_day_of(period)
+  }
+}
+
+// By the end of a period, the plan has paid these bills no more than was unspent.
+proof fn bills_share_the_money(
+  other: Plan,
+  past: Plan,
+  paydays: Paydays,
+  bills: [Size],
+  period: Int,
+) {
+  require continues(other, past, paydays.start) and paydays.has_every_payday(past)
+  require 0 <= period < paydays.days.size
+  require every j, bill in bills {
+    every i in 0..j { bills[i] != bill }
+  }
+
+  spec start = paydays.start
+  spec last = paydays.last_day_of(period)
+  claim bills.sum(bill => paid_between(other, bill, start, last))
+    <= unspent_in(past, paydays, period)
+
+  payments = other.funds.payments
+  sum_over_keys(
+    bills,
+    payments,
+    payment => payment.bill,
+    payment => cents_between(payment, start, last),
+  )
+  prove past.funds.payments == payments.filter(payment => payment.day < start)
+  prove start <= paydays.days[period] <= last
+  prove payments.sum(payment => cents_between(payment, start, last))
+      + spent_by(past.funds.payments, last)
+    == spent_by(payments, last)
+  prove spent_by(payments, last) <= spendable_by(past.funds.headroom, past.funds.arrivals, last)
+  prove every arrival in past.funds.arrivals {
+    (arrival.day <= last) == (arrival.day <= paydays.days[period])
+  }
+
+  prove funds.received_by(past.funds.arrivals, last)
+    == funds.received_by(past.funds.arrivals, paydays.days[period])
+}
+
+proof fn some_bills_leave_no_more(plan: Plan, bills: [Size]) {
+  require every j, bill in bills {
+    bill < plan.accounts.size and every i in 0..j { bills[i] != bill }
+  }
+
+  claim bills.sum(bill => plan.unpaid_cents_on(bill, :essential)) <= plan.unpaid_cents(:essential)
+
+  all = range_list(0, plan.accounts.size)
+  sum_over_keys(bills, all, bill => bill, bill => plan.unpaid_cents_on(bill, :essential))
+  prove every bill in bills {
+    plan.unpaid_cents_on(bill, :essential)
+      <= all.sum(each => if each == bill { plan.unpaid_cents_on(each, :essential) } else { 0 })
+  } by {
+    prove all[bill] == bill
+  }
+}
+
+proof fn no_plan_beats_the_search(
+  cents: Int,
+  past: Plan,
+  paydays: Paydays,
+  slack: Slack,
+  bills: [Size],
+  choices: [Choices],
+) {
+  require paydays.has_every_payday(past)
+    and past.funds.payments.all(payment => payment.day < paydays.start)
+  require slack.left.size == paydays.days.size
+    and every period, left in slack.left { left.units == unspent_in(past, paydays, period) }
+  require choices.size == bills.size and every j, bill in bills {
+    are_choices_for(choices[j], past, paydays, bill) and every i in 0..j { bills[i] != bill }
+  }
+
+  require cents == 0 or search.must_leave(cents, slack, choices, 0)
+
+  claim past.must_leave_unpaid(cents, paydays.start)
+
+  prove every other: Plan {
+    if other.has_same_start(past, paydays.start) { other.unpaid_cents(:essential) >= cents }
+  } by {
+    picks = range_list(0, bills.size)
+      .map(at => pick_of(other, bills[at], choices[at], paydays) else choices[at][0])
+    prove every at, pick in picks {
+      choices[at].has(pick) and is_no_worse(pick, other, bills[at], paydays)
+    } by {
+      pick_is_no_worse(other, past, paydays, bills[at], choices[at])
+    }
+
+    prove every period, left in slack.left {
+      picks.sum(pick => pick.held_in(period)) <= left.units
+    } by {
+      sum_le_by_position(
+        picks,
+        bills,
+        pick => pick.held_in(period),
+        bill => paid_between(other, bill, paydays.start, paydays.last_day_of(period)),
+      )
+      bills_share_the_money(other, past, paydays, bills, period)
+    }
+
+    prove search.is_possible(picks, slack, choices)
+
+    some_bills_leave_no_more(other, bills)
+    bills_share_the_money(other, past, paydays, bills, paydays.days.size - 1)
+    sum_le_by_position(
+      picks,
+      bills,
+      pick => pick.out_of_reach(),
+      bill => other.unpaid_cents_on(bill, :essential),
+    )
+    sum_le_by_position(
+      picks,
+      bills,
+      pick => pick.demand(),
+      bill => other.unpaid_cents_on(bill, :essential)
+        + paid_between(other, bill, paydays.start, funds.last_day),
+    )
+    prove search.left_unpaid(picks, slack, 0) <= other.unpaid_cents(:essential)
+  }
+}
