@@ -26,6 +26,7 @@ pub fn advise(budget: Budget) -> Advice {
   }
 
   claim every early in result.early.plans { early.follows(result.schedule.plan) }
+  claim result.early.covers(result.schedule.plan)
 
   schedule = planner.schedule(budget)
   fallbacks = fallback.fallbacks(schedule.plan)

@@ -29,11 +29,42 @@ type Outcome = gain(EarlyPlan) | no_gain | undecided(Invoice)
 // and the invoices that are undecided.
 pub data EarlyPlans { plans: List<EarlyPlan>, undecided: List<Invoice> }
 
+// Whether each invoice is mentioned, if its early payment could leave less unpaid on essential
+// bills.
+pub spec fn EarlyPlans.covers(self, calendar: Plan) -> Bool {
+  every at, invoice in calendar.budget.invoices {
+    @plans.any(early => early.invoice == invoice)
+      or @undecided.has(invoice)
+      or cannot_leave_less(calendar, at)
+  }
+}
+
+spec fn cannot_leave_less(calendar: Plan, at: Int) -> Bool {
+  invoices = calendar.budget.invoices
+  invoice = invoices.get(at) else return false
+  day = max(invoice.early, calendar.budget.today)
+  if day >= invoice.late { return true }
+
+  sooner = invoices.with_item_at(at, Invoice { ..invoice, late: day })
+  every other: Plan {
+    if other.revises(calendar, day, sooner) {
+      other.unpaid_cents(:essential) >= calendar.unpaid_cents(:essential)
+    }
+  }
+}
+
 pub fn early_plans(calendar: Plan, max_steps: Int = planner.max_search_steps) -> EarlyPlans {
   claim every early in result.plans { early.follows(calendar) }
+  claim result.covers(calendar)
 
   var plans = List<EarlyPlan>(), undecided = List<Invoice>()
   for at in 0..calendar.budget.invoices.size {
+    invariant every done, invoice in calendar.budget.invoices[..at] {
+      plans.any(early => early.invoice == invoice)
+        or undecided.has(invoice)
+        or cannot_leave_less(calendar, done)
+    }
+
     match if_early(calendar, at, max_steps) {
       :gain(plan) => plans.push(plan)
       :undecided(invoice) => undecided.push(invoice)
@@ -45,7 +76,11 @@ pub fn early_plans(calendar: Plan, max_steps: Int = planner.max_search_steps) ->
 }
 
 fn if_early(calendar: Plan, at: Size, max_steps: Int) -> Outcome {
-  claim if result is :gain(early) { early.follows(calendar) }
+  claim match result {
+    :gain(early) => early.invoice == calendar.budget.invoices[at] and early.follows(calendar)
+    :undecided(invoice) => invoice == calendar.budget.invoices[at]
+    :no_gain => cannot_leave_less(calendar, at)
+  }
 
   invoice = calendar.budget.invoices[at]
   earliest = max(invoice.early, calendar.budget.today)
@@ -61,7 +96,7 @@ fn if_early(calendar: Plan, at: Size, max_steps: Int) -> Outcome {
   // Searches that were cut short can't be compared that finely.
   var too_late = invoice.late
   while best.schedule.is_cheapest and too_late - best.paid_by > 1 {
-    invariant best.follows(calendar) and too_late <= invoice.late
+    invariant best.invoice == invoice and best.follows(calendar) and too_late <= invoice.late
 
     midway = best.paid_by + (too_late - best.paid_by) / 2
     candidate = plan_if_paid_on(calendar, at, midway, max_steps)
@@ -80,6 +115,8 @@ fn plan_if_paid_on(calendar: Plan, at: Size, day: Day, max_steps: Int) -> EarlyP
   proved require calendar.budget.today <= day < calendar.budget.invoices[at].late
   claim result.paid_by == day and result.invoice == calendar.budget.invoices[at]
   claim result.follows(calendar)
+  claim result.schedule.plan.budget.invoices
+    == calendar.budget.invoices.with_item_at(at, Invoice { ..result.invoice, late: day })
 
   var invoices = calendar.budget.invoices
   invoices[at].late = day

@@ -273,8 +273,13 @@ pub fn Plan.puts_essentials_first(self) -> Bool {
 }
 
 pub fn Plan.cost(self) -> Cost {
+  claim result.unpaid_essentials.units == @unpaid_cents(:essential)
+
   var total = Cost {}
   for at, bill in @budget.bills {
+    invariant total.unpaid_essentials.units
+      == range_list(0, at).sum(each => @unpaid_cents_on(each, :essential))
+
     account = @accounts[at]
     total = total.plus(Cost.of(bill, account.settled_on(), @horizon, account.paid))
   }
@@ -283,7 +288,11 @@ pub fn Plan.cost(self) -> Cost {
 }
 
 // Lower is better. Of two plans with the same lateness, the better one makes more purchases.
-pub fn Plan.rank(self) -> (Cost, Int) { (@cost(), @accounts.count(account => account.unpaid > 0)) }
+pub fn Plan.rank(self) -> (Cost, Int) {
+  claim result.0.unpaid_essentials.units == @unpaid_cents(:essential)
+
+  (@cost(), @accounts.count(account => account.unpaid > 0))
+}
 
 fn untouched_account(bill: Bill, horizon: Int) -> Account {
   fees = bill.fees_on(horizon)
