@@ -1,17 +1,24 @@
 // A worksheet for trying payments and taking them back. Money only comes in on paydays, so it's
 // enough to know what's left at the end of each period from one payday to the next.
 import ./money { Money }
+import ./unreachable { ruled_out }
 
 pub type Slack { pub readonly left: List<Money> }
+  claim @left.size > 0
 
 // `left` has all the money that's there by each period, including what earlier ones brought.
-pub fn Slack.new(take left: List<Money>) -> Slack { Slack { left } }
+pub fn Slack.new(take left: List<Money>) -> Slack {
+  proved require left.size > 0
+
+  Slack { left }
+}
 
 // The most that can be paid in a period without leaving a later one short.
 pub fn Slack.available(self, period: Size) -> Money {
+  proved require period < @left.size
   claim every later in period..@left.size { result <= @left[later] }
 
-  @left[period..].min() else panic("there is no such period")
+  @left[period..].min() else ruled_out("there is no such period")
 }
 
 // What's still there at the end of the last period.
