@@ -96,3 +96,14 @@ test "a budget with no bills or invoices says so" {
   expect text.contains("BILLS\n  There are none.\n")
   expect text.ends_with("None. No one invoice changes what you can pay.\n")
 }
+
+test "the largest amounts that a budget may have are planned without overflow" {
+  text = report_on([
+    "cash {each("-", "")}100,000,000,000,000",
+    "invoice A: 200,000,000,000,000 early @1 late @9",
+    "invoice B: 100,000,000,000,000 early @1 late @5",
+    "bill Rent: 250,000,000,000,000 due @2 fee 50,000,000,000,000 essential {each("split", "")}",
+    "bill Tax: 200,000,000,000,000 due @0 daily 10,000,000,000,000 {each("essential", "split")}",
+  ])
+  expect text.contains("INVOICE MOST WORTH CHASING")
+}

@@ -300,11 +300,13 @@ def check(budget):
     check_rules(budget, calendar, 0)
 
     # An essential bill is late only if the essential bills alone are more than she can pay in time.
-    essentials = {n: bill for n, bill in budget.bills.items() if bill.importance == "essential"}
-    on_time = {name: [(bill.due + bill.grace, bill.amount)] for name, bill in essentials.items()}
-    assert keeps_the_floor(budget, on_time) == all(
-        days_late(bill, settled_on(bill, calendar[name])) == 0 for name, bill in essentials.items()
-    )
+    # And no bill is late if all can be on time.
+    for kinds in [["essential"], ["essential", "normal"]]:
+        bills = {name: bill for name, bill in budget.bills.items() if bill.importance in kinds}
+        on_time = {name: [(bill.due + bill.grace, bill.amount)] for name, bill in bills.items()}
+        assert keeps_the_floor(budget, on_time) == all(
+            days_late(bill, settled_on(bill, calendar[name])) == 0 for name, bill in bills.items()
+        )
 
     return check_fallbacks(budget, calendar, report), check_early_plans(budget, calendar, report)
 
@@ -347,6 +349,7 @@ for seed in range(30):
     budgets += [
         random_budget(seed, bill_count=25, invoice_count=5, days=60),
         random_budget(seed, bill_count=12, invoice_count=6, days=60, jobs=3),
+        random_budget(seed, bill_count=100, invoice_count=4, days=60, income=170),
         random_budget(seed, 60, invoice_count=5, days=60, income=15, split_chance=seed % 2 * 0.3),
     ]
 
