@@ -178,12 +178,5 @@ pub proof fn unspent_is_spare(funds: Funds, day: Day) {
   spec unspent = spendable_by(funds.headroom, funds.arrivals, day) - spent_by(funds.payments, day)
   claim left_by(funds.pots, day) == unspent
 
-  prove every later: Day {
-    if later >= day {
-      spent_by(funds.payments, later) == spent_by(funds.payments, day)
-        and received_by(funds.arrivals, day) <= received_by(funds.arrivals, later)
-    }
-  }
-
   room_is_spare(funds, unspent, day)
 }

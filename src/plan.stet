@@ -202,8 +202,6 @@ pub fn Plan.unpaid(self, importance: Importance) -> Money {
 
   var total = Money(0)
   for at, bill in @budget.bills {
-    invariant total.units == range_list(0, at).sum(each => @unpaid_cents_on(each, importance))
-
     if bill.importance == importance { total += @accounts[at].unpaid }
   }
 

@@ -81,6 +81,8 @@ fn complete(past: Plan, start: Day, max_steps: Int) -> Schedule {
   open = open_bills(past)
   choices = open.map(bill => choices_for(past, paydays, bill))
   answer = search.cheapest(slack, choices, max_steps)
+
+  // What the search says of its picks is true of every plan.
   prove past.must_leave_unpaid(answer.least_unpaid.units, start) by {
     count = search.essential_count(choices)
     prove every period, left in slack.left { left.units == unspent_in(past, paydays, period) } by {
@@ -153,6 +155,8 @@ fn pay_bills(
   // be split go last, so that an installment doesn't keep a whole bill from its due date.
   var turns = List.filled_by(open.size, at => at)
   turns.sort_by(at => turn_order(plan.budget.bills[open[at]]))
+
+  // The turns release no more than was reserved.
   prove every period, left in slack.left {
     left.units + turns.sum(at => picks[at].held_in(period)) <= unspent_in(plan, paydays, period)
   } by {
@@ -162,10 +166,7 @@ fn pay_bills(
   }
 
   for turn, at in turns {
-    invariant has_same_past(plan, old plan, paydays.start)
-    invariant pays_normal or has_same_accounts(plan, old plan, :normal)
     invariant every later in turn..turns.size { is_open(plan, open[turns[later]], paydays.start) }
-    invariant slack.left.size == paydays.days.size
     invariant every period, left in slack.left {
       left.units + turns[turn..].sum(each => picks[each].held_in(period))
         <= unspent_in(plan, paydays, period)

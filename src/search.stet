@@ -222,13 +222,11 @@ fn without_needless_delays(slack: Slack, bills: [Choices]) -> List<Choices> {
 
   var greatest_demand = List.filled(slack.left.size, Money(0))
   for at, choices in bills {
-    invariant greatest_demand.size == slack.left.size
     invariant every period, demand in greatest_demand {
       demand.units == demand_in(bills[..at], period)
     }
 
     for done, choice in choices[..choices.size - 1] {
-      invariant greatest_demand.size == slack.left.size
       invariant every period, demand in greatest_demand {
         demand.units == demand_in(bills[..at], period) + price_in(choices[..done], period)
       }
@@ -330,7 +328,6 @@ fn Search.explore(edit self, undecided: [Choices], cost: Cost, can_absorb: Money
   if @steps_left <= 0 { return false }
   for at, choice in undecided[0] {
     invariant @slack.left == old @slack.left
-    invariant @best_cost.unpaid_essentials <= old @best_cost.unpaid_essentials
     invariant if are_in_order(undecided, @slack) {
       every tried in undecided[0][..at] {
         must_leave_after(

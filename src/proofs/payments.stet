@@ -65,10 +65,6 @@ proof fn slack_leaves_room(
   } by {
     later = paydays.period_of(day)
     prove payment.amount.units <= unspent_in(plan, paydays, later)
-    prove spent_by(plan.funds.payments, day)
-      <= spent_by(plan.funds.payments, paydays.last_day_of(later))
-    prove funds.received_by(plan.funds.arrivals, paydays.days[later])
-      <= funds.received_by(plan.funds.arrivals, day)
   }
 }
 

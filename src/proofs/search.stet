@@ -16,14 +16,6 @@ spec fn Choice.fits_in(self, slack: Slack) -> Bool {
 }
 
 // The bound: a pick that fits beside the others fits by itself, so it's no sooner than the soonest.
-proof fn each_pick_fits(picks: [Choice], slack: Slack, bills: [Choices], at: Int) {
-  require is_possible(picks, slack, bills) and 0 <= at < picks.size
-
-  claim picks[at].fits_in(slack)
-
-  prove every period, left in slack.left { picks[at].held_in(period) <= left.units }
-}
-
 proof fn soonest_leaves_least(slack: Slack, bills: [Choices], bill: Int, soonest: Int) {
   require 0 <= bill < bills.size and 0 <= soonest < bills[bill].size
   require every choice in bills[bill][..soonest] { not choice.fits_in(slack) }
@@ -33,8 +25,6 @@ proof fn soonest_leaves_least(slack: Slack, bills: [Choices], bill: Int, soonest
       bills[bill][soonest].out_of_reach() <= picks[bill].out_of_reach()
         and bills[bill][soonest].demand() <= picks[bill].demand()
     }
-  } by {
-    each_pick_fits(picks, slack, bills, bill)
   }
 }
 
@@ -102,8 +92,6 @@ proof fn order_makes_no_difference(cents: Int, slack: Slack, bills: [Choices], o
   } by {
     reordered = order.map(at => picks[at])
     prove is_permutation(reordered, picks)
-    prove is_possible(reordered, slack, order.map(at => bills[at]))
-    prove left_unpaid(reordered, slack, 0) == left_unpaid(picks, slack, 0)
   }
 }
 

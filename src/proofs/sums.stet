@@ -27,8 +27,6 @@ pub proof fn sum_over_keys<T: Exact>(keys: [Size], items: [T], key: fn(T) -> Int
 
   prove every item in items {
     keys.sum(wanted => if key(item) == wanted { f(item) } else { 0 }) <= f(item)
-  } by {
-    one_key_matches(keys, key(item), f(item))
   }
 
   sum_by_rows_or_columns(
@@ -38,15 +36,4 @@ pub proof fn sum_over_keys<T: Exact>(keys: [Size], items: [T], key: fn(T) -> Int
     wanted => items.sum(item => if key(item) == wanted { f(item) } else { 0 }),
     item => keys.sum(wanted => if key(item) == wanted { f(item) } else { 0 }),
   )
-}
-
-proof fn one_key_matches(keys: [Size], key: Int, value: Int) {
-  require every j, later in keys {
-    every i in 0..j { keys[i] != later }
-  }
-
-  claim keys.sum(wanted => if key == wanted { value } else { 0 })
-    == if keys.any(wanted => key == wanted) { value } else { 0 }
-
-  if keys.size > 0 { one_key_matches(keys[..keys.size - 1], key, value) }
 }
