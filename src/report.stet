@@ -57,7 +57,7 @@ fn warnings(schedule: Schedule) -> Text {
   var text = ""
   if not schedule.is_cheapest { text.add(search_warning) }
   if schedule.holds_money_back {
-    text.add("It might need what's left for essential bills, so that isn't spent on normal ones.\n")
+    text.add("No normal bill is paid, since that plan might need the money for essential ones.\n")
   }
 
   text

@@ -32,11 +32,11 @@ test "a search that was cut short is mentioned, for each plan" {
 test "money that's held back is mentioned, for each plan" {
   var result =
     advice.advise(budget_of(["cash 0", "invoice A: 9 early @1 late @5", "bill B: 9 due @2"]))
-  expect write(result).count("isn't spent on normal ones") == 0
+  expect write(result).count("No normal bill is paid") == 0
   result.schedule.holds_money_back = true
   result.fallbacks[0].schedule.holds_money_back = true
   result.early.plans[0].schedule.holds_money_back = true
-  expect write(result).count("isn't spent on normal ones") == 3
+  expect write(result).count("No normal bill is paid") == 3
 }
 
 test "an early plan that may have been missed is mentioned, even if every other search finished" {
