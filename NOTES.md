@@ -46,6 +46,8 @@
   of that bill by that payment's day.
 - Each fallback and early plan changes one thing, and assumes that other invoices come on their
   latest dates.
+- An early plan asks for the money by the last day that gains as much. If a search is cut short, it
+  may ask sooner than that.
 - The invoice to chase is the one whose early payment gives the best plan, in README.md's order. If
   none improves on the calendar, it's the one whose fallback leaves the most unpaid, essential bills
   first. Failing that, it's one that would pay for a purchase.

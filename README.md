@@ -64,34 +64,53 @@ take about ten seconds.
 For the calendar, and for each fallback and early plan on the invoices that it counts on:
 
 - No payment takes cash below the floor on any day, whenever each client pays up to the latest date.
+  Nothing is paid before today.
 - A bill's installments and unpaid remainder add up to its amount and fees, to the cent. The fees of
   a settled bill are what its terms charge on the day of its last installment.
 - A bill without `split` is paid in one payment or not at all.
 - An optional purchase is scheduled only if every other bill is on time or is settled by that day,
   and it doesn't change when they're settled or what they cost. A fallback or an early plan can't
   undo a purchase that was already made, so that one is left out.
-- A fallback or an early plan begins on the day that it names. It keeps the calendar's cash, floor
-  and bills, and all of its payments before that day. Nothing is paid before today.
+- If a plan pays a normal bill, or isn't marked as cut short, then no other plan leaves less unpaid
+  on essential bills. The other plan may pay any bills on any days, within the rules above. For a
+  fallback or an early plan, this is about the payments from its day on.
+
+For the fallbacks and early plans:
+
+- Each begins on the day that it names. It keeps the calendar's cash, floor and bills, and all of its
+  payments before that day.
 - A fallback counts on every invoice but the missed one and that client's later ones. An invoice has
   no fallback only if the calendar keeps the floor without those. Telling which invoices share a
   client is only tested.
 - An early plan counts on just one invoice any sooner, and not before its early date or today.
+- If an invoice could leave less unpaid on essential bills by coming on its early date, it has an
+  early plan, or is listed as one whose search was cut short.
+
+The planner never stops because one of its own payments is refused, or because a fallback or an early
+plan can't repeat the calendar's earlier payments.
+
+These proofs are about what `advise` in src/advice.stet returns for the budget that was read. They
+don't cover the printed text. The longer arguments are in src/proofs/.
+
+## What's checked at run time
+
+On every plan, even if its search was cut short: the money that it leaves idle couldn't have paid an
+unpaid essential bill, or any part of one with `split`, and nor could what it spends on other bills.
+That check leaves the other essential payments as they are, and doesn't count what was paid before a
+fallback or an early plan begins. If it failed, the program would stop without printing a plan.
 
 ## What's only tested
 
-- That bills get paid at all, as soon as they can be, with the least left unpaid on essential ones
-  and then the cheapest lateness. The cost is compared with trying every day for every bill, on small
-  generated budgets.
+- That searches finish on small budgets, and that normal bills get paid at all. The proofs would
+  allow a program that always said that it was cut short.
+- That bills are paid as soon as they can be but not before they're due, that none is late if all can
+  be on time, and that the lateness is the cheapest. The cost is compared with trying every day for
+  every bill, on small generated budgets.
 - Which essential bill gets the money that's left over, and when.
-- Which payments depend on a client, which early payments help, and which invoice to chase.
-- Reading the budget and printing the report. test/large.py checks the floor, the sums, the purchases
-  and that essential bills come first on the printed calendar, fallbacks and early plans, for up to
-  1,000 bills.
-
-At run time, each payment that the planner proposes is checked against the proved rules. If a bill's
-payment broke one, the program would stop without printing a plan.
-
-One more rule isn't proved, but is checked in the same way on every plan, even if its search was cut
-short: the money that it leaves idle or spends on normal bills couldn't have paid an unpaid essential
-bill, or any part of one with `split`. That check leaves the other essential payments as they are,
-and doesn't count what was paid before a fallback or an early plan begins.
+- Which payments depend on a client, which early payments save fees or lateness, the day that each is
+  asked for, and which invoice to chase.
+- That the program doesn't stop or hang in another way, as by an overflow, an index that's out of
+  range, or a search in which none of a bill's choices fits.
+- Reading the budget and printing the report, with its warnings. test/large.py follows the printed
+  calendar, fallbacks and early plans for up to 1,000 bills, and checks the floor, the sums, the
+  purchases and that essential bills come first.
