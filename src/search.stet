@@ -111,7 +111,7 @@ pub fn cheapest(slack: Slack, bills: [Choices], max_steps: Int) -> Answer {
   count = essential_count(bills)
   var alone = search_from(slack, useful[..count], copy first[..count], max_steps)
   if not alone.is_cheapest and alone.picks.all(pick => pick.can_absorb == 0) {
-    alone = search_largest_first(slack, useful[..count], alone.picks, max_steps / 4)
+    alone = search_largest_first(slack, useful[..count], alone.picks, max_steps / 20)
   }
 
   proof needless_delays_gain_nothing(alone.least_unpaid.units, slack, bills, useful, count)
@@ -134,7 +134,7 @@ pub fn cheapest(slack: Slack, bills: [Choices], max_steps: Int) -> Answer {
 }
 
 // Looks only for picks that leave less unpaid. With no ties to break, and the largest bills decided
-// first, this often finishes where the whole search didn't.
+// first, this often finishes where the whole search didn't. It usually does so in few steps.
 fn search_largest_first(
   slack: Slack,
   bills: [Choices],
