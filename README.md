@@ -77,8 +77,8 @@ For the calendar, and for each fallback and early plan on the invoices that it c
 
 For the fallbacks and early plans:
 
-- Each begins on the day that it names. It keeps the calendar's cash, floor and bills, and all of its
-  payments before that day.
+- Each begins on the day that it names. It keeps the calendar's cash, floor and bills, and all of
+  its payments before that day.
 - A fallback counts on every invoice but the missed one and that client's later ones. An invoice has
   no fallback only if the calendar keeps the floor without those. Telling which invoices share a
   client is only tested.
@@ -86,8 +86,8 @@ For the fallbacks and early plans:
 - If an invoice could leave less unpaid on essential bills by coming on its early date, it has an
   early plan, or is listed as one whose search was cut short.
 
-The planner never stops because one of its own payments is refused, or because a fallback or an early
-plan can't repeat the calendar's earlier payments.
+The planner never stops because one of its own payments is refused, or because a fallback or an
+early plan can't repeat the calendar's earlier payments.
 
 These proofs are about what `advise` in src/advice.stet returns for the budget that was read. They
 don't cover the printed text. The longer arguments are in src/proofs/.
@@ -103,12 +103,12 @@ fallback or an early plan begins. If it failed, the program would stop without p
 
 - That searches finish on small budgets, and that normal bills get paid at all. The proofs would
   allow a program that always said that it was cut short.
-- That bills are paid as soon as they can be but not before they're due, that none is late if all can
-  be on time, and that the lateness is the cheapest. The cost is compared with trying every day for
-  every bill, on small generated budgets.
+- That bills are paid as soon as they can be but not before they're due, that none is late if all
+  can be on time, and that the lateness is the cheapest. The cost is compared with trying every day
+  for every bill, on small generated budgets.
 - Which essential bill gets the money that's left over, and when.
-- Which payments depend on a client, which early payments save fees or lateness, the day that each is
-  asked for, and which invoice to chase.
+- Which payments depend on a client, which early payments save fees or lateness, the day that each
+  is asked for, and which invoice to chase.
 - That the program doesn't stop or hang in another way, as by an overflow, an index that's out of
   range, or a search in which none of a bill's choices fits.
 - Reading the budget and printing the report, with its warnings. test/large.py follows the printed
