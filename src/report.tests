@@ -107,3 +107,14 @@ test "the largest amounts that a budget may have are planned without overflow" {
   ])
   expect text.contains("INVOICE MOST WORTH CHASING")
 }
+
+// Acme's 500 is in by day 4, but it's only the 3,000 that can pay the rent.
+test "an early plan says which of a client's invoices it waits for" {
+  text = report_on([
+    "cash 0",
+    "invoice {each("Acme", "ACME", "Acme (logo)")}: 500 late @4",
+    "invoice Acme: 3,000 early @7 late @30",
+    "bill Rent: 1,450 due @11 fee 75 essential",
+  ])
+  expect text.contains("If Acme (3,000.00 due 1970-01-31) has paid by Mon 1970-01-12:\n")
+}
