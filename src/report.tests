@@ -1,3 +1,5 @@
+import random
+import ./budget { Invoice }
 import ./samples { budget_of, small_budget }
 
 fn report_on(lines: [Str]) -> Text { write(advice.advise(budget_of(lines))) }
@@ -117,4 +119,50 @@ test "an early plan says which of a client's invoices it waits for" {
     "bill Rent: 1,450 due @11 fee 75 essential",
   ])
   expect text.contains("If Acme (3,000.00 due 1970-01-31) has paid by Mon 1970-01-12:\n")
+}
+
+// Whether a reader could take these words for this invoice.
+fn could_mean(words: Str, invoice: Invoice) -> Bool {
+  in_full = "{invoice.name} ({show(invoice.amount)} due {date(invoice.late)})"
+  [invoice.name[..], invoice.client(), in_full].any(name => name.equals_no_case_ascii(words))
+}
+
+// The words by which the report refers to invoices, outside its calendar.
+fn mentions_in(text: Str) -> List<Text> {
+  var mentions = List<Text>(), heading = ""
+  for line in text.lines() {
+    if not line.starts_with(" ") {
+      heading = line
+    } else if line.strip_prefix("  If ") is some(rest) {
+      mentions.push(rest.cut_text(" has").0)
+    } else if line.strip_prefix("  No better plan was found for ") is some(names) {
+      for name in names.trim_suffix(".").split_text(", ") { mentions.push(name) }
+    } else if heading.starts_with("PAYMENTS") and line.contains("1970") {
+      for name in line.split_text("  ").list().last_items(1)[0].split_text(", ") {
+        mentions.push(name)
+      }
+    } else if heading.starts_with("INVOICE") and line.contains(". If it") {
+      mentions.push(line.trim().cut_text(", ").0)
+    }
+  }
+
+  mentions
+}
+
+test "however invoices are named, none can be taken for one with another amount or date" (
+  seed: u64,
+) {
+  var rng = random.new(seed), budget = small_budget(seed)
+  for edit invoice in budget.invoices {
+    invoice.name = ["Acme", "ACME", "Acme (logo)", "acme (Logo)", "Birch"][rng.below(5)]
+  }
+
+  var result = advice.advise(budget)
+  result.early.undecided = budget.invoices
+  mentions = mentions_in(write(result))
+  expect mentions.size >= budget.invoices.size + result.fallbacks.size + result.early.plans.size
+  for words in mentions {
+    meant = budget.invoices.filter(invoice => could_mean(words, invoice))
+    expect Set.of(meant.map(invoice => (invoice.amount, invoice.late))).size == 1
+  }
 }
