@@ -53,5 +53,7 @@
   first. Failing that, it's one that would pay for a purchase.
 - Client names match whatever their case. Bills may share a name, so a monthly one is listed once
   for each month.
+- Invoices may share a name too. Where an invoice's name could also mean another, as Acme could mean
+  Acme (logo), the report adds its amount and latest date.
 - An amount has at most two decimals, and commas only between thousands. A budget whose amounts and
   possible fees add up to more than 10^15 is refused, so that no sum can overflow.

@@ -39,6 +39,12 @@ pub fn Invoice.has_same_client(self, other: Invoice) -> Bool {
   unicode.name_key(@client()) == unicode.name_key(other.client())
 }
 
+// Whether someone who reads `name` could think of this invoice.
+pub fn Invoice.answers_to(self, name: Str) -> Bool {
+  key = unicode.name_key(name)
+  unicode.name_key(@name) == key or unicode.name_key(@client()) == key
+}
+
 // How late the bill is if its last installment is paid on `day`.
 pub fn Bill.days_late(self, day: Int) -> Int { max(day - @grace_end, 0) }
 

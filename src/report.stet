@@ -3,7 +3,7 @@ import time
 import unicode { Align }
 import zone
 import ./advice { Advice }
-import ./budget { Bill, Day }
+import ./budget { Bill, Day, Invoice }
 import ./early { EarlyPlans }
 import ./fallback { Fallback }
 import ./funds { Payment }
@@ -140,12 +140,22 @@ fn reason_to_skip(plan: Plan, purchase: Bill) -> Text {
   if plan.allows_purchases_on(purchase.grace_end) { "not enough money" } else { "late bills first" }
 }
 
+// The invoice's name, with its amount and latest date if the name could also mean another.
+fn label(calendar: Plan, invoice: Invoice) -> Text {
+  if calendar.budget.invoices.count(other => other.answers_to(invoice.name)) == 1 {
+    return invoice.name
+  }
+
+  "{invoice.name} ({show(invoice.amount)} due {date(invoice.late)})"
+}
+
 fn dependent_payments(plan: Plan, fallbacks: [Fallback]) -> Text {
   heading = "PAYMENTS THAT DEPEND ON A CLIENT\n"
   var invoices_needed = Map<Payment, List<Text>>()
   for fallback in fallbacks {
+    invoice = label(plan, fallback.invoice)
     for payment in fallback.delayed {
-      invoices_needed.get_or_insert(payment, []).push_unique(fallback.invoice.name)
+      invoices_needed.get_or_insert(payment, []).push_unique(invoice)
     }
   }
 
@@ -171,7 +181,7 @@ fn fallback_plans(plan: Plan, fallbacks: [Fallback]) -> Text {
     + fallbacks
       .map(fallback => {
         invoice = fallback.invoice
-        "  If {invoice.name} hasn't paid by {weekday_and_date(invoice.late)}, "
+        "  If {label(plan, invoice)} hasn't paid by {weekday_and_date(invoice.late)}, "
           + "count on nothing more from {invoice.client()}:\n"
           + changes(plan, fallback.schedule, invoice.late)
       })
@@ -181,12 +191,12 @@ fn fallback_plans(plan: Plan, fallbacks: [Fallback]) -> Text {
 fn early_plans(plan: Plan, found: EarlyPlans) -> Text {
   heading = "IF A CLIENT PAYS EARLY\n"
   var texts = found.plans.map(early => {
-    "  If {early.invoice.name} has paid by {weekday_and_date(early.paid_by)}:\n"
+    "  If {label(plan, early.invoice)} has paid by {weekday_and_date(early.paid_by)}:\n"
       + changes(plan, early.schedule, early.paid_by)
   })
 
   if not found.undecided.is_empty() {
-    names = found.undecided.map(invoice => invoice.name).join(", ")
+    names = found.undecided.map(invoice => label(plan, invoice)).join(", ")
     texts.push("  No better plan was found for {names}.\n" + indent(search_warning))
   }
 
@@ -206,11 +216,12 @@ fn invoice_to_chase(advice: Advice) -> Text {
 
   heading = "INVOICE MOST WORTH CHASING\n" + caveat
   chase = advice.chase() else return "{heading}  None. No one invoice changes what you can pay.\n"
+  plan = advice.schedule.plan
   heading + indent(match chase {
-    :for_gain(early) => "{early.invoice.name}, {show(early.invoice.amount)}. "
+    :for_gain(early) => "{label(plan, early.invoice)}, {show(early.invoice.amount)}. "
       + "If it's paid by {weekday_and_date(early.paid_by)}:\n"
-      + indent(gains(advice.schedule.plan, early.schedule.plan))
-    :for_risk(fallback) => "{fallback.invoice.name}, {show(fallback.invoice.amount)}. "
+      + indent(gains(plan, early.schedule.plan))
+    :for_risk(fallback) => "{label(plan, fallback.invoice)}, {show(fallback.invoice.amount)}. "
       + "If it isn't paid by {weekday_and_date(fallback.invoice.late)}, "
       + "{show(fallback.delayed.sum(payment => payment.amount))} of your payments may have to wait."
   })
