@@ -166,3 +166,17 @@ test "however invoices are named, none can be taken for one with another amount 
     expect Set.of(meant.map(invoice => (invoice.amount, invoice.late))).size == 1
   }
 }
+
+const assumption = "assumes that the other invoices are paid on their latest dates"
+
+// The calendar can do without Birch, but Acme's fallback pays the rent with Birch's money.
+test "a report's only fallback says that it counts on the other invoices" {
+  text = report_on([
+    "cash 0",
+    "invoice Birch: 600 late @2",
+    "invoice Acme: 1,000 late @4",
+    "bill Rent: 600 due @11 essential",
+    "bill Card: 400 due @12",
+  ])
+  expect text.count("  If ") == 1 and text.contains(assumption)
+}
