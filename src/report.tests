@@ -1,6 +1,6 @@
 import random
-import ./budget { Invoice }
-import ./samples { budget_of, small_budget }
+import ./budget { Budget }
+import ./samples { budget_of, keeps_the_floor, small_budget }
 
 fn report_on(lines: [Str]) -> Text { write(advice.advise(budget_of(lines))) }
 
@@ -179,4 +179,18 @@ test "a report's only fallback says that it counts on the other invoices" {
     "bill Card: 400 due @12",
   ])
   expect text.count("  If ") == 1 and text.contains(assumption)
+}
+
+test "if a fallback or an early plan needs another invoice, the report says so" (seed: u64) {
+  for offset in 0..10 {
+    result = advice.advise(small_budget(seed +% u64(offset)))
+    revisions = result.fallbacks.map(fallback => (fallback.invoice.name, fallback.schedule.plan))
+      + result.early.plans.map(early => (early.invoice.name, early.schedule.plan))
+    for (name, plan) in revisions {
+      own = plan.budget.invoices.filter(invoice => invoice.name == name)
+      if not keeps_the_floor(Budget { ..plan.budget, invoices: own }, plan.funds.payments) {
+        expect write(result).contains(assumption)
+      }
+    }
+  }
 }
