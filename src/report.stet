@@ -22,11 +22,16 @@ pub fn write(advice: Advice) -> Text {
     early_plans(plan, advice.early),
     invoice_to_chase(advice),
   ]
-  if advice.fallbacks.size + advice.early.plans.size > 1 { sections.push(one_change_at_a_time) }
+  revisions = advice.fallbacks.size + advice.early.plans.size
+  if revisions > 1 or (revisions == 1 and plan.budget.invoices.size > 1) {
+    sections.push(one_change_at_a_time)
+  }
+
   sections.join("\n")
 }
 
-// Two revisions may count on the same money, so following both could break the floor.
+// A revision may need an invoice that the calendar doesn't, and two may count on the same money.
+// Either could break the floor.
 const one_change_at_a_time =
   "Each \"If\" assumes that the other invoices are paid on their latest dates. Don't combine two:\n"
     + "once you've switched plans, update your budget and plan again.\n"
