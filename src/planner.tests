@@ -1,3 +1,4 @@
+import ./budget_file
 import ./samples {
   budget_of, keeps_the_floor, model_cost, model_least_cost, model_settled_on,
   model_shortchanges_essentials, payments_of, short_budget, small_budget,
@@ -277,4 +278,51 @@ test "only the first bill that's never paid off gets installments, and no cent c
       expect not keeps_the_floor(budget, sooner)
     }
   }
+}
+
+// Half a year in which money is tight, with too many choices for the search to try them all.
+test "health cover isn't put off for months while the gym is paid" {
+  essentials = """
+    today 2027-03-01
+    cash 1,128.89
+    floor 300
+    invoice A: 1,294.81 late 2027-03-31
+    invoice B: 1,608.85 late 2027-05-09
+    invoice C: 753.68 late 2027-05-24
+    invoice D: 993.85 late 2027-07-04
+    invoice E: 1,623.02 late 2027-08-07
+    invoice F: 657.71 late 2027-08-28
+    invoice G: 690.51 late 2027-09-08
+    bill Rent: 1,450 due 2027-04-24 grace 5 fee 75 essential
+    bill Rent: 1,450 due 2027-05-24 grace 5 fee 75 essential
+    bill Rent: 1,450 due 2027-06-23 grace 5 fee 75 essential
+    bill Rent: 1,450 due 2027-07-23 grace 5 fee 75 essential
+    bill Health cover: 380 due 2027-04-13 grace 10 essential
+    bill Health cover: 380 due 2027-06-12 grace 10 essential
+    bill Health cover: 380 due 2027-07-12 grace 10 essential
+    bill Health cover: 380 due 2027-08-11 grace 10 essential
+    bill Power: 80.60 due 2027-03-02 fee 10 essential
+    bill Power: 109.54 due 2027-04-01 fee 10 essential
+    bill Power: 90.94 due 2027-05-01 fee 10 essential
+    bill Power: 89.90 due 2027-05-31 fee 10 essential
+    bill Power: 86.58 due 2027-06-30 fee 10 essential
+    bill Power: 107.61 due 2027-07-30 fee 10 essential
+    bill Phone: 45 due 2027-05-25 fee 5 essential
+    bill Phone: 45 due 2027-06-24 fee 5 essential
+    bill Phone: 45 due 2027-07-24 fee 5 essential
+    """
+  others = """
+    bill Software: 60 due 2027-06-05
+    bill Software: 60 due 2027-07-05
+    bill Software: 60 due 2027-08-04
+    bill Gym: 40 due 2027-03-17
+    bill Gym: 40 due 2027-04-16
+    bill Gym: 40 due 2027-05-16
+    bill Gym: 40 due 2027-06-15
+    bill Gym: 40 due 2027-07-15
+    bill Gym: 40 due 2027-08-14
+    """
+  together = schedule(budget_file.parse("{essentials}\n{others}")).plan
+  alone = schedule(budget_file.parse(essentials)).plan
+  expect together.cost().essential == alone.cost().essential
 }
