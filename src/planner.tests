@@ -1,6 +1,7 @@
+import ./budget { Amount }
 import ./budget_file
 import ./samples {
-  budget_of, keeps_the_floor, model_cost, model_least_cost, model_settled_on,
+  budget_of, keeps_the_floor, last_day, model_cost, model_least_cost, model_settled_on,
   model_shortchanges_essentials, payments_of, short_budget, small_budget,
 }
 
@@ -325,4 +326,27 @@ test "health cover isn't put off for months while the gym is paid" {
   together = schedule(budget_file.parse("{essentials}\n{others}")).plan
   alone = schedule(budget_file.parse(essentials)).plan
   expect together.cost().essential == alone.cost().essential
+}
+
+// Unpaid cents, fees, unpaid bills, late bills and days late.
+fn essential_cost(plan: Plan) -> List<Int> {
+  copy model_cost(plan.budget, plan.funds.payments, plan.horizon)[..5]
+}
+
+test "however soon the search is cut short, listing normal bills costs the essential ones nothing" (
+  seed: u64,
+) {
+  for offset, max_steps in [0, 20, 100, 300, 1000, 3000] {
+    // The last invoice gives both budgets the same horizon. If it's large, every bill gets paid.
+    var budget = short_budget(seed +% u64(offset), 8 + 3 * offset)
+    amount: Amount = if (seed +% u64(offset)) % 3 == 0 { 0.01 } else { 100 }
+    budget.invoices.push(Invoice { name: "Last", amount, early: last_day, late: last_day })
+    essentials = Budget {
+      ..budget,
+      bills: budget.bills.filter(bill => bill.importance is :essential),
+    }
+
+    expect essential_cost(schedule(budget, max_steps).plan)
+      == essential_cost(schedule(essentials, max_steps).plan)
+  }
 }

@@ -44,10 +44,14 @@ def random_bill(rng, days, split_chance):
     return Bill(rng.randint(1000, 90_000), rng.randint(0, days), rng.choice([0, 5, 40]), *terms)
 
 
-# `income` is a percentage. At 100, the invoices can pay nearly all of the bills.
 def random_budget(seed, bill_count, invoice_count, days, income=100, split_chance=0.3, jobs=1):
     rng = random.Random(seed)
     bills = {f"B{at}": random_bill(rng, days, split_chance) for at in range(bill_count)}
+    return with_invoices(rng, bills, invoice_count, days, income, jobs)
+
+
+# `income` is a percentage. At 100, the invoices can pay nearly all of the bills.
+def with_invoices(rng, bills, invoice_count, days, income, jobs=1):
     share = sum(bill.amount for bill in bills.values()) * income // 100 // invoice_count
     invoices = {
         f"C{at // jobs} (job {at})":
@@ -57,6 +61,26 @@ def random_budget(seed, bill_count, invoice_count, days, income=100, split_chanc
     ends = [bill.due + bill.grace for bill in bills.values() if bill.importance != "optional"]
     horizon = max(ends + [invoice.late for invoice in invoices.values()]) + 1
     return Budget(FLOOR + share, invoices, bills, horizon)
+
+
+# The same bills every month. So many are alike that the search is often cut short.
+def monthly_budget(seed, months, invoice_count, income):
+    rng = random.Random(seed)
+    bills = {}
+    for name, amount, grace, fee, importance in [
+        ("Rent", 145_000, 5, 7500, "essential"),
+        ("Health", 38_000, 10, 0, "essential"),
+        ("Power", 9000, 0, 1000, "essential"),
+        ("Phone", 4500, 0, 500, "essential"),
+        ("Card", 42_000, 0, 3500, "normal"),
+        ("Software", 6000, 0, 0, "normal"),
+        ("Gym", 4000, 0, 0, "normal"),
+    ]:
+        first = rng.randint(0, 27)
+        for month in range(months):
+            due = first + 30 * month
+            bills[f"{name}{month}"] = Bill(amount, due, grace, fee, 0, importance, False)
+    return with_invoices(rng, bills, invoice_count, 30 * months, income)
 
 
 def budget_text(budget):
@@ -158,6 +182,15 @@ def check_rules(budget, plan, start):
         spare = min(spare, balances[day])
         for bill in unpaid_essentials:
             assert spare < (1 if bill.can_split else bill.amount + fees_on(bill, day))
+
+    # Nor could a late one have been settled any sooner with it.
+    for name, bill in budget.bills.items():
+        spare, settled = NEVER, settled_on(bill, plan[name])
+        if bill.importance != "essential" or settled == NEVER:
+            continue
+        for day in reversed(range(max(start, bill.due + bill.grace), settled)):
+            spare = min(spare, balances[day] + paid_by(plan[name], day))
+            assert spare < bill.amount + fees_on(bill, day)
 
 
 def check_status(budget, name, payments, fees, status):
@@ -352,6 +385,8 @@ for seed in range(30):
         random_budget(seed, bill_count=100, invoice_count=4, days=60, income=170),
         random_budget(seed, 60, invoice_count=5, days=60, income=15, split_chance=seed % 2 * 0.3),
     ]
+for seed in range(10):
+    budgets.append(monthly_budget(seed, months=6 + seed % 2 * 6, invoice_count=8, income=100))
 
 with ThreadPoolExecutor(3) as pool:
     fallback_counts, early_plan_counts = zip(*pool.map(check, budgets))
