@@ -100,37 +100,43 @@ pub fn cheapest(slack: Slack, bills: [Choices], max_steps: Int) -> Answer {
       or must_leave(result.least_unpaid.units, slack, bills[..essential_count(bills)], 0)
   }
 
-  useful = without_needless_delays(slack, bills)
-  first = first_fit(slack, useful)
-  if first.all(pick => pick.cost.unpaid_essentials == 0) {
-    return Answer { ..search_from(slack, useful, first, max_steps), least_unpaid: 0 }
-  }
-
-  // Money may run out. The essential bills are searched alone first, so that they come first even
-  // if a search is cut short.
+  // The essential bills are searched alone, so that they come first even if a search is cut short.
   count = essential_count(bills)
-  var alone = search_from(slack, useful[..count], copy first[..count], max_steps)
-  if not alone.is_cheapest and alone.picks.all(pick => pick.can_absorb == 0) {
-    alone = search_largest_first(slack, useful[..count], alone.picks, max_steps / 20)
-  }
-
-  proof needless_delays_gain_nothing(alone.least_unpaid.units, slack, bills, useful, count)
-  essential = brought_forward(slack, useful[..count], alone.picks)
-  may_leave_less = total_cost(essential).unpaid_essentials > alone.least_unpaid
-  if may_leave_less or essential.any(pick => pick.can_absorb > 0) {
+  alone = search_essentials(slack, bills[..count], max_steps)
+  may_leave_less = total_cost(alone.picks).unpaid_essentials > alone.least_unpaid
+  if may_leave_less or alone.picks.any(pick => pick.can_absorb > 0) {
     never_paid = bills[count..].map(choices => choices[choices.size - 1])
-    return Answer { ..alone, picks: essential + never_paid }
+    return Answer { ..alone, picks: alone.picks + never_paid }
   }
 
   var rest = slack
-  for pick in essential { rest.reserve(pick.period, pick.price) }
+  for pick in alone.picks { rest.reserve(pick.period, pick.price) }
   if not alone.is_cheapest {
-    return Answer { ..alone, picks: essential + cheapest(rest, bills[count..], max_steps).picks }
+    normal = without_needless_delays(rest, bills[count..])
+    answer = search_from(rest, normal, first_fit(rest, normal), max_steps)
+    return Answer { ..alone, picks: alone.picks + answer.picks }
   }
 
   // Other picks that are as good for the essential bills may be better for the normal ones.
-  all = search_from(slack, useful, essential + first_fit(rest, useful[count..]), max_steps)
+  useful = without_needless_delays(slack, bills)
+  all = search_from(slack, useful, alone.picks + first_fit(rest, useful[count..]), max_steps)
   Answer { ..all, least_unpaid: alone.least_unpaid }
+}
+
+fn search_essentials(slack: Slack, bills: [Choices], max_steps: Int) -> Answer {
+  claim result.picks.size == bills.size
+  claim if every choices in bills { is_full_range(choices, slack.left.size) } {
+    result.least_unpaid == 0 or must_leave(result.least_unpaid.units, slack, bills, 0)
+  }
+
+  useful = without_needless_delays(slack, bills)
+  var answer = search_from(slack, useful, first_fit(slack, useful), max_steps)
+  if not answer.is_cheapest and answer.picks.all(pick => pick.can_absorb == 0) {
+    answer = search_largest_first(slack, useful, answer.picks, max_steps / 20)
+  }
+
+  proof needless_delays_gain_nothing(answer.least_unpaid.units, slack, bills, useful)
+  Answer { ..answer, picks: brought_forward(slack, useful, answer.picks) }
 }
 
 // Looks only for picks that leave less unpaid. With no ties to break, and the largest bills decided

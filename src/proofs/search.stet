@@ -178,22 +178,19 @@ proof fn needless_delays_gain_nothing(
   slack: Slack,
   bills: [Choices],
   useful: [Choices],
-  count: Int,
 ) {
-  require is_trimmed(useful, slack, bills) and 0 <= count <= bills.size
+  require is_trimmed(useful, slack, bills)
 
-  spec are_full = every choices in bills[..count] { is_full_range(choices, slack.left.size) }
-  claim if are_full { are_in_order(useful[..count], slack) }
-  claim if are_full and must_leave(cents, slack, useful[..count], 0) {
-    must_leave(cents, slack, bills[..count], 0)
-  }
+  spec are_full = every choices in bills { is_full_range(choices, slack.left.size) }
+  claim if are_full { are_in_order(useful, slack) }
+  claim if are_full and must_leave(cents, slack, useful, 0) { must_leave(cents, slack, bills, 0) }
 
-  if not (are_full and must_leave(cents, slack, useful[..count], 0)) { return }
+  if not (are_full and must_leave(cents, slack, useful, 0)) { return }
   prove every picks: List<Choice> {
-    if is_possible(picks, slack, bills[..count]) { left_unpaid(picks, slack, 0) >= cents }
+    if is_possible(picks, slack, bills) { left_unpaid(picks, slack, 0) >= cents }
   } by {
-    moved = range_list(0, count).map(at => without_delay(picks[at], bills[at], slack, bills))
-    prove every at in 0..count {
+    moved = range_list(0, bills.size).map(at => without_delay(picks[at], bills[at], slack, bills))
+    prove every at in 0..bills.size {
       useful[at].has(moved[at])
         and moved[at].out_of_reach() <= picks[at].out_of_reach()
         and moved[at].demand() <= picks[at].demand()
@@ -204,7 +201,7 @@ proof fn needless_delays_gain_nothing(
     prove every period, left in slack.left {
       moved.sum(pick => pick.held_in(period)) <= left.units
     } by {
-      prove every at in 0..count {
+      prove every at in 0..bills.size {
         moved[at].held_in(period) <= price_in(bills[at][..bills[at].size - 1], period)
           and (is_safe(period, slack, bills)
             or moved[at].held_in(period) <= picks[at].held_in(period))
@@ -215,11 +212,10 @@ proof fn needless_delays_gain_nothing(
       if is_safe(period, slack, bills) {
         sum_le_by_position(
           moved,
-          bills[..count],
+          bills,
           pick => pick.held_in(period),
           choices => price_in(choices[..max(choices.size - 1, 0)], period),
         )
-        prove demand_in(bills[..count], period) <= demand_in(bills, period)
       } else {
         sum_le_by_position(moved, picks, pick => pick.held_in(period), pick => pick.held_in(period))
       }
@@ -227,6 +223,6 @@ proof fn needless_delays_gain_nothing(
 
     sum_le_by_position(moved, picks, pick => pick.out_of_reach(), pick => pick.out_of_reach())
     sum_le_by_position(moved, picks, pick => pick.demand(), pick => pick.demand())
-    prove is_possible(moved, slack, useful[..count])
+    prove is_possible(moved, slack, useful)
   }
 }
