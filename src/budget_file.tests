@@ -102,3 +102,10 @@ test "a misspelled word in a bill isn't ignored" {
   expect mistake_in_third_line("bill A: 5 due 1970-01-02 esential")
     == "3: expected due, grace, fee, daily, split, essential, normal or optional, but found 'esential'"
 }
+
+// Both of these would have the same client, with no name.
+test "an invoice's number can't come before its client" {
+  expect mistake_in(
+    "{start}invoice (1042) Acme: 5 late 1970-01-02\ninvoice (1043) Birch: 5 late 1970-01-03"
+  ) == "3: an invoice's name begins with its client, as in 'Acme (logo)'"
+}
