@@ -109,3 +109,9 @@ test "an invoice's number can't come before its client" {
     "{start}invoice (1042) Acme: 5 late 1970-01-02\ninvoice (1043) Birch: 5 late 1970-01-03"
   ) == "3: an invoice's name begins with its client, as in 'Acme (logo)'"
 }
+
+test "an invoice is accepted only if its client has a name" (name: Text) {
+  line = "invoice {each("", "(", "\u{a0}(", "A (")}{name}: 5 late 1970-01-02"
+  budget = parse("{start}{line}") catch _ { return }
+  for invoice in budget.invoices { expect not unicode.trim(invoice.client()).is_empty() }
+}
