@@ -28,8 +28,8 @@ budget, 2 if it can't read its arguments or the file, and 3 if it can't write.
     bill Tax: 1,300 due 2027-03-15 daily 2.50 split
     bill Chair: 450 due 2027-03-06 grace 25 optional
 
-An invoice needs a `late` date, and its client is its name up to any parenthesis. A bill needs a
-`due` date, and may have these in any order:
+An invoice needs a `late` date, and its name begins with its client, which ends at any parenthesis.
+A bill needs a `due` date, and may have these in any order:
 
 | Word | Meaning |
 |-|-|

@@ -95,6 +95,10 @@ fn Draft.set(edit self, keyword: Str, text: Str) {
 
 fn parse_invoice(text: Str) -> Invoice {
   (name, details) = split_name(text)
+  if name.starts_with("(") {
+    fail BadLine { message: "an invoice's name begins with its client, as in 'Acme (logo)'" }
+  }
+
   var words = Words.new(details), early: Day? = none, late: Day? = none
   amount = words.amount()
   while words.next_keyword() is some(keyword) {
