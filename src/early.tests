@@ -100,3 +100,14 @@ test "however soon the search is cut short, an invoice that would help is mentio
     }
   }
 }
+
+test "an early payment helps if it buys the purchase that's listed first instead of a later one" {
+  expect early_plans_for([
+    "cash 500",
+    "invoice Acme: 1,500 early @4 late @29",
+    "bill Laptop: 1,900 due @5 optional",
+    "bill Chair: 450 due @19 optional",
+    "bill Lamp: 50 due @19 optional",
+    "bill Desk: 300 due @19 optional",
+  ]) == "Acme by @5: Laptop 1900.00 @5, Lamp 50.00 @19"
+}
