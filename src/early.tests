@@ -1,6 +1,7 @@
 import ./budget { Budget }
 import ./samples {
-  budget_of, keeps_the_floor, model_cost, model_least_cost, payments_of, short_budget, small_budget,
+  budget_of, keeps_the_floor, model_cost, model_least_cost, payments_of, shopping_budget,
+  short_budget, small_budget,
 }
 
 fn early_plans_for(lines: [Str]) -> Text {
@@ -110,4 +111,30 @@ test "an early payment helps if it buys the purchase that's listed first instead
     "bill Lamp: 50 due @19 optional",
     "bill Desk: 300 due @19 optional",
   ]) == "Acme by @5: Laptop 1900.00 @5, Lamp 50.00 @19"
+}
+
+fn pays_toward(plan: Plan, bill: Int) -> Bool {
+  plan.funds.payments.any(payment => payment.bill == bill)
+}
+
+test "an invoice has an early plan if it would buy a purchase, and lose none that's listed sooner" (
+  seed: u64,
+) {
+  for offset in 0..10 {
+    budget = shopping_budget(seed +% u64(offset))
+    calendar = planner.schedule(budget).plan
+    offered = early_plans(calendar).plans
+    for at, invoice in budget.invoices {
+      day = max(invoice.early, 0)
+      if day == invoice.late { continue }
+      sooner = plan_if_paid_on(calendar, at, day, planner.max_search_steps).schedule.plan
+      for bill, terms in budget.bills {
+        if terms.importance is not :optional { continue }
+        if pays_toward(calendar, bill) and not pays_toward(sooner, bill) { break }
+        if pays_toward(sooner, bill) and not pays_toward(calendar, bill) {
+          expect offered.any(early => early.invoice == invoice)
+        }
+      }
+    }
+  }
 }

@@ -56,6 +56,24 @@ pub fn small_budget(seed: u64) -> Budget {
   Budget { today: 0, cash, floor: Money.units(rng.between(-2, 5)), invoices, bills }
 }
 
+// A small budget in which several purchases compete for the money.
+pub fn shopping_budget(seed: u64) -> Budget {
+  var rng = random.new(seed), budget = small_budget(seed)
+  budget.bills.truncate(rng.below(3))
+  for at in 0..rng.between(2, 4) {
+    due = rng.between(0, last_day - 2)
+    budget.bills.push(Bill {
+      name: "Purchase {at}",
+      amount: Money.units(rng.between(1, 20)),
+      due,
+      grace_end: due + rng.below(3),
+      importance: :optional,
+    })
+  }
+
+  budget
+}
+
 // A budget with `count` bills, most of them essential, and about half the money that they need.
 pub fn short_budget(seed: u64, count: Int) -> Budget {
   var rng = random.new(seed), invoices = List<Invoice>(), bills = List<Bill>()
