@@ -46,6 +46,9 @@
   of that bill by that payment's day.
 - Each fallback and early plan changes one thing, and assumes that other invoices come on their
   latest dates.
+- Of two plans with the same lateness, the better one makes the first purchase in the list on which
+  they differ, even if it then makes fewer. Whether an invoice would help is judged by its coming on
+  its early date.
 - An early plan asks for the money by the last day that gains as much. If a search is cut short, it
   may ask sooner than that.
 - The invoice to chase is the one whose early payment gives the best plan, in README.md's order. If

@@ -285,11 +285,17 @@ pub fn Plan.cost(self) -> Cost {
   total
 }
 
-// Lower is better. Of two plans with the same lateness, the better one makes more purchases.
-pub fn Plan.rank(self) -> (Cost, Int) {
+// Lower is better. Of two plans with the same lateness, the better one makes the first purchase on
+// which they differ, since purchases are tried in the order listed.
+pub fn Plan.rank(self) -> (Cost, List<Bool>) {
   claim result.0.unpaid_essentials.units == @unpaid_cents(:essential)
 
-  (@cost(), @accounts.count(account => account.unpaid > 0))
+  (@cost(), List.filled_by(@accounts.size, bill => not @buys(bill)))
+}
+
+// Whether the bill is an optional purchase that this plan makes.
+pub fn Plan.buys(self, bill: Size) -> Bool {
+  @budget.bills[bill].importance is :optional and @accounts[bill].unpaid == 0
 }
 
 fn untouched_account(bill: Bill, horizon: Int) -> Account {

@@ -232,7 +232,7 @@ fn invoice_to_chase(advice: Advice) -> Text {
   })
 }
 
-// A line for each measure on which two plans differ.
+// A line for each measure on which two plans differ, and one for purchases that replace others.
 fn gains(plan: Plan, better: Plan) -> Text {
   after = measures(better)
   var text = ""
@@ -240,7 +240,21 @@ fn gains(plan: Plan, better: Plan) -> Text {
     if after[name] != before { text.add("{name} go from {before} to {after[name]}.\n") }
   }
 
+  (added, dropped) = (bought_only_in(better, plan), bought_only_in(plan, better))
+  if not added.is_empty() and not dropped.is_empty() {
+    text.add("You buy {added.join(", ")} instead of {dropped.join(", ")}.\n")
+  }
+
   text
+}
+
+fn bought_only_in(plan: Plan, other: Plan) -> List<Text> {
+  var names = List<Text>()
+  for at, bill in plan.budget.bills {
+    if plan.buys(at) and not other.buys(at) { names.push(bill.name) }
+  }
+
+  names
 }
 
 fn measures(plan: Plan) -> Map<Text, Text> {

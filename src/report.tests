@@ -1,6 +1,6 @@
 import random
 import ./budget { Budget }
-import ./samples { budget_of, keeps_the_floor, small_budget }
+import ./samples { budget_of, keeps_the_floor, shopping_budget, small_budget }
 
 fn report_on(lines: [Str]) -> Text { write(advice.advise(budget_of(lines))) }
 
@@ -88,8 +88,19 @@ test "an invoice that's chased for its risk says what's at stake" {
   )
 }
 
+test "an invoice that's chased for a better purchase says which one it replaces" {
+  expect report_on([
+    "cash 500",
+    "invoice A: 1,500 early @4 late @29",
+    "bill Laptop: 1,900 due @5 optional",
+    "bill Chair: 450 due @19 optional",
+  ]).ends_with("If it's paid by Tue 1970-01-06:\n    You buy Laptop instead of Chair.\n")
+}
+
 test "any budget gets a whole report, which gives a reason for chasing" (seed: u64) {
-  text = write(advice.advise(small_budget(seed)))
+  budget = if each(true, false) { small_budget(seed) } else { shopping_budget(seed) }
+  text = write(advice.advise(budget))
+  expect not text.contains(":\n\n")
   expect text.contains("INVOICE MOST WORTH CHASING") and text.ends_with(".\n")
 }
 

@@ -138,13 +138,13 @@ def keeps_the_floor(budget, plan):
     return min(headroom(budget, [part for parts in plan.values() for part in parts])) >= 0
 
 
-# Lower is better, in README.md's order, with the purchases that are skipped last.
+# Lower is better, in README.md's order, and then by whether each purchase is skipped.
 def rank(budget, plan):
-    totals = [0] * 10
+    totals = [0] * 9
     for name, bill in budget.bills.items():
         fees, unpaid = account(budget, name, plan[name])
         if bill.importance == "optional":
-            totals[9] += unpaid > 0
+            totals.append(unpaid > 0)
             continue
         late = days_late(bill, min(settled_on(bill, plan[name]), budget.horizon))
         totals[0] += unpaid if bill.importance == "essential" else 0
