@@ -158,7 +158,7 @@ test "a revision keeps what was paid, and pays only the rest of a bill" {
 test "a revision costs the least of any plan with the same past" (seed: u64) {
   for offset, budget in sample_budgets(seed) {
     plan = schedule(budget).plan
-    day = offset % 6
+    day = min(offset % 6, plan.horizon - 1)
     invoices =
       budget.invoices.filter(invoice => invoice.late < day or invoice.amount.units % 2 == 0)
     revised_budget = Budget { ..budget, invoices }
@@ -178,7 +178,7 @@ test "however soon the search is cut short, no normal bill has money that an ess
     plan = schedule(budget, max_steps).plan
     expect not model_shortchanges_essentials(budget, plan.funds.payments, 0)
 
-    day = offset % 6
+    day = min(offset % 6, plan.horizon - 1)
     revision =
       revise(plan, day, budget.invoices.filter(invoice => invoice.late != day), max_steps).plan
     expect not model_shortchanges_essentials(revision.budget, revision.funds.payments, day)
@@ -242,7 +242,7 @@ test "however soon the search is cut short, a normal bill is paid only if no pla
     calendar = schedule(budget, max_steps)
     expect_essentials_first(calendar, [], 0)
 
-    day = offset % 6
+    day = min(offset % 6, calendar.plan.horizon - 1)
     invoices = budget.invoices.filter(invoice => invoice.late != day)
     revision = revise(calendar.plan, day, invoices, max_steps)
     expect_essentials_first(revision, calendar.plan.payments_before(day), day)
