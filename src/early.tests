@@ -113,6 +113,18 @@ test "an early payment helps if it buys the purchase that's listed first instead
   ]) == "Acme by @5: Laptop 1900.00 @5, Lamp 50.00 @19"
 }
 
+// With Acme's money from today, the desk would be bought at once, and leave nothing for the ticket.
+test "an early payment may help on a later day, though it doesn't on its early date" {
+  expect early_plans_for([
+    "cash 60",
+    "invoice Beta: 100 late @9",
+    "invoice Acme: 40 early @0 late @19",
+    "bill Desk: 100 due @0 grace 30 optional",
+    "bill Ticket: 50 due @2 optional",
+    "bill Lamp: 40 due @14 optional",
+  ]) == "Acme by @14: Ticket 50.00 @2, Desk 100.00 @9, Lamp 40.00 @14"
+}
+
 fn pays_toward(plan: Plan, bill: Int) -> Bool {
   plan.funds.payments.any(payment => payment.bill == bill)
 }
