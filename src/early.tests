@@ -125,28 +125,38 @@ test "an early payment may help on a later day, though it doesn't on its early d
   ]) == "Acme by @14: Ticket 50.00 @2, Desk 100.00 @9, Lamp 40.00 @14"
 }
 
+// Whether the revision makes a purchase that the calendar skips, and loses none that's listed
+// sooner.
+fn gains_a_purchase(calendar: Plan, revision: Plan) -> Bool {
+  for bill, terms in calendar.budget.bills {
+    (was, is_now) = (pays_toward(calendar, bill), pays_toward(revision, bill))
+    if terms.importance is :optional and was != is_now { return is_now }
+  }
+
+  false
+}
+
 fn pays_toward(plan: Plan, bill: Int) -> Bool {
   plan.funds.payments.any(payment => payment.bill == bill)
 }
 
-test "an invoice has an early plan if it would buy a purchase, and lose none that's listed sooner" (
-  seed: u64,
-) {
-  for offset in 0..10 {
-    budget = shopping_budget(seed +% u64(offset))
-    calendar = planner.schedule(budget).plan
-    offered = early_plans(calendar).plans
-    for at, invoice in budget.invoices {
-      day = max(invoice.early, 0)
-      if day == invoice.late { continue }
+fn expect_plans_for_purchases(budget: Budget) {
+  calendar = planner.schedule(budget).plan
+  offered = early_plans(calendar).plans
+  for at, invoice in budget.invoices {
+    for day in max(invoice.early, 0)..invoice.late {
       sooner = plan_if_paid_on(calendar, at, day, planner.max_search_steps).schedule.plan
-      for bill, terms in budget.bills {
-        if terms.importance is not :optional { continue }
-        if pays_toward(calendar, bill) and not pays_toward(sooner, bill) { break }
-        if pays_toward(sooner, bill) and not pays_toward(calendar, bill) {
-          expect offered.any(early => early.invoice == invoice)
-        }
+      if gains_a_purchase(calendar, sooner) {
+        expect offered.any(early => early.invoice == invoice)
       }
     }
+  }
+}
+
+test "an invoice has an early plan if it would gain a purchase, on any day that it could come" (
+  seed: u64,
+) {
+  for offset in 0..200 {
+    expect_plans_for_purchases(shopping_budget(seed +% u64(offset)))
   }
 }
