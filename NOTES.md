@@ -47,8 +47,7 @@
 - Each fallback and early plan changes one thing, and assumes that other invoices come on their
   latest dates.
 - Of two plans with the same lateness, the better one makes the first purchase in the list on which
-  they differ, even if it then makes fewer. Whether an invoice would help is judged by its coming on
-  its early date.
+  they differ, even if it then makes fewer.
 - An early plan asks for the money by the last day that gains as much. If a search is cut short, it
   may ask sooner than that.
 - The invoice to chase is the one whose early payment gives the best plan, in README.md's order. If

@@ -90,6 +90,15 @@ pub fn Budget.horizon(self) -> Int {
   last + 1
 }
 
+// Each day on which an invoice is counted on, a bill is due or a grace period ends, in order.
+pub fn Budget.dates(self) -> List<Day> {
+  var days = @invoices.map(invoice => invoice.late)
+  for bill in @bills { days.extend([bill.due, bill.grace_end]) }
+  days.sort()
+  days.dedup()
+  days
+}
+
 test "fees begin on the day after the grace period" {
   rent = Bill { name: "Rent", amount: 900, due: 10, grace_end: 15, late_fee: 50, daily_fee: 2 }
   expect rent.fees_on(each(0, 10, 15)) == 0

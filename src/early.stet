@@ -87,13 +87,14 @@ fn if_early(calendar: Plan, at: Size, max_steps: Int) -> Outcome {
   if earliest >= invoice.late { return :no_gain }
 
   var best = plan_if_paid_on(calendar, at, earliest, max_steps)
-  goal = best.schedule.plan.rank()
-  if goal >= calendar.rank() {
-    return if best.schedule.is_cheapest { :no_gain } else { :undecided(invoice) }
+  if not best.improves_on(calendar) {
+    if not best.schedule.is_cheapest { return :undecided(invoice) }
+    best = plan_for_a_purchase(calendar, at, earliest, max_steps) else return :no_gain
   }
 
   // Bisect for the last day that gains as much, so that she doesn't chase sooner than she has to.
   // Searches that were cut short can't be compared that finely.
+  goal = best.schedule.plan.rank()
   var too_late = invoice.late
   while best.schedule.is_cheapest and too_late - best.paid_by > 1 {
     invariant best.invoice == invoice and best.follows(calendar) and too_late <= invoice.late
@@ -108,6 +109,42 @@ fn if_early(calendar: Plan, at: Size, max_steps: Int) -> Outcome {
   }
 
   :gain(best)
+}
+
+fn EarlyPlan.improves_on(self, calendar: Plan) -> Bool {
+  claim result or @schedule.plan.unpaid_cents(:essential) >= calendar.unpaid_cents(:essential)
+
+  @schedule.plan.rank() < calendar.rank()
+}
+
+// Money that comes sooner may go at once to something that could have waited, and so lose a
+// purchase. This tries the later days on which it could still pay for one that the calendar skips.
+fn plan_for_a_purchase(calendar: Plan, at: Size, earliest: Day, max_steps: Int) -> EarlyPlan? {
+  proved require at < calendar.budget.invoices.size
+  proved require earliest >= max(calendar.budget.invoices[at].early, calendar.budget.today)
+  claim if result is some(early) {
+    early.invoice == calendar.budget.invoices[at] and early.follows(calendar)
+  }
+
+  late = calendar.budget.invoices[at].late
+  var last_chance = earliest
+  for bill, terms in calendar.budget.bills {
+    invariant last_chance == earliest or last_chance < late
+
+    is_skipped = terms.importance is :optional and not calendar.buys(bill)
+    if is_skipped and terms.grace_end < late and calendar.allows_purchases_on(terms.grace_end) {
+      last_chance = max(last_chance, terms.grace_end)
+    }
+  }
+
+  // Any other day is no better than the next of these.
+  for day in calendar.budget.dates() {
+    if not (earliest < day <= last_chance) { continue }
+    candidate = plan_if_paid_on(calendar, at, day, max_steps)
+    if candidate.improves_on(calendar) { return candidate }
+  }
+
+  none
 }
 
 fn plan_if_paid_on(calendar: Plan, at: Size, day: Day, max_steps: Int) -> EarlyPlan {
