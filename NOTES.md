@@ -5,6 +5,17 @@
   Here it does. If a search is cut short with an essential bill unpaid, and can't show that no other
   choice of essential payments would leave less unpaid, no normal bill is paid. That money may turn
   out to be of no use to the essential bills, and the normal ones still run up their fees.
+  It's common if half a year of monthly bills is listed and the money won't cover the essential
+  ones.
+- **Should a purchase wait while an essential bill still depends on a client?** Here it doesn't,
+  since the latest dates are trusted. With 500 in hand and an invoice still to come, a chair for 450
+  is bought. If that client then misses the latest date, the fallback leaves a rent of 500 unpaid.
+- **Should an essential bill that's due now outrank a larger one that's due much later?** Here it
+  doesn't, since the least unpaid comes first. With 1,460 and no invoices, tomorrow's rent of 1,450
+  is never paid, and the cash waits nine months for insurance of 1,455.
+- **Should an early plan be shown if it's better only because its search was luckier?** Here it is.
+  If the calendar's search was cut short, an early plan may not need the early money at all. The
+  invoice to chase is then called a best guess, but chasing it may gain her nothing.
 
 ## Rules that must always hold
 1. No payment takes my cash below my floor, even if every client pays on the latest date I gave.
@@ -24,7 +35,7 @@
 - Cash and the floor may be negative, for an overdraft. If cash starts below the floor, nothing is
   paid until there is money above it.
 - Importance outranks a fee: an essential bill is never made late to save a fee on a normal one,
-  however large.
+  however large, and even if a search is cut short.
 - A bill isn't paid before its due date. If it can't be paid then, it's paid on the first payday
   that can spare the money.
 - Fees come out of cash like the bill itself. They don't shrink when part of a bill is paid.
@@ -42,8 +53,8 @@
 - An optional purchase can't have `fee`, `daily` or `split`.
 - An invoice is paid whole. Without `early`, it comes on its `late` date. An early date that has
   passed means today, and a late date that has passed is refused.
-- A fallback begins on the missed date. A payment depends on an invoice if its fallback has paid less
-  of that bill by that payment's day.
+- A fallback begins on the missed date. A payment depends on an invoice if its fallback has paid
+  less of that bill by that payment's day.
 - Each fallback and early plan changes one thing, and assumes that other invoices come on their
   latest dates.
 - Of two plans with the same lateness, the better one makes the first purchase in the list on which

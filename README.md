@@ -43,21 +43,21 @@ A bill needs a `due` date, and may have these in any order:
 ## The best plan
 
 The best plan leaves the least money unpaid on essential bills, fees included. Among plans that tie
-on that, essential bills get the cheapest lateness that they can, and normal bills the cheapest after
-that: the lowest fees, then the fewest bills unpaid, the fewest late, and the fewest days late. The
-same order holds for each fallback and early plan from its day on, and decides whether an early
-payment helps.
+on that, essential bills get the cheapest lateness that they can, and normal bills the cheapest
+after that: the lowest fees, then the fewest bills unpaid, the fewest late, and the fewest days
+late. The same order holds for each fallback and early plan from its day on, and decides whether an
+early payment helps.
 
 - An essential `split` bill that's never paid off gets all the money above the floor that other
   essential bills don't take, as soon as it can be spared from its due date on. That plan pays no
   normal bill. If there are several, the money goes to the one due first, and then listed first.
 - Money that's too little for any unpaid essential bill without `split` may still pay normal bills.
 
-With tight money and more than about 25 bills, or a dozen that have no fees, there may be too many
-choices to try. The report then says so, and gives the best plan that it found. It also names each
-invoice for which such a search found no early plan. If it can't rule out a plan that leaves less
-unpaid on essential bills, it pays no normal bill, and says that too. 1,000 bills and 100 invoices
-take about ten seconds.
+With tight money and more than about 20 bills, or a dozen that have no fees, there may be too many
+choices to try. The report then says so, and gives the best plan that it found, in which essential
+bills still come first. It also names each invoice for which such a search found no early plan. If
+it can't rule out a plan that leaves less unpaid on essential bills, it pays no normal bill, and
+says that too. 1,000 bills and 100 invoices take about ten seconds.
 
 ## What's proved
 
@@ -70,7 +70,8 @@ For the calendar, and for each fallback and early plan on the invoices that it c
 - A bill without `split` is paid in one payment or not at all.
 - An optional purchase is scheduled only if every other bill is on time or is settled by that day,
   and it doesn't change when they're settled or what they cost. A fallback or an early plan can't
-  undo a purchase that was already made, so that one is left out.
+  undo a purchase that was already made, so if a client misses even the latest date, that purchase
+  may have taken money that an essential bill needs.
 - If a plan pays a normal bill, or isn't marked as cut short, then no other plan leaves less unpaid
   on essential bills. The other plan may pay any bills on any days, within the rules above. For a
   fallback or an early plan, this is about the payments from its day on.
@@ -106,9 +107,10 @@ fallback or an early plan begins. If it failed, the program would stop without p
 - That bills are paid as soon as they can be but not before they're due, that none is late if all
   can be on time, and that the lateness is the cheapest. The cost is compared with trying every day
   for every bill, on small generated budgets.
+- That a normal bill never makes an essential one late, even if a search is cut short.
 - Which essential bill gets the money that's left over, and when.
-- Which payments depend on a client, which early payments save fees or lateness, the day that each
-  is asked for, and which invoice to chase.
+- Which payments depend on a client, which early payments save fees or lateness or pay for a
+  purchase, the day that each is asked for, and which invoice to chase.
 - That the program doesn't stop or hang in another way, as by an overflow, an index that's out of
   range, or a search in which none of a bill's choices fits.
 - Reading the budget and printing the report, with its warnings. test/large.py follows the printed
