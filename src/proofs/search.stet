@@ -195,6 +195,7 @@ proof fn needless_delays_gain_nothing(
         and moved[at].out_of_reach() <= picks[at].out_of_reach()
         and moved[at].demand() <= picks[at].demand()
     } by {
+      // No bill is the worse for moving back to a choice that's kept.
       moving_back_does_no_harm(picks[at], at, slack, bills, useful)
     }
 
@@ -216,13 +217,10 @@ proof fn needless_delays_gain_nothing(
           pick => pick.held_in(period),
           choices => price_in(choices[..max(choices.size - 1, 0)], period),
         )
-      } else {
-        sum_le_by_position(moved, picks, pick => pick.held_in(period), pick => pick.held_in(period))
       }
     }
 
     sum_le_by_position(moved, picks, pick => pick.out_of_reach(), pick => pick.out_of_reach())
     sum_le_by_position(moved, picks, pick => pick.demand(), pick => pick.demand())
-    prove is_possible(moved, slack, useful)
   }
 }
