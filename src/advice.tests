@@ -1,4 +1,5 @@
 import ./budget { Invoice }
+import ./budget_file
 import ./samples { budget_of, model_cost, model_least_cost, short_budget }
 
 fn chase_for(lines: [Str]) -> Text {
@@ -86,4 +87,41 @@ test "when money runs out, the model agrees on which early payments help, and wh
 
 fn cost_by_model(schedule: Schedule) -> List<Int> {
   model_cost(schedule.plan.budget, schedule.plan.funds.payments, schedule.plan.horizon)
+}
+
+// Four months in which money is short, with too many choices for the search to try them all.
+const short_months = """
+  cash 1615.00
+  floor 300.00
+  invoice Acme (March): 522.90 early 2027-03-03 late 2027-03-21
+  invoice Birch (March): 382.80 early 2027-03-06 late 2027-04-03
+  invoice Cedar (March): 173.40 early 2027-03-10 late 2027-04-05
+  invoice Acme (April): 603.00 early 2027-04-07 late 2027-04-15
+  invoice Birch (April): 374.40 early 2027-04-19 late 2027-05-01
+  invoice Cedar (April): 232.80 early 2027-04-14 late 2027-05-03
+  invoice Acme (May): 567.00 early 2027-05-17 late 2027-06-10
+  invoice Birch (May): 347.10 early 2027-05-15 late 2027-05-30
+  invoice Cedar (May): 139.20 early 2027-05-02 late 2027-05-20
+  invoice Acme (June): 558.90 early 2027-06-15 late 2027-07-04
+  invoice Birch (June): 350.70 early 2027-06-14 late 2027-06-26
+  invoice Cedar (June): 162.00 early 2027-06-18 late 2027-07-02
+  bill Health cover: 380.00 due 2027-03-12 grace 10 essential
+  bill Power: 110.00 due 2027-03-18 grace 7 essential fee 10.00
+  bill Rent: 1450.00 due 2027-04-01 grace 5 essential fee 75.00
+  bill Health cover: 380.00 due 2027-04-12 grace 10 essential
+  bill Power: 110.00 due 2027-04-18 grace 7 essential fee 10.00
+  bill Rent: 1450.00 due 2027-05-01 grace 5 essential fee 75.00
+  bill Health cover: 380.00 due 2027-05-12 grace 10 essential
+  bill Power: 110.00 due 2027-05-18 grace 7 essential fee 10.00
+  bill Rent: 1450.00 due 2027-06-01 grace 5 essential fee 75.00
+  bill Health cover: 380.00 due 2027-06-12 grace 10 essential
+  bill Power: 110.00 due 2027-06-18 grace 7 essential fee 10.00
+  """
+
+test "an invoice isn't chased for a plan that could be followed without its early money" {
+  advice = advise(budget_file.parse("today 2027-03-01\n{short_months}"))
+  april = advice.schedule.plan.budget.invoices[3]
+  expect not advice.schedule.is_cheapest and advice.early.undecided.has(april)
+  expect not advice.early.plans.any(early => early.invoice == april)
+  expect not (advice.chase() is some(:for_gain(early)) and early.invoice == april)
 }
