@@ -27,6 +27,8 @@ pub fn advise(budget: Budget) -> Advice {
 
   claim every early in result.early.plans { early.follows(result.schedule.plan) }
   claim result.early.covers(result.schedule.plan)
+  claim result.schedule.is_cheapest
+    or every early in result.early.plans { not early.schedule.plan.is_funded_by(budget.invoices) }
 
   schedule = planner.schedule(budget)
   fallbacks = fallback.fallbacks(schedule.plan)

@@ -160,3 +160,15 @@ test "an invoice has an early plan if it would gain a purchase, on any day that 
     expect_plans_for_purchases(shopping_budget(seed +% u64(offset)))
   }
 }
+
+test "after a calendar that was cut short, every early plan needs its money early" (seed: u64) {
+  for offset, max_steps in [0, 0, 0, 0, 20, 100] {
+    budget = short_budget(seed +% u64(offset), 5 + offset)
+    calendar = planner.schedule(budget, max_steps)
+    if calendar.is_cheapest { continue }
+
+    for early in early_plans(calendar.plan).plans {
+      expect not keeps_the_floor(budget, early.schedule.plan.funds.payments)
+    }
+  }
+}
