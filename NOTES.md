@@ -13,9 +13,6 @@
 - **Should an essential bill that's due now outrank a larger one that's due much later?** Here it
   doesn't, since the least unpaid comes first. With 1,460 and no invoices, tomorrow's rent of 1,450
   is never paid, and the cash waits nine months for insurance of 1,455.
-- **Should an early plan be shown if it's better only because its search was luckier?** Here it is.
-  If the calendar's search was cut short, an early plan may not need the early money at all. The
-  invoice to chase is then called a best guess, but chasing it may gain her nothing.
 
 ## Rules that must always hold
 1. No payment takes my cash below my floor, even if every client pays on the latest date I gave.
@@ -29,6 +26,8 @@
 7. Even if its search was cut short, a plan never spends on normal bills money that would have
    reduced what it leaves unpaid on an essential one, even by paying other essential bills or paying
    them on other days. Payments made before a fallback or an early plan begins don't count.
+8. After a cut-short calendar, every early plan needs its money early: its payments would break the
+   floor with that invoice on its latest date.
 
 ## Other rules
 - Money that arrives on a day can be spent that day. Weekends and holidays are ordinary days.

@@ -53,11 +53,13 @@ early payment helps.
   normal bill. If there are several, the money goes to the one due first, and then listed first.
 - Money that's too little for any unpaid essential bill without `split` may still pay normal bills.
 
-With tight money and more than about 20 bills, or a dozen that have no fees, there may be too many
-choices to try. The report then says so, and gives the best plan that it found, in which essential
-bills still come first. It also names each invoice for which such a search found no early plan. If
-it can't rule out a plan that leaves less unpaid on essential bills, it pays no normal bill, and
-says that too. 1,000 bills and 100 invoices take about ten seconds.
+With tight money there may be too many choices to try. That depends on the paydays as well as the
+bills: it can happen with 11 bills and a dozen invoices. The report then says so, and gives the best
+plan that it found, in which essential bills still come first. If it can't rule out a plan that
+leaves less unpaid on essential bills, it pays no normal bill, and says that too. It names each
+invoice for which such a search found no early plan. If the calendar's own search was cut short, an
+early plan that would keep the floor without its early money isn't shown, and its invoice is named
+with those. 1,000 bills and 100 invoices take about ten seconds.
 
 ## What's proved
 
@@ -85,7 +87,9 @@ For the fallbacks and early plans:
   client is only tested.
 - An early plan counts on just one invoice any sooner, and not before its early date or today.
 - If an invoice could leave less unpaid on essential bills by coming on its early date, it has an
-  early plan, or is listed as one whose search was cut short.
+  early plan, or is listed as one for which a search was cut short.
+- If the calendar is marked as cut short, each early plan's payments would break the floor with its
+  invoice on the latest date.
 
 The planner never stops because one of its own payments is refused, or because a fallback or an
 early plan can't repeat the calendar's earlier payments.

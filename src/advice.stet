@@ -32,7 +32,7 @@ pub fn advise(budget: Budget) -> Advice {
 
   schedule = planner.schedule(budget)
   fallbacks = fallback.fallbacks(schedule.plan)
-  Advice { schedule, fallbacks, early: early.early_plans(schedule.plan) }
+  Advice { schedule, fallbacks, early: early.early_plans(schedule) }
 }
 
 // Whether every plan is known to be the cheapest of its kind, and none may be missing.

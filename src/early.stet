@@ -21,8 +21,8 @@ pub spec fn EarlyPlan.follows(self, calendar: Plan) -> Bool {
   }
 }
 
-// What one invoice would change by coming early. It's `undecided` if the search found no gain, but
-// was cut short.
+// What one invoice would change by coming early. It's `undecided` if a search was cut short, and no
+// gain was found that needs the money early.
 type Outcome = gain(EarlyPlan) | no_gain | undecided(Invoice)
 
 // An early plan for each invoice whose early payment would help, in the order that they're needed,
@@ -53,10 +53,14 @@ spec fn cannot_leave_less(calendar: Plan, at: Int) -> Bool {
   }
 }
 
-pub fn early_plans(calendar: Plan, max_steps: Int = planner.max_search_steps) -> EarlyPlans {
-  claim every early in result.plans { early.follows(calendar) }
-  claim result.covers(calendar)
+pub fn early_plans(schedule: Schedule, max_steps: Int = planner.max_search_steps) -> EarlyPlans {
+  claim every early in result.plans { early.follows(schedule.plan) }
+  claim result.covers(schedule.plan)
+  claim schedule.is_cheapest or every early in result.plans {
+    not early.schedule.plan.is_funded_by(schedule.plan.budget.invoices)
+  }
 
+  calendar = schedule.plan
   var plans = List<EarlyPlan>(), undecided = List<Invoice>()
   for at in 0..calendar.budget.invoices.size {
     invariant every done, invoice in calendar.budget.invoices[..at] {
@@ -66,13 +70,19 @@ pub fn early_plans(calendar: Plan, max_steps: Int = planner.max_search_steps) ->
     }
 
     match if_early(calendar, at, max_steps) {
-      :gain(plan) => plans.push(plan)
+      :gain(early) if may_be_luck(early, schedule) => undecided.push(early.invoice)
+      :gain(early) => plans.push(early)
       :undecided(invoice) => undecided.push(invoice)
       :no_gain => {}
     }
   }
 
   EarlyPlans { plans: plans.sorted_by(plan => plan.paid_by), undecided }
+}
+
+// If the calendar's search was cut short, another search can beat it with no more money.
+fn may_be_luck(early: EarlyPlan, calendar: Schedule) -> Bool {
+  not calendar.is_cheapest and early.schedule.plan.keeps_floor_with(calendar.plan.budget.invoices)
 }
 
 fn if_early(calendar: Plan, at: Size, max_steps: Int) -> Outcome {

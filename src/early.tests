@@ -5,7 +5,7 @@ import ./samples {
 }
 
 fn early_plans_for(lines: [Str]) -> Text {
-  early_plans(planner.schedule(budget_of(lines)).plan).plans
+  early_plans(planner.schedule(budget_of(lines))).plans
     .map(early => "{early.invoice.name} by @{early.paid_by}: {payments_of(early.schedule.plan)}")
     .join("; ")
 }
@@ -40,8 +40,9 @@ test "a purchase can be the only gain" {
 test "switching plans keeps the floor if the client pays on the last day asked for" (seed: u64) {
   for offset in 0..10 {
     budget = small_budget(seed +% u64(offset))
-    calendar = planner.schedule(budget).plan
-    for early in early_plans(calendar).plans {
+    schedule = planner.schedule(budget)
+    calendar = schedule.plan
+    for early in early_plans(schedule).plans {
       payments = calendar.funds.payments.filter(payment => payment.day < early.paid_by)
         + early.schedule.plan.funds.payments.filter(payment => payment.day >= early.paid_by)
       invoices = budget.invoices.map(invoice => {
@@ -76,7 +77,7 @@ test "an invoice is undecided if its search is cut short before it finds a gain"
     "bill Large: 6 due @2 fee 4",
     "bill Small: 5 due @2 fee 3",
     "bill Small: 5 due @2 fee 3",
-  ])).plan
+  ]))
   cut_short = early_plans(calendar, max_steps: 0)
   expect cut_short.plans.is_empty() and cut_short.undecided.map(invoice => invoice.name) == ["Acme"]
 
@@ -88,8 +89,9 @@ test "an invoice is undecided if its search is cut short before it finds a gain"
 test "however soon the search is cut short, an invoice that would help is mentioned" (seed: u64) {
   for offset, max_steps in [0, 0, 0, 0, 5, 20] {
     budget = short_budget(seed +% u64(offset), 4)
-    calendar = planner.schedule(budget).plan
-    found = early_plans(calendar, max_steps)
+    schedule = planner.schedule(budget)
+    calendar = schedule.plan
+    found = early_plans(schedule, max_steps)
     for at, invoice in budget.invoices {
       day = max(invoice.early, 0)
       var sooner = copy budget
@@ -141,8 +143,9 @@ fn pays_toward(plan: Plan, bill: Int) -> Bool {
 }
 
 fn expect_plans_for_purchases(budget: Budget) {
-  calendar = planner.schedule(budget).plan
-  offered = early_plans(calendar).plans
+  schedule = planner.schedule(budget)
+  calendar = schedule.plan
+  offered = early_plans(schedule).plans
   for at, invoice in budget.invoices {
     for day in max(invoice.early, 0)..invoice.late {
       sooner = plan_if_paid_on(calendar, at, day, planner.max_search_steps).schedule.plan
@@ -167,7 +170,7 @@ test "after a calendar that was cut short, every early plan needs its money earl
     calendar = planner.schedule(budget, max_steps)
     if calendar.is_cheapest { continue }
 
-    for early in early_plans(calendar.plan).plans {
+    for early in early_plans(calendar).plans {
       expect not keeps_the_floor(budget, early.schedule.plan.funds.payments)
     }
   }

@@ -61,7 +61,7 @@ fn if_missed(calendar: Plan, missed: Invoice) -> Fallback? {
     invoice.late < missed.late or not invoice.has_same_client(missed)
   })
 
-  if calendar.carried_over(Int.max_value(), trusted) is not none { return none }
+  if calendar.keeps_floor_with(trusted) { return none }
 
   schedule = planner.revise(calendar, missed.late, trusted)
   Fallback { invoice: missed, schedule, delayed: delayed_payments(calendar, schedule.plan) }

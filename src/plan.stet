@@ -152,6 +152,29 @@ pub spec fn Plan.is_funded_by(self, invoices: [Invoice]) -> Bool {
   }
 }
 
+pub fn Plan.keeps_floor_with(self, invoices: [Invoice]) -> Bool {
+  claim result == @is_funded_by(invoices)
+
+  var money = Funds(@budget.today, @funds.headroom, invoices.map(latest_arrival))
+  for at, payment in @funds.payments {
+    invariant money.payments == @funds.payments[..at]
+
+    prove if @is_funded_by(invoices) { money.has_room_for(payment.amount.units, payment.day) } by {
+      prove every day: Day {
+        if day >= payment.day {
+          spent_by(money.payments, day) + payment.amount.units <= spent_by(@funds.payments, day)
+        }
+      } by {
+        prove spent_by(@funds.payments[..at + 1], day) <= spent_by(@funds.payments, day)
+      }
+    }
+
+    if not money.try_spend(payment) { return false }
+  }
+
+  true
+}
+
 // Whether the invoices bring at least as much as this plan's do, by each day before `day`.
 pub spec fn Plan.has_its_past_funded_by(self, invoices: [Invoice], day: Int) -> Bool {
   every earlier: Int {

@@ -214,6 +214,10 @@ def section(report, heading):
     return re.split("\n\n(?! )", report.split(f"\n{heading}\n")[1])[0]
 
 
+def is_cut_short(report):
+    return "too many choices" in report.split("\nCALENDAR\n")[0]
+
+
 def table(report, heading):
     return [re.split(" {2,}", line.strip()) for line in section(report, heading).splitlines()[1:]]
 
@@ -316,6 +320,7 @@ def check_early_plans(budget, calendar, report):
         sooner = budget._replace(invoices={**budget.invoices, name: Invoice(amount, start)})
         check_rules(sooner, plan, start)
         assert rank(budget, plan) < rank(budget, calendar)
+        assert not (is_cut_short(report) and keeps_the_floor(budget, plan))
     return len(early_plans)
 
 
@@ -367,7 +372,7 @@ def check_knapsack(seed):
     report = run(budget)
     calendar = read_calendar(budget, report)
     check_rules(budget, calendar, 0)
-    if calendar["Gym"] or "too many choices" not in report:
+    if calendar["Gym"] or not is_cut_short(report):
         assert rank(budget, calendar)[0] == least_unpaid
 
 
