@@ -24,6 +24,13 @@ fn report_file(name: Str) -> [u8] {
   reports.first_where(file => file.0 == name)?.1 else panic("there is no such file")
 }
 
+fn expect_report(name: Str) {
+  with_tool(() => {
+    expect run_command("", input: report_file("{name}.txt"))
+      == CommandResult { stdout: report_file("{name}.out").utf8_lossy() }
+  })
+}
+
 test "essential bills come first when money runs out" with scenarios {
   name = each(
     "split_rent",
@@ -34,10 +41,11 @@ test "essential bills come first when money runs out" with scenarios {
     "fallback",
     "early",
   )
-  with_tool(() => {
-    expect run_command("", input: report_file("{name}.txt"))
-      == CommandResult { stdout: report_file("{name}.out").utf8_lossy() }
-  })
+  expect_report(name)
+}
+
+test "essential bills that are due within 30 days come before later ones" with scenarios {
+  expect_report(each("near_rent", "both_near", "near_split", "near_gain"))
 }
 
 test "each failure has its message and exit code" with scenarios {
