@@ -59,8 +59,9 @@ test "an invoice may be worth chasing only for a purchase, or not at all" {
 test "when money runs out, the model agrees on which early payments help, and which helps most" (
   seed: u64,
 ) {
+  has_far_bills = each(false, true)
   for offset in 0..6 {
-    budget = short_budget(seed +% u64(offset), 3)
+    budget = short_budget(seed +% u64(offset), 3, has_far_bills)
     advice = advise(budget)
     calendar = advice.schedule.plan
     var gains = List<List<Int>>()

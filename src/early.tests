@@ -87,8 +87,9 @@ test "an invoice is undecided if its search is cut short before it finds a gain"
 }
 
 test "however soon the search is cut short, an invoice that would help is mentioned" (seed: u64) {
+  has_far_bills = each(false, true)
   for offset, max_steps in [0, 0, 0, 0, 5, 20] {
-    budget = short_budget(seed +% u64(offset), 4)
+    budget = short_budget(seed +% u64(offset), 4, has_far_bills)
     schedule = planner.schedule(budget)
     calendar = schedule.plan
     found = early_plans(schedule, max_steps)

@@ -56,7 +56,7 @@ test "the check that essential bills come first agrees with the model, on any pa
   seed: u64,
 ) {
   var rng = random.new(seed)
-  budget = short_budget(seed, 4)
+  budget = short_budget(seed, 4, has_far_bills: each(false, true))
   var plan = Plan(budget, budget.horizon())
   for _ in 0..20 {
     (bill, day) = (rng.below(4), rng.below(plan.horizon))

@@ -94,6 +94,7 @@ test "dates may be far apart, and there may be no bills" {
 fn sample_budgets(seed: u64) -> List<Budget> {
   List.filled_by(10, offset => small_budget(seed +% u64(offset)))
     + List.filled_by(6, offset => short_budget(seed +% u64(offset), 4))
+    + List.filled_by(6, offset => short_budget(seed +% u64(offset), 4, has_far_bills: true))
 }
 
 test "a plan keeps the floor, and costs the least of any that does" (seed: u64) {
@@ -170,11 +171,12 @@ test "a revision costs the least of any plan with the same past" (seed: u64) {
   }
 }
 
-test "however soon the search is cut short, no normal bill has money that an essential one could use" (
+test "however soon the search is cut short, no bill has money that one of a higher rank could use" (
   seed: u64,
 ) {
+  has_far_bills = each(false, true)
   for offset, max_steps in [0, 0, 0, 10, 50, 200, 1000, 5000] {
-    budget = short_budget(seed +% u64(offset), 6 + 3 * offset)
+    budget = short_budget(seed +% u64(offset), 6 + 3 * offset, has_far_bills)
     plan = schedule(budget, max_steps).plan
     expect not model_shortchanges_essentials(budget, plan.funds.payments, 0)
 
@@ -229,16 +231,17 @@ fn expect_essentials_first(result: Schedule, made: [Payment], start: Int) {
   )
   expect not (result.holds_money_back and (pays_normal or result.is_cheapest))
   if pays_normal or result.is_cheapest {
-    expect model_cost(plan.budget, payments, plan.horizon)[0]
-      == model_least_cost(plan.budget, made, start, plan.horizon)[0]
+    expect model_cost(plan.budget, payments, plan.horizon)[..2]
+      == model_least_cost(plan.budget, made, start, plan.horizon)[..2]
   }
 }
 
 test "however soon the search is cut short, a normal bill is paid only if no plan leaves less unpaid" (
   seed: u64,
 ) {
+  has_far_bills = each(false, true)
   for offset, max_steps in [0, 0, 0, 0, 0, 0, 4, 8, 16, 32] {
-    budget = short_budget(seed +% u64(offset), 4)
+    budget = short_budget(seed +% u64(offset), 4, has_far_bills)
     calendar = schedule(budget, max_steps)
     expect_essentials_first(calendar, [], 0)
 
@@ -252,8 +255,9 @@ test "however soon the search is cut short, a normal bill is paid only if no pla
 test "only the first bill that's never paid off gets installments, and no cent could go sooner" (
   seed: u64,
 ) {
+  has_far_bills = each(false, true)
   for offset, max_steps in [0, 50, 5000, 5000] {
-    budget = short_budget(seed +% u64(offset), 8)
+    budget = short_budget(seed +% u64(offset), 8, has_far_bills)
     payments = schedule(budget, max_steps).plan.funds.payments
     unsettled = List.filled_by(8, at => at).filter(at => {
       bill = budget.bills[at]
@@ -328,17 +332,18 @@ test "health cover isn't put off for months while the gym is paid" {
   expect together.cost().essential == alone.cost().essential
 }
 
-// Unpaid cents, fees, unpaid bills, late bills and days late.
+// Unpaid cents on near bills and on all, fees, unpaid bills, late bills and days late.
 fn essential_cost(plan: Plan) -> List<Int> {
-  copy model_cost(plan.budget, plan.funds.payments, plan.horizon)[..5]
+  copy model_cost(plan.budget, plan.funds.payments, plan.horizon)[..6]
 }
 
 test "however soon the search is cut short, listing normal bills costs the essential ones nothing" (
   seed: u64,
 ) {
+  has_far_bills = each(false, true)
   for offset, max_steps in [0, 20, 100, 300, 1000, 3000] {
     // The last invoice gives both budgets the same horizon. If it's large, every bill gets paid.
-    var budget = short_budget(seed +% u64(offset), 8 + 3 * offset)
+    var budget = short_budget(seed +% u64(offset), 8 + 3 * offset, has_far_bills)
     amount: Amount = if (seed +% u64(offset)) % 3 == 0 { 0.01 } else { 100 }
     budget.invoices.push(Invoice { name: "Last", amount, early: last_day, late: last_day })
     essentials = Budget {

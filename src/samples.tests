@@ -1,6 +1,6 @@
 // Budgets for tests, and a slow model of the rules that calls nothing of the planner's.
 import random
-import ./budget { Bill, Budget, Importance, Invoice }
+import ./budget { Bill, Budget, Day, Importance, Invoice }
 import ./budget_file
 import ./funds { Payment }
 import ./money { Money }
@@ -75,7 +75,7 @@ pub fn shopping_budget(seed: u64) -> Budget {
 }
 
 // A budget with `count` bills, most of them essential, and about half the money that they need.
-pub fn short_budget(seed: u64, count: Int) -> Budget {
+pub fn short_budget(seed: u64, count: Int, has_far_bills: Bool = false) -> Budget {
   var rng = random.new(seed), invoices = List<Invoice>(), bills = List<Bill>()
   for at in 0..rng.between(0, 3) {
     late = rng.between(0, last_day)
@@ -100,7 +100,18 @@ pub fn short_budget(seed: u64, count: Int) -> Budget {
   }
 
   cash = Money.units(rng.between(0, 5 * count))
-  Budget { today: 0, cash, floor: Money.units(rng.between(-2, 2)), invoices, bills }
+  budget = Budget { today: 0, cash, floor: Money.units(rng.between(-2, 2)), invoices, bills }
+  if has_far_bills { seen_from(rng.between(-30, -27), budget) } else { budget }
+}
+
+// The budget on an earlier day, so that some of its bills aren't near. Nothing happens until day 0.
+fn seen_from(today: Day, budget: Budget) -> Budget {
+  invoices = budget.invoices.map(invoice => Invoice { ..invoice, early: max(invoice.early, 0) })
+  bills = budget.bills.map(bill => {
+    Bill { ..bill, due: max(bill.due, 0), grace_end: max(bill.grace_end, 0) }
+  })
+
+  Budget { ..budget, today, invoices, bills }
 }
 
 // Whether no payment goes below the floor when each client pays on the latest date.
@@ -146,17 +157,21 @@ fn model_paid(payments: [Payment], bill: Int) -> Money {
   payments.filter(payment => payment.bill == bill).sum(payment => payment.amount)
 }
 
-// The cents left unpaid on essential bills. Then fees, unpaid bills, late bills and days late:
-// first for essential bills, and then for normal ones.
+fn model_is_near(budget: Budget, bill: Int) -> Bool { budget.bills[bill].due - budget.today <= 30 }
+
+// The cents left unpaid on near essential bills, and on all of them. Then fees, unpaid bills, late
+// bills and days late: first for essential bills, and then for normal ones.
 pub fn model_cost(budget: Budget, payments: [Payment], horizon: Int) -> List<Int> {
-  var totals = List.filled(9, 0)
+  var totals = List.filled(10, 0)
   for at, bill in budget.bills {
     if bill.importance is :optional { continue }
-    first = if bill.importance is :essential { 1 } else { 5 }
+    first = if bill.importance is :essential { 2 } else { 6 }
     settled_on = model_settled_on(budget, payments, at)
     day = settled_on else horizon
     if bill.importance is :essential {
-      totals[0] += (bill.amount + model_fees(bill, day) - model_paid(payments, at)).units
+      unpaid = (bill.amount + model_fees(bill, day) - model_paid(payments, at)).units
+      if model_is_near(budget, at) { totals[0] += unpaid }
+      totals[1] += unpaid
     }
 
     totals[first] += model_fees(bill, day).units
@@ -205,13 +220,15 @@ pub fn model_least_cost(budget: Budget, made: [Payment], start: Int, horizon: In
 }
 
 // Whether an essential bill that's left unpaid could be paid, or a cent of it if it can be split,
-// by dropping the payments on other kinds of bill from `start` on.
+// by dropping the payments on other kinds of bill from `start` on. A near bill could also have had
+// what's spent on bills that aren't near.
 pub fn model_shortchanges_essentials(budget: Budget, payments: [Payment], start: Int) -> Bool {
-  kept = payments.filter(payment => {
-    payment.day < start or budget.bills[payment.bill].importance is :essential
-  })
-
   for at, bill in budget.bills {
+    kept = payments.filter(payment => {
+      is_as_near = model_is_near(budget, payment.bill) or not model_is_near(budget, at)
+      payment.day < start or (budget.bills[payment.bill].importance is :essential and is_as_near)
+    })
+
     if bill.importance is not :essential or model_settled_on(budget, kept, at) is not none {
       continue
     }

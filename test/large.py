@@ -108,6 +108,10 @@ def fees_on(bill, day):
     return bill.fee + bill.daily * days_late(bill, day) if days_late(bill, day) else 0
 
 
+def is_near(bill):
+    return bill.due <= 30
+
+
 def paid_by(payments, day=NEVER):
     return sum(amount for when, amount in payments if when <= day)
 
@@ -140,25 +144,43 @@ def keeps_the_floor(budget, plan):
 
 # Lower is better, in README.md's order, and then by whether each purchase is skipped.
 def rank(budget, plan):
-    totals = [0] * 9
+    totals = [0] * 10
     for name, bill in budget.bills.items():
         fees, unpaid = account(budget, name, plan[name])
         if bill.importance == "optional":
             totals.append(unpaid > 0)
             continue
         late = days_late(bill, min(settled_on(bill, plan[name]), budget.horizon))
-        totals[0] += unpaid if bill.importance == "essential" else 0
-        first = 1 if bill.importance == "essential" else 5
+        totals[0] += unpaid if bill.importance == "essential" and is_near(bill) else 0
+        totals[1] += unpaid if bill.importance == "essential" else 0
+        first = 2 if bill.importance == "essential" else 6
         for at, measure in enumerate([fees, unpaid > 0, late > 0, late], first):
             totals[at] += measure
     return totals
+
+
+# The money above the floor if only the named bills are paid from `start` on.
+def headroom_for(budget, plan, start, names):
+    return headroom(budget, [
+        part for name, parts in plan.items() for part in parts if name in names or part[0] < start
+    ])
+
+
+# None of the named bills is left unpaid if it could have had the money that they don't take.
+def check_come_first(budget, plan, start, names):
+    unpaid = [budget.bills[name] for name in names if account(budget, name, plan[name])[1] > 0]
+    spare, balances = NEVER, headroom_for(budget, plan, start, names)
+    for day in reversed(range(start, len(balances))):
+        spare = min(spare, balances[day])
+        for bill in unpaid:
+            assert spare < (1 if bill.can_split else bill.amount + fees_on(bill, day))
 
 
 # Payments before `start` were made under the calendar.
 def check_rules(budget, plan, start):
     assert keeps_the_floor(budget, plan)
 
-    last_late, purchases, unpaid_essentials, committed = 0, [], [], []
+    last_late, purchases = 0, []
     for name, bill in budget.bills.items():
         parts, settled = plan[name], settled_on(bill, plan[name])
         days = [day for day, _ in parts]
@@ -170,20 +192,16 @@ def check_rules(budget, plan, start):
             purchases += [day for day in days if day >= start]
         elif days_late(bill, settled):
             last_late = max(last_late, settled)
-        if bill.importance == "essential" and settled == NEVER:
-            unpaid_essentials.append(bill)
-        committed += [part for part in parts if bill.importance == "essential" or part[0] < start]
 
     assert all(day >= last_late for day in purchases)
 
-    # No unpaid essential bill could have had the money that the essential bills don't take.
-    spare, balances = NEVER, headroom(budget, committed)
-    for day in reversed(range(start, len(balances))):
-        spare = min(spare, balances[day])
-        for bill in unpaid_essentials:
-            assert spare < (1 if bill.can_split else bill.amount + fees_on(bill, day))
+    essential = {name for name, bill in budget.bills.items() if bill.importance == "essential"}
+    near = {name for name in essential if is_near(budget.bills[name])}
+    check_come_first(budget, plan, start, near)
+    check_come_first(budget, plan, start, essential)
 
-    # Nor could a late one have been settled any sooner with it.
+    # Nor could a late essential bill have been settled any sooner with the other bills' money.
+    balances = headroom_for(budget, plan, start, essential)
     for name, bill in budget.bills.items():
         spare, settled = NEVER, settled_on(bill, plan[name])
         if bill.importance != "essential" or settled == NEVER:
