@@ -1,33 +1,31 @@
 # Notes
 
 ## Open questions
-- **Should rule 7 outrank paying normal bills when the program can't tell whether it's at stake?**
-  Here it does. If a search is cut short with an essential bill unpaid, and can't show that no other
-  choice of essential payments would leave less unpaid, no normal bill is paid. That money may turn
-  out to be of no use to the essential bills, and the normal ones still run up their fees.
-  It's common if half a year of monthly bills is listed and the money won't cover the essential
-  ones.
+- **Should a near bill also come first in how late it's paid?** Here it only comes first in what's
+  left unpaid. With 1,460 and an invoice for 1,500 next January, tomorrow's rent of 1,450 waits ten
+  months for that invoice, if that saves a fee of 10 on December's insurance of 1,455.
 - **Should a purchase wait while an essential bill still depends on a client?** Here it doesn't,
   since the latest dates are trusted. With 500 in hand and an invoice still to come, a chair for 450
   is bought. If that client then misses the latest date, the fallback leaves a rent of 500 unpaid.
-- **Should an essential bill that's due now outrank a larger one that's due much later?** Here it
-  doesn't, since the least unpaid comes first. With 1,460 and no invoices, tomorrow's rent of 1,450
-  is never paid, and the cash waits nine months for insurance of 1,455.
 
 ## Rules that must always hold
 1. No payment takes my cash below my floor, even if every client pays on the latest date I gave.
 2. Each bill's installments and unpaid remainder add up to its amount and fees, to the cent.
 3. An optional purchase never makes an essential bill late.
 4. A bill is paid in parts only if I said that it can be.
-5. No bill is late if all can be on time. Otherwise no plan leaves more unpaid on essential bills
-   than it has to, and after that I get the cheapest lateness, essential bills first. If the program
-   isn't sure that it found the best plan, it says so.
+5. No bill is late if all can be on time. Otherwise no plan leaves more unpaid than it has to, first
+   on near essential bills and then on all essential bills. After that I get the cheapest lateness,
+   essential bills first. If the program isn't sure that it found the best plan, it says so.
 6. A fallback never asks me to undo a payment, or to spend money from the client who hasn't paid.
 7. Even if its search was cut short, a plan never spends on normal bills money that would have
-   reduced what it leaves unpaid on an essential one, even by paying other essential bills or paying
-   them on other days. Payments made before a fallback or an early plan begins don't count.
+   reduced what it leaves unpaid on essential ones, in rule 5's order, even by paying other
+   essential bills or paying them on other days. Payments made before a fallback or an early plan
+   begins don't count.
 8. After a cut-short calendar, every early plan needs its money early: its payments would break the
    floor with that invoice on its latest date.
+9. Even if its search was cut short, no plan leaves a near essential bill short when what it spends
+   on normal bills, or bills that aren't near, could have paid it. The other near essential payments
+   are taken as they are, and payments made before a fallback or an early plan begins don't count.
 
 ## Other rules
 - Money that arrives on a day can be spent that day. Weekends and holidays are ordinary days.
@@ -61,8 +59,11 @@
 - An early plan asks for the money by the last day that gains as much. If a search is cut short, it
   may ask sooner than that.
 - The invoice to chase is the one whose early payment gives the best plan, in README.md's order. If
-  none improves on the calendar, it's the one whose fallback leaves the most unpaid, essential bills
-  first. Failing that, it's one that would pay for a purchase.
+  none improves on the calendar, it's the one whose fallback leaves the most unpaid: on near
+  essential bills, then on all essential bills, and then on normal ones. Failing that, it's one that
+  would pay for a purchase.
+- The gains from chasing give the unpaid amount that's due within 30 days first, if it changes and
+  the budget has an essential bill that isn't near.
 - Client names match whatever their case. Bills may share a name, so a monthly one is listed once
   for each month.
 - Invoices may share a name too. Where an invoice's name could also mean another, as Acme could mean

@@ -42,15 +42,20 @@ A bill needs a `due` date, and may have these in any order:
 
 ## The best plan
 
-The best plan leaves the least money unpaid on essential bills, fees included. Among plans that tie
-on that, essential bills get the cheapest lateness that they can, and normal bills the cheapest
-after that: the lowest fees, then the fewest bills unpaid, the fewest late, and the fewest days
-late. The same order holds for each fallback and early plan from its day on, and decides whether an
-early payment helps.
+A bill is *near* if it's overdue, or due at most 30 days after the budget's `today`. Grace doesn't
+count, and the same bills are near in every fallback and early plan.
+
+The best plan leaves the least money unpaid on near essential bills, and then the least on all
+essential bills, fees included. That's what "less unpaid" means below. Among plans that tie on both,
+essential bills get the cheapest lateness that they can, and normal bills the cheapest after that:
+the lowest fees, then the fewest bills unpaid, the fewest late, and the fewest days late. The same
+order holds for each fallback and early plan from its day on, and decides whether an early payment
+helps.
 
 - An essential `split` bill that's never paid off gets all the money above the floor that other
   essential bills don't take, as soon as it can be spared from its due date on. That plan pays no
   normal bill. If there are several, the money goes to the one due first, and then listed first.
+  If it's near, the plan pays no bill that isn't.
 - Money that's too little for any unpaid essential bill without `split` may still pay normal bills.
 
 With tight money there may be too many choices to try. That depends on the paydays as well as the
@@ -75,8 +80,9 @@ For the calendar, and for each fallback and early plan on the invoices that it c
   undo a purchase that was already made, so if a client misses even the latest date, that purchase
   may have taken money that an essential bill needs.
 - If a plan pays a normal bill, or isn't marked as cut short, then no other plan leaves less unpaid
-  on essential bills. The other plan may pay any bills on any days, within the rules above. For a
-  fallback or an early plan, this is about the payments from its day on.
+  on near essential bills, or as much on those and less on all essential bills. The other plan may
+  pay any bills on any days, within the rules above. For a fallback or an early plan, this is about
+  the payments from its day on.
 
 For the fallbacks and early plans:
 
@@ -86,8 +92,8 @@ For the fallbacks and early plans:
   no fallback only if the calendar keeps the floor without those. Telling which invoices share a
   client is only tested.
 - An early plan counts on just one invoice any sooner, and not before its early date or today.
-- If an invoice could leave less unpaid on essential bills by coming on its early date, it has an
-  early plan, or is listed as one for which a search was cut short.
+- If an invoice could leave less unpaid on essential bills by coming on its early date, near ones
+  first, it has an early plan, or is listed as one for which a search was cut short.
 - If the calendar is marked as cut short, each early plan's payments would break the floor with its
   invoice on the latest date.
 
@@ -101,8 +107,9 @@ don't cover the printed text. The longer arguments are in src/proofs/.
 
 On every plan, even if its search was cut short: the money that it leaves idle couldn't have paid an
 unpaid essential bill, or any part of one with `split`, and nor could what it spends on other bills.
-That check leaves the other essential payments as they are, and doesn't count what was paid before a
-fallback or an early plan begins. If it failed, the program would stop without printing a plan.
+Nor could what it spends on essential bills that aren't near have paid a near one. That check leaves
+the remaining essential payments as they are, and doesn't count what was paid before a fallback or
+an early plan begins. If it failed, the program would stop without printing a plan.
 
 ## What's only tested
 

@@ -1,6 +1,6 @@
 // All that the program works out for a budget.
 import ./budget { Budget }
-import ./cost { Cost }
+import ./cost { Cost, Unpaid }
 import ./early { EarlyPlan, EarlyPlans }
 import ./fallback { Fallback }
 import ./money { Money }
@@ -55,7 +55,8 @@ pub fn Advice.chase(self) -> Chase? {
   :for_gain(try best_gain)
 }
 
-fn harm(fallback: Fallback) -> (Money, Money, Cost, Money) {
+fn harm(fallback: Fallback) -> (Unpaid, Money, Cost, Money) {
   plan = fallback.schedule.plan
-  (plan.unpaid(:essential), plan.unpaid(:normal), plan.cost(), plan.unpaid(:optional))
+  cost = plan.cost()
+  (cost.unpaid_essentials, plan.unpaid(:normal), cost, plan.unpaid(:optional))
 }

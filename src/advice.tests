@@ -41,6 +41,18 @@ test "if nothing is late, it's the invoice that would be missed most" {
   ]) == "risk Large"
 }
 
+// Without Small, the power has to wait for Large, and its fee is then too much. Without Large, the
+// power is already paid.
+test "an unpaid near bill is a worse risk than a larger one that's due later" {
+  expect chase_for([
+    "cash 0",
+    "invoice Small: 100 late @3",
+    "invoice Large: 900 late 1970-02-09",
+    "bill Power: 100 due @4 fee 801 essential",
+    "bill Tax: 900 due 1970-02-10 fee 50 essential",
+  ]) == "risk Small"
+}
+
 test "a tie goes to the invoice that's needed soonest" {
   expect chase_for([
     "cash 0",
@@ -120,9 +132,13 @@ const short_months = """
   """
 
 test "an invoice isn't chased for a plan that could be followed without its early money" {
-  advice = advise(budget_file.parse("today 2027-03-01\n{short_months}"))
+  today = each("2027-01-01", "2027-03-01")
+  advice = advise(budget_file.parse("today {today}\n{short_months}"))
   april = advice.schedule.plan.budget.invoices[3]
-  expect not advice.schedule.is_cheapest and advice.early.undecided.has(april)
+  expect not advice.schedule.is_cheapest
+
+  // In January no bill is near, and a search with the April invoice is luckier than the calendar's.
+  expect advice.early.undecided.has(april) == (today == "2027-01-01")
   expect not advice.early.plans.any(early => early.invoice == april)
   expect not (advice.chase() is some(:for_gain(early)) and early.invoice == april)
 }

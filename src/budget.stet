@@ -45,6 +45,15 @@ pub fn Invoice.answers_to(self, name: Str) -> Bool {
   unicode.name_key(@name) == key or unicode.name_key(@client()) == key
 }
 
+pub const near_days = 30
+
+// Whether the bill is overdue or due soon. Its grace period doesn't count.
+pub fn Bill.is_near(self, today: Day) -> Bool {
+  claim result == (@due <= today + 30)
+
+  @due - today <= near_days
+}
+
 // How late the bill is if its last installment is paid on `day`.
 pub fn Bill.days_late(self, day: Int) -> Int { max(day - @grace_end, 0) }
 
@@ -103,6 +112,11 @@ test "fees begin on the day after the grace period" {
   rent = Bill { name: "Rent", amount: 900, due: 10, grace_end: 15, late_fee: 50, daily_fee: 2 }
   expect rent.fees_on(each(0, 10, 15)) == 0
   expect rent.fees_on(16) == 52 and rent.fees_on(25) == 70
+}
+
+test "a bill is near if it's overdue or due within 30 days, whatever its grace" {
+  rent = Bill { name: "Rent", amount: 900, due: 40, grace_end: 99 }
+  expect rent.is_near(each(10, 40, 500)) and not rent.is_near(9)
 }
 
 test "an invoice's client is its name up to a parenthesis" {

@@ -48,7 +48,7 @@ spec fn cannot_leave_less(calendar: Plan, at: Int) -> Bool {
   sooner = invoices.with_item_at(at, Invoice { ..invoice, late: day })
   every other: Plan {
     if other.revises(calendar, day, sooner) {
-      other.unpaid_cents(:essential) >= calendar.unpaid_cents(:essential)
+      other.unpaid_cents().is_at_least(calendar.unpaid_cents())
     }
   }
 }
@@ -122,7 +122,7 @@ fn if_early(calendar: Plan, at: Size, max_steps: Int) -> Outcome {
 }
 
 fn EarlyPlan.improves_on(self, calendar: Plan) -> Bool {
-  claim result or @schedule.plan.unpaid_cents(:essential) >= calendar.unpaid_cents(:essential)
+  claim result or @schedule.plan.unpaid_cents().is_at_least(calendar.unpaid_cents())
 
   @schedule.plan.rank() < calendar.rank()
 }

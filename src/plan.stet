@@ -1,7 +1,7 @@
 // A set of payments for a budget. Every Plan keeps the rules below, whatever code chose its
 // payments.
 import ./budget { Bill, Budget, Day, Importance, Invoice }
-import ./cost { Cost }
+import ./cost { Cents, Cost, Scope }
 import ./funds { Arrival, Funds, Payment, spent_by }
 import ./money { Money }
 import ./unreachable { ruled_out }
@@ -221,8 +221,6 @@ pub fn Plan.installments(self) -> List<List<Payment>> {
 
 // What's left unpaid on the bills of one importance.
 pub fn Plan.unpaid(self, importance: Importance) -> Money {
-  claim result.units == @unpaid_cents(importance)
-
   var total = Money(0)
   for at, bill in @budget.bills {
     if bill.importance == importance { total += @accounts[at].unpaid }
@@ -231,12 +229,18 @@ pub fn Plan.unpaid(self, importance: Importance) -> Money {
   total
 }
 
-pub spec fn Plan.unpaid_cents(self, importance: Importance) -> Int {
-  range_list(0, @accounts.size).sum(bill => @unpaid_cents_on(bill, importance))
+// What's left unpaid on essential bills.
+pub spec fn Plan.unpaid_cents(self) -> Cents {
+  Cents { near: @unpaid_cents_in(:near), all: @unpaid_cents_in(:all) }
 }
 
-pub spec fn Plan.unpaid_cents_on(self, bill: Int, importance: Importance) -> Int {
-  if @budget.bills.get(bill)?.importance == importance { @accounts[bill].unpaid.units } else { 0 }
+pub spec fn Plan.unpaid_cents_in(self, scope: Scope) -> Int {
+  range_list(0, @accounts.size).sum(bill => @unpaid_cents_on(bill, scope))
+}
+
+pub spec fn Plan.unpaid_cents_on(self, bill: Int, scope: Scope) -> Int {
+  terms = @budget.bills.get(bill) else return 0
+  if scope.has(terms, @budget.today) { @accounts[bill].unpaid.units } else { 0 }
 }
 
 // Whether the two plans are for the same budget, and make the same payments before `day`.
@@ -248,9 +252,9 @@ pub spec fn Plan.has_same_start(self, other: Plan, day: Int) -> Bool {
 
 // Whether at least `cents` is left unpaid on essential bills, whatever is paid from `day` on. The
 // other plan can be any that keeps the rules on Plan, and not just one that the planner would try.
-pub spec fn Plan.must_leave_unpaid(self, cents: Int, day: Int) -> Bool {
+pub spec fn Plan.must_leave_unpaid(self, cents: Cents, day: Int) -> Bool {
   every other: Plan {
-    if other.has_same_start(self, day) { other.unpaid_cents(:essential) >= cents }
+    if other.has_same_start(self, day) { other.unpaid_cents().is_at_least(cents) }
   }
 }
 
@@ -266,14 +270,17 @@ pub fn Plan.pays_normal_bills_from(self, day: Int) -> Bool {
 
 // Whether every essential bill that's left unpaid is out of reach, even with the money that this
 // plan leaves idle or spends on other kinds of bill. Payments before a revision can't be undone.
-pub fn Plan.puts_essentials_first(self) -> Bool {
+// A near bill has to be out of reach even with what's spent on essential bills that aren't near.
+pub fn Plan.puts_essentials_first(self) -> Bool { @puts_first(:near) and @puts_first(:all) }
+
+fn Plan.puts_first(self, scope: Scope) -> Bool {
   var within_reach = Funds(@budget.today, @funds.headroom, @funds.arrivals)
   for at, payment in @funds.payments {
     invariant every day: Int {
       spent_by(within_reach.payments, day) <= spent_by(@funds.payments[..at], day)
     }
 
-    if @budget.bills[payment.bill].importance is :essential or is_past(payment, @revised_on) {
+    if scope.has(@budget.bills[payment.bill], @budget.today) or is_past(payment, @revised_on) {
       if not within_reach.try_spend(payment) { ruled_out("fewer payments always fit") }
     }
   }
@@ -284,7 +291,7 @@ pub fn Plan.puts_essentials_first(self) -> Bool {
   for day in days {
     spare = within_reach.spare_on(day)
     for at, bill in @budget.bills {
-      if bill.importance is not :essential or @accounts[at].unpaid == 0 { continue }
+      if not scope.has(bill, @budget.today) or @accounts[at].unpaid == 0 { continue }
       least_payment = if bill.can_split { Money.units(1) } else { @owed_on(at, day) }
       if spare >= least_payment { return false }
     }
@@ -294,15 +301,17 @@ pub fn Plan.puts_essentials_first(self) -> Bool {
 }
 
 pub fn Plan.cost(self) -> Cost {
-  claim result.unpaid_essentials.units == @unpaid_cents(:essential)
+  claim result.unpaid_essentials.cents() == @unpaid_cents()
 
   var total = Cost {}
   for at, bill in @budget.bills {
-    invariant total.unpaid_essentials.units
-      == range_list(0, at).sum(each => @unpaid_cents_on(each, :essential))
+    invariant total.unpaid_essentials.near.units
+      == range_list(0, at).sum(each => @unpaid_cents_on(each, :near))
+    invariant total.unpaid_essentials.all.units
+      == range_list(0, at).sum(each => @unpaid_cents_on(each, :all))
 
     account = @accounts[at]
-    total = total.plus(Cost.of(bill, account.settled_on(), @horizon, account.paid))
+    total = total.plus(Cost.of(bill, account.settled_on(), @budget.today, @horizon, account.paid))
   }
 
   total
@@ -311,7 +320,7 @@ pub fn Plan.cost(self) -> Cost {
 // Lower is better. Of two plans with the same lateness, the better one makes the first purchase on
 // which they differ, since purchases are tried in the order listed.
 pub fn Plan.rank(self) -> (Cost, List<Bool>) {
-  claim result.0.unpaid_essentials.units == @unpaid_cents(:essential)
+  claim result.0.unpaid_essentials.cents() == @unpaid_cents()
 
   (@cost(), List.filled_by(@accounts.size, bill => not @buys(bill)))
 }

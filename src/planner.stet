@@ -1,7 +1,7 @@
 // Chooses the payments for a plan. The search decides which bills are late and until when, and then
 // each bill gets its dates and installments.
 import ./budget { Bill, Budget, Day, Importance, Invoice }
-import ./cost { Cost }
+import ./cost { Cents, Cost, Scope, Unpaid }
 import ./funds { Payment, spendable_by, spent_by }
 import ./plan { Plan }
 import ./proofs/sums { sum_le_by_position, sum_over_keys }
@@ -24,7 +24,7 @@ pub data Schedule {
 // Rules 5 and 7: no payments from `start` on could leave less unpaid on essential bills, unless the
 // schedule says that its search was cut short, and pays no normal bill.
 pub spec fn Schedule.leaves_least_unpaid(self, start: Int) -> Bool {
-  @plan.must_leave_unpaid(@plan.unpaid_cents(:essential), start)
+  @plan.must_leave_unpaid(@plan.unpaid_cents(), start)
     or not (@is_cheapest or @plan.pays_normal_bills_from(start))
 }
 
@@ -83,34 +83,31 @@ fn complete(past: Plan, start: Day, max_steps: Int) -> Schedule {
   answer = search.cheapest(slack, choices, max_steps)
 
   // What the search says of its picks is true of every plan.
-  prove past.must_leave_unpaid(answer.least_unpaid.units, start) by {
+  spec least = answer.least_unpaid.cents()
+  prove past.must_leave_unpaid(least, start) by {
     count = search.essential_count(choices)
     prove every period, left in slack.left { left.units == unspent_in(past, paydays, period) } by {
       funds.unspent_is_spare(past.funds, paydays.days[period])
     }
 
     prove every at, bill in open[..count] { are_choices_for(choices[at], past, paydays, bill) }
-    no_plan_beats_the_search(
-      answer.least_unpaid.units,
-      past,
-      paydays,
-      slack,
-      open[..count],
-      choices[..count],
-    )
+    no_plan_beats_the_search(least, past, paydays, slack, open[..count], choices[..count])
   }
 
   var plan = pay_bills(past, slack, paydays, open, answer.picks, pays_normal: true)
 
   // Unless no plan could leave less unpaid on essential bills, a better one might need the money
   // that the normal bills took.
-  leaves_least = plan.unpaid(:essential) <= answer.least_unpaid
+  leaves_least = plan.cost().unpaid_essentials <= answer.least_unpaid
   holds_money_back = not leaves_least and plan.pays_normal_bills_from(start)
   if holds_money_back {
     plan = pay_bills(past, slack, paydays, open, answer.picks, pays_normal: false)
   }
 
+  spec unpaid = plan.unpaid_cents()
   add_purchases(edit plan, paydays)
+  prove plan.unpaid_cents() == unpaid
+  prove if leaves_least { least.is_at_least(unpaid) }
 
   // allow(slow-guard): checking a plan costs far less than searching for it.
   Schedule { plan, is_cheapest: answer.is_cheapest and leaves_least, holds_money_back }
@@ -182,11 +179,11 @@ fn pay_bills(
 }
 
 // Of the essential bills that can be split and are never paid off, the one that's due first, and
-// then listed first. The result is a position in `open`.
+// then listed first. So it's a near one if there is one. The result is a position in `open`.
 fn first_to_absorb(plan: Plan, open: [Size], picks: [Choice]) -> Size? {
   List
     .filled_by(open.size, at => at)
-    .filter(at => picks[at].can_absorb > 0)
+    .filter(at => picks[at].can_absorb.all > 0)
     .min_by(at => (plan.budget.bills[open[at]].due, open[at]))
 }
 
@@ -268,20 +265,25 @@ fn choices_for(plan: Plan, paydays: Paydays, bill: Size) -> Choices {
 
   terms = plan.budget.bills[bill]
   account = plan.accounts[bill]
+  today = plan.budget.today
   is_essential = terms.importance is :essential
+  is_near = is_essential and terms.is_near(today)
   var choices = paydays.chances_from(terms.grace_end).map(day => Choice {
     period: paydays.period_of(day),
     price: plan.owed_on(bill, day),
-    cost: Cost.of(terms, day, plan.horizon),
+    cost: Cost.of(terms, day, today, plan.horizon),
     is_essential,
+    is_near,
   })
 
+  cost = Cost.of(terms, none, today, plan.horizon, account.paid)
   choices.push(Choice {
     period: paydays.days.size,
     price: 0,
-    cost: Cost.of(terms, none, plan.horizon, account.paid),
+    cost,
     is_essential,
-    can_absorb: if is_essential and terms.can_split { account.unpaid } else { 0 },
+    is_near,
+    can_absorb: if terms.can_split { cost.unpaid_essentials } else { Unpaid {} },
   })
 
   choices

@@ -81,6 +81,26 @@ test "two smaller essential bills are paid instead of a large one, if that leave
   ]) == "Power 50.00 @2, Water 45.00 @3, Card 5.00 @4"
 }
 
+test "a fallback has the same near bills as the calendar" {
+  budget = budget_of([
+    "cash 100",
+    acme,
+    "bill Rent: 90 due @30 grace 20 essential",
+    "bill Insurance: 100 due 1970-02-01 essential",
+  ])
+  expect payments_of(revise(schedule(budget).plan, 20, []).plan) == "Rent 90.00 @30"
+}
+
+// Either near bill leaves 70 unpaid, but installments on the tax would take what the rent doesn't.
+test "a tie between near bills is decided by the later ones" {
+  expect planned([
+    "cash 80",
+    "bill Rent: 70 due @1 essential",
+    "bill Tax: 60 due @2 fee 20 essential split",
+    "bill Insurance: 20 due 1970-06-01 essential",
+  ]) == "Tax 60.00 @2, Insurance 20.00 @151"
+}
+
 test "an overdue bill is paid today, with its fees so far" {
   expect planned(["cash 500", "bill Card: 100 due 1969-12-29 fee 20 daily 1"]) == "Card 123.00 @0"
 }

@@ -3,7 +3,7 @@ import time
 import unicode { Align }
 import zone
 import ./advice { Advice }
-import ./budget { Bill, Day, Invoice }
+import ./budget { Bill, Day, Invoice, near_days }
 import ./early { EarlyPlans }
 import ./fallback { Fallback }
 import ./funds { Payment }
@@ -264,17 +264,27 @@ fn measures(plan: Plan) -> Map<Text, Text> {
     plan.budget.bills[payment.bill].importance is :optional
   })
 
-  Map.of_pairs([
-    ("Unpaid essential amounts", show(cost.unpaid_essentials)),
-    ("Late essential bills", "{cost.essential.late_bills}"),
-    ("Days late on essential bills", "{cost.essential.days_late}"),
-    ("Fees on essential bills", show(cost.essential.fees)),
-    ("Late fees", show(overall.fees)),
-    ("Unpaid bills", "{overall.unpaid_bills}"),
-    ("Late bills", "{overall.late_bills}"),
-    ("Days late", "{overall.days_late}"),
-    ("Optional purchases", "{purchases}"),
-  ])
+  var named = List<(Text, Text)>()
+  if plan.budget.bills.any(
+    bill => bill.importance is :essential and not bill.is_near(plan.budget.today)
+  ) {
+    name = "Unpaid essential amounts due within {near_days} days"
+    named.push((name, show(cost.unpaid_essentials.near)))
+  }
+
+  Map.of_pairs(
+    named + [
+      ("Unpaid essential amounts", show(cost.unpaid_essentials.all)),
+      ("Late essential bills", "{cost.essential.late_bills}"),
+      ("Days late on essential bills", "{cost.essential.days_late}"),
+      ("Fees on essential bills", show(cost.essential.fees)),
+      ("Late fees", show(overall.fees)),
+      ("Unpaid bills", "{overall.unpaid_bills}"),
+      ("Late bills", "{overall.late_bills}"),
+      ("Days late", "{overall.days_late}"),
+      ("Optional purchases", "{purchases}"),
+    ]
+  )
 }
 
 // The bills that a revision pays differently, with their payments from `start` on.

@@ -97,6 +97,19 @@ test "an invoice that's chased for a better purchase says which one it replaces"
   ]).ends_with("If it's paid by Tue 1970-01-06:\n    You buy Laptop instead of Chair.\n")
 }
 
+test "the near amount is given only if it changes, and some essential bill isn't near" {
+  (other, count) = each(("essential", 1), ("normal", 0))
+  lines: List<Str> = [
+    "cash 0",
+    "invoice A: 95 early @1 late @9",
+    "bill Rent: 90 due @2 fee 9 essential",
+  ]
+  expect report_on(lines + ["bill Tax: 999 due 1970-02-01 {other}"]).count("within 30 days")
+    == count
+  expect not report_on(lines + ["invoice B: 4 late @9", "bill Tax: 999 due 1970-02-01 {other}"])
+    .contains("within 30 days")
+}
+
 test "any budget gets a whole report, which gives a reason for chasing" (seed: u64) {
   budget = if each(true, false) { small_budget(seed) } else { shopping_budget(seed) }
   text = write(advice.advise(budget))

@@ -1,7 +1,7 @@
 // Chooses the period in which to settle each bill, at the least cost. That's a knapsack problem, so
 // the search has a limit on its effort, and says whether it finished.
 import random
-import ./cost { Cost }
+import ./cost { Cents, Cost, Scope, Unpaid, no_cents }
 import ./money { Money }
 import ./proofs/sums { sum_le_by_position }
 import ./slack { Slack }
@@ -16,7 +16,8 @@ pub data Choice {
   price: Price,
   cost: Cost,
   is_essential: Bool = false,
-  can_absorb: Money = 0,  // How much of `cost.unpaid_essentials` installments could pay.
+  is_near: Bool = false,           // It's only set if the bill is essential.
+  can_absorb: Unpaid = Unpaid {},  // How much of `cost.unpaid_essentials` installments could pay.
 }
 
 // The cents that this choice has taken by the end of a period.
@@ -30,7 +31,7 @@ pub type Choices = List<Choice>
 
 // That rule for an essential bill, as far as it's about prices and what's left unpaid.
 pub spec fn is_full_range(choices: [Choice], periods: Int) -> Bool {
-  choices.size > 0
+  choices.size > 1
     and is_in_order(choices, periods)
     and every at, choice in choices { choice.period == periods + 1 - choices.size + at }
 }
@@ -40,20 +41,32 @@ pub spec fn is_in_order(choices: [Choice], periods: Int) -> Bool {
   every j, later in choices {
     later.is_essential
       and later.period <= periods
-      and (later.period < periods or later.price == 0)
+      and later.is_near == choices[0].is_near
+      and later.has_its_amounts_right(later.period == periods)
       and every i in 0..j {
-        choices[i].out_of_reach() <= later.out_of_reach()
-          and choices[i].demand() <= later.demand()
-          and (choices[i].price <= later.price or later.period == periods)
+        choices[i].period < later.period and choices[i].demand(:all) <= later.demand(:all)
       }
   }
 }
 
+// Only "never" leaves anything unpaid, and it has no price. A near bill counts in both scopes.
+pub spec fn Choice.has_its_amounts_right(self, is_never: Bool) -> Bool {
+  unpaid = @cost.unpaid_essentials
+  (if is_never { @price == 0 } else { unpaid.all == 0 })
+    and 0 <= @can_absorb.all <= unpaid.all
+    and unpaid.near.units == (if @is_near { unpaid.all.units } else { 0 })
+    and @can_absorb.near.units == (if @is_near { @can_absorb.all.units } else { 0 })
+}
+
 // The cents that this choice leaves unpaid, however much money is left over.
-pub spec fn Choice.out_of_reach(self) -> Int { @cost.unpaid_essentials.units - @can_absorb.units }
+pub spec fn Choice.out_of_reach(self, scope: Scope) -> Int {
+  @cost.unpaid_essentials.cents().within(scope) - @can_absorb.cents().within(scope)
+}
 
 // The cents that it either takes or leaves unpaid.
-pub spec fn Choice.demand(self) -> Int { @price.units + @cost.unpaid_essentials.units }
+pub spec fn Choice.demand(self, scope: Scope) -> Int {
+  @price.units + @cost.unpaid_essentials.cents().within(scope)
+}
 
 // Whether `picks` has one of each bill's choices, and there's money for them all.
 pub spec fn is_possible(picks: [Choice], slack: Slack, bills: [Choices]) -> Bool {
@@ -64,16 +77,31 @@ pub spec fn is_possible(picks: [Choice], slack: Slack, bills: [Choices]) -> Bool
 
 // The cents that the picks leave unpaid, once what's left over has gone to those that can absorb
 // it. Bills that have already been picked can absorb `absorbable` more.
-pub spec fn left_unpaid(picks: [Choice], slack: Slack, absorbable: Int) -> Int {
+pub spec fn left_unpaid(picks: [Choice], slack: Slack, absorbable: Cents) -> Cents {
+  Cents {
+    near: left_unpaid_in(:near, picks, slack, absorbable.near),
+    all: left_unpaid_in(:all, picks, slack, absorbable.all),
+  }
+}
+
+pub spec fn left_unpaid_in(scope: Scope, picks: [Choice], slack: Slack, absorbable: Int) -> Int {
   money = slack.left.last()?.units else 0
-  max(picks.sum(pick => pick.out_of_reach()) - absorbable, picks.sum(pick => pick.demand()) - money)
+  max(
+    picks.sum(pick => pick.out_of_reach(scope)) - absorbable,
+    picks.sum(pick => pick.demand(scope)) - money,
+  )
 }
 
 // Whether there's no way to leave less than `cents` unpaid.
-pub spec fn must_leave(cents: Int, slack: Slack, bills: [Choices], absorbable: Int) -> Bool {
+pub spec fn must_leave(cents: Cents, slack: Slack, bills: [Choices], absorbable: Cents) -> Bool {
   every picks: List<Choice> {
-    if is_possible(picks, slack, bills) { left_unpaid(picks, slack, absorbable) >= cents }
+    if is_possible(picks, slack, bills) { left_unpaid(picks, slack, absorbable).is_at_least(cents) }
   }
+}
+
+// The same for a whole search, which gives 0 if it knows nothing.
+pub spec fn is_least(cents: Cents, slack: Slack, bills: [Choices]) -> Bool {
+  cents == no_cents() or must_leave(cents, slack, bills, no_cents())
 }
 
 // How many of the first bills are essential.
@@ -85,7 +113,7 @@ pub fn essential_count(bills: [Choices]) -> Size {
 }
 
 // No picks leave less than `least_unpaid` on the essential bills. It's 0 if nothing more is known.
-pub data Answer { picks: List<Choice>, is_cheapest: Bool, least_unpaid: Money = 0 }
+pub data Answer { picks: List<Choice>, is_cheapest: Bool, least_unpaid: Unpaid = Unpaid {} }
 
 // The answer is never worse than giving each bill in turn its soonest choice that fits, so the
 // bills that matter most should come first, and the essential ones have to. The money that's left
@@ -96,15 +124,14 @@ pub fn cheapest(slack: Slack, bills: [Choices], max_steps: Int) -> Answer {
   claim if every choices in bills[..essential_count(bills)] {
     is_full_range(choices, slack.left.size)
   } {
-    result.least_unpaid == 0
-      or must_leave(result.least_unpaid.units, slack, bills[..essential_count(bills)], 0)
+    is_least(result.least_unpaid.cents(), slack, bills[..essential_count(bills)])
   }
 
   // The essential bills are searched alone, so that they come first even if a search is cut short.
   count = essential_count(bills)
   alone = search_essentials(slack, bills[..count], max_steps)
   may_leave_less = total_cost(alone.picks).unpaid_essentials > alone.least_unpaid
-  if may_leave_less or alone.picks.any(pick => pick.can_absorb > 0) {
+  if may_leave_less or alone.picks.any(pick => pick.can_absorb.all > 0) {
     never_paid = bills[count..].map(choices => choices[choices.size - 1])
     return Answer { ..alone, picks: alone.picks + never_paid }
   }
@@ -126,17 +153,59 @@ pub fn cheapest(slack: Slack, bills: [Choices], max_steps: Int) -> Answer {
 fn search_essentials(slack: Slack, bills: [Choices], max_steps: Int) -> Answer {
   claim result.picks.size == bills.size
   claim if every choices in bills { is_full_range(choices, slack.left.size) } {
-    result.least_unpaid == 0 or must_leave(result.least_unpaid.units, slack, bills, 0)
+    is_least(result.least_unpaid.cents(), slack, bills)
   }
 
   useful = without_needless_delays(slack, bills)
-  var answer = search_from(slack, useful, first_fit(slack, useful), max_steps)
-  if not answer.is_cheapest and answer.picks.all(pick => pick.can_absorb == 0) {
+  guess = first_guess(slack, useful, max_steps / 20)
+  var answer = search_from(slack, useful, guess.picks, max_steps)
+  if not answer.is_cheapest and answer.picks.all(pick => pick.can_absorb.all == 0) {
     answer = search_largest_first(slack, useful, answer.picks, max_steps / 20)
   }
 
-  proof needless_delays_gain_nothing(answer.least_unpaid.units, slack, bills, useful)
-  Answer { ..answer, picks: brought_forward(slack, useful, answer.picks) }
+  proof needless_delays_gain_nothing(answer.least_unpaid.cents(), slack, bills, useful)
+  var picks = brought_forward(slack, useful, answer.picks)
+
+  // Unless the near bills are known to be left with the least unpaid, they may be short of money
+  // that a later bill has.
+  if cost_of(picks, slack).unpaid_essentials.near
+      > max(guess.least_unpaid, answer.least_unpaid).near {
+    picks = search_near_alone(slack, useful, picks, 0).picks
+  }
+
+  Answer { ..answer, picks }
+}
+
+// Each essential bill's soonest choice that fits, unless the near ones would do better by going
+// first.
+fn first_guess(slack: Slack, bills: [Choices], max_steps: Int) -> Answer {
+  claim result.picks.size == bills.size
+
+  picks = first_fit(slack, bills)
+  unpaid = cost_of(picks, slack).unpaid_essentials
+  if unpaid.near == 0 or picks.all(pick => pick.is_near) {
+    return Answer { picks, is_cheapest: false }
+  }
+
+  near = search_near_alone(slack, bills, picks, max_steps)
+  if cost_of(near.picks, slack).unpaid_essentials.near < unpaid.near {
+    near
+  } else {
+    Answer { ..near, picks }
+  }
+}
+
+// Takes the money back from the bills that aren't near, and improves on the near ones' picks. The
+// others then get what's left.
+fn search_near_alone(slack: Slack, bills: [Choices], known: [Choice], max_steps: Int) -> Answer {
+  claim result.picks.size == bills.size
+
+  near = List.filled_by(bills.size, at => at).filter(at => known[at].is_near)
+  near_bills = near.map(at => bills[at])
+  alone = search_largest_first(slack, near_bills, near.map(at => known[at]), max_steps)
+  var picks = bills.map(choices => choices[choices.size - 1])
+  for member, pick in brought_forward(slack, near_bills, alone.picks) { picks[near[member]] = pick }
+  Answer { ..alone, picks: brought_forward(slack, bills, picks) }
 }
 
 // Looks only for picks that leave less unpaid. With no ties to break, and the largest bills decided
@@ -151,12 +220,12 @@ fn search_largest_first(
   claim result.is_right_about(slack, bills)
 
   order = List.filled_by(bills.size, at => at).sorted_by(at => -bills[at][0].price)
-  best_cost = Cost { unpaid_essentials: total_cost(picks).unpaid_essentials }
+  best_cost = Cost { unpaid_essentials: cost_of(picks, slack).unpaid_essentials }
   var search = Search { slack, best_cost, best: order.map(at => picks[at]), steps_left: max_steps }
-  is_finished = search.explore(order.map(at => bills[at]), Cost {}, 0)
-  proof order_makes_no_difference(search.best_cost.unpaid_essentials.units, slack, bills, order)
+  is_finished = search.explore(order.map(at => bills[at]), Cost {}, Unpaid {})
+  proof order_makes_no_difference(search.best_cost.unpaid_essentials.cents(), slack, bills, order)
   for member, pick in search.best { picks[order[member]] = pick }
-  least_unpaid = if is_finished { search.best_cost.unpaid_essentials } else { Money(0) }
+  least_unpaid = if is_finished { search.best_cost.unpaid_essentials } else { Unpaid {} }
   Answer { picks, is_cheapest: false, least_unpaid }
 }
 
@@ -165,7 +234,7 @@ fn search_from(slack: Slack, bills: [Choices], take known: List<Choice>, max_ste
   claim result.is_right_about(slack, bills)
 
   var steps_left = max_steps
-  answer = improve(slack, bills, known, 0, edit steps_left)
+  answer = improve(slack, bills, known, Unpaid {}, edit steps_left)
   if answer.is_cheapest { return answer }
 
   Answer { picks: improve_in_groups(slack, bills, answer.picks, max_steps), is_cheapest: false }
@@ -177,8 +246,11 @@ fn brought_forward(take slack: Slack, bills: [Choices], take picks: List<Choice>
   for pick in picks { slack.reserve(pick.period, pick.price) }
 
   loop {
+    // What's left over isn't free for a later bill if a near one can absorb it.
+    is_near_only = picks.any(pick => pick.can_absorb.near > 0)
     var has_moved = false
     for at, choices in bills {
+      if is_near_only and not picks[at].is_near { continue }
       slack.release(picks[at].period, picks[at].price)
       soonest = choices[soonest_fit(slack, choices)]
       slack.reserve(soonest.period, soonest.price)
@@ -208,7 +280,7 @@ fn improve_in_groups(
     group = rng.sample(contested, min(group_size, contested.size)).sorted()
     for at in group { slack.release(picks[at].period, picks[at].price) }
     known = group.map(at => picks[at])
-    others_absorb = picks.sum(pick => pick.can_absorb) - known.sum(pick => pick.can_absorb)
+    others_absorb = total_absorbable(picks).minus(total_absorbable(known))
     answer = improve(slack, group.map(at => bills[at]), known, others_absorb, edit steps_left)
     for member, pick in answer.picks {
       picks[group[member]] = pick
@@ -272,9 +344,33 @@ fn total_cost(picks: [Choice]) -> Cost {
   total
 }
 
-// The cost once the money that's `left_over` has gone to the bills that can absorb it.
-fn after_installments(cost: Cost, can_absorb: Money, left_over: Money) -> Cost {
-  Cost { ..cost, unpaid_essentials: cost.unpaid_essentials - min(can_absorb, left_over) }
+fn total_absorbable(picks: [Choice]) -> Unpaid {
+  var total = Unpaid {}
+  for pick in picks { total = total.plus(pick.can_absorb) }
+  total
+}
+
+// The picks' cost after installments. `others_absorb` is what the other bills can absorb.
+fn cost_of(picks: [Choice], slack: Slack, others_absorb: Unpaid = Unpaid {}) -> Cost {
+  left_over = slack.left_over() - picks.sum(pick => pick.price)
+  can_absorb = others_absorb.plus(total_absorbable(picks))
+  after_installments(total_cost(picks), can_absorb, left_over, left_over)
+}
+
+// The cost once the money that's left over has gone to the bills that can absorb it, near ones
+// first.
+fn after_installments(
+  cost: Cost,
+  can_absorb: Unpaid,
+  left_for_near: Money,
+  left_for_all: Money,
+) -> Cost {
+  paid = Unpaid {
+    near: min(can_absorb.near, left_for_near),
+    all: min(can_absorb.all, left_for_all),
+  }
+
+  Cost { ..cost, unpaid_essentials: cost.unpaid_essentials.minus(paid) }
 }
 
 // Looks for picks that cost less than `known`, by branch and bound. `others_absorb` is what the
@@ -283,19 +379,17 @@ fn improve(
   slack: Slack,
   bills: [Choices],
   take known: List<Choice>,
-  others_absorb: Money,
+  others_absorb: Unpaid,
   edit steps_left: Int,
 ) -> Answer {
   claim if known.size == bills.size { result.picks.size == bills.size }
-  claim if others_absorb == 0 { result.is_right_about(slack, bills) }
+  claim if others_absorb == Unpaid {} { result.is_right_about(slack, bills) }
 
-  can_absorb = others_absorb + known.sum(pick => pick.can_absorb)
-  left_over = slack.left_over() - known.sum(pick => pick.price)
-  best_cost = after_installments(total_cost(known), can_absorb, left_over)
+  best_cost = cost_of(known, slack, others_absorb)
   var search = Search { slack, best_cost, best: known, steps_left }
   is_cheapest = search.explore(bills, Cost {}, others_absorb)
   steps_left = search.steps_left
-  least_unpaid = if is_cheapest { search.best_cost.unpaid_essentials } else { Money(0) }
+  least_unpaid = if is_cheapest { search.best_cost.unpaid_essentials } else { Unpaid {} }
   Answer { picks: search.best, is_cheapest, least_unpaid }
 }
 
@@ -309,18 +403,13 @@ type Search {
 
 // Tries every way to settle the `undecided` bills. Returns false if it ran out of steps. Each level
 // takes a step for each bill below it, so the depth is at most the square root of twice the steps.
-fn Search.explore(edit self, undecided: [Choices], cost: Cost, can_absorb: Money) -> Bool {
+fn Search.explore(edit self, undecided: [Choices], cost: Cost, can_absorb: Unpaid) -> Bool {
   claim @picks == old @picks
   claim if @picks.size + undecided.size == (old @best).size { @best.size == (old @best).size }
   claim @slack.left == old @slack.left
   claim @best_cost.unpaid_essentials <= old @best_cost.unpaid_essentials
   claim if result and are_in_order(undecided, @slack) {
-    must_leave(
-      @best_cost.unpaid_essentials.units - cost.unpaid_essentials.units,
-      @slack,
-      undecided,
-      can_absorb.units,
-    )
+    must_leave(@best_cost.beyond(cost), @slack, undecided, can_absorb.cents())
   }
 
   bound = @lower_bound(undecided, cost, can_absorb)
@@ -336,27 +425,22 @@ fn Search.explore(edit self, undecided: [Choices], cost: Cost, can_absorb: Money
     invariant @slack.left == old @slack.left
     invariant if are_in_order(undecided, @slack) {
       every tried in undecided[0][..at] {
-        must_leave_after(
-          tried,
-          @best_cost.unpaid_essentials.units - cost.unpaid_essentials.units,
-          old @slack,
-          undecided,
-          can_absorb.units,
-        )
+        must_leave_after(tried, @best_cost.beyond(cost), old @slack, undecided, can_absorb.cents())
       }
     }
 
     if not @slack.fits(choice.period, choice.price) { continue }
     @slack.reserve(choice.period, choice.price)
     @picks.push(choice)
-    is_finished = @explore(undecided[1..], cost.plus(choice.cost), can_absorb + choice.can_absorb)
+    is_finished =
+      @explore(undecided[1..], cost.plus(choice.cost), can_absorb.plus(choice.can_absorb))
     proof first_pick_leaves(
       choice,
-      @best_cost.unpaid_essentials.units - cost.unpaid_essentials.units,
+      @best_cost.beyond(cost),
       old @slack,
       @slack,
       undecided,
-      can_absorb.units,
+      can_absorb.cents(),
     )
     _ = @picks.pop()
     @slack.release(choice.period, choice.price)
@@ -368,40 +452,47 @@ fn Search.explore(edit self, undecided: [Choices], cost: Cost, can_absorb: Money
 
 // The total cost if each undecided bill could have all of the remaining money to itself. But if the
 // essential ones need more than there is between them, at least the difference is left unpaid, so
-// `left_over` may be negative.
-fn Search.lower_bound(edit self, undecided: [Choices], cost: Cost, can_absorb: Money) -> Cost {
+// what's left over may be negative. The same goes for the near ones alone.
+fn Search.lower_bound(edit self, undecided: [Choices], cost: Cost, can_absorb: Unpaid) -> Cost {
   claim @slack == old @slack
     and @picks == old @picks
     and @best == old @best
     and @best_cost == old @best_cost
   claim if are_in_order(undecided, @slack) {
-    must_leave(
-      result.unpaid_essentials.units - cost.unpaid_essentials.units,
-      @slack,
-      undecided,
-      can_absorb.units,
-    )
+    must_leave(result.beyond(cost), @slack, undecided, can_absorb.cents())
   }
 
-  var bound = cost, absorbable = can_absorb, left_over = @slack.left_over()
+  var bound = cost, absorbable = can_absorb
+  var left_for_near = @slack.left_over(), left_for_all = left_for_near
   for done, choices in undecided {
     invariant every picks: List<Choice> {
       if are_in_order(undecided, @slack) and is_possible(picks, @slack, undecided) {
-        added = bound.unpaid_essentials.units - cost.unpaid_essentials.units
-        added - (absorbable.units - can_absorb.units)
-            <= picks[..done].sum(pick => pick.out_of_reach())
-          and added + (@slack.left[@slack.left.size - 1].units - left_over.units)
-            <= picks[..done].sum(pick => pick.demand())
+        added = bound.beyond(cost)
+        absorbed = absorbable.cents().minus(can_absorb.cents())
+        money = @slack.left[@slack.left.size - 1].units
+        add_up_to(
+          :near,
+          picks[..done],
+          added.near - absorbed.near,
+          added.near + money - left_for_near.units,
+        )
+          and add_up_to(
+            :all,
+            picks[..done],
+            added.all - absorbed.all,
+            added.all + money - left_for_all.units,
+          )
       }
     }
 
     at = soonest_fit(@slack, choices)
     proof soonest_leaves_least(@slack, undecided, done, at)
     bound = bound.plus(choices[at].cost)
-    absorbable += choices[at].can_absorb
-    if choices[at].is_essential { left_over -= choices[at].price }
+    absorbable = absorbable.plus(choices[at].can_absorb)
+    if choices[at].is_near { left_for_near -= choices[at].price }
+    if choices[at].is_essential { left_for_all -= choices[at].price }
     @steps_left -= at + 1
   }
 
-  after_installments(bound, absorbable, left_over)
+  after_installments(bound, absorbable, left_for_near, left_for_all)
 }

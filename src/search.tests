@@ -94,7 +94,7 @@ fn essential_choices(amount: Money, fee: Money) -> Choices {
       ..on_time,
       period: 2,
       price: 0,
-      cost: Cost { ..late, unpaid_essentials: amount + fee },
+      cost: Cost { ..late, unpaid_essentials: Unpaid { all: amount + fee } },
     },
   ]
 }

@@ -17,15 +17,14 @@ spec fn are_choices_for(choices: [Choice], plan: Plan, paydays: Paydays, bill: I
   terms.importance is :essential
     and search.is_full_range(choices, periods)
     and choices[0].period == paydays.period_of(max(terms.grace_end, paydays.start))
+    and choices[0].is_near == terms.is_near(plan.budget.today)
     and every choice in choices {
       if choice.period < periods {
         day = max(terms.grace_end, paydays.days[choice.period])
         choice.price.units == terms.total_on(day) - account.paid.units
-          and choice.out_of_reach() == 0
-          and choice.demand() == choice.price.units
       } else {
-        choice.demand() == account.unpaid.units
-          and choice.out_of_reach() == if terms.can_split { 0 } else { account.unpaid.units }
+        choice.demand(:all) == account.unpaid.units
+          and choice.out_of_reach(:all) == if terms.can_split { 0 } else { account.unpaid.units }
       }
     }
 }
@@ -67,12 +66,17 @@ proof fn past_is_paid(other: Plan, past: Plan, start: Int, bill: Int) {
 
 // Whether the pick needs no more money than the plan pays on the bill, and leaves no more unpaid.
 spec fn is_no_worse(pick: Choice, plan: Plan, bill: Int, paydays: Paydays) -> Bool {
-  unpaid = plan.unpaid_cents_on(bill, :essential)
-  pick.out_of_reach() <= unpaid
-    and pick.demand() <= unpaid + paid_between(plan, bill, paydays.start, funds.last_day)
+  leaves_no_more(:near, pick, plan, bill, paydays.start)
+    and leaves_no_more(:all, pick, plan, bill, paydays.start)
     and every period in 0..paydays.days.size {
       pick.held_in(period) <= paid_between(plan, bill, paydays.start, paydays.last_day_of(period))
     }
+}
+
+spec fn leaves_no_more(scope: Scope, pick: Choice, plan: Plan, bill: Int, start: Int) -> Bool {
+  unpaid = plan.unpaid_cents_on(bill, scope)
+  pick.out_of_reach(scope) <= unpaid
+    and pick.demand(scope) <= unpaid + paid_between(plan, bill, start, funds.last_day)
 }
 
 proof fn pick_is_no_worse(other: Plan, past: Plan, paydays: Paydays, bill: Int, choices: [Choice]) {
@@ -153,25 +157,59 @@ proof fn bills_share_the_money(
     == funds.received_by(past.funds.arrivals, paydays.days[period])
 }
 
-proof fn some_bills_leave_no_more(plan: Plan, bills: [Size]) {
+proof fn some_bills_leave_no_more(scope: Scope, plan: Plan, bills: [Size]) {
   require every j, bill in bills {
     bill < plan.accounts.size and every i in 0..j { bills[i] != bill }
   }
 
-  claim bills.sum(bill => plan.unpaid_cents_on(bill, :essential)) <= plan.unpaid_cents(:essential)
+  claim bills.sum(bill => plan.unpaid_cents_on(bill, scope)) <= plan.unpaid_cents_in(scope)
 
   all = range_list(0, plan.accounts.size)
-  sum_over_keys(bills, all, bill => bill, bill => plan.unpaid_cents_on(bill, :essential))
+  sum_over_keys(bills, all, bill => bill, bill => plan.unpaid_cents_on(bill, scope))
   prove every bill in bills {
-    plan.unpaid_cents_on(bill, :essential)
-      <= all.sum(each => if each == bill { plan.unpaid_cents_on(each, :essential) } else { 0 })
+    plan.unpaid_cents_on(bill, scope)
+      <= all.sum(each => if each == bill { plan.unpaid_cents_on(each, scope) } else { 0 })
   } by {
     prove all[bill] == bill
   }
 }
 
+proof fn picks_leave_no_more(
+  scope: Scope,
+  picks: [Choice],
+  slack: Slack,
+  plan: Plan,
+  bills: [Size],
+  start: Int,
+) {
+  require every j, bill in bills {
+    bill < plan.accounts.size and every i in 0..j { bills[i] != bill }
+  }
+
+  require picks.size == bills.size
+    and every at, pick in picks { leaves_no_more(scope, pick, plan, bills[at], start) }
+  require slack.left.last() is some(money)
+    and bills.sum(bill => paid_between(plan, bill, start, funds.last_day)) <= money.units
+
+  claim search.left_unpaid_in(scope, picks, slack, 0) <= plan.unpaid_cents_in(scope)
+
+  some_bills_leave_no_more(scope, plan, bills)
+  sum_le_by_position(
+    picks,
+    bills,
+    pick => pick.out_of_reach(scope),
+    bill => plan.unpaid_cents_on(bill, scope),
+  )
+  sum_le_by_position(
+    picks,
+    bills,
+    pick => pick.demand(scope),
+    bill => plan.unpaid_cents_on(bill, scope) + paid_between(plan, bill, start, funds.last_day),
+  )
+}
+
 proof fn no_plan_beats_the_search(
-  cents: Int,
+  cents: Cents,
   past: Plan,
   paydays: Paydays,
   slack: Slack,
@@ -186,12 +224,12 @@ proof fn no_plan_beats_the_search(
     are_choices_for(choices[j], past, paydays, bill) and every i in 0..j { bills[i] != bill }
   }
 
-  require cents == 0 or search.must_leave(cents, slack, choices, 0)
+  require search.is_least(cents, slack, choices)
 
   claim past.must_leave_unpaid(cents, paydays.start)
 
   prove every other: Plan {
-    if other.has_same_start(past, paydays.start) { other.unpaid_cents(:essential) >= cents }
+    if other.has_same_start(past, paydays.start) { other.unpaid_cents().is_at_least(cents) }
   } by {
     picks = range_list(0, bills.size)
       .map(at => pick_of(other, bills[at], choices[at], paydays) else choices[at][0])
@@ -215,21 +253,8 @@ proof fn no_plan_beats_the_search(
 
     prove search.is_possible(picks, slack, choices)
 
-    some_bills_leave_no_more(other, bills)
     bills_share_the_money(other, past, paydays, bills, paydays.days.size - 1)
-    sum_le_by_position(
-      picks,
-      bills,
-      pick => pick.out_of_reach(),
-      bill => other.unpaid_cents_on(bill, :essential),
-    )
-    sum_le_by_position(
-      picks,
-      bills,
-      pick => pick.demand(),
-      bill => other.unpaid_cents_on(bill, :essential)
-        + paid_between(other, bill, paydays.start, funds.last_day),
-    )
-    prove search.left_unpaid(picks, slack, 0) <= other.unpaid_cents(:essential)
+    picks_leave_no_more(:near, picks, slack, other, bills, paydays.start)
+    picks_leave_no_more(:all, picks, slack, other, bills, paydays.start)
   }
 }

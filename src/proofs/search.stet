@@ -6,13 +6,29 @@ spec fn are_in_order(bills: [Choices], slack: Slack) -> Bool {
 }
 
 spec fn Answer.is_right_about(self, slack: Slack, bills: [Choices]) -> Bool {
-  @least_unpaid == 0
-    or not are_in_order(bills, slack)
-    or must_leave(@least_unpaid.units, slack, bills, 0)
+  not are_in_order(bills, slack) or is_least(@least_unpaid.cents(), slack, bills)
 }
 
 spec fn Choice.fits_in(self, slack: Slack) -> Bool {
   every later in @period..slack.left.size { @price <= slack.left[later] }
+}
+
+spec fn add_up_to(scope: Scope, picks: [Choice], out_of_reach: Int, demand: Int) -> Bool {
+  out_of_reach <= picks.sum(pick => pick.out_of_reach(scope))
+    and demand <= picks.sum(pick => pick.demand(scope))
+}
+
+// Whether `sooner` is no worse. A bill that isn't near demands least of the near ones if it's never
+// paid.
+spec fn leaves_no_more(sooner: Choice, later: Choice) -> Bool {
+  sooner.out_of_reach(:all) <= later.out_of_reach(:all)
+    and sooner.out_of_reach(:near) <= later.out_of_reach(:near)
+    and sooner.demand(:all) <= later.demand(:all)
+    and (if sooner.is_near {
+      sooner.demand(:near) <= later.demand(:near)
+    } else {
+      sooner.cost.unpaid_essentials.near == 0 and later.demand(:near) >= 0
+    })
 }
 
 // The bound: a pick that fits beside the others fits by itself, so it's no sooner than the soonest.
@@ -22,8 +38,7 @@ proof fn soonest_leaves_least(slack: Slack, bills: [Choices], bill: Int, soonest
 
   claim every picks: List<Choice> {
     if are_in_order(bills, slack) and is_possible(picks, slack, bills) {
-      bills[bill][soonest].out_of_reach() <= picks[bill].out_of_reach()
-        and bills[bill][soonest].demand() <= picks[bill].demand()
+      leaves_no_more(bills[bill][soonest], picks[bill])
     }
   }
 }
@@ -31,25 +46,25 @@ proof fn soonest_leaves_least(slack: Slack, bills: [Choices], bill: Int, soonest
 // The branches: `must_leave`, for the picks that begin with `first`.
 spec fn must_leave_after(
   first: Choice,
-  cents: Int,
+  cents: Cents,
   slack: Slack,
   bills: [Choices],
-  absorbable: Int,
+  absorbable: Cents,
 ) -> Bool {
   every picks: List<Choice> {
     if is_possible(picks, slack, bills) and picks.first() == first {
-      left_unpaid(picks, slack, absorbable) >= cents
+      left_unpaid(picks, slack, absorbable).is_at_least(cents)
     }
   }
 }
 
 proof fn first_pick_leaves(
   first: Choice,
-  cents: Int,
+  cents: Cents,
   slack: Slack,
   rest: Slack,
   bills: [Choices],
-  absorbable: Int,
+  absorbable: Cents,
 ) {
   require bills.size > 0 and bills[0].has(first) and rest.left.size == slack.left.size > 0
   require every period, left in slack.left {
@@ -58,10 +73,10 @@ proof fn first_pick_leaves(
 
   claim if are_in_order(bills, slack)
       and must_leave(
-        cents - first.cost.unpaid_essentials.units,
+        cents.minus(first.cost.unpaid_essentials.cents()),
         rest,
         bills[1..],
-        absorbable + first.can_absorb.units,
+        absorbable.plus(first.can_absorb.cents()),
       ) {
     must_leave_after(first, cents, slack, bills, absorbable)
   }
@@ -70,25 +85,24 @@ proof fn first_pick_leaves(
   prove every picks: List<Choice> {
     if is_possible(picks, slack, bills) and picks.first() == first {
       is_possible(picks[1..], rest, bills[1..])
-        and left_unpaid(picks, slack, absorbable)
-          == first.cost.unpaid_essentials.units
-            + left_unpaid(picks[1..], rest, absorbable + first.can_absorb.units)
+        and left_unpaid(picks, slack, absorbable) == first.cost.unpaid_essentials.cents()
+          .plus(left_unpaid(picks[1..], rest, absorbable.plus(first.can_absorb.cents())))
     }
   }
 }
 
 // The order of the bills.
-proof fn order_makes_no_difference(cents: Int, slack: Slack, bills: [Choices], order: [Int]) {
+proof fn order_makes_no_difference(cents: Cents, slack: Slack, bills: [Choices], order: [Int]) {
   require is_permutation(order, range_list(0, bills.size))
   require every at in order { 0 <= at < bills.size }
 
-  claim if must_leave(cents, slack, order.map(at => bills[at]), 0) {
-    must_leave(cents, slack, bills, 0)
+  claim if must_leave(cents, slack, order.map(at => bills[at]), no_cents()) {
+    must_leave(cents, slack, bills, no_cents())
   }
 
-  if not must_leave(cents, slack, order.map(at => bills[at]), 0) { return }
+  if not must_leave(cents, slack, order.map(at => bills[at]), no_cents()) { return }
   prove every picks: List<Choice> {
-    if is_possible(picks, slack, bills) { left_unpaid(picks, slack, 0) >= cents }
+    if is_possible(picks, slack, bills) { left_unpaid(picks, slack, no_cents()).is_at_least(cents) }
   } by {
     reordered = order.map(at => picks[at])
     prove is_permutation(reordered, picks)
@@ -157,7 +171,13 @@ proof fn moving_back_does_no_harm(
   spec choices = bills[bill]
   spec moved = without_delay(pick, choices, slack, bills)
   claim useful[bill].has(moved)
-  claim moved.out_of_reach() <= pick.out_of_reach() and moved.demand() <= pick.demand()
+  claim leaves_no_more(moved, pick)
+  claim if is_safe(slack.left.size - 1, slack, bills) {
+    moved.period < slack.left.size
+  } else {
+    moved.demand(:near) <= pick.demand(:near)
+  }
+
   claim every period in 0..slack.left.size {
     moved.held_in(period) <= price_in(choices[..choices.size - 1], period)
   } by {
@@ -174,7 +194,7 @@ proof fn moving_back_does_no_harm(
 }
 
 proof fn needless_delays_gain_nothing(
-  cents: Int,
+  cents: Cents,
   slack: Slack,
   bills: [Choices],
   useful: [Choices],
@@ -183,17 +203,24 @@ proof fn needless_delays_gain_nothing(
 
   spec are_full = every choices in bills { is_full_range(choices, slack.left.size) }
   claim if are_full { are_in_order(useful, slack) }
-  claim if are_full and must_leave(cents, slack, useful, 0) { must_leave(cents, slack, bills, 0) }
+  claim if are_full and must_leave(cents, slack, useful, no_cents()) {
+    must_leave(cents, slack, bills, no_cents())
+  }
 
-  if not (are_full and must_leave(cents, slack, useful, 0)) { return }
+  if not (are_full and must_leave(cents, slack, useful, no_cents())) { return }
   prove every picks: List<Choice> {
-    if is_possible(picks, slack, bills) { left_unpaid(picks, slack, 0) >= cents }
+    if is_possible(picks, slack, bills) { left_unpaid(picks, slack, no_cents()).is_at_least(cents) }
   } by {
+    last = slack.left.size - 1
     moved = range_list(0, bills.size).map(at => without_delay(picks[at], bills[at], slack, bills))
     prove every at in 0..bills.size {
       useful[at].has(moved[at])
-        and moved[at].out_of_reach() <= picks[at].out_of_reach()
-        and moved[at].demand() <= picks[at].demand()
+        and leaves_no_more(moved[at], picks[at])
+        and if is_safe(last, slack, bills) {
+          moved[at].demand(:near) <= moved[at].held_in(last)
+        } else {
+          moved[at].demand(:near) <= picks[at].demand(:near)
+        }
     } by {
       // No bill is the worse for moving back to a choice that's kept.
       moving_back_does_no_harm(picks[at], at, slack, bills, useful)
@@ -220,7 +247,27 @@ proof fn needless_delays_gain_nothing(
       }
     }
 
-    sum_le_by_position(moved, picks, pick => pick.out_of_reach(), pick => pick.out_of_reach())
-    sum_le_by_position(moved, picks, pick => pick.demand(), pick => pick.demand())
+    sum_le_by_position(
+      moved,
+      picks,
+      pick => pick.out_of_reach(:all),
+      pick => pick.out_of_reach(:all),
+    )
+    sum_le_by_position(
+      moved,
+      picks,
+      pick => pick.out_of_reach(:near),
+      pick => pick.out_of_reach(:near),
+    )
+    sum_le_by_position(moved, picks, pick => pick.demand(:all), pick => pick.demand(:all))
+
+    // A later bill that's no longer left unpaid takes money that a near one might have absorbed.
+    // But then there's enough for every bill.
+    if is_safe(last, slack, bills) {
+      sum_le_by_position(moved, moved, pick => pick.demand(:near), pick => pick.held_in(last))
+      prove picks.sum(pick => pick.out_of_reach(:near)) >= 0
+    } else {
+      sum_le_by_position(moved, picks, pick => pick.demand(:near), pick => pick.demand(:near))
+    }
   }
 }
