@@ -252,7 +252,7 @@ fn brought_forward(take slack: Slack, bills: [Choices], take picks: List<Choice>
     for at, choices in bills {
       if is_near_only and not picks[at].is_near { continue }
       slack.release(picks[at].period, picks[at].price)
-      soonest = choices[soonest_fit(slack, choices)]
+      soonest = choices[soonest_fit(slack.all_available(), choices)]
       slack.reserve(soonest.period, soonest.price)
       if soonest.period < picks[at].period { has_moved = true }
       picks[at] = soonest
@@ -319,18 +319,22 @@ fn without_needless_delays(slack: Slack, bills: [Choices]) -> List<Choices> {
   }))
 }
 
-fn soonest_fit(slack: Slack, choices: [Choice]) -> Size {
+// `available` has the most that can be paid in each period.
+fn soonest_fit(available: [Money], choices: [Choice]) -> Size {
   claim result < choices.size
-  claim every choice in choices[..result] { not choice.fits_in(slack) }
+  claim every choice in choices[..result] {
+    choice.period < available.size and choice.price > available[choice.period]
+  }
 
-  choices.find_where(choice => slack.fits(choice.period, choice.price))
-    else panic("a bill's last choice always fits")
+  choices.find_where(
+    choice => choice.period >= available.size or choice.price <= available[choice.period]
+  ) else panic("a bill's last choice always fits")
 }
 
 fn first_fit(take slack: Slack, bills: [Choices]) -> List<Choice> {
   var picks = List<Choice>()
   for choices in bills {
-    pick = choices[soonest_fit(slack, choices)]
+    pick = choices[soonest_fit(slack.all_available(), choices)]
     slack.reserve(pick.period, pick.price)
     picks.push(pick)
   }
@@ -462,6 +466,7 @@ fn Search.lower_bound(edit self, undecided: [Choices], cost: Cost, can_absorb: U
     must_leave(result.beyond(cost), @slack, undecided, can_absorb.cents())
   }
 
+  available = @slack.all_available()
   var bound = cost, absorbable = can_absorb
   var left_for_near = @slack.left_over(), left_for_all = left_for_near
   for done, choices in undecided {
@@ -485,7 +490,7 @@ fn Search.lower_bound(edit self, undecided: [Choices], cost: Cost, can_absorb: U
       }
     }
 
-    at = soonest_fit(@slack, choices)
+    at = soonest_fit(available, choices)
     proof soonest_leaves_least(@slack, undecided, done, at)
     bound = bound.plus(choices[at].cost)
     absorbable = absorbable.plus(choices[at].can_absorb)

@@ -21,6 +21,25 @@ pub fn Slack.available(self, period: Size) -> Money {
   @left[period..].min() else ruled_out("there is no such period")
 }
 
+// The same for each period, in one pass.
+pub fn Slack.all_available(self) -> List<Money> {
+  claim result.size == @left.size
+  claim every period, most in result {
+    any later in period..@left.size { @left[later] <= most }
+  }
+
+  var available = @left
+  for period in reverse 0..available.size - 1 {
+    invariant available.size == @left.size and every at, most in available {
+      any later in at..@left.size { @left[later] <= most }
+    }
+
+    available[period] = min(available[period], available[period + 1])
+  }
+
+  available
+}
+
 // What's still there at the end of the last period.
 pub fn Slack.left_over(self) -> Money {
   claim @left.last() == result
@@ -50,6 +69,7 @@ test "money that's reserved for later can't be spent sooner" {
   var slack = Slack([100, 150])
   slack.reserve(1, 120)
   expect slack.available(0) == 30 and slack.fits(0, 30) and not slack.fits(0, 30.01)
+  expect slack.all_available() == [30, 30]
   slack.release(1, 120)
   expect slack.available(0) == 100 and slack.fits(2, 999)
 }
