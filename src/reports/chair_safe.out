@@ -1,0 +1,33 @@
+You have 500.00 on 2027-03-01, and your floor is 0.00.
+This calendar holds even if every client pays on the latest date.
+
+CALENDAR
+  Date            What              In     Out    Cash  Note
+  Mon 2027-03-01  Cash in hand                  500.00
+  Tue 2027-03-02  Chair                 450.00   50.00  optional
+  Sun 2027-03-07  Acme          600.00          650.00  at the latest
+  Mon 2027-03-08  Rent                  500.00  150.00
+  Thu 2027-03-11  Birch         600.00          750.00  at the latest
+
+BILLS
+  Bill   Importance  Due         Amount  Fees    Paid  Unpaid  Status
+  Chair  optional    2027-03-02  450.00  0.00  450.00    0.00  bought
+  Rent   essential   2027-03-08  500.00  0.00  500.00    0.00  on time
+
+PAYMENTS THAT DEPEND ON A CLIENT
+  Date            Bill  Amount  Depends on
+  Mon 2027-03-08  Rent  500.00  Acme
+
+IF A CLIENT MISSES THE LATEST DATE
+  If Acme hasn't paid by Sun 2027-03-07, count on nothing more from Acme:
+    Bill              Due                   Instead of                   Pay  Fees  Status
+    Rent (essential)  2027-03-08  500.00 on 2027-03-08  500.00 on 2027-03-11        within grace
+
+IF A CLIENT PAYS EARLY
+  The calendar stands, whichever one it is.
+
+INVOICE MOST WORTH CHASING
+  Acme, 600.00. If it isn't paid by Sun 2027-03-07, 500.00 of your payments may have to wait.
+
+Each "If" assumes that the other invoices are paid on their latest dates. Don't combine two:
+once you've switched plans, update your budget and plan again.
