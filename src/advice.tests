@@ -1,6 +1,8 @@
 import ./budget { Invoice }
 import ./budget_file
-import ./samples { budget_of, model_cost, model_least_cost, short_budget }
+import ./samples {
+  budget_of, model_cost, model_least_cost, model_purchases, risky_budget, short_budget,
+}
 
 fn chase_for(lines: [Str]) -> Text {
   chase = advise(budget_of(lines)).chase() else return "none"
@@ -141,4 +143,21 @@ test "an invoice isn't chased for a plan that could be followed without its earl
   expect advice.early.undecided.has(april) == (today == "2027-01-01")
   expect not advice.early.plans.any(early => early.invoice == april)
   expect not (advice.chase() is some(:for_gain(early)) and early.invoice == april)
+}
+
+fn expect_model_purchases(schedule: Schedule, start: Int) {
+  (payments, _) = model_purchases(schedule.plan, start)
+  expect Set.of(schedule.plan.funds.payments) == Set.of(payments)
+}
+
+test "every plan makes each purchase on the first day that meets all the conditions" (seed: u64) {
+  for offset in 0..30 {
+    advice = advise(risky_budget(seed +% u64(offset)))
+    expect_model_purchases(advice.schedule, 0)
+    for fallback in advice.fallbacks {
+      expect_model_purchases(fallback.schedule, fallback.invoice.late)
+    }
+
+    for early in advice.early.plans { expect_model_purchases(early.schedule, early.paid_by) }
+  }
 }

@@ -1,7 +1,7 @@
 import ./budget { Budget }
 import ./samples {
-  budget_of, keeps_the_floor, model_cost, model_least_cost, payments_of, shopping_budget,
-  short_budget, small_budget,
+  budget_of, keeps_the_floor, model_cost, model_least_cost, payments_of, risky_budget,
+  shopping_budget, short_budget, small_budget,
 }
 
 fn early_plans_for(lines: [Str]) -> Text {
@@ -162,6 +162,7 @@ test "an invoice has an early plan if it would gain a purchase, on any day that 
 ) {
   for offset in 0..200 {
     expect_plans_for_purchases(shopping_budget(seed +% u64(offset)))
+    expect_plans_for_purchases(risky_budget(seed +% u64(offset)))
   }
 }
 

@@ -1,4 +1,6 @@
-import ./samples { budget_of, keeps_the_floor, payments_of, small_budget }
+import ./samples {
+  budget_of, keeps_the_floor, model_settled_on, payments_of, risky_budget, small_budget,
+}
 
 fn fallbacks_for(lines: [Str]) -> Text {
   fallbacks(planner.schedule(budget_of(lines)).plan)
@@ -60,5 +62,22 @@ test "following the calendar and its fallback keeps the floor when a client stop
 
     expect keeps_the_floor(Budget { ..budget, invoices }, payments)
     if fallback is some(found) { expect not found.delayed.is_empty() }
+  }
+}
+
+test "after any purchase, a fallback has no essential bill that's late" (seed: u64) {
+  for offset in 0..30 {
+    budget = risky_budget(seed +% u64(offset))
+    calendar = planner.schedule(budget, max_steps: [0, planner.max_search_steps][offset % 2]).plan
+    for fallback in fallbacks(calendar) {
+      payments = fallback.schedule.plan.funds.payments
+      purchases = payments.filter(payment => budget.bills[payment.bill].importance is :optional)
+      first_purchase = purchases.map(payment => payment.day).min() else continue
+      for at, bill in budget.bills {
+        if bill.importance is not :essential { continue }
+        expect model_settled_on(budget, payments, at) is some(day)
+          and day <= max(bill.grace_end, first_purchase)
+      }
+    }
   }
 }

@@ -74,6 +74,29 @@ pub fn shopping_budget(seed: u64) -> Budget {
   budget
 }
 
+// A small budget that can pay for some purchases, but whose bills often need a client's money.
+pub fn risky_budget(seed: u64) -> Budget {
+  var rng = random.new(seed), budget = shopping_budget(seed)
+  for at in 0..rng.between(1, 2) {
+    due = rng.between(1, last_day)
+    amount = Money.units(rng.between(1, 20))
+    budget.bills.push(Bill {
+      name: "Later {at}",
+      amount,
+      due,
+      grace_end: rng.between(due, last_day),
+      importance: if rng.chance(0.8) { :essential } else { :normal },
+      can_split: rng.chance(0.3),
+    })
+
+    late = rng.between(1, last_day)
+    name = "Client {rng.below(3)} (later {at})"
+    budget.invoices.push(Invoice { name, amount, early: rng.between(0, late), late })
+  }
+
+  budget
+}
+
 // A budget with `count` bills, most of them essential, and about half the money that they need.
 pub fn short_budget(seed: u64, count: Int, has_far_bills: Bool = false) -> Budget {
   var rng = random.new(seed), invoices = List<Invoice>(), bills = List<Bill>()
@@ -241,4 +264,68 @@ pub fn model_shortchanges_essentials(budget: Budget, payments: [Payment], start:
   }
 
   false
+}
+
+// Whether each essential bill that's open when the invoice is missed can still be paid in time.
+fn model_can_miss(budget: Budget, payments: [Payment], missed: Invoice) -> Bool {
+  made = payments.filter(payment => payment.day < missed.late)
+  var needed = copy made
+  for at, bill in budget.bills {
+    if bill.importance is not :essential or model_settled_on(budget, made, at) is not none {
+      continue
+    }
+
+    if bill.grace_end < missed.late { return false }
+    needed.push(Payment {
+      bill: at,
+      day: bill.grace_end,
+      amount: bill.amount - model_paid(made, at),
+    })
+  }
+
+  invoices = budget.invoices.filter(invoice => {
+    invoice.late < missed.late or invoice.name.cut('(').0 != missed.name.cut('(').0
+  })
+
+  keeps_the_floor(Budget { ..budget, invoices }, needed)
+}
+
+// Whether there's money for the purchase, and no bill is late or going to be.
+fn model_can_afford(budget: Budget, payments: [Payment], purchase: Payment) -> Bool {
+  for at, bill in budget.bills {
+    if bill.importance is :optional { continue }
+    settled_on = model_settled_on(budget, payments, at) else return false
+    if settled_on > bill.grace_end and settled_on > purchase.day { return false }
+  }
+
+  keeps_the_floor(budget, payments + [purchase])
+}
+
+// The plan's payments, with its purchases from `start` on chosen again by trying every day. Then
+// the purchases that were skipped only because of a client.
+pub fn model_purchases(plan: Plan, start: Int) -> (List<Payment>, List<Size>) {
+  budget = plan.budget
+  var stopped = List<Size>()
+  var payments = plan.funds.payments.filter(payment => {
+    payment.day < start or budget.bills[payment.bill].importance is not :optional
+  })
+
+  for at, bill in budget.bills {
+    if bill.importance is not :optional or model_paid(payments, at) > 0 { continue }
+    affordable = List
+      .filled_by(last_day + 1, day => Payment { bill: at, day, amount: bill.amount })
+      .filter(purchase => max(bill.due, start) <= purchase.day <= bill.grace_end)
+      .filter(purchase => model_can_afford(budget, payments, purchase))
+    safe = affordable.filter(purchase => budget.invoices.all(invoice => {
+      invoice.late <= purchase.day or model_can_miss(budget, payments + [purchase], invoice)
+    }))
+
+    if safe.first() is some(purchase) {
+      payments.push(purchase)
+    } else if not affordable.is_empty() {
+      stopped.push(at)
+    }
+  }
+
+  (payments, stopped)
 }

@@ -176,6 +176,26 @@ def check_come_first(budget, plan, start, names):
             assert spare < (1 if bill.can_split else bill.amount + fees_on(bill, day))
 
 
+# The budget once an invoice is missed, and nothing more is expected from its client.
+def without_client(budget, missed):
+    return budget._replace(invoices={
+        name: invoice for name, invoice in budget.invoices.items()
+        if invoice.late < budget.invoices[missed].late or name.split()[0] != missed.split()[0]
+    })
+
+
+# Whether the essential bills that are open when an invoice is missed can still be paid in time.
+def can_miss(budget, plan, missed):
+    late, needed = budget.invoices[missed].late, {}
+    for name, bill in budget.bills.items():
+        made = needed[name] = [part for part in plan[name] if part[0] < late]
+        if bill.importance == "essential" and settled_on(bill, made) == NEVER:
+            if days_late(bill, late):
+                return False
+            made.append((bill.due + bill.grace, bill.amount - paid_by(made)))
+    return keeps_the_floor(without_client(budget, missed), needed)
+
+
 # Payments before `start` were made under the calendar.
 def check_rules(budget, plan, start):
     assert keeps_the_floor(budget, plan)
@@ -194,6 +214,8 @@ def check_rules(budget, plan, start):
             last_late = max(last_late, settled)
 
     assert all(day >= last_late for day in purchases)
+    for name, invoice in budget.invoices.items():
+        assert invoice.late <= min(purchases, default=NEVER) or can_miss(budget, plan, name)
 
     essential = {name for name, bill in budget.bills.items() if bill.importance == "essential"}
     near = {name for name in essential if is_near(budget.bills[name])}
@@ -307,10 +329,7 @@ def check_fallbacks(budget, calendar, report):
     fallbacks = read_revisions(budget, calendar, report, "IF A CLIENT MISSES THE LATEST DATE")
     depends_on = defaultdict(set)
     for missed, (_, late) in budget.invoices.items():
-        without = budget._replace(invoices={
-            name: invoice for name, invoice in budget.invoices.items()
-            if invoice.late < late or name.split()[0] != missed.split()[0]
-        })
+        without = without_client(budget, missed)
         assert (missed in fallbacks) != keeps_the_floor(without, calendar)
         if missed not in fallbacks:
             continue
