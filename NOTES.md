@@ -4,14 +4,17 @@
 - **Should a near bill also come first in how late it's paid?** Here it only comes first in what's
   left unpaid. With 1,460 and an invoice for 1,500 next January, tomorrow's rent of 1,450 waits ten
   months for that invoice, if that saves a fee of 10 on December's insurance of 1,455.
-- **Should a purchase wait while an essential bill still depends on a client?** Here it doesn't,
-  since the latest dates are trusted. With 500 in hand and an invoice still to come, a chair for 450
-  is bought. If that client then misses the latest date, the fallback leaves a rent of 500 unpaid.
+- **Should a purchase wait even if skipping it wouldn't save the essential bills?** Here it does. If
+  one client's invoices pay each month's rent, nothing is bought until the last that the rent needs
+  has come, not even a lamp for 5.
+- **Should rule 8 hide an early plan that only makes a purchase safe?** Here it does. Such a plan
+  keeps the floor whenever the client pays, so after a cut-short calendar its invoice is only named
+  among those for which no better plan was found.
 
 ## Rules that must always hold
 1. No payment takes my cash below my floor, even if every client pays on the latest date I gave.
 2. Each bill's installments and unpaid remainder add up to its amount and fees, to the cent.
-3. An optional purchase never makes an essential bill late.
+3. An optional purchase never makes an essential bill late, in the calendar or in a fallback.
 4. A bill is paid in parts only if I said that it can be.
 5. No bill is late if all can be on time. Otherwise no plan leaves more unpaid than it has to, first
    on near essential bills and then on all essential bills. After that I get the cheapest lateness,
@@ -47,6 +50,8 @@
   whether or not they're ever paid off.
 - No purchase is made while any bill, essential or normal, is late or is going to be. If a client
   paid early, that cash could have saved the bill. Purchases are tried in the order listed.
+- A purchase shows `skipped: essential bills depend on a client` if nothing else stopped it when its
+  turn came, even if purchases that are listed after it then took the money.
 - An optional purchase can't have `fee`, `daily` or `split`.
 - An invoice is paid whole. Without `early`, it comes on its `late` date. An early date that has
   passed means today, and a late date that has passed is refused.

@@ -58,6 +58,12 @@ helps.
   If it's near, the plan pays no bill that isn't.
 - Money that's too little for any unpaid essential bill without `split` may still pay normal bills.
 
+Purchases are tried in the order listed, each on the first day that there's money for it, no bill is
+waiting to be paid late, and it's safe from the clients. It's safe if she could follow the plan until
+any one later invoice's latest date, get nothing more from that client, and still pay every open
+essential bill by the end of its grace, above the floor. Normal bills and later purchases may give
+way. A fallback's or an early plan's purchases wait in the same way, for the invoices it counts on.
+
 With tight money there may be too many choices to try. That depends on the paydays as well as the
 bills: it can happen with 11 bills and a dozen invoices. The report then says so, and gives the best
 plan that it found, in which essential bills still come first. If it can't rule out a plan that

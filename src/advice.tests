@@ -146,8 +146,9 @@ test "an invoice isn't chased for a plan that could be followed without its earl
 }
 
 fn expect_model_purchases(schedule: Schedule, start: Int) {
-  (payments, _) = model_purchases(schedule.plan, start)
+  (payments, stopped) = model_purchases(schedule.plan, start)
   expect Set.of(schedule.plan.funds.payments) == Set.of(payments)
+  expect schedule.depend_on_clients == stopped
 }
 
 test "every plan makes each purchase on the first day that meets all the conditions" (seed: u64) {

@@ -35,14 +35,19 @@ pub data Budget {
 // "Acme (logo)" and "ACME (site)" are two invoices to the same client.
 pub fn Invoice.client(self) -> Str { unicode.trim(@name.cut('(').0) }
 
-pub fn Invoice.has_same_client(self, other: Invoice) -> Bool {
-  unicode.name_key(@client()) == unicode.name_key(other.client())
+pub fn Invoice.client_key(self) -> Text { unicode.name_key(@client()) }
+
+pub fn Invoice.has_same_client(self, other: Invoice) -> Bool { @client_key() == other.client_key() }
+
+// The invoices that she still counts on once one of them is missed.
+pub spec fn still_expected(invoices: [Invoice], missed: Invoice) -> [Invoice] {
+  invoices.filter(invoice => not (invoice.late >= missed.late and invoice.has_same_client(missed)))
 }
 
 // Whether someone who reads `name` could think of this invoice.
 pub fn Invoice.answers_to(self, name: Str) -> Bool {
   key = unicode.name_key(name)
-  unicode.name_key(@name) == key or unicode.name_key(@client()) == key
+  unicode.name_key(@name) == key or @client_key() == key
 }
 
 pub const near_days = 30

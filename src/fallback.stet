@@ -1,5 +1,5 @@
 // What to do if a client misses even the latest date.
-import ./budget { Budget, Invoice }
+import ./budget { Budget, Invoice, still_expected }
 import ./funds { Payment }
 import ./money { Money }
 import ./plan { Plan }
@@ -16,10 +16,6 @@ pub spec fn Fallback.follows(self, calendar: Plan) -> Bool {
     @invoice.late,
     still_expected(calendar.budget.invoices, @invoice),
   ) and @schedule.leaves_least_unpaid(@invoice.late)
-}
-
-spec fn still_expected(invoices: [Invoice], missed: Invoice) -> [Invoice] {
-  invoices.filter(invoice => not (invoice.late >= missed.late and invoice.has_same_client(missed)))
 }
 
 // Whether she knows what to do if this invoice is missed: it has a fallback, or the calendar

@@ -46,6 +46,17 @@ test "a purchase that was made stays, and one that wasn't gives way" {
   ]) == "A: Lamp 10.00 @2, Rent 100.00 @8"
 }
 
+test "a fallback's own purchase waits for a client that it counts on" {
+  expect fallbacks_for([
+    "cash 100",
+    "invoice A: 200 late @2",
+    "invoice B: 100 late @9",
+    "bill Desk: 100 due @3 grace 10 optional",
+    "bill Rent: 100 due @10 essential",
+    "bill Chair: 100 due @12 optional",
+  ]) == "A: Desk 100.00 @9, Rent 100.00 @10"
+}
+
 test "following the calendar and its fallback keeps the floor when a client stops paying" (
   seed: u64,
 ) {

@@ -101,6 +101,20 @@ pub fn Funds.spare_on(self, day: Int) -> Money {
   @pots.sum(pot => if pot.day <= day { pot.left } else { Money(0) })
 }
 
+// Cash less the floor as `day` begins.
+pub fn Funds.balance_before(self, day: Int) -> Money {
+  var balance = @headroom
+  for arrival in @arrivals {
+    if arrival.day < day { balance += arrival.amount }
+  }
+
+  for payment in @payments {
+    if payment.day < day { balance -= payment.amount }
+  }
+
+  balance
+}
+
 // Plans the payment and returns true, if there's money for it.
 pub fn Funds.try_spend(edit self, payment: Payment) -> Bool {
   claim result == (payment.amount <= old @spare_on(payment.day))

@@ -112,7 +112,7 @@ spec fn paid_toward(payments: [Payment], bill: Int) -> Int {
   payments.sum(payment => if payment.bill == bill { payment.amount.units } else { 0 })
 }
 
-fn latest_arrival(invoice: Invoice) -> Arrival {
+pub fn latest_arrival(invoice: Invoice) -> Arrival {
   claim result.day == invoice.late and result.amount == invoice.amount
 
   Arrival { day: invoice.late, amount: invoice.amount }

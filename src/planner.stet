@@ -2,6 +2,7 @@
 // each bill gets its dates and installments.
 import ./budget { Bill, Budget, Day, Importance, Invoice }
 import ./cost { Cents, Cost, Scope, Unpaid }
+import ./cushion
 import ./funds { Payment, spendable_by, spent_by }
 import ./plan { Plan }
 import ./proofs/sums { sum_le_by_position, sum_over_keys }
@@ -17,8 +18,9 @@ pub const max_search_steps = 5_000_000
 // Essential bills come first even if the search was cut short.
 pub data Schedule {
   plan: Plan,
-  is_cheapest: Bool,               // It's false if the search was cut short.
+  is_cheapest: Bool,  // It's false if the search was cut short.
   holds_money_back: Bool = false,  // From normal bills, in case the essential ones could use it.
+  depend_on_clients: List<Size> = [],  // Purchases skipped only in case a client misses an invoice.
 } where plan.puts_essentials_first()
 
 // Rules 5 and 7: no payments from `start` on could leave less unpaid on essential bills, unless the
@@ -105,12 +107,17 @@ fn complete(past: Plan, start: Day, max_steps: Int) -> Schedule {
   }
 
   spec unpaid = plan.unpaid_cents()
-  add_purchases(edit plan, paydays)
+  depend_on_clients = add_purchases(edit plan, paydays)
   prove plan.unpaid_cents() == unpaid
   prove if leaves_least { least.is_at_least(unpaid) }
 
   // allow(slow-guard): checking a plan costs far less than searching for it.
-  Schedule { plan, is_cheapest: answer.is_cheapest and leaves_least, holds_money_back }
+  Schedule {
+    plan,
+    is_cheapest: answer.is_cheapest and leaves_least,
+    holds_money_back,
+    depend_on_clients,
+  }
 }
 
 // Pays the `open` bills, or just the essential ones. Each has a pick.
@@ -328,8 +335,9 @@ fn pay_soonest(edit plan: Plan, edit slack: Slack, paydays: Paydays, bill: Size)
 }
 
 // Makes each optional purchase, in the order listed, on the first day that money is left over for
-// it.
-fn add_purchases(edit plan: Plan, paydays: Paydays) {
+// it, and that no essential bill would need if a client then missed an invoice. Returns those that
+// only that last condition stops.
+fn add_purchases(edit plan: Plan, paydays: Paydays) -> List<Size> {
   claim has_same_past(plan, old plan, paydays.start)
 
   // A purchase changes nothing about when another bill is settled, or what it costs.
@@ -337,12 +345,49 @@ fn add_purchases(edit plan: Plan, paydays: Paydays) {
     if bill.importance is not :optional { plan.accounts[i] == (old plan.accounts)[i] }
   }
 
-  for at, bill in copy plan.budget.bills {
-    if bill.importance is not :optional { continue }
-    for day in paydays.chances_from(bill.due) {
-      if day > bill.grace_end or plan.try_pay(Payment { bill: at, day, amount: bill.amount }) {
-        break
+  wanted = List
+    .filled_by(plan.accounts.size, at => Size(at))
+    .filter(at => can_afford(plan, at, paydays.start))
+  if wanted.is_empty() { return [] }
+
+  var cushions = cushion.cushions(plan), stopped = List<Size>()
+  for at in wanted {
+    bill = plan.budget.bills[at]
+    var first_day = bill.due
+    for i, invoice in plan.budget.invoices {
+      if cushions[i] < bill.amount { first_day = max(first_day, invoice.late) }
+    }
+
+    if buy_soonest(edit plan, paydays, at, first_day) is some(day) {
+      for i, invoice in plan.budget.invoices {
+        if invoice.late > day { cushions[i] -= bill.amount }
       }
+    } else if can_afford(plan, at, paydays.start) {
+      stopped.push(at)
     }
   }
+
+  stopped
+}
+
+// Whether the bill is a purchase that could still be made if every client could be trusted. Its
+// last day is its best chance.
+fn can_afford(plan: Plan, at: Size, start: Day) -> Bool {
+  bill = plan.budget.bills[at]
+  bill.importance is :optional
+    and not plan.buys(at)
+    and bill.grace_end >= start
+    and bill.amount <= plan.funds.spare_on(bill.grace_end)
+    and plan.allows_purchases_on(bill.grace_end)
+}
+
+// Returns the day of the purchase, if it's made.
+fn buy_soonest(edit plan: Plan, paydays: Paydays, at: Size, first_day: Day) -> Day? {
+  bill = plan.budget.bills[at]
+  for day in paydays.chances_from(first_day) {
+    if day > bill.grace_end { break }
+    if plan.try_pay(Payment { bill: at, day, amount: bill.amount }) { return day }
+  }
+
+  none
 }

@@ -146,6 +146,15 @@ test "idle cash isn't spent while a bill is waiting for a client" {
     == "Desk 300.00 @20, Rent 1400.00 @20"
 }
 
+test "a purchase waits for a client whom an essential bill needs, however far off that bill is" {
+  desk = "bill Desk: 100 due @3 grace 25 optional"
+  tax = "bill Tax: 400 due 1970-12-01"
+  expect planned(["cash 500", acme, desk, "{tax} essential"]) == "Desk 100.00 @3, Tax 400.00 @334"
+  expect planned(["cash 499.99", acme, desk, "{tax} essential"])
+    == "Desk 100.00 @20, Tax 400.00 @334"
+  expect planned(["cash 499.99", acme, desk, tax]) == "Desk 100.00 @3, Tax 400.00 @334"
+}
+
 test "purchases are made in the order listed" {
   expect planned(["cash 100", "bill Desk: 80 due @9 optional", "bill Lamp: 30 due @1 optional"])
     == "Desk 80.00 @9"

@@ -15,8 +15,8 @@ pub fn write(advice: Advice) -> Text {
   plan = advice.schedule.plan
   var sections: List<Text> = [
     summary(advice.schedule),
-    calendar(plan),
-    bills(plan),
+    calendar(advice.schedule),
+    bills(advice.schedule),
     dependent_payments(plan, advice.fallbacks),
     fallback_plans(plan, advice.fallbacks),
     early_plans(plan, advice.early),
@@ -73,14 +73,15 @@ const search_warning = "There were too many choices to try them all, so a cheape
 // A line of the calendar. `change` is negative for a payment.
 type Entry { day: Day, name: Text, change: Money, note: Text }
 
-fn calendar(plan: Plan) -> Text {
+fn calendar(schedule: Schedule) -> Text {
+  plan = schedule.plan
   var entries = plan.budget.invoices.map(invoice => {
     Entry { day: invoice.late, name: invoice.name, change: invoice.amount, note: "at the latest" }
   })
 
   for payment in plan.funds.payments.sorted_by(payment => payment.bill) {
     name = plan.budget.bills[payment.bill].name
-    note = payment_note(plan, payment)
+    note = payment_note(schedule, payment)
     entries.push(Entry { day: payment.day, name, change: -payment.amount, note })
   }
 
@@ -100,19 +101,20 @@ fn calendar(plan: Plan) -> Text {
   "CALENDAR\n" + layout(rows, [:left, :left, :right, :right, :right])
 }
 
-fn payment_note(plan: Plan, payment: Payment) -> Text {
-  bill = plan.budget.bills[payment.bill]
-  account = plan.accounts[payment.bill]
+fn payment_note(schedule: Schedule, payment: Payment) -> Text {
+  bill = schedule.plan.budget.bills[payment.bill]
+  account = schedule.plan.accounts[payment.bill]
   if bill.importance is :optional { return "optional" }
   if account.settled_on() != payment.day { return "installment" }
 
   var notes = List<Text>()
   if payment.amount < account.paid { notes.push("last installment") }
-  if payment.day > bill.due { notes.push(status(plan, payment.bill)) }
+  if payment.day > bill.due { notes.push(status(schedule, payment.bill)) }
   notes.join(", ")
 }
 
-fn bills(plan: Plan) -> Text {
+fn bills(schedule: Schedule) -> Text {
+  plan = schedule.plan
   if plan.accounts.is_empty() { return "BILLS\n  There are none.\n" }
 
   var rows: List<List<Text>> = [
@@ -121,17 +123,18 @@ fn bills(plan: Plan) -> Text {
   for at, bill in plan.budget.bills {
     account = plan.accounts[at]
     amounts = [bill.amount, account.fees, account.paid, account.unpaid].map(show)
-    rows.push([bill.name, bill.importance.name, date(bill.due)] + amounts + [status(plan, at)])
+    rows.push([bill.name, bill.importance.name, date(bill.due)] + amounts + [status(schedule, at)])
   }
 
   "BILLS\n" + layout(rows, [:left, :left, :left, :right, :right, :right, :right])
 }
 
-fn status(plan: Plan, at: Size) -> Text {
+fn status(schedule: Schedule, at: Size) -> Text {
+  plan = schedule.plan
   bill = plan.budget.bills[at]
   settled_on = plan.accounts[at].settled_on()
   if bill.importance is :optional {
-    return if settled_on is none { "skipped: {reason_to_skip(plan, bill)}" } else { "bought" }
+    return if settled_on is none { "skipped: {reason_to_skip(schedule, at)}" } else { "bought" }
   }
 
   day = settled_on else return "{show(plan.accounts[at].unpaid)} left unpaid"
@@ -140,7 +143,10 @@ fn status(plan: Plan, at: Size) -> Text {
   "{bill.days_late(day).with_noun("day", "days")} late"
 }
 
-fn reason_to_skip(plan: Plan, purchase: Bill) -> Text {
+fn reason_to_skip(schedule: Schedule, at: Size) -> Text {
+  plan = schedule.plan
+  purchase = plan.budget.bills[at]
+  if schedule.depend_on_clients.has(at) { return "essential bills depend on a client" }
   if purchase.grace_end < plan.budget.today { return "its date has passed" }
   if plan.allows_purchases_on(purchase.grace_end) { "not enough money" } else { "late bills first" }
 }
@@ -299,7 +305,7 @@ fn changes(plan: Plan, revision: Schedule, start: Day) -> Text {
     now = payment_cells(revised[at], start)
     name = if bill.importance is :essential { "{bill.name} (essential)" } else { bill.name }
     fees = show_if_positive(account.fees)
-    rows.push([name, date(bill.due), was[0], now[0], fees, status(revision.plan, at)])
+    rows.push([name, date(bill.due), was[0], now[0], fees, status(revision, at)])
     for line in 1..max(was.size, now.size) {
       rows.push(["", "", was.get(line) else "", now.get(line) else ""])
     }

@@ -69,6 +69,20 @@ test "a skipped purchase has its reason" {
   expect statuses.join("; ") == "its date has passed; late bills first; not enough money"
 }
 
+// The lamp takes money that the chair could have had, but only after the chair has been tried.
+test "a purchase's reason is the one that stopped it in its turn" {
+  text = report_on([
+    "cash 500",
+    "invoice A: 400 late @9",
+    "bill Rent: 400 due @10 essential",
+    "bill Chair: 450 due @2 optional",
+    "bill Lamp: 100 due @2 optional",
+    "bill Desk: 450 due @2 optional",
+  ])
+  statuses = text.lines().filter_map(line => line.cut_text("skipped: ").1)
+  expect statuses.join("; ") == "essential bills depend on a client; not enough money"
+}
+
 test "a payment that either of two clients could fund depends on neither" {
   text =
     report_on(["cash 0", "invoice A: 90 late @3", "invoice B: 90 late @4", "bill Tax: 90 due @5"])
