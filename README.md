@@ -82,9 +82,10 @@ For the calendar, and for each fallback and early plan on the invoices that it c
   a settled bill are what its terms charge on the day of its last installment.
 - A bill without `split` is paid in one payment or not at all.
 - An optional purchase is scheduled only if every other bill is on time or is settled by that day,
-  and it doesn't change when they're settled or what they cost. A fallback or an early plan can't
-  undo a purchase that was already made, so if a client misses even the latest date, that purchase
-  may have taken money that an essential bill needs.
+  and it doesn't change when they're settled or what they cost.
+- If any one invoice that's expected after a purchase is missed, and that client pays nothing more,
+  there's still money above the floor to pay each open essential bill by the end of its grace. For a
+  fallback or an early plan, these two rules are about the purchases from its day on.
 - If a plan pays a normal bill, or isn't marked as cut short, then no other plan leaves less unpaid
   on near essential bills, or as much on those and less on all essential bills. The other plan may
   pay any bills on any days, within the rules above. For a fallback or an early plan, this is about
@@ -125,6 +126,9 @@ an early plan begins. If it failed, the program would stop without printing a pl
   can be on time, and that the lateness is the cheapest. The cost is compared with trying every day
   for every bill, on small generated budgets.
 - That a normal bill never makes an essential one late, even if a search is cut short.
+- That a fallback does pay the essential bills on time after a purchase. The proof only shows that
+  the money is there. That each purchase is made on the first day that it can be, and the reason
+  that's given if it's skipped.
 - Which essential bill gets the money that's left over, and when.
 - Which payments depend on a client, which early payments save fees or lateness or pay for a
   purchase, the day that each is asked for, and which invoice to chase.

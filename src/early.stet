@@ -1,5 +1,6 @@
 // What to do if a client pays before the latest date.
 import ./budget { Day, Invoice }
+import ./cushion
 import ./plan { Plan }
 import ./planner { Schedule }
 
@@ -15,10 +16,12 @@ pub spec fn EarlyPlan.follows(self, calendar: Plan) -> Bool {
   }
 
   sooner = Invoice { ..@invoice, late: @paid_by }
-  @schedule.leaves_least_unpaid(@paid_by) and any at, invoice in invoices {
-    invoice == @invoice
-      and @schedule.plan.revises(calendar, @paid_by, invoices.with_item_at(at, sooner))
-  }
+  @schedule.leaves_least_unpaid(@paid_by)
+    and cushion.has_safe_purchases(@schedule.plan, @paid_by)
+    and any at, invoice in invoices {
+      invoice == @invoice
+        and @schedule.plan.revises(calendar, @paid_by, invoices.with_item_at(at, sooner))
+    }
 }
 
 // What one invoice would change by coming early. It's `undecided` if a search was cut short, and no

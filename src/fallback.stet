@@ -1,5 +1,6 @@
 // What to do if a client misses even the latest date.
 import ./budget { Budget, Invoice, still_expected }
+import ./cushion
 import ./funds { Payment }
 import ./money { Money }
 import ./plan { Plan }
@@ -15,7 +16,9 @@ pub spec fn Fallback.follows(self, calendar: Plan) -> Bool {
     calendar,
     @invoice.late,
     still_expected(calendar.budget.invoices, @invoice),
-  ) and @schedule.leaves_least_unpaid(@invoice.late)
+  )
+    and @schedule.leaves_least_unpaid(@invoice.late)
+    and cushion.has_safe_purchases(@schedule.plan, @invoice.late)
 }
 
 // Whether she knows what to do if this invoice is missed: it has a fallback, or the calendar

@@ -103,6 +103,8 @@ pub fn Funds.spare_on(self, day: Int) -> Money {
 
 // Cash less the floor as `day` begins.
 pub fn Funds.balance_before(self, day: Int) -> Money {
+  claim result.units == @cents_before(day)
+
   var balance = @headroom
   for arrival in @arrivals {
     if arrival.day < day { balance += arrival.amount }
@@ -113,6 +115,10 @@ pub fn Funds.balance_before(self, day: Int) -> Money {
   }
 
   balance
+}
+
+pub spec fn Funds.cents_before(self, day: Int) -> Int {
+  @headroom.units + received_by(@arrivals, day - 1) - spent_by(@payments, day - 1)
 }
 
 // Plans the payment and returns true, if there's money for it.

@@ -2,7 +2,7 @@
 // each bill gets its dates and installments.
 import ./budget { Bill, Budget, Day, Importance, Invoice }
 import ./cost { Cents, Cost, Scope, Unpaid }
-import ./cushion
+import ./cushion { has_cushion, has_safe_purchases }
 import ./funds { Payment, spendable_by, spent_by }
 import ./plan { Plan }
 import ./proofs/sums { sum_le_by_position, sum_over_keys }
@@ -36,7 +36,7 @@ pub fn schedule(budget: Budget, max_steps: Int = max_search_steps) -> Schedule {
   claim result.plan.budget == budget and result.plan.revised_on is none
   claim result.plan.horizon == budget.horizon()
   claim result.plan.payments_before(budget.today).is_empty()
-  claim result.leaves_least_unpaid(budget.today)
+  claim result.leaves_least_unpaid(budget.today) and has_safe_purchases(result.plan, budget.today)
 
   complete(Plan(budget, budget.horizon()), budget.today, max_steps)
 }
@@ -52,7 +52,7 @@ pub fn revise(
   proved require every invoice in invoices { plan.budget.today <= invoice.late < plan.horizon }
   proved require plan.has_its_past_funded_by(invoices, day)
   claim result.plan.revises(plan, day, invoices)
-  claim result.leaves_least_unpaid(day)
+  claim result.leaves_least_unpaid(day) and has_safe_purchases(result.plan, day)
 
   past = plan.carried_over(day, invoices) else ruled_out("a revision doesn't change the past")
   complete(past, day, max_steps)
@@ -77,6 +77,7 @@ fn complete(past: Plan, start: Day, max_steps: Int) -> Schedule {
   proved require every payment in past.funds.payments { payment.day < start }
   claim has_same_past(result.plan, past, start)
   claim result.leaves_least_unpaid(start)
+  claim has_safe_purchases(result.plan, start)
 
   paydays = Paydays(past, start)
   slack = Slack(paydays.days.map(day => past.funds.spare_on(day)))
@@ -136,6 +137,7 @@ fn pay_bills(
 
   claim has_same_past(result, old plan, paydays.start)
   claim pays_normal or has_same_accounts(result, old plan, :normal)
+  claim has_same_accounts(result, old plan, :optional)
 
   for at, pick in picks {
     invariant slack.left.size == paydays.days.size
@@ -338,7 +340,11 @@ fn pay_soonest(edit plan: Plan, edit slack: Slack, paydays: Paydays, bill: Size)
 // it, and that no essential bill would need if a client then missed an invoice. Returns those that
 // only that last condition stops.
 fn add_purchases(edit plan: Plan, paydays: Paydays) -> List<Size> {
-  claim has_same_past(plan, old plan, paydays.start)
+  proved require every payment in plan.funds.payments {
+    plan.budget.bills[payment.bill].importance is not :optional or payment.day < paydays.start
+  }
+
+  claim has_same_past(plan, old plan, paydays.start) and has_safe_purchases(plan, paydays.start)
 
   // A purchase changes nothing about when another bill is settled, or what it costs.
   claim every i, bill in plan.budget.bills {
@@ -352,14 +358,33 @@ fn add_purchases(edit plan: Plan, paydays: Paydays) -> List<Size> {
 
   var cushions = cushion.cushions(plan), stopped = List<Size>()
   for at in wanted {
-    bill = plan.budget.bills[at]
-    var first_day = bill.due
-    for i, invoice in plan.budget.invoices {
-      if cushions[i] < bill.amount { first_day = max(first_day, invoice.late) }
-    }
+    invariant has_same_past(plan, old plan, paydays.start)
+      and has_safe_purchases(plan, paydays.start)
+    invariant cushions.size == plan.budget.invoices.size
+      and every i, invoice in plan.budget.invoices { has_cushion(plan, invoice, cushions[i].units) }
 
+    bill = plan.budget.bills[at]
+    first_day = cushion.first_safe_day(bill, plan.budget.invoices, cushions)
+    spec before = plan
+    spec had = cushions
     if buy_soonest(edit plan, paydays, at, first_day) is some(day) {
+      proof cushion.purchase_takes_its_price(before, plan, Payment {
+        bill: at,
+        day,
+        amount: bill.amount,
+      })
+
+      prove every i, invoice in plan.budget.invoices {
+        if invoice.late > day { cushions[i] >= bill.amount and has_cushion(plan, invoice, 0) }
+      }
+
       for i, invoice in plan.budget.invoices {
+        invariant cushions.size == had.size and every j, left in cushions {
+          left.units
+            == had[j].units
+              - if j < i and plan.budget.invoices[j].late > day { bill.amount.units } else { 0 }
+        }
+
         if invoice.late > day { cushions[i] -= bill.amount }
       }
     } else if can_afford(plan, at, paydays.start) {
@@ -383,6 +408,19 @@ fn can_afford(plan: Plan, at: Size, start: Day) -> Bool {
 
 // Returns the day of the purchase, if it's made.
 fn buy_soonest(edit plan: Plan, paydays: Paydays, at: Size, first_day: Day) -> Day? {
+  claim has_same_past(plan, old plan, paydays.start)
+  claim every other, account in old plan.accounts {
+    if other != at { plan.accounts[other] == account }
+  }
+
+  claim match result {
+    some(day) => day >= max(first_day, paydays.start)
+      and plan.funds.payments
+        == old plan.funds.payments
+          + [Payment { bill: at, day, amount: plan.budget.bills[at].amount }]
+    none => plan.funds.payments == old plan.funds.payments
+  }
+
   bill = plan.budget.bills[at]
   for day in paydays.chances_from(first_day) {
     if day > bill.grace_end { break }
