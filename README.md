@@ -59,18 +59,20 @@ helps.
 - Money that's too little for any unpaid essential bill without `split` may still pay normal bills.
 
 Purchases are tried in the order listed, each on the first day that there's money for it, no bill is
-waiting to be paid late, and it's safe from the clients. It's safe if she could follow the plan until
-any one later invoice's latest date, get nothing more from that client, and still pay every open
-essential bill by the end of its grace, above the floor. Normal bills and later purchases may give
-way. A fallback's or an early plan's purchases wait in the same way, for the invoices it counts on.
+waiting to be paid late, and it's safe from the clients. It's safe if she could follow the plan
+until any one later invoice's latest date, get nothing more from that client, and still pay every
+open essential bill by the end of its grace, above the floor. Normal bills and later purchases may
+give way. A fallback's or an early plan's purchases wait in the same way, for the invoices that it
+counts on.
 
 With tight money there may be too many choices to try. That depends on the paydays as well as the
-bills: it can happen with 11 bills and a dozen invoices. The report then says so, and gives the best
-plan that it found, in which essential bills still come first. If it can't rule out a plan that
-leaves less unpaid on essential bills, it pays no normal bill, and says that too. It names each
-invoice for which such a search found no early plan. If the calendar's own search was cut short, an
-early plan that would keep the floor without its early money isn't shown, and its invoice is named
-with those. 1,000 bills and 100 invoices take about ten seconds.
+bills. It's common with 11 bills and a dozen invoices, and has been seen with 5 bills and 40
+invoices. The report then says so, and gives the best plan that it found, in which essential bills
+still come first, and near ones before the rest. If it can't rule out a plan that leaves less unpaid
+on essential bills, it pays no normal bill, and says that too. It names each invoice for which such
+a search found no early plan. If the calendar's own search was cut short, an early plan that would
+keep the floor without its early money isn't shown, and its invoice is named with those. 1,000 bills
+and 100 invoices take about ten seconds.
 
 ## What's proved
 
@@ -85,7 +87,7 @@ For the calendar, and for each fallback and early plan on the invoices that it c
   and it doesn't change when they're settled or what they cost.
 - If any one invoice that's expected after a purchase is missed, and that client pays nothing more,
   there's still money above the floor to pay each open essential bill by the end of its grace. For a
-  fallback or an early plan, these two rules are about the purchases from its day on.
+  fallback or an early plan, this rule and the last are about the purchases from its day on.
 - If a plan pays a normal bill, or isn't marked as cut short, then no other plan leaves less unpaid
   on near essential bills, or as much on those and less on all essential bills. The other plan may
   pay any bills on any days, within the rules above. For a fallback or an early plan, this is about
