@@ -7,8 +7,8 @@
 - **Should a purchase wait even if skipping it wouldn't save the essential bills?** Here it does. If
   one client's invoices pay each month's rent, nothing is bought until the last that the rent needs
   has come, not even a lamp for 5.
-- **Should rule 8 hide an early plan that only makes a purchase safe?** Here it does. Such a plan may
-  keep the floor whenever the client pays, so after a cut-short calendar its invoice is only named
+- **Should rule 8 hide an early plan that only makes a purchase safe?** Here it does. Such a plan
+  may keep the floor whenever the client pays. After a cut-short calendar, its invoice is then named
   among those for which no better plan was found.
 
 ## Rules that must always hold

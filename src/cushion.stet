@@ -118,7 +118,6 @@ fn cushion(plan: Plan, entries: [Entry], missed: Invoice) -> Money {
   var balance = plan.funds.balance_before(start), lowest = balance
   spec opening = balance.units
   for at, entry in entries {
-    invariant lowest <= balance
     invariant balance.units == opening + added_by(entries[..at], funds.last_day, missed)
     invariant if are_entries_for(entries, plan) {
       every day: Int {

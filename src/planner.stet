@@ -167,8 +167,6 @@ fn pay_bills(
     left.units + turns.sum(at => picks[at].held_in(period)) <= unspent_in(plan, paydays, period)
   } by {
     prove left.units + picks.sum(each => each.held_in(period)) <= unspent_in(plan, paydays, period)
-    prove turns.sum(at => picks[at].held_in(period))
-      == range_list(0, picks.size).sum(at => picks[at].held_in(period))
   }
 
   for turn, at in turns {
@@ -358,8 +356,6 @@ fn add_purchases(edit plan: Plan, paydays: Paydays) -> List<Size> {
 
   var cushions = cushion.cushions(plan), stopped = List<Size>()
   for at in wanted {
-    invariant has_same_past(plan, old plan, paydays.start)
-      and has_safe_purchases(plan, paydays.start)
     invariant cushions.size == plan.budget.invoices.size
       and every i, invoice in plan.budget.invoices { has_cushion(plan, invoice, cushions[i].units) }
 
@@ -374,6 +370,7 @@ fn add_purchases(edit plan: Plan, paydays: Paydays) -> List<Size> {
         amount: bill.amount,
       })
 
+      // It waited for every invoice whose cushion it would have used up.
       prove every i, invoice in plan.budget.invoices {
         if invoice.late > day { cushions[i] >= bill.amount and has_cushion(plan, invoice, 0) }
       }

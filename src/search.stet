@@ -196,7 +196,8 @@ fn first_guess(slack: Slack, bills: [Choices], max_steps: Int) -> Answer {
 }
 
 // Takes the money back from the bills that aren't near, and improves on the near ones' picks. The
-// others then get what's left.
+// others then get what's left. `known` leaves something unpaid, so every bill still has "never" as
+// its last choice.
 fn search_near_alone(slack: Slack, bills: [Choices], known: [Choice], max_steps: Int) -> Answer {
   claim result.picks.size == bills.size
 

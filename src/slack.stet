@@ -30,10 +30,6 @@ pub fn Slack.all_available(self) -> List<Money> {
 
   var available = @left
   for period in reverse 0..available.size - 1 {
-    invariant available.size == @left.size and every at, most in available {
-      any later in at..@left.size { @left[later] <= most }
-    }
-
     available[period] = min(available[period], available[period + 1])
   }
 

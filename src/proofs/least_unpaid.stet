@@ -99,16 +99,13 @@ proof fn pick_is_no_worse(other: Plan, past: Plan, paydays: Paydays, bill: Int, 
   prove last >= paydays.start by {
     prove past.funds.payments == other.funds.payments.filter(payment => payment.day < paydays.start)
     if last < paydays.start {
-      prove paid_between(other, bill, paydays.start, funds.last_day) == 0
       prove past.accounts[bill].last_paid_on is some(before) and before <= last
     }
   }
 
   settled_in = paydays.period_of(last)
   pick = choices[max(settled_in - choices[0].period, 0)]
-  prove pick.period == max(settled_in, choices[0].period) < paydays.days.size
   prove terms.total_on(max(terms.grace_end, paydays.days[pick.period])) <= terms.total_on(last)
-  prove pick.price.units <= paid_between(other, bill, paydays.start, funds.last_day)
   prove every period in pick.period..paydays.days.size {
     paid_between(other, bill, paydays.start, paydays.last_day_of(period))
       == paid_between(other, bill, paydays.start, funds.last_day)
@@ -193,6 +190,7 @@ proof fn picks_leave_no_more(
 
   claim search.left_unpaid_in(scope, picks, slack, 0) <= plan.unpaid_cents_in(scope)
 
+  // Both of the sums in `left_unpaid_in` are compared bill by bill.
   some_bills_leave_no_more(scope, plan, bills)
   sum_le_by_position(
     picks,
