@@ -10,6 +10,9 @@
 - **Should rule 8 hide an early plan that only makes a purchase safe?** Here it does. Such a plan
   may keep the floor whenever the client pays. After a cut-short calendar, its invoice is then named
   among those for which no better plan was found.
+- **Should a missed invoice get a fallback just to put off a purchase?** Here it doesn't. If the
+  calendar keeps the floor without that client, it stands, though a purchase that it makes afterward
+  may then leave an essential bill depending on a second client.
 
 ## Rules that must always hold
 1. No payment takes my cash below my floor, even if every client pays on the latest date I gave.

@@ -87,7 +87,7 @@ For the calendar, and for each fallback and early plan on the invoices that it c
   and it doesn't change when they're settled or what they cost.
 - If any one invoice that's expected after a purchase is missed, and that client pays nothing more,
   there's still money above the floor to pay each open essential bill by the end of its grace. For a
-  fallback or an early plan, this rule and the last are about the purchases from its day on.
+  fallback or an early plan, both of these rules on purchases apply from its day on.
 - If a plan pays a normal bill, or isn't marked as cut short, then no other plan leaves less unpaid
   on near essential bills, or as much on those and less on all essential bills. The other plan may
   pay any bills on any days, within the rules above. For a fallback or an early plan, this is about
