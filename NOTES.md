@@ -1,18 +1,9 @@
 # Notes
 
 ## Open questions
-- **Should a near bill also come first in how late it's paid?** Here it only comes first in what's
-  left unpaid. With 1,460 and an invoice for 1,500 next January, tomorrow's rent of 1,450 waits ten
-  months for that invoice, if that saves a fee of 10 on December's insurance of 1,455.
-- **Should a purchase wait even if skipping it wouldn't save the essential bills?** Here it does. If
-  one client's invoices pay each month's rent, nothing is bought until the last that the rent needs
-  has come, not even a lamp for 5.
-- **Should rule 8 hide an early plan that only makes a purchase safe?** Here it does. Such a plan
-  may keep the floor whenever the client pays. After a cut-short calendar, its invoice is then named
-  among those for which no better plan was found.
-- **Should a missed invoice get a fallback just to put off a purchase?** Here it doesn't. If the
-  calendar keeps the floor without that client, it stands, though a purchase that it makes afterward
-  may then leave an essential bill depending on a second client.
+- **Should a purchase leave room for repeats after `until`?** Here it doesn't, since they're left
+  out. With 1,000, no invoices and a rent of 900 due 61 days from now, a chair for 450 is bought if
+  the rent repeats, and skipped if it doesn't.
 
 ## Rules that must always hold
 1. No payment takes my cash below my floor, even if every client pays on the latest date I gave.
@@ -32,6 +23,10 @@
 9. Even if its search was cut short, no plan leaves a near essential bill short when what it spends
    on normal bills, or bills that aren't near, could have paid it. The other near essential payments
    are taken as they are, and payments made before a fallback or an early plan begins don't count.
+10. No plan pays anything on a bill's repeat while an earlier one of that line is open: not in the
+    calendar, a fallback or an early plan, even after a cut-short search. The same day will do.
+    Rules 5, 7 and 9 compare only plans that keep this rule.
+11. Every repeat that isn't left out is in the plan exactly once, on its right date.
 
 ## Other rules
 - Money that arrives on a day can be spent that day. Weekends and holidays are ordinary days.
@@ -39,6 +34,7 @@
   paid until there is money above it.
 - Importance outranks a fee: an essential bill is never made late to save a fee on a normal one,
   however large, and even if a search is cut short.
+- Being near only ranks what's left unpaid, and not how late a bill is paid.
 - A bill isn't paid before its due date. If it can't be paid then, it's paid on the first payday
   that can spare the money.
 - Fees come out of cash like the bill itself. They don't shrink when part of a bill is paid.
@@ -53,6 +49,7 @@
   whether or not they're ever paid off.
 - No purchase is made while any bill, essential or normal, is late or is going to be. If a client
   paid early, that cash could have saved the bill. Purchases are tried in the order listed.
+- A purchase waits for a client even if skipping it wouldn't save the essential bills.
 - A purchase shows `skipped: essential bills depend on a client` if nothing else stopped it when its
   turn came, even if purchases that are listed after it then took the money.
 - An optional purchase can't have `fee`, `daily` or `split`.
@@ -60,21 +57,30 @@
   passed means today, and a late date that has passed is refused.
 - A fallback begins on the missed date. A payment depends on an invoice if its fallback has paid
   less of that bill by that payment's day.
+- An invoice gets no fallback just to put off a purchase. If the calendar keeps the floor without
+  that client, it stands, though a later purchase may then leave an essential bill depending on a
+  second client.
 - Each fallback and early plan changes one thing, and assumes that other invoices come on their
   latest dates.
 - Of two plans with the same lateness, the better one makes the first purchase in the list on which
   they differ, even if it then makes fewer.
 - An early plan asks for the money by the last day that gains as much. If a search is cut short, it
   may ask sooner than that.
+- Rule 8 also hides an early plan that only makes a purchase safe. Its invoice is then named among
+  those for which no better plan was found.
 - The invoice to chase is the one whose early payment gives the best plan, in README.md's order. If
   none improves on the calendar, it's the one whose fallback leaves the most unpaid: on near
   essential bills, then on all essential bills, and then on normal ones. Failing that, it's one that
   would pay for a purchase.
 - The gains from chasing give the unpaid amount that's due within 30 days first, if it changes and
   the budget has an essential bill that isn't near.
-- Client names match whatever their case. Bills may share a name, so a monthly one is listed once
-  for each month.
+- Client names match whatever their case. Bills may share a name, and separate lines are unrelated
+  even if they do.
 - Invoices may share a name too. Where an invoice's name could also mean another, as Acme could mean
   Acme (logo), the report adds its amount and latest date.
+- After a number, `week` and `weeks` mean the same, as do `month` and `months`.
+- The limits on repeats are for all lines together. Lines that don't repeat don't count.
+- `until` may be given with no `every`, and then changes nothing. Left out, it's never after
+  9999-12-31.
 - An amount has at most two decimals, and commas only between thousands. A budget whose amounts and
   possible fees add up to more than 10^15 is refused, so that no sum can overflow.
