@@ -22,6 +22,7 @@ pub data Bill {
   daily_fee: Fee = 0,  // Charged for each day after the grace period.
   importance: Importance = :normal,
   can_split: Bool = false,
+  series: Size? = none,  // For a repeat, the position of its line's first in the list of bills.
 } where due <= grace_end
 
 pub data Budget {
@@ -30,6 +31,7 @@ pub data Budget {
   floor: Money,
   invoices: List<Invoice>,
   bills: List<Bill>,
+  repeats_until: Day? = none,  // It's none if no line repeats.
 }
 
 // "Acme (logo)" and "ACME (site)" are two invoices to the same client.

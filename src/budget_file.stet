@@ -3,7 +3,9 @@ import printf
 import time
 import unicode
 import ./budget { Amount, Bill, Budget, Day, Fee, Importance, Invoice }
+import ./funds { last_day }
 import ./money { Money }
+import ./repeats { Count, Recurrence, Unit }
 
 // `line` is none if no single line is at fault.
 pub data Mistake { line: Int?, message: Text }
@@ -14,13 +16,21 @@ type BadLine { message: Text }
 // Everything in a budget may add up to this, which leaves room for any sum that planning makes.
 const max_total: Money = 1_000_000_000_000_000
 
+const default_days_ahead = 60
+const max_bill_repeats = 1000
+const max_invoice_repeats = 100
+
+// An invoice or a bill as it's written.
+type Line<T> { number: Int, item: T, recurrence: Recurrence? }
+
 // The lines that have been read so far.
 type Draft {
   today: Day? = none,
   cash: Money? = none,
   floor: Money? = none,
-  invoices: List<Invoice> = [],
-  bills: List<Bill> = [],
+  until: Day? = none,
+  invoices: List<Line<Invoice>> = [],
+  bills: List<Line<Bill>> = [],
 }
 
 pub fn parse(text: Str) -> Budget {
@@ -28,24 +38,94 @@ pub fn parse(text: Str) -> Budget {
 
   var draft = Draft {}
   for index, line in text.trim_prefix("\u{feff}").lines() {
-    draft.add(line.trim()) catch e { fail Mistake { line: index + 1, message: e.message } }
+    draft.add(index + 1, line.trim()) catch e {
+      fail Mistake { line: index + 1, message: e.message }
+    }
   }
 
   today = draft.today else fail missing_line("today 2027-03-01")
   cash = draft.cash else fail missing_line("cash 1200")
-  if draft.invoices.first_where(invoice => invoice.late < today) is some(overdue) {
+  until = draft.until else min(today + default_days_ahead, last_day)
+  if until < today {
+    fail Mistake { line: none, message: "'until' is before 'today'" }
+  }
+
+  invoices = list_invoices(draft.invoices, until)
+  bills = list_bills(draft.bills, until)
+  if invoices.first_where(invoice => invoice.late < today) is some(overdue) {
     message = "the late date of {overdue.name} has passed: give a new one, or remove the invoice"
     fail Mistake { line: none, message }
   }
 
   floor = draft.floor else 0
-  budget = Budget { today, cash, floor, invoices: draft.invoices, bills: draft.bills }
+  repeats_until: Day? = if draft.has_repeats() { until } else { none }
+  budget = Budget { today, cash, floor, invoices, bills, repeats_until }
   if total_cents(budget) > max_total.units {
     message = "the amounts and possible fees add up to more than {money.show(max_total)}"
     fail Mistake { line: none, message }
   }
 
   budget
+}
+
+fn Draft.has_repeats(self) -> Bool {
+  @invoices.any(line => line.recurrence is not none)
+    or @bills.any(line => line.recurrence is not none)
+}
+
+// The invoices, with each line's repeats in its place.
+fn list_invoices(lines: [Line<Invoice>], until: Day) -> List<Invoice> {
+  var invoices = List<Invoice>(), repeat_count = 0
+  for line in lines {
+    written = line.item
+    recurrence = line.recurrence else {
+      invoices.push(written)
+      continue
+    }
+
+    (start, end) = recurrence.kept(written.late, until)
+    repeat_count += end - start
+    if repeat_count > max_invoice_repeats { fail too_many(max_invoice_repeats, "invoices") }
+    for number in start..end {
+      early = recurrence.moved(written.early, number)
+      invoices.push(Invoice { ..written, early, late: recurrence.moved(written.late, number) })
+    }
+  }
+
+  invoices
+}
+
+// The bills, with each line's repeats in its place.
+fn list_bills(lines: [Line<Bill>], until: Day) -> List<Bill> {
+  var bills = List<Bill>(), repeat_count = 0
+  for line in lines {
+    written = line.item
+    recurrence = line.recurrence else {
+      bills.push(written)
+      continue
+    }
+
+    (start, end) = recurrence.kept(written.due, until)
+    repeat_count += end - start
+    if repeat_count > max_bill_repeats { fail too_many(max_bill_repeats, "bills") }
+    series = bills.size
+    for number in start..end {
+      due = recurrence.moved(written.due, number)
+      grace_end = end_of_grace(due, written.grace_end - written.due) catch e {
+        fail Mistake { line: line.number, message: e.message }
+      }
+
+      bills.push(Bill { ..written, due, grace_end, series })
+    }
+  }
+
+  bills
+}
+
+fn too_many(limit: Int, kind: Str) -> Mistake {
+  message = "there are more than {limit.with_commas()} repeats of {kind}: "
+    + "give an earlier 'until', or a later 'paid through'"
+  Mistake { line: none, message }
 }
 
 fn missing_line(example: Str) -> Mistake {
@@ -68,16 +148,16 @@ fn total_cents(budget: Budget) -> i128 {
   total
 }
 
-fn Draft.add(edit self, line: Str) {
+fn Draft.add(edit self, number: Int, line: Str) {
   keyword = line.words().first() else return
   if keyword.starts_with("#") { return }
 
   rest = line.trim_prefix(keyword)
   match keyword {
-    "invoice" => @invoices.push(parse_invoice(rest))
-    "bill" => @bills.push(parse_bill(rest))
-    "today" | "cash" | "floor" => @set(keyword, rest)
-    else => fail expected("today, cash, floor, invoice or bill", keyword)
+    "invoice" => @invoices.push(parse_invoice(number, rest))
+    "bill" => @bills.push(parse_bill(number, rest))
+    "today" | "cash" | "floor" | "until" => @set(keyword, rest)
+    else => fail expected("today, cash, floor, until, invoice or bill", keyword)
   }
 }
 
@@ -85,6 +165,7 @@ fn Draft.set(edit self, keyword: Str, text: Str) {
   var words = Words.new(text)
   is_repeat = match keyword {
     "today" => replace(edit @today, words.date()) is not none
+    "until" => replace(edit @until, words.date()) is not none
     "cash" => replace(edit @cash, words.balance()) is not none
     else => replace(edit @floor, words.balance()) is not none
   }
@@ -93,19 +174,21 @@ fn Draft.set(edit self, keyword: Str, text: Str) {
   if words.next() is some(extra) { fail expected("the end of the line", extra) }
 }
 
-fn parse_invoice(text: Str) -> Invoice {
+fn parse_invoice(number: Int, text: Str) -> Line<Invoice> {
   (name, details) = split_name(text)
   if name.starts_with("(") {
     fail BadLine { message: "an invoice's name begins with its client, as in 'Acme (logo)'" }
   }
 
   var words = Words.new(details), early: Day? = none, late: Day? = none
+  var repeating = Repeating {}
   amount = words.amount()
   while words.next_keyword() is some(keyword) {
     match keyword {
       "early" => early = words.date()
       "late" => late = words.date()
-      else => fail expected("early or late", keyword)
+      "every" | "times" | "paid" => repeating.set(keyword, edit words)
+      else => fail expected("early, late, every, times or paid through", keyword)
     }
   }
 
@@ -115,13 +198,15 @@ fn parse_invoice(text: Str) -> Invoice {
     fail BadLine { message: "the early date is after the late date" }
   }
 
-  Invoice { name, amount, early: first, late: last }
+  invoice = Invoice { name, amount, early: first, late: last }
+  Line { number, item: invoice, recurrence: repeating.recurrence() }
 }
 
-fn parse_bill(text: Str) -> Bill {
+fn parse_bill(number: Int, text: Str) -> Line<Bill> {
   (name, details) = split_name(text)
   var words = Words.new(details), due_day: Day? = none, grace_days = 0, can_split = false
   var late_fee: Fee = 0, daily_fee: Fee = 0, given_importance: Importance? = none
+  var repeating = Repeating {}
   amount = words.amount()
   while words.next_keyword() is some(keyword) {
     match keyword {
@@ -130,9 +215,10 @@ fn parse_bill(text: Str) -> Bill {
       "fee" => late_fee = words.fee()
       "daily" => daily_fee = words.fee()
       "split" => can_split = true
+      "every" | "times" | "paid" => repeating.set(keyword, edit words)
       else => {
         level = Importance.from_name(keyword) else fail expected(
-          "due, grace, fee, daily, split, essential, normal or optional",
+          "due, grace, fee, daily, split, essential, normal, optional, every, times or paid through",
           keyword,
         )
         if given_importance is not none { fail BadLine { message: "a bill has one importance" } }
@@ -142,8 +228,7 @@ fn parse_bill(text: Str) -> Bill {
   }
 
   due = due_day else fail BadLine { message: "a bill needs a 'due' date" }
-  grace_end = time.Date.from_day_number(due).plus_days(grace_days)?.day_number()
-    else fail BadLine { message: "the grace period ends after the year 9999" }
+  grace_end = end_of_grace(due, grace_days)
   importance = given_importance else :normal
   if importance is :optional and (late_fee > 0 or daily_fee > 0 or can_split) {
     fail BadLine {
@@ -151,7 +236,42 @@ fn parse_bill(text: Str) -> Bill {
     }
   }
 
-  Bill { name, amount, due, grace_end, late_fee, daily_fee, importance, can_split }
+  recurrence = repeating.recurrence()
+  if importance is :optional and recurrence is not none {
+    fail BadLine { message: "an optional purchase can't repeat" }
+  }
+
+  bill = Bill { name, amount, due, grace_end, late_fee, daily_fee, importance, can_split }
+  Line { number, item: bill, recurrence }
+}
+
+fn end_of_grace(due: Day, grace_days: Int) -> Day {
+  time.Date.from_day_number(due).plus_days(grace_days)?.day_number()
+    else fail BadLine { message: "the grace period ends after the year 9999" }
+}
+
+// What a line has said so far about repeating.
+type Repeating { interval: (Count, Unit)? = none, times: Count? = none, paid_through: Day? = none }
+
+fn Repeating.set(edit self, keyword: Str, edit words: Words) {
+  match keyword {
+    "every" => @interval = words.interval()
+    "times" => @times = words.count()
+    else => {
+      _ = words.value("'through'", word => if word == "through" { true } else { none })
+      @paid_through = words.date()
+    }
+  }
+}
+
+fn Repeating.recurrence(self) -> Recurrence? {
+  if @interval is some((interval, unit)) {
+    return Recurrence { interval, unit, times: @times, paid_through: @paid_through }
+  }
+
+  if @times is not none { fail BadLine { message: "'times' needs 'every'" } }
+  if @paid_through is not none { fail BadLine { message: "'paid through' needs 'every'" } }
+  none
 }
 
 // Returns the name, made safe to print, and what follows its colon.
@@ -192,6 +312,21 @@ fn Words.date(edit self) -> Day {
 
 fn Words.days(edit self) -> Int {
   @value("a number of days", word => Int.of(try word.to_u64()))
+}
+
+fn Words.count(edit self) -> Count { @value("a count of 1 or more", parse_count) }
+
+fn parse_count(word: Str) -> Count? { Count.of(try Int.of(try word.to_u64())) }
+
+// Reads "week" or "3 months".
+fn Words.interval(edit self) -> (Count, Unit) {
+  if @items.get(@position) is some(word) and Unit.from_name(word) is some(unit) {
+    @position += 1
+    return (1, unit)
+  }
+
+  count = @value("week, month or a count of 1 or more", parse_count)
+  (count, @value("weeks or months", word => Unit.from_name(word.trim_suffix("s"))))
 }
 
 fn Words.balance(edit self) -> Money { @value("an amount such as 1,200.50", money.parse) }

@@ -57,7 +57,7 @@ test "a name can't control the terminal" {
 fn mistake_in_third_line(line: Str) -> Text { mistake_in("{start}{line}") }
 
 test mistake_in_third_line {
-  "bil A: 5"                                      => "3: expected today, cash, floor, invoice or bill, but found 'bil'"
+  "bil A: 5"                                      => "3: expected today, cash, floor, until, invoice or bill, but found 'bil'"
   "cash 5"                                        => "3: 'cash' is given twice"
   "floor 5 6"                                     => "3: expected the end of the line, but found '6'"
   "floor"                                         => "3: expected an amount such as 1,200.50, but the line ends"
@@ -71,7 +71,7 @@ test mistake_in_third_line {
   "bill A: 5 grace -1"                            => "3: expected a number of days, but found '-1'"
   "bill A: 5 essential optional"                  => "3: a bill has one importance"
   "bill A: 5 due 9999-12-31 grace 1"              => "3: the grace period ends after the year 9999"
-  "invoice A: 5 due 1970-01-02"                   => "3: expected early or late, but found 'due'"
+  "invoice A: 5 due 1970-01-02"                   => "3: expected early, late, every, times or paid through, but found 'due'"
   "invoice A: 5 early 1970-01-02"                 => "3: an invoice needs a 'late' date"
   "invoice A: 5 early 1970-01-03 late 1970-01-02" => "3: the early date is after the late date"
 }
@@ -100,7 +100,7 @@ test "amounts that could overflow are refused" {
 
 test "a misspelled word in a bill isn't ignored" {
   expect mistake_in_third_line("bill A: 5 due 1970-01-02 esential")
-    == "3: expected due, grace, fee, daily, split, essential, normal or optional, but found 'esential'"
+    == "3: expected due, grace, fee, daily, split, essential, normal, optional, every, times or paid through, but found 'esential'"
 }
 
 // Both of these would have the same client, with no name.
@@ -114,4 +114,100 @@ test "an invoice is accepted only if its client has a name" (name: Text) {
   line = "invoice {each("", "(", "\u{a0}(", "A (")}{name}: 5 late 1970-01-02"
   budget = parse("{start}{line}") catch _ { return }
   for invoice in budget.invoices { expect not unicode.trim(invoice.client()).is_empty() }
+}
+
+test "repeats take their line's place, with its amount and terms" {
+  budget = parse("""
+    {start}bill A: 1 due 1980-01-01
+    bill B: 7 times 3 grace 2 paid through 1969-12-27, fee 5 every 2 weeks split due 1969-12-27
+    bill B: 7 due 1970-03-01 every month
+    """)
+  repeat = Bill {
+    name: "B",
+    amount: 7,
+    due: 9,
+    grace_end: 11,
+    late_fee: 5,
+    can_split: true,
+    series: 1,
+  }
+
+  expect budget.bills == [
+    Bill { name: "A", amount: 1, due: 3652, grace_end: 3652 },
+    repeat,
+    Bill { ..repeat, due: 23, grace_end: 25 },
+    Bill { name: "B", amount: 7, due: 59, grace_end: 59, series: 3 },
+  ]
+}
+
+test "both of an invoice's dates move, and its late date decides whether it's left out" {
+  acme = "invoice A: 5 early 1969-12-31 late 1970-01-15 every month"
+  expect parse("{start}{acme}\nuntil 1970-04-14").invoices.map(each => (each.early, each.late))
+    == [(-1, 14), (30, 45), (58, 73)]
+  expect parse("{start}{acme} paid through 1970-02-14").invoices.map(each => each.late) == [45]
+}
+
+test "a grace period keeps its length in a short month" {
+  bills = parse("{start}bill A: 5 due 1970-01-28 grace 5 every month").bills
+  expect bills.map(bill => (bill.due, bill.grace_end)) == [(27, 32), (58, 63)]
+}
+
+test "`until` is 60 days ahead unless it's given, and only matters if a line repeats" {
+  left_out = each("bill A: 5 due", "invoice A: 5 late") + " 1971-01-01 every week"
+  expect parse("{start}{left_out}") == Budget { ..parse(start), repeats_until: 60 }
+  expect parse("until 1970-01-01\n{start}{left_out}").repeats_until == 0
+  expect parse("today 9999-12-30\ncash 0\nbill A: 5 due 9999-12-31 every week").repeats_until
+    == last_day
+
+  once = "{start}bill A: 5 due 1971-01-01\ninvoice A: 5 late 1971-01-01"
+  expect parse("{once}\nuntil 1970-01-02") == parse(once)
+}
+
+fn mistake_in_repeats(words: Str) -> Text {
+  on_bill = mistake_in_third_line("bill A: 5 due 1970-01-02 {words}")
+  expect mistake_in_third_line("invoice A: 5 late 1970-01-02 {words}") == on_bill
+  on_bill
+}
+
+test mistake_in_repeats {
+  "every 1 month"              => "no mistake"
+  "times 2"                    => "3: 'times' needs 'every'"
+  "paid through 1970-01-01"    => "3: 'paid through' needs 'every'"
+  "every week times 0"         => "3: expected a count of 1 or more, but found '0'"
+  "every week times -1"        => "3: expected a count of 1 or more, but found '-1'"
+  "every 0 weeks"              => "3: expected week, month or a count of 1 or more, but found '0'"
+  "every months"               => "3: expected week, month or a count of 1 or more, but found 'months'"
+  "every"                      => "3: expected week, month or a count of 1 or more, but the line ends"
+  "every 2 days"               => "3: expected weeks or months, but found 'days'"
+  "every week every month"     => "3: 'every' is given twice"
+  "every week paid 1970-01-01" => "3: expected 'through', but found '1970-01-01'"
+}
+
+test "other mistakes with repeats" {
+  expect mistake_in_third_line("bill A: 5 due 1971-01-01 optional every week")
+    == "3: an optional purchase can't repeat"
+  expect mistake_in("{start}until 1970-01-05\nuntil 1970-01-05") == "4: 'until' is given twice"
+  expect mistake_in("{start}until 1969-12-31") == "'until' is before 'today'"
+  expect mistake_in("{start}invoice Acme: 5 late 1969-11-20 every month paid through 1969-11-20")
+    == "the late date of Acme has passed: give a new one, or remove the invoice"
+  expect mistake_in("{start}bill A: 5 due 9999-12-24 grace 1 every week\nuntil 9999-12-31")
+    == "3: the grace period ends after the year 9999"
+  expect mistake_in("{start}bill A: 600,000,000,000,000 due 1970-01-02 every month")
+    .starts_with("the amounts and possible fees add up to more")
+}
+
+test "the limits count the repeats of all lines, but not those left out or single lines" {
+  (head, limit, message) = each(
+    ("bill A: 5 due", 1000, "there are more than 1,000 repeats of bills"),
+    ("invoice A: 5 late", 100, "there are more than 100 repeats of invoices"),
+  )
+  full = """
+    {start}until 9999-12-31
+    {head} 1970-01-01
+    {head} 1970-01-01 every week times {limit - 1}
+    {head} 0000-01-01 every month paid through 9999-11-01
+    """
+  expect mistake_in(full) == "no mistake"
+  expect mistake_in("{full}\n{head} 1970-01-01 every week {each("times 1", "")}")
+    .starts_with(message)
 }
