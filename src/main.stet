@@ -17,6 +17,8 @@ import ./report
 //   bill Rent: 1,450 due 2027-03-03 grace 5 fee 75 essential
 //   bill Tax: 1,300 due 2027-03-15 daily 2.50 split
 //   bill Chair: 450 due 2027-03-06 grace 25 optional
+//   bill Loan: 260 due 2027-01-31 every month times 12 paid through 2027-02-28
+//   until 2027-05-31
 data Options { file: cli.FileOrDash? }
 
 Options is cli.Cli { file as "FILE" }

@@ -52,6 +52,21 @@ test "a purchase waits while an essential bill depends on a client" with scenari
   expect_report(each("chair_waits", "chair_skipped", "chair_two_invoices", "chair_safe"))
 }
 
+test "repeats are planned and named, and separate lines aren't repeats" with scenarios {
+  expect_report(each("retainer", "separate_lines"))
+}
+
+test "an invoice's past repeat is refused, and so are too many repeats" with scenarios {
+  (lines, word) = each(
+    ("invoice Acme: 1,000 late 2027-01-20 every month paid through 2027-01-20", "passed"),
+    ("until 9999-12-31\nbill Studio: 200 due 2027-03-05 every week", "repeats"),
+  )
+  with_tool(() => {
+    result = run_command("", input: "today 2027-03-01\ncash 100\n{lines}\n")
+    expect result.exit_code == 1 and result.stdout == "" and result.stderr.contains(word)
+  })
+}
+
 test "each failure has its message and exit code" with scenarios {
   with_tool(() => {
     expect run_command("x")

@@ -45,6 +45,7 @@ fn summary(schedule: Schedule) -> Text {
   }
 
   text.add("This calendar holds even if every client pays on the latest date.\n")
+  if budget.repeats_until is some(until) { text.add("Repeats are planned until {date(until)}.\n") }
 
   fees = plan.cost().overall().fees
   unpaid = plan.unpaid(:essential) + plan.unpaid(:normal)
@@ -80,7 +81,7 @@ fn calendar(schedule: Schedule) -> Text {
   })
 
   for payment in plan.funds.payments.sorted_by(payment => payment.bill) {
-    name = plan.budget.bills[payment.bill].name
+    name = bill_label(plan.budget.bills[payment.bill])
     note = payment_note(schedule, payment)
     entries.push(Entry { day: payment.day, name, change: -payment.amount, note })
   }
@@ -151,6 +152,11 @@ fn reason_to_skip(schedule: Schedule, at: Size) -> Text {
   if plan.allows_purchases_on(purchase.grace_end) { "not enough money" } else { "late bills first" }
 }
 
+// How a bill is named in a table that has no Due column.
+fn bill_label(bill: Bill) -> Text {
+  if bill.series is none { bill.name } else { "{bill.name} (due {date(bill.due)})" }
+}
+
 // The invoice's name, with its amount and latest date if the name could also mean another.
 fn label(calendar: Plan, invoice: Invoice) -> Text {
   if calendar.budget.invoices.count(other => other.answers_to(invoice.name)) == 1 {
@@ -174,7 +180,7 @@ fn dependent_payments(plan: Plan, fallbacks: [Fallback]) -> Text {
 
   var rows: List<List<Text>> = [["Date", "Bill", "Amount", "Depends on"]]
   for payment in invoices_needed.keys().sorted_by(payment => (payment.day, payment.bill)) {
-    name = plan.budget.bills[payment.bill].name
+    name = bill_label(plan.budget.bills[payment.bill])
     needed = invoices_needed[payment].join(", ")
     rows.push([weekday_and_date(payment.day), name, show(payment.amount), needed])
   }
