@@ -5,6 +5,7 @@ import ./cost { Cents, Cost, Scope, Unpaid, no_cents }
 import ./money { Money }
 import ./proofs/sums { sum_le_by_position }
 import ./slack { Slack }
+import ./turns { Repeat, Turns }
 
 part proofs/search
 
@@ -18,6 +19,7 @@ pub data Choice {
   is_essential: Bool = false,
   is_near: Bool = false,           // It's only set if the bill is essential.
   can_absorb: Unpaid = Unpaid {},  // How much of `cost.unpaid_essentials` installments could pay.
+  repeat: Repeat? = none,
 }
 
 // The cents that this choice has taken by the end of a period.
@@ -118,7 +120,8 @@ pub data Answer { picks: List<Choice>, is_cheapest: Bool, least_unpaid: Unpaid =
 // The answer is never worse than giving each bill in turn its soonest choice that fits, so the
 // bills that matter most should come first, and the essential ones have to. The money that's left
 // over is counted as going to the picks that can absorb it. Normal bills are picked for a period
-// only if the essential ones are known to be left with the least unpaid.
+// only if the essential ones are known to be left with the least unpaid. A line's repeats have to
+// be listed oldest first, and none is picked for an earlier period than the one before it.
 pub fn cheapest(slack: Slack, bills: [Choices], max_steps: Int) -> Answer {
   claim result.picks.size == bills.size
   claim if every choices in bills[..essential_count(bills)] {
@@ -220,14 +223,40 @@ fn search_largest_first(
   claim result.picks.size == (old picks).size
   claim result.is_right_about(slack, bills)
 
-  order = List.filled_by(bills.size, at => at).sorted_by(at => -bills[at][0].price)
+  sizes = sizes_by_line(bills)
+  order = List.filled_by(bills.size, at => at).sorted_by(at => -sizes[at])
   best_cost = Cost { unpaid_essentials: cost_of(picks, slack).unpaid_essentials }
-  var search = Search { slack, best_cost, best: order.map(at => picks[at]), steps_left: max_steps }
+  best = order.map(at => picks[at])
+  var search = Search { slack, turns: no_turns(bills), best_cost, best, steps_left: max_steps }
   is_finished = search.explore(order.map(at => bills[at]), Cost {}, Unpaid {})
   proof order_makes_no_difference(search.best_cost.unpaid_essentials.cents(), slack, bills, order)
   for member, pick in search.best { picks[order[member]] = pick }
   least_unpaid = if is_finished { search.best_cost.unpaid_essentials } else { Unpaid {} }
   Answer { picks, is_cheapest: false, least_unpaid }
+}
+
+// Each bill's lowest price. A line's repeats all get the highest of theirs, so that a stable sort
+// keeps them in order.
+fn sizes_by_line(bills: [Choices]) -> List<Money> {
+  var largest = Map<Size, Money>()
+  for choices in bills {
+    repeat = choices[0].repeat else continue
+    edit size = largest.get_or_insert(repeat.series, 0)
+    size = max(size, choices[0].price)
+  }
+
+  bills.map(choices => {
+    if choices[0].repeat is some(repeat) { largest[repeat.series] } else { Money(choices[0].price) }
+  })
+}
+
+fn no_turns(bills: [Choices]) -> Turns {
+  var series_count: Size = 0
+  for choices in bills {
+    if choices[0].repeat is some(repeat) { series_count = max(series_count, repeat.series + 1) }
+  }
+
+  Turns(series_count)
 }
 
 fn search_from(slack: Slack, bills: [Choices], take known: List<Choice>, max_steps: Int) -> Answer {
@@ -249,12 +278,11 @@ fn brought_forward(take slack: Slack, bills: [Choices], take picks: List<Choice>
   loop {
     // What's left over isn't free for a later bill if a near one can absorb it.
     is_near_only = picks.any(pick => pick.can_absorb.near > 0)
-    var has_moved = false
+    var has_moved = false, turns = no_turns(bills)
     for at, choices in bills {
       if is_near_only and not picks[at].is_near { continue }
       slack.release(picks[at].period, picks[at].price)
-      soonest = choices[soonest_fit(slack.all_available(), choices)]
-      slack.reserve(soonest.period, soonest.price)
+      soonest = pick_soonest(edit slack, edit turns, choices)
       if soonest.period < picks[at].period { has_moved = true }
       picks[at] = soonest
     }
@@ -276,13 +304,15 @@ fn improve_in_groups(
   for pick in picks { slack.reserve(pick.period, pick.price) }
 
   contested = List.filled_by(bills.size, at => at).filter(at => bills[at].size > 1)
+  neighbors = find_neighbors(picks)
   var rng = random.new(1), steps_left = max_steps
   while steps_left > 0 {
     group = rng.sample(contested, min(group_size, contested.size)).sorted()
     for at in group { slack.release(picks[at].period, picks[at].price) }
     known = group.map(at => picks[at])
     others_absorb = total_absorbable(picks).minus(total_absorbable(known))
-    answer = improve(slack, group.map(at => bills[at]), known, others_absorb, edit steps_left)
+    freed = group.map(at => choices_between(bills[at], neighbors[at], picks, group))
+    answer = improve(slack, freed, known, others_absorb, edit steps_left)
     for member, pick in answer.picks {
       picks[group[member]] = pick
       slack.reserve(pick.period, pick.price)
@@ -293,6 +323,40 @@ fn improve_in_groups(
   }
 
   picks
+}
+
+// The positions of the repeats just before and after a bill in its line.
+type Neighbors { older: Size? = none, newer: Size? = none }
+
+fn find_neighbors(picks: [Choice]) -> List<Neighbors> {
+  var neighbors = List.filled(picks.size, Neighbors {}), last_seen = Map<Size, Size>()
+  for at, pick in picks {
+    if pick.repeat is some(repeat) and last_seen.put(repeat.series, at) is some(older) {
+      neighbors[at].older = older
+      neighbors[older].newer = at
+    }
+  }
+
+  neighbors
+}
+
+// The choices that keep a bill in turn with its neighbors outside the group.
+fn choices_between(
+  choices: Choices,
+  neighbors: Neighbors,
+  picks: [Choice],
+  group: [Int],
+) -> Choices {
+  var kept = choices
+  if neighbors.older is some(older) and not group.has(older) {
+    kept.retain(choice => choice.period >= picks[older].period)
+  }
+
+  if neighbors.newer is some(newer) and not group.has(newer) {
+    kept.retain(choice => choice.period <= picks[newer].period)
+  }
+
+  kept
 }
 
 // It only helps to put a bill off past a period in which money could run short.
@@ -321,25 +385,32 @@ fn without_needless_delays(slack: Slack, bills: [Choices]) -> List<Choices> {
 }
 
 // `available` has the most that can be paid in each period.
-fn soonest_fit(available: [Money], choices: [Choice]) -> Size {
-  claim result < choices.size
-  claim every choice in choices[..result] {
-    choice.period < available.size and choice.price > available[choice.period]
+fn soonest_fit(available: [Money], turns: Turns, choices: [Choice]) -> Size? {
+  claim if result is some(at) { at < choices.size }
+  claim every choice in choices[..result else choices.size] {
+    choice.period < turns.first_period(choices[0].repeat)
+      or (choice.period < available.size and choice.price > available[choice.period])
   }
 
-  choices.find_where(
-    choice => choice.period >= available.size or choice.price <= available[choice.period]
-  ) else panic("a bill's last choice always fits")
+  first_period = turns.first_period(choices[0].repeat)
+  choices.find_where(choice => {
+    (choice.period >= available.size or choice.price <= available[choice.period])
+      and choice.period >= first_period
+  })
+}
+
+fn pick_soonest(edit slack: Slack, edit turns: Turns, choices: [Choice]) -> Choice {
+  at = soonest_fit(slack.all_available(), turns, choices)
+    else panic("a bill's last choice always fits")
+  pick = choices[at]
+  slack.reserve(pick.period, pick.price)
+  _ = turns.record(pick.repeat, pick.period)
+  pick
 }
 
 fn first_fit(take slack: Slack, bills: [Choices]) -> List<Choice> {
-  var picks = List<Choice>()
-  for choices in bills {
-    pick = choices[soonest_fit(slack.all_available(), choices)]
-    slack.reserve(pick.period, pick.price)
-    picks.push(pick)
-  }
-
+  var picks = List<Choice>(), turns = no_turns(bills)
+  for choices in bills { picks.push(pick_soonest(edit slack, edit turns, choices)) }
   picks
 }
 
@@ -391,7 +462,7 @@ fn improve(
   claim if others_absorb == Unpaid {} { result.is_right_about(slack, bills) }
 
   best_cost = cost_of(known, slack, others_absorb)
-  var search = Search { slack, best_cost, best: known, steps_left }
+  var search = Search { slack, turns: no_turns(bills), best_cost, best: known, steps_left }
   is_cheapest = search.explore(bills, Cost {}, others_absorb)
   steps_left = search.steps_left
   least_unpaid = if is_cheapest { search.best_cost.unpaid_essentials } else { Unpaid {} }
@@ -400,6 +471,7 @@ fn improve(
 
 type Search {
   slack: Slack,  // What's left after `picks`.
+  turns: Turns,
   picks: List<Choice> = [],
   best: List<Choice>,
   best_cost: Cost,
@@ -417,7 +489,7 @@ fn Search.explore(edit self, undecided: [Choices], cost: Cost, can_absorb: Unpai
     must_leave(@best_cost.beyond(cost), @slack, undecided, can_absorb.cents())
   }
 
-  bound = @lower_bound(undecided, cost, can_absorb)
+  bound = @lower_bound(undecided, cost, can_absorb) else return true
   if bound >= @best_cost { return true }
   if undecided.is_empty() {
     @best = @picks
@@ -434,8 +506,10 @@ fn Search.explore(edit self, undecided: [Choices], cost: Cost, can_absorb: Unpai
       }
     }
 
+    if choice.period < @turns.first_period(choice.repeat) { continue }
     if not @slack.fits(choice.period, choice.price) { continue }
     @slack.reserve(choice.period, choice.price)
+    previous_turn = @turns.record(choice.repeat, choice.period)
     @picks.push(choice)
     is_finished =
       @explore(undecided[1..], cost.plus(choice.cost), can_absorb.plus(choice.can_absorb))
@@ -448,6 +522,7 @@ fn Search.explore(edit self, undecided: [Choices], cost: Cost, can_absorb: Unpai
       can_absorb.cents(),
     )
     _ = @picks.pop()
+    @turns.take_back(choice.repeat, previous_turn)
     @slack.release(choice.period, choice.price)
     if not is_finished { return false }
   }
@@ -457,14 +532,15 @@ fn Search.explore(edit self, undecided: [Choices], cost: Cost, can_absorb: Unpai
 
 // The total cost if each undecided bill could have all of the remaining money to itself. But if the
 // essential ones need more than there is between them, at least the difference is left unpaid, so
-// what's left over may be negative. The same goes for the near ones alone.
-fn Search.lower_bound(edit self, undecided: [Choices], cost: Cost, can_absorb: Unpaid) -> Cost {
+// what's left over may be negative. The same goes for the near ones alone. It's none if a repeat
+// has no choice left that fits between its neighbors.
+fn Search.lower_bound(edit self, undecided: [Choices], cost: Cost, can_absorb: Unpaid) -> Cost? {
   claim @slack == old @slack
     and @picks == old @picks
     and @best == old @best
     and @best_cost == old @best_cost
-  claim if are_in_order(undecided, @slack) {
-    must_leave(result.beyond(cost), @slack, undecided, can_absorb.cents())
+  claim if are_in_order(undecided, @slack) and result is some(bound) {
+    must_leave(bound.beyond(cost), @slack, undecided, can_absorb.cents())
   }
 
   available = @slack.all_available()
@@ -491,7 +567,7 @@ fn Search.lower_bound(edit self, undecided: [Choices], cost: Cost, can_absorb: U
       }
     }
 
-    at = soonest_fit(available, choices)
+    at = try soonest_fit(available, @turns, choices)
     proof soonest_leaves_least(@slack, undecided, done, at)
     bound = bound.plus(choices[at].cost)
     absorbable = absorbable.plus(choices[at].can_absorb)

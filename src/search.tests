@@ -113,3 +113,53 @@ test "a tie between essential bills is decided by the normal ones" {
   answer = cheapest(Slack([10, 16]), [sooner, later, normal], 1000)
   expect answer.is_cheapest and answer.picks.map(pick => pick.period) == [2, 1, 0]
 }
+
+// Each sample is a line, whose repeats are due one period after another, or in the same one.
+fn repeats_of(samples: [Sample], count: Int) -> List<Choices> {
+  var bills = List<Choices>()
+  for series, sample in samples {
+    for rank in 0..count {
+      later = Sample {
+        ..sample,
+        period: min(sample.period + rank / 2 + rank % 2 * (series % 2), 2),
+      }
+
+      bills.push(later.choices(3)
+        .map(choice => Choice { ..choice, repeat: Repeat { series, rank } }))
+    }
+  }
+
+  bills
+}
+
+fn is_oldest_first(picks: [Choice]) -> Bool {
+  picks
+    .chunks_by(pick => pick.repeat?.series)
+    .all(line => line.map(pick => pick.period).is_sorted())
+}
+
+test "with repeats, the search agrees with trying every combination that's oldest first" (
+  incomes: [Digit; 3],
+  samples: Samples,
+) {
+  totals = [1, 2, 3].map(count => Money(2 * incomes[..count].sum()))
+  count = each(2, 3)
+  bills = repeats_of(samples.first_items(6 / count), count)
+  answer = cheapest(Slack(totals), bills, 1_000_000)
+  allowed = every_combination(bills)
+    .filter(picks => is_affordable(totals, picks) and is_oldest_first(picks))
+  expect answer.is_cheapest and allowed.has(answer.picks)
+  expect allowed.all(picks => total_cost(picks) >= total_cost(answer.picks))
+}
+
+test "with any number of steps, repeats are picked oldest first" (
+  incomes: [Digit; 3],
+  samples: Samples,
+  steps: u8,
+) {
+  totals = [1, 2, 3].map(count => Money(8 * incomes[..count].sum()))
+  bills = repeats_of(samples, 5)
+  picks = cheapest(Slack(totals), bills, 20 * Int(steps)).picks
+  expect is_affordable(totals, picks) and is_oldest_first(picks)
+  expect total_cost(picks) <= total_cost(first_fit(Slack(totals), bills))
+}
