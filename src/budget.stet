@@ -52,6 +52,12 @@ pub fn Invoice.answers_to(self, name: Str) -> Bool {
   unicode.name_key(@name) == key or @client_key() == key
 }
 
+// Whether this is an earlier repeat of the other bill's line. A line's repeats have the same grace,
+// so their grace periods end in the order that they're due.
+pub fn Bill.comes_before(self, other: Bill) -> Bool {
+  @series is not none and @series == other.series and @grace_end < other.grace_end
+}
+
 pub const near_days = 30
 
 // Whether the bill is overdue or due soon. Its grace period doesn't count.

@@ -56,6 +56,10 @@ test "repeats are planned and named, and separate lines aren't repeats" with sce
   expect_report(each("retainer", "separate_lines"))
 }
 
+test "a bill's repeats are paid oldest first" with scenarios {
+  expect_report(each("oldest_first", "oldest_split", "oldest_too_large", "weekly"))
+}
+
 test "an invoice's past repeat is refused, and so are too many repeats" with scenarios {
   (lines, word) = each(
     ("invoice Acme: 1,000 late 2027-01-20 every month paid through 2027-01-20", "passed"),

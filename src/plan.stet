@@ -80,6 +80,19 @@ pub type Plan {
     }
   }
 
+  // Nothing is paid on a repeat until every earlier repeat of its line is settled.
+  claim every payment in @funds.payments {
+    is_in_turn(@budget.bills, @accounts, @budget.bills[payment.bill], payment.day)
+  }
+
+spec fn is_in_turn(bills: [Bill], accounts: [Account], bill: Bill, day: Int) -> Bool {
+  accounts.size == bills.size and every i, earlier in bills {
+    if earlier.comes_before(bill) {
+      accounts[i].unpaid == 0 and accounts[i].last_paid_on is some(last) and last <= day
+    }
+  }
+}
+
 fn is_past(payment: Payment, revised_on: Int?) -> Bool {
   claim result == (revised_on is some(day) and payment.day < day)
 
@@ -272,6 +285,7 @@ pub fn Plan.pays_normal_bills_from(self, day: Int) -> Bool {
 // Whether every essential bill that's left unpaid is out of reach, even with the money that this
 // plan leaves idle or spends on other kinds of bill. Payments before a revision can't be undone.
 // A near bill has to be out of reach even with what's spent on essential bills that aren't near.
+// A repeat is out of reach until the earlier ones are settled.
 pub fn Plan.puts_essentials_first(self) -> Bool { @puts_first(:near) and @puts_first(:all) }
 
 fn Plan.puts_first(self, scope: Scope) -> Bool {
@@ -289,16 +303,22 @@ fn Plan.puts_first(self, scope: Scope) -> Bool {
   // Fees never fall, so the best chances are the first day and the days on which money arrives.
   start: Int = @revised_on else @budget.today
   days = [start] + @funds.arrivals.map(arrival => Int(arrival.day)).filter(day => day > start)
-  for day in days {
-    spare = within_reach.spare_on(day)
-    for at, bill in @budget.bills {
-      if not scope.has(bill, @budget.today) or @accounts[at].unpaid == 0 { continue }
-      least_payment = if bill.can_split { Money.units(1) } else { @owed_on(at, day) }
-      if spare >= least_payment { return false }
+  spares = days.map(day => within_reach.spare_on(day))
+  for at, bill in @budget.bills {
+    if not scope.has(bill, @budget.today) or @accounts[at].unpaid == 0 { continue }
+    turn = @turn_begins(at) else continue
+    if turn > start and @could_pay(at, turn, within_reach.spare_on(turn)) { return false }
+    for chance, day in days {
+      if day >= turn and @could_pay(at, day, spares[chance]) { return false }
     }
   }
 
   true
+}
+
+// Whether `spare` is enough for any payment on an open bill.
+fn Plan.could_pay(self, bill: Size, day: Int, spare: Money) -> Bool {
+  if @budget.bills[bill].can_split { spare > 0 } else { spare >= @owed_on(bill, day) }
 }
 
 pub fn Plan.cost(self) -> Cost {
@@ -360,11 +380,30 @@ pub fn Plan.allows_purchases_on(self, day: Day) -> Bool {
   true
 }
 
+// The first day, from today on, by which every earlier repeat of the bill's line is settled. It's
+// none while one of them is open.
+pub fn Plan.turn_begins(self, bill: Size) -> Day? {
+  claim every day: Int {
+    (result is some(first) and first <= day)
+      == (day >= @budget.today and is_in_turn(@budget.bills, @accounts, @budget.bills[bill], day))
+  }
+
+  terms = @budget.bills[bill]
+  var first = @budget.today
+  if terms.series is none { return first }
+  for at, earlier in @budget.bills {
+    if earlier.comes_before(terms) { first = max(first, try @accounts[at].settled_on()) }
+  }
+
+  first
+}
+
 // Whether the payment would keep every rule.
 pub spec fn Plan.allows(self, payment: Payment) -> Bool {
   bill = @budget.bills.get(payment.bill) else return false
   may_follow(@funds.payments, payment, bill, @horizon)
     and @funds.has_room_for(payment.amount.units, payment.day)
+    and is_in_turn(@budget.bills, @accounts, bill, payment.day)
     and (bill.importance is not :optional
       or is_past(payment, @revised_on)
       or no_bill_waits(@budget.bills, @accounts, payment.day))
@@ -388,6 +427,7 @@ pub fn Plan.try_pay(edit self, payment: Payment) -> Bool {
   is_new_purchase = bill.importance is :optional and not is_past(payment, @revised_on)
   if is_new_purchase and not @allows_purchases_on(payment.day) { return false }
   if account.last_paid_on is some(last) and payment.day < last { return false }
+  if not (@turn_begins(payment.bill) is some(turn) and turn <= payment.day) { return false }
 
   owed = @owed_on(payment.bill, payment.day)
   if payment.amount > owed { return false }

@@ -70,3 +70,15 @@ test "the check that essential bills come first agrees with the model, on any pa
       != model_shortchanges_essentials(budget, revision.funds.payments, day)
   }
 }
+
+test "nothing is paid on a repeat until the earlier ones are settled, and the same day will do" {
+  first = Bill { name: "Tax", amount: 10, due: 1, grace_end: 1, can_split: true, series: 0 }
+  second = Bill { ..first, due: 8, grace_end: 8 }
+  var plan = plan_for([first, second, Bill { ..second, series: each(none, 2) }])
+  expect plan.try_pay(Payment { bill: 2, day: 8, amount: 10 })
+  expect plan.try_pay(Payment { bill: 0, day: 1, amount: 9.99 })
+  expect not plan.try_pay(Payment { bill: 1, day: 9, amount: 0.01 })
+  expect plan.try_pay(Payment { bill: 0, day: 9, amount: 0.01 })
+  expect not plan.try_pay(Payment { bill: 1, day: 8, amount: 10 })
+  expect plan.try_pay(Payment { bill: 1, day: 9, amount: 10 })
+}

@@ -8,6 +8,7 @@ import ./plan { Plan }
 import ./proofs/sums { sum_le_by_position, sum_over_keys }
 import ./search { Choice, Choices }
 import ./slack { Slack }
+import ./turns { Repeat }
 import ./unreachable { ruled_out }
 
 part proofs/payments, proofs/least_unpaid
@@ -241,7 +242,7 @@ fn Paydays.chances_from(self, wanted: Day) -> List<Day> {
 }
 
 // The bills that still have to be paid. Essential ones come first, and then those that are dearest
-// to put off for their size.
+// to put off for their size. So a line's repeats are in date order.
 fn open_bills(plan: Plan) -> List<Size> {
   claim every j, bill in result {
     bill < plan.accounts.size
@@ -275,12 +276,14 @@ fn choices_for(plan: Plan, paydays: Paydays, bill: Size) -> Choices {
   today = plan.budget.today
   is_essential = terms.importance is :essential
   is_near = is_essential and terms.is_near(today)
+  repeat = terms.series.map(series => Repeat { series, rank: terms.grace_end })
   var choices = paydays.chances_from(terms.grace_end).map(day => Choice {
     period: paydays.period_of(day),
     price: plan.owed_on(bill, day),
     cost: Cost.of(terms, day, today, plan.horizon),
     is_essential,
     is_near,
+    repeat,
   })
 
   cost = Cost.of(terms, none, today, plan.horizon, account.paid)
@@ -291,13 +294,15 @@ fn choices_for(plan: Plan, paydays: Paydays, bill: Size) -> Choices {
     is_essential,
     is_near,
     can_absorb: if terms.can_split { cost.unpaid_essentials } else { Unpaid {} },
+    repeat,
   })
 
   choices
 }
 
 // Pays the bill on its due date or as soon after as it can. Until then, a bill that can be split
-// gets whatever no other bill needs.
+// gets whatever no other bill needs. A repeat waits for the earlier ones, which have had their
+// turn.
 fn pay_soonest(edit plan: Plan, edit slack: Slack, paydays: Paydays, bill: Size) {
   proved require paydays.suits(plan) and is_backed(slack, plan, paydays)
   proved require is_open(plan, bill, paydays.start)
@@ -308,6 +313,7 @@ fn pay_soonest(edit plan: Plan, edit slack: Slack, paydays: Paydays, bill: Size)
 
   claim is_in_step(slack, plan, old slack, old plan, paydays)
 
+  first_day = plan.turn_begins(bill) else return
   can_split = plan.budget.bills[bill].can_split
   chances = paydays.chances_from(plan.budget.bills[bill].due)
   for at, day in chances {
@@ -319,6 +325,7 @@ fn pay_soonest(edit plan: Plan, edit slack: Slack, paydays: Paydays, bill: Size)
     invariant is_in_step(slack, plan, old slack, old plan, paydays)
     invariant every later in chances[at..] { is_open(plan, bill, later) }
 
+    if day < first_day { continue }
     period = paydays.period_of(day)
     owed = plan.owed_on(bill, day)
     amount = min(owed, slack.available(period))

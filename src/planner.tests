@@ -384,3 +384,13 @@ test "however soon the search is cut short, listing normal bills costs the essen
       == essential_cost(schedule(essentials, max_steps).plan)
   }
 }
+
+test "a repeat waits for an older one, even if that leaves money idle and costs a fee" {
+  rent = "bill Rent: 100 due 1969-12-28 fee 10 essential every week times 2"
+  expect planned(["cash 100", acme, rent]) == "Rent 110.00 @20, Rent 110.00 @20"
+}
+
+test "what's left over goes to the oldest repeat that's open" {
+  expect planned(["cash 250", "bill Tax: 100 due @1 essential split every week"])
+    == "Tax 100.00 @1, Tax 100.00 @8, Tax 50.00 @15"
+}
