@@ -1,7 +1,7 @@
 import ./budget { Invoice }
 import ./budget_file
 import ./samples {
-  budget_of, model_cost, model_least_cost, model_purchases, risky_budget, short_budget,
+  Kind, budget_of, model_cost, model_least_cost, model_purchases, risky_budget, with_repeats,
 }
 
 fn chase_for(lines: [Str]) -> Text {
@@ -73,9 +73,9 @@ test "an invoice may be worth chasing only for a purchase, or not at all" {
 test "when money runs out, the model agrees on which early payments help, and which helps most" (
   seed: u64,
 ) {
-  has_far_bills = each(false, true)
+  kind = each(Kind.all)
   for offset in 0..6 {
-    budget = short_budget(seed +% u64(offset), 3, has_far_bills)
+    budget = kind.budget(seed +% u64(offset), 3)
     advice = advise(budget)
     calendar = advice.schedule.plan
     var gains = List<List<Int>>()
@@ -152,8 +152,10 @@ fn expect_model_purchases(schedule: Schedule, start: Int) {
 }
 
 test "every plan makes each purchase on the first day that meets all the conditions" (seed: u64) {
+  has_repeats = each(false, true)
   for offset in 0..30 {
-    advice = advise(risky_budget(seed +% u64(offset)))
+    budget = risky_budget(seed +% u64(offset))
+    advice = advise(if has_repeats { with_repeats(seed +% u64(offset), budget) } else { budget })
     expect_model_purchases(advice.schedule, 0)
     for fallback in advice.fallbacks {
       expect_model_purchases(fallback.schedule, fallback.invoice.late)

@@ -1,6 +1,6 @@
 import ./budget { Budget }
 import ./samples {
-  budget_of, keeps_the_floor, model_cost, model_least_cost, payments_of, risky_budget,
+  Kind, budget_of, keeps_the_floor, model_cost, model_least_cost, payments_of, risky_budget,
   shopping_budget, short_budget, small_budget,
 }
 
@@ -87,9 +87,9 @@ test "an invoice is undecided if its search is cut short before it finds a gain"
 }
 
 test "however soon the search is cut short, an invoice that would help is mentioned" (seed: u64) {
-  has_far_bills = each(false, true)
+  kind = each(Kind.all)
   for offset, max_steps in [0, 0, 0, 0, 5, 20] {
-    budget = short_budget(seed +% u64(offset), 4, has_far_bills)
+    budget = kind.budget(seed +% u64(offset), 4)
     schedule = planner.schedule(budget)
     calendar = schedule.plan
     found = early_plans(schedule, max_steps)

@@ -1,5 +1,6 @@
 import ./samples {
   budget_of, keeps_the_floor, model_settled_on, payments_of, risky_budget, small_budget,
+  with_repeats,
 }
 
 fn fallbacks_for(lines: [Str]) -> Text {
@@ -77,8 +78,10 @@ test "following the calendar and its fallback keeps the floor when a client stop
 }
 
 test "after any purchase, a fallback has no essential bill that's late" (seed: u64) {
+  has_repeats = each(false, true)
   for offset in 0..30 {
-    budget = risky_budget(seed +% u64(offset))
+    var budget = risky_budget(seed +% u64(offset))
+    if has_repeats { budget = with_repeats(seed +% u64(offset), budget) }
     calendar = planner.schedule(budget, max_steps: [0, planner.max_search_steps][offset % 2]).plan
     for fallback in fallbacks(calendar) {
       payments = fallback.schedule.plan.funds.payments

@@ -1,5 +1,5 @@
 import random
-import ./samples { last_day, model_shortchanges_essentials, short_budget }
+import ./samples { Kind, last_day, model_shortchanges_essentials, short_budget }
 
 // There's 100 to spend at first, and 500 more from day 20.
 fn plan_for(bills: List<Bill>) -> Plan {
@@ -56,7 +56,7 @@ test "the check that essential bills come first agrees with the model, on any pa
   seed: u64,
 ) {
   var rng = random.new(seed)
-  budget = short_budget(seed, 4, has_far_bills: each(false, true))
+  budget = each(Kind.all).budget(seed, 4)
   var plan = Plan(budget, budget.horizon())
   for _ in 0..20 {
     (bill, day) = (rng.below(4), rng.below(plan.horizon))

@@ -1,8 +1,9 @@
 import ./budget { Amount }
 import ./budget_file
 import ./samples {
-  budget_of, keeps_the_floor, last_day, model_cost, model_least_cost, model_settled_on,
-  model_shortchanges_essentials, payments_of, short_budget, small_budget,
+  Kind, budget_of, keeps_the_floor, last_day, model_cost, model_is_in_turn, model_least_cost,
+  model_settled_on, model_shortchanges_essentials, payments_of, short_budget, small_budget,
+  with_repeats, model_is_oldest_first,
 }
 
 fn planned(lines: [Str]) -> Text { payments_of(schedule(budget_of(lines)).plan) }
@@ -115,6 +116,12 @@ fn sample_budgets(seed: u64) -> List<Budget> {
   List.filled_by(10, offset => small_budget(seed +% u64(offset)))
     + List.filled_by(6, offset => short_budget(seed +% u64(offset), 4))
     + List.filled_by(6, offset => short_budget(seed +% u64(offset), 4, has_far_bills: true))
+    + List.filled_by(
+      6,
+      offset => with_repeats(seed +% u64(offset), small_budget(seed +% u64(offset))),
+    )
+    + List.filled_by(6, offset => Kind.repeating.budget(seed +% u64(offset), 4))
+    + List.filled_by(6, offset => Kind.far_repeating.budget(seed +% u64(offset), 4))
 }
 
 test "a plan keeps the floor, and costs the least of any that does" (seed: u64) {
@@ -203,9 +210,9 @@ test "a revision costs the least of any plan with the same past" (seed: u64) {
 test "however soon the search is cut short, no bill has money that one of a higher rank could use" (
   seed: u64,
 ) {
-  has_far_bills = each(false, true)
+  kind = each(Kind.all)
   for offset, max_steps in [0, 0, 0, 10, 50, 200, 1000, 5000] {
-    budget = short_budget(seed +% u64(offset), 6 + 3 * offset, has_far_bills)
+    budget = kind.budget(seed +% u64(offset), 6 + 3 * offset)
     plan = schedule(budget, max_steps).plan
     expect not model_shortchanges_essentials(budget, plan.funds.payments, 0)
 
@@ -268,9 +275,9 @@ fn expect_essentials_first(result: Schedule, made: [Payment], start: Int) {
 test "however soon the search is cut short, a normal bill is paid only if no plan leaves less unpaid" (
   seed: u64,
 ) {
-  has_far_bills = each(false, true)
+  kind = each(Kind.all)
   for offset, max_steps in [0, 0, 0, 0, 0, 0, 4, 8, 16, 32] {
-    budget = short_budget(seed +% u64(offset), 4, has_far_bills)
+    budget = kind.budget(seed +% u64(offset), 4)
     calendar = schedule(budget, max_steps)
     expect_essentials_first(calendar, [], 0)
 
@@ -284,9 +291,9 @@ test "however soon the search is cut short, a normal bill is paid only if no pla
 test "only the first bill that's never paid off gets installments, and no cent could go sooner" (
   seed: u64,
 ) {
-  has_far_bills = each(false, true)
+  kind = each(Kind.all)
   for offset, max_steps in [0, 50, 5000, 5000] {
-    budget = short_budget(seed +% u64(offset), 8, has_far_bills)
+    budget = kind.budget(seed +% u64(offset), 8)
     payments = schedule(budget, max_steps).plan.funds.payments
     unsettled = List.filled_by(8, at => at).filter(at => {
       bill = budget.bills[at]
@@ -301,7 +308,9 @@ test "only the first bill that's never paid off gets installments, and no cent c
       expect budget.bills[payment.bill].importance is :essential
       if not unsettled.has(payment.bill) { continue }
       expect payment.bill == first and payment.day >= due
-      if payment.day == due { continue }
+      if payment.day == due or not model_is_in_turn(budget, payments, first, payment.day - 1) {
+        continue
+      }
 
       var sooner = payments + [Payment { bill: first, day: payment.day - 1, amount: 0.01 }]
       _ = sooner.remove(at)
@@ -369,10 +378,10 @@ fn essential_cost(plan: Plan) -> List<Int> {
 test "however soon the search is cut short, listing normal bills costs the essential ones nothing" (
   seed: u64,
 ) {
-  has_far_bills = each(false, true)
+  kind = each(Kind.all)
   for offset, max_steps in [0, 20, 100, 300, 1000, 3000] {
     // The last invoice gives both budgets the same horizon. If it's large, every bill gets paid.
-    var budget = short_budget(seed +% u64(offset), 8 + 3 * offset, has_far_bills)
+    var budget = kind.budget(seed +% u64(offset), 8 + 3 * offset)
     amount: Amount = if (seed +% u64(offset)) % 3 == 0 { 0.01 } else { 100 }
     budget.invoices.push(Invoice { name: "Last", amount, early: last_day, late: last_day })
     essentials = Budget {
@@ -393,4 +402,22 @@ test "a repeat waits for an older one, even if that leaves money idle and costs 
 test "what's left over goes to the oldest repeat that's open" {
   expect planned(["cash 250", "bill Tax: 100 due @1 essential split every week"])
     == "Tax 100.00 @1, Tax 100.00 @8, Tax 50.00 @15"
+}
+
+test "however soon the search is cut short, every plan pays repeats oldest first" (seed: u64) {
+  kind = each(Kind.repeating, Kind.far_repeating)
+  for offset, max_steps in [0, 0, 10, 50, 200, 1000, 5000, 20_000] {
+    budget = kind.budget(seed +% u64(offset), 6 + 3 * offset)
+    calendar = schedule(budget, max_steps).plan
+    expect model_is_oldest_first(budget, calendar.funds.payments)
+
+    day = min(offset % 6, calendar.horizon - 1)
+    missed = budget.invoices.filter(invoice => invoice.late != day)
+    sooner =
+      budget.invoices.map(invoice => Invoice { ..invoice, early: -1, late: min(invoice.late, day) })
+    for invoices in [missed, sooner] {
+      revision = revise(calendar, day, invoices, max_steps).plan
+      expect model_is_oldest_first(budget, revision.funds.payments)
+    }
+  }
 }

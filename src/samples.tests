@@ -137,6 +137,42 @@ fn seen_from(today: Day, budget: Budget) -> Budget {
   Budget { ..budget, today, invoices, bills }
 }
 
+// The budget with most of its bills replaced by repeats of the one before, a day or two apart.
+pub fn with_repeats(seed: u64, take budget: Budget) -> Budget {
+  var rng = random.new(~seed)
+  for at in 1..budget.bills.size {
+    older = copy budget.bills[at - 1]
+    gap = rng.between(1, 2)
+    if older.importance is :optional or older.grace_end + gap > last_day or rng.chance(0.25) {
+      continue
+    }
+
+    series = older.series else at - 1
+    budget.bills[at - 1].series = series
+    budget.bills[at] = Bill {
+      ..older,
+      due: older.due + gap,
+      grace_end: older.grace_end + gap,
+      series,
+    }
+  }
+
+  budget
+}
+
+// A short budget of one kind, for tests that try each.
+pub table Kind  | has_far_bills: Bool | has_repeats: Bool {
+  plain         | false               | false
+  far           | true                | false
+  repeating     | false               | true
+  far_repeating | true                | true
+}
+
+pub fn Kind.budget(self, seed: u64, count: Int) -> Budget {
+  budget = short_budget(seed, count, @has_far_bills)
+  if @has_repeats { with_repeats(seed, budget) } else { budget }
+}
+
 // Whether no payment goes below the floor when each client pays on the latest date.
 pub fn keeps_the_floor(budget: Budget, payments: [Payment]) -> Bool {
   var cash = budget.cash
@@ -180,6 +216,24 @@ fn model_paid(payments: [Payment], bill: Int) -> Money {
   payments.filter(payment => payment.bill == bill).sum(payment => payment.amount)
 }
 
+// Whether the payments settle every earlier repeat of the bill's line by `day`.
+pub fn model_is_in_turn(budget: Budget, payments: [Payment], bill: Int, day: Int) -> Bool {
+  terms = budget.bills[bill]
+  if terms.series is none { return true }
+  for at, other in budget.bills {
+    if other.series != terms.series or other.due >= terms.due { continue }
+    if not (model_settled_on(budget, payments, at) is some(settled) and settled <= day) {
+      return false
+    }
+  }
+
+  true
+}
+
+pub fn model_is_oldest_first(budget: Budget, payments: [Payment]) -> Bool {
+  payments.all(payment => model_is_in_turn(budget, payments, payment.bill, payment.day))
+}
+
 fn model_is_near(budget: Budget, bill: Int) -> Bool { budget.bills[bill].due - budget.today <= 30 }
 
 // The cents left unpaid on near essential bills, and on all of them. Then fees, unpaid bills, late
@@ -209,7 +263,8 @@ pub fn model_cost(budget: Budget, payments: [Payment], horizon: Int) -> List<Int
 }
 
 // The least cost of any way to settle each bill on some day from `start` on, or never, after the
-// payments that were `made`. What's left over may go toward a bill that can be split.
+// payments that were `made`. What's left over may go toward a bill that can be split. Repeats
+// are paid oldest first.
 pub fn model_least_cost(budget: Budget, made: [Payment], start: Int, horizon: Int) -> List<Int> {
   var ways: List<List<Payment>> = [copy made]
   for at, bill in budget.bills {
@@ -217,6 +272,7 @@ pub fn model_least_cost(budget: Budget, made: [Payment], start: Int, horizon: In
     paid = model_paid(made, at)
     for way in copy ways {
       for day in start..horizon {
+        if not model_is_in_turn(budget, way, at, day) { continue }
         longer =
           way + [Payment { bill: at, day, amount: bill.amount + model_fees(bill, day) - paid }]
         if keeps_the_floor(budget, longer) { ways.push(longer) }
@@ -233,7 +289,7 @@ pub fn model_least_cost(budget: Budget, made: [Payment], start: Int, horizon: In
         - budget.floor
         + budget.invoices.sum(invoice => invoice.amount)
         - way.sum(payment => payment.amount)
-      if left_over > 0 {
+      if left_over > 0 and model_is_in_turn(budget, way, at, horizon - 1) {
         ways.push(way + [Payment { bill: at, day: horizon - 1, amount: min(left_over, owed) }])
       }
     }
@@ -257,6 +313,7 @@ pub fn model_shortchanges_essentials(budget: Budget, payments: [Payment], start:
     }
 
     for day in start..=last_day {
+      if not model_is_in_turn(budget, kept, at, day) { continue }
       owed = bill.amount + model_fees(bill, day) - model_paid(kept, at)
       amount = if bill.can_split { Money.units(1) } else { owed }
       if keeps_the_floor(budget, kept + [Payment { bill: at, day, amount }]) { return true }
