@@ -1,6 +1,7 @@
 #!/usr/bin/env python3
 # Runs the built program on generated budgets, up to far more than a freelancer has, and checks the
 # rules on what it prints: the calendar, and each fallback and early plan as she would follow it.
+import calendar as months
 import datetime
 import os
 import random
@@ -8,15 +9,17 @@ import re
 import subprocess
 from collections import defaultdict, namedtuple
 from concurrent.futures import ThreadPoolExecutor
-from itertools import accumulate
+from itertools import accumulate, count, takewhile
 
 TODAY = datetime.date(2027, 3, 1)
 FLOOR = 30_000
 NEVER = float("inf")
 DAYS_EARLY = 20
 Invoice = namedtuple("Invoice", "amount late")
-Bill = namedtuple("Bill", "amount due grace fee daily importance can_split")
-Budget = namedtuple("Budget", "cash invoices bills horizon")
+
+# `after` names the repeat just before this one. `lines` is the text of a budget that has repeats.
+Bill = namedtuple("Bill", "amount due grace fee daily importance can_split after", defaults=[None])
+Budget = namedtuple("Budget", "cash invoices bills horizon lines", defaults=[None])
 
 
 def date(day):
@@ -58,9 +61,12 @@ def with_invoices(rng, bills, invoice_count, days, income, jobs=1):
             Invoice(rng.randint(share // 2, share * 5 // 4), rng.randint(0, days + 25))
         for at in range(invoice_count)
     }
+    return Budget(FLOOR + share, invoices, bills, horizon_of(invoices, bills))
+
+
+def horizon_of(invoices, bills):
     ends = [bill.due + bill.grace for bill in bills.values() if bill.importance != "optional"]
-    horizon = max(ends + [invoice.late for invoice in invoices.values()]) + 1
-    return Budget(FLOOR + share, invoices, bills, horizon)
+    return max(ends + [invoice.late for invoice in invoices.values()]) + 1
 
 
 # The same bills every month. So many are alike that the search is often cut short.
@@ -83,18 +89,61 @@ def monthly_budget(seed, months, invoice_count, income):
     return with_invoices(rng, bills, invoice_count, 30 * months, income)
 
 
+def months_after(day, month_count):
+    first = date(day)
+    year, month = divmod(first.year * 12 + first.month - 1 + month_count, 12)
+    last = months.monthrange(year, month + 1)[1]
+    return (datetime.date(year, month + 1, min(first.day, last)) - TODAY).days
+
+
+# Bills that repeat every `unit`, apart from purchases, and clients who pay every few weeks. Each
+# repeat has the name that the report gives it.
+def repeating_budget(seed, line_count, unit, clients, weeks, until, income=100, split_chance=0.3):
+    rng = random.Random(seed)
+    bills, invoices, lines = {}, {}, [f"until {date(until)}"]
+    for at in range(line_count):
+        bill = random_bill(rng, 6 if unit == "week" else 30, split_chance)
+        if bill.importance == "optional":
+            bills[f"B{at}"] = bill
+            lines.append(bill_line(f"B{at}", bill))
+            continue
+        lines.append(f"{bill_line(f'B{at}', bill)} every {unit}")
+        dues = (bill.due + 7 * n if unit == "week" else months_after(bill.due, n) for n in count())
+        after = None
+        for due in takewhile(lambda day: day <= until, dues):
+            name = f"B{at} (due {date(due)})"
+            bills[name], after = bill._replace(due=due, after=after), name
+
+    total = sum(bill.amount for bill in bills.values())
+    share = total * income // 100 * 7 * weeks // (until + 1) // clients
+    for at in range(clients):
+        amount, first = rng.randint(share // 2, share * 5 // 4), rng.randrange(7 * weeks)
+        lines.append(f"{invoice_line(f'C{at}', amount, first)} every {weeks} weeks")
+        for late in range(first, until + 1, 7 * weeks):
+            shown = f"{amount // 100:,}.{amount % 100:02}"
+            invoices[f"C{at} ({shown} due {date(late)})"] = Invoice(amount, late)
+    return Budget(FLOOR + share, invoices, bills, horizon_of(invoices, bills), lines)
+
+
+def invoice_line(name, amount, late):
+    return f"invoice {name}: {money(amount)} early {date(late - DAYS_EARLY)} late {date(late)}"
+
+
+def bill_line(name, bill):
+    return (
+        f"bill {name}: {money(bill.amount)} due {date(bill.due)} grace {bill.grace}"
+        f" fee {money(bill.fee)} daily {money(bill.daily)} {bill.importance}"
+        + " split" * bill.can_split
+    )
+
+
 def budget_text(budget):
-    lines = [f"today {TODAY}", f"cash {money(budget.cash)}", f"floor {money(FLOOR)}"]
-    for name, (amount, late) in budget.invoices.items():
-        early = date(late - DAYS_EARLY)
-        lines.append(f"invoice {name}: {money(amount)} early {early} late {date(late)}")
-    for name, bill in budget.bills.items():
-        lines.append(
-            f"bill {name}: {money(bill.amount)} due {date(bill.due)} grace {bill.grace}"
-            f" fee {money(bill.fee)} daily {money(bill.daily)} {bill.importance}"
-            + " split" * bill.can_split
-        )
-    return "\n".join(lines)
+    lines = budget.lines or (
+        [invoice_line(name, *invoice) for name, invoice in budget.invoices.items()]
+        + [bill_line(name, bill) for name, bill in budget.bills.items()]
+    )
+    start = [f"today {TODAY}", f"cash {money(budget.cash)}", f"floor {money(FLOOR)}"]
+    return "\n".join(start + lines)
 
 
 # The rules. A plan maps each bill's name to its payments, as (day, amount), in order.
@@ -119,6 +168,11 @@ def paid_by(payments, day=NEVER):
 def settled_on(bill, payments):
     last = payments[-1][0] if payments else NEVER
     return last if payments and paid_by(payments) == bill.amount + fees_on(bill, last) else NEVER
+
+
+# The first day on which a repeat may be paid, since the one before it is settled.
+def turn_begins(budget, plan, bill):
+    return settled_on(budget.bills[bill.after], plan[bill.after]) if bill.after else 0
 
 
 # The bill's fees, and what's left unpaid.
@@ -169,11 +223,12 @@ def headroom_for(budget, plan, start, names):
 # None of the named bills is left unpaid if it could have had the money that they don't take.
 def check_come_first(budget, plan, start, names):
     unpaid = [budget.bills[name] for name in names if account(budget, name, plan[name])[1] > 0]
+    unpaid = [(bill, turn_begins(budget, plan, bill)) for bill in unpaid]
     spare, balances = NEVER, headroom_for(budget, plan, start, names)
     for day in reversed(range(start, len(balances))):
         spare = min(spare, balances[day])
-        for bill in unpaid:
-            assert spare < (1 if bill.can_split else bill.amount + fees_on(bill, day))
+        for bill, turn in unpaid:
+            assert day < turn or spare < (1 if bill.can_split else bill.amount + fees_on(bill, day))
 
 
 # The budget once an invoice is missed, and nothing more is expected from its client.
@@ -205,6 +260,7 @@ def check_rules(budget, plan, start):
         parts, settled = plan[name], settled_on(bill, plan[name])
         days = [day for day, _ in parts]
         assert days == sorted(days) and all(day >= bill.due and part > 0 for day, part in parts)
+        assert all(day >= turn_begins(budget, plan, bill) for day in days)
         assert bill.can_split or len(parts) == (settled != NEVER)
         assert (account(budget, name, parts)[1] > 0) == (settled == NEVER)
         if bill.importance == "optional":
@@ -228,7 +284,8 @@ def check_rules(budget, plan, start):
         spare, settled = NEVER, settled_on(bill, plan[name])
         if bill.importance != "essential" or settled == NEVER:
             continue
-        for day in reversed(range(max(start, bill.due + bill.grace), settled)):
+        first = max(start, bill.due + bill.grace, turn_begins(budget, plan, bill))
+        for day in reversed(range(first, settled)):
             spare = min(spare, balances[day] + paid_by(plan[name], day))
             assert spare < bill.amount + fees_on(bill, day)
 
@@ -262,11 +319,17 @@ def table(report, heading):
     return [re.split(" {2,}", line.strip()) for line in section(report, heading).splitlines()[1:]]
 
 
+# The key of the bill that has this name in a table with a Due column.
+def bill_key(budget, name, due):
+    return name if name in budget.bills else f"{name} (due {due})"
+
+
 def read_calendar(budget, report):
     cash, plan, received = budget.cash, {name: [] for name in budget.bills}, {}
     for when, name, amount, balance, *_ in table(report, "CALENDAR")[1:]:
-        if name in budget.invoices:
-            received[name] = (cents(amount), day_of(when))
+        if name not in budget.bills:
+            key = name if name in budget.invoices else f"{name} ({amount} due {when[-10:]})"
+            received[key] = (cents(amount), day_of(when))
             cash += cents(amount)
         else:
             plan[name].append((day_of(when), cents(amount)))
@@ -274,7 +337,7 @@ def read_calendar(budget, report):
         assert cash == cents(balance) and cash >= FLOOR
     assert received == budget.invoices
 
-    rows = table(report, "BILLS")
+    rows = [[bill_key(budget, row[0], row[2]), *row[1:]] for row in table(report, "BILLS")]
     assert [row[0] for row in rows] == list(budget.bills)
     for name, _, _, amount, fees, paid, unpaid, status in rows:
         assert cents(amount) == budget.bills[name].amount and cents(paid) == paid_by(plan[name])
@@ -296,11 +359,12 @@ def follow_changes(budget, calendar, start, text):
     edges += [header.index(title) + len(title) for title in ["Instead of", "Pay", "Fees"]]
     rows = []
     for line in lines:
-        name, _, old, new, fees, status = [
+        name, due, old, new, fees, status = [
             line[left:right].strip() for left, right in zip(edges, edges[1:] + [None])
         ]
         if name:
-            rows.append((name.removesuffix(" (essential)"), [], [], fees, status))
+            key = bill_key(budget, name.removesuffix(" (essential)"), due)
+            rows.append((key, [], [], fees, status))
         rows[-1][1].extend(read_payment(old))
         rows[-1][2].extend(read_payment(new))
 
@@ -419,6 +483,9 @@ for seed in range(15):
 budgets = [
     random_budget(0, bill_count=1000, invoice_count=100, days=365),
     random_budget(0, bill_count=1000, invoice_count=100, days=365, income=20, split_chance=0),
+    # These have as many repeats as are allowed.
+    repeating_budget(0, 22, "week", clients=4, weeks=2, until=349),
+    repeating_budget(1, 21, "week", clients=4, weeks=2, until=349, income=40, split_chance=0),
 ]
 for seed in range(30):
     budgets += [
@@ -428,6 +495,11 @@ for seed in range(30):
         random_budget(seed, 60, invoice_count=5, days=60, income=15, split_chance=seed % 2 * 0.3),
     ]
 for seed in range(10):
+    budgets += [
+        repeating_budget(seed, 10, "month", clients=3, weeks=4, until=91),
+        repeating_budget(seed, 12, "month", 2, 4, until=365, income=30, split_chance=seed % 2 * 0.3),
+        repeating_budget(seed, 8, "week", clients=2, weeks=3, until=60, income=70),
+    ]
     budgets.append(monthly_budget(seed, months=6 + seed % 2 * 6, invoice_count=8, income=100))
 
 with ThreadPoolExecutor(3) as pool:
