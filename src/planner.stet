@@ -276,7 +276,7 @@ fn choices_for(plan: Plan, paydays: Paydays, bill: Size) -> Choices {
   today = plan.budget.today
   is_essential = terms.importance is :essential
   is_near = is_essential and terms.is_near(today)
-  repeat = terms.series.map(series => Repeat { series, rank: terms.grace_end })
+  repeat = terms.series.map(series => Repeat { series: u32(series), rank: i32(terms.grace_end) })
   var choices = paydays.chances_from(terms.grace_end).map(day => Choice {
     period: paydays.period_of(day),
     price: plan.owed_on(bill, day),

@@ -388,15 +388,22 @@ fn without_needless_delays(slack: Slack, bills: [Choices]) -> List<Choices> {
 fn soonest_fit(available: [Money], turns: Turns, choices: [Choice]) -> Size? {
   claim if result is some(at) { at < choices.size }
   claim every choice in choices[..result else choices.size] {
-    choice.period < turns.first_period(choices[0].repeat)
+    choice.period < turns.first_period(choice.repeat)
       or (choice.period < available.size and choice.price > available[choice.period])
   }
 
-  first_period = turns.first_period(choices[0].repeat)
-  choices.find_where(choice => {
-    (choice.period >= available.size or choice.price <= available[choice.period])
-      and choice.period >= first_period
-  })
+  // This is the search's busiest loop, so budgets without repeats get their own.
+  if turns.by_series.is_empty() {
+    return choices.find_where(choice => choice.is_within(available))
+  }
+
+  choices.find_where(
+    choice => choice.is_within(available) and choice.period >= turns.first_period(choice.repeat)
+  )
+}
+
+fn Choice.is_within(self, available: [Money]) -> Bool {
+  @period >= available.size or @price <= available[@period]
 }
 
 fn pick_soonest(edit slack: Slack, edit turns: Turns, choices: [Choice]) -> Choice {
@@ -506,8 +513,8 @@ fn Search.explore(edit self, undecided: [Choices], cost: Cost, can_absorb: Unpai
       }
     }
 
-    if choice.period < @turns.first_period(choice.repeat) { continue }
     if not @slack.fits(choice.period, choice.price) { continue }
+    if choice.period < @turns.first_period(choice.repeat) { continue }
     @slack.reserve(choice.period, choice.price)
     previous_turn = @turns.record(choice.repeat, choice.period)
     @picks.push(choice)

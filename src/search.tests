@@ -124,8 +124,10 @@ fn repeats_of(samples: [Sample], count: Int) -> List<Choices> {
         period: min(sample.period + rank / 2 + rank % 2 * (series % 2), 2),
       }
 
-      bills.push(later.choices(3)
-        .map(choice => Choice { ..choice, repeat: Repeat { series, rank } }))
+      bills.push(later.choices(3).map(choice => Choice {
+        ..choice,
+        repeat: Repeat { series: u32(series), rank: i32(rank) },
+      }))
     }
   }
 

@@ -1,11 +1,12 @@
 // A worksheet that keeps a search to "oldest first". A line's repeats are picked in date order, and
 // none is settled in an earlier period than the one before it.
 
-// Which line a bill repeats. Of a line's repeats, the older has the lower `rank`.
-pub data Repeat { series: Size, rank: Int }
+// Which line a bill repeats. Of a line's repeats, the older has the lower `rank`. The numbers
+// are narrow because every choice of every search holds one, and a search is slower for their size.
+pub data Repeat { series: u32, rank: i32 }
 
 // The repeat of a line that was picked last, and its period.
-pub data Turn { rank: Int = 0, period: Size = 0 }
+pub data Turn { rank: i32 = 0, period: Size = 0 }
 
 pub data Turns { by_series: List<Turn> }
 
