@@ -84,6 +84,11 @@ pub type Plan {
   claim every payment in @funds.payments {
     is_in_turn(@budget.bills, @accounts, @budget.bills[payment.bill], payment.day)
   }
+  claim every j, later in @funds.payments {
+    every i in 0..j {
+      not @budget.bills[later.bill].comes_before(@budget.bills[@funds.payments[i].bill])
+    }
+  }
 
 spec fn is_in_turn(bills: [Bill], accounts: [Account], bill: Bill, day: Int) -> Bool {
   accounts.size == bills.size and every i, earlier in bills {
@@ -380,12 +385,15 @@ pub fn Plan.allows_purchases_on(self, day: Day) -> Bool {
   true
 }
 
+pub spec fn Plan.is_turn_of(self, bill: Int, day: Int) -> Bool {
+  @budget.bills.get(bill) is some(terms) and is_in_turn(@budget.bills, @accounts, terms, day)
+}
+
 // The first day, from today on, by which every earlier repeat of the bill's line is settled. It's
 // none while one of them is open.
 pub fn Plan.turn_begins(self, bill: Size) -> Day? {
   claim every day: Int {
-    (result is some(first) and first <= day)
-      == (day >= @budget.today and is_in_turn(@budget.bills, @accounts, @budget.bills[bill], day))
+    (result is some(first) and first <= day) == (day >= @budget.today and @is_turn_of(bill, day))
   }
 
   terms = @budget.bills[bill]
@@ -403,7 +411,7 @@ pub spec fn Plan.allows(self, payment: Payment) -> Bool {
   bill = @budget.bills.get(payment.bill) else return false
   may_follow(@funds.payments, payment, bill, @horizon)
     and @funds.has_room_for(payment.amount.units, payment.day)
-    and is_in_turn(@budget.bills, @accounts, bill, payment.day)
+    and @is_turn_of(payment.bill, payment.day)
     and (bill.importance is not :optional
       or is_past(payment, @revised_on)
       or no_bill_waits(@budget.bills, @accounts, payment.day))

@@ -95,6 +95,7 @@ fn complete(past: Plan, start: Day, max_steps: Int) -> Schedule {
     }
 
     prove every at, bill in open[..count] { are_choices_for(choices[at], past, paydays, bill) }
+    repeats_begin_in_order(past, paydays, open[..count], choices[..count])
     no_plan_beats_the_search(least, past, paydays, slack, open[..count], choices[..count])
   }
 
@@ -323,6 +324,7 @@ fn pay_soonest(edit plan: Plan, edit slack: Slack, paydays: Paydays, bill: Size)
     }
 
     invariant is_in_step(slack, plan, old slack, old plan, paydays)
+    invariant plan.is_turn_of(bill, first_day)
     invariant every later in chances[at..] { is_open(plan, bill, later) }
 
     if day < first_day { continue }

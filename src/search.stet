@@ -27,6 +27,22 @@ pub spec fn Choice.held_in(self, period: Int) -> Int {
   if @period <= period { @price.units } else { 0 }
 }
 
+// Whether this is for an earlier repeat of the same line.
+pub spec fn Choice.comes_before(self, other: Choice) -> Bool {
+  @repeat is some(mine)
+    and other.repeat is some(theirs)
+    and mine.series == theirs.series
+    and mine.rank < theirs.rank
+}
+
+pub spec fn keeps_turns(picks: [Choice]) -> Bool {
+  every older in picks {
+    every newer in picks {
+      if older.comes_before(newer) { older.period <= newer.period }
+    }
+  }
+}
+
 // A bill's choices: one for each period from the last in which it's on time, and then "never".
 // Neither the price nor the cost may fall from one period to the next.
 pub type Choices = List<Choice>
@@ -38,12 +54,22 @@ pub spec fn is_full_range(choices: [Choice], periods: Int) -> Bool {
     and every at, choice in choices { choice.period == periods + 1 - choices.size + at }
 }
 
-// The part of it that still holds when some choices are left out.
+// Whether each bill has its full range, and no repeat's begins before an earlier repeat's does.
+pub spec fn are_full_ranges(bills: [Choices], periods: Int) -> Bool {
+  (every choices in bills { is_full_range(choices, periods) }) and every older in bills {
+    every newer in bills {
+      if older[0].comes_before(newer[0]) { older[0].period <= newer[0].period }
+    }
+  }
+}
+
+// The part of a full range that still holds when some choices are left out.
 pub spec fn is_in_order(choices: [Choice], periods: Int) -> Bool {
   every j, later in choices {
     later.is_essential
       and later.period <= periods
       and later.is_near == choices[0].is_near
+      and later.repeat == choices[0].repeat
       and later.has_its_amounts_right(later.period == periods)
       and every i in 0..j {
         choices[i].period < later.period and choices[i].demand(:all) <= later.demand(:all)
@@ -70,10 +96,11 @@ pub spec fn Choice.demand(self, scope: Scope) -> Int {
   @price.units + @cost.unpaid_essentials.cents().within(scope)
 }
 
-// Whether `picks` has one of each bill's choices, and there's money for them all.
+// Whether `picks` has one of each bill's choices, oldest first, and there's money for them all.
 pub spec fn is_possible(picks: [Choice], slack: Slack, bills: [Choices]) -> Bool {
   picks.size == bills.size
     and (every at, pick in picks { bills[at].has(pick) })
+    and keeps_turns(picks)
     and every period, left in slack.left { picks.sum(pick => pick.held_in(period)) <= left.units }
 }
 
@@ -95,15 +122,15 @@ pub spec fn left_unpaid_in(scope: Scope, picks: [Choice], slack: Slack, absorbab
 }
 
 // Whether there's no way to leave less than `cents` unpaid.
-pub spec fn must_leave(cents: Cents, slack: Slack, bills: [Choices], absorbable: Cents) -> Bool {
+pub spec fn must_leave(cents: Cents, slack: Slack, bills: [Choices]) -> Bool {
   every picks: List<Choice> {
-    if is_possible(picks, slack, bills) { left_unpaid(picks, slack, absorbable).is_at_least(cents) }
+    if is_possible(picks, slack, bills) { left_unpaid(picks, slack, no_cents()).is_at_least(cents) }
   }
 }
 
 // The same for a whole search, which gives 0 if it knows nothing.
 pub spec fn is_least(cents: Cents, slack: Slack, bills: [Choices]) -> Bool {
-  cents == no_cents() or must_leave(cents, slack, bills, no_cents())
+  cents == no_cents() or must_leave(cents, slack, bills)
 }
 
 // How many of the first bills are essential.
@@ -124,9 +151,7 @@ pub data Answer { picks: List<Choice>, is_cheapest: Bool, least_unpaid: Unpaid =
 // be listed oldest first, and none is picked for an earlier period than the one before it.
 pub fn cheapest(slack: Slack, bills: [Choices], max_steps: Int) -> Answer {
   claim result.picks.size == bills.size
-  claim if every choices in bills[..essential_count(bills)] {
-    is_full_range(choices, slack.left.size)
-  } {
+  claim if are_full_ranges(bills[..essential_count(bills)], slack.left.size) {
     is_least(result.least_unpaid.cents(), slack, bills[..essential_count(bills)])
   }
 
@@ -155,7 +180,7 @@ pub fn cheapest(slack: Slack, bills: [Choices], max_steps: Int) -> Answer {
 
 fn search_essentials(slack: Slack, bills: [Choices], max_steps: Int) -> Answer {
   claim result.picks.size == bills.size
-  claim if every choices in bills { is_full_range(choices, slack.left.size) } {
+  claim if are_full_ranges(bills, slack.left.size) {
     is_least(result.least_unpaid.cents(), slack, bills)
   }
 
@@ -251,6 +276,8 @@ fn sizes_by_line(bills: [Choices]) -> List<Money> {
 }
 
 fn no_turns(bills: [Choices]) -> Turns {
+  claim every repeat: Repeat? { result.first_period(repeat) == 0 }
+
   var series_count: Size = 0
   for choices in bills {
     if choices[0].repeat is some(repeat) { series_count = max(series_count, repeat.series + 1) }
@@ -490,10 +517,10 @@ type Search {
 fn Search.explore(edit self, undecided: [Choices], cost: Cost, can_absorb: Unpaid) -> Bool {
   claim @picks == old @picks
   claim if @picks.size + undecided.size == (old @best).size { @best.size == (old @best).size }
-  claim @slack.left == old @slack.left
+  claim @slack.left == old @slack.left and @turns == old @turns
   claim @best_cost.unpaid_essentials <= old @best_cost.unpaid_essentials
   claim if result and are_in_order(undecided, @slack) {
-    must_leave(@best_cost.beyond(cost), @slack, undecided, can_absorb.cents())
+    rest_must_leave(@best_cost.beyond(cost), @slack, @turns, undecided, can_absorb.cents())
   }
 
   bound = @lower_bound(undecided, cost, can_absorb) else return true
@@ -506,10 +533,17 @@ fn Search.explore(edit self, undecided: [Choices], cost: Cost, can_absorb: Unpai
 
   if @steps_left <= 0 { return false }
   for at, choice in undecided[0] {
-    invariant @slack.left == old @slack.left
+    invariant @slack.left == old @slack.left and @turns == old @turns
     invariant if are_in_order(undecided, @slack) {
       every tried in undecided[0][..at] {
-        must_leave_after(tried, @best_cost.beyond(cost), old @slack, undecided, can_absorb.cents())
+        must_leave_after(
+          tried,
+          @best_cost.beyond(cost),
+          old @slack,
+          old @turns,
+          undecided,
+          can_absorb.cents(),
+        )
       }
     }
 
@@ -525,6 +559,8 @@ fn Search.explore(edit self, undecided: [Choices], cost: Cost, can_absorb: Unpai
       @best_cost.beyond(cost),
       old @slack,
       @slack,
+      old @turns,
+      @turns,
       undecided,
       can_absorb.cents(),
     )
@@ -543,11 +579,16 @@ fn Search.explore(edit self, undecided: [Choices], cost: Cost, can_absorb: Unpai
 // has no choice left that fits between its neighbors.
 fn Search.lower_bound(edit self, undecided: [Choices], cost: Cost, can_absorb: Unpaid) -> Cost? {
   claim @slack == old @slack
+    and @turns == old @turns
     and @picks == old @picks
     and @best == old @best
     and @best_cost == old @best_cost
   claim if are_in_order(undecided, @slack) and result is some(bound) {
-    must_leave(bound.beyond(cost), @slack, undecided, can_absorb.cents())
+    rest_must_leave(bound.beyond(cost), @slack, @turns, undecided, can_absorb.cents())
+  }
+
+  claim every picks: List<Choice> {
+    if result is none { not can_follow(picks, @slack, @turns, undecided) }
   }
 
   available = @slack.all_available()
@@ -555,7 +596,7 @@ fn Search.lower_bound(edit self, undecided: [Choices], cost: Cost, can_absorb: U
   var left_for_near = @slack.left_over(), left_for_all = left_for_near
   for done, choices in undecided {
     invariant every picks: List<Choice> {
-      if are_in_order(undecided, @slack) and is_possible(picks, @slack, undecided) {
+      if are_in_order(undecided, @slack) and can_follow(picks, @slack, @turns, undecided) {
         added = bound.beyond(cost)
         absorbed = absorbable.cents().minus(can_absorb.cents())
         money = @slack.left[@slack.left.size - 1].units
@@ -575,7 +616,7 @@ fn Search.lower_bound(edit self, undecided: [Choices], cost: Cost, can_absorb: U
     }
 
     at = try soonest_fit(available, @turns, choices)
-    proof soonest_leaves_least(@slack, undecided, done, at)
+    proof soonest_leaves_least(@slack, @turns, undecided, done, at)
     bound = bound.plus(choices[at].cost)
     absorbable = absorbable.plus(choices[at].can_absorb)
     if choices[at].is_near { left_for_near -= choices[at].price }

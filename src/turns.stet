@@ -12,6 +12,8 @@ pub data Turns { by_series: List<Turn> }
 
 // No repeat has been picked yet.
 pub fn Turns.new(series_count: Size) -> Turns {
+  claim every repeat: Repeat? { result.first_period(repeat) == 0 }
+
   Turns { by_series: List.filled(series_count, Turn {}) }
 }
 

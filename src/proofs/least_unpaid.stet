@@ -17,6 +17,11 @@ spec fn are_choices_for(choices: [Choice], plan: Plan, paydays: Paydays, bill: I
   terms.importance is :essential
     and search.is_full_range(choices, periods)
     and choices[0].period == paydays.period_of(max(terms.grace_end, paydays.start))
+    and (if choices[0].repeat is some(repeat) {
+      terms.series == Int(repeat.series) and terms.grace_end == repeat.rank
+    } else {
+      terms.series is none
+    })
     and choices[0].is_near == terms.is_near(plan.budget.today)
     and every choice in choices {
       if choice.period < periods {
@@ -27,6 +32,13 @@ spec fn are_choices_for(choices: [Choice], plan: Plan, paydays: Paydays, bill: I
           and choice.out_of_reach(:all) == if terms.can_split { 0 } else { account.unpaid.units }
       }
     }
+}
+
+proof fn repeats_begin_in_order(plan: Plan, paydays: Paydays, bills: [Size], choices: [Choices]) {
+  require choices.size == bills.size
+    and every at, bill in bills { are_choices_for(choices[at], plan, paydays, bill) }
+
+  claim search.are_full_ranges(choices, paydays.days.size)
 }
 
 // The cents of a payment, if it's made from `first` to `last`.
@@ -112,6 +124,39 @@ proof fn pick_is_no_worse(other: Plan, past: Plan, paydays: Paydays, bill: Int, 
   } by {
     prove last <= paydays.last_day_of(period)
   }
+}
+
+// Every plan settles repeats oldest first, so its picks are in turn.
+proof fn picks_keep_turns(
+  other: Plan,
+  past: Plan,
+  paydays: Paydays,
+  older: Int,
+  newer: Int,
+  older_choices: [Choice],
+  newer_choices: [Choice],
+) {
+  require continues(other, past, paydays.start)
+  require are_choices_for(older_choices, past, paydays, older)
+    and are_choices_for(newer_choices, past, paydays, newer)
+
+  claim if pick_of(other, older, older_choices, paydays) is some(first)
+      and pick_of(other, newer, newer_choices, paydays) is some(second)
+      and first.comes_before(second) {
+    first.period <= second.period
+  }
+
+  first = pick_of(other, older, older_choices, paydays) else return
+  second = pick_of(other, newer, newer_choices, paydays) else return
+  if not first.comes_before(second) or other.accounts[newer].unpaid > 0 { return }
+  prove other.budget.bills[older].comes_before(other.budget.bills[newer])
+  last = other.accounts[newer].last_paid_on else return
+  prove other.is_turn_of(newer, last)
+  prove other.accounts[older].unpaid == 0
+  before = other.accounts[older].last_paid_on else return
+  prove before <= last
+  prove older_choices[0].period <= newer_choices[0].period
+  prove paydays.period_of(max(before, paydays.start)) <= paydays.period_of(max(last, paydays.start))
 }
 
 // By the end of a period, the plan has paid these bills no more than was unspent.
@@ -249,6 +294,17 @@ proof fn no_plan_beats_the_search(
       bills_share_the_money(other, past, paydays, bills, period)
     }
 
+    prove every i in 0..bills.size {
+      every j in 0..bills.size {
+        if picks[i].comes_before(picks[j]) { picks[i].period <= picks[j].period }
+      }
+    } by {
+      pick_is_no_worse(other, past, paydays, bills[i], choices[i])
+      pick_is_no_worse(other, past, paydays, bills[j], choices[j])
+      picks_keep_turns(other, past, paydays, bills[i], bills[j], choices[i], choices[j])
+    }
+
+    prove search.keeps_turns(picks)
     prove search.is_possible(picks, slack, choices)
 
     bills_share_the_money(other, past, paydays, bills, paydays.days.size - 1)

@@ -71,6 +71,7 @@ proof fn slack_leaves_room(
 proof fn open_bill_accepts(plan: Plan, payment: Payment) {
   require is_open(plan, payment.bill, payment.day) and payment.day < plan.horizon
   require plan.funds.has_room_for(payment.amount.units, payment.day)
+  require plan.is_turn_of(payment.bill, payment.day)
 
   spec terms = plan.budget.bills[payment.bill]
   spec owed = terms.total_on(payment.day) - plan.accounts[payment.bill].paid.units

@@ -20,6 +20,14 @@ proof fn past_payment_is_allowed(calendar: Plan, revision: Plan, at: Size, day: 
   repeated = revision.funds.payments
   prove paid_toward(repeated, payment.bill) == paid_toward(payments[..at], payment.bill)
   prove may_follow(repeated, payment, calendar.budget.bills[payment.bill], calendar.horizon)
+  prove every older, bill in calendar.budget.bills {
+    if bill.comes_before(calendar.budget.bills[payment.bill]) {
+      revision.accounts[older].settled_on() is some(last) and last <= payment.day
+    }
+  } by {
+    older_repeat_is_settled(calendar, revision, at, day, older)
+  }
+
   if not calendar.has_its_past_funded_by(revision.budget.invoices, day) { return }
 
   prove every later: Day {
@@ -41,4 +49,30 @@ proof fn past_payment_is_allowed(calendar: Plan, revision: Plan, at: Size, day: 
     prove funds.received_by(revision.funds.arrivals, last)
       <= funds.received_by(revision.funds.arrivals, later)
   }
+}
+
+// All the payments on an earlier repeat have been repeated by then, so it's settled again.
+proof fn older_repeat_is_settled(calendar: Plan, revision: Plan, at: Size, day: Int, older: Size) {
+  require at < calendar.funds.payments.size and calendar.funds.payments[at].day < day
+  require revision.budget.bills == calendar.budget.bills and older < calendar.budget.bills.size
+  require revision.funds.payments == calendar.funds.payments[..at].filter(each => each.day < day)
+
+  spec payments = calendar.funds.payments
+  spec bills = calendar.budget.bills
+
+  require bills[older].comes_before(bills[payments[at].bill])
+
+  claim revision.accounts[older].unpaid == 0
+  claim revision.accounts[older].last_paid_on is some(last) and last <= payments[at].day
+
+  prove calendar.accounts[older].unpaid == 0
+  last = calendar.accounts[older].last_paid_on else return
+  prove last <= payments[at].day
+  prove every each in payments[at..] { each.bill != older }
+  prove paid_toward(payments[at..], older) == 0
+  prove paid_toward(payments[..at], older) == paid_toward(payments, older)
+  prove every each in payments[..at] { each.bill != older or each.day <= last }
+  prove paid_toward(revision.funds.payments, older) == paid_toward(payments[..at], older)
+  prove revision.accounts[older].paid.units == bills[older].total_on(last)
+  prove revision.accounts[older].last_paid_on is some(repeated) and repeated <= last
 }

@@ -13,6 +13,26 @@ spec fn Choice.fits_in(self, slack: Slack) -> Bool {
   every later in @period..slack.left.size { @price <= slack.left[later] }
 }
 
+// `is_possible` and `must_leave`, partway through a search.
+spec fn can_follow(picks: [Choice], slack: Slack, turns: Turns, bills: [Choices]) -> Bool {
+  is_possible(picks, slack, bills)
+    and every pick in picks { pick.period >= turns.first_period(pick.repeat) }
+}
+
+spec fn rest_must_leave(
+  cents: Cents,
+  slack: Slack,
+  turns: Turns,
+  bills: [Choices],
+  absorbable: Cents,
+) -> Bool {
+  every picks: List<Choice> {
+    if can_follow(picks, slack, turns, bills) {
+      left_unpaid(picks, slack, absorbable).is_at_least(cents)
+    }
+  }
+}
+
 spec fn add_up_to(scope: Scope, picks: [Choice], out_of_reach: Int, demand: Int) -> Bool {
   out_of_reach <= picks.sum(pick => pick.out_of_reach(scope))
     and demand <= picks.sum(pick => pick.demand(scope))
@@ -32,27 +52,36 @@ spec fn leaves_no_more(sooner: Choice, later: Choice) -> Bool {
 }
 
 // The bound: a pick that fits beside the others fits by itself, so it's no sooner than the soonest.
-proof fn soonest_leaves_least(slack: Slack, bills: [Choices], bill: Int, soonest: Int) {
+proof fn soonest_leaves_least(
+  slack: Slack,
+  turns: Turns,
+  bills: [Choices],
+  bill: Int,
+  soonest: Int,
+) {
   require 0 <= bill < bills.size and 0 <= soonest < bills[bill].size
-  require every choice in bills[bill][..soonest] { not choice.fits_in(slack) }
+  require every choice in bills[bill][..soonest] {
+    not choice.fits_in(slack) or choice.period < turns.first_period(choice.repeat)
+  }
 
   claim every picks: List<Choice> {
-    if are_in_order(bills, slack) and is_possible(picks, slack, bills) {
+    if are_in_order(bills, slack) and can_follow(picks, slack, turns, bills) {
       leaves_no_more(bills[bill][soonest], picks[bill])
     }
   }
 }
 
-// The branches: `must_leave`, for the picks that begin with `first`.
+// The branches: `rest_must_leave`, for the picks that begin with `first`.
 spec fn must_leave_after(
   first: Choice,
   cents: Cents,
   slack: Slack,
+  turns: Turns,
   bills: [Choices],
   absorbable: Cents,
 ) -> Bool {
   every picks: List<Choice> {
-    if is_possible(picks, slack, bills) and picks.first() == first {
+    if can_follow(picks, slack, turns, bills) and picks.first() == first {
       left_unpaid(picks, slack, absorbable).is_at_least(cents)
     }
   }
@@ -63,6 +92,8 @@ proof fn first_pick_leaves(
   cents: Cents,
   slack: Slack,
   rest: Slack,
+  turns: Turns,
+  next_turns: Turns,
   bills: [Choices],
   absorbable: Cents,
 ) {
@@ -71,20 +102,26 @@ proof fn first_pick_leaves(
     rest.left[period].units == left.units - first.held_in(period)
   }
 
+  require every later: Choice {
+    next_turns.first_period(later.repeat) <= turns.first_period(later.repeat)
+      or (first.comes_before(later) and next_turns.first_period(later.repeat) == first.period)
+  }
+
   claim if are_in_order(bills, slack)
-      and must_leave(
+      and rest_must_leave(
         cents.minus(first.cost.unpaid_essentials.cents()),
         rest,
+        next_turns,
         bills[1..],
         absorbable.plus(first.can_absorb.cents()),
       ) {
-    must_leave_after(first, cents, slack, bills, absorbable)
+    must_leave_after(first, cents, slack, turns, bills, absorbable)
   }
 
   if not are_in_order(bills, slack) { return }
   prove every picks: List<Choice> {
-    if is_possible(picks, slack, bills) and picks.first() == first {
-      is_possible(picks[1..], rest, bills[1..])
+    if can_follow(picks, slack, turns, bills) and picks.first() == first {
+      can_follow(picks[1..], rest, next_turns, bills[1..])
         and left_unpaid(picks, slack, absorbable) == first.cost.unpaid_essentials.cents()
           .plus(left_unpaid(picks[1..], rest, absorbable.plus(first.can_absorb.cents())))
     }
@@ -96,11 +133,9 @@ proof fn order_makes_no_difference(cents: Cents, slack: Slack, bills: [Choices],
   require is_permutation(order, range_list(0, bills.size))
   require every at in order { 0 <= at < bills.size }
 
-  claim if must_leave(cents, slack, order.map(at => bills[at]), no_cents()) {
-    must_leave(cents, slack, bills, no_cents())
-  }
+  claim if must_leave(cents, slack, order.map(at => bills[at])) { must_leave(cents, slack, bills) }
 
-  if not must_leave(cents, slack, order.map(at => bills[at]), no_cents()) { return }
+  if not must_leave(cents, slack, order.map(at => bills[at])) { return }
   prove every picks: List<Choice> {
     if is_possible(picks, slack, bills) { left_unpaid(picks, slack, no_cents()).is_at_least(cents) }
   } by {
@@ -193,6 +228,34 @@ proof fn moving_back_does_no_harm(
   }
 }
 
+// A newer repeat stops no sooner than an older one, since the same periods are left out of both.
+proof fn moving_back_keeps_turns(
+  older: Choice,
+  newer: Choice,
+  older_bill: Int,
+  newer_bill: Int,
+  slack: Slack,
+  bills: [Choices],
+) {
+  require are_full_ranges(bills, slack.left.size)
+  require 0 <= older_bill < bills.size and bills[older_bill].has(older)
+  require 0 <= newer_bill < bills.size and bills[newer_bill].has(newer)
+  require not older.comes_before(newer) or older.period <= newer.period
+
+  spec first = without_delay(older, bills[older_bill], slack, bills)
+  spec second = without_delay(newer, bills[newer_bill], slack, bills)
+  claim if first.comes_before(second) { first.period <= second.period }
+
+  if not first.comes_before(second) { return }
+  choices = bills[newer_bill]
+  prove older.comes_before(newer) and bills[older_bill][0].comes_before(choices[0])
+  prove first.period <= older.period
+  prove first.period <= choices[0].period or not is_safe(first.period - 1, slack, bills)
+  if first.period > second.period {
+    prove choices[first.period - choices[0].period].period == first.period
+  }
+}
+
 proof fn needless_delays_gain_nothing(
   cents: Cents,
   slack: Slack,
@@ -201,13 +264,11 @@ proof fn needless_delays_gain_nothing(
 ) {
   require is_trimmed(useful, slack, bills)
 
-  spec are_full = every choices in bills { is_full_range(choices, slack.left.size) }
+  spec are_full = are_full_ranges(bills, slack.left.size)
   claim if are_full { are_in_order(useful, slack) }
-  claim if are_full and must_leave(cents, slack, useful, no_cents()) {
-    must_leave(cents, slack, bills, no_cents())
-  }
+  claim if are_full and must_leave(cents, slack, useful) { must_leave(cents, slack, bills) }
 
-  if not (are_full and must_leave(cents, slack, useful, no_cents())) { return }
+  if not (are_full and must_leave(cents, slack, useful)) { return }
   prove every picks: List<Choice> {
     if is_possible(picks, slack, bills) { left_unpaid(picks, slack, no_cents()).is_at_least(cents) }
   } by {
@@ -226,6 +287,15 @@ proof fn needless_delays_gain_nothing(
       moving_back_does_no_harm(picks[at], at, slack, bills, useful)
     }
 
+    prove every i in 0..bills.size {
+      every j in 0..bills.size {
+        if moved[i].comes_before(moved[j]) { moved[i].period <= moved[j].period }
+      }
+    } by {
+      moving_back_keeps_turns(picks[i], picks[j], i, j, slack, bills)
+    }
+
+    prove keeps_turns(moved)
     prove every period, left in slack.left {
       moved.sum(pick => pick.held_in(period)) <= left.units
     } by {
