@@ -84,6 +84,8 @@ pub type Plan {
   claim every payment in @funds.payments {
     is_in_turn(@budget.bills, @accounts, @budget.bills[payment.bill], payment.day)
   }
+
+  // Payments are listed in that order too, so a revision can repeat them one by one.
   claim every j, later in @funds.payments {
     every i in 0..j {
       not @budget.bills[later.bill].comes_before(@budget.bills[@funds.payments[i].bill])
@@ -217,6 +219,7 @@ pub fn Plan.carried_over(self, day: Int, invoices: [Invoice]) -> Plan? {
   var revision = Plan(Budget { ..@budget, invoices }, @horizon)
   revision.revised_on = day
   for at, payment in @funds.payments {
+    // The revision has repeated the payments so far, in the calendar's order.
     invariant revision.funds.payments == @funds.payments[..at].filter(each => each.day < day)
 
     if payment.day >= day { continue }

@@ -149,14 +149,8 @@ proof fn picks_keep_turns(
   first = pick_of(other, older, older_choices, paydays) else return
   second = pick_of(other, newer, newer_choices, paydays) else return
   if not first.comes_before(second) or other.accounts[newer].unpaid > 0 { return }
-  prove other.budget.bills[older].comes_before(other.budget.bills[newer])
   last = other.accounts[newer].last_paid_on else return
   prove other.is_turn_of(newer, last)
-  prove other.accounts[older].unpaid == 0
-  before = other.accounts[older].last_paid_on else return
-  prove before <= last
-  prove older_choices[0].period <= newer_choices[0].period
-  prove paydays.period_of(max(before, paydays.start)) <= paydays.period_of(max(last, paydays.start))
 }
 
 // By the end of a period, the plan has paid these bills no more than was unspent.
@@ -235,8 +229,9 @@ proof fn picks_leave_no_more(
 
   claim search.left_unpaid_in(scope, picks, slack, 0) <= plan.unpaid_cents_in(scope)
 
-  // Both of the sums in `left_unpaid_in` are compared bill by bill.
   some_bills_leave_no_more(scope, plan, bills)
+
+  // Both of the sums in `left_unpaid_in` are compared bill by bill.
   sum_le_by_position(
     picks,
     bills,

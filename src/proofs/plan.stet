@@ -69,10 +69,7 @@ proof fn older_repeat_is_settled(calendar: Plan, revision: Plan, at: Size, day: 
   last = calendar.accounts[older].last_paid_on else return
   prove last <= payments[at].day
   prove every each in payments[at..] { each.bill != older }
-  prove paid_toward(payments[at..], older) == 0
   prove paid_toward(payments[..at], older) == paid_toward(payments, older)
   prove every each in payments[..at] { each.bill != older or each.day <= last }
-  prove paid_toward(revision.funds.payments, older) == paid_toward(payments[..at], older)
-  prove revision.accounts[older].paid.units == bills[older].total_on(last)
   prove revision.accounts[older].last_paid_on is some(repeated) and repeated <= last
 }

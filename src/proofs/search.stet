@@ -248,9 +248,6 @@ proof fn moving_back_keeps_turns(
 
   if not first.comes_before(second) { return }
   choices = bills[newer_bill]
-  prove older.comes_before(newer) and bills[older_bill][0].comes_before(choices[0])
-  prove first.period <= older.period
-  prove first.period <= choices[0].period or not is_safe(first.period - 1, slack, bills)
   if first.period > second.period {
     prove choices[first.period - choices[0].period].period == first.period
   }
