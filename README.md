@@ -8,7 +8,8 @@ will pay.
 
 [examples/march.out](examples/march.out) is what that prints:
 
-- **A calendar** that holds even if every client pays on the latest date, and where each bill stands.
+- **A calendar** that holds even if every client pays on the latest date, and where each bill
+  stands.
 - **The payments that depend on a client,** and a **fallback** for each invoice, in case it misses
   even its latest date.
 - **A better plan** for each invoice that would help by coming early, and the day it's needed by.
@@ -40,6 +41,36 @@ A bill needs a `due` date, and may have these in any order:
 | `essential`, `normal` | Essential bills come first. The default is normal. |
 | `optional` | It's a purchase, made between its due date and the end of its grace, or skipped. |
 
+## Repeats
+
+    until 2027-05-31    # optional, and 60 days after today if it's left out
+    invoice Acme: 1,900 early 2027-03-05 late 2027-03-20 every month
+    bill Loan: 260 due 2027-01-31 every month times 12 paid through 2027-02-28
+
+An invoice, or a bill that isn't optional, may have these among its other words:
+
+| Word | Meaning |
+|-|-|
+| `every week`, `every month`, `every 3 months` | Each date that this gives, the first included, is a *repeat* with the line's amount and terms. |
+| `times 12` | It ends after 12 repeats, paid ones included. |
+| `paid through 2027-02-28` | Repeats dated on or before that day are left out. |
+
+A repeat's date is its `due` or `late` date, so if a client has paid early, give that repeat's late
+date in `paid through`. Other past bills are overdue, and other past invoices are refused. An
+invoice's two dates both move. Months count from the written date, and a short month uses its last
+day: January 31, February 28, March 31.
+
+Repeats dated after `until` are left out, even a first one, and no money is kept for them. It
+doesn't affect lines that don't repeat. There may be up to 1,000 repeats of bills and 100 of
+invoices, not counting those left out. Repeats take their line's place in the list, in date order,
+and each is an ordinary bill or invoice. Where a table has no Due column, a bill's repeat is named
+like `Loan (due 2027-03-31)`.
+
+**Oldest first.** Nothing is paid on a bill's repeat, not even an installment, until every earlier
+repeat of that line is settled. The same day will do. This holds even if it costs more fees or
+leaves money idle, and the best plan is the best of those that keep it. Separate lines are
+unrelated, even with the same name.
+
 ## The best plan
 
 A bill is *near* if it's overdue, or due at most 30 days after the budget's `today`. Grace doesn't
@@ -52,11 +83,15 @@ the lowest fees, then the fewest bills unpaid, the fewest late, and the fewest d
 order holds for each fallback and early plan from its day on, and decides whether an early payment
 helps.
 
+Being near only ranks what's left unpaid. A near bill may be paid very late to save any fee on
+another essential one, so give it a `daily` charge if that matters.
+
 - An essential `split` bill that's never paid off gets all the money above the floor that other
-  essential bills don't take, as soon as it can be spared from its due date on. That plan pays no
-  normal bill. If there are several, the money goes to the one due first, and then listed first.
-  If it's near, the plan pays no bill that isn't.
+  essential bills don't take, as soon as it can be spared from its due date on and any earlier
+  repeats are settled. That plan pays no normal bill. If there are several, the money goes to the
+  one due first, and then listed first. If it's near, the plan pays no bill that isn't.
 - Money that's too little for any unpaid essential bill without `split` may still pay normal bills.
+  So may money that would only be enough for a repeat that's waiting for an earlier one.
 
 Purchases are tried in the order listed, each on the first day that there's money for it, no bill is
 waiting to be paid late, and it's safe from the clients. It's safe if she could follow the plan
@@ -72,7 +107,7 @@ still come first, and near ones before the rest. If it can't rule out a plan tha
 on essential bills, it pays no normal bill, and says that too. It names each invoice for which such
 a search found no early plan. If the calendar's own search was cut short, an early plan that would
 keep the floor without its early money isn't shown, and its invoice is named with those. 1,000 bills
-and 100 invoices take about ten seconds.
+and 100 invoices take about ten seconds, whether or not they're repeats.
 
 ## What's proved
 
@@ -83,6 +118,8 @@ For the calendar, and for each fallback and early plan on the invoices that it c
 - A bill's installments and unpaid remainder add up to its amount and fees, to the cent. The fees of
   a settled bill are what its terms charge on the day of its last installment.
 - A bill without `split` is paid in one payment or not at all.
+- Nothing is paid on a repeat unless every earlier repeat of its line is settled by that day, even
+  if the search was cut short. Marking which bills are repeats of one line is only tested.
 - An optional purchase is scheduled only if every other bill is on time or is settled by that day,
   and it doesn't change when they're settled or what they cost.
 - If any one invoice that's expected after a purchase is missed, and that client pays nothing more,
@@ -106,11 +143,15 @@ For the fallbacks and early plans:
 - If the calendar is marked as cut short, each early plan's payments would break the floor with its
   invoice on the latest date.
 
+For a line that repeats, the repeats that are kept are just those that `times`, `paid through` and
+`until` allow, and each date is the right number of weeks or months from the written one. Putting
+them in the budget, once each and with the line's terms, is only tested.
+
 The planner never stops because one of its own payments is refused, or because a fallback or an
 early plan can't repeat the calendar's earlier payments.
 
-These proofs are about what `advise` in src/advice.stet returns for the budget that was read. They
-don't cover the printed text. The longer arguments are in src/proofs/.
+The proofs on plans are about what `advise` in src/advice.stet returns for the budget that was read.
+They don't cover the printed text. The longer arguments are in src/proofs/.
 
 ## What's checked at run time
 
@@ -118,7 +159,8 @@ On every plan, even if its search was cut short: the money that it leaves idle c
 unpaid essential bill, or any part of one with `split`, and nor could what it spends on other bills.
 Nor could what it spends on essential bills that aren't near have paid a near one. That check leaves
 the remaining essential payments as they are, and doesn't count what was paid before a fallback or
-an early plan begins. If it failed, the program would stop without printing a plan.
+an early plan begins. A repeat counts only from the day that the earlier ones are settled. If the
+check failed, the program would stop without printing a plan.
 
 ## What's only tested
 
@@ -138,4 +180,4 @@ an early plan begins. If it failed, the program would stop without printing a pl
   range, or a search in which none of a bill's choices fits.
 - Reading the budget and printing the report, with its warnings. test/large.py follows the printed
   calendar, fallbacks and early plans for up to 1,000 bills, and checks the floor, the sums, the
-  purchases and that essential bills come first.
+  purchases, the repeats' dates and order, and that essential bills come first.

@@ -497,7 +497,7 @@ for seed in range(30):
 for seed in range(10):
     budgets += [
         repeating_budget(seed, 10, "month", clients=3, weeks=4, until=91),
-        repeating_budget(seed, 12, "month", 2, 4, until=365, income=30, split_chance=seed % 2 * 0.3),
+        repeating_budget(seed, 12, "month", 2, 4, 365, income=30, split_chance=seed % 2 * 0.3),
         repeating_budget(seed, 8, "week", clients=2, weeks=3, until=60, income=70),
     ]
     budgets.append(monthly_budget(seed, months=6 + seed % 2 * 6, invoice_count=8, income=100))
