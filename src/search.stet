@@ -44,7 +44,7 @@ pub spec fn keeps_turns(picks: [Choice]) -> Bool {
 }
 
 // A bill's choices: one for each period from the last in which it's on time, and then "never".
-// Neither the price nor the cost may fall from one period to the next.
+// Neither the price nor the cost may fall from one period to the next, but "never" has no price.
 pub type Choices = List<Choice>
 
 // That rule for an essential bill, as far as it's about prices and what's left unpaid.

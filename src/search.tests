@@ -5,14 +5,16 @@ type Period = Int where 0 <= it <= 2
 data Sample { period: Period, amount: Digit, fee: Digit, is_essential: Bool }
 type Samples = List<Sample> where it.size <= 6
 
-// The choices for a bill whose fee is charged for each period that it's late.
+// The choices for a bill whose fee is charged for each period that it's late. As in the planner,
+// "never" has no price.
 fn Sample.choices(self, periods: Size) -> Choices {
   var choices = List<Choice>()
   for period in @period..=periods {
     fees = Money(@fee * (period - @period))
     lateness = Lateness { fees, days_late: period - @period }
     cost = if @is_essential { Cost { essential: lateness } } else { Cost { normal: lateness } }
-    choices.push(Choice { period, price: Money(@amount + 1) + fees, cost })
+    price = if period == periods { Money(0) } else { Money(@amount + 1) + fees }
+    choices.push(Choice { period, price, cost })
   }
 
   choices
