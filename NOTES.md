@@ -1,9 +1,15 @@
 # Notes
 
 ## Open questions
-- **Should a purchase leave room for repeats after `until`?** Here it doesn't, since they're left
-  out. With 1,000, no invoices and a rent of 900 due 61 days from now, a chair for 450 is bought if
-  the rent repeats, and skipped if it doesn't.
+- **With `weekdays`, what should happen when Friday's money isn't there?** With no cash, an invoice
+  on Saturday and the rent due on Sunday, paying on Friday would break rule 1, and paying on Monday
+  would break rule 12. Here the rent stays on Sunday, with no note, though the bank won't send it.
+- **Should an early plan ask for its money by Friday?** Here it still asks by the last day that
+  gains as much. So for a bill that's due on Sunday it may say "if Acme has paid by Sunday", and
+  then it pays on Sunday.
+- **May `weekdays` cost a purchase?** Here it may, if an invoice falls on that weekend. With 500, an
+  invoice for 500 on Saturday and a card of 500 due on Sunday, the card is paid on Friday, and
+  Thursday's chair for 450 waits or is skipped. I took "a bill late or unpaid" to leave out purchases.
 
 ## Rules that must always hold
 1. No payment takes my cash below my floor, even if every client pays on the latest date I gave.
@@ -27,16 +33,25 @@
     calendar, a fallback or an early plan, even after a cut-short search. The same day will do.
     Rules 5, 7 and 9 compare only plans that keep this rule.
 11. Every repeat that isn't left out is in the plan exactly once, on its right date.
+12. `weekdays` never adds a fee to the calendar, or makes a bill in it late or unpaid.
 
 ## Other rules
-- Money that arrives on a day can be spent that day. Weekends and holidays are ordinary days.
+- Money that arrives on a day can be spent that day. Holidays are ordinary days, and so are weekends
+  without `weekdays`.
+- With `weekdays`, what any plan would pay on a bill's own due date, if that's a Saturday or Sunday,
+  is paid on the Friday before. It stays on its due date if that Friday is before today, or if
+  moving it would break rule 1, 6 or 10.
+- A payment moves to Friday whole or not at all, even on a `split` bill. If Friday's money won't
+  cover them all, essential bills are tried first, then those due first, and then those listed first.
+- `weekdays` may make a fallback worse: a bill that's paid on Friday can't give way when a client
+  misses that Saturday or Sunday.
 - Cash and the floor may be negative, for an overdraft. If cash starts below the floor, nothing is
   paid until there is money above it.
 - Importance outranks a fee: an essential bill is never made late to save a fee on a normal one,
   however large, and even if a search is cut short.
 - Being near only ranks what's left unpaid, and not how late a bill is paid.
-- A bill isn't paid before its due date. If it can't be paid then, it's paid on the first payday
-  that can spare the money.
+- A bill isn't paid before its due date, except by `weekdays`. If it can't be paid then, it's paid
+  on the first payday that can spare the money, even at a weekend.
 - Fees come out of cash like the bill itself. They don't shrink when part of a bill is paid.
 - An overdue bill is listed with its original amount and due date, and the program adds its fees.
 - A bill that's never paid is charged fees to the day after the last invoice or grace period, not
@@ -80,6 +95,7 @@
   Acme (logo), the report adds its amount and latest date.
 - After a number, `week` and `weeks` mean the same, as do `month` and `months`.
 - The limits on repeats are for all lines together. Lines that don't repeat don't count.
+- No money is kept for repeats after `until`, even from a purchase.
 - `until` may be given with no `every`, and then changes nothing. Left out, it's never after
   9999-12-31.
 - An amount has at most two decimals, and commas only between thousands. A budget whose amounts and
