@@ -163,6 +163,54 @@ pub fn Funds.try_spend(edit self, payment: Payment) -> Bool {
   true
 }
 
+// Moves a payment to an earlier day and returns true, if the money is there by then. It checks each
+// day in between, so it's meant for short moves.
+pub fn Funds.try_spend_sooner(edit self, at: Size, day: Day) -> Bool {
+  proved require at < @payments.size and @today <= day <= @payments[at].day
+
+  spec moved = Payment { ..(old @payments)[at], day }
+  claim result == (old self).can_do_without(moved.amount.units, day, old @payments[at].day)
+  claim @payments == if result { (old @payments).with_item_at(at, moved) } else { old @payments }
+  claim @today == old @today and @headroom == old @headroom and @arrivals == old @arrivals
+
+  for between in day..@payments[at].day {
+    if @balance_before(between + 1) < @payments[at].amount { return false }
+  }
+
+  while @payments[at].day > day { @spend_a_day_sooner(at) }
+  true
+}
+
+// Whether `amount` cents are above the floor as each day ends, from `first` until before `end`.
+pub spec fn Funds.can_do_without(self, amount: Int, first: Int, end: Int) -> Bool {
+  every day in first..end { @cents_before(day + 1) >= amount }
+}
+
+// Only the day that it moves to ends with less money. No more than that can be spare until then.
+fn Funds.spend_a_day_sooner(edit self, at: Size) {
+  proved require at < @payments.size and @payments[at].day > @today
+  proved require @cents_before(@payments[at].day) >= @payments[at].amount.units
+
+  day = @payments[at].day
+  hold_until(edit @pots, day, @balance_before(day) - @payments[at].amount)
+  @payments[at].day -= 1
+}
+
+// Leaves no more than `most` in the pots before `day`, and the oldest money stays. The rest is
+// there from `day` on.
+fn hold_until(edit pots: List<Pot>, day: Day, most: Money) {
+  count = pots.partition_point(pot => pot.day < day)
+  var allowed = most, held = Money(0)
+  for at in 0..count {
+    stays = min(pots[at].left, allowed)
+    allowed -= stays
+    held += pots[at].left - stays
+    pots[at].left = stays
+  }
+
+  if held > 0 { pots.insert(count, Pot { day, left: held }) }
+}
+
 // On any day by which something has been paid, cash is at or above the floor. That holds for any
 // `actual` arrivals that bring each amount no later than was assumed.
 pub proof fn floor_holds(funds: Funds, actual: [Arrival], day: Int) {
