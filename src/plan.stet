@@ -452,6 +452,25 @@ pub fn Plan.try_pay(edit self, payment: Payment) -> Bool {
   true
 }
 
+// Moves an on-time payment to an earlier day and returns true, unless that would break a rule.
+pub fn Plan.try_pay_sooner(edit self, at: Size, day: Day) -> Bool {
+  proved require at < @funds.payments.size and @budget.today <= day <= @funds.payments[at].day
+  proved require @budget.bills[@funds.payments[at].bill].importance is not :optional
+  proved require @funds.payments[at].day <= @budget.bills[@funds.payments[at].bill].grace_end
+
+  payment = @funds.payments[at]
+  if @funds.payments[..at].any(other => other.bill == payment.bill and other.day > day) {
+    return false
+  }
+
+  if not (@turn_begins(payment.bill) is some(turn) and turn <= day) { return false }
+  if not @funds.try_spend_sooner(at, day) { return false }
+
+  is_last = @funds.payments[at + 1..].all(other => other.bill != payment.bill)
+  if is_last { @accounts[payment.bill].last_paid_on = day }
+  true
+}
+
 // Whenever each client pays, up to the latest date, cash is at or above the floor on every day. The
 // one exception is cash that started below the floor, and from which nothing has been paid yet.
 pub proof fn cash_keeps_the_floor(plan: Plan, actual: [Arrival], day: Int) {

@@ -82,3 +82,28 @@ test "nothing is paid on a repeat until the earlier ones are settled, and the sa
   expect not plan.try_pay(Payment { bill: 1, day: 8, amount: 10 })
   expect plan.try_pay(Payment { bill: 1, day: 9, amount: 10 })
 }
+
+test "a payment is moved back as far as the day that its money arrives" {
+  var plan = plan_for([Bill { ..rent, due: 22, grace_end: 22 }])
+  expect plan.try_pay(Payment { bill: 0, day: 22, amount: 300 })
+  expect not plan.try_pay_sooner(0, 19) and plan.try_pay_sooner(0, 20)
+  expect plan.funds.payments == [Payment { bill: 0, day: 20, amount: 300 }]
+  expect plan.accounts == [Account { paid: 300, fees: 0, unpaid: 0, last_paid_on: 20 }]
+}
+
+test "installments that are moved stay in order, and the last one settles the bill" {
+  var plan = plan_for([Bill { ..rent, amount: 30, can_split: true }])
+  expect plan.try_pay(Payment { bill: 0, day: 10, amount: 10 })
+  expect plan.try_pay(Payment { bill: 0, day: 12, amount: 20 })
+  expect not plan.try_pay_sooner(1, 9)
+  expect plan.try_pay_sooner(0, 8) and plan.accounts[0].settled_on() == 12
+  expect plan.try_pay_sooner(1, 8) and plan.accounts[0].settled_on() == 8
+}
+
+test "a repeat isn't moved to before the earlier ones are settled" {
+  first = Bill { name: "Tax", amount: 10, due: 1, grace_end: 1, series: 0 }
+  var plan = plan_for([first, Bill { ..first, due: 8, grace_end: 8 }])
+  expect plan.try_pay(Payment { bill: 0, day: 7, amount: 10 })
+  expect plan.try_pay(Payment { bill: 1, day: 8, amount: 10 })
+  expect not plan.try_pay_sooner(1, 6) and plan.try_pay_sooner(1, 7)
+}
