@@ -32,6 +32,7 @@ pub data Budget {
   invoices: List<Invoice>,
   bills: List<Bill>,
   repeats_until: Day? = none,  // It's none if no line repeats.
+  weekdays: Bool = false,      // Whether to pay weekend bills on the Friday before.
 }
 
 // "Acme (logo)" and "ACME (site)" are two invoices to the same client.

@@ -29,6 +29,7 @@ type Draft {
   cash: Money? = none,
   floor: Money? = none,
   until: Day? = none,
+  weekdays: Bool = false,
   invoices: List<Line<Invoice>> = [],
   bills: List<Line<Bill>> = [],
 }
@@ -59,7 +60,7 @@ pub fn parse(text: Str) -> Budget {
 
   floor = draft.floor else 0
   repeats_until: Day? = if draft.has_repeats() { until } else { none }
-  budget = Budget { today, cash, floor, invoices, bills, repeats_until }
+  budget = Budget { today, cash, floor, invoices, bills, repeats_until, weekdays: draft.weekdays }
   if total_cents(budget) > max_total.units {
     message = "the amounts and possible fees add up to more than {money.show(max_total)}"
     fail Mistake { line: none, message }
@@ -156,8 +157,8 @@ fn Draft.add(edit self, number: Int, line: Str) {
   match keyword {
     "invoice" => @invoices.push(parse_invoice(number, rest))
     "bill" => @bills.push(parse_bill(number, rest))
-    "today" | "cash" | "floor" | "until" => @set(keyword, rest)
-    else => fail expected("today, cash, floor, until, invoice or bill", keyword)
+    "today" | "cash" | "floor" | "until" | "weekdays" => @set(keyword, rest)
+    else => fail expected("today, cash, floor, until, weekdays, invoice or bill", keyword)
   }
 }
 
@@ -166,6 +167,7 @@ fn Draft.set(edit self, keyword: Str, text: Str) {
   is_repeat = match keyword {
     "today" => replace(edit @today, words.date()) is not none
     "until" => replace(edit @until, words.date()) is not none
+    "weekdays" => replace(edit @weekdays, true)
     "cash" => replace(edit @cash, words.balance()) is not none
     else => replace(edit @floor, words.balance()) is not none
   }

@@ -57,7 +57,7 @@ test "a name can't control the terminal" {
 fn mistake_in_third_line(line: Str) -> Text { mistake_in("{start}{line}") }
 
 test mistake_in_third_line {
-  "bil A: 5"                                      => "3: expected today, cash, floor, until, invoice or bill, but found 'bil'"
+  "bil A: 5"                                      => "3: expected today, cash, floor, until, weekdays, invoice or bill, but found 'bil'"
   "cash 5"                                        => "3: 'cash' is given twice"
   "floor 5 6"                                     => "3: expected the end of the line, but found '6'"
   "floor"                                         => "3: expected an amount such as 1,200.50, but the line ends"
@@ -210,4 +210,11 @@ test "the limits count the repeats of all lines, but not those left out or singl
   expect mistake_in(full) == "no mistake"
   expect mistake_in("{full}\n{head} 1970-01-01 every week {each("times 1", "")}")
     .starts_with(message)
+}
+
+test "`weekdays` is one word, and is given once" {
+  expect not parse(start).weekdays
+  expect parse("weekdays  # no transfers\n{start}") == Budget { ..parse(start), weekdays: true }
+  expect mistake_in("{start}weekdays\nweekdays") == "4: 'weekdays' is given twice"
+  expect mistake_in("{start}weekdays only") == "3: expected the end of the line, but found 'only'"
 }

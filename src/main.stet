@@ -19,6 +19,7 @@ import ./report
 //   bill Chair: 450 due 2027-03-06 grace 25 optional
 //   bill Loan: 260 due 2027-01-31 every month times 12 paid through 2027-02-28
 //   until 2027-05-31
+//   weekdays
 data Options { file: cli.FileOrDash? }
 
 Options is cli.Cli { file as "FILE" }

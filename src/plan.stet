@@ -157,6 +157,7 @@ pub spec fn Plan.revises(self, calendar: Plan, day: Int, invoices: [Invoice]) ->
     and @budget.floor == calendar.budget.floor
     and @budget.bills == calendar.budget.bills
     and @budget.repeats_until == calendar.budget.repeats_until
+    and @budget.weekdays == calendar.budget.weekdays
     and @budget.invoices == invoices
     and @horizon == calendar.horizon
     and @revised_on is some(start)

@@ -10,6 +10,7 @@ import ./search { Choice, Choices }
 import ./slack { Slack }
 import ./turns { Repeat }
 import ./unreachable { ruled_out }
+import ./weekends
 
 part proofs/payments, proofs/least_unpaid
 
@@ -110,6 +111,9 @@ fn complete(past: Plan, start: Day, max_steps: Int) -> Schedule {
   }
 
   spec unpaid = plan.unpaid_cents()
+
+  // Bills have Friday's money before purchases do, and a purchase has to be safe once they're paid.
+  weekends.pay_on_fridays(edit plan, start)
   depend_on_clients = add_purchases(edit plan, paydays)
   prove plan.unpaid_cents() == unpaid
   prove if leaves_least { least.is_at_least(unpaid) }

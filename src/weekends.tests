@@ -1,0 +1,124 @@
+// Day 8 is a Friday, 9 a Saturday and 10 a Sunday. So are days 1, 2 and 3.
+import ./advice
+import ./budget_file
+import ./planner
+import ./samples { budget_of, payments_of }
+
+fn planned(lines: [Str]) -> Text {
+  payments_of(planner.schedule(budget_of(["weekdays"] + lines)).plan)
+}
+
+test "only a Saturday or a Sunday has a Friday before it" {
+  week = each(-700, 0, 700)
+  expect [4, 5, 6, 7, 8, 9, 10].map(day => friday_before(week + day))
+    == [none, none, none, none, none, week + 8, week + 8]
+}
+
+test "a bill that's due at a weekend is paid on the Friday, whatever its grace" {
+  (due, paid) = each((8, 8), (9, 8), (10, 8), (11, 11))
+  expect planned(["cash 100", "bill Rent: 100 due @{due} grace {each(0, 5)}"])
+    == "Rent 100.00 @{paid}"
+}
+
+test "the Friday may be today, but no sooner" {
+  (today, due, paid) = each(
+    ("1970-01-09", "1970-01-11", "@8"),
+    ("1970-01-10", "1970-01-11", "@10"),
+    ("0000-01-01", "0000-01-01", "@-719528"),
+  )
+  budget = budget_file.parse("today {today}\ncash 9\nweekdays\nbill Rent: 9 due {due}")
+  expect payments_of(planner.schedule(budget).plan) == "Rent 9.00 {paid}"
+}
+
+test "a purchase stays at a weekend, and so does a payment that's after its due date" {
+  expect planned(["cash 100", "bill Desk: 100 due @9 optional"]) == "Desk 100.00 @9"
+  expect planned(["cash 0", "invoice A: 100 late @10", "bill Rent: 100 due @9 grace 1"])
+    == "Rent 100.00 @10"
+}
+
+test "a payment stays on its due date if Friday's money would be a cent short" {
+  rent = "bill Rent: 100 due @10 fee 5 {each("split", "")}"
+  expect planned(["cash 99.99", "invoice A: 9 late @8", rent]) == "Rent 100.00 @8"
+  expect planned(["cash 99.99", "invoice A: 9 late @{each(9, 10)}", rent]) == "Rent 100.00 @10"
+}
+
+test "a move doesn't take the money for another payment, on Saturday or before" {
+  lines: List<Str> = ["cash 0", "invoice A: 100 late @7", "invoice B: 100 late @10"]
+  rent = "bill Rent: 100 due @10 essential"
+  expect planned(lines + [rent, "bill Card: 100 due @5 grace 9"])
+    == "Card 100.00 @7, Rent 100.00 @10"
+  expect planned(lines + [rent, "invoice C: 1 late @9", "bill Card: 101 due @5"])
+    == "Card 101.00 @9, Rent 100.00 @10"
+}
+
+test "Friday's money goes to essential bills, then to those due first, and then as listed" {
+  (other, expected) = each(
+    ("due @10 essential split", "B 60.00 @8, C 40.00 @8, A 60.00 @10"),
+    ("due @9", "B 60.00 @8, C 40.00 @8, A 60.00 @10"),
+    ("due @10 fee 50", "A 60.00 @8, C 40.00 @8, B 60.00 @10"),
+  )
+  expect planned([
+    "cash 100",
+    "invoice Acme: 60 late @9",
+    "bill A: 60 due @10",
+    "bill B: 60 {other}",
+    "bill C: 40 due @10",
+  ]) == expected
+}
+
+// There's money for the second repeat on Friday, but the first waits for Saturday's invoice.
+test "a repeat isn't moved ahead of an older one" {
+  expect planned([
+    "cash 100",
+    "invoice A: 110 late @9",
+    "bill Rent: 100 due 1969-12-28 fee 10 every 2 weeks times 2",
+  ]) == "Rent 110.00 @9, Rent 100.00 @10"
+}
+
+test "a bill has Friday's money before a purchase does" {
+  expect planned([
+    "cash 500",
+    "invoice A: 500 late @9",
+    "bill Chair: 450 due @7 grace 5 optional",
+    "bill Card: 500 due @10",
+  ]) == "Card 500.00 @8, Chair 450.00 @9"
+}
+
+// Once the card is paid, it can't give way to the rent if A is missed on Saturday.
+test "a purchase waits if a moved payment leaves an essential bill depending on a client" {
+  expect planned([
+    "cash 250",
+    "invoice A: 100 late @9",
+    "bill Lamp: 100 due @7 grace 5 optional",
+    "bill Card: 100 due @10",
+    "bill Rent: 100 due @12 essential",
+  ]) == "Card 100.00 @8, Lamp 100.00 @9, Rent 100.00 @12"
+}
+
+// In the calendar, the loan leaves no money for the card until Sunday.
+test "a fallback moves a payment only if it has begun by the Friday, and undoes none" {
+  (missed, expected) =
+    each((8, "Card 30.00 @8, Phone 10.00 @8"), (9, "Phone 10.00 @8, Card 30.00 @10"))
+  budget = budget_of([
+    "weekdays",
+    "cash 40",
+    "invoice A: 90 late @{missed}",
+    "invoice B: 30 late @10",
+    "bill Loan: 120 due @9",
+    "bill Card: 30 due @10",
+    "bill Phone: 10 due @9",
+  ])
+  expect payments_of(advice.advise(budget).fallbacks[0].schedule.plan) == expected
+}
+
+test "an early plan moves a payment only if its money is asked for by the Friday" {
+  (due, expected) = each((8, "Card 10.00 @8, Rent 10.00 @8"), (9, "Card 10.00 @9, Rent 10.00 @10"))
+  budget = budget_of([
+    "weekdays",
+    "cash 0",
+    "invoice A: 90 early @2 late @20",
+    "bill Card: 10 due @{due} fee 5",
+    "bill Rent: 10 due @10 fee 5",
+  ])
+  expect payments_of(advice.advise(budget).early.plans[0].schedule.plan) == expected
+}
