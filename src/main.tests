@@ -4,7 +4,7 @@ import server/scenarios { CommandResult, run_command, start_command }
 const march: [u8] = embed "../examples/march.txt"
 const march_report: [u8] = embed "../examples/march.out"
 
-// Budgets in which money runs out. Each NAME.txt has its report in NAME.out.
+// Budgets from the tickets. Each NAME.txt has its report in NAME.out.
 const reports = embed "reports/"
 
 fn with_tool(scene: fn()) {
@@ -58,6 +58,29 @@ test "repeats are planned and named, and separate lines aren't repeats" with sce
 
 test "a bill's repeats are paid oldest first" with scenarios {
   expect_report(each("oldest_first", "oldest_split", "oldest_too_large", "weekly"))
+}
+
+test "`weekdays` pays weekend bills on the Friday before, in every plan" with scenarios {
+  name = each(
+    "weekend",
+    "weekend_today",
+    "weekend_split",
+    "weekend_fallback",
+    "weekend_early",
+    "weekend_off",
+  )
+  expect_report(name)
+}
+
+test "`weekdays` twice, or with another word, is refused with its line" with scenarios {
+  (lines, message) = each(
+    ("weekdays\nweekdays", "line 4: 'weekdays' is given twice"),
+    ("weekdays only", "line 3: expected the end of the line, but found 'only'"),
+  )
+  with_tool(() => {
+    expect run_command("", input: "today 2027-03-01\ncash 100\n{lines}\n")
+      == CommandResult { exit_code: 1, stderr: "paydays: {message}\n" }
+  })
 }
 
 test "an invoice's past repeat is refused, and so are too many repeats" with scenarios {

@@ -106,11 +106,16 @@ fn payment_note(schedule: Schedule, payment: Payment) -> Text {
   bill = schedule.plan.budget.bills[payment.bill]
   account = schedule.plan.accounts[payment.bill]
   if bill.importance is :optional { return "optional" }
-  if account.settled_on() != payment.day { return "installment" }
 
   var notes = List<Text>()
-  if payment.amount < account.paid { notes.push("last installment") }
-  if payment.day > bill.due { notes.push(status(schedule, payment.bill)) }
+  if account.settled_on() != payment.day {
+    notes.push("installment")
+  } else {
+    if payment.amount < account.paid { notes.push("last installment") }
+    if payment.day > bill.due { notes.push(status(schedule, payment.bill)) }
+  }
+
+  if payment.day < bill.due { notes.push("before the weekend") }
   notes.join(", ")
 }
 
