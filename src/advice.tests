@@ -1,4 +1,4 @@
-import ./budget { Invoice }
+import ./budget { Budget, Invoice }
 import ./budget_file
 import ./samples {
   Kind, budget_of, model_cost, model_least_cost, model_purchases, risky_budget, with_repeats,
@@ -73,9 +73,9 @@ test "an invoice may be worth chasing only for a purchase, or not at all" {
 test "when money runs out, the model agrees on which early payments help, and which helps most" (
   seed: u64,
 ) {
-  kind = each(Kind.all)
+  (kind, weekdays) = (each(Kind.all), each(false, true))
   for offset in 0..6 {
-    budget = kind.budget(seed +% u64(offset), 3)
+    budget = Budget { ..kind.budget(seed +% u64(offset), 3), weekdays }
     advice = advise(budget)
     calendar = advice.schedule.plan
     var gains = List<List<Int>>()
@@ -152,9 +152,9 @@ fn expect_model_purchases(schedule: Schedule, start: Int) {
 }
 
 test "every plan makes each purchase on the first day that meets all the conditions" (seed: u64) {
-  has_repeats = each(false, true)
+  (has_repeats, weekdays) = (each(false, true), each(false, true))
   for offset in 0..30 {
-    budget = risky_budget(seed +% u64(offset))
+    budget = Budget { ..risky_budget(seed +% u64(offset)), weekdays }
     advice = advise(if has_repeats { with_repeats(seed +% u64(offset), budget) } else { budget })
     expect_model_purchases(advice.schedule, 0)
     for fallback in advice.fallbacks {

@@ -38,8 +38,9 @@ test "a purchase can be the only gain" {
 }
 
 test "switching plans keeps the floor if the client pays on the last day asked for" (seed: u64) {
+  weekdays = each(false, true)
   for offset in 0..10 {
-    budget = small_budget(seed +% u64(offset))
+    budget = Budget { ..small_budget(seed +% u64(offset)), weekdays }
     schedule = planner.schedule(budget)
     calendar = schedule.plan
     for early in early_plans(schedule).plans {
@@ -160,9 +161,10 @@ fn expect_plans_for_purchases(budget: Budget) {
 test "an invoice has an early plan if it would gain a purchase, on any day that it could come" (
   seed: u64,
 ) {
+  weekdays = each(false, true)
   for offset in 0..200 {
-    expect_plans_for_purchases(shopping_budget(seed +% u64(offset)))
-    expect_plans_for_purchases(risky_budget(seed +% u64(offset)))
+    expect_plans_for_purchases(Budget { ..shopping_budget(seed +% u64(offset)), weekdays })
+    expect_plans_for_purchases(Budget { ..risky_budget(seed +% u64(offset)), weekdays })
   }
 }
 

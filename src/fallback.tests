@@ -61,7 +61,7 @@ test "a fallback's own purchase waits for a client that it counts on" {
 test "following the calendar and its fallback keeps the floor when a client stops paying" (
   seed: u64,
 ) {
-  budget = small_budget(seed)
+  budget = Budget { ..small_budget(seed), weekdays: each(false, true) }
   calendar = planner.schedule(budget).plan
   for missed in budget.invoices {
     fallback = fallbacks(calendar).first_where(fallback => fallback.invoice == missed)
@@ -78,9 +78,9 @@ test "following the calendar and its fallback keeps the floor when a client stop
 }
 
 test "after any purchase, a fallback has no essential bill that's late" (seed: u64) {
-  has_repeats = each(false, true)
+  (has_repeats, weekdays) = (each(false, true), each(false, true))
   for offset in 0..30 {
-    var budget = risky_budget(seed +% u64(offset))
+    var budget = Budget { ..risky_budget(seed +% u64(offset)), weekdays }
     if has_repeats { budget = with_repeats(seed +% u64(offset), budget) }
     calendar = planner.schedule(budget, max_steps: [0, planner.max_search_steps][offset % 2]).plan
     for fallback in fallbacks(calendar) {

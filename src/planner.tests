@@ -168,7 +168,7 @@ test "purchases are made in the order listed" {
 }
 
 test "listing purchases changes no other bill's payments" (seed: u64) {
-  budget = small_budget(seed)
+  budget = Budget { ..small_budget(seed), weekdays: each(false, true) }
   without = Budget {
     ..budget,
     bills: budget.bills.filter(bill => bill.importance is not :optional),

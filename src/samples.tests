@@ -386,3 +386,31 @@ pub fn model_purchases(plan: Plan, start: Int) -> (List<Payment>, List<Size>) {
 
   (payments, stopped)
 }
+
+// Day 1 is a Friday, and the only weekend in a small budget follows it.
+const friday = 1
+
+// The payments once each that's on its bill's due date at the weekend has been tried on the Friday.
+pub fn model_on_fridays(budget: Budget, take payments: List<Payment>, start: Int) -> List<Payment> {
+  if friday < start { return payments }
+  for importance in [Importance.essential, Importance.normal] {
+    for due in [friday + 1, friday + 2] {
+      for bill, terms in budget.bills {
+        if terms.importance != importance or terms.due != due { continue }
+        moved = payments.map(payment => {
+          if payment.bill == bill and payment.day == due {
+            Payment { ..payment, day: friday }
+          } else {
+            payment
+          }
+        })
+
+        if keeps_the_floor(budget, moved) and model_is_oldest_first(budget, moved) {
+          payments = moved
+        }
+      }
+    }
+  }
+
+  payments
+}

@@ -1,8 +1,13 @@
 // Day 8 is a Friday, 9 a Saturday and 10 a Sunday. So are days 1, 2 and 3.
 import ./advice
+import ./budget { Budget, Invoice }
 import ./budget_file
+import ./funds { Payment }
+import ./money { Money }
 import ./planner
-import ./samples { budget_of, payments_of }
+import ./samples {
+  Kind, budget_of, model_on_fridays, model_settled_on, payments_of, risky_budget, small_budget,
+}
 
 fn planned(lines: [Str]) -> Text {
   payments_of(planner.schedule(budget_of(["weekdays"] + lines)).plan)
@@ -121,4 +126,69 @@ test "an early plan moves a payment only if its money is asked for by the Friday
     "bill Rent: 10 due @10 fee 5",
   ])
   expect payments_of(advice.advise(budget).early.plans[0].schedule.plan) == expected
+}
+
+fn sample_budgets(seed: u64) -> List<Budget> {
+  [small_budget(seed), risky_budget(seed)]
+    + Kind.all.flat_map(kind => [kind.budget(seed, 4), kind.budget(seed, 9)])
+}
+
+fn bill_payments(plan: Plan) -> List<Payment> {
+  plan.funds.payments.filter(payment => plan.budget.bills[payment.bill].importance is not :optional)
+}
+
+fn expect_moved(plan: Plan, without: Plan, start: Int) {
+  // The purchases that were made before a revision have had their money.
+  before = without.funds.payments.filter(payment => {
+    payment.day < start or without.budget.bills[payment.bill].importance is not :optional
+  })
+
+  expect bill_payments(plan) == model_on_fridays(plan.budget, before, start)
+    .filter(payment => plan.budget.bills[payment.bill].importance is not :optional)
+}
+
+// The same payments, in a budget without `weekdays`.
+fn without_weekdays(plan: Plan) -> Plan {
+  var plain = Plan(Budget { ..plan.budget, weekdays: false }, plan.horizon)
+  for payment in plan.funds.payments { expect plain.try_pay(payment) }
+  plain
+}
+
+test "every plan moves just the payments that the model does, even if it's cut short" (seed: u64) {
+  max_steps = each(0, 5000)
+  for offset, plain in sample_budgets(seed) {
+    calendar = planner.schedule(Budget { ..plain, weekdays: true }, max_steps).plan
+    expect_moved(calendar, planner.schedule(plain, max_steps).plan, 0)
+
+    day = min(offset % 4, calendar.horizon - 1)
+    missed = plain.invoices.filter(invoice => invoice.late != day)
+    sooner =
+      plain.invoices.map(invoice => Invoice { ..invoice, early: -1, late: min(invoice.late, day) })
+    for invoices in [missed, sooner] {
+      revision = planner.revise(calendar, day, invoices, max_steps).plan
+      without = planner.revise(without_weekdays(calendar), day, invoices, max_steps).plan
+      expect_moved(revision, without, day)
+    }
+  }
+}
+
+// What's paid on the bill, and the day of its last installment if that's after it's due.
+fn standing(plan: Plan, bill: Int) -> (Money, Int?) {
+  payments = plan.funds.payments
+  paid = payments.filter(payment => payment.bill == bill).sum(payment => payment.amount)
+  settled_on = model_settled_on(plan.budget, payments, bill)
+  (paid, settled_on.map(day => max(day, plan.budget.bills[bill].due)))
+}
+
+test "`weekdays` adds no fee to the calendar, and makes no bill late or unpaid" (seed: u64) {
+  max_steps = each(0, 5000)
+  for plain in sample_budgets(seed) {
+    calendar = planner.schedule(Budget { ..plain, weekdays: true }, max_steps).plan
+    without = planner.schedule(plain, max_steps).plan
+    for at, bill in plain.bills {
+      if bill.importance is :optional { continue }
+      expect standing(calendar, at) == standing(without, at)
+      expect calendar.accounts[at].fees == without.accounts[at].fees
+    }
+  }
 }
