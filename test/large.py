@@ -19,7 +19,7 @@ Invoice = namedtuple("Invoice", "amount late")
 
 # `after` names the repeat just before this one. `lines` is the text of a budget that has repeats.
 Bill = namedtuple("Bill", "amount due grace fee daily importance can_split after", defaults=[None])
-Budget = namedtuple("Budget", "cash invoices bills horizon lines", defaults=[None])
+Budget = namedtuple("Budget", "cash invoices bills horizon lines weekdays", defaults=[None, False])
 
 
 def date(day):
@@ -143,7 +143,7 @@ def budget_text(budget):
         + [bill_line(name, bill) for name, bill in budget.bills.items()]
     )
     start = [f"today {TODAY}", f"cash {money(budget.cash)}", f"floor {money(FLOOR)}"]
-    return "\n".join(start + lines)
+    return "\n".join(start + ["weekdays"] * budget.weekdays + lines)
 
 
 # The rules. A plan maps each bill's name to its payments, as (day, amount), in order.
@@ -159,6 +159,13 @@ def fees_on(bill, day):
 
 def is_near(bill):
     return bill.due <= 30
+
+
+# The due date, or the Friday before it if `weekdays` applies to the bill.
+def first_day(budget, bill):
+    if not budget.weekdays or bill.importance == "optional":
+        return bill.due
+    return bill.due - {"Sat": 1, "Sun": 2}.get(date(bill.due).ctime()[:3], 0)
 
 
 def paid_by(payments, day=NEVER):
@@ -251,15 +258,28 @@ def can_miss(budget, plan, missed):
     return keeps_the_floor(without_client(budget, missed), needed)
 
 
+# A payment is on a weekend due date only if it couldn't be made on the Friday, purchases or not.
+def check_weekends(budget, plan, start):
+    names = {name for name, bill in budget.bills.items() if bill.importance != "optional"}
+    balances = headroom_for(budget, plan, start, names)
+    for name, bill in budget.bills.items():
+        friday = first_day(budget, bill)
+        for day, amount in plan[name]:
+            if day == bill.due and max(start, turn_begins(budget, plan, bill)) <= friday < day:
+                assert min(balances[friday:day]) < amount
+
+
 # Payments before `start` were made under the calendar.
 def check_rules(budget, plan, start):
     assert keeps_the_floor(budget, plan)
+    check_weekends(budget, plan, start)
 
     last_late, purchases = 0, []
     for name, bill in budget.bills.items():
         parts, settled = plan[name], settled_on(bill, plan[name])
         days = [day for day, _ in parts]
-        assert days == sorted(days) and all(day >= bill.due and part > 0 for day, part in parts)
+        assert days == sorted(days) and all(part > 0 for _, part in parts)
+        assert all(day >= bill.due or day == first_day(budget, bill) for day in days)
         assert all(day >= turn_begins(budget, plan, bill) for day in days)
         assert bill.can_split or len(parts) == (settled != NEVER)
         assert (account(budget, name, parts)[1] > 0) == (settled == NEVER)
@@ -301,7 +321,7 @@ def check_status(budget, name, payments, fees, status):
     elif days_late(bill, settled):
         assert re.fullmatch(f"{days_late(bill, settled)} days? late", status)
     else:
-        assert status == ("on time" if settled == bill.due else "within grace")
+        assert status == ("on time" if settled <= bill.due else "within grace")
 
 
 # Reading the report.
@@ -326,7 +346,7 @@ def bill_key(budget, name, due):
 
 def read_calendar(budget, report):
     cash, plan, received = budget.cash, {name: [] for name in budget.bills}, {}
-    for when, name, amount, balance, *_ in table(report, "CALENDAR")[1:]:
+    for when, name, amount, balance, *note in table(report, "CALENDAR")[1:]:
         if name not in budget.bills:
             key = name if name in budget.invoices else f"{name} ({amount} due {when[-10:]})"
             received[key] = (cents(amount), day_of(when))
@@ -334,6 +354,8 @@ def read_calendar(budget, report):
         else:
             plan[name].append((day_of(when), cents(amount)))
             cash -= cents(amount)
+            is_moved = day_of(when) < budget.bills[name].due
+            assert "".join(note).endswith("before the weekend") == is_moved
         assert cash == cents(balance) and cash >= FLOOR
     assert received == budget.invoices
 
@@ -432,11 +454,23 @@ def run(budget):
     ).stdout
 
 
+# With its moved payments put back, the calendar pays the bills just as it does without `weekdays`.
+def check_only_moves(budget, calendar):
+    plain = budget._replace(weekdays=False)
+    without = read_calendar(plain, run(plain))
+    for name, bill in budget.bills.items():
+        if bill.importance != "optional":
+            assert [(max(day, bill.due), part) for day, part in calendar[name]] == without[name]
+            assert account(budget, name, calendar[name]) == account(plain, name, without[name])
+
+
 # Returns how many fallbacks and early plans it followed.
 def check(budget):
     report = run(budget)
     calendar = read_calendar(budget, report)
     check_rules(budget, calendar, 0)
+    if budget.weekdays:
+        check_only_moves(budget, calendar)
 
     # An essential bill is late only if the essential bills alone are more than she can pay in time.
     # And no bill is late if all can be on time.
@@ -501,6 +535,9 @@ for seed in range(10):
         repeating_budget(seed, 8, "week", clients=2, weeks=3, until=60, income=70),
     ]
     budgets.append(monthly_budget(seed, months=6 + seed % 2 * 6, invoice_count=8, income=100))
+
+# The first of these has as many repeats as are allowed.
+budgets += [budget._replace(weekdays=True) for budget in budgets[2:3] + budgets[4::3]]
 
 with ThreadPoolExecutor(3) as pool:
     fallback_counts, early_plan_counts = zip(*pool.map(check, budgets))
