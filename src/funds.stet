@@ -39,6 +39,12 @@ pub type Funds {
 
 pub const last_day: Day = 2_932_896  // 9999-12-31, after which there is no Day.
 
+spec fn are_in_order(pots: [Pot]) -> Bool {
+  every j, pot in pots {
+    every i in 0..j { pots[i].day <= pot.day }
+  }
+}
+
 spec fn holds_all_it_can(pots: [Pot], day: Int, unspent: Int) -> Bool {
   left_by(pots, day) == unspent or (day < last_day and left_by(pots, day) == left_by(pots, day + 1))
 }
@@ -177,7 +183,15 @@ pub fn Funds.try_spend_sooner(edit self, at: Size, day: Day) -> Bool {
     if @balance_before(between + 1) < @payments[at].amount { return false }
   }
 
-  while @payments[at].day > day { @spend_a_day_sooner(at) }
+  while @payments[at].day > day {
+    invariant @payments.size == (old @payments).size and day <= @payments[at].day
+    invariant @payments
+      == (old @payments).with_item_at(at, Payment { ..moved, day: @payments[at].day })
+    invariant @can_do_without(moved.amount.units, day, @payments[at].day)
+
+    @spend_a_day_sooner(at)
+  }
+
   true
 }
 
@@ -191,6 +205,10 @@ fn Funds.spend_a_day_sooner(edit self, at: Size) {
   proved require at < @payments.size and @payments[at].day > @today
   proved require @cents_before(@payments[at].day) >= @payments[at].amount.units
 
+  spec payment = (old @payments)[at]
+  claim @payments == (old @payments).with_item_at(at, Payment { ..payment, day: payment.day - 1 })
+  claim @today == old @today and @headroom == old @headroom and @arrivals == old @arrivals
+
   day = @payments[at].day
   hold_until(edit @pots, day, @balance_before(day) - @payments[at].amount)
   @payments[at].day -= 1
@@ -199,9 +217,25 @@ fn Funds.spend_a_day_sooner(edit self, at: Size) {
 // Leaves no more than `most` in the pots before `day`, and the oldest money stays. The rest is
 // there from `day` on.
 fn hold_until(edit pots: List<Pot>, day: Day, most: Money) {
+  proved require are_in_order(pots) and most >= 0
+  claim are_in_order(pots)
+  claim every pot in pots { pot.day == day or (old pots).any(had => had.day == pot.day) }
+  claim every each: Int {
+    had = left_by(old pots, each)
+    left_by(pots, each) == if each < day { min(had, most.units) } else { had }
+  }
+
   count = pots.partition_point(pot => pot.day < day)
   var allowed = most, held = Money(0)
   for at in 0..count {
+    invariant pots.size == (old pots).size and every i, pot in pots { pot.day == (old pots)[i].day }
+    invariant pots[at..] == (old pots)[at..]
+    invariant allowed.units == max(0, most.units - left_by((old pots)[..at], day))
+    invariant held.units == max(0, left_by((old pots)[..at], day) - most.units)
+    invariant every each: Int {
+      left_by(pots[..at], each) == min(left_by((old pots)[..at], each), most.units)
+    }
+
     stays = min(pots[at].left, allowed)
     allowed -= stays
     held += pots[at].left - stays

@@ -453,11 +453,47 @@ pub fn Plan.try_pay(edit self, payment: Payment) -> Bool {
   true
 }
 
+// Whether all that has to be paid before this payment is paid by `day`: its bill's earlier
+// installments, and the earlier repeats of its line.
+pub spec fn Plan.is_next_from(self, at: Int, day: Int) -> Bool {
+  payment = @funds.payments.get(at) else return false
+  @funds.payments[..at].all(other => other.bill != payment.bill or other.day <= day)
+    and @is_turn_of(payment.bill, day)
+}
+
+// Whether each bill has the same fees and remainder as in the other plan, and is paid no later.
+pub spec fn Plan.is_as_good_as(self, other: Plan) -> Bool {
+  @accounts.size == other.accounts.size and every i, account in @accounts {
+    theirs = other.accounts[i]
+    account.fees == theirs.fees
+      and account.unpaid == theirs.unpaid
+      and if account.last_paid_on is some(last) {
+        theirs.last_paid_on is some(their_last) and last <= their_last
+      } else {
+        theirs.last_paid_on is none
+      }
+  }
+}
+
 // Moves an on-time payment to an earlier day and returns true, unless that would break a rule.
 pub fn Plan.try_pay_sooner(edit self, at: Size, day: Day) -> Bool {
   proved require at < @funds.payments.size and @budget.today <= day <= @funds.payments[at].day
   proved require @budget.bills[@funds.payments[at].bill].importance is not :optional
   proved require @funds.payments[at].day <= @budget.bills[@funds.payments[at].bill].grace_end
+
+  spec was = (old @funds.payments)[at]
+  claim result
+    == ((old self).is_next_from(at, day)
+      and (old @funds).can_do_without(was.amount.units, day, was.day))
+  claim @budget == old @budget and @horizon == old @horizon and @revised_on == old @revised_on
+  claim @funds.payments
+    == if result {
+      (old @funds.payments).with_item_at(at, Payment { ..was, day })
+    } else {
+      old @funds.payments
+    }
+
+  claim @is_as_good_as(old self)
 
   payment = @funds.payments[at]
   if @funds.payments[..at].any(other => other.bill == payment.bill and other.day > day) {
@@ -469,6 +505,12 @@ pub fn Plan.try_pay_sooner(edit self, at: Size, day: Day) -> Bool {
 
   is_last = @funds.payments[at + 1..].all(other => other.bill != payment.bill)
   if is_last { @accounts[payment.bill].last_paid_on = day }
+
+  // No bill is settled any later, so each repeat's turn still comes in time.
+  prove every each in @funds.payments {
+    is_in_turn(@budget.bills, old @accounts, @budget.bills[each.bill], each.day)
+  }
+
   true
 }
 

@@ -1,8 +1,7 @@
 // Day 8 is a Friday, 9 a Saturday and 10 a Sunday. So are days 1, 2 and 3.
 import ./advice
-import ./budget { Budget, Invoice }
+import ./budget { Invoice }
 import ./budget_file
-import ./funds { Payment }
 import ./money { Money }
 import ./planner
 import ./samples {

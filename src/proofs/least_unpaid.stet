@@ -303,6 +303,9 @@ proof fn no_plan_beats_the_search(
     prove search.is_possible(picks, slack, choices)
 
     bills_share_the_money(other, past, paydays, bills, paydays.days.size - 1)
+    prove paydays.last_day_of(paydays.days.size - 1) == funds.last_day
+    prove bills.sum(bill => paid_between(other, bill, paydays.start, funds.last_day))
+      <= slack.left[slack.left.size - 1].units
     picks_leave_no_more(:near, picks, slack, other, bills, paydays.start)
     picks_leave_no_more(:all, picks, slack, other, bills, paydays.start)
   }
