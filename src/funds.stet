@@ -184,9 +184,6 @@ pub fn Funds.try_spend_sooner(edit self, at: Size, day: Day) -> Bool {
   }
 
   while @payments[at].day > day {
-    invariant @payments.size == (old @payments).size and day <= @payments[at].day
-    invariant @payments
-      == (old @payments).with_item_at(at, Payment { ..moved, day: @payments[at].day })
     invariant @can_do_without(moved.amount.units, day, @payments[at].day)
 
     @spend_a_day_sooner(at)

@@ -15,6 +15,7 @@ pub fn pay_on_fridays(edit plan: Plan, start: Day) {
   // Rule 12: it adds no fee, and makes no bill late or unpaid.
   claim plan.is_as_good_as(old plan)
 
+  // A payment only ever moves to its Friday, and does so unless a rule stops it.
   claim plan.funds.payments.size == (old plan.funds.payments).size
   claim every at, payment in plan.funds.payments {
     is_kept_or_moved(payment, (old plan.funds.payments)[at], plan.budget, start)
@@ -26,11 +27,7 @@ pub fn pay_on_fridays(edit plan: Plan, start: Day) {
 
   order = due_date_payments(plan)
   for done, at in order {
-    invariant plan.budget == old plan.budget and plan.horizon == old plan.horizon
-    invariant plan.revised_on == old plan.revised_on
-    invariant plan.payments_before(start) == (old plan).payments_before(start)
     invariant plan.is_as_good_as(old plan)
-    invariant plan.funds.payments.size == (old plan.funds.payments).size
     invariant every i, payment in plan.funds.payments {
       is_kept_or_moved(payment, (old plan.funds.payments)[i], plan.budget, start)
     }

@@ -150,6 +150,8 @@ proof fn picks_keep_turns(
   second = pick_of(other, newer, newer_choices, paydays) else return
   if not first.comes_before(second) or other.accounts[newer].unpaid > 0 { return }
   last = other.accounts[newer].last_paid_on else return
+
+  // The newer repeat's last installment had to wait for the older one.
   prove other.is_turn_of(newer, last)
 }
 
