@@ -9,7 +9,8 @@
   then it pays on Sunday.
 - **May `weekdays` cost a purchase?** Here it may, if an invoice falls on that weekend. With 500, an
   invoice for 500 on Saturday and a card of 500 due on Sunday, the card is paid on Friday, and
-  Thursday's chair for 450 waits or is skipped. I took "a bill late or unpaid" to leave out purchases.
+  Thursday's chair for 450 waits or is skipped. I took "a bill late or unpaid" in rule 12 to leave
+  out purchases.
 
 ## Rules that must always hold
 1. No payment takes my cash below my floor, even if every client pays on the latest date I gave.
@@ -38,11 +39,8 @@
 ## Other rules
 - Money that arrives on a day can be spent that day. Holidays are ordinary days, and so are weekends
   without `weekdays`.
-- With `weekdays`, what any plan would pay on a bill's own due date, if that's a Saturday or Sunday,
-  is paid on the Friday before. It stays on its due date if that Friday is before today, or if
-  moving it would break rule 1, 6 or 10.
 - A payment moves to Friday whole or not at all, even on a `split` bill. If Friday's money won't
-  cover them all, essential bills are tried first, then those due first, and then those listed first.
+  cover them all, essential bills are tried first, then those due first, and then as listed.
 - `weekdays` may make a fallback worse: a bill that's paid on Friday can't give way when a client
   misses that Saturday or Sunday.
 - Cash and the floor may be negative, for an overdraft. If cash starts below the floor, nothing is
@@ -95,7 +93,6 @@
   Acme (logo), the report adds its amount and latest date.
 - After a number, `week` and `weeks` mean the same, as do `month` and `months`.
 - The limits on repeats are for all lines together. Lines that don't repeat don't count.
-- No money is kept for repeats after `until`, even from a purchase.
 - `until` may be given with no `every`, and then changes nothing. Left out, it's never after
   9999-12-31.
 - An amount has at most two decimals, and commas only between thousands. A budget whose amounts and

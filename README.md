@@ -60,16 +60,36 @@ date in `paid through`. Other past bills are overdue, and other past invoices ar
 invoice's two dates both move. Months count from the written date, and a short month uses its last
 day: January 31, February 28, March 31.
 
-Repeats dated after `until` are left out, even a first one, and no money is kept for them. It
-doesn't affect lines that don't repeat. There may be up to 1,000 repeats of bills and 100 of
-invoices, not counting those left out. Repeats take their line's place in the list, in date order,
-and each is an ordinary bill or invoice. Where a table has no Due column, a bill's repeat is named
-like `Loan (due 2027-03-31)`.
+Repeats dated after `until` are left out, even a first one, and no money is kept for them. A
+purchase may take the money for one of them, so put `until` at least a month past a purchase's last
+day. `until` doesn't affect lines that don't repeat.
+
+There may be up to 1,000 repeats of bills and 100 of invoices, not counting those left out. Repeats
+take their line's place in the list, in date order, and each is an ordinary bill or invoice. Where a
+table has no Due column, a bill's repeat is named like `Loan (due 2027-03-31)`.
 
 **Oldest first.** Nothing is paid on a bill's repeat, not even an installment, until every earlier
 repeat of that line is settled. The same day will do. This holds even if it costs more fees or
 leaves money idle, and the best plan is the best of those that keep it. Separate lines are
 unrelated, even with the same name.
+
+## Weekends
+
+    weekdays    # optional, for a bank that sends no transfers at weekends
+
+With this line, whatever a plan would pay on a bill's own due date, if that's a Saturday or Sunday,
+is paid on the Friday before. The calendar notes it as `before the weekend`. The due date itself
+doesn't change, and holidays are ordinary days.
+
+**Some payments can still fall on a weekend,** so look for Sat and Sun in the calendar. Purchases
+aren't moved, and nor are payments after a bill's due date. A payment also stays on its due date if:
+
+- the Friday is before today, or before its fallback or early plan begins,
+- it needs money that only arrives that weekend, so that paying on Friday would break the floor, or
+- an earlier repeat of its line isn't settled by the Friday.
+
+Bills have Friday's money before purchases do, so if an invoice falls on that weekend, a purchase
+may have to wait or be skipped.
 
 ## The best plan
 
@@ -143,6 +163,15 @@ For the fallbacks and early plans:
 - If the calendar is marked as cut short, each early plan's payments would break the floor with its
   invoice on the latest date.
 
+With `weekdays`, of the step that moves a plan's payments before its purchases are added:
+
+- It changes no bill's fees or unpaid remainder, and has no bill settled any later.
+- It moves only payments on a bill's weekend due date, whole and to the Friday before, and none to
+  before the plan begins. It leaves any other such payment only if moving it would break the floor,
+  or put it ahead of an earlier repeat or installment. Without `weekdays` it moves nothing.
+
+That each plan gets this step, and that `weekdays` changes nothing before it, is only tested.
+
 For a line that repeats, the repeats that are kept are just those that `times`, `paid through` and
 `until` allow, and each date is the right number of weeks or months from the written one. Putting
 them in the budget, once each and with the line's terms, is only tested.
@@ -150,8 +179,8 @@ them in the budget, once each and with the line's terms, is only tested.
 The planner never stops because one of its own payments is refused, or because a fallback or an
 early plan can't repeat the calendar's earlier payments.
 
-The proofs on plans are about what `advise` in src/advice.stet returns for the budget that was read.
-They don't cover the printed text. The longer arguments are in src/proofs/.
+The other proofs on plans are about what `advise` in src/advice.stet returns for the budget that was
+read. None covers the printed text. The longer arguments are in src/proofs/.
 
 ## What's checked at run time
 
@@ -166,18 +195,19 @@ check failed, the program would stop without printing a plan.
 
 - That searches finish on small budgets, and that normal bills get paid at all. The proofs would
   allow a program that always said that it was cut short.
-- That bills are paid as soon as they can be but not before they're due, that none is late if all
-  can be on time, and that the lateness is the cheapest. The cost is compared with trying every day
-  for every bill, on small generated budgets.
+- That bills are paid as soon as they can be but, apart from `weekdays`, not before they're due,
+  that none is late if all can be on time, and that the lateness is the cheapest. The cost is
+  compared with trying every day for every bill, on small generated budgets.
 - That a normal bill never makes an essential one late, even if a search is cut short.
 - That a fallback does pay the essential bills on time after a purchase. The proof only shows that
   the money is there. That each purchase is made on the first day that it can be, and the reason
   that's given if it's skipped.
-- Which essential bill gets the money that's left over, and when.
+- Which essential bill gets the money that's left over, and when. Which bills move to a Friday
+  whose money won't cover them all.
 - Which payments depend on a client, which early payments save fees or lateness or pay for a
   purchase, the day that each is asked for, and which invoice to chase.
 - That the program doesn't stop or hang in another way, as by an overflow, an index that's out of
   range, or a search in which none of a bill's choices fits.
 - Reading the budget and printing the report, with its warnings. test/large.py follows the printed
   calendar, fallbacks and early plans for up to 1,000 bills, and checks the floor, the sums, the
-  purchases, the repeats' dates and order, and that essential bills come first.
+  purchases, the repeats' dates and order, the moves to Friday, and that essential bills come first.
