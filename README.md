@@ -131,6 +131,10 @@ and 100 invoices take about ten seconds, whether or not they're repeats.
 
 ## What's proved
 
+The proofs are about the plans that the program works out, and none covers the printed text. Which
+bills are earlier repeats of a line, which invoices share a client, and the day on which an unpaid
+bill's fees stop are only tested, and the rules below rely on them.
+
 For the calendar, and for each fallback and early plan on the invoices that it counts on:
 
 - No payment takes cash below the floor on any day, whenever each client pays up to the latest date.
@@ -139,38 +143,40 @@ For the calendar, and for each fallback and early plan on the invoices that it c
   a settled bill are what its terms charge on the day of its last installment.
 - A bill without `split` is paid in one payment or not at all.
 - Nothing is paid on a repeat unless every earlier repeat of its line is settled by that day, even
-  if the search was cut short. Marking which bills are repeats of one line is only tested.
-- An optional purchase is scheduled only if every other bill is on time or is settled by that day,
-  and it doesn't change when they're settled or what they cost.
+  if the search was cut short.
+
+For what each of those plans pays from the day that it begins:
+
+- A purchase is made only if every essential and normal bill is on time, or is settled by that day.
+  Adding it to that plan doesn't change when they're settled or what they cost.
 - If any one invoice that's expected after a purchase is missed, and that client pays nothing more,
-  there's still money above the floor to pay each open essential bill by the end of its grace. For a
-  fallback or an early plan, both of these rules on purchases apply from its day on.
-- If a plan pays a normal bill, or isn't marked as cut short, then no other plan leaves less unpaid
-  on near essential bills, or as much on those and less on all essential bills. The other plan may
-  pay any bills on any days, within the rules above. For a fallback or an early plan, this is about
-  the payments from its day on.
+  there's still money above the floor to pay each open essential bill by the end of its grace. That
+  may be a Saturday or Sunday, even with `weekdays`. Normal bills aren't protected.
+- No other payments within these rules could leave less unpaid on essential bills, near ones first.
+  The one exception is a plan that's marked as cut short and pays no normal bill.
 
 For the fallbacks and early plans:
 
 - Each begins on the day that it names. It keeps the calendar's cash, floor and bills, and all of
   its payments before that day.
-- A fallback counts on every invoice but the missed one and that client's later ones. An invoice has
-  no fallback only if the calendar keeps the floor without those. Telling which invoices share a
-  client is only tested.
+- A fallback counts on every invoice but that client's from the missed day on. An invoice has no
+  fallback only if the calendar keeps the floor without those.
 - An early plan counts on just one invoice any sooner, and not before its early date or today.
-- If an invoice could leave less unpaid on essential bills by coming on its early date, near ones
-  first, it has an early plan, or is listed as one for which a search was cut short.
+- If an invoice could leave less unpaid on essential bills by coming on its early date, it has an
+  early plan, or is listed as one for which a search was cut short. That the plan shown is better
+  than the calendar is only tested.
 - If the calendar is marked as cut short, each early plan's payments would break the floor with its
   invoice on the latest date.
 
-With `weekdays`, of the step that moves a plan's payments before its purchases are added:
+With `weekdays`, a plan's bills are scheduled as usual, and then its payments are moved to Fridays.
+That every plan is made that way is only tested. Of the move itself, it's proved that:
 
-- It changes no bill's fees or unpaid remainder, and has no bill settled any later.
-- It moves only payments on a bill's weekend due date, whole and to the Friday before, and none to
-  before the plan begins. It leaves any other such payment only if moving it would break the floor,
-  or put it ahead of an earlier repeat or installment. Without `weekdays` it moves nothing.
-
-That each plan gets this step, and that `weekdays` changes nothing before it, is only tested.
+- It changes no bill's fees or unpaid remainder in that plan, and no bill is settled any later. A
+  fallback may still be worse than without `weekdays`, if the calendar has already paid on Friday.
+- Only a payment on its bill's weekend due date moves, whole and to the Friday before. Without
+  `weekdays`, nothing moves.
+- Such a payment stays only if that Friday is before the plan begins, or if moving it alone would
+  break the floor or put it ahead of an earlier repeat or installment.
 
 For a line that repeats, the repeats that are kept are just those that `times`, `paid through` and
 `until` allow, and each date is the right number of weeks or months from the written one. Putting
@@ -179,8 +185,7 @@ them in the budget, once each and with the line's terms, is only tested.
 The planner never stops because one of its own payments is refused, or because a fallback or an
 early plan can't repeat the calendar's earlier payments.
 
-The other proofs on plans are about what `advise` in src/advice.stet returns for the budget that was
-read. None covers the printed text. The longer arguments are in src/proofs/.
+The claims begin at `advise` in src/advice.stet, and the longer arguments are in src/proofs/.
 
 ## What's checked at run time
 
