@@ -8,8 +8,8 @@ could cost her a fee or the rent, and are listed below for the owner.
 ### What I tried
 - The 23 examples and the ticket's 8 cases, which all match.
 - 46,000 drawn budgets, crowded around weekends, with ties, overdue bills, installments and repeats,
-  through test/large.py's checks. For those with up to 5 bills, the cost of the calendar, each
-  fallback and each early plan also matched a brute-force search that I wrote.
+  through a copy of test/large.py's checks that allows for overdue bills. On the small ones, the
+  cost of the calendar, its fallbacks and any cheaper early plan also matched a brute-force search.
 - On 60,000 budgets with purchases, every day on which each invoice could come. No early plan was
   missed, and none asked sooner than it had to.
 - 500 budgets of monthly and weekly repeats, for up to a year, and one of 5,000 bills. None stopped,
