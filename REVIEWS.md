@@ -90,3 +90,78 @@ says `on time` for a Sunday payment that her bank won't send, and gives no warni
 These also happen as the notes say: `weekdays` can cost a purchase (NOTES.md's third question), a
 purchase can leave a normal bill unpaid in a fallback, and the rent can be paid 185 days late to
 save a fee of 1 on another essential bill.
+
+## 2027-01-09, a second look
+
+**One bug:** a small normal bill that's due months from now can cost her this week's rent.
+
+### What I tried
+- 60,000 drawn small budgets, with overdue bills, shared clients and `weekdays`. From the printed
+  plans I worked out again the summary's totals, the invoice to chase and its gains or risk, each
+  purchase's day in every plan, why the calendar skips one, and rule 3 in each fallback. All matched.
+- The same budgets with one change each. Shuffling the lines never changed the cost, and more cash
+  never raised it. Adding a normal bill found the bug.
+- 100,000 more with overdrafts, cash below the floor and overdue repeats. Then 400,000 on a scratch
+  copy whose search stops after 200 steps, so that a fifth had a search cut short. None stopped, or
+  printed an empty table or an empty list of gains.
+- Twelve large budgets with long gaps between early and late dates (see 4 below), and about 30 ways
+  to mistype a date, an amount or a bill's words.
+
+Each budget below begins with `today 2027-03-01`.
+
+### The bug: listing a normal bill leaves the rent unpaid
+
+    cash 1,500
+    bill Rent: 1,450 due 2027-03-03 grace 5 fee 75 essential
+    bill Tax: 1,300 due 2027-03-15 daily 2.50 essential
+    bill Domain: 15 due 2027-07-01
+
+**The right answer** is to pay the rent on March 3, as the program does without the last line. That
+leaves 50, which covers the domain too. README.md says that "a normal bill never makes an essential
+one late", and this one doesn't even need the rent's money.
+
+**The program** pays the tax and the domain, and never the rent: `1,525.00 left unpaid`. No search is
+cut short, and nothing says that the domain decided it. Fallbacks do the same. Add
+`invoice Acme: 2,400 late 2027-03-03`, and if Acme misses, the rent is paid without the domain and
+unpaid with it.
+
+NOTES.md's line on the fees of a bill that's never paid does lead to this answer, so the two pages
+disagree. I count it as a bug because she has said that she lists bills far ahead, and README.md
+tells her to give `daily` charges. In 223 of the 60,000 budgets, adding a normal bill of 15 made an
+essential bill late or unpaid that had been on time. An invoice for 15 on July 1, in the domain's
+place, also costs her the rent.
+
+### For the owner to decide
+1. **An installment that saves nothing can cost the rent in a fallback.** All 1,450 goes to the tax
+   on March 5, though it's settled on March 20 with the same fee either way. If Acme misses, the
+   rent is unpaid. Without `split`, the rent is paid whatever Acme does. Should a normal bill's
+   installments wait for the client, as a purchase does?
+
+       cash 1,450
+       invoice Acme: 2,800 late 2027-03-20
+       bill Tax: 1,500 due 2027-03-05 fee 50 split
+       bill Rent: 1,450 due 2027-03-25 fee 75 essential
+
+2. **Any gain outranks any risk in choosing whom to chase** (in NOTES.md). She's told to chase Birch
+   for 40, to save one day and no fee on the gym. The rent is never paid if Acme misses tomorrow.
+
+       cash 0
+       invoice Acme: 1,450 late 2027-03-02
+       invoice Birch: 40 early 2027-03-09 late 2027-03-11
+       bill Rent: 1,450 due 2027-03-03 fee 75 essential
+       bill Gym: 40 due 2027-03-10
+
+3. **"The calendar stands" can mean buying a chair with the rent money** (in NOTES.md). If Acme
+   misses on March 3, she's still told to buy it on March 4, and the rent then depends on Birch.
+   The report says that no payment needs any one client, and has no advice to plan again.
+
+       cash 1,450
+       invoice Acme: 450 late 2027-03-03
+       invoice Birch: 450 late 2027-03-08
+       bill Rent: 1,450 due 2027-03-10 essential
+       bill Chair: 450 due 2027-03-04 grace 30 optional
+
+4. **Purchases that she can't afford make a large budget slow.** A year of 19 weekly bills, with
+   `weekdays`, ample cash and 100 invoices that could all come today, takes 0.4 s. With twelve such
+   purchases, one ending each month, it takes 48 s, where README.md says about ten. With invoices
+   at most 90 days early, the slowest took 12 s, so I don't count it as a bug.
