@@ -48,6 +48,10 @@ test "essential bills that are due within 30 days come before later ones" with s
   expect_report(each("near_rent", "both_near", "near_split", "near_gain"))
 }
 
+test "a far-off bill doesn't leave the rent unpaid, in the calendar or a fallback" with scenarios {
+  expect_report(each("far_normal", "far_essential"))
+}
+
 test "a purchase waits while an essential bill depends on a client" with scenarios {
   expect_report(each("chair_waits", "chair_skipped", "chair_two_invoices", "chair_safe"))
 }
