@@ -1,7 +1,8 @@
-import ./budget { Budget, Invoice }
+import ./budget { Budget, Day, Invoice }
 import ./budget_file
 import ./samples {
-  Kind, budget_of, model_cost, model_least_cost, model_purchases, risky_budget, with_repeats,
+  Kind, budget_of, model_cost, model_fees, model_fees_stop_on, model_least_cost, model_purchases,
+  risky_budget, with_repeats,
 }
 
 fn chase_for(lines: [Str]) -> Text {
@@ -102,6 +103,30 @@ test "when money runs out, the model agrees on which early payments help, and wh
 
 fn cost_by_model(schedule: Schedule) -> List<Int> {
   model_cost(schedule.plan.budget, schedule.plan.funds.payments, schedule.plan.horizon)
+}
+
+// Each plan, and the day on which it begins.
+fn all_plans(advice: Advice) -> List<(Schedule, Day)> {
+  [(advice.schedule, advice.schedule.plan.budget.today)]
+    + advice.fallbacks.map(fallback => (fallback.schedule, fallback.invoice.late))
+    + advice.early.plans.map(early => (early.schedule, early.paid_by))
+}
+
+test "in every plan, an unpaid bill's fees stop on the day that the whole budget gives" (
+  seed: u64,
+) {
+  kind = each(Kind.all)
+  for offset in 0..6 {
+    budget = kind.budget(seed +% u64(offset), 5)
+    for (schedule, _) in all_plans(advise(budget)) {
+      for at, account in schedule.plan.accounts {
+        bill = budget.bills[at]
+        if account.unpaid > 0 {
+          expect account.fees == model_fees(bill, model_fees_stop_on(budget, bill))
+        }
+      }
+    }
+  }
 }
 
 // Four months in which money is short, with too many choices for the search to try them all.

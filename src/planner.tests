@@ -1,5 +1,6 @@
 import ./budget { Amount }
 import ./budget_file
+import ./money { Money }
 import ./samples {
   Kind, budget_of, keeps_the_floor, last_day, model_cost, model_is_in_turn, model_least_cost,
   model_settled_on, model_shortchanges_essentials, payments_of, short_budget, small_budget,
@@ -392,6 +393,22 @@ test "however soon the search is cut short, listing normal bills costs the essen
     expect essential_cost(schedule(budget, max_steps).plan)
       == essential_cost(schedule(essentials, max_steps).plan)
   }
+}
+
+test "listing a normal bill, due on any day, changes no total on essential bills" (seed: u64) {
+  (kind, weekdays) = (each(Kind.all), each(false, true))
+  for offset, due in [-1, 2, last_day + 1, 40, 400] {
+    budget = Budget { ..kind.budget(seed +% u64(offset), 5), weekdays }
+    extra = Bill { name: "Extra", amount: 0.03, due, grace_end: due + offset, daily_fee: 0.01 }
+    longer = Budget { ..budget, bills: budget.bills + [extra] }
+    expect essential_totals(longer) == essential_totals(budget)
+  }
+}
+
+// The calendar's fees and unpaid amounts on essential bills.
+fn essential_totals(budget: Budget) -> (Money, Unpaid) {
+  cost = schedule(budget).plan.cost()
+  (cost.essential.fees, cost.unpaid_essentials)
 }
 
 test "a repeat waits for an older one, even if that leaves money idle and costs a fee" {

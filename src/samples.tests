@@ -200,6 +200,19 @@ pub fn model_fees(bill: Bill, settled_on: Int) -> Money {
   fees
 }
 
+// The day to which a bill is charged if it's never paid off. `listed` is the budget as she wrote
+// it.
+pub fn model_fees_stop_on(listed: Budget, bill: Bill) -> Int {
+  var days = [listed.today, bill.grace_end] + listed.invoices.map(invoice => invoice.late)
+  if bill.importance is :normal {
+    for other in listed.bills {
+      if other.importance is not :optional { days.push(other.grace_end) }
+    }
+  }
+
+  (days.max() else listed.today) + 1
+}
+
 // The day on which the payments settle a bill, if they do.
 pub fn model_settled_on(budget: Budget, payments: [Payment], bill: Int) -> Int? {
   own = payments.filter(payment => payment.bill == bill)
