@@ -35,6 +35,8 @@
     Rules 5, 7 and 9 compare only plans that keep this rule.
 11. Every repeat that isn't left out is in the plan exactly once, on its right date.
 12. `weekdays` never adds a fee to the calendar, or makes a bill in it late or unpaid.
+13. Listing a normal bill never changes the best calendar's total fees or unpaid amount on essential
+    bills.
 
 ## Other rules
 - Money that arrives on a day can be spent that day. Holidays are ordinary days, and so are weekends
@@ -52,8 +54,8 @@
   on the first payday that can spare the money, even at a weekend.
 - Fees come out of cash like the bill itself. They don't shrink when part of a bill is paid.
 - An overdue bill is listed with its original amount and due date, and the program adds its fees.
-- A bill that's never paid is charged fees to the day after the last invoice or grace period, not
-  counting purchases.
+- A normal bill that's never paid off is charged fees to the day after the last invoice or grace
+  period, not counting purchases. Every unpaid bill's days late are counted to that day.
 - A bill that can be split is split only if it can't be paid whole on its due date. Its early
   installments take only what no other bill needs, unless it's essential and is never paid off, as
   README.md describes.

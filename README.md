@@ -106,6 +106,11 @@ helps.
 Being near only ranks what's left unpaid. A near bill may be paid very late to save any fee on
 another essential one, so give it a `daily` charge if that matters.
 
+An essential bill that's never paid off is charged fees to the day after the latest of today, the
+budget's last invoice and the end of its own grace. That's the same day in every fallback and early
+plan, and no other bill changes it. **A later invoice still adds daily charges,** however small it
+is, and so may change which bill goes unpaid.
+
 - An essential `split` bill that's never paid off gets all the money above the floor that other
   essential bills don't take, as soon as it can be spared from its due date on and any earlier
   repeats are settled. That plan pays no normal bill. If there are several, the money goes to the

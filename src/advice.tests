@@ -84,15 +84,16 @@ test "when money runs out, the model agrees on which early payments help, and wh
       day = max(invoice.early, 0)
       var sooner = copy budget
       sooner.invoices[at] = Invoice { ..invoice, late: day }
-      least = model_least_cost(sooner, calendar.payments_before(day), day, calendar.horizon)
+      least = model_least_cost(sooner, calendar.payments_before(day), day, budget)
       offered = advice.early.plans.first_where(early => early.invoice == invoice)
-      helps = least < cost_by_model(advice.schedule)
-      expect offered.map(early => cost_by_model(early.schedule)) == if helps { least } else { none }
+      helps = least < cost_by_model(budget, advice.schedule)
+      expect offered.map(early => cost_by_model(budget, early.schedule))
+        == if helps { least } else { none }
       if helps { gains.push(least) }
     }
 
     chased: List<Int>? = if advice.chase() is some(:for_gain(early)) {
-      cost_by_model(early.schedule)
+      cost_by_model(budget, early.schedule)
     } else {
       none
     }
@@ -101,8 +102,8 @@ test "when money runs out, the model agrees on which early payments help, and wh
   }
 }
 
-fn cost_by_model(schedule: Schedule) -> List<Int> {
-  model_cost(schedule.plan.budget, schedule.plan.funds.payments, schedule.plan.horizon)
+fn cost_by_model(budget: Budget, schedule: Schedule) -> List<Int> {
+  model_cost(budget, schedule.plan.funds.payments)
 }
 
 // Each plan, and the day on which it begins.

@@ -91,26 +91,39 @@ pub spec fn Bill.total_on(self, day: Int) -> Int { @amount.units + @fee_cents_on
 // Whether no invoice's latest date has passed.
 pub spec fn Budget.is_current(self) -> Bool { @invoices.all(invoice => invoice.late >= @today) }
 
-// Whether all that a plan has to look at is from today until before `horizon`.
-pub spec fn Budget.fits_before(self, horizon: Int) -> Bool {
-  @today < horizon
-    and @invoices.all(invoice => @today <= invoice.late < horizon)
-    and @bills.all(bill => bill.importance is :optional or bill.grace_end < horizon)
+// How far ahead a budget looks. Its fallbacks and early plans have the same horizon.
+pub data Horizon {
+  last_payday: Day,  // The last invoice's latest date, or today.
+  end: Int,          // The day after that, and after the last grace period.
 }
 
-// The day after the last invoice and the last grace period. A bill that's never paid is charged
-// fees as if it were paid then. Purchases are left out, so that listing one can't change a bill's
-// plan.
-pub fn Budget.horizon(self) -> Int {
-  claim if @is_current() { @fits_before(result) }
+// A bill that's never paid off is charged fees as if it were paid on this day. No other bill has a
+// say in it for an essential one.
+pub fn Horizon.fees_stop_on(self, bill: Bill) -> Int {
+  if bill.importance is :essential { max(@last_payday, bill.grace_end) + 1 } else { @end }
+}
 
-  var last: Day = @today
-  for invoice in @invoices { last = max(last, invoice.late) }
+// Whether all that a plan has to look at is from today until the horizon.
+pub spec fn Budget.fits_before(self, horizon: Horizon) -> Bool {
+  @today <= horizon.last_payday < horizon.end
+    and @invoices.all(invoice => @today <= invoice.late <= horizon.last_payday)
+    and @bills.all(bill => bill.importance is :optional or bill.grace_end < horizon.end)
+}
+
+// Purchases are left out, so that listing one can't change a bill's plan.
+pub fn Budget.horizon(self) -> Horizon {
+  claim if @is_current() { @fits_before(result) }
+  claim result.last_payday == @today or @invoices.any(invoice => invoice.late == result.last_payday)
+
+  var last_payday: Day = @today
+  for invoice in @invoices { last_payday = max(last_payday, invoice.late) }
+
+  var last = last_payday
   for bill in @bills {
     if bill.importance is not :optional { last = max(last, bill.grace_end) }
   }
 
-  last + 1
+  Horizon { last_payday, end: last + 1 }
 }
 
 // Each day on which an invoice is counted on, a bill is due or a grace period ends, in order.
@@ -144,11 +157,11 @@ test "the horizon is past every invoice and every grace period" {
   invoices: List<Invoice> = [Invoice { name: "Acme", amount: 1, early: 5, late: 20 }]
   bills: List<Bill> = [Bill { name: "Rent", amount: 1, due: 10, grace_end: 15 }]
   budget = Budget { today: 1, cash: 0, floor: 0, invoices, bills }
-  expect budget.horizon() == 21
-  expect Budget { ..budget, invoices: [] }.horizon() == 16
+  expect budget.horizon() == Horizon { last_payday: 20, end: 21 }
+  expect Budget { ..budget, invoices: [] }.horizon() == Horizon { last_payday: 1, end: 16 }
   expect Budget {
     ..budget,
     invoices: [],
     bills: [Bill { ..bills[0], importance: :optional }],
-  }.horizon() == 2
+  }.horizon() == Horizon { last_payday: 1, end: 2 }
 }

@@ -143,7 +143,7 @@ fn total_cents(budget: Budget) -> i128 {
   for invoice in budget.invoices { total += invoice.amount.units }
   for bill in budget.bills {
     total += i128(bill.amount.units) + bill.late_fee.units
-    total += i128(bill.daily_fee.units) * bill.days_late(horizon)
+    total += i128(bill.daily_fee.units) * bill.days_late(horizon.end)
   }
 
   total

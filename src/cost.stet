@@ -1,6 +1,6 @@
 // How bad a plan is. Costs compare field by field, so the order of the fields is the
 // order of what matters.
-import ./budget { Bill, Day }
+import ./budget { Bill, Day, Horizon }
 import ./money { Money }
 
 pub data Lateness {
@@ -61,11 +61,16 @@ pub spec fn Cost.beyond(self, other: Cost) -> Cents {
 
 // The cost of settling a bill on a day, or never, after `paid` has gone toward it. Skipping a
 // purchase isn't lateness.
-pub fn Cost.of(bill: Bill, settled_on: Day?, today: Day, horizon: Int, paid: Money = 0) -> Cost {
-  day: Int = settled_on else horizon
-  days_late = bill.days_late(day)
+pub fn Cost.of(
+  bill: Bill,
+  settled_on: Day?,
+  today: Day,
+  horizon: Horizon,
+  paid: Money = 0,
+) -> Cost {
+  days_late = bill.days_late(settled_on else horizon.end)
   lateness = Lateness {
-    fees: bill.fees_on(day),
+    fees: bill.fees_on(settled_on else horizon.fees_stop_on(bill)),
     unpaid_bills: if settled_on is none { 1 } else { 0 },
     late_bills: if days_late > 0 { 1 } else { 0 },
     days_late,
@@ -112,23 +117,27 @@ pub fn Cost.overall(self) -> Lateness { @essential.plus(@normal) }
 test "a day's lateness on an essential bill outweighs any fee on a normal one" {
   card = Bill { name: "Card", amount: 10, due: 0, grace_end: 0, late_fee: 1_000_000 }
   rent = Bill { ..card, late_fee: 0, importance: :essential }
-  expect Cost.of(rent, 0, 0, 9) == Cost {}
-  expect Cost.of(rent, 1, 0, 9) > Cost.of(card, none, 0, 9)
+  horizon = Horizon { last_payday: 8, end: 9 }
+  expect Cost.of(rent, 0, 0, horizon) == Cost {}
+  expect Cost.of(rent, 1, 0, horizon) > Cost.of(card, none, 0, horizon)
 }
 
 test "a cent unpaid on an essential bill outweighs any fee that's paid" {
   rent = Bill { name: "Rent", amount: 10, due: 0, grace_end: 0, importance: :essential }
-  expect Cost.of(rent, none, 0, 9, paid: 9.99)
-    > Cost.of(Bill { ..rent, late_fee: 1_000_000 }, 8, 0, 9)
+  horizon = Horizon { last_payday: 8, end: 9 }
+  expect Cost.of(rent, none, 0, horizon, paid: 9.99)
+    > Cost.of(Bill { ..rent, late_fee: 1_000_000 }, 8, 0, horizon)
 }
 
 test "a cent unpaid on a near essential bill outweighs any amount on a later one" {
   rent = Bill { name: "Rent", amount: 0.01, due: 30, grace_end: 31, importance: :essential }
   later = Bill { ..rent, amount: 1_000_000, due: 31 }
-  expect Cost.of(rent, none, 0, 99) > Cost.of(later, none, 0, 99)
+  horizon = Horizon { last_payday: 98, end: 99 }
+  expect Cost.of(rent, none, 0, horizon) > Cost.of(later, none, 0, horizon)
 }
 
 test "one fee outweighs any number of free days" {
   free = Bill { name: "Friend", amount: 10, due: 0, grace_end: 0 }
-  expect Cost.of(Bill { ..free, late_fee: 0.01 }, 1, 0, 999) > Cost.of(free, 900, 0, 999)
+  horizon = Horizon { last_payday: 998, end: 999 }
+  expect Cost.of(Bill { ..free, late_fee: 0.01 }, 1, 0, horizon) > Cost.of(free, 900, 0, horizon)
 }

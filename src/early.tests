@@ -54,8 +54,7 @@ test "switching plans keeps the floor if the client pays on the last day asked f
       })
 
       expect keeps_the_floor(Budget { ..budget, invoices }, payments)
-      expect model_cost(budget, payments, calendar.horizon)
-        <= model_cost(budget, calendar.funds.payments, calendar.horizon)
+      expect model_cost(budget, payments) <= model_cost(budget, calendar.funds.payments)
     }
   }
 }
@@ -98,8 +97,8 @@ test "however soon the search is cut short, an invoice that would help is mentio
       day = max(invoice.early, 0)
       var sooner = copy budget
       sooner.invoices[at] = Invoice { ..invoice, late: day }
-      least = model_least_cost(sooner, calendar.payments_before(day), day, calendar.horizon)
-      if least < model_cost(budget, calendar.funds.payments, calendar.horizon) {
+      least = model_least_cost(sooner, calendar.payments_before(day), day, budget)
+      if least < model_cost(budget, calendar.funds.payments) {
         expect found.plans.any(early => early.invoice == invoice) or found.undecided.has(invoice)
       }
     }

@@ -1,6 +1,6 @@
 // A set of payments for a budget. Every Plan keeps the rules below, whatever code chose its
 // payments.
-import ./budget { Bill, Budget, Day, Importance, Invoice }
+import ./budget { Bill, Budget, Day, Horizon, Importance, Invoice }
 import ./cost { Cents, Cost, Scope }
 import ./funds { Arrival, Funds, Payment, spent_by }
 import ./money { Money }
@@ -13,7 +13,7 @@ pub data Account { paid: Money, fees: Money, unpaid: Money, last_paid_on: Day? }
 
 pub type Plan {
   pub readonly budget: Budget,
-  pub readonly horizon: Int,
+  pub readonly horizon: Horizon,
   pub readonly revised_on: Int? = none,  // Payments before this day came from an earlier plan.
   pub readonly funds: Funds,
   pub readonly accounts: List<Account>,  // One for each bill.
@@ -35,7 +35,8 @@ pub type Plan {
       and account.unpaid >= 0
   }
 
-  // Fees run until the last installment, or to the horizon if something is left unpaid.
+  // Fees run until the last installment, or until the horizon stops them if something is left
+  // unpaid.
   claim every payment in @funds.payments {
     @accounts[payment.bill].last_paid_on is some(last) and payment.day <= last
   }
@@ -46,7 +47,7 @@ pub type Plan {
   }
   claim every i, account in @accounts {
     if account.unpaid > 0 {
-      account.fees.units == @budget.bills[i].fee_cents_on(@horizon)
+      account.fees.units == @budget.bills[i].fee_cents_on(@horizon.fees_stop_on(@budget.bills[i]))
     } else {
       account.last_paid_on is some(last)
         and account.fees.units == @budget.bills[i].fee_cents_on(last)
@@ -118,14 +119,16 @@ spec fn no_bill_waits(bills: [Bill], accounts: [Account], day: Int) -> Bool {
 
 // Whether the bill is still open after the `earlier` payments, and `payment` either settles it or
 // is an installment that its terms allow.
-spec fn may_follow(earlier: [Payment], payment: Payment, bill: Bill, horizon: Int) -> Bool {
+spec fn may_follow(earlier: [Payment], payment: Payment, bill: Bill, horizon: Horizon) -> Bool {
   paid = paid_toward(earlier, payment.bill)
   owed = bill.total_on(payment.day) - paid
   earlier.all(other => other.bill != payment.bill or other.day <= payment.day)
     and (paid == 0
       or earlier.any(other => other.bill == payment.bill and paid < bill.total_on(other.day)))
     and (payment.amount.units == owed
-      or (payment.amount.units < owed and bill.can_split and payment.day < horizon))
+      or (payment.amount.units < owed
+        and bill.can_split
+        and payment.day < horizon.fees_stop_on(bill)))
 }
 
 spec fn paid_toward(payments: [Payment], bill: Int) -> Int {
@@ -139,7 +142,7 @@ pub fn latest_arrival(invoice: Invoice) -> Arrival {
 }
 
 // A plan in which nothing is paid yet.
-pub fn Plan.new(budget: Budget, horizon: Int) -> Plan {
+pub fn Plan.new(budget: Budget, horizon: Horizon) -> Plan {
   proved require budget.fits_before(horizon)
   claim result.budget == budget and result.funds.payments.is_empty()
   claim result.horizon == horizon and result.revised_on is none
@@ -210,7 +213,7 @@ pub spec fn Plan.has_its_past_funded_by(self, invoices: [Invoice], day: Int) -> 
 // The payments that this plan makes before `day`, as the start of a plan that counts on other
 // invoices. It's none if those invoices can't fund them.
 pub fn Plan.carried_over(self, day: Int, invoices: [Invoice]) -> Plan? {
-  proved require every invoice in invoices { @budget.today <= invoice.late < @horizon }
+  proved require every invoice in invoices { @budget.today <= invoice.late <= @horizon.last_payday }
   claim if result is some(revision) {
     revision.revises(self, day, invoices) and revision.funds.payments == @payments_before(day)
   }
@@ -360,8 +363,8 @@ pub fn Plan.buys(self, bill: Size) -> Bool {
   @budget.bills[bill].importance is :optional and @accounts[bill].unpaid == 0
 }
 
-fn untouched_account(bill: Bill, horizon: Int) -> Account {
-  fees = bill.fees_on(horizon)
+fn untouched_account(bill: Bill, horizon: Horizon) -> Account {
+  fees = bill.fees_on(horizon.fees_stop_on(bill))
   Account { paid: 0, fees, unpaid: bill.amount + fees, last_paid_on: none }
 }
 
@@ -442,12 +445,13 @@ pub fn Plan.try_pay(edit self, payment: Payment) -> Bool {
   if not (@turn_begins(payment.bill) is some(turn) and turn <= payment.day) { return false }
 
   owed = @owed_on(payment.bill, payment.day)
+  fees_stop_on = @horizon.fees_stop_on(bill)
   if payment.amount > owed { return false }
-  if payment.amount < owed and (not bill.can_split or payment.day >= @horizon) { return false }
+  if payment.amount < owed and (not bill.can_split or payment.day >= fees_stop_on) { return false }
   if not @funds.try_spend(payment) { return false }
 
   paid = account.paid + payment.amount
-  fees = bill.fees_on(if payment.amount == owed { payment.day } else { @horizon })
+  fees = bill.fees_on(if payment.amount == owed { payment.day } else { fees_stop_on })
   unpaid = bill.amount + fees - paid
   @accounts[payment.bill] = Account { paid, fees, unpaid, last_paid_on: payment.day }
   true

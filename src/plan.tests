@@ -59,7 +59,7 @@ test "the check that essential bills come first agrees with the model, on any pa
   budget = each(Kind.all).budget(seed, 4)
   var plan = Plan(budget, budget.horizon())
   for _ in 0..20 {
-    (bill, day) = (rng.below(4), rng.below(plan.horizon))
+    (bill, day) = (rng.below(4), rng.below(plan.horizon.end))
     amount = if rng.chance(0.5) { plan.owed_on(bill, day) } else { Money.units(1) }
     if amount > 0 { _ = plan.try_pay(Payment { bill, day, amount }) }
     expect plan.puts_essentials_first()

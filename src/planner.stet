@@ -50,8 +50,11 @@ pub fn revise(
   invoices: [Invoice],
   max_steps: Int = max_search_steps,
 ) -> Schedule {
-  proved require plan.budget.today <= day < plan.horizon
-  proved require every invoice in invoices { plan.budget.today <= invoice.late < plan.horizon }
+  proved require plan.budget.today <= day <= plan.horizon.last_payday
+  proved require every invoice in invoices {
+    plan.budget.today <= invoice.late <= plan.horizon.last_payday
+  }
+
   proved require plan.has_its_past_funded_by(invoices, day)
   claim result.plan.revises(plan, day, invoices)
   claim result.leaves_least_unpaid(day) and has_safe_purchases(result.plan, day)
@@ -75,7 +78,7 @@ spec fn has_same_accounts(plan: Plan, earlier: Plan, importance: Importance) -> 
 
 // Adds payments from `start` on.
 fn complete(past: Plan, start: Day, max_steps: Int) -> Schedule {
-  proved require past.budget.today <= start < past.horizon
+  proved require past.budget.today <= start <= past.horizon.last_payday
   proved require every payment in past.funds.payments { payment.day < start }
   claim has_same_past(result.plan, past, start)
   claim result.leaves_least_unpaid(start)

@@ -130,8 +130,7 @@ test "a plan keeps the floor, and costs the least of any that does" (seed: u64) 
     result = schedule(budget)
     payments = result.plan.funds.payments
     expect result.is_cheapest and keeps_the_floor(budget, payments)
-    expect model_cost(budget, payments, result.plan.horizon)
-      == model_least_cost(budget, [], 0, result.plan.horizon)
+    expect model_cost(budget, payments) == model_least_cost(budget, [], 0, budget)
   }
 }
 
@@ -196,15 +195,14 @@ test "a revision keeps what was paid, and pays only the rest of a bill" {
 test "a revision costs the least of any plan with the same past" (seed: u64) {
   for offset, budget in sample_budgets(seed) {
     plan = schedule(budget).plan
-    day = min(offset % 6, plan.horizon - 1)
+    day = min(offset % 6, plan.horizon.last_payday)
     invoices =
       budget.invoices.filter(invoice => invoice.late < day or invoice.amount.units % 2 == 0)
     revised_budget = Budget { ..budget, invoices }
     payments = revise(plan, day, invoices).plan.funds.payments
     made = plan.funds.payments.filter(payment => payment.day < day)
     expect keeps_the_floor(revised_budget, payments)
-    expect model_cost(budget, payments, plan.horizon)
-      == model_least_cost(revised_budget, made, day, plan.horizon)
+    expect model_cost(budget, payments) == model_least_cost(revised_budget, made, day, budget)
   }
 }
 
@@ -217,7 +215,7 @@ test "however soon the search is cut short, no bill has money that one of a high
     plan = schedule(budget, max_steps).plan
     expect not model_shortchanges_essentials(budget, plan.funds.payments, 0)
 
-    day = min(offset % 6, plan.horizon - 1)
+    day = min(offset % 6, plan.horizon.last_payday)
     revision =
       revise(plan, day, budget.invoices.filter(invoice => invoice.late != day), max_steps).plan
     expect not model_shortchanges_essentials(revision.budget, revision.funds.payments, day)
@@ -260,7 +258,7 @@ test "a search that's cut short still pays normal bills from money that's plainl
   expect payments_of(result.plan).ends_with("Rent 10000.00 @2, Gym 50.00 @3")
 }
 
-fn expect_essentials_first(result: Schedule, made: [Payment], start: Int) {
+fn expect_essentials_first(budget: Budget, result: Schedule, made: [Payment], start: Int) {
   plan = result.plan
   payments = plan.funds.payments
   pays_normal = payments.any(
@@ -268,8 +266,8 @@ fn expect_essentials_first(result: Schedule, made: [Payment], start: Int) {
   )
   expect not (result.holds_money_back and (pays_normal or result.is_cheapest))
   if pays_normal or result.is_cheapest {
-    expect model_cost(plan.budget, payments, plan.horizon)[..2]
-      == model_least_cost(plan.budget, made, start, plan.horizon)[..2]
+    expect model_cost(budget, payments)[..2]
+      == model_least_cost(plan.budget, made, start, budget)[..2]
   }
 }
 
@@ -280,12 +278,12 @@ test "however soon the search is cut short, a normal bill is paid only if no pla
   for offset, max_steps in [0, 0, 0, 0, 0, 0, 4, 8, 16, 32] {
     budget = kind.budget(seed +% u64(offset), 4)
     calendar = schedule(budget, max_steps)
-    expect_essentials_first(calendar, [], 0)
+    expect_essentials_first(budget, calendar, [], 0)
 
-    day = min(offset % 6, calendar.plan.horizon - 1)
+    day = min(offset % 6, calendar.plan.horizon.last_payday)
     invoices = budget.invoices.filter(invoice => invoice.late != day)
     revision = revise(calendar.plan, day, invoices, max_steps)
-    expect_essentials_first(revision, calendar.plan.payments_before(day), day)
+    expect_essentials_first(budget, revision, calendar.plan.payments_before(day), day)
   }
 }
 
@@ -373,7 +371,7 @@ test "health cover isn't put off for months while the gym is paid" {
 
 // Unpaid cents on near bills and on all, fees, unpaid bills, late bills and days late.
 fn essential_cost(plan: Plan) -> List<Int> {
-  copy model_cost(plan.budget, plan.funds.payments, plan.horizon)[..6]
+  copy model_cost(plan.budget, plan.funds.payments)[..6]
 }
 
 test "however soon the search is cut short, listing normal bills costs the essential ones nothing" (
@@ -428,7 +426,7 @@ test "however soon the search is cut short, every plan pays repeats oldest first
     calendar = schedule(budget, max_steps).plan
     expect model_is_oldest_first(budget, calendar.funds.payments)
 
-    day = min(offset % 6, calendar.horizon - 1)
+    day = min(offset % 6, calendar.horizon.last_payday)
     missed = budget.invoices.filter(invoice => invoice.late != day)
     sooner =
       budget.invoices.map(invoice => Invoice { ..invoice, early: -1, late: min(invoice.late, day) })

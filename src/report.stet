@@ -52,11 +52,28 @@ fn summary(schedule: Schedule) -> Text {
   if fees > 0 { text.add("Late fees come to {show(fees)}.\n") }
   if unpaid > 0 {
     text.add(
-      "{show(unpaid)} is left unpaid, counting fees to the day after {date(plan.horizon - 1)}.\n"
+      "{show(unpaid)} is left unpaid, counting fees to the day after {date(plan.horizon.end - 1)}.\n"
+    )
+  }
+
+  if stops_any_fee_sooner(plan) {
+    text.add(
+      "Essential bills count fees only to the day after {date(plan.horizon.last_payday)}, "
+        + "or after their grace if that's later.\n"
     )
   }
 
   text + warnings(schedule)
+}
+
+// Whether an unpaid bill is charged less than it would be by the end of the horizon.
+fn stops_any_fee_sooner(plan: Plan) -> Bool {
+  for at, bill in plan.budget.bills {
+    account = plan.accounts[at]
+    if account.unpaid > 0 and account.fees < bill.fees_on(plan.horizon.end) { return true }
+  }
+
+  false
 }
 
 fn warnings(schedule: Schedule) -> Text {

@@ -19,6 +19,21 @@ test "the summary owns up to low cash and to what can't be paid" {
   )
 }
 
+test "the summary says where essential bills' fees stop, but only if that lowers one" {
+  (terms, count) = each(
+    ("999 daily 1 essential", 1),
+    ("999 fee 5 essential", 0),
+    ("999 daily 1", 0),
+    ("9 daily 1 essential", 0),
+    ("999 daily 1 essential grace 8", 0),
+  )
+  text =
+    report_on(["cash 0", "invoice A: 50 late @3", "bill Gym: 1 due @9", "bill Tax: {terms} due @1"])
+  expect text.count("Essential bills count fees") == count
+  expect text.count("1970-01-10.\nEssential bills count fees only to the day after 1970-01-04, or")
+    == count
+}
+
 test "a search that was cut short is mentioned, for each plan" {
   budget = budget_of(["cash 0", "invoice A: 9 early @1 late @5", "bill B: 9 due @2"])
   var result = advice.advise(budget)

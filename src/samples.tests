@@ -200,17 +200,24 @@ pub fn model_fees(bill: Bill, settled_on: Int) -> Money {
   fees
 }
 
-// The day to which a bill is charged if it's never paid off. `listed` is the budget as she wrote
-// it.
-pub fn model_fees_stop_on(listed: Budget, bill: Bill) -> Int {
-  var days = [listed.today, bill.grace_end] + listed.invoices.map(invoice => invoice.late)
-  if bill.importance is :normal {
-    for other in listed.bills {
-      if other.importance is not :optional { days.push(other.grace_end) }
-    }
-  }
+// The day after today, every invoice and the bills' grace.
+fn model_day_after(budget: Budget, bills: [Bill]) -> Int {
+  days = budget.invoices.map(invoice => invoice.late) + bills.map(bill => bill.grace_end)
+  max(budget.today, days.max() else budget.today) + 1
+}
 
-  (days.max() else listed.today) + 1
+fn model_horizon(budget: Budget) -> Int {
+  model_day_after(budget, budget.bills.filter(bill => bill.importance is not :optional))
+}
+
+// The day to which a bill is charged if it's never paid off. `listed` is the budget as she wrote
+// it, even for a revision.
+pub fn model_fees_stop_on(listed: Budget, bill: Bill) -> Int {
+  if bill.importance is :essential {
+    model_day_after(listed, [bill])
+  } else {
+    model_horizon(listed)
+  }
 }
 
 // The day on which the payments settle a bill, if they do.
@@ -251,21 +258,22 @@ fn model_is_near(budget: Budget, bill: Int) -> Bool { budget.bills[bill].due - b
 
 // The cents left unpaid on near essential bills, and on all of them. Then fees, unpaid bills, late
 // bills and days late: first for essential bills, and then for normal ones.
-pub fn model_cost(budget: Budget, payments: [Payment], horizon: Int) -> List<Int> {
+pub fn model_cost(listed: Budget, payments: [Payment]) -> List<Int> {
   var totals = List.filled(10, 0)
-  for at, bill in budget.bills {
+  for at, bill in listed.bills {
     if bill.importance is :optional { continue }
     first = if bill.importance is :essential { 2 } else { 6 }
-    settled_on = model_settled_on(budget, payments, at)
-    day = settled_on else horizon
+    settled_on = model_settled_on(listed, payments, at)
+    fees = model_fees(bill, settled_on else model_fees_stop_on(listed, bill))
     if bill.importance is :essential {
-      unpaid = (bill.amount + model_fees(bill, day) - model_paid(payments, at)).units
-      if model_is_near(budget, at) { totals[0] += unpaid }
+      unpaid = (bill.amount + fees - model_paid(payments, at)).units
+      if model_is_near(listed, at) { totals[0] += unpaid }
       totals[1] += unpaid
     }
 
-    totals[first] += model_fees(bill, day).units
+    totals[first] += fees.units
     if settled_on is none { totals[first + 1] += 1 }
+    day = settled_on else model_horizon(listed)
     if day > bill.grace_end {
       totals[first + 2] += 1
       totals[first + 3] += day - bill.grace_end
@@ -278,13 +286,13 @@ pub fn model_cost(budget: Budget, payments: [Payment], horizon: Int) -> List<Int
 // The least cost of any way to settle each bill on some day from `start` on, or never, after the
 // payments that were `made`. What's left over may go toward a bill that can be split. Repeats
 // are paid oldest first.
-pub fn model_least_cost(budget: Budget, made: [Payment], start: Int, horizon: Int) -> List<Int> {
+pub fn model_least_cost(budget: Budget, made: [Payment], start: Int, listed: Budget) -> List<Int> {
   var ways: List<List<Payment>> = [copy made]
   for at, bill in budget.bills {
     if bill.importance is :optional or model_settled_on(budget, made, at) is not none { continue }
     paid = model_paid(made, at)
     for way in copy ways {
-      for day in start..horizon {
+      for day in start..model_horizon(listed) {
         if not model_is_in_turn(budget, way, at, day) { continue }
         longer =
           way + [Payment { bill: at, day, amount: bill.amount + model_fees(bill, day) - paid }]
@@ -295,20 +303,21 @@ pub fn model_least_cost(budget: Budget, made: [Payment], start: Int, horizon: In
 
   for at, bill in budget.bills {
     if not bill.can_split { continue }
-    owed = bill.amount + model_fees(bill, horizon - 1) - model_paid(made, at)
+    day = model_fees_stop_on(listed, bill) - 1
+    owed = bill.amount + model_fees(bill, day) - model_paid(made, at)
     for way in copy ways {
       if model_settled_on(budget, way, at) is not none { continue }
       left_over = budget.cash
         - budget.floor
         + budget.invoices.sum(invoice => invoice.amount)
         - way.sum(payment => payment.amount)
-      if left_over > 0 and model_is_in_turn(budget, way, at, horizon - 1) {
-        ways.push(way + [Payment { bill: at, day: horizon - 1, amount: min(left_over, owed) }])
+      if left_over > 0 and model_is_in_turn(budget, way, at, day) {
+        ways.push(way + [Payment { bill: at, day, amount: min(left_over, owed) }])
       }
     }
   }
 
-  ways.map(way => model_cost(budget, way, horizon)).min() else panic("paying nothing is a way")
+  ways.map(way => model_cost(listed, way)).min() else panic("paying nothing is a way")
 }
 
 // Whether an essential bill that's left unpaid could be paid, or a cent of it if it can be split,

@@ -159,7 +159,7 @@ test "every plan moves just the payments that the model does, even if it's cut s
     calendar = planner.schedule(Budget { ..plain, weekdays: true }, max_steps).plan
     expect_moved(calendar, planner.schedule(plain, max_steps).plan, 0)
 
-    day = min(offset % 4, calendar.horizon - 1)
+    day = min(offset % 4, calendar.horizon.last_payday)
     missed = plain.invoices.filter(invoice => invoice.late != day)
     sooner =
       plain.invoices.map(invoice => Invoice { ..invoice, early: -1, late: min(invoice.late, day) })

@@ -20,6 +20,7 @@ Invoice = namedtuple("Invoice", "amount late")
 # `after` names the repeat just before this one. `lines` is the text of a budget that has repeats.
 Bill = namedtuple("Bill", "amount due grace fee daily importance can_split after", defaults=[None])
 Budget = namedtuple("Budget", "cash invoices bills horizon lines weekdays", defaults=[None, False])
+Horizon = namedtuple("Horizon", "last_payday end")
 
 
 def date(day):
@@ -66,7 +67,8 @@ def with_invoices(rng, bills, invoice_count, days, income, jobs=1):
 
 def horizon_of(invoices, bills):
     ends = [bill.due + bill.grace for bill in bills.values() if bill.importance != "optional"]
-    return max(ends + [invoice.late for invoice in invoices.values()]) + 1
+    last_payday = max((invoice.late for invoice in invoices.values()), default=0)
+    return Horizon(last_payday, max(ends + [last_payday]) + 1)
 
 
 # The same bills every month. So many are alike that the search is often cut short.
@@ -185,7 +187,9 @@ def turn_begins(budget, plan, bill):
 # The bill's fees, and what's left unpaid.
 def account(budget, name, payments):
     bill = budget.bills[name]
-    fees = fees_on(bill, min(settled_on(bill, payments), budget.horizon))
+    own_end = max(budget.horizon.last_payday, bill.due + bill.grace) + 1
+    end = own_end if bill.importance == "essential" else budget.horizon.end
+    fees = fees_on(bill, min(settled_on(bill, payments), end))
     return fees, bill.amount + fees - paid_by(payments)
 
 
@@ -196,7 +200,7 @@ def headroom(budget, payments):
         changes[late] += amount
     for day, amount in payments:
         changes[day] -= amount
-    return list(accumulate(changes[day] for day in range(max(*changes, budget.horizon) + 1)))
+    return list(accumulate(changes[day] for day in range(max(*changes, budget.horizon.end) + 1)))
 
 
 def keeps_the_floor(budget, plan):
@@ -211,7 +215,7 @@ def rank(budget, plan):
         if bill.importance == "optional":
             totals.append(unpaid > 0)
             continue
-        late = days_late(bill, min(settled_on(bill, plan[name]), budget.horizon))
+        late = days_late(bill, min(settled_on(bill, plan[name]), budget.horizon.end))
         totals[0] += unpaid if bill.importance == "essential" and is_near(bill) else 0
         totals[1] += unpaid if bill.importance == "essential" else 0
         first = 2 if bill.importance == "essential" else 6
@@ -503,7 +507,8 @@ def check_knapsack(seed):
                 cleared.append((spent, gain))
     least_unpaid = sum(bill.amount + bill.fee for bill in bills.values()) - cleared[-1][1]
 
-    budget = Budget(FLOOR + spare, {}, {**bills, "Gym": Bill(300, 4, 0, 0, 0, "normal", False)}, 5)
+    bills["Gym"] = Bill(300, 4, 0, 0, 0, "normal", False)
+    budget = Budget(FLOOR + spare, {}, bills, horizon_of({}, bills))
     report = run(budget)
     calendar = read_calendar(budget, report)
     check_rules(budget, calendar, 0)

@@ -2,7 +2,7 @@
 part of planner
 
 spec fn Paydays.suits(self, plan: Plan) -> Bool {
-  plan.budget.today <= @start and @days.all(day => day < plan.horizon)
+  plan.budget.today <= @start and @days.all(day => day <= plan.horizon.last_payday)
 }
 
 // Whether the bill still has to be paid, and has no installment after `day`.
@@ -69,7 +69,8 @@ proof fn slack_leaves_room(
 }
 
 proof fn open_bill_accepts(plan: Plan, payment: Payment) {
-  require is_open(plan, payment.bill, payment.day) and payment.day < plan.horizon
+  require is_open(plan, payment.bill, payment.day)
+  require payment.day < plan.horizon.fees_stop_on(plan.budget.bills[payment.bill])
   require plan.funds.has_room_for(payment.amount.units, payment.day)
   require plan.is_turn_of(payment.bill, payment.day)
 
