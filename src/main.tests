@@ -56,6 +56,11 @@ test "a purchase waits while an essential bill depends on a client" with scenari
   expect_report(each("chair_waits", "chair_skipped", "chair_two_invoices", "chair_safe"))
 }
 
+test "a normal bill's installment leaves the money for the rent, in case a client misses"
+    with scenarios {
+  expect_report(each("installment_waits", "installment_safe"))
+}
+
 test "repeats are planned and named, and separate lines aren't repeats" with scenarios {
   expect_report(each("retainer", "separate_lines"))
 }
