@@ -1,7 +1,10 @@
 import ./budget { Budget, Day, Invoice }
 import ./budget_file
+import ./funds { Payment }
+import ./plan { Plan }
 import ./samples {
-  Kind, budget_of, model_cost, model_fees, model_fees_stop_on, model_least_cost, model_purchases,
+  Kind, budget_of, installment_budget, keeps_the_floor, model_is_in_turn, model_is_safe,
+  model_settled_on, model_cost, model_fees, model_fees_stop_on, model_least_cost, model_purchases,
   risky_budget, with_repeats,
 }
 
@@ -188,5 +191,55 @@ test "every plan makes each purchase on the first day that meets all the conditi
     }
 
     for early in advice.early.plans { expect_model_purchases(early.schedule, early.paid_by) }
+  }
+}
+
+fn expect_safe_installments(plan: Plan, start: Int) {
+  (budget, payments) = (plan.budget, plan.funds.payments)
+  for payment in payments {
+    settles = model_settled_on(budget, payments, payment.bill) == Int(payment.day)
+    if budget.bills[payment.bill].importance is :normal and payment.day >= start and not settles {
+      expect model_is_safe(budget, payments, payment.day)
+    }
+  }
+}
+
+// The normal bill that has the first claim on installments couldn't have had a cent any sooner.
+fn expect_no_needless_wait(plan: Plan, start: Int) {
+  budget = plan.budget
+  payments = plan.funds.payments.filter(payment => {
+    payment.day < start or budget.bills[payment.bill].importance is not :optional
+  })
+
+  first = List
+      .filled_by(budget.bills.size, at => at)
+      .filter(at => budget.bills[at].importance is :normal and budget.bills[at].can_split)
+      .min_by(at => budget.bills[at].due)
+    else return
+  due = budget.bills[first].due
+  if budget.bills.count(bill => bill.can_split and bill.due == due) > 1 { return }
+  for at, payment in payments {
+    if payment.bill != first or payment.amount == 0.01 { continue }
+    for day in max(due, start)..payment.day {
+      var sooner = payments + [Payment { bill: first, day, amount: 0.01 }]
+      sooner[at].amount -= 0.01
+      expect not (keeps_the_floor(budget, sooner)
+        and model_is_in_turn(budget, payments, first, day)
+        and model_is_safe(budget, sooner, day))
+    }
+  }
+}
+
+test "in every plan, a normal bill's installments take what's safe from the clients, and no more" (
+  seed: u64,
+) {
+  has_repeats = each(false, true)
+  for offset in 0..20 {
+    budget = installment_budget(seed +% u64(offset))
+    advice = advise(if has_repeats { with_repeats(seed +% u64(offset), budget) } else { budget })
+    for (schedule, start) in all_plans(advice) {
+      expect_safe_installments(schedule.plan, start)
+      expect_no_needless_wait(schedule.plan, start)
+    }
   }
 }

@@ -97,6 +97,32 @@ pub fn risky_budget(seed: u64) -> Budget {
   budget
 }
 
+// A small budget with normal bills that are often too large to pay at once.
+pub fn installment_budget(seed: u64) -> Budget {
+  var rng = random.new(seed), budget = risky_budget(seed)
+  for at in 0..rng.between(1, 2) {
+    (due, late) = (rng.between(-1, 2), rng.between(2, last_day))
+    amount = Money.units(rng.between(10, 40))
+    budget.bills.push(Bill {
+      name: "Tax {at}",
+      amount,
+      due,
+      grace_end: due + rng.below(3),
+      late_fee: Money.units(rng.below(4)),
+      can_split: true,
+    })
+
+    budget.invoices.push(Invoice {
+      name: "Client {rng.below(3)} (tax {at})",
+      amount,
+      early: 0,
+      late,
+    })
+  }
+
+  budget
+}
+
 // A budget with `count` bills, most of them essential, and about half the money that they need.
 pub fn short_budget(seed: u64, count: Int, has_far_bills: Bool = false) -> Budget {
   var rng = random.new(seed), invoices = List<Invoice>(), bills = List<Bill>()
@@ -369,6 +395,11 @@ fn model_can_miss(budget: Budget, payments: [Payment], missed: Invoice) -> Bool 
   keeps_the_floor(Budget { ..budget, invoices }, needed)
 }
 
+// Whether she can do without any one invoice that's expected after `day`.
+pub fn model_is_safe(budget: Budget, payments: [Payment], day: Int) -> Bool {
+  budget.invoices.all(invoice => invoice.late <= day or model_can_miss(budget, payments, invoice))
+}
+
 // Whether there's money for the purchase, and no bill is late or going to be.
 fn model_can_afford(budget: Budget, payments: [Payment], purchase: Payment) -> Bool {
   for at, bill in budget.bills {
@@ -395,9 +426,7 @@ pub fn model_purchases(plan: Plan, start: Int) -> (List<Payment>, List<Size>) {
       .filled_by(last_day + 1, day => Payment { bill: at, day, amount: bill.amount })
       .filter(purchase => max(bill.due, start) <= purchase.day <= bill.grace_end)
       .filter(purchase => model_can_afford(budget, payments, purchase))
-    safe = affordable.filter(purchase => budget.invoices.all(invoice => {
-      invoice.late <= purchase.day or model_can_miss(budget, payments + [purchase], invoice)
-    }))
+    safe = affordable.filter(purchase => model_is_safe(budget, payments + [purchase], purchase.day))
 
     if safe.first() is some(purchase) {
       payments.push(purchase)
