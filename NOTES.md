@@ -62,6 +62,10 @@
 - When bills could use the same early cash without changing what the plan costs, those that can't be
   split have it first. Then split bills do, essential before normal and in order of their due dates,
   whether or not they're ever paid off.
+- Normal bills share what's safe for installments in that order too. What one holds back is kept for
+  it, so no other bill is paid sooner with it, apart from a move to Friday.
+- An installment is judged with all of its plan's other bill payments made. Like a purchase, it waits
+  for a client even if that wouldn't save the essential bills.
 - No purchase is made while any bill, essential or normal, is late or is going to be. If a client
   paid early, that cash could have saved the bill. Purchases are tried in the order listed.
 - A purchase waits for a client even if skipping it wouldn't save the essential bills.

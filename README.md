@@ -125,6 +125,11 @@ open essential bill by the end of its grace, above the floor. Normal bills and l
 give way. A fallback's or an early plan's purchases wait in the same way, for the invoices that it
 counts on.
 
+An installment that doesn't settle a normal bill takes only as much as is safe by that same test,
+which may be nothing. It's judged before any move to Friday. What's held back goes in a later
+installment, once it's safe or settles the bill, so no fee or lateness changes. Payments that settle
+a bill, and essential bills' installments, needn't be safe.
+
 With tight money there may be too many choices to try. That depends on the paydays as well as the
 bills. It's common with 11 bills and a dozen invoices, and has been seen with 5 bills and 40
 invoices. The report then says so, and gives the best plan that it found, in which essential bills

@@ -7,11 +7,10 @@ CALENDAR
   Mon 2027-03-01  Cash in hand                      2,300.00
   Wed 2027-03-03  Rent                    1,450.00    850.00
   Tue 2027-03-09  Card                      420.00    430.00
-  Mon 2027-03-15  Tax                       130.00    300.00  installment
-  Tue 2027-03-16  Birch Books     900.00            1,200.00  at the latest
-  Tue 2027-03-16  Health cover              380.00    820.00  within grace
-  Tue 2027-03-16  Software                  165.00    655.00  5 days late
-  Tue 2027-03-16  Tax                       355.00    300.00  installment
+  Tue 2027-03-16  Birch Books     900.00            1,330.00  at the latest
+  Tue 2027-03-16  Health cover              380.00    950.00  within grace
+  Tue 2027-03-16  Software                  165.00    785.00  5 days late
+  Tue 2027-03-16  Tax                       485.00    300.00  installment
   Wed 2027-03-24  Acme (logo)   2,400.00            2,700.00  at the latest
   Wed 2027-03-24  Tax                       837.50  1,862.50  last installment, 9 days late
   Wed 2027-03-24  Chair                     450.00  1,412.50  optional
@@ -30,7 +29,7 @@ PAYMENTS THAT DEPEND ON A CLIENT
   Date            Bill          Amount  Depends on
   Tue 2027-03-16  Health cover  380.00  Birch Books
   Tue 2027-03-16  Software      165.00  Birch Books
-  Tue 2027-03-16  Tax           355.00  Birch Books
+  Tue 2027-03-16  Tax           485.00  Birch Books
   Wed 2027-03-24  Tax           837.50  Acme (logo)
   Wed 2027-03-24  Chair         450.00  Acme (logo)
 
@@ -39,7 +38,7 @@ IF A CLIENT MISSES THE LATEST DATE
     Bill                      Due                   Instead of                     Pay   Fees  Status
     Health cover (essential)  2027-03-12  380.00 on 2027-03-16    380.00 on 2027-03-24         2 days late
     Software                  2027-03-11  165.00 on 2027-03-16    165.00 on 2027-03-24   5.00  13 days late
-    Tax                       2027-03-15  355.00 on 2027-03-16  1,192.50 on 2027-03-24  22.50  9 days late
+    Tax                       2027-03-15  485.00 on 2027-03-16  1,322.50 on 2027-03-24  22.50  9 days late
                                           837.50 on 2027-03-24
 
   If Acme (logo) hasn't paid by Wed 2027-03-24, count on nothing more from Acme:
@@ -52,8 +51,7 @@ IF A CLIENT PAYS EARLY
     Bill                      Due                   Instead of                     Pay  Fees  Status
     Health cover (essential)  2027-03-12  380.00 on 2027-03-16    380.00 on 2027-03-12        on time
     Software                  2027-03-11  165.00 on 2027-03-16    160.00 on 2027-03-11        on time
-    Tax                       2027-03-15  130.00 on 2027-03-15  1,300.00 on 2027-03-15        on time
-                                          355.00 on 2027-03-16
+    Tax                       2027-03-15  485.00 on 2027-03-16  1,300.00 on 2027-03-15        on time
                                           837.50 on 2027-03-24
     Chair                     2027-03-06  450.00 on 2027-03-24    450.00 on 2027-03-11        bought
 
@@ -61,9 +59,8 @@ IF A CLIENT PAYS EARLY
     Bill                      Due                   Instead of                   Pay   Fees  Status
     Health cover (essential)  2027-03-12  380.00 on 2027-03-16  380.00 on 2027-03-12         on time
     Software                  2027-03-11  165.00 on 2027-03-16  160.00 on 2027-03-11         on time
-    Tax                       2027-03-15  130.00 on 2027-03-15  490.00 on 2027-03-15  22.50  9 days late
-                                          355.00 on 2027-03-16  832.50 on 2027-03-24
-                                          837.50 on 2027-03-24
+    Tax                       2027-03-15  485.00 on 2027-03-16  490.00 on 2027-03-15  22.50  9 days late
+                                          837.50 on 2027-03-24  832.50 on 2027-03-24
 
 INVOICE MOST WORTH CHASING
   Acme (logo), 2,400.00. If it's paid by Thu 2027-03-11:

@@ -152,6 +152,12 @@ pub fn Plan.new(budget: Budget, horizon: Horizon) -> Plan {
   Plan { budget, horizon, funds, accounts }
 }
 
+pub fn Plan.without_payments(self) -> Plan {
+  var empty = Plan(@budget, @horizon)
+  empty.revised_on = @revised_on
+  empty
+}
+
 // Whether this plan takes over from `calendar` on `day`, and counts on `invoices` instead. It keeps
 // the cash, the floor, the bills and all that was paid before that day.
 pub spec fn Plan.revises(self, calendar: Plan, day: Int, invoices: [Invoice]) -> Bool {

@@ -4,6 +4,7 @@ import ./budget { Bill, Budget, Day, Importance, Invoice }
 import ./cost { Cents, Cost, Scope, Unpaid }
 import ./cushion { has_cushion, has_safe_purchases }
 import ./funds { Payment, spendable_by, spent_by }
+import ./installments
 import ./plan { Plan }
 import ./proofs/sums { sum_le_by_position, sum_over_keys }
 import ./search { Choice, Choices }
@@ -103,7 +104,8 @@ fn complete(past: Plan, start: Day, max_steps: Int) -> Schedule {
     no_plan_beats_the_search(least, past, paydays, slack, open[..count], choices[..count])
   }
 
-  var plan = pay_bills(past, slack, paydays, open, answer.picks, pays_normal: true)
+  draft = pay_bills(past, slack, paydays, open, answer.picks, pays_normal: true)
+  var plan = installments.hold_back(draft, paydays.days, start)
 
   // Unless no plan could leave less unpaid on essential bills, a better one might need the money
   // that the normal bills took.

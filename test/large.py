@@ -273,10 +273,25 @@ def check_weekends(budget, plan, start):
                 assert min(balances[friday:day]) < amount
 
 
+# Installments that don't settle a normal bill are safe, once the moves to Friday are taken back.
+def check_installments(budget, plan, start):
+    unmoved = {
+        name: [(max(day, bill.due) if day >= start else day, part) for day, part in plan[name]]
+        for name, bill in budget.bills.items()
+    }
+    days = [
+        day for name, bill in budget.bills.items() for day, _ in unmoved[name]
+        if bill.importance == "normal" and start <= day < settled_on(bill, unmoved[name])
+    ]
+    for name, invoice in budget.invoices.items():
+        assert invoice.late <= min(days, default=NEVER) or can_miss(budget, unmoved, name)
+
+
 # Payments before `start` were made under the calendar.
 def check_rules(budget, plan, start):
     assert keeps_the_floor(budget, plan)
     check_weekends(budget, plan, start)
+    check_installments(budget, plan, start)
 
     last_late, purchases = 0, []
     for name, bill in budget.bills.items():
