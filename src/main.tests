@@ -81,6 +81,10 @@ test "`weekdays` pays weekend bills on the Friday before, in every plan" with sc
   expect_report(name)
 }
 
+test "with `weekdays`, money for a Sunday bill is chased by the Friday" with scenarios {
+  expect_report("chase_by_friday")
+}
+
 test "`weekdays` twice, or with another word, is refused with its line" with scenarios {
   (lines, message) = each(
     ("weekdays\nweekdays", "line 4: 'weekdays' is given twice"),
