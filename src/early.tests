@@ -178,3 +178,34 @@ test "after a calendar that was cut short, every early plan needs its money earl
     }
   }
 }
+
+// The last day on which the invoice gains as much as it does in its early plan.
+fn last_good_day(calendar: Plan, early: EarlyPlan) -> Day {
+  var day = early.invoice.late - 1
+  while not gains_as_much(calendar, early, day) { day -= 1 }
+  day
+}
+
+fn gains_as_much(calendar: Plan, early: EarlyPlan, day: Day) -> Bool {
+  if day < max(early.invoice.early, 0) { return false }
+  at = calendar.budget.invoices.find(early.invoice) else panic("it's the calendar's")
+  sooner = plan_if_paid_on(calendar, at, day, planner.max_search_steps)
+  sooner.schedule.plan.rank() <= early.schedule.plan.rank()
+}
+
+// Day 1 is a Friday.
+test "money is asked for on the last day that will do, but with `weekdays` by Friday if it can be" (
+  seed: u64,
+) {
+  weekdays = each(false, true)
+  for offset in 0..20 {
+    for plain in [risky_budget(seed +% u64(offset)), short_budget(seed +% u64(offset), 4)] {
+      schedule = planner.schedule(Budget { ..plain, weekdays })
+      for early in early_plans(schedule).plans {
+        last = last_good_day(schedule.plan, early)
+        is_moved = weekdays and last is 2 | 3 and gains_as_much(schedule.plan, early, 1)
+        expect early.paid_by == if is_moved { 1 } else { last }
+      }
+    }
+  }
+}
