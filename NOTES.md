@@ -4,9 +4,6 @@
 - **With `weekdays`, what should happen when Friday's money isn't there?** With no cash, an invoice
   on Saturday and the rent due on Sunday, paying on Friday would break rule 1, and paying on Monday
   would break rule 12. Here the rent stays on Sunday, with no note, though the bank won't send it.
-- **Should an early plan ask for its money by Friday?** Here it still asks by the last day that
-  gains as much. So for a bill that's due on Sunday it may say "if Acme has paid by Sunday", and
-  then it pays on Sunday.
 - **May `weekdays` cost a purchase?** Here it may, if an invoice falls on that weekend. With 500, an
   invoice for 500 on Saturday and a card of 500 due on Sunday, the card is paid on Friday, and
   Thursday's chair for 450 waits or is skipped. I took "a bill late or unpaid" in rule 12 to leave
@@ -83,8 +80,8 @@
   latest dates.
 - Of two plans with the same lateness, the better one makes the first purchase in the list on which
   they differ, even if it then makes fewer.
-- An early plan asks for the money by the last day that gains as much. If a search is cut short, it
-  may ask sooner than that.
+- An early plan asks for the money by the last day that gains as much, unless `weekdays` makes that
+  a Friday. If a search is cut short, it may ask sooner.
 - Rule 8 also hides an early plan that only makes a purchase safe. Its invoice is then named among
   those for which no better plan was found.
 - The invoice to chase is the one whose early payment gives the best plan, in README.md's order. If

@@ -91,6 +91,10 @@ aren't moved, and nor are payments after a bill's due date. A payment also stays
 Bills have Friday's money before purchases do, so if an invoice falls on that weekend, a purchase
 may have to wait or be skipped.
 
+An early plan that would ask for its money by a Saturday or Sunday asks by the Friday before, and
+begins then, if the invoice can come by then and that gains as much. The invoice to chase gives the
+same day.
+
 ## The best plan
 
 A bill is *near* if it's overdue, or due at most 30 days after the budget's `today`. Grace doesn't

@@ -3,6 +3,7 @@ import ./budget { Day, Invoice }
 import ./cushion
 import ./plan { Plan }
 import ./planner { Schedule }
+import ./weekends { friday_before }
 
 // A better plan, which she can switch to if the invoice is paid by `paid_by`.
 pub data EarlyPlan { invoice: Invoice, paid_by: Day, schedule: Schedule }
@@ -119,6 +120,14 @@ fn if_early(calendar: Plan, at: Size, max_steps: Int) -> Outcome {
     } else {
       too_late = candidate.paid_by
     }
+  }
+
+  // Her bank can't send on money that comes at a weekend.
+  if calendar.budget.weekdays
+      and friday_before(best.paid_by) is some(friday)
+      and friday >= earliest {
+    candidate = plan_if_paid_on(calendar, at, friday, max_steps)
+    if candidate.schedule.plan.rank() <= best.schedule.plan.rank() { best = candidate }
   }
 
   :gain(best)

@@ -91,7 +91,7 @@ fn due_date_payments(plan: Plan) -> List<Size> {
 }
 
 // It's none on a weekday. The first Day is a Saturday, so the result may not be a Day.
-fn friday_before(day: Day) -> Int? {
+pub fn friday_before(day: Day) -> Int? {
   spec days = (day - 1).floor_mod(7)
   claim if days == 1 or days == 2 { result == day - days } else { result is none }
 

@@ -115,16 +115,35 @@ test "a fallback moves a payment only if it has begun by the Friday, and undoes 
   expect payments_of(advice.advise(budget).fallbacks[0].schedule.plan) == expected
 }
 
-test "an early plan moves a payment only if its money is asked for by the Friday" {
-  (due, expected) = each((8, "Card 10.00 @8, Rent 10.00 @8"), (9, "Card 10.00 @9, Rent 10.00 @10"))
+test "an early plan moves a payment only if its money can come by the Friday" {
+  (early, due, expected) = each(
+    (2, 8, "Card 10.00 @8, Rent 10.00 @8"),
+    (8, 9, "Card 10.00 @8, Rent 10.00 @8"),
+    (9, 9, "Card 10.00 @9, Rent 10.00 @10"),
+  )
   budget = budget_of([
     "weekdays",
     "cash 0",
-    "invoice A: 90 early @2 late @20",
+    "invoice A: 90 early @{early} late @20",
     "bill Card: 10 due @{due} fee 5",
     "bill Rent: 10 due @10 fee 5",
   ])
   expect payments_of(advice.advise(budget).early.plans[0].schedule.plan) == expected
+}
+
+// With A's money on Friday, the card would be paid then, and leave nothing for the lamp on
+// Saturday.
+test "an early plan still asks by the weekend if the Friday would gain less" {
+  budget = budget_of([
+    "weekdays",
+    "cash 0",
+    "invoice A: 50 early @2 late @20",
+    "invoice B: 50 late @10",
+    "bill Card: 50 due @10",
+    "bill Lamp: 50 due @9 optional",
+  ])
+  [early] = advice.advise(budget).early.plans else panic("there is one")
+  expect early.paid_by == 9 and payments_of(early.schedule.plan) == "Lamp 50.00 @9, Card 50.00 @10"
 }
 
 fn sample_budgets(seed: u64) -> List<Budget> {
