@@ -81,7 +81,7 @@
 - Of two plans with the same lateness, the better one makes the first purchase in the list on which
   they differ, even if it then makes fewer.
 - An early plan asks for the money by the last day that gains as much, unless `weekdays` makes that
-  a Friday. If a search is cut short, it may ask sooner.
+  a Friday. It may ask sooner if a search is cut short, or if a day in between would lose a purchase.
 - Rule 8 also hides an early plan that only makes a purchase safe. Its invoice is then named among
   those for which no better plan was found.
 - The invoice to chase is the one whose early payment gives the best plan, in README.md's order. If

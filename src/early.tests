@@ -179,15 +179,15 @@ test "after a calendar that was cut short, every early plan needs its money earl
   }
 }
 
-// The last day on which the invoice gains as much as it does in its early plan.
+// How long the invoice could wait, from the day that it's asked for, before it first gains less.
 fn last_good_day(calendar: Plan, early: EarlyPlan) -> Day {
-  var day = early.invoice.late - 1
-  while not gains_as_much(calendar, early, day) { day -= 1 }
+  var day = early.paid_by
+  while gains_as_much(calendar, early, day + 1) { day += 1 }
   day
 }
 
 fn gains_as_much(calendar: Plan, early: EarlyPlan, day: Day) -> Bool {
-  if day < max(early.invoice.early, 0) { return false }
+  if day < max(early.invoice.early, 0) or day >= early.invoice.late { return false }
   at = calendar.budget.invoices.find(early.invoice) else panic("it's the calendar's")
   sooner = plan_if_paid_on(calendar, at, day, planner.max_search_steps)
   sooner.schedule.plan.rank() <= early.schedule.plan.rank()
