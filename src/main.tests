@@ -85,6 +85,11 @@ test "with `weekdays`, money for a Sunday bill is chased by the Friday" with sce
   expect_report("chase_by_friday")
 }
 
+test "with `weekdays`, a payment that stays at a weekend has a warning, in every plan"
+    with scenarios {
+  expect_report(each("sunday_rent", "sunday_revisions"))
+}
+
 test "`weekdays` twice, or with another word, is refused with its line" with scenarios {
   (lines, message) = each(
     ("weekdays\nweekdays", "line 4: 'weekdays' is given twice"),
