@@ -1,6 +1,6 @@
 import random
 import ./budget { Budget }
-import ./samples { budget_of, keeps_the_floor, shopping_budget, small_budget }
+import ./samples { budget_of, installment_budget, keeps_the_floor, shopping_budget, small_budget }
 
 fn report_on(lines: [Str]) -> Text { write(advice.advise(budget_of(lines))) }
 
@@ -244,6 +244,51 @@ test "if a fallback or an early plan needs another invoice, the report says so" 
       if not keeps_the_floor(Budget { ..plan.budget, invoices: own }, plan.funds.payments) {
         expect write(result).contains(assumption)
       }
+    }
+  }
+}
+
+const bank_warning = "Some bill payments fall on a weekend, when your bank won't send them."
+
+// These two read the printed text as she would. Each returns whether it has a bill to pay on
+// 1970-01-03 or 1970-01-04, which is a small budget's only weekend.
+fn calendar_pays_at_weekend(calendar: Str, weekdays: Bool) -> Bool {
+  var is_found = false
+  for row in calendar.lines() {
+    is_bill = not ["Cash in hand", "at the latest", "optional"].any(words => row.contains(words))
+    is_at_weekend = is_bill and (row.starts_with("  Sat") or row.starts_with("  Sun"))
+    has_note = row.ends_with("  at the weekend") or row.ends_with(", at the weekend")
+    expect has_note == (weekdays and is_at_weekend)
+    if is_at_weekend { is_found = true }
+  }
+
+  is_found
+}
+
+fn table_pays_at_weekend(header: Str, rows: [Str]) -> Bool {
+  end = header.cut_text(" Pay ").0.size + " Pay".size
+  rows.any(row => {
+    not row.ends_with("bought") and row.slice(end - 10, end) is some("1970-01-03" | "1970-01-04")
+  })
+}
+
+test "with `weekdays`, just the plans that pay a bill at a weekend end with a warning" (seed: u64) {
+  (weekdays, is_cheapest) = (each(false, true), each(false, true))
+  for offset in 0..10 {
+    var result = advice.advise(Budget { ..installment_budget(seed +% u64(offset)), weekdays })
+    result.schedule.is_cheapest = is_cheapest
+    for edit fallback in result.fallbacks { fallback.schedule.is_cheapest = is_cheapest }
+    for edit early in result.early.plans { early.schedule.is_cheapest = is_cheapest }
+
+    text = write(result)
+    paragraphs = text.split_text("\n\n").list()
+    expect paragraphs[0].ends_with("\n{bank_warning}")
+      == (calendar_pays_at_weekend(paragraphs[1], weekdays) and weekdays)
+    for paragraph in paragraphs {
+      lines = paragraph.lines()
+      at = lines.find_where(line => line.contains("Instead of")) else continue
+      expect paragraph.ends_with("\n    {bank_warning}")
+        == (weekdays and table_pays_at_weekend(lines[at], lines[at + 1..]))
     }
   }
 }

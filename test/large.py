@@ -15,6 +15,7 @@ TODAY = datetime.date(2027, 3, 1)
 FLOOR = 30_000
 NEVER = float("inf")
 DAYS_EARLY = 20
+BANK_WARNING = "Some bill payments fall on a weekend, when your bank won't send them."
 Invoice = namedtuple("Invoice", "amount late")
 
 # `after` names the repeat just before this one. `lines` is the text of a budget that has repeats.
@@ -168,6 +169,11 @@ def first_day(budget, bill):
     if not budget.weekdays or bill.importance == "optional":
         return bill.due
     return bill.due - {"Sat": 1, "Sun": 2}.get(date(bill.due).ctime()[:3], 0)
+
+
+def needs_warning(budget, name, day):
+    is_bill = budget.bills[name].importance != "optional"
+    return budget.weekdays and is_bill and date(day).ctime()[:3] in ["Sat", "Sun"]
 
 
 def paid_by(payments, day=NEVER):
@@ -373,10 +379,14 @@ def read_calendar(budget, report):
         else:
             plan[name].append((day_of(when), cents(amount)))
             cash -= cents(amount)
-            is_moved = day_of(when) < budget.bills[name].due
-            assert "".join(note).endswith("before the weekend") == is_moved
+            day, note = day_of(when), "".join(note)
+            assert note.endswith("before the weekend") == (day < budget.bills[name].due)
+            assert note.endswith("at the weekend") == needs_warning(budget, name, day)
         assert cash == cents(balance) and cash >= FLOOR
     assert received == budget.invoices
+    assert (f"{BANK_WARNING}\n\nCALENDAR\n" in report) == any(
+        needs_warning(budget, name, day) for name in plan for day, _ in plan[name]
+    )
 
     rows = [[bill_key(budget, row[0], row[2]), *row[1:]] for row in table(report, "BILLS")]
     assert [row[0] for row in rows] == list(budget.bills)
@@ -415,6 +425,9 @@ def follow_changes(budget, calendar, start, text):
         assert made + old == calendar[name] and new != old and all(day >= start for day, _ in new)
         plan[name] = made + new
         check_status(budget, name, plan[name], fees, status)
+    assert text.endswith(f"\n    {BANK_WARNING}\n") == any(
+        needs_warning(budget, name, day) for name, _, new, _, _ in rows for day, _ in new
+    )
     return plan
 
 
