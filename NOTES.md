@@ -1,9 +1,6 @@
 # Notes
 
 ## Open questions
-- **With `weekdays`, what should happen when Friday's money isn't there?** With no cash, an invoice
-  on Saturday and the rent due on Sunday, paying on Friday would break rule 1, and paying on Monday
-  would break rule 12. Here the rent stays on Sunday, with no note, though the bank won't send it.
 - **May `weekdays` cost a purchase?** Here it may, if an invoice falls on that weekend. With 500, an
   invoice for 500 on Saturday and a card of 500 due on Sunday, the card is paid on Friday, and
   Thursday's chair for 450 waits or is skipped. I took "a bill late or unpaid" in rule 12 to leave
@@ -34,6 +31,7 @@
 12. `weekdays` never adds a fee to the calendar, or makes a bill in it late or unpaid.
 13. Listing a normal bill never changes the best calendar's total fees or unpaid amount on essential
     bills.
+14. With `weekdays`, I'm never told to pay a bill at a weekend without a warning.
 
 ## Other rules
 - Money that arrives on a day can be spent that day. Holidays are ordinary days, and so are weekends

@@ -81,8 +81,10 @@ With this line, whatever a plan would pay on a bill's own due date, if that's a 
 is paid on the Friday before. The calendar notes it as `before the weekend`. The due date itself
 doesn't change, and holidays are ordinary days.
 
-**Some payments can still fall on a weekend,** so look for Sat and Sun in the calendar. Purchases
-aren't moved, and nor are payments after a bill's due date. A payment also stays on its due date if:
+**Some payments can still fall on a weekend.** Apart from purchases, the calendar notes each as `at
+the weekend`, and the summary ends with a warning. So does each fallback or early plan that has one
+in its Pay column. Purchases aren't moved, and nor are payments after a bill's due date. A payment
+also stays on its due date if:
 
 - the Friday is before today, or before its fallback or early plan begins,
 - it needs money that only arrives that weekend, so that paying on Friday would break the floor, or

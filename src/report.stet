@@ -10,6 +10,7 @@ import ./funds { Payment }
 import ./money { Money, show }
 import ./plan { Plan }
 import ./planner { Schedule }
+import ./weekends { is_unsendable }
 
 pub fn write(advice: Advice) -> Text {
   plan = advice.schedule.plan
@@ -63,7 +64,7 @@ fn summary(schedule: Schedule) -> Text {
     )
   }
 
-  text + warnings(schedule)
+  text + warnings(schedule, plan.funds.payments)
 }
 
 // Whether an unpaid bill is charged less than it would be by the end of the horizon.
@@ -76,11 +77,16 @@ fn stops_any_fee_sooner(plan: Plan) -> Bool {
   false
 }
 
-fn warnings(schedule: Schedule) -> Text {
+// `shown` has the payments that are printed with the warnings.
+fn warnings(schedule: Schedule, shown: [Payment]) -> Text {
   var text = ""
   if not schedule.is_cheapest { text.add(search_warning) }
   if schedule.holds_money_back {
     text.add("No normal bill is paid, since that plan might need the money for essential ones.\n")
+  }
+
+  if shown.any(payment => is_unsendable(payment, schedule.plan.budget)) {
+    text.add("Some bill payments fall on a weekend, when your bank won't send them.\n")
   }
 
   text
@@ -133,6 +139,7 @@ fn payment_note(schedule: Schedule, payment: Payment) -> Text {
   }
 
   if payment.day < bill.due { notes.push("before the weekend") }
+  if is_unsendable(payment, schedule.plan.budget) { notes.push("at the weekend") }
   notes.join(", ")
 }
 
@@ -325,12 +332,15 @@ fn measures(plan: Plan) -> Map<Text, Text> {
 fn changes(plan: Plan, revision: Schedule, start: Day) -> Text {
   planned = plan.installments()
   revised = revision.plan.installments()
+  var shown = List<Payment>()
   var rows: List<List<Text>> = [["Bill", "Due", "Instead of", "Pay", "Fees", "Status"]]
   for at, bill in plan.budget.bills {
     if planned[at] == revised[at] { continue }
     account = revision.plan.accounts[at]
-    was = payment_cells(planned[at], start)
-    now = payment_cells(revised[at], start)
+    to_pay = revised[at].filter(payment => payment.day >= start)
+    shown.extend(to_pay)
+    was = payment_cells(planned[at].filter(payment => payment.day >= start))
+    now = payment_cells(to_pay)
     name = if bill.importance is :essential { "{bill.name} (essential)" } else { bill.name }
     fees = show_if_positive(account.fees)
     rows.push([name, date(bill.due), was[0], now[0], fees, status(revision, at)])
@@ -339,13 +349,12 @@ fn changes(plan: Plan, revision: Schedule, start: Day) -> Text {
     }
   }
 
-  indent(layout(rows, [:left, :left, :right, :right, :right]) + indent(warnings(revision)))
+  indent(layout(rows, [:left, :left, :right, :right, :right]) + indent(warnings(revision, shown)))
 }
 
-fn payment_cells(installments: [Payment], start: Day) -> List<Text> {
-  remaining = installments.filter(payment => payment.day >= start)
-  if remaining.is_empty() { return ["nothing"] }
-  remaining.map(payment => "{show(payment.amount)} on {date(payment.day)}")
+fn payment_cells(payments: [Payment]) -> List<Text> {
+  if payments.is_empty() { return ["nothing"] }
+  payments.map(payment => "{show(payment.amount)} on {date(payment.day)}")
 }
 
 fn layout(rows: [List<Text>], alignments: [Align]) -> Text {

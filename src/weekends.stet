@@ -90,6 +90,13 @@ fn due_date_payments(plan: Plan) -> List<Size> {
     })
 }
 
+// Whether her bank won't send this payment on its day. Purchases aren't transfers.
+pub fn is_unsendable(payment: Payment, budget: Budget) -> Bool {
+  budget.weekdays
+    and budget.bills[payment.bill].importance is not :optional
+    and friday_before(payment.day) is not none
+}
+
 // It's none on a weekday. The first Day is a Saturday, so the result may not be a Day.
 pub fn friday_before(day: Day) -> Int? {
   spec days = (day - 1).floor_mod(7)
