@@ -101,6 +101,21 @@ test "`weekdays` twice, or with another word, is refused with its line" with sce
   })
 }
 
+test "with `weekdays`, the Friday on which a repeat was paid is refused in `paid through`"
+    with scenarios {
+  input = """
+    today 2027-03-06
+    cash 2,000
+    weekdays
+    bill Rent: 1,450 due 2027-02-07 essential every month paid through 2027-03-05
+    """
+  stderr = "paydays: line 4: the repeat due 2027-03-07 may have been paid before the weekend, "
+    + "but 'paid through' takes the due date of the last repeat paid\n"
+  with_tool(() => {
+    expect run_command("", input) == CommandResult { exit_code: 1, stderr }
+  })
+}
+
 test "an invoice's past repeat is refused, and so are too many repeats" with scenarios {
   (lines, word) = each(
     ("invoice Acme: 1,000 late 2027-01-20 every month paid through 2027-01-20", "passed"),
