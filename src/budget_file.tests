@@ -1,3 +1,5 @@
+import random
+
 // Days count from 1970-01-01, so dates in that January are easy to read as numbers.
 const start = "today 1970-01-01\ncash 100\n"
 
@@ -217,4 +219,35 @@ test "`weekdays` is one word, and is given once" {
   expect parse("weekdays  # no transfers\n{start}") == Budget { ..parse(start), weekdays: true }
   expect mistake_in("{start}weekdays\nweekdays") == "4: 'weekdays' is given twice"
   expect mistake_in("{start}weekdays only") == "3: expected the end of the line, but found 'only'"
+}
+
+fn date(day: Day) -> Text { "{time.Date.from_day_number(day)}" }
+
+// Days 2 and 3 are a Saturday and a Sunday, whose bills `weekdays` pays on day 1.
+fn first_day_to_pay(bill: Bill) -> Int {
+  days = (bill.due - 1).floor_mod(7)
+  if days <= 2 { bill.due - days } else { bill.due }
+}
+
+test "with `weekdays`, a bill is refused just if a planned repeat could be paid already" (
+  seed: u64,
+) {
+  var rng = random.new(seed)
+  for _ in 0..50 {
+    (first, paid) = (rng.between(-30, 10), rng.between(-10, 20))
+    terms = "{date(first)} every {["week", "2 weeks", "month"][rng.below(3)]} "
+      + "times {rng.between(1, 8)} paid through {date(paid)}"
+    text = "{start}bill A: 5 due {terms}\nuntil {date(rng.between(0, 30))}\n"
+    plain = parse(text)
+    if plain.bills.first_where(bill => first_day_to_pay(bill) <= paid) is some(repeat) {
+      expect mistake_in("{text}weekdays").starts_with("3: the repeat due {date(repeat.due)} ")
+    } else {
+      expect parse("{text}weekdays") == Budget { ..plain, weekdays: true }
+    }
+  }
+}
+
+test "`weekdays` doesn't change what an invoice's `paid through` may be" {
+  acme = "invoice A: 5 late 1970-01-04 every week paid through 1970-01-02"
+  expect parse("{start}weekdays\n{acme}").invoices[0].late == 3
 }
