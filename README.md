@@ -97,6 +97,10 @@ An early plan that would ask for its money by a Saturday or Sunday asks by the F
 begins then, if the invoice can come by then and that gains as much. The invoice to chase gives the
 same day.
 
+`paid through` takes the due date of the last repeat paid, and not the Friday on which it was paid.
+So a bill's is refused if it's the Friday or Saturday just before a weekend repeat that would be
+planned, since that repeat may or may not have been paid.
+
 ## The best plan
 
 A bill is *near* if it's overdue, or due at most 30 days after the budget's `today`. Grace doesn't

@@ -6,6 +6,7 @@ import ./budget { Amount, Bill, Budget, Day, Fee, Importance, Invoice }
 import ./funds { last_day }
 import ./money { Money }
 import ./repeats { Count, Recurrence, Unit }
+import ./weekends { friday_before }
 
 // `line` is none if no single line is at fault.
 pub data Mistake { line: Int?, message: Text }
@@ -52,7 +53,7 @@ pub fn parse(text: Str) -> Budget {
   }
 
   invoices = list_invoices(draft.invoices, until)
-  bills = list_bills(draft.bills, until)
+  bills = list_bills(draft.bills, until, draft.weekdays)
   if invoices.first_where(invoice => invoice.late < today) is some(overdue) {
     message = "the late date of {overdue.name} has passed: give a new one, or remove the invoice"
     fail Mistake { line: none, message }
@@ -97,7 +98,7 @@ fn list_invoices(lines: [Line<Invoice>], until: Day) -> List<Invoice> {
 }
 
 // The bills, with each line's repeats in its place.
-fn list_bills(lines: [Line<Bill>], until: Day) -> List<Bill> {
+fn list_bills(lines: [Line<Bill>], until: Day, weekdays: Bool) -> List<Bill> {
   var bills = List<Bill>(), repeat_count = 0
   for line in lines {
     written = line.item
@@ -112,6 +113,12 @@ fn list_bills(lines: [Line<Bill>], until: Day) -> List<Bill> {
     series = bills.size
     for number in start..end {
       due = recurrence.moved(written.due, number)
+      if weekdays and may_be_paid(due, recurrence) {
+        message = "the repeat due {time.Date.from_day_number(due)} may have been paid before the "
+          + "weekend, but 'paid through' takes the due date of the last repeat paid"
+        fail Mistake { line: line.number, message }
+      }
+
       grace_end = end_of_grace(due, written.grace_end - written.due) catch e {
         fail Mistake { line: line.number, message: e.message }
       }
@@ -121,6 +128,12 @@ fn list_bills(lines: [Line<Bill>], until: Day) -> List<Bill> {
   }
 
   bills
+}
+
+// Whether `paid through` could be the day on which she paid this weekend repeat, and not a due
+// date.
+fn may_be_paid(due: Day, recurrence: Recurrence) -> Bool {
+  friday_before(due) is some(friday) and recurrence.paid_through is some(paid) and paid >= friday
 }
 
 fn too_many(limit: Int, kind: Str) -> Mistake {
