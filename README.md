@@ -188,6 +188,13 @@ For the fallbacks and early plans:
 - If the calendar is marked as cut short, each early plan's payments would break the floor with its
   invoice on the latest date.
 
+Once a plan's bills are scheduled, its installments on normal bills are held back. That every plan
+goes through that step is only tested. Of the step itself, it's proved that:
+
+- It changes no bill's fees or unpaid remainder, nor the day on which it's settled.
+- After each installment that's left, and that doesn't settle a normal bill, any one later invoice
+  can be missed as it can after a purchase. A move to Friday comes later, and may undo that.
+
 With `weekdays`, a plan's bills are scheduled as usual, and then its payments are moved to Fridays.
 That every plan is made that way is only tested. Of the move itself, it's proved that:
 
@@ -223,16 +230,20 @@ check failed, the program would stop without printing a plan.
 - That bills are paid as soon as they can be but, apart from `weekdays`, not before they're due,
   that none is late if all can be on time, and that the lateness is the cheapest. The cost is
   compared with trying every day for every bill, on small generated budgets.
-- That a normal bill never makes an essential one late, even if a search is cut short.
+- That a normal bill never makes an essential one late, even if a search is cut short, and that
+  listing one changes neither the total fees nor the unpaid amount on essential bills.
+- That an installment takes all that's safe, as soon as it's safe. The proof would allow holding
+  everything back.
 - That a fallback does pay the essential bills on time after a purchase. The proof only shows that
   the money is there. That each purchase is made on the first day that it can be, and the reason
   that's given if it's skipped.
 - Which essential bill gets the money that's left over, and when. Which bills move to a Friday
   whose money won't cover them all.
 - Which payments depend on a client, which early payments save fees or lateness or pay for a
-  purchase, the day that each is asked for, and which invoice to chase.
+  purchase, the day that each is asked for, with or without `weekdays`, and which invoice to chase.
 - That the program doesn't stop or hang in another way, as by an overflow, an index that's out of
   range, or a search in which none of a bill's choices fits.
-- Reading the budget and printing the report, with its warnings. test/large.py follows the printed
-  calendar, fallbacks and early plans for up to 1,000 bills, and checks the floor, the sums, the
-  purchases, the repeats' dates and order, the moves to Friday, and that essential bills come first.
+- Reading the budget, with the `paid through` dates that `weekdays` refuses, and printing the
+  report, with its warnings. test/large.py follows the printed calendar, fallbacks and early plans
+  for up to 1,000 bills, and checks the floor, the sums, the purchases and installments, the repeats'
+  dates and order, the moves to Friday, the weekend warnings, and that essential bills come first.

@@ -28,14 +28,14 @@ pub spec fn has_cushion(plan: Plan, missed: Invoice, cents: Int) -> Bool {
 // The cents above the floor on `day`. She follows the plan until the invoice's latest date. From
 // then on she counts on nothing from that client, and pays only the essential bills, each at the
 // end of its grace.
-spec fn left_if_missed(plan: Plan, missed: Invoice, day: Int) -> Int {
+pub spec fn left_if_missed(plan: Plan, missed: Invoice, day: Int) -> Int {
   arrivals = still_expected(plan.budget.invoices, missed).map(latest_arrival)
   plan.funds.headroom.units
     + funds.received_by(arrivals, day)
     - plan.funds.payments.sum(payment => needed_by(day, payment, plan.budget.bills, missed.late))
 }
 
-spec fn needed_by(day: Int, payment: Payment, bills: [Bill], start: Int) -> Int {
+pub spec fn needed_by(day: Int, payment: Payment, bills: [Bill], start: Int) -> Int {
   bill = bills.get(payment.bill) else return 0
   is_needed = payment.day < start or (bill.importance is :essential and bill.grace_end <= day)
   if is_needed { payment.amount.units } else { 0 }

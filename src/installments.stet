@@ -1,40 +1,146 @@
 // An installment that doesn't settle a normal bill saves nothing, so it waits until it's safe from
 // the clients, as a purchase does.
 import ./budget { Day, Invoice }
-import ./cushion
-import ./funds { Payment }
+import ./cushion { has_cushion, needed_by }
+import ./funds { Payment, spent_by }
 import ./money { Money }
-import ./plan { Plan }
+import ./plan { Account, Plan, paid_toward }
 import ./unreachable { ruled_out }
+
+part proofs/installments
+
+// Whether the payment is on a normal bill, from `start` on, and doesn't settle it.
+spec fn is_installment(plan: Plan, payment: Payment, start: Int) -> Bool {
+  account = plan.accounts.get(payment.bill) else return false
+  plan.budget.bills[payment.bill].importance is :normal
+    and payment.day >= start
+    and not (account.unpaid == 0 and account.last_paid_on == payment.day)
+}
+
+// Whether she can do without any one invoice that's expected after such an installment.
+spec fn has_safe_installments(plan: Plan, start: Int) -> Bool {
+  every payment in plan.funds.payments {
+    if is_installment(plan, payment, start) {
+      every invoice in plan.budget.invoices {
+        if invoice.late > payment.day {
+          has_cushion(plan, invoice, 0) and no_essential_waits(plan, invoice.late)
+        }
+      }
+    }
+  }
+}
+
+// Whether each essential bill is on time, or is settled before `day`.
+spec fn no_essential_waits(plan: Plan, day: Int) -> Bool {
+  every i, bill in plan.budget.bills {
+    if bill.importance is :essential {
+      plan.accounts[i].settled_on() is some(last) and (last <= bill.grace_end or last < day)
+    }
+  }
+}
+
+spec fn ends_alike(account: Account, other: Account) -> Bool {
+  account.fees == other.fees
+    and account.unpaid == other.unpaid
+    and account.settled_on() == other.settled_on()
+}
 
 // Makes the draft's payments again, with each such installment from `start` on cut to what's safe.
 // The rest is paid on a later payday, or with the bill's next payment.
-pub fn hold_back(take draft: Plan, paydays: [Day], start: Day) -> Plan {
+pub fn hold_back(draft: Plan, paydays: [Day], start: Day) -> Plan {
+  proved require are_paydays_for(paydays, draft) and has_only_past_purchases(draft, start)
+  claim has_same_terms(result, draft) and has_only_past_purchases(result, start)
+  claim result.payments_before(start) == draft.payments_before(start)
+  claim every i, account in result.accounts { ends_alike(account, draft.accounts[i]) }
+  claim has_safe_installments(result, start)
+
   if not draft.funds.payments.any(payment => may_wait(draft, payment, start)) { return draft }
 
   var cushions = Cushions(draft, start), plan = draft.without_payments()
   var held = List.filled(draft.accounts.size, Money(0))
   for at, planned in draft.funds.payments {
-    bill = planned.bill
-    held[bill] += planned.amount
-    if not may_wait(draft, planned, start) {
-      pay(edit plan, Payment { ..planned, amount: held[bill] })
-      held[bill] = 0
-      continue
+    invariant has_same_terms(plan, draft) and has_only_past_purchases(plan, start)
+    invariant is_never_ahead(plan.funds.payments, draft.funds.payments)
+      and held.size == draft.accounts.size
+    invariant every bill in 0..held.size { has_followed(plan, draft, bill, at) }
+    invariant every bill, amount in held { is_held(amount, plan, draft, bill, at, start) }
+    invariant plan.payments_before(start)
+      == draft.funds.payments[..at].filter(each => each.day < start)
+    invariant cushions.cover(plan.funds.payments, draft, start)
+
+    amount = planned.amount + replace(edit held[planned.bill], 0)
+    proof each_payment_leads_on(draft, at)
+    prove plan.accounts[planned.bill].paid.units + amount.units == paid_through(draft, at)
+    spec before = plan
+    if may_wait(draft, planned, start) {
+      held[planned.bill] =
+        pay_safe_parts(edit plan, edit cushions, amount, draft, at, paydays, start)
+    } else {
+      payment = Payment { ..planned, amount }
+      proof late_payment_is_allowed(plan, draft, at, payment)
+      pay(edit plan, payment)
+      proof caught_up_bill_has_followed(plan, draft, at)
+      prove planned.day >= start or amount == planned.amount
     }
 
-    for day in chances(draft, at, paydays) {
-      amount = cushions.safe_part(draft, Payment { bill, day, amount: held[bill] })
-      if amount == 0 { continue }
-      payment = Payment { bill, day, amount }
-      pay(edit plan, payment)
-      cushions.take_out(draft, payment)
-      held[bill] -= amount
-      if held[bill] == 0 { break }
-    }
+    proof other_bills_still_follow(before, plan, draft, at)
   }
 
+  proof covered_installments_are_safe(plan, draft, cushions, start)
   plan
+}
+
+// Pays what it safely can of `amount`, in place of one of the draft's payments. Returns the rest.
+fn pay_safe_parts(
+  edit plan: Plan,
+  edit cushions: Cushions,
+  amount: Money,
+  draft: Plan,
+  at: Size,
+  paydays: [Day],
+  start: Day,
+) -> Money {
+  proved require at < draft.funds.payments.size and are_paydays_for(paydays, draft)
+  spec planned = draft.funds.payments[at]
+  proved require is_installment(draft, planned, start)
+    and is_ready_for(plan, draft, at, planned.day)
+  proved require amount > 0
+    and plan.accounts[planned.bill].paid.units + amount.units == paid_through(draft, at)
+  proved require cushions.by_invoice.size == draft.budget.invoices.size
+  spec was_covered = (old cushions).cover(old plan.funds.payments, draft, start)
+  claim has_only_paid(plan, old plan, planned.bill, start)
+    and is_never_ahead(plan.funds.payments, draft.funds.payments)
+  claim result >= 0
+    and plan.accounts[planned.bill].paid.units + result.units == paid_through(draft, at)
+  claim has_followed(plan, draft, planned.bill, at + 1)
+  claim if was_covered { cushions.cover(plan.funds.payments, draft, start) }
+
+  bill = draft.funds.payments[at].bill
+  days = chances(draft, at, paydays)
+  var rest = amount
+  proof each_payment_leads_on(draft, at)
+  for done, day in days {
+    invariant has_only_paid(plan, old plan, bill, start)
+    invariant rest >= 0 and plan.accounts[bill].paid.units + rest.units == paid_through(draft, at)
+    invariant is_ready_for(plan, draft, at, days[max(done - 1, 0)])
+    invariant cushions.by_invoice.size == draft.budget.invoices.size
+    invariant if was_covered { cushions.cover(plan.funds.payments, draft, start) }
+    invariant rest == 0 or every tried in days[..done] { tried < paydays[paydays.size - 1] }
+
+    if rest == 0 { continue }
+    safe = cushions.safe_part(draft, Payment { bill, day, amount: rest })
+    if safe == 0 { continue }
+    payment = Payment { bill, day, amount: safe }
+    proof late_payment_is_allowed(plan, draft, at, payment)
+    spec before = plan
+    spec had = cushions
+    pay(edit plan, payment)
+    cushions.take_out(draft, payment)
+    proof safe_part_stays_covered(had, cushions, before.funds.payments, payment, draft, start)
+    rest -= safe
+  }
+
+  rest
 }
 
 fn may_wait(draft: Plan, payment: Payment, start: Day) -> Bool {
@@ -52,6 +158,8 @@ fn chances(draft: Plan, at: Size, paydays: [Day]) -> List<Day> {
 }
 
 fn pay(edit plan: Plan, payment: Payment) {
+  proved require plan.allows(payment)
+
   if not plan.try_pay(payment) { ruled_out("money that was there sooner is still there") }
 }
 
@@ -63,20 +171,44 @@ type Cushions {
 
 // The draft's cushions, if all of its installments that may wait did so.
 fn Cushions.new(draft: Plan, start: Day) -> Cushions {
+  claim result.cover([], draft, start)
+
+  installments = draft.funds.payments.filter(payment => may_wait(draft, payment, start))
   var by_invoice = cushion.cushions(draft)
-  for payment in draft.funds.payments {
-    if not may_wait(draft, payment, start) { continue }
-    for at, invoice in draft.budget.invoices {
-      if is_at_stake(draft, payment, invoice) { by_invoice[at] += payment.amount }
+  spec had = by_invoice
+  for at, invoice in draft.budget.invoices {
+    invariant by_invoice.size == had.size and every i, left in by_invoice {
+      left.units
+        == had[i].units
+          + if i < at {
+            at_stake(draft.funds.payments, draft, draft.budget.invoices[i], start)
+          } else {
+            0
+          }
     }
+
+    by_invoice[at] += installments.sum(payment => {
+      if is_at_stake(draft, payment, invoice) { Money(payment.amount) } else { Money(0) }
+    })
   }
 
   Cushions { by_invoice, essentials_late_until: essentials_late_until(draft) }
 }
 
 fn Cushions.safe_part(self, draft: Plan, installment: Payment) -> Money {
+  proved require @by_invoice.size == draft.budget.invoices.size
+  proved require installment.bill < draft.accounts.size
+  claim 0 <= result <= installment.amount
+  claim result == 0 or @allow(result, installment, draft)
+  claim result == installment.amount
+    or draft.budget.invoices.any(invoice => invoice.late > installment.day)
+
   var safe: Money = installment.amount
   for at, invoice in draft.budget.invoices {
+    invariant every i, earlier in draft.budget.invoices[..at] {
+      if is_at_stake(draft, installment, earlier) { @by_invoice[i] >= safe }
+    }
+
     if invoice.late <= installment.day { continue }
     if invoice.late <= @essentials_late_until or @by_invoice[at] < 0 { return 0 }
     if is_at_stake(draft, installment, invoice) { safe = min(safe, @by_invoice[at]) }
@@ -86,6 +218,10 @@ fn Cushions.safe_part(self, draft: Plan, installment: Payment) -> Money {
 }
 
 fn Cushions.take_out(edit self, draft: Plan, installment: Payment) {
+  proved require @by_invoice.size == draft.budget.invoices.size
+  proved require installment.bill < draft.accounts.size
+  claim @has_paid(installment, old self, draft)
+
   for at, invoice in draft.budget.invoices {
     if is_at_stake(draft, installment, invoice) { @by_invoice[at] -= installment.amount }
   }
@@ -101,8 +237,18 @@ fn is_at_stake(draft: Plan, installment: Payment, invoice: Invoice) -> Bool {
 // The last day on which an essential bill is paid late. It's the horizon's end if one is never paid
 // off, and before today if they're all on time.
 fn essentials_late_until(plan: Plan) -> Int {
+  claim every invoice in plan.budget.invoices {
+    if invoice.late > result { no_essential_waits(plan, invoice.late) }
+  }
+
   var last = plan.budget.today - 1
   for at, bill in plan.budget.bills {
+    invariant last >= plan.horizon.end or every i, each in plan.budget.bills[..at] {
+      if each.importance is :essential {
+        plan.accounts[i].settled_on() is some(settled) and settled <= max(each.grace_end, last)
+      }
+    }
+
     day: Int = plan.accounts[at].settled_on() else plan.horizon.end
     if bill.importance is :essential and day > bill.grace_end { last = max(last, day) }
   }

@@ -131,7 +131,7 @@ spec fn may_follow(earlier: [Payment], payment: Payment, bill: Bill, horizon: Ho
         and payment.day < horizon.fees_stop_on(bill)))
 }
 
-spec fn paid_toward(payments: [Payment], bill: Int) -> Int {
+pub spec fn paid_toward(payments: [Payment], bill: Int) -> Int {
   payments.sum(payment => if payment.bill == bill { payment.amount.units } else { 0 })
 }
 
@@ -153,6 +153,9 @@ pub fn Plan.new(budget: Budget, horizon: Horizon) -> Plan {
 }
 
 pub fn Plan.without_payments(self) -> Plan {
+  claim result.budget == @budget and result.horizon == @horizon and result.revised_on == @revised_on
+  claim result.funds.payments.is_empty()
+
   var empty = Plan(@budget, @horizon)
   empty.revised_on = @revised_on
   empty

@@ -81,6 +81,7 @@ spec fn has_same_accounts(plan: Plan, earlier: Plan, importance: Importance) -> 
 fn complete(past: Plan, start: Day, max_steps: Int) -> Schedule {
   proved require past.budget.today <= start <= past.horizon.last_payday
   proved require every payment in past.funds.payments { payment.day < start }
+  proved require past.revised_on == Int(start) or past.funds.payments.is_empty()
   claim has_same_past(result.plan, past, start)
   claim result.leaves_least_unpaid(start)
   claim has_safe_purchases(result.plan, start)
