@@ -123,8 +123,6 @@ fn pay_safe_parts(
     invariant has_only_paid(plan, old plan, bill, start)
     invariant rest >= 0 and plan.accounts[bill].paid.units + rest.units == paid_through(draft, at)
     invariant is_ready_for(plan, draft, at, days[max(done - 1, 0)])
-    invariant cushions.by_invoice.size == draft.budget.invoices.size
-    invariant if was_covered { cushions.cover(plan.funds.payments, draft, start) }
     invariant rest == 0 or every tried in days[..done] { tried < paydays[paydays.size - 1] }
 
     if rest == 0 { continue }
@@ -175,18 +173,7 @@ fn Cushions.new(draft: Plan, start: Day) -> Cushions {
 
   installments = draft.funds.payments.filter(payment => may_wait(draft, payment, start))
   var by_invoice = cushion.cushions(draft)
-  spec had = by_invoice
   for at, invoice in draft.budget.invoices {
-    invariant by_invoice.size == had.size and every i, left in by_invoice {
-      left.units
-        == had[i].units
-          + if i < at {
-            at_stake(draft.funds.payments, draft, draft.budget.invoices[i], start)
-          } else {
-            0
-          }
-    }
-
     by_invoice[at] += installments.sum(payment => {
       if is_at_stake(draft, payment, invoice) { Money(payment.amount) } else { Money(0) }
     })
@@ -205,10 +192,6 @@ fn Cushions.safe_part(self, draft: Plan, installment: Payment) -> Money {
 
   var safe: Money = installment.amount
   for at, invoice in draft.budget.invoices {
-    invariant every i, earlier in draft.budget.invoices[..at] {
-      if is_at_stake(draft, installment, earlier) { @by_invoice[i] >= safe }
-    }
-
     if invoice.late <= installment.day { continue }
     if invoice.late <= @essentials_late_until or @by_invoice[at] < 0 { return 0 }
     if is_at_stake(draft, installment, invoice) { safe = min(safe, @by_invoice[at]) }

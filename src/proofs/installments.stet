@@ -128,12 +128,9 @@ proof fn each_payment_leads_on(draft: Plan, at: Size) {
 
   if payments[at + 1..].find_where(later => later.bill == planned.bill) is some(offset) {
     next = at + 1 + offset
-    prove paid_toward(payments[at + 1..next], planned.bill) == 0
     prove paid_toward(payments[..next], planned.bill) == paid_through(draft, at)
     prove every other in payments[..next] { other.bill != planned.bill or other.day <= planned.day }
     prove paid_through(draft, at) < terms.total_on(planned.day)
-  } else {
-    prove paid_toward(payments[at + 1..], planned.bill) == 0
   }
 }
 
@@ -232,14 +229,10 @@ proof fn late_payment_is_allowed(plan: Plan, draft: Plan, at: Size, payment: Pay
       paid_by(longer, planned.bill, day) <= paid_by(payments, planned.bill, day)
     }
   } by {
-    prove paid_by(plan.funds.payments, planned.bill, day)
-      <= paid_toward(plan.funds.payments, planned.bill)
     prove paid_by(payments[..at + 1], planned.bill, day)
       == paid_toward(payments[..at + 1], planned.bill)
     prove paid_by(payments[..at + 1], planned.bill, day) <= paid_by(payments, planned.bill, day)
   }
-
-  prove is_never_ahead(longer, payments)
 
   prove every later: Day {
     if later >= payment.day {
@@ -248,7 +241,6 @@ proof fn late_payment_is_allowed(plan: Plan, draft: Plan, at: Size, payment: Pay
     }
   } by {
     totals_are_never_ahead(longer, payments, plan.accounts.size, _ => later)
-    prove spent_by(longer, later) <= spent_by(payments, later)
     prove spent_by(payments, later)
       <= funds.spendable_by(draft.funds.headroom, draft.funds.arrivals, later)
   }
@@ -407,13 +399,5 @@ proof fn covered_installments_are_safe(plan: Plan, draft: Plan, cushions: Cushio
       draft.accounts.size,
       bill => last_day_counted(draft, bill, invoice, day, start),
     )
-    prove cushion.left_if_missed(draft, invoice, day)
-      >= cushions.by_invoice[i].units
-        + at_stake(plan.funds.payments, draft, invoice, start)
-        - at_stake(draft.funds.payments, draft, invoice, start)
-  }
-
-  prove every invoice in plan.budget.invoices {
-    if no_essential_waits(draft, invoice.late) { no_essential_waits(plan, invoice.late) }
   }
 }
