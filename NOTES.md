@@ -1,10 +1,12 @@
 # Notes
 
 ## Open questions
-- **May `weekdays` cost a purchase?** Here it may, if an invoice falls on that weekend. With 500, an
-  invoice for 500 on Saturday and a card of 500 due on Sunday, the card is paid on Friday, and
-  Thursday's chair for 450 waits or is skipped. I took "a bill late or unpaid" in rule 12 to leave
-  out purchases.
+- **Should an installment wait even if that wouldn't save the essential bills?** Here it does, as a
+  purchase would. It's judged with all of its plan's other bill payments made, so a later payment
+  that settles a normal bill, even its own, can make it unsafe.
+- **May another bill have the money that an installment holds back?** Here it's kept for that bill,
+  so no other is paid sooner with it, apart from a move to Friday. A small `split` bill may then
+  wait until later in its grace while there's cash for it.
 
 ## Rules that must always hold
 1. No payment takes my cash below my floor, even if every client pays on the latest date I gave.
@@ -28,7 +30,8 @@
     calendar, a fallback or an early plan, even after a cut-short search. The same day will do.
     Rules 5, 7 and 9 compare only plans that keep this rule.
 11. Every repeat that isn't left out is in the plan exactly once, on its right date.
-12. `weekdays` never adds a fee to the calendar, or makes a bill in it late or unpaid.
+12. `weekdays` never adds a fee to the calendar, or makes a bill in it late or unpaid. It may cost a
+    purchase.
 13. Listing a normal bill never changes the best calendar's total fees or unpaid amount on essential
     bills.
 14. With `weekdays`, I'm never told to pay a bill at a weekend without a warning.
@@ -57,10 +60,7 @@
 - When bills could use the same early cash without changing what the plan costs, those that can't be
   split have it first. Then split bills do, essential before normal and in order of their due dates,
   whether or not they're ever paid off.
-- Normal bills share what's safe for installments in that order too. What one holds back is kept for
-  it, so no other bill is paid sooner with it, apart from a move to Friday.
-- An installment is judged with all of its plan's other bill payments made. Like a purchase, it waits
-  for a client even if that wouldn't save the essential bills.
+- Normal bills share what's safe for installments in that order too.
 - No purchase is made while any bill, essential or normal, is late or is going to be. If a client
   paid early, that cash could have saved the bill. Purchases are tried in the order listed.
 - A purchase waits for a client even if skipping it wouldn't save the essential bills.
@@ -79,7 +79,8 @@
 - Of two plans with the same lateness, the better one makes the first purchase in the list on which
   they differ, even if it then makes fewer.
 - An early plan asks for the money by the last day that gains as much, unless `weekdays` makes that
-  a Friday. It may ask sooner if a search is cut short, or if a day in between would lose a purchase.
+  a Friday. It may ask sooner if a search is cut short, or if a day in between would lose a
+  purchase.
 - Rule 8 also hides an early plan that only makes a purchase safe. Its invoice is then named among
   those for which no better plan was found.
 - The invoice to chase is the one whose early payment gives the best plan, in README.md's order. If

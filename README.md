@@ -81,10 +81,10 @@ With this line, whatever a plan would pay on a bill's own due date, if that's a 
 is paid on the Friday before. The calendar notes it as `before the weekend`. The due date itself
 doesn't change, and holidays are ordinary days.
 
-**Some payments can still fall on a weekend.** Apart from purchases, the calendar notes each as `at
-the weekend`, and the summary ends with a warning. So does each fallback or early plan that has one
-in its Pay column. Purchases aren't moved, and nor are payments after a bill's due date. A payment
-also stays on its due date if:
+**Some payments can still fall on a weekend.** Apart from purchases, the calendar notes each as
+`at the weekend`, and the summary ends with a warning. So does each fallback or early plan that has
+one in its Pay column. Purchases aren't moved, and nor are payments after a bill's due date. A
+payment also stays on its due date if:
 
 - the Friday is before today, or before its fallback or early plan begins,
 - it needs money that only arrives that weekend, so that paying on Friday would break the floor, or
@@ -227,9 +227,10 @@ check failed, the program would stop without printing a plan.
 
 - That searches finish on small budgets, and that normal bills get paid at all. The proofs would
   allow a program that always said that it was cut short.
-- That bills are paid as soon as they can be but, apart from `weekdays`, not before they're due,
-  that none is late if all can be on time, and that the lateness is the cheapest. The cost is
-  compared with trying every day for every bill, on small generated budgets.
+- That bills are paid as soon as they can be, unless the money is held back from an installment,
+  but apart from `weekdays` not before they're due. That none is late if all can be on time, and
+  that the lateness is the cheapest. The cost is compared with trying every day for every bill, on
+  small generated budgets.
 - That a normal bill never makes an essential one late, even if a search is cut short, and that
   listing one changes neither the total fees nor the unpaid amount on essential bills.
 - That an installment takes all that's safe, as soon as it's safe. The proof would allow holding
@@ -240,10 +241,11 @@ check failed, the program would stop without printing a plan.
 - Which essential bill gets the money that's left over, and when. Which bills move to a Friday
   whose money won't cover them all.
 - Which payments depend on a client, which early payments save fees or lateness or pay for a
-  purchase, the day that each is asked for, with or without `weekdays`, and which invoice to chase.
+  purchase, the day that each is asked for, and which invoice to chase.
 - That the program doesn't stop or hang in another way, as by an overflow, an index that's out of
   range, or a search in which none of a bill's choices fits.
 - Reading the budget, with the `paid through` dates that `weekdays` refuses, and printing the
   report, with its warnings. test/large.py follows the printed calendar, fallbacks and early plans
-  for up to 1,000 bills, and checks the floor, the sums, the purchases and installments, the repeats'
-  dates and order, the moves to Friday, the weekend warnings, and that essential bills come first.
+  for up to 1,000 bills, and checks the floor, the sums, the purchases and installments, the
+  repeats' dates and order, the moves to Friday, the weekend warnings, and that essential bills come
+  first.
