@@ -122,7 +122,7 @@ fn if_early(calendar: Plan, at: Size, max_steps: Int) -> Outcome {
     }
   }
 
-  // Her bank can't send on money that comes at a weekend.
+  // Money that comes at a weekend is too late for her bank to pay that weekend's bills with.
   if calendar.budget.weekdays
       and friday_before(best.paid_by) is some(friday)
       and friday >= earliest {
