@@ -26,7 +26,7 @@ pub data Schedule {
   depend_on_clients: List<Size> = [],  // Purchases skipped only in case a client misses an invoice.
 } where plan.puts_essentials_first()
 
-// Rules 5 and 7: no payments from `start` on could leave less unpaid on essential bills, unless the
+// Rule 5: no payments from `start` on could leave less unpaid on essential bills, unless the
 // schedule says that its search was cut short, and pays no normal bill.
 pub spec fn Schedule.leaves_least_unpaid(self, start: Int) -> Bool {
   @plan.must_leave_unpaid(@plan.unpaid_cents(), start)

@@ -12,7 +12,7 @@ pub fn pay_on_fridays(edit plan: Plan, start: Day) {
   claim plan.revised_on == old plan.revised_on
   claim plan.payments_before(start) == (old plan).payments_before(start)
 
-  // Rule 12: it adds no fee, and makes no bill late or unpaid.
+  // Rule 10: it adds no fee, and makes no bill late or unpaid.
   claim plan.is_as_good_as(old plan)
 
   // A payment only ever moves to its Friday, and does so unless a rule stops it.
