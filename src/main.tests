@@ -61,8 +61,30 @@ test "a normal bill's installment leaves the money for the rent, in case a clien
   expect_report(each("installment_waits", "installment_safe"))
 }
 
+test "an installment waits even if that won't save the rent, and its money is kept for it"
+    with scenarios {
+  expect_report(each("installment_waits_anyway", "held_for_its_bill"))
+}
+
+test "nothing is paid from an overdraft that's below the floor" with scenarios {
+  expect_report("overdrawn")
+}
+
+test "a skipped purchase has its reason, and early money may buy one instead of another"
+    with scenarios {
+  expect_report(each("skipped_purchases", "laptop_instead"))
+}
+
+test "a fallback counts on none of the client's invoices, whatever their case" with scenarios {
+  expect_report("same_client")
+}
+
 test "repeats are planned and named, and separate lines aren't repeats" with scenarios {
   expect_report(each("retainer", "separate_lines"))
+}
+
+test "repeats that are paid are left out, and one that's overdue has its fees" with scenarios {
+  expect_report("quarterly")
 }
 
 test "a bill's repeats are paid oldest first" with scenarios {
@@ -124,6 +146,14 @@ test "an invoice's past repeat is refused, and so are too many repeats" with sce
   with_tool(() => {
     result = run_command("", input: "today 2027-03-01\ncash 100\n{lines}\n")
     expect result.exit_code == 1 and result.stdout == "" and result.stderr.contains(word)
+  })
+}
+
+test "a comma before the cents is refused" with scenarios {
+  stderr = "paydays: line 3: expected an amount above zero, such as 1,200.50, but found '12,50'\n"
+  with_tool(() => {
+    expect run_command("", input: "today 2027-03-01\ncash 100\nbill Phone: 12,50 due 2027-03-04\n")
+      == CommandResult { exit_code: 1, stderr }
   })
 }
 
