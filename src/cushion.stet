@@ -1,5 +1,16 @@
-// How much a purchase may cost, if the essential bills are to be safe from a client who then misses
-// an invoice.
+// What may be spent while staying "safe from the clients": whichever one later invoice is missed,
+// the essential bills can still be paid in time. An invoice's cushion is the least that she'd have
+// above the floor if it were missed.
+//
+// Two kinds of payment have to be safe: purchases, and installments that don't settle a normal
+// bill. Each takes from the cushions of the invoices that are expected after it. They differ in
+// three ways:
+// - A purchase is made whole, so it waits for its `first_safe_day`. An installment is cut to its
+//   `safe_part`.
+// - A purchase is extra to its plan. An installment is already in it, so it's `put_back` first, and
+//   takes nothing from an invoice by whose date its bill is settled anyway.
+// - Neither is safe while an essential bill is going to be late. A Plan refuses such a purchase by
+//   itself, so only `safe_part` has to look.
 import ./budget { Bill, Day, Invoice, still_expected }
 import ./funds { Payment }
 import ./money { Money }
@@ -25,6 +36,15 @@ pub spec fn has_cushion(plan: Plan, missed: Invoice, cents: Int) -> Bool {
   }
 }
 
+// Whether each essential bill is on time, or is settled before `day`.
+pub spec fn no_essential_waits(plan: Plan, day: Int) -> Bool {
+  every i, bill in plan.budget.bills {
+    if bill.importance is :essential {
+      plan.accounts[i].settled_on() is some(last) and (last <= bill.grace_end or last < day)
+    }
+  }
+}
+
 // The cents above the floor on `day`. She follows the plan until the invoice's latest date. From
 // then on she counts on nothing from that client, and pays only the essential bills, each at the
 // end of its grace.
@@ -41,33 +61,117 @@ pub spec fn needed_by(day: Int, payment: Payment, bills: [Bill], start: Int) -> 
   if is_needed { payment.amount.units } else { 0 }
 }
 
-// An invoice, or a payment that could be put off until `last_day`. `change` is negative for a
-// payment, which has no client.
-type Entry { planned_on: Day, last_day: Day, change: Money, client_key: Text? = none }
+pub type Cushions {
+  // One for each of the plan's invoices. It's negative if the essential bills need the client.
+  pub readonly by_invoice: List<Money>,
 
-// For each of the plan's invoices, the least that would be left above the floor if it were missed.
-// That's negative if the essential bills need the client.
-pub fn cushions(plan: Plan) -> List<Money> {
-  claim result.size == plan.budget.invoices.size
-  claim every at, invoice in plan.budget.invoices { has_cushion(plan, invoice, result[at].units) }
+  // No invoice that's expected by this day can be done without.
+  pub readonly essentials_late_until: Int,
+}
+
+pub spec fn Cushions.are_left_by(self, plan: Plan) -> Bool {
+  @by_invoice.size == plan.budget.invoices.size and every at, invoice in plan.budget.invoices {
+    has_cushion(plan, invoice, @by_invoice[at].units)
+  }
+}
+
+pub fn Cushions.new(plan: Plan) -> Cushions {
+  claim result.are_left_by(plan)
+  claim every invoice in plan.budget.invoices {
+    if invoice.late > result.essentials_late_until { no_essential_waits(plan, invoice.late) }
+  }
 
   entries = essential_entries(plan)
-  plan.budget.invoices.map(invoice => cushion(plan, entries, invoice))
+  by_invoice = plan.budget.invoices.map(invoice => cushion(plan, entries, invoice))
+  Cushions { by_invoice, essentials_late_until: essentials_late_until(plan) }
 }
 
 // The purchase's due date, or else the latest date of the last invoice that it has to wait for.
-pub fn first_safe_day(purchase: Bill, invoices: [Invoice], cushions: [Money]) -> Day {
-  claim every at, invoice in invoices {
-    if invoice.late > result { cushions[at] >= purchase.amount }
+pub fn Cushions.first_safe_day(self, plan: Plan, purchase: Bill) -> Day {
+  claim every at, invoice in plan.budget.invoices {
+    if invoice.late > result { @by_invoice[at] >= purchase.amount }
   }
 
   var day = purchase.due
-  for at, invoice in invoices {
-    if cushions[at] < purchase.amount { day = max(day, invoice.late) }
+  for at, invoice in plan.budget.invoices {
+    if @by_invoice[at] < purchase.amount { day = max(day, invoice.late) }
   }
 
   day
 }
+
+// How much of the installment is safe on its day.
+pub fn Cushions.safe_part(self, plan: Plan, installment: Payment) -> Money {
+  proved require @by_invoice.size == plan.budget.invoices.size
+  proved require installment.bill < plan.accounts.size
+  claim 0 <= result <= installment.amount
+  claim result == 0 or @allow(result, installment, plan)
+  claim result == installment.amount
+    or plan.budget.invoices.any(invoice => invoice.late > installment.day)
+
+  var safe: Money = installment.amount
+  for at, invoice in plan.budget.invoices {
+    if invoice.late <= installment.day { continue }
+    if invoice.late <= @essentials_late_until or @by_invoice[at] < 0 { return 0 }
+    if is_at_stake(plan, installment, invoice) { safe = min(safe, @by_invoice[at]) }
+  }
+
+  safe
+}
+
+pub fn Cushions.take_out(edit self, plan: Plan, payment: Payment) {
+  proved require @by_invoice.size == plan.budget.invoices.size
+  proved require payment.bill < plan.accounts.size
+  claim @has_paid(payment, old self, plan)
+
+  for at, invoice in plan.budget.invoices {
+    if is_at_stake(plan, payment, invoice) { @by_invoice[at] -= payment.amount }
+  }
+}
+
+// Gives back what some of the plan's own installments have taken.
+pub fn Cushions.put_back(edit self, plan: Plan, installments: [Payment]) {
+  for at, invoice in plan.budget.invoices {
+    @by_invoice[at] += installments.sum(payment => {
+      if is_at_stake(plan, payment, invoice) { Money(payment.amount) } else { Money(0) }
+    })
+  }
+}
+
+// Whether the payment leaves her less when the invoice is missed. An installment doesn't if its
+// bill is settled before then anyway.
+pub fn is_at_stake(plan: Plan, payment: Payment, invoice: Invoice) -> Bool {
+  payment.day < invoice.late
+    and not (plan.accounts[payment.bill].settled_on() is some(day)
+      and day < invoice.late
+      and plan.budget.bills[payment.bill].importance is :normal)
+}
+
+// The last day on which an essential bill is paid late. It's the horizon's end if one is never paid
+// off, and before today if they're all on time.
+fn essentials_late_until(plan: Plan) -> Int {
+  claim every invoice in plan.budget.invoices {
+    if invoice.late > result { no_essential_waits(plan, invoice.late) }
+  }
+
+  var last = plan.budget.today - 1
+  for at, bill in plan.budget.bills {
+    invariant last >= plan.horizon.end or every i, each in plan.budget.bills[..at] {
+      if each.importance is :essential {
+        plan.accounts[i].settled_on() is some(settled) and settled <= max(each.grace_end, last)
+      }
+    }
+
+    day: Int = plan.accounts[at].settled_on() else plan.horizon.end
+    if bill.importance is :essential and day > bill.grace_end { last = max(last, day) }
+  }
+
+  last
+}
+
+// An invoice, or a payment that could be put off until `last_day`. `change` is negative for a
+// payment, which has no client.
+type Entry { planned_on: Day, last_day: Day, change: Money, client_key: Text? = none }
 
 // The sort is stable, so a day's invoices stay ahead of the payments that they fund.
 fn essential_entries(plan: Plan) -> List<Entry> {

@@ -1,7 +1,7 @@
 // An installment that doesn't settle a normal bill saves nothing, so it waits until it's safe from
 // the clients, as a purchase does.
 import ./budget { Day, Invoice }
-import ./cushion { has_cushion, needed_by }
+import ./cushion { Cushions, has_cushion, is_at_stake, needed_by, no_essential_waits }
 import ./funds { Payment, spent_by }
 import ./money { Money }
 import ./plan { Account, Plan, paid_toward }
@@ -30,15 +30,6 @@ spec fn has_safe_installments(plan: Plan, start: Int) -> Bool {
   }
 }
 
-// Whether each essential bill is on time, or is settled before `day`.
-spec fn no_essential_waits(plan: Plan, day: Int) -> Bool {
-  every i, bill in plan.budget.bills {
-    if bill.importance is :essential {
-      plan.accounts[i].settled_on() is some(last) and (last <= bill.grace_end or last < day)
-    }
-  }
-}
-
 spec fn ends_alike(account: Account, other: Account) -> Bool {
   account.fees == other.fees
     and account.unpaid == other.unpaid
@@ -56,7 +47,7 @@ pub fn hold_back(draft: Plan, paydays: [Day], start: Day) -> Plan {
 
   if not draft.funds.payments.any(payment => may_wait(draft, payment, start)) { return draft }
 
-  var cushions = Cushions(draft, start), plan = draft.without_payments()
+  var cushions = cushions_before_installments(draft, start), plan = draft.without_payments()
   var held = List.filled(draft.accounts.size, Money(0))
   for at, planned in draft.funds.payments {
     invariant has_same_terms(plan, draft) and has_only_past_purchases(plan, start)
@@ -66,7 +57,7 @@ pub fn hold_back(draft: Plan, paydays: [Day], start: Day) -> Plan {
     invariant every bill, amount in held { is_held(amount, plan, draft, bill, at, start) }
     invariant plan.payments_before(start)
       == draft.funds.payments[..at].filter(each => each.day < start)
-    invariant cushions.cover(plan.funds.payments, draft, start)
+    invariant are_covered(cushions, plan.funds.payments, draft, start)
 
     amount = planned.amount + replace(edit held[planned.bill], 0)
     proof each_payment_leads_on(draft, at)
@@ -107,13 +98,13 @@ fn pay_safe_parts(
   proved require amount > 0
     and plan.accounts[planned.bill].paid.units + amount.units == paid_through(draft, at)
   proved require cushions.by_invoice.size == draft.budget.invoices.size
-  spec was_covered = (old cushions).cover(old plan.funds.payments, draft, start)
+  spec was_covered = are_covered(old cushions, old plan.funds.payments, draft, start)
   claim has_only_paid(plan, old plan, planned.bill, start)
     and is_never_ahead(plan.funds.payments, draft.funds.payments)
   claim result >= 0
     and plan.accounts[planned.bill].paid.units + result.units == paid_through(draft, at)
   claim has_followed(plan, draft, planned.bill, at + 1)
-  claim if was_covered { cushions.cover(plan.funds.payments, draft, start) }
+  claim if was_covered { are_covered(cushions, plan.funds.payments, draft, start) }
 
   bill = draft.funds.payments[at].bill
   days = chances(draft, at, paydays)
@@ -161,80 +152,11 @@ fn pay(edit plan: Plan, payment: Payment) {
   if not plan.try_pay(payment) { ruled_out("money that was there sooner is still there") }
 }
 
-// What installments may still take, if the essential bills are to be safe from each invoice.
-type Cushions {
-  by_invoice: List<Money>,
-  essentials_late_until: Int,  // No invoice that's expected by this day can be done without.
-}
-
 // The draft's cushions, if all of its installments that may wait did so.
-fn Cushions.new(draft: Plan, start: Day) -> Cushions {
-  claim result.cover([], draft, start)
+fn cushions_before_installments(draft: Plan, start: Day) -> Cushions {
+  claim are_covered(result, [], draft, start)
 
-  installments = draft.funds.payments.filter(payment => may_wait(draft, payment, start))
-  var by_invoice = cushion.cushions(draft)
-  for at, invoice in draft.budget.invoices {
-    by_invoice[at] += installments.sum(payment => {
-      if is_at_stake(draft, payment, invoice) { Money(payment.amount) } else { Money(0) }
-    })
-  }
-
-  Cushions { by_invoice, essentials_late_until: essentials_late_until(draft) }
-}
-
-fn Cushions.safe_part(self, draft: Plan, installment: Payment) -> Money {
-  proved require @by_invoice.size == draft.budget.invoices.size
-  proved require installment.bill < draft.accounts.size
-  claim 0 <= result <= installment.amount
-  claim result == 0 or @allow(result, installment, draft)
-  claim result == installment.amount
-    or draft.budget.invoices.any(invoice => invoice.late > installment.day)
-
-  var safe: Money = installment.amount
-  for at, invoice in draft.budget.invoices {
-    if invoice.late <= installment.day { continue }
-    if invoice.late <= @essentials_late_until or @by_invoice[at] < 0 { return 0 }
-    if is_at_stake(draft, installment, invoice) { safe = min(safe, @by_invoice[at]) }
-  }
-
-  safe
-}
-
-fn Cushions.take_out(edit self, draft: Plan, installment: Payment) {
-  proved require @by_invoice.size == draft.budget.invoices.size
-  proved require installment.bill < draft.accounts.size
-  claim @has_paid(installment, old self, draft)
-
-  for at, invoice in draft.budget.invoices {
-    if is_at_stake(draft, installment, invoice) { @by_invoice[at] -= installment.amount }
-  }
-}
-
-// Whether the installment leaves her less when the invoice is missed. It doesn't if its bill is
-// settled before then anyway.
-fn is_at_stake(draft: Plan, installment: Payment, invoice: Invoice) -> Bool {
-  installment.day < invoice.late
-    and not (draft.accounts[installment.bill].settled_on() is some(day) and day < invoice.late)
-}
-
-// The last day on which an essential bill is paid late. It's the horizon's end if one is never paid
-// off, and before today if they're all on time.
-fn essentials_late_until(plan: Plan) -> Int {
-  claim every invoice in plan.budget.invoices {
-    if invoice.late > result { no_essential_waits(plan, invoice.late) }
-  }
-
-  var last = plan.budget.today - 1
-  for at, bill in plan.budget.bills {
-    invariant last >= plan.horizon.end or every i, each in plan.budget.bills[..at] {
-      if each.importance is :essential {
-        plan.accounts[i].settled_on() is some(settled) and settled <= max(each.grace_end, last)
-      }
-    }
-
-    day: Int = plan.accounts[at].settled_on() else plan.horizon.end
-    if bill.importance is :essential and day > bill.grace_end { last = max(last, day) }
-  }
-
-  last
+  var cushions = Cushions(draft)
+  cushions.put_back(draft, draft.funds.payments.filter(payment => may_wait(draft, payment, start)))
+  cushions
 }

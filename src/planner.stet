@@ -2,7 +2,7 @@
 // each bill gets its dates and installments.
 import ./budget { Bill, Budget, Day, Importance, Invoice }
 import ./cost { Cents, Cost, Scope, Unpaid }
-import ./cushion { has_cushion, has_safe_purchases }
+import ./cushion { Cushions, has_cushion, has_safe_purchases }
 import ./funds { Payment, spendable_by, spent_by }
 import ./installments
 import ./plan { Plan }
@@ -373,36 +373,24 @@ fn add_purchases(edit plan: Plan, paydays: Paydays) -> List<Size> {
     .filter(at => can_afford(plan, at, paydays.start))
   if wanted.is_empty() { return [] }
 
-  var cushions = cushion.cushions(plan), stopped = List<Size>()
+  var cushions = Cushions(plan), stopped = List<Size>()
   for at in wanted {
-    invariant cushions.size == plan.budget.invoices.size
-      and every i, invoice in plan.budget.invoices { has_cushion(plan, invoice, cushions[i].units) }
+    invariant cushions.are_left_by(plan)
 
     bill = plan.budget.bills[at]
-    first_day = cushion.first_safe_day(bill, plan.budget.invoices, cushions)
     spec before = plan
-    spec had = cushions
-    if buy_soonest(edit plan, paydays, at, first_day) is some(day) {
-      proof cushion.purchase_takes_its_price(before, plan, Payment {
-        bill: at,
-        day,
-        amount: bill.amount,
-      })
+    if buy_soonest(edit plan, paydays, at, cushions.first_safe_day(plan, bill)) is some(day) {
+      purchase = Payment { bill: at, day, amount: bill.amount }
+      proof cushion.purchase_takes_its_price(before, plan, purchase)
 
       // It waited for every invoice whose cushion it would have used up.
       prove every i, invoice in plan.budget.invoices {
-        if invoice.late > day { cushions[i] >= bill.amount and has_cushion(plan, invoice, 0) }
-      }
-
-      for i, invoice in plan.budget.invoices {
-        invariant cushions.size == had.size and every j, left in cushions {
-          left.units
-            == had[j].units
-              - if j < i and plan.budget.invoices[j].late > day { bill.amount.units } else { 0 }
+        if invoice.late > day {
+          cushions.by_invoice[i] >= bill.amount and has_cushion(plan, invoice, 0)
         }
-
-        if invoice.late > day { cushions[i] -= bill.amount }
       }
+
+      cushions.take_out(plan, purchase)
     } else if can_afford(plan, at, paydays.start) {
       stopped.push(at)
     }

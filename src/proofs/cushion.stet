@@ -1,4 +1,5 @@
-// Why one pass over the entries, in order, finds a cushion that holds on every day.
+// Why one pass over the entries, in order, finds a cushion that holds on every day, and what a
+// payment does to it.
 part of cushion
 
 // The cents that the entries have added by `day`, once the invoice is missed.
@@ -20,6 +21,30 @@ spec fn are_entries_for(entries: [Entry], plan: Plan) -> Bool {
             == left_if_missed(plan, missed, day)
         }
       }
+    }
+}
+
+pub spec fn Cushions.allow(self, amount: Money, installment: Payment, plan: Plan) -> Bool {
+  @by_invoice.size == plan.budget.invoices.size
+    and installment.bill < plan.accounts.size
+    and every i, invoice in plan.budget.invoices {
+      if invoice.late > installment.day {
+        invoice.late > @essentials_late_until
+          and @by_invoice[i] >= 0
+          and (not is_at_stake(plan, installment, invoice) or @by_invoice[i] >= amount)
+      }
+    }
+}
+
+pub spec fn Cushions.has_paid(self, payment: Payment, before: Cushions, plan: Plan) -> Bool {
+  @by_invoice.size == plan.budget.invoices.size
+    and before.by_invoice.size == @by_invoice.size
+    and payment.bill < plan.accounts.size
+    and @essentials_late_until == before.essentials_late_until
+    and every i, invoice in plan.budget.invoices {
+      @by_invoice[i].units
+        == before.by_invoice[i].units
+          - if is_at_stake(plan, payment, invoice) { payment.amount.units } else { 0 }
     }
 }
 

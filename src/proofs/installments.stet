@@ -291,42 +291,20 @@ spec fn at_stake(payments: [Payment], draft: Plan, invoice: Invoice, start: Day)
 
 // Whether the cushions are no more than is left after these payments, and those that an installment
 // relies on are still there.
-spec fn Cushions.cover(self, payments: [Payment], draft: Plan, start: Day) -> Bool {
-  @by_invoice.size == draft.budget.invoices.size and every i, invoice in draft.budget.invoices {
-    spare = @by_invoice[i].units
-      + at_stake(payments, draft, invoice, start)
-      - at_stake(draft.funds.payments, draft, invoice, start)
-    has_cushion(draft, invoice, spare)
-      and (invoice.late <= @essentials_late_until or no_essential_waits(draft, invoice.late))
-      and every payment in payments {
-        if is_installment(draft, payment, start) and payment.day < invoice.late {
-          @by_invoice[i] >= 0 and invoice.late > @essentials_late_until
+spec fn are_covered(cushions: Cushions, payments: [Payment], draft: Plan, start: Day) -> Bool {
+  cushions.by_invoice.size == draft.budget.invoices.size
+    and every i, invoice in draft.budget.invoices {
+      spare = cushions.by_invoice[i].units
+        + at_stake(payments, draft, invoice, start)
+        - at_stake(draft.funds.payments, draft, invoice, start)
+      has_cushion(draft, invoice, spare)
+        and (invoice.late <= cushions.essentials_late_until
+          or no_essential_waits(draft, invoice.late))
+        and every payment in payments {
+          if is_installment(draft, payment, start) and payment.day < invoice.late {
+            cushions.by_invoice[i] >= 0 and invoice.late > cushions.essentials_late_until
+          }
         }
-      }
-  }
-}
-
-spec fn Cushions.allow(self, amount: Money, installment: Payment, draft: Plan) -> Bool {
-  @by_invoice.size == draft.budget.invoices.size
-    and installment.bill < draft.accounts.size
-    and every i, invoice in draft.budget.invoices {
-      if invoice.late > installment.day {
-        invoice.late > @essentials_late_until
-          and @by_invoice[i] >= 0
-          and (not is_at_stake(draft, installment, invoice) or @by_invoice[i] >= amount)
-      }
-    }
-}
-
-spec fn Cushions.has_paid(self, installment: Payment, before: Cushions, draft: Plan) -> Bool {
-  @by_invoice.size == draft.budget.invoices.size
-    and before.by_invoice.size == @by_invoice.size
-    and installment.bill < draft.accounts.size
-    and @essentials_late_until == before.essentials_late_until
-    and every i, invoice in draft.budget.invoices {
-      @by_invoice[i].units
-        == before.by_invoice[i].units
-          - if is_at_stake(draft, installment, invoice) { installment.amount.units } else { 0 }
     }
 }
 
@@ -341,8 +319,8 @@ proof fn safe_part_stays_covered(
   require before.allow(installment.amount, installment, draft)
   require after.has_paid(installment, before, draft)
 
-  claim if before.cover(payments, draft, start) {
-    after.cover(payments + [installment], draft, start)
+  claim if are_covered(before, payments, draft, start) {
+    are_covered(after, payments + [installment], draft, start)
   }
 }
 
@@ -380,7 +358,7 @@ proof fn needs_are_at_stake_or_counted(
 proof fn covered_installments_are_safe(plan: Plan, draft: Plan, cushions: Cushions, start: Day) {
   require has_same_terms(plan, draft) and is_never_ahead(plan.funds.payments, draft.funds.payments)
   require every i, account in plan.accounts { ends_alike(account, draft.accounts[i]) }
-  require cushions.cover(plan.funds.payments, draft, start)
+  require are_covered(cushions, plan.funds.payments, draft, start)
 
   claim has_safe_installments(plan, start)
 
