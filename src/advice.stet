@@ -1,11 +1,11 @@
 // All that the program works out for a budget.
 import ./budget { Budget }
 import ./cost { Cost, Unpaid }
-import ./cushion
 import ./early { EarlyPlan, EarlyPlans }
 import ./fallback { Fallback }
 import ./money { Money }
 import ./planner { Schedule }
+import ./purchases { has_safe_purchases }
 
 pub data Advice { schedule: Schedule, fallbacks: List<Fallback>, early: EarlyPlans }
 
@@ -18,7 +18,7 @@ pub fn advise(budget: Budget) -> Advice {
   claim result.schedule.plan.horizon == budget.horizon()
   claim result.schedule.plan.payments_before(budget.today).is_empty()
   claim result.schedule.leaves_least_unpaid(budget.today)
-  claim cushion.has_safe_purchases(result.schedule.plan, budget.today)
+  claim has_safe_purchases(result.schedule.plan, budget.today)
   claim every fallback in result.fallbacks {
     budget.invoices.has(fallback.invoice) and fallback.follows(result.schedule.plan)
   }

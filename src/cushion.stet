@@ -18,18 +18,6 @@ import ./plan { Plan, latest_arrival }
 
 part proofs/cushion
 
-// Whether each purchase from `start` on leaves enough for the essential bills, if any one invoice
-// that's expected after it is missed.
-pub spec fn has_safe_purchases(plan: Plan, start: Int) -> Bool {
-  every payment in plan.funds.payments {
-    if plan.budget.bills[payment.bill].importance is :optional and payment.day >= start {
-      every invoice in plan.budget.invoices {
-        if invoice.late > payment.day { has_cushion(plan, invoice, 0) }
-      }
-    }
-  }
-}
-
 pub spec fn has_cushion(plan: Plan, missed: Invoice, cents: Int) -> Bool {
   every day: Int {
     if day >= missed.late { left_if_missed(plan, missed, day) >= cents }

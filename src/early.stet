@@ -1,8 +1,8 @@
 // What to do if a client pays before the latest date.
 import ./budget { Day, Invoice }
-import ./cushion
 import ./plan { Plan }
 import ./planner { Schedule }
+import ./purchases { has_safe_purchases }
 import ./weekends { friday_before }
 
 // A better plan, which she can switch to if the invoice is paid by `paid_by`.
@@ -18,7 +18,7 @@ pub spec fn EarlyPlan.follows(self, calendar: Plan) -> Bool {
 
   sooner = Invoice { ..@invoice, late: @paid_by }
   @schedule.leaves_least_unpaid(@paid_by)
-    and cushion.has_safe_purchases(@schedule.plan, @paid_by)
+    and has_safe_purchases(@schedule.plan, @paid_by)
     and any at, invoice in invoices {
       invoice == @invoice
         and @schedule.plan.revises(calendar, @paid_by, invoices.with_item_at(at, sooner))

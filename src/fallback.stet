@@ -1,10 +1,10 @@
 // What to do if a client misses even the latest date.
 import ./budget { Budget, Invoice, still_expected }
-import ./cushion
 import ./funds { Payment }
 import ./money { Money }
 import ./plan { Plan }
 import ./planner { Schedule }
+import ./purchases { has_safe_purchases }
 
 // `delayed` has the calendar's payments that the fallback can't make on their day.
 pub data Fallback { invoice: Invoice, schedule: Schedule, delayed: List<Payment> }
@@ -18,7 +18,7 @@ pub spec fn Fallback.follows(self, calendar: Plan) -> Bool {
     still_expected(calendar.budget.invoices, @invoice),
   )
     and @schedule.leaves_least_unpaid(@invoice.late)
-    and cushion.has_safe_purchases(@schedule.plan, @invoice.late)
+    and has_safe_purchases(@schedule.plan, @invoice.late)
 }
 
 // Whether she knows what to do if this invoice is missed: it has a fallback, or the calendar

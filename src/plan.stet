@@ -285,6 +285,14 @@ pub spec fn Plan.has_same_start(self, other: Plan, day: Int) -> Bool {
     and @payments_before(day) == other.payments_before(day)
 }
 
+// The same, for a plan that was made by adding to the `earlier` one.
+pub spec fn has_same_past(plan: Plan, earlier: Plan, start: Int) -> Bool {
+  plan.budget == earlier.budget
+    and plan.horizon == earlier.horizon
+    and plan.revised_on == earlier.revised_on
+    and plan.payments_before(start) == earlier.payments_before(start)
+}
+
 // Whether at least `cents` is left unpaid on essential bills, whatever is paid from `day` on. The
 // other plan can be any that keeps the rules on Plan, and not just one that the planner would try.
 pub spec fn Plan.must_leave_unpaid(self, cents: Cents, day: Int) -> Bool {

@@ -2,11 +2,12 @@
 // each bill gets its dates and installments.
 import ./budget { Bill, Budget, Day, Importance, Invoice }
 import ./cost { Cents, Cost, Scope, Unpaid }
-import ./cushion { Cushions, has_cushion, has_safe_purchases }
 import ./funds { Payment, spendable_by, spent_by }
 import ./installments
-import ./plan { Plan }
+import ./paydays { Paydays, unspent_in }
+import ./plan { Plan, has_same_past }
 import ./proofs/sums { sum_le_by_position, sum_over_keys }
+import ./purchases { add_purchases, has_safe_purchases }
 import ./search { Choice, Choices }
 import ./slack { Slack }
 import ./turns { Repeat }
@@ -62,13 +63,6 @@ pub fn revise(
 
   past = plan.carried_over(day, invoices) else ruled_out("a revision doesn't change the past")
   complete(past, day, max_steps)
-}
-
-spec fn has_same_past(plan: Plan, earlier: Plan, start: Int) -> Bool {
-  plan.budget == earlier.budget
-    and plan.horizon == earlier.horizon
-    and plan.revised_on == earlier.revised_on
-    and plan.payments_before(start) == earlier.payments_before(start)
 }
 
 spec fn has_same_accounts(plan: Plan, earlier: Plan, importance: Importance) -> Bool {
@@ -208,50 +202,6 @@ fn first_to_absorb(plan: Plan, open: [Size], picks: [Choice]) -> Size? {
 
 fn turn_order(bill: Bill) -> (Bool, Int, Int) { (bill.can_split, Int(bill.importance), bill.due) }
 
-// The first day that's being planned, and then each later day on which money arrives.
-type Paydays { start: Day, days: List<Day> }
-  claim @days.size > 0 and @days[0] == @start
-  claim every j, day in @days {
-    every i in 0..j { @days[i] < day }
-  }
-
-fn Paydays.new(plan: Plan, start: Day) -> Paydays {
-  claim result.start == start and result.has_every_payday(plan)
-  claim every day in result.days {
-    day == start or plan.funds.arrivals.any(arrival => arrival.day == day)
-  }
-
-  var days = plan.funds.arrivals.map(arrival => arrival.day).filter(day => day > start) + [start]
-  days.sort()
-  days.dedup()
-  Paydays { start, days }
-}
-
-fn Paydays.period_of(self, day: Day) -> Size {
-  require day >= @start
-  claim never panics
-  claim result < @days.size
-  claim every period, payday in @days { (payday <= day) == (period <= result) }
-
-  @days.partition_point(payday => payday <= day) - 1
-}
-
-// The days on which it's worth trying to pay: `wanted`, unless that has passed, and each payday
-// after it.
-fn Paydays.chances_from(self, wanted: Day) -> List<Day> {
-  claim every day in result { day >= @start }
-  claim every day in result { day == wanted or @days.has(day) }
-  claim every j, day in result {
-    every i in 0..j { result[i] < day }
-  }
-
-  claim result.size == @days.size - @period_of(max(wanted, @start))
-  claim every at, day in result { day == max(wanted, @days[@days.size - result.size + at]) }
-
-  first = max(wanted, @start)
-  [first] + @days[@period_of(first) + 1..]
-}
-
 // The bills that still have to be paid. Essential ones come first, and then those that are dearest
 // to put off for their size. So a line's repeats are in date order.
 fn open_bills(plan: Plan) -> List<Size> {
@@ -351,85 +301,4 @@ fn pay_soonest(edit plan: Plan, edit slack: Slack, paydays: Paydays, bill: Size)
 
     if amount == owed { return }
   }
-}
-
-// Makes each optional purchase, in the order listed, on the first day that money is left over for
-// it, and that no essential bill would need if a client then missed an invoice. Returns those that
-// only that last condition stops.
-fn add_purchases(edit plan: Plan, paydays: Paydays) -> List<Size> {
-  proved require every payment in plan.funds.payments {
-    plan.budget.bills[payment.bill].importance is not :optional or payment.day < paydays.start
-  }
-
-  claim has_same_past(plan, old plan, paydays.start) and has_safe_purchases(plan, paydays.start)
-
-  // A purchase changes nothing about when another bill is settled, or what it costs.
-  claim every i, bill in plan.budget.bills {
-    if bill.importance is not :optional { plan.accounts[i] == (old plan.accounts)[i] }
-  }
-
-  wanted = List
-    .filled_by(plan.accounts.size, at => Size(at))
-    .filter(at => can_afford(plan, at, paydays.start))
-  if wanted.is_empty() { return [] }
-
-  var cushions = Cushions(plan), stopped = List<Size>()
-  for at in wanted {
-    invariant cushions.are_left_by(plan)
-
-    bill = plan.budget.bills[at]
-    spec before = plan
-    if buy_soonest(edit plan, paydays, at, cushions.first_safe_day(plan, bill)) is some(day) {
-      purchase = Payment { bill: at, day, amount: bill.amount }
-      proof cushion.purchase_takes_its_price(before, plan, purchase)
-
-      // It waited for every invoice whose cushion it would have used up.
-      prove every i, invoice in plan.budget.invoices {
-        if invoice.late > day {
-          cushions.by_invoice[i] >= bill.amount and has_cushion(plan, invoice, 0)
-        }
-      }
-
-      cushions.take_out(plan, purchase)
-    } else if can_afford(plan, at, paydays.start) {
-      stopped.push(at)
-    }
-  }
-
-  stopped
-}
-
-// Whether the bill is a purchase that could still be made if every client could be trusted. Its
-// last day is its best chance.
-fn can_afford(plan: Plan, at: Size, start: Day) -> Bool {
-  bill = plan.budget.bills[at]
-  bill.importance is :optional
-    and not plan.buys(at)
-    and bill.grace_end >= start
-    and bill.amount <= plan.funds.spare_on(bill.grace_end)
-    and plan.allows_purchases_on(bill.grace_end)
-}
-
-// Returns the day of the purchase, if it's made.
-fn buy_soonest(edit plan: Plan, paydays: Paydays, at: Size, first_day: Day) -> Day? {
-  claim has_same_past(plan, old plan, paydays.start)
-  claim every other, account in old plan.accounts {
-    if other != at { plan.accounts[other] == account }
-  }
-
-  claim match result {
-    some(day) => day >= max(first_day, paydays.start)
-      and plan.funds.payments
-        == old plan.funds.payments
-          + [Payment { bill: at, day, amount: plan.budget.bills[at].amount }]
-    none => plan.funds.payments == old plan.funds.payments
-  }
-
-  bill = plan.budget.bills[at]
-  for day in paydays.chances_from(first_day) {
-    if day > bill.grace_end { break }
-    if plan.try_pay(Payment { bill: at, day, amount: bill.amount }) { return day }
-  }
-
-  none
 }

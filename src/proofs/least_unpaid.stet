@@ -3,10 +3,6 @@
 // does.
 part of planner
 
-spec fn Paydays.has_every_payday(self, plan: Plan) -> Bool {
-  every arrival in plan.funds.arrivals { arrival.day <= @start or @days.has(arrival.day) }
-}
-
 // What `choices_for` gives an essential bill.
 spec fn are_choices_for(choices: [Choice], plan: Plan, paydays: Paydays, bill: Int) -> Bool {
   if not is_open(plan, bill, paydays.start) { return false }

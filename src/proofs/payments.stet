@@ -1,27 +1,12 @@
 // Why the plan accepts every payment that the slack allows. This holds whatever the search picked.
 part of planner
 
-spec fn Paydays.suits(self, plan: Plan) -> Bool {
-  plan.budget.today <= @start and @days.all(day => day <= plan.horizon.last_payday)
-}
-
 // Whether the bill still has to be paid, and has no installment after `day`.
 spec fn is_open(plan: Plan, bill: Int, day: Int) -> Bool {
   0 <= bill < plan.accounts.size
     and plan.budget.bills[bill].importance is not :optional
     and plan.accounts[bill].unpaid > 0
     and (plan.accounts[bill].last_paid_on else day) <= day
-}
-
-spec fn Paydays.last_day_of(self, period: Int) -> Int {
-  if 0 <= period < @days.size - 1 { @days[period + 1] - 1 } else { funds.last_day }
-}
-
-// The cents above the floor at the end of a period.
-spec fn unspent_in(plan: Plan, paydays: Paydays, period: Int) -> Int {
-  payday = paydays.days.get(period) else return 0
-  spendable_by(plan.funds.headroom, plan.funds.arrivals, payday)
-    - spent_by(plan.funds.payments, paydays.last_day_of(period))
 }
 
 // Whether the plan really has all the money that the slack shows.
