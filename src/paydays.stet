@@ -2,6 +2,7 @@
 import ./budget { Day }
 import ./funds { spendable_by, spent_by }
 import ./plan { Plan }
+import ./slack { Slack }
 
 // The first day that's being planned, and then each later day on which money arrives.
 pub type Paydays { pub readonly start: Day, pub readonly days: List<Day> }
@@ -64,4 +65,10 @@ pub spec fn unspent_in(plan: Plan, paydays: Paydays, period: Int) -> Int {
   payday = paydays.days.get(period) else return 0
   spendable_by(plan.funds.headroom, plan.funds.arrivals, payday)
     - spent_by(plan.funds.payments, paydays.last_day_of(period))
+}
+
+// Whether the plan really has all the money that the slack shows.
+pub spec fn is_backed(slack: Slack, plan: Plan, paydays: Paydays) -> Bool {
+  slack.left.size == paydays.days.size
+    and every period, left in slack.left { left.units <= unspent_in(plan, paydays, period) }
 }

@@ -390,6 +390,14 @@ pub fn Account.settled_on(self) -> Day? {
   if @unpaid == 0 { @last_paid_on } else { none }
 }
 
+// Whether the bill still has to be paid, and has no installment after `day`.
+pub spec fn is_open(plan: Plan, bill: Int, day: Int) -> Bool {
+  0 <= bill < plan.accounts.size
+    and plan.budget.bills[bill].importance is not :optional
+    and plan.accounts[bill].unpaid > 0
+    and (plan.accounts[bill].last_paid_on else day) <= day
+}
+
 // What it would take to settle an open bill on `day`.
 pub fn Plan.owed_on(self, bill: Size, day: Int) -> Money {
   terms = @budget.bills[bill]

@@ -1,19 +1,5 @@
 // Why the plan accepts every payment that the slack allows. This holds whatever the search picked.
-part of planner
-
-// Whether the bill still has to be paid, and has no installment after `day`.
-spec fn is_open(plan: Plan, bill: Int, day: Int) -> Bool {
-  0 <= bill < plan.accounts.size
-    and plan.budget.bills[bill].importance is not :optional
-    and plan.accounts[bill].unpaid > 0
-    and (plan.accounts[bill].last_paid_on else day) <= day
-}
-
-// Whether the plan really has all the money that the slack shows.
-spec fn is_backed(slack: Slack, plan: Plan, paydays: Paydays) -> Bool {
-  slack.left.size == paydays.days.size
-    and every period, left in slack.left { left.units <= unspent_in(plan, paydays, period) }
-}
+part of payments
 
 // Whether the slack has fallen by just what the plan has spent.
 spec fn is_in_step(
