@@ -1,5 +1,6 @@
 // Turns the period that the search picked for each bill into payments, with their days and amounts.
 import ./budget { Bill, Day, Importance }
+import ./decision { Decision }
 import ./funds { Payment, spendable_by, spent_by }
 import ./paydays { Paydays, is_backed, unspent_in }
 import ./plan { Plan, has_same_past, is_open }
@@ -15,24 +16,15 @@ spec fn has_same_accounts(plan: Plan, earlier: Plan, importance: Importance) -> 
   }
 }
 
-// Pays the `open` bills, or just the essential ones. Each has a pick.
-pub fn pay_bills(
-  take plan: Plan,
-  take slack: Slack,
-  paydays: Paydays,
-  open: [Size],
-  take picks: List<Choice>,
-  pays_normal: Bool,
-) -> Plan {
-  proved require paydays.suits(plan) and is_backed(slack, plan, paydays) and picks.size == open.size
-  proved require every j, bill in open {
-    is_open(plan, bill, paydays.start) and every i in 0..j { open[i] != bill }
-  }
-
+// Pays the open bills, or just the essential ones.
+pub fn pay_bills(take plan: Plan, paydays: Paydays, decision: Decision, pays_normal: Bool) -> Plan {
+  proved require paydays.suits(plan) and decision.suits(plan, paydays)
   claim has_same_past(result, old plan, paydays.start)
   claim pays_normal or has_same_accounts(result, old plan, :normal)
   claim has_same_accounts(result, old plan, :optional)
 
+  open = decision.open
+  var slack = copy decision.slack, picks = copy decision.answer.picks
   for at, pick in picks {
     invariant slack.left.size == paydays.days.size
     invariant every period, left in slack.left {

@@ -1,21 +1,14 @@
-// Chooses the payments for a plan. The search decides which bills are late and until when, and then
-// each bill gets its dates and installments.
-import ./budget { Bill, Budget, Day, Importance, Invoice }
-import ./cost { Cents, Cost, Scope, Unpaid }
-import ./funds { Payment, spendable_by, spent_by }
+// Makes a plan: the calendar, or a revision of it from some day on. `complete` lists the steps that
+// each goes through.
+import ./budget { Budget, Day, Invoice }
+import ./decision { decide }
 import ./installments
-import ./paydays { Paydays, unspent_in }
+import ./paydays { Paydays }
 import ./payments { pay_bills }
-import ./plan { Plan, has_same_past, is_open }
-import ./proofs/sums { sum_le_by_position, sum_over_keys }
+import ./plan { Plan, has_same_past }
 import ./purchases { add_purchases, has_safe_purchases }
-import ./search { Choice, Choices }
-import ./slack { Slack }
-import ./turns { Repeat }
 import ./unreachable { ruled_out }
 import ./weekends
-
-part proofs/least_unpaid
 
 // A count and not a time, so that a budget gets the same plan on every machine.
 pub const max_search_steps = 5_000_000
@@ -75,108 +68,29 @@ fn complete(past: Plan, start: Day, max_steps: Int) -> Schedule {
   claim result.leaves_least_unpaid(start)
   claim has_safe_purchases(result.plan, start)
 
+  // Decide when each bill is settled, pay toward that, and put off any unsafe installments.
   paydays = Paydays(past, start)
-  slack = Slack(paydays.days.map(day => past.funds.spare_on(day)))
-  open = open_bills(past)
-  choices = open.map(bill => choices_for(past, paydays, bill))
-  answer = search.cheapest(slack, choices, max_steps)
-
-  // What the search says of its picks is true of every plan.
-  spec least = answer.least_unpaid.cents()
-  prove past.must_leave_unpaid(least, start) by {
-    count = search.essential_count(choices)
-    prove every period, left in slack.left { left.units == unspent_in(past, paydays, period) } by {
-      funds.unspent_is_spare(past.funds, paydays.days[period])
-    }
-
-    prove every at, bill in open[..count] { are_choices_for(choices[at], past, paydays, bill) }
-    repeats_begin_in_order(past, paydays, open[..count], choices[..count])
-    no_plan_beats_the_search(least, past, paydays, slack, open[..count], choices[..count])
-  }
-
-  draft = pay_bills(past, slack, paydays, open, answer.picks, pays_normal: true)
+  decision = decide(past, paydays, max_steps)
+  draft = pay_bills(past, paydays, decision, pays_normal: true)
   var plan = installments.hold_back(draft, paydays.days, start)
 
   // Unless no plan could leave less unpaid on essential bills, a better one might need the money
   // that the normal bills took.
-  leaves_least = plan.cost().unpaid_essentials <= answer.least_unpaid
+  leaves_least = plan.cost().unpaid_essentials <= decision.answer.least_unpaid
   holds_money_back = not leaves_least and plan.pays_normal_bills_from(start)
   if holds_money_back {
-    plan = pay_bills(past, slack, paydays, open, answer.picks, pays_normal: false)
+    plan = pay_bills(past, paydays, decision, pays_normal: false)
   }
-
-  spec unpaid = plan.unpaid_cents()
 
   // Bills have Friday's money before purchases do, and a purchase has to be safe once they're paid.
   weekends.pay_on_fridays(edit plan, start)
   depend_on_clients = add_purchases(edit plan, paydays)
-  prove plan.unpaid_cents() == unpaid
-  prove if leaves_least { least.is_at_least(unpaid) }
 
   // allow(slow-guard): checking a plan costs far less than searching for it.
   Schedule {
     plan,
-    is_cheapest: answer.is_cheapest and leaves_least,
+    is_cheapest: decision.answer.is_cheapest and leaves_least,
     holds_money_back,
     depend_on_clients,
   }
-}
-
-// The bills that still have to be paid. Essential ones come first, and then those that are dearest
-// to put off for their size. So a line's repeats are in date order.
-fn open_bills(plan: Plan) -> List<Size> {
-  claim every j, bill in result {
-    bill < plan.accounts.size
-      and plan.budget.bills[bill].importance is not :optional
-      and plan.accounts[bill].unpaid > 0
-      and every i in 0..j { result[i] != bill }
-  }
-
-  open = List.filled_by(plan.accounts.size, at => Size(at)).filter(at => {
-    plan.budget.bills[at].importance is not :optional and plan.accounts[at].unpaid > 0
-  })
-
-  open.sorted_by(at => {
-    bill = plan.budget.bills[at]
-    (Int(bill.importance), -F64(plan.accounts[at].fees) / F64(bill.amount), bill.grace_end)
-  })
-}
-
-fn choices_for(plan: Plan, paydays: Paydays, bill: Size) -> Choices {
-  proved require paydays.suits(plan) and is_open(plan, bill, paydays.start)
-  claim every choice in result {
-    choice.is_essential == (plan.budget.bills[bill].importance is :essential)
-  }
-
-  claim if plan.budget.bills[bill].importance is :essential {
-    are_choices_for(result, plan, paydays, bill)
-  }
-
-  terms = plan.budget.bills[bill]
-  account = plan.accounts[bill]
-  today = plan.budget.today
-  is_essential = terms.importance is :essential
-  is_near = is_essential and terms.is_near(today)
-  repeat = terms.series.map(series => Repeat { series: u32(series), rank: i32(terms.grace_end) })
-  var choices = paydays.chances_from(terms.grace_end).map(day => Choice {
-    period: paydays.period_of(day),
-    price: plan.owed_on(bill, day),
-    cost: Cost.of(terms, day, today, plan.horizon),
-    is_essential,
-    is_near,
-    repeat,
-  })
-
-  cost = Cost.of(terms, none, today, plan.horizon, account.paid)
-  choices.push(Choice {
-    period: paydays.days.size,
-    price: 0,
-    cost,
-    is_essential,
-    is_near,
-    can_absorb: if terms.can_split { cost.unpaid_essentials } else { Unpaid {} },
-    repeat,
-  })
-
-  choices
 }

@@ -1,5 +1,7 @@
-import ./budget { Amount }
+import ./budget { Amount, Bill }
 import ./budget_file
+import ./cost { Unpaid }
+import ./funds { Payment }
 import ./money { Money }
 import ./samples {
   Kind, budget_of, keeps_the_floor, last_day, model_cost, model_is_in_turn, model_least_cost,

@@ -3,7 +3,7 @@ import ./budget { Day }
 import ./cushion { Cushions, has_cushion }
 import ./funds { Payment }
 import ./paydays { Paydays }
-import ./plan { Plan, has_same_past }
+import ./plan { Plan, has_same_past, only_essentials_count }
 
 // Whether each purchase from `start` on leaves enough for the essential bills, if any one invoice
 // that's expected after it is missed.
@@ -28,6 +28,7 @@ pub fn add_purchases(edit plan: Plan, paydays: Paydays) -> List<Size> {
   claim has_same_past(plan, old plan, paydays.start) and has_safe_purchases(plan, paydays.start)
 
   // A purchase changes nothing about when another bill is settled, or what it costs.
+  claim plan.unpaid_cents() == (old plan).unpaid_cents()
   claim every i, bill in plan.budget.bills {
     if bill.importance is not :optional { plan.accounts[i] == (old plan.accounts)[i] }
   }
@@ -60,6 +61,7 @@ pub fn add_purchases(edit plan: Plan, paydays: Paydays) -> List<Size> {
     }
   }
 
+  proof only_essentials_count(plan, old plan)
   stopped
 }
 

@@ -14,6 +14,7 @@ pub fn pay_on_fridays(edit plan: Plan, start: Day) {
 
   // Rule 10: it adds no fee, and makes no bill late or unpaid.
   claim plan.is_as_good_as(old plan)
+  claim plan.unpaid_cents() == (old plan).unpaid_cents()
 
   // A payment only ever moves to its Friday, and does so unless a rule stops it.
   claim plan.funds.payments.size == (old plan.funds.payments).size

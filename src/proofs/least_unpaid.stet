@@ -1,7 +1,7 @@
 // Why what the search says of its picks is true of every plan. Any plan settles each essential bill
 // in some period or never, and those picks need no more money and leave no more unpaid than it
 // does.
-part of planner
+part of decision
 
 // What `choices_for` gives an essential bill.
 spec fn are_choices_for(choices: [Choice], plan: Plan, paydays: Paydays, bill: Int) -> Bool {

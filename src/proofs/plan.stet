@@ -73,3 +73,13 @@ proof fn older_repeat_is_settled(calendar: Plan, revision: Plan, at: Size, day: 
   prove every each in payments[..at] { each.bill != older or each.day <= last }
   prove revision.accounts[older].last_paid_on is some(repeated) and repeated <= last
 }
+
+// What's unpaid on essential bills depends on no other bill's account.
+pub proof fn only_essentials_count(plan: Plan, other: Plan) {
+  require plan.budget == other.budget
+  require every i, bill in plan.budget.bills {
+    if bill.importance is :essential { plan.accounts[i].unpaid == other.accounts[i].unpaid }
+  }
+
+  claim plan.unpaid_cents() == other.unpaid_cents()
+}
