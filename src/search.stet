@@ -1,5 +1,21 @@
 // Chooses the period in which to settle each bill, at the least cost. That's a knapsack problem, so
 // the search has a limit on its effort, and says whether it finished.
+//
+// `cheapest` searches the essential bills alone, by `search_essentials`, and then adds the normal
+// ones. Both times it calls `search_from`, which runs the exact search, `improve`. If that
+// finishes, the answer is the cheapest. In case it doesn't, the essential bills go through five
+// stages, which use the functions in search/rescues.stet:
+//
+// 1. `first_guess` gives the picks to beat. If a later bill may have left a near one short, it
+//    tries `search_near_alone`, which is `search_largest_first` on just the near bills.
+// 2. `search_from` improves on them, and if it's cut short, goes on by `improve_in_groups`.
+// 3. `search_largest_first` follows a search that was cut short, and asks only how little can be
+//    left unpaid. If it finds out, normal bills may still be paid.
+// 4. `brought_forward` leaves no bill waiting for money that's there.
+// 5. `with_near_first` takes money back from later bills, if a near one may still be short of it.
+//
+// An answer that's cut short depends on how steps are counted and shared out, and on the order in
+// which bills and choices are tried. So a change to any of those changes some plans.
 import random
 import ./cost { Cents, Cost, Scope, Unpaid, no_cents }
 import ./money { Money }
@@ -25,6 +41,10 @@ pub data Choice {
 // A bill's choices: one for each period from the last in which it's on time, and then "never".
 // Neither the price nor the cost may fall from one period to the next, but "never" has no price.
 pub type Choices = List<Choice>
+
+// The choice of never paying a bill. `without_needless_delays` drops it only if there's enough
+// money for every bill, so it's still there whenever some bill has to go unpaid.
+pub fn never_of(choices: [Choice]) -> Choice { choices[choices.size - 1] }
 
 // How many of the first bills are essential.
 pub fn essential_count(bills: [Choices]) -> Size {
@@ -53,7 +73,7 @@ pub fn cheapest(slack: Slack, bills: [Choices], max_steps: Int) -> Answer {
   alone = search_essentials(slack, bills[..count], max_steps)
   may_leave_less = total_cost(alone.picks).unpaid_essentials > alone.least_unpaid
   if may_leave_less or alone.picks.any(pick => pick.can_absorb.all > 0) {
-    never_paid = bills[count..].map(choices => choices[choices.size - 1])
+    never_paid = bills[count..].map(never_of)
     return Answer { ..alone, picks: alone.picks + never_paid }
   }
 
@@ -71,6 +91,7 @@ pub fn cheapest(slack: Slack, bills: [Choices], max_steps: Int) -> Answer {
   Answer { ..all, least_unpaid: alone.least_unpaid }
 }
 
+// The five stages that are listed at the top.
 fn search_essentials(slack: Slack, bills: [Choices], max_steps: Int) -> Answer {
   claim result.picks.size == bills.size
   claim if are_full_ranges(bills, slack.left.size) {
@@ -78,10 +99,10 @@ fn search_essentials(slack: Slack, bills: [Choices], max_steps: Int) -> Answer {
   }
 
   useful = without_needless_delays(slack, bills)
-  guess = first_guess(slack, useful, max_steps / 20)
+  guess = first_guess(slack, useful, rescue_steps(max_steps))
   var answer = search_from(slack, useful, guess.picks, max_steps)
   if not answer.is_cheapest and answer.picks.all(pick => pick.can_absorb.all == 0) {
-    answer = search_largest_first(slack, useful, answer.picks, max_steps / 20)
+    answer = search_largest_first(slack, useful, answer.picks, rescue_steps(max_steps))
   }
 
   proof needless_delays_gain_nothing(answer.least_unpaid.cents(), slack, bills, useful)
@@ -91,12 +112,14 @@ fn search_essentials(slack: Slack, bills: [Choices], max_steps: Int) -> Answer {
   // that a later bill has.
   if cost_of(picks, slack).unpaid_essentials.near
       > max(guess.least_unpaid, answer.least_unpaid).near {
-    picks = search_near_alone(slack, useful, picks, 0).picks
+    picks = with_near_first(slack, useful, picks.filter(pick => pick.is_near))
   }
 
   Answer { ..answer, picks }
 }
 
+// Improves on `known`: exactly if that takes at most `max_steps`, and otherwise a few bills at a
+// time, for as many steps again.
 fn search_from(slack: Slack, bills: [Choices], take known: List<Choice>, max_steps: Int) -> Answer {
   claim if known.size == bills.size { result.picks.size == bills.size }
   claim result.is_right_about(slack, bills)

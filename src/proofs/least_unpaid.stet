@@ -99,7 +99,7 @@ proof fn pick_is_no_worse(other: Plan, past: Plan, paydays: Paydays, bill: Int, 
   account = other.accounts[bill]
   if account.unpaid > 0 {
     prove terms.can_split or account.paid == 0
-    prove is_no_worse(choices[choices.size - 1], other, bill, paydays)
+    prove is_no_worse(search.never_of(choices), other, bill, paydays)
     return
   }
 

@@ -11,6 +11,7 @@ fn without_needless_delays(slack: Slack, bills: [Choices]) -> List<Choices> {
       demand.units == demand_in(bills[..at], period)
     }
 
+    // The last choice is "never", which is in no period.
     for done, choice in choices[..choices.size - 1] {
       invariant every period, demand in greatest_demand {
         demand.units == demand_in(bills[..at], period) + price_in(choices[..done], period)

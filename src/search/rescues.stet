@@ -1,5 +1,10 @@
-// Ways to get good picks when the exact search is cut short.
+// Ways to get good picks even if the exact search is cut short. search.stet says when each is used.
 part of search
+
+// The limit for a search that only asks what's left unpaid. One that finishes at all usually does
+// so soon. With the full limit, a large budget took 20% longer, and normal bills were paid no more
+// often.
+fn rescue_steps(max_steps: Int) -> Int { max_steps / 20 }
 
 // Each essential bill's soonest choice that fits, unless the near ones would do better by going
 // first.
@@ -20,18 +25,28 @@ fn first_guess(slack: Slack, bills: [Choices], max_steps: Int) -> Answer {
   }
 }
 
-// Takes the money back from the bills that aren't near, and improves on the near ones' picks. The
-// others then get what's left. `known` leaves something unpaid, so every bill still has "never" as
-// its last choice.
+// Improves on the near bills' picks as if there were no others, which then get what's left.
 fn search_near_alone(slack: Slack, bills: [Choices], known: [Choice], max_steps: Int) -> Answer {
   claim result.picks.size == bills.size
 
-  near = List.filled_by(bills.size, at => at).filter(at => known[at].is_near)
-  near_bills = near.map(at => bills[at])
-  alone = search_largest_first(slack, near_bills, near.map(at => known[at]), max_steps)
-  var picks = bills.map(choices => choices[choices.size - 1])
-  for member, pick in brought_forward(slack, near_bills, alone.picks) { picks[near[member]] = pick }
-  Answer { ..alone, picks: brought_forward(slack, bills, picks) }
+  near_bills = bills.filter(choices => choices[0].is_near)
+  alone = search_largest_first(slack, near_bills, known.filter(pick => pick.is_near), max_steps)
+  Answer { ..alone, picks: with_near_first(slack, bills, alone.picks) }
+}
+
+// Takes the money back from the bills that aren't near, and brings the near ones' picks forward
+// with it. The others then get what's left. It's only for when some near bill is left unpaid, so
+// every bill still has "never".
+fn with_near_first(slack: Slack, bills: [Choices], take near_picks: List<Choice>) -> List<Choice> {
+  claim result.size == bills.size
+
+  near = List.filled_by(bills.size, at => at).filter(at => bills[at][0].is_near)
+  var picks = bills.map(never_of)
+  for member, pick in brought_forward(slack, near.map(at => bills[at]), near_picks) {
+    picks[near[member]] = pick
+  }
+
+  brought_forward(slack, bills, picks)
 }
 
 // Looks only for picks that leave less unpaid. With no ties to break, and the largest bills decided
