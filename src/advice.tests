@@ -113,7 +113,7 @@ fn cost_by_model(budget: Budget, schedule: Schedule) -> List<Int> {
 fn all_plans(advice: Advice) -> List<(Schedule, Day)> {
   [(advice.schedule, advice.schedule.plan.budget.today)]
     + advice.fallbacks.map(fallback => (fallback.schedule, fallback.invoice.late))
-    + advice.early.plans.map(early => (early.schedule, early.paid_by))
+    + advice.early.plans.map(early => (early.schedule, early.begins_on))
 }
 
 test "in every plan, an unpaid bill's fees stop on the day that the whole budget gives" (
@@ -190,7 +190,7 @@ test "every plan makes each purchase on the first day that meets all the conditi
       expect_model_purchases(fallback.schedule, fallback.invoice.late)
     }
 
-    for early in advice.early.plans { expect_model_purchases(early.schedule, early.paid_by) }
+    for early in advice.early.plans { expect_model_purchases(early.schedule, early.begins_on) }
   }
 }
 

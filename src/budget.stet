@@ -7,11 +7,18 @@ pub type Day = time.DayNumber
 pub type Amount = Money where it > 0
 pub type Fee = Money where it >= 0
 
+pub const max_day: Day = 2_932_896  // 9999-12-31, after which there is no Day.
+
 // The client pays all of `amount` on some day from `early` to `late`.
 pub data Invoice { name: Text, amount: Amount, early: Day, late: Day } where early <= late
 
-// An optional bill is a purchase: it's made by the end of its grace period, or not at all.
-pub type Importance = essential | normal | optional
+// An optional bill is a purchase: it's made by the end of its grace period, or not at all. Where
+// bills compete for money, those with the lower `precedence` are tried first.
+pub table Importance | precedence: Int {
+  essential          | 0
+  normal             | 1
+  optional           | 2
+}
 
 pub data Bill {
   name: Text,

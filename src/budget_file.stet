@@ -2,8 +2,8 @@
 import printf
 import time
 import unicode
-import ./budget { Amount, Bill, Budget, Day, Fee, Importance, Invoice }
-import ./funds { last_day }
+import ./budget { Amount, Bill, Budget, Day, Fee, Importance, Invoice, max_day }
+import ./funds
 import ./money { Money }
 import ./repeats { Count, Recurrence, Unit }
 import ./weekends { friday_before }
@@ -47,7 +47,7 @@ pub fn parse(text: Str) -> Budget {
 
   today = draft.today else fail missing_line("today 2027-03-01")
   cash = draft.cash else fail missing_line("cash 1200")
-  until = draft.until else min(today + default_days_ahead, last_day)
+  until = draft.until else min(today + default_days_ahead, max_day)
   if until < today {
     fail Mistake { line: none, message: "'until' is before 'today'" }
   }
@@ -177,7 +177,7 @@ fn Draft.add(edit self, number: Int, line: Str) {
 
 fn Draft.set(edit self, keyword: Str, text: Str) {
   var words = Words.new(text)
-  is_repeat = match keyword {
+  is_given_twice = match keyword {
     "today" => replace(edit @today, words.date()) is not none
     "until" => replace(edit @until, words.date()) is not none
     "weekdays" => replace(edit @weekdays, true)
@@ -185,7 +185,7 @@ fn Draft.set(edit self, keyword: Str, text: Str) {
     else => replace(edit @floor, words.balance()) is not none
   }
 
-  if is_repeat { fail given_twice(keyword) }
+  if is_given_twice { fail given_twice(keyword) }
   if words.next() is some(extra) { fail expected("the end of the line", extra) }
 }
 

@@ -159,7 +159,7 @@ test "`until` is 60 days ahead unless it's given, and only matters if a line rep
   expect parse("{start}{left_out}") == Budget { ..parse(start), repeats_until: 60 }
   expect parse("until 1970-01-01\n{start}{left_out}").repeats_until == 0
   expect parse("today 9999-12-30\ncash 0\nbill A: 5 due 9999-12-31 every week").repeats_until
-    == last_day
+    == max_day
 
   once = "{start}bill A: 5 due 1971-01-01\ninvoice A: 5 late 1971-01-01"
   expect parse("{once}\nuntil 1970-01-02") == parse(once)

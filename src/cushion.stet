@@ -11,7 +11,7 @@
 //   takes nothing from an invoice by whose date its bill is settled anyway.
 // - Neither is safe while an essential bill is going to be late. A Plan refuses such a purchase by
 //   itself, so only `safe_part` has to look.
-import ./budget { Bill, Day, Invoice, still_expected }
+import ./budget { Bill, Day, Invoice, max_day, still_expected }
 import ./funds { Payment }
 import ./money { Money }
 import ./plan { Plan, latest_arrival }
@@ -157,9 +157,9 @@ fn essentials_late_until(plan: Plan) -> Int {
   last
 }
 
-// An invoice, or a payment that could be put off until `last_day`. `change` is negative for a
+// An invoice, or a payment that could be put off until `deadline`. `change` is negative for a
 // payment, which has no client.
-type Entry { planned_on: Day, last_day: Day, change: Money, client_key: Text? = none }
+type Entry { planned_on: Day, deadline: Day, change: Money, client_key: Text? = none }
 
 // The sort is stable, so a day's invoices stay ahead of the payments that they fund.
 fn essential_entries(plan: Plan) -> List<Entry> {
@@ -168,7 +168,7 @@ fn essential_entries(plan: Plan) -> List<Entry> {
   bills = plan.budget.bills
   incoming = plan.budget.invoices.map(invoice => Entry {
     planned_on: invoice.late,
-    last_day: invoice.late,
+    deadline: invoice.late,
     change: invoice.amount,
     client_key: invoice.client_key(),
   })
@@ -177,7 +177,7 @@ fn essential_entries(plan: Plan) -> List<Entry> {
     .filter(payment => bills[payment.bill].importance is :essential)
     .map(payment => Entry {
       planned_on: payment.day,
-      last_day: bills[payment.bill].grace_end,
+      deadline: bills[payment.bill].grace_end,
       change: -payment.amount,
     })
 
@@ -197,7 +197,7 @@ fn essential_entries(plan: Plan) -> List<Entry> {
       == plan.funds.payments.sum(payment => needed_by(day, payment, bills, missed.late))
   }
 
-  (incoming + outgoing).sorted_by(entry => entry.last_day)
+  (incoming + outgoing).sorted_by(entry => entry.deadline)
 }
 
 fn cushion(plan: Plan, entries: [Entry], missed: Invoice) -> Money {
@@ -210,7 +210,7 @@ fn cushion(plan: Plan, entries: [Entry], missed: Invoice) -> Money {
   var balance = plan.funds.balance_before(start), lowest = balance
   spec opening = balance.units
   for at, entry in entries {
-    invariant balance.units == opening + added_by(entries[..at], funds.last_day, missed)
+    invariant balance.units == opening + added_by(entries[..at], max_day, missed)
     invariant if are_entries_for(entries, plan) {
       every day: Int {
         lowest.units <= opening + added_by(entries[..at], day, missed)

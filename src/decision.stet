@@ -1,4 +1,5 @@
 // Decides which bills are late and until when, by giving the search each open bill's choices.
+import ./budget { max_day }
 import ./cost { Cents, Cost, Scope, Unpaid }
 import ./funds { Payment, spendable_by, spent_by }
 import ./paydays { Paydays, is_backed, unspent_in }
@@ -67,7 +68,7 @@ fn open_bills(plan: Plan) -> List<Size> {
 
   open.sorted_by(at => {
     bill = plan.budget.bills[at]
-    (Int(bill.importance), -F64(plan.accounts[at].fees) / F64(bill.amount), bill.grace_end)
+    (bill.importance.precedence, -F64(plan.accounts[at].fees) / F64(bill.amount), bill.grace_end)
   })
 }
 

@@ -5,23 +5,23 @@ import ./planner { Schedule }
 import ./purchases { has_safe_purchases }
 import ./weekends { friday_before }
 
-// A better plan, which she can switch to if the invoice is paid by `paid_by`.
-pub data EarlyPlan { invoice: Invoice, paid_by: Day, schedule: Schedule }
+// A better plan, which she can switch to if the invoice is paid by `begins_on`.
+pub data EarlyPlan { invoice: Invoice, begins_on: Day, schedule: Schedule }
 
-// She follows the calendar until `paid_by`, which is a day on which the client could pay, and no
+// She follows the calendar until `begins_on`, which is a day on which the client could pay, and no
 // other invoice is counted on any sooner.
 pub spec fn EarlyPlan.follows(self, calendar: Plan) -> Bool {
   invoices = calendar.budget.invoices
-  if @paid_by < max(@invoice.early, calendar.budget.today) or @paid_by >= @invoice.late {
+  if @begins_on < max(@invoice.early, calendar.budget.today) or @begins_on >= @invoice.late {
     return false
   }
 
-  sooner = Invoice { ..@invoice, late: @paid_by }
-  @schedule.leaves_least_unpaid(@paid_by)
-    and has_safe_purchases(@schedule.plan, @paid_by)
+  sooner = Invoice { ..@invoice, late: @begins_on }
+  @schedule.leaves_least_unpaid(@begins_on)
+    and has_safe_purchases(@schedule.plan, @begins_on)
     and any at, invoice in invoices {
       invoice == @invoice
-        and @schedule.plan.revises(calendar, @paid_by, invoices.with_item_at(at, sooner))
+        and @schedule.plan.revises(calendar, @begins_on, invoices.with_item_at(at, sooner))
     }
 }
 
@@ -81,7 +81,7 @@ pub fn early_plans(schedule: Schedule, max_steps: Int = planner.max_search_steps
     }
   }
 
-  EarlyPlans { plans: plans.sorted_by(plan => plan.paid_by), undecided }
+  EarlyPlans { plans: plans.sorted_by(plan => plan.begins_on), undecided }
 }
 
 // If the calendar's search was cut short, another search can beat it with no more money.
@@ -110,21 +110,21 @@ fn if_early(calendar: Plan, at: Size, max_steps: Int) -> Outcome {
   // Searches that were cut short can't be compared that finely.
   goal = best.schedule.plan.rank()
   var too_late = invoice.late
-  while best.schedule.is_cheapest and too_late - best.paid_by > 1 {
+  while best.schedule.is_cheapest and too_late - best.begins_on > 1 {
     invariant best.invoice == invoice and best.follows(calendar) and too_late <= invoice.late
 
-    midway = best.paid_by + (too_late - best.paid_by) / 2
+    midway = best.begins_on + (too_late - best.begins_on) / 2
     candidate = plan_if_paid_on(calendar, at, midway, max_steps)
     if candidate.schedule.plan.rank() <= goal {
       best = candidate
     } else {
-      too_late = candidate.paid_by
+      too_late = candidate.begins_on
     }
   }
 
   // Money that comes at a weekend is too late for her bank to pay that weekend's bills with.
   if calendar.budget.weekdays
-      and friday_before(best.paid_by) is some(friday)
+      and friday_before(best.begins_on) is some(friday)
       and friday >= earliest {
     candidate = plan_if_paid_on(calendar, at, friday, max_steps)
     if candidate.schedule.plan.rank() <= best.schedule.plan.rank() { best = candidate }
@@ -172,7 +172,7 @@ fn plan_for_a_purchase(calendar: Plan, at: Size, earliest: Day, max_steps: Int) 
 fn plan_if_paid_on(calendar: Plan, at: Size, day: Day, max_steps: Int) -> EarlyPlan {
   proved require at < calendar.budget.invoices.size
   proved require calendar.budget.today <= day < calendar.budget.invoices[at].late
-  claim result.paid_by == day and result.invoice == calendar.budget.invoices[at]
+  claim result.begins_on == day and result.invoice == calendar.budget.invoices[at]
   claim result.follows(calendar)
   claim result.schedule.plan.budget.invoices
     == calendar.budget.invoices.with_item_at(at, Invoice { ..result.invoice, late: day })
@@ -180,5 +180,5 @@ fn plan_if_paid_on(calendar: Plan, at: Size, day: Day, max_steps: Int) -> EarlyP
   var invoices = calendar.budget.invoices
   invoices[at].late = day
   schedule = planner.revise(calendar, day, invoices, max_steps)
-  EarlyPlan { invoice: calendar.budget.invoices[at], paid_by: day, schedule }
+  EarlyPlan { invoice: calendar.budget.invoices[at], begins_on: day, schedule }
 }

@@ -6,7 +6,7 @@ import ./samples {
 
 fn early_plans_for(lines: [Str]) -> Text {
   early_plans(planner.schedule(budget_of(lines))).plans
-    .map(early => "{early.invoice.name} by @{early.paid_by}: {payments_of(early.schedule.plan)}")
+    .map(early => "{early.invoice.name} by @{early.begins_on}: {payments_of(early.schedule.plan)}")
     .join("; ")
 }
 
@@ -44,12 +44,12 @@ test "switching plans keeps the floor if the client pays on the last day asked f
     schedule = planner.schedule(budget)
     calendar = schedule.plan
     for early in early_plans(schedule).plans {
-      payments = calendar.funds.payments.filter(payment => payment.day < early.paid_by)
-        + early.schedule.plan.funds.payments.filter(payment => payment.day >= early.paid_by)
+      payments = calendar.funds.payments.filter(payment => payment.day < early.begins_on)
+        + early.schedule.plan.funds.payments.filter(payment => payment.day >= early.begins_on)
       invoices = budget.invoices.map(invoice => {
         Invoice {
           ..invoice,
-          late: if invoice == early.invoice { early.paid_by } else { invoice.late },
+          late: if invoice == early.invoice { early.begins_on } else { invoice.late },
         }
       })
 
@@ -181,7 +181,7 @@ test "after a calendar that was cut short, every early plan needs its money earl
 
 // How long the invoice could wait, from the day that it's asked for, before it first gains less.
 fn last_good_day(calendar: Plan, early: EarlyPlan) -> Day {
-  var day = early.paid_by
+  var day = early.begins_on
   while gains_as_much(calendar, early, day + 1) { day += 1 }
   day
 }
@@ -204,7 +204,7 @@ test "money is asked for on the last day that will do, but with `weekdays` by Fr
       for early in early_plans(schedule).plans {
         last = last_good_day(schedule.plan, early)
         is_moved = weekdays and last is 2 | 3 and gains_as_much(schedule.plan, early, 1)
-        expect early.paid_by == if is_moved { 1 } else { last }
+        expect early.begins_on == if is_moved { 1 } else { last }
       }
     }
   }

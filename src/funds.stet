@@ -1,5 +1,5 @@
 // The money above the floor, and the payments that have been planned from it.
-import ./budget { Amount, Day }
+import ./budget { Amount, Day, max_day }
 import ./money { Money }
 
 // Money that arrives on a day can be spent on that day.
@@ -37,8 +37,6 @@ pub type Funds {
     }
   }
 
-pub const last_day: Day = 2_932_896  // 9999-12-31, after which there is no Day.
-
 spec fn are_in_order(pots: [Pot]) -> Bool {
   every j, pot in pots {
     every i in 0..j { pots[i].day <= pot.day }
@@ -46,7 +44,7 @@ spec fn are_in_order(pots: [Pot]) -> Bool {
 }
 
 spec fn holds_all_it_can(pots: [Pot], day: Int, unspent: Int) -> Bool {
-  left_by(pots, day) == unspent or (day < last_day and left_by(pots, day) == left_by(pots, day + 1))
+  left_by(pots, day) == unspent or (day < max_day and left_by(pots, day) == left_by(pots, day + 1))
 }
 
 // These four are in cents.
@@ -263,11 +261,11 @@ pub spec fn Funds.has_room_for(self, amount: Int, day: Day) -> Bool {
 }
 
 proof fn room_is_spare(funds: Funds, amount: Int, day: Day) {
-  decreases last_day - day
+  decreases max_day - day
 
   claim if funds.has_room_for(amount, day) { amount <= left_by(funds.pots, day) }
 
-  if day < last_day { room_is_spare(funds, amount, day + 1) }
+  if day < max_day { room_is_spare(funds, amount, day + 1) }
 }
 
 // After the last payment, all the money that's unspent is spare.

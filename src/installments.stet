@@ -1,6 +1,6 @@
 // An installment that doesn't settle a normal bill saves nothing, so it waits until it's safe from
 // the clients, as a purchase does.
-import ./budget { Day, Invoice }
+import ./budget { Day, Invoice, max_day }
 import ./cushion { Cushions, has_cushion, is_at_stake, needed_by, no_essential_waits }
 import ./funds { Payment, spent_by }
 import ./money { Money }

@@ -1,5 +1,5 @@
 // Money only comes in on paydays, so a plan is worked out in periods from one to the next.
-import ./budget { Day }
+import ./budget { Day, max_day }
 import ./funds { spendable_by, spent_by }
 import ./plan { Plan }
 import ./slack { Slack }
@@ -57,7 +57,7 @@ pub spec fn Paydays.suits(self, plan: Plan) -> Bool {
 }
 
 pub spec fn Paydays.last_day_of(self, period: Int) -> Int {
-  if 0 <= period < @days.size - 1 { @days[period + 1] - 1 } else { funds.last_day }
+  if 0 <= period < @days.size - 1 { @days[period + 1] - 1 } else { max_day }
 }
 
 // The cents above the floor at the end of a period.

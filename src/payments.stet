@@ -43,22 +43,22 @@ pub fn pay_bills(take plan: Plan, paydays: Paydays, decision: Decision, pays_nor
     slack.reserve(picks[at].period, picks[at].price)
   }
 
-  // Each bill in turn trades the money that was reserved for it for real payments. Those that can
-  // be split go last, so that an installment doesn't keep a whole bill from its due date.
-  var turns = List.filled_by(open.size, at => at)
-  turns.sort_by(at => turn_order(plan.budget.bills[open[at]]))
+  // One by one, the bills trade the money that was reserved for them for real payments. Those that
+  // can be split go last, so that an installment doesn't keep a whole bill from its due date.
+  var order = List.filled_by(open.size, at => at)
+  order.sort_by(at => paying_order(plan.budget.bills[open[at]]))
 
-  // The turns release no more than was reserved.
+  // Those trades release no more than was reserved.
   prove every period, left in slack.left {
-    left.units + turns.sum(at => picks[at].held_in(period)) <= unspent_in(plan, paydays, period)
+    left.units + order.sum(at => picks[at].held_in(period)) <= unspent_in(plan, paydays, period)
   } by {
     prove left.units + picks.sum(each => each.held_in(period)) <= unspent_in(plan, paydays, period)
   }
 
-  for turn, at in turns {
-    invariant every later in turn..turns.size { is_open(plan, open[turns[later]], paydays.start) }
+  for done, at in order {
+    invariant every later in done..order.size { is_open(plan, open[order[later]], paydays.start) }
     invariant every period, left in slack.left {
-      left.units + turns[turn..].sum(each => picks[each].held_in(period))
+      left.units + order[done..].sum(each => picks[each].held_in(period))
         <= unspent_in(plan, paydays, period)
     }
 
@@ -80,11 +80,13 @@ fn first_to_absorb(plan: Plan, open: [Size], picks: [Choice]) -> Size? {
     .min_by(at => (plan.budget.bills[open[at]].due, open[at]))
 }
 
-fn turn_order(bill: Bill) -> (Bool, Int, Int) { (bill.can_split, Int(bill.importance), bill.due) }
+fn paying_order(bill: Bill) -> (Bool, Int, Int) {
+  (bill.can_split, bill.importance.precedence, bill.due)
+}
 
 // Pays the bill on its due date or as soon after as it can. Until then, a bill that can be split
-// gets whatever no other bill needs. A repeat waits for the earlier ones, which have had their
-// turn.
+// gets whatever no other bill needs. A repeat waits for the earlier ones, which have been dealt
+// with.
 fn pay_soonest(edit plan: Plan, edit slack: Slack, paydays: Paydays, bill: Size) {
   proved require paydays.suits(plan) and is_backed(slack, plan, paydays)
   proved require is_open(plan, bill, paydays.start)

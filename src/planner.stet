@@ -16,8 +16,8 @@ pub const max_search_steps = 5_000_000
 // Essential bills come first even if the search was cut short.
 pub data Schedule {
   plan: Plan,
-  is_cheapest: Bool,  // It's false if the search was cut short.
-  holds_money_back: Bool = false,  // From normal bills, in case the essential ones could use it.
+  is_cheapest: Bool,                   // It's false if the search was cut short.
+  skips_normal_bills: Bool = false,    // In case the essential ones could use their money.
   depend_on_clients: List<Size> = [],  // Purchases skipped only in case a client misses an invoice.
 } where plan.puts_essentials_first()
 
@@ -77,8 +77,8 @@ fn complete(past: Plan, start: Day, max_steps: Int) -> Schedule {
   // Unless no plan could leave less unpaid on essential bills, a better one might need the money
   // that the normal bills took.
   leaves_least = plan.cost().unpaid_essentials <= decision.answer.least_unpaid
-  holds_money_back = not leaves_least and plan.pays_normal_bills_from(start)
-  if holds_money_back {
+  skips_normal_bills = not leaves_least and plan.pays_normal_bills_from(start)
+  if skips_normal_bills {
     plan = pay_bills(past, paydays, decision, pays_normal: false)
   }
 
@@ -90,7 +90,7 @@ fn complete(past: Plan, start: Day, max_steps: Int) -> Schedule {
   Schedule {
     plan,
     is_cheapest: decision.answer.is_cheapest and leaves_least,
-    holds_money_back,
+    skips_normal_bills,
     depend_on_clients,
   }
 }

@@ -4,7 +4,7 @@ import ./cost { Unpaid }
 import ./funds { Payment }
 import ./money { Money }
 import ./samples {
-  Kind, budget_of, keeps_the_floor, last_day, model_cost, model_is_in_turn, model_least_cost,
+  Kind, budget_of, keeps_the_floor, last_sample_day, model_cost, model_is_in_turn, model_least_cost,
   model_settled_on, model_shortchanges_essentials, payments_of, short_budget, small_budget,
   with_repeats, model_is_oldest_first,
 }
@@ -225,7 +225,7 @@ test "however soon the search is cut short, no bill has money that one of a high
 }
 
 // Without the gym, the rent could be paid instead of the power, and 10 less would be left unpaid.
-test "a search that's cut short holds back money that other essential payments might need" {
+test "a search that's cut short skips normal bills whose money essential ones might need" {
   budget = budget_of([
     "cash 100",
     "bill Power: 90 due @1 essential",
@@ -233,9 +233,9 @@ test "a search that's cut short holds back money that other essential payments m
     "bill Gym: 10 due @3",
   ])
   cut_short = schedule(budget, max_steps: 0)
-  expect payments_of(cut_short.plan) == "Power 90.00 @1" and cut_short.holds_money_back
+  expect payments_of(cut_short.plan) == "Power 90.00 @1" and cut_short.skips_normal_bills
   finished = schedule(budget)
-  expect payments_of(finished.plan) == "Rent 100.00 @2" and not finished.holds_money_back
+  expect payments_of(finished.plan) == "Rent 100.00 @2" and not finished.skips_normal_bills
 }
 
 fn with_small_bills(lines: [Str]) -> Budget {
@@ -256,7 +256,7 @@ test "a search that's cut short still pays normal bills from money that's plainl
     "bill Gym: 50 due @3",
   ])
   result = schedule(budget, max_steps: 20_000)
-  expect not result.is_cheapest and not result.holds_money_back
+  expect not result.is_cheapest and not result.skips_normal_bills
   expect payments_of(result.plan).ends_with("Rent 10000.00 @2, Gym 50.00 @3")
 }
 
@@ -266,7 +266,7 @@ fn expect_essentials_first(budget: Budget, result: Schedule, made: [Payment], st
   pays_normal = payments.any(
     payment => payment.day >= start and plan.budget.bills[payment.bill].importance is :normal
   )
-  expect not (result.holds_money_back and (pays_normal or result.is_cheapest))
+  expect not (result.skips_normal_bills and (pays_normal or result.is_cheapest))
   if pays_normal or result.is_cheapest {
     expect model_cost(budget, payments)[..2]
       == model_least_cost(plan.budget, made, start, budget)[..2]
@@ -384,7 +384,13 @@ test "however soon the search is cut short, listing normal bills costs the essen
     // The last invoice gives both budgets the same horizon. If it's large, every bill gets paid.
     var budget = kind.budget(seed +% u64(offset), 8 + 3 * offset)
     amount: Amount = if (seed +% u64(offset)) % 3 == 0 { 0.01 } else { 100 }
-    budget.invoices.push(Invoice { name: "Last", amount, early: last_day, late: last_day })
+    budget.invoices.push(Invoice {
+      name: "Last",
+      amount,
+      early: last_sample_day,
+      late: last_sample_day,
+    })
+
     essentials = Budget {
       ..budget,
       bills: budget.bills.filter(bill => bill.importance is :essential),
@@ -397,7 +403,7 @@ test "however soon the search is cut short, listing normal bills costs the essen
 
 test "listing a normal bill, due on any day, changes no total on essential bills" (seed: u64) {
   (kind, weekdays) = (each(Kind.all), each(false, true))
-  for offset, due in [-1, 2, last_day + 1, 40, 400] {
+  for offset, due in [-1, 2, last_sample_day + 1, 40, 400] {
     budget = Budget { ..kind.budget(seed +% u64(offset), 5), weekdays }
     extra = Bill { name: "Extra", amount: 0.03, due, grace_end: due + offset, daily_fee: 0.01 }
     longer = Budget { ..budget, bills: budget.bills + [extra] }

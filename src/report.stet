@@ -81,7 +81,7 @@ fn stops_any_fee_sooner(plan: Plan) -> Bool {
 fn warnings(schedule: Schedule, shown: [Payment]) -> Text {
   var text = ""
   if not schedule.is_cheapest { text.add(search_warning) }
-  if schedule.holds_money_back {
+  if schedule.skips_normal_bills {
     text.add("No normal bill is paid, since that plan might need the money for essential ones.\n")
   }
 
@@ -237,8 +237,8 @@ fn fallback_plans(plan: Plan, fallbacks: [Fallback]) -> Text {
 fn early_plans(plan: Plan, found: EarlyPlans) -> Text {
   heading = "IF A CLIENT PAYS EARLY\n"
   var texts = found.plans.map(early => {
-    "  If {label(plan, early.invoice)} has paid by {weekday_and_date(early.paid_by)}:\n"
-      + changes(plan, early.schedule, early.paid_by)
+    "  If {label(plan, early.invoice)} has paid by {weekday_and_date(early.begins_on)}:\n"
+      + changes(plan, early.schedule, early.begins_on)
   })
 
   if not found.undecided.is_empty() {
@@ -265,7 +265,7 @@ fn invoice_to_chase(advice: Advice) -> Text {
   plan = advice.schedule.plan
   heading + indent(match chase {
     :for_gain(early) => "{label(plan, early.invoice)}, {show(early.invoice.amount)}. "
-      + "If it's paid by {weekday_and_date(early.paid_by)}:\n"
+      + "If it's paid by {weekday_and_date(early.begins_on)}:\n"
       + indent(gains(plan, early.schedule.plan))
     :for_risk(fallback) => "{label(plan, fallback.invoice)}, {show(fallback.invoice.amount)}. "
       + "If it isn't paid by {weekday_and_date(fallback.invoice.late)}, "

@@ -46,13 +46,13 @@ test "a search that was cut short is mentioned, for each plan" {
   expect write(result).contains("This is a best guess")
 }
 
-test "money that's held back is mentioned, for each plan" {
+test "skipping the normal bills is mentioned, for each plan" {
   var result =
     advice.advise(budget_of(["cash 0", "invoice A: 9 early @1 late @5", "bill B: 9 due @2"]))
   expect write(result).count("No normal bill is paid") == 0
-  result.schedule.holds_money_back = true
-  result.fallbacks[0].schedule.holds_money_back = true
-  result.early.plans[0].schedule.holds_money_back = true
+  result.schedule.skips_normal_bills = true
+  result.fallbacks[0].schedule.skips_normal_bills = true
+  result.early.plans[0].schedule.skips_normal_bills = true
   expect write(result).count("No normal bill is paid") == 3
 }
 
@@ -85,7 +85,7 @@ test "a skipped purchase has its reason" {
 }
 
 // The lamp takes money that the chair could have had, but only after the chair has been tried.
-test "a purchase's reason is the one that stopped it in its turn" {
+test "a purchase's reason is the one that stopped it when it was tried" {
   text = report_on([
     "cash 500",
     "invoice A: 400 late @9",

@@ -24,20 +24,20 @@ pub fn payments_of(plan: Plan) -> Text {
     .join(", ")
 }
 
-// A small budget in which money is usually tight. No date is after `last_day`.
-pub const last_day = 6
+// A small budget in which money is usually tight. No date is after `last_sample_day`.
+pub const last_sample_day = 6
 
 pub fn small_budget(seed: u64) -> Budget {
   var rng = random.new(seed), invoices = List<Invoice>(), bills = List<Bill>()
   for at in 0..rng.between(0, 3) {
-    late = rng.between(0, last_day)
+    late = rng.between(0, last_sample_day)
     name = "Client {rng.below(3)} ({at})"
     amount = Money.units(rng.between(1, 30))
     invoices.push(Invoice { name, amount, early: rng.between(-1, late), late })
   }
 
   for at in 0..rng.between(1, 4) {
-    due = rng.between(-1, last_day - 2)
+    due = rng.between(-1, last_sample_day - 2)
     importance = Importance.all[rng.below(3)]
     is_purchase = importance is :optional
     bills.push(Bill {
@@ -61,7 +61,7 @@ pub fn shopping_budget(seed: u64) -> Budget {
   var rng = random.new(seed), budget = small_budget(seed)
   budget.bills.truncate(rng.below(3))
   for at in 0..rng.between(2, 4) {
-    due = rng.between(0, last_day - 2)
+    due = rng.between(0, last_sample_day - 2)
     budget.bills.push(Bill {
       name: "Purchase {at}",
       amount: Money.units(rng.between(1, 20)),
@@ -78,18 +78,18 @@ pub fn shopping_budget(seed: u64) -> Budget {
 pub fn risky_budget(seed: u64) -> Budget {
   var rng = random.new(seed), budget = shopping_budget(seed)
   for at in 0..rng.between(1, 2) {
-    due = rng.between(1, last_day)
+    due = rng.between(1, last_sample_day)
     amount = Money.units(rng.between(1, 20))
     budget.bills.push(Bill {
       name: "Later {at}",
       amount,
       due,
-      grace_end: rng.between(due, last_day),
+      grace_end: rng.between(due, last_sample_day),
       importance: if rng.chance(0.8) { :essential } else { :normal },
       can_split: rng.chance(0.3),
     })
 
-    late = rng.between(1, last_day)
+    late = rng.between(1, last_sample_day)
     name = "Client {rng.below(3)} (later {at})"
     budget.invoices.push(Invoice { name, amount, early: rng.between(0, late), late })
   }
@@ -101,7 +101,7 @@ pub fn risky_budget(seed: u64) -> Budget {
 pub fn installment_budget(seed: u64) -> Budget {
   var rng = random.new(seed), budget = risky_budget(seed)
   for at in 0..rng.between(1, 2) {
-    (due, late) = (rng.between(-1, 2), rng.between(2, last_day))
+    (due, late) = (rng.between(-1, 2), rng.between(2, last_sample_day))
     amount = Money.units(rng.between(10, 40))
     budget.bills.push(Bill {
       name: "Tax {at}",
@@ -127,14 +127,14 @@ pub fn installment_budget(seed: u64) -> Budget {
 pub fn short_budget(seed: u64, count: Int, has_far_bills: Bool = false) -> Budget {
   var rng = random.new(seed), invoices = List<Invoice>(), bills = List<Bill>()
   for at in 0..rng.between(0, 3) {
-    late = rng.between(0, last_day)
+    late = rng.between(0, last_sample_day)
     amount = Money.units(rng.between(1, 4 * count))
     invoices.push(Invoice { name: "Client {at}", amount, early: rng.between(-1, late), late })
   }
 
   split_chance = [0.0, 0.1, 0.5][rng.below(3)]
   for at in 0..count {
-    due = rng.between(-1, last_day - 2)
+    due = rng.between(-1, last_sample_day - 2)
     is_essential = rng.chance(0.65)
     bills.push(Bill {
       name: "Bill {at}",
@@ -169,7 +169,9 @@ pub fn with_repeats(seed: u64, take budget: Budget) -> Budget {
   for at in 1..budget.bills.size {
     older = copy budget.bills[at - 1]
     gap = rng.between(1, 2)
-    if older.importance is :optional or older.grace_end + gap > last_day or rng.chance(0.25) {
+    if older.importance is :optional
+        or older.grace_end + gap > last_sample_day
+        or rng.chance(0.25) {
       continue
     }
 
@@ -202,7 +204,7 @@ pub fn Kind.budget(self, seed: u64, count: Int) -> Budget {
 // Whether no payment goes below the floor when each client pays on the latest date.
 pub fn keeps_the_floor(budget: Budget, payments: [Payment]) -> Bool {
   var cash = budget.cash
-  for day in 0..=last_day {
+  for day in 0..=last_sample_day {
     for invoice in budget.invoices {
       if invoice.late == day { cash += invoice.amount }
     }
@@ -213,7 +215,7 @@ pub fn keeps_the_floor(budget: Budget, payments: [Payment]) -> Bool {
     }
   }
 
-  payments.all(payment => 0 <= payment.day <= last_day)
+  payments.all(payment => 0 <= payment.day <= last_sample_day)
 }
 
 pub fn model_fees(bill: Bill, settled_on: Int) -> Money {
@@ -360,7 +362,7 @@ pub fn model_shortchanges_essentials(budget: Budget, payments: [Payment], start:
       continue
     }
 
-    for day in start..=last_day {
+    for day in start..=last_sample_day {
       if not model_is_in_turn(budget, kept, at, day) { continue }
       owed = bill.amount + model_fees(bill, day) - model_paid(kept, at)
       amount = if bill.can_split { Money.units(1) } else { owed }
@@ -423,7 +425,7 @@ pub fn model_purchases(plan: Plan, start: Int) -> (List<Payment>, List<Size>) {
   for at, bill in budget.bills {
     if bill.importance is not :optional or model_paid(payments, at) > 0 { continue }
     affordable = List
-      .filled_by(last_day + 1, day => Payment { bill: at, day, amount: bill.amount })
+      .filled_by(last_sample_day + 1, day => Payment { bill: at, day, amount: bill.amount })
       .filter(purchase => max(bill.due, start) <= purchase.day <= bill.grace_end)
       .filter(purchase => model_can_afford(budget, payments, purchase))
     safe = affordable.filter(purchase => model_is_safe(budget, payments + [purchase], purchase.day))

@@ -57,7 +57,7 @@ pub fn essential_count(bills: [Choices]) -> Size {
 // No picks leave less than `least_unpaid` on the essential bills. It's 0 if nothing more is known.
 pub data Answer { picks: List<Choice>, is_cheapest: Bool, least_unpaid: Unpaid = Unpaid {} }
 
-// The answer is never worse than giving each bill in turn its soonest choice that fits, so the
+// The answer is never worse than giving one bill after another its soonest choice that fits, so the
 // bills that matter most should come first, and the essential ones have to. The money that's left
 // over is counted as going to the picks that can absorb it. Normal bills are picked for a period
 // only if the essential ones are known to be left with the least unpaid. A line's repeats have to

@@ -87,7 +87,7 @@ fn due_date_payments(plan: Plan) -> List<Size> {
     })
     .sorted_by(at => {
       payment = payments[at]
-      (Int(bills[payment.bill].importance), payment.day, payment.bill)
+      (bills[payment.bill].importance.precedence, payment.day, payment.bill)
     })
 }
 

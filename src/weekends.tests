@@ -143,7 +143,8 @@ test "an early plan still asks by the weekend if the Friday would gain less" {
     "bill Lamp: 50 due @9 optional",
   ])
   [early] = advice.advise(budget).early.plans else panic("there is one")
-  expect early.paid_by == 9 and payments_of(early.schedule.plan) == "Lamp 50.00 @9, Card 50.00 @10"
+  expect early.begins_on == 9
+    and payments_of(early.schedule.plan) == "Lamp 50.00 @9, Card 50.00 @10"
 }
 
 fn sample_budgets(seed: u64) -> List<Budget> {

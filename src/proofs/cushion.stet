@@ -6,13 +6,13 @@ part of cushion
 spec fn added_by(entries: [Entry], day: Int, missed: Invoice) -> Int {
   entries.sum(entry => {
     is_kept = entry.planned_on >= missed.late and entry.client_key != missed.client_key()
-    if is_kept and entry.last_day <= day { entry.change.units } else { 0 }
+    if is_kept and entry.deadline <= day { entry.change.units } else { 0 }
   })
 }
 
 spec fn are_entries_for(entries: [Entry], plan: Plan) -> Bool {
   (every j, later in entries {
-    every i in 0..j { entries[i].last_day <= later.last_day }
+    every i in 0..j { entries[i].deadline <= later.deadline }
   })
     and every missed in plan.budget.invoices {
       every day: Int {

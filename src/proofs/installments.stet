@@ -328,7 +328,7 @@ proof fn safe_part_stays_covered(
 // are at stake.
 spec fn last_day_counted(draft: Plan, bill: Int, missed: Invoice, day: Int, start: Int) -> Int {
   terms = draft.budget.bills.get(bill) else return 0
-  if terms.importance is :essential and terms.grace_end <= day { return funds.last_day }
+  if terms.importance is :essential and terms.grace_end <= day { return max_day }
   is_settled = draft.accounts[bill].settled_on() is some(last) and last < missed.late
   if terms.importance is :normal and not is_settled {
     min(missed.late, start) - 1

@@ -3,6 +3,8 @@
 // does.
 part of decision
 
+import ../budget
+
 // What `choices_for` gives an essential bill.
 spec fn are_choices_for(choices: [Choice], plan: Plan, paydays: Paydays, bill: Int) -> Bool {
   if not is_open(plan, bill, paydays.start) { return false }
@@ -67,7 +69,7 @@ proof fn past_is_paid(other: Plan, past: Plan, start: Int, bill: Int) {
   require continues(other, past, start) and 0 <= bill < past.accounts.size
 
   claim other.accounts[bill].paid.units
-    == past.accounts[bill].paid.units + paid_between(other, bill, start, funds.last_day)
+    == past.accounts[bill].paid.units + paid_between(other, bill, start, max_day)
 
   prove past.funds.payments == other.funds.payments.filter(payment => payment.day < start)
 }
@@ -84,7 +86,7 @@ spec fn is_no_worse(pick: Choice, plan: Plan, bill: Int, paydays: Paydays) -> Bo
 spec fn leaves_no_more(scope: Scope, pick: Choice, plan: Plan, bill: Int, start: Int) -> Bool {
   unpaid = plan.unpaid_cents_on(bill, scope)
   pick.out_of_reach(scope) <= unpaid
-    and pick.demand(scope) <= unpaid + paid_between(plan, bill, start, funds.last_day)
+    and pick.demand(scope) <= unpaid + paid_between(plan, bill, start, max_day)
 }
 
 proof fn pick_is_no_worse(other: Plan, past: Plan, paydays: Paydays, bill: Int, choices: [Choice]) {
@@ -116,7 +118,7 @@ proof fn pick_is_no_worse(other: Plan, past: Plan, paydays: Paydays, bill: Int, 
   prove terms.total_on(max(terms.grace_end, paydays.days[pick.period])) <= terms.total_on(last)
   prove every period in pick.period..paydays.days.size {
     paid_between(other, bill, paydays.start, paydays.last_day_of(period))
-      == paid_between(other, bill, paydays.start, funds.last_day)
+      == paid_between(other, bill, paydays.start, max_day)
   } by {
     prove last <= paydays.last_day_of(period)
   }
@@ -223,7 +225,7 @@ proof fn picks_leave_no_more(
   require picks.size == bills.size
     and every at, pick in picks { leaves_no_more(scope, pick, plan, bills[at], start) }
   require slack.left.last() is some(money)
-    and bills.sum(bill => paid_between(plan, bill, start, funds.last_day)) <= money.units
+    and bills.sum(bill => paid_between(plan, bill, start, max_day)) <= money.units
 
   claim search.left_unpaid_in(scope, picks, slack, 0) <= plan.unpaid_cents_in(scope)
 
@@ -240,7 +242,7 @@ proof fn picks_leave_no_more(
     picks,
     bills,
     pick => pick.demand(scope),
-    bill => plan.unpaid_cents_on(bill, scope) + paid_between(plan, bill, start, funds.last_day),
+    bill => plan.unpaid_cents_on(bill, scope) + paid_between(plan, bill, start, max_day),
   )
 }
 
@@ -301,8 +303,8 @@ proof fn no_plan_beats_the_search(
     prove search.is_possible(picks, slack, choices)
 
     bills_share_the_money(other, past, paydays, bills, paydays.days.size - 1)
-    prove paydays.last_day_of(paydays.days.size - 1) == funds.last_day
-    prove bills.sum(bill => paid_between(other, bill, paydays.start, funds.last_day))
+    prove paydays.last_day_of(paydays.days.size - 1) == max_day
+    prove bills.sum(bill => paid_between(other, bill, paydays.start, max_day))
       <= slack.left[slack.left.size - 1].units
     picks_leave_no_more(:near, picks, slack, other, bills, paydays.start)
     picks_leave_no_more(:all, picks, slack, other, bills, paydays.start)

@@ -144,7 +144,7 @@ proof fn order_makes_no_difference(cents: Cents, slack: Slack, bills: [Choices],
   }
 }
 
-// The choices that are left out. A period is safe if every bill could be settled in it.
+// The choices that are left out: those just after a period that has enough for every bill.
 spec fn price_in(choices: [Choice], period: Int) -> Int {
   claim result >= 0
 
@@ -155,14 +155,15 @@ spec fn demand_in(bills: [Choices], period: Int) -> Int {
   bills.sum(choices => price_in(choices[..max(choices.size - 1, 0)], period))
 }
 
-spec fn is_safe(period: Int, slack: Slack, bills: [Choices]) -> Bool {
+spec fn has_enough_for_all(period: Int, slack: Slack, bills: [Choices]) -> Bool {
   0 <= period < slack.left.size and demand_in(bills, period) <= slack.left[period].units
 }
 
 spec fn is_trimmed(useful: [Choices], slack: Slack, bills: [Choices]) -> Bool {
   useful.size == bills.size and every at, choices in bills {
     useful[at] == choices.filter(
-      choice => choice.period == choices[0].period or not is_safe(choice.period - 1, slack, bills)
+      choice => choice.period == choices[0].period
+        or not has_enough_for_all(choice.period - 1, slack, bills)
     )
   }
 }
@@ -171,15 +172,17 @@ spec fn is_trimmed(useful: [Choices], slack: Slack, bills: [Choices]) -> Bool {
 spec fn last_kept(choices: [Choice], at: Int, slack: Slack, bills: [Choices]) -> Int {
   claim 0 <= result <= max(at, 0)
   claim if at < choices.size {
-    result == 0 or not is_safe(choices[result].period - 1, slack, bills)
+    result == 0 or not has_enough_for_all(choices[result].period - 1, slack, bills)
   }
 
   claim if at < choices.size {
-    every dropped in result + 1..=at { is_safe(choices[dropped].period - 1, slack, bills) }
+    every dropped in result + 1..=at {
+      has_enough_for_all(choices[dropped].period - 1, slack, bills)
+    }
   }
 
   if at <= 0 { return 0 }
-  if at < choices.size and is_safe(choices[at].period - 1, slack, bills) {
+  if at < choices.size and has_enough_for_all(choices[at].period - 1, slack, bills) {
     last_kept(choices, at - 1, slack, bills)
   } else {
     at
@@ -192,7 +195,7 @@ spec fn without_delay(pick: Choice, choices: [Choice], slack: Slack, bills: [Cho
 }
 
 // Moving a pick back to a choice that's kept leaves no more unpaid, and takes more only in periods
-// that are safe.
+// that have enough for all.
 proof fn moving_back_does_no_harm(
   pick: Choice,
   bill: Int,
@@ -207,7 +210,7 @@ proof fn moving_back_does_no_harm(
   spec moved = without_delay(pick, choices, slack, bills)
   claim useful[bill].has(moved)
   claim leaves_no_more(moved, pick)
-  claim if is_safe(slack.left.size - 1, slack, bills) {
+  claim if has_enough_for_all(slack.left.size - 1, slack, bills) {
     moved.period < slack.left.size
   } else {
     moved.demand(:near) <= pick.demand(:near)
@@ -220,7 +223,7 @@ proof fn moving_back_does_no_harm(
   }
 
   claim every period in 0..slack.left.size {
-    is_safe(period, slack, bills) or moved.held_in(period) <= pick.held_in(period)
+    has_enough_for_all(period, slack, bills) or moved.held_in(period) <= pick.held_in(period)
   } by {
     if moved.period <= period {
       prove choices[period + 1 - choices[0].period].period == period + 1
@@ -274,7 +277,7 @@ proof fn needless_delays_gain_nothing(
     prove every at in 0..bills.size {
       useful[at].has(moved[at])
         and leaves_no_more(moved[at], picks[at])
-        and if is_safe(last, slack, bills) {
+        and if has_enough_for_all(last, slack, bills) {
           moved[at].demand(:near) <= moved[at].held_in(last)
         } else {
           moved[at].demand(:near) <= picks[at].demand(:near)
@@ -298,13 +301,13 @@ proof fn needless_delays_gain_nothing(
     } by {
       prove every at in 0..bills.size {
         moved[at].held_in(period) <= price_in(bills[at][..bills[at].size - 1], period)
-          and (is_safe(period, slack, bills)
+          and (has_enough_for_all(period, slack, bills)
             or moved[at].held_in(period) <= picks[at].held_in(period))
       } by {
         moving_back_does_no_harm(picks[at], at, slack, bills, useful)
       }
 
-      if is_safe(period, slack, bills) {
+      if has_enough_for_all(period, slack, bills) {
         sum_le_by_position(
           moved,
           bills,
@@ -330,7 +333,7 @@ proof fn needless_delays_gain_nothing(
 
     // A later bill that's no longer left unpaid takes money that a near one might have absorbed.
     // But then there's enough for every bill.
-    if is_safe(last, slack, bills) {
+    if has_enough_for_all(last, slack, bills) {
       sum_le_by_position(moved, moved, pick => pick.demand(:near), pick => pick.held_in(last))
       prove picks.sum(pick => pick.out_of_reach(:near)) >= 0
     } else {
