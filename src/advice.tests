@@ -1,12 +1,12 @@
 import ./budget { Budget, Day, Invoice }
 import ./budget_file
 import ./funds { Payment }
-import ./plan { Plan }
-import ./samples {
-  Kind, budget_of, installment_budget, keeps_the_floor, model_is_in_turn, model_is_safe,
-  model_settled_on, model_cost, model_fees, model_fees_stop_on, model_least_cost, model_purchases,
-  risky_budget, with_repeats,
+import ./model {
+  keeps_the_floor, model_cost, model_fees, model_fees_stop_on, model_is_in_turn, model_is_safe,
+  model_least_cost, model_purchases, model_settled_on,
 }
+import ./plan { Plan }
+import ./samples { Kind, budget_of, installment_budget, risky_budget, with_repeats }
 
 fn chase_for(lines: [Str]) -> Text {
   chase = advise(budget_of(lines)).chase() else return "none"

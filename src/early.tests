@@ -1,7 +1,7 @@
 import ./budget { Budget }
+import ./model { keeps_the_floor, model_cost, model_least_cost }
 import ./samples {
-  Kind, budget_of, keeps_the_floor, model_cost, model_least_cost, payments_of, risky_budget,
-  shopping_budget, short_budget, small_budget,
+  Kind, budget_of, payments_of, risky_budget, shopping_budget, short_budget, small_budget,
 }
 
 fn early_plans_for(lines: [Str]) -> Text {

@@ -1,7 +1,5 @@
-import ./samples {
-  budget_of, keeps_the_floor, model_settled_on, payments_of, risky_budget, small_budget,
-  with_repeats,
-}
+import ./model { keeps_the_floor, model_settled_on }
+import ./samples { budget_of, payments_of, risky_budget, small_budget, with_repeats }
 
 fn fallbacks_for(lines: [Str]) -> Text {
   fallbacks(planner.schedule(budget_of(lines)).plan)

@@ -1,5 +1,6 @@
 import random
-import ./samples { Kind, last_sample_day, model_shortchanges_essentials, short_budget }
+import ./model { model_shortchanges_essentials }
+import ./samples { Kind, last_sample_day, short_budget }
 
 // There's 100 to spend at first, and 500 more from day 20.
 fn plan_for(bills: List<Bill>) -> Plan {

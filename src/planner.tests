@@ -2,11 +2,13 @@ import ./budget { Amount, Bill }
 import ./budget_file
 import ./cost { Unpaid }
 import ./funds { Payment }
+import ./model {
+  keeps_the_floor, model_cost, model_is_in_turn, model_is_oldest_first, model_least_cost,
+  model_settled_on, model_shortchanges_essentials,
+}
 import ./money { Money }
 import ./samples {
-  Kind, budget_of, keeps_the_floor, last_sample_day, model_cost, model_is_in_turn, model_least_cost,
-  model_settled_on, model_shortchanges_essentials, payments_of, short_budget, small_budget,
-  with_repeats, model_is_oldest_first,
+  Kind, budget_of, last_sample_day, payments_of, short_budget, small_budget, with_repeats,
 }
 
 fn planned(lines: [Str]) -> Text { payments_of(schedule(budget_of(lines)).plan) }

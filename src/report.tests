@@ -1,6 +1,7 @@
 import random
 import ./budget { Budget }
-import ./samples { budget_of, installment_budget, keeps_the_floor, shopping_budget, small_budget }
+import ./model { keeps_the_floor }
+import ./samples { budget_of, installment_budget, shopping_budget, small_budget }
 
 fn report_on(lines: [Str]) -> Text { write(advice.advise(budget_of(lines))) }
 

@@ -2,11 +2,10 @@
 import ./advice
 import ./budget { Invoice }
 import ./budget_file
+import ./model { model_on_fridays, model_settled_on }
 import ./money { Money }
 import ./planner
-import ./samples {
-  Kind, budget_of, model_on_fridays, model_settled_on, payments_of, risky_budget, small_budget,
-}
+import ./samples { Kind, budget_of, payments_of, risky_budget, small_budget }
 
 fn planned(lines: [Str]) -> Text {
   payments_of(planner.schedule(budget_of(["weekdays"] + lines)).plan)
