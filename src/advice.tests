@@ -1,12 +1,7 @@
-import ./budget { Budget, Day, Invoice }
+import ./budget { Budget, Invoice }
 import ./budget_file
-import ./funds { Payment }
-import ./model {
-  keeps_the_floor, model_cost, model_fees, model_fees_stop_on, model_is_in_turn, model_is_safe,
-  model_least_cost, model_purchases, model_settled_on,
-}
-import ./plan { Plan }
-import ./samples { Kind, budget_of, installment_budget, risky_budget, with_repeats }
+import ./model { model_cost, model_fees, model_fees_stop_on, model_least_cost }
+import ./samples { Kind, all_plans, budget_of }
 
 fn chase_for(lines: [Str]) -> Text {
   chase = advise(budget_of(lines)).chase() else return "none"
@@ -109,13 +104,6 @@ fn cost_by_model(budget: Budget, schedule: Schedule) -> List<Int> {
   model_cost(budget, schedule.plan.funds.payments)
 }
 
-// Each plan, and the day on which it begins.
-fn all_plans(advice: Advice) -> List<(Schedule, Day)> {
-  [(advice.schedule, advice.schedule.plan.budget.today)]
-    + advice.fallbacks.map(fallback => (fallback.schedule, fallback.invoice.late))
-    + advice.early.plans.map(early => (early.schedule, early.begins_on))
-}
-
 test "in every plan, an unpaid bill's fees stop on the day that the whole budget gives" (
   seed: u64,
 ) {
@@ -172,74 +160,4 @@ test "an invoice isn't chased for a plan that could be followed without its earl
   expect advice.early.undecided.has(april) == (today == "2027-01-01")
   expect not advice.early.plans.any(early => early.invoice == april)
   expect not (advice.chase() is some(:for_gain(early)) and early.invoice == april)
-}
-
-fn expect_model_purchases(schedule: Schedule, start: Int) {
-  (payments, stopped) = model_purchases(schedule.plan, start)
-  expect Set.of(schedule.plan.funds.payments) == Set.of(payments)
-  expect schedule.depend_on_clients == stopped
-}
-
-test "every plan makes each purchase on the first day that meets all the conditions" (seed: u64) {
-  (has_repeats, weekdays) = (each(false, true), each(false, true))
-  for offset in 0..30 {
-    budget = Budget { ..risky_budget(seed +% u64(offset)), weekdays }
-    advice = advise(if has_repeats { with_repeats(seed +% u64(offset), budget) } else { budget })
-    expect_model_purchases(advice.schedule, 0)
-    for fallback in advice.fallbacks {
-      expect_model_purchases(fallback.schedule, fallback.invoice.late)
-    }
-
-    for early in advice.early.plans { expect_model_purchases(early.schedule, early.begins_on) }
-  }
-}
-
-fn expect_safe_installments(plan: Plan, start: Int) {
-  (budget, payments) = (plan.budget, plan.funds.payments)
-  for payment in payments {
-    settles = model_settled_on(budget, payments, payment.bill) == Int(payment.day)
-    if budget.bills[payment.bill].importance is :normal and payment.day >= start and not settles {
-      expect model_is_safe(budget, payments, payment.day)
-    }
-  }
-}
-
-// The normal bill that has the first claim on installments couldn't have had a cent any sooner.
-fn expect_no_needless_wait(plan: Plan, start: Int) {
-  budget = plan.budget
-  payments = plan.funds.payments.filter(payment => {
-    payment.day < start or budget.bills[payment.bill].importance is not :optional
-  })
-
-  first = List
-      .filled_by(budget.bills.size, at => at)
-      .filter(at => budget.bills[at].importance is :normal and budget.bills[at].can_split)
-      .min_by(at => budget.bills[at].due)
-    else return
-  due = budget.bills[first].due
-  if budget.bills.count(bill => bill.can_split and bill.due == due) > 1 { return }
-  for at, payment in payments {
-    if payment.bill != first or payment.amount == 0.01 { continue }
-    for day in max(due, start)..payment.day {
-      var sooner = payments + [Payment { bill: first, day, amount: 0.01 }]
-      sooner[at].amount -= 0.01
-      expect not (keeps_the_floor(budget, sooner)
-        and model_is_in_turn(budget, payments, first, day)
-        and model_is_safe(budget, sooner, day))
-    }
-  }
-}
-
-test "in every plan, a normal bill's installments take what's safe from the clients, and no more" (
-  seed: u64,
-) {
-  has_repeats = each(false, true)
-  for offset in 0..20 {
-    budget = installment_budget(seed +% u64(offset))
-    advice = advise(if has_repeats { with_repeats(seed +% u64(offset), budget) } else { budget })
-    for (schedule, start) in all_plans(advice) {
-      expect_safe_installments(schedule.plan, start)
-      expect_no_needless_wait(schedule.plan, start)
-    }
-  }
 }

@@ -3,7 +3,6 @@ import printf
 import time
 import unicode
 import ./budget { Amount, Bill, Budget, Day, Fee, Importance, Invoice, max_day }
-import ./funds
 import ./money { Money }
 import ./repeats { Count, Recurrence, Unit }
 import ./weekends { friday_before }

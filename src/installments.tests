@@ -1,7 +1,6 @@
-import ./planner
-import ./samples { budget_of, payments_of }
-
-fn planned(lines: [Str]) -> Text { payments_of(planner.schedule(budget_of(lines)).plan) }
+import ./advice { advise }
+import ./model { keeps_the_floor, model_is_in_turn, model_is_safe, model_settled_on }
+import ./samples { all_plans, installment_budget, planned, with_repeats }
 
 const acme = "invoice Acme: 1000 late @20"
 const rent = "bill Rent: 400 due @25 essential"
@@ -76,4 +75,54 @@ test "an installment is judged before it's moved to a Friday" {
     "bill Tax: 900 due @9 split",
     rent,
   ]) == "Tax 300.00 @8, Tax 600.00 @20, Rent 400.00 @25"
+}
+
+fn expect_safe_installments(plan: Plan, start: Int) {
+  (budget, payments) = (plan.budget, plan.funds.payments)
+  for payment in payments {
+    settles = model_settled_on(budget, payments, payment.bill) == Int(payment.day)
+    if budget.bills[payment.bill].importance is :normal and payment.day >= start and not settles {
+      expect model_is_safe(budget, payments, payment.day)
+    }
+  }
+}
+
+// The normal bill that has the first claim on installments couldn't have had a cent any sooner.
+fn expect_no_needless_wait(plan: Plan, start: Int) {
+  budget = plan.budget
+  payments = plan.funds.payments.filter(payment => {
+    payment.day < start or budget.bills[payment.bill].importance is not :optional
+  })
+
+  first = List
+      .filled_by(budget.bills.size, at => at)
+      .filter(at => budget.bills[at].importance is :normal and budget.bills[at].can_split)
+      .min_by(at => budget.bills[at].due)
+    else return
+  due = budget.bills[first].due
+  if budget.bills.count(bill => bill.can_split and bill.due == due) > 1 { return }
+  for at, payment in payments {
+    if payment.bill != first or payment.amount == 0.01 { continue }
+    for day in max(due, start)..payment.day {
+      var sooner = payments + [Payment { bill: first, day, amount: 0.01 }]
+      sooner[at].amount -= 0.01
+      expect not (keeps_the_floor(budget, sooner)
+        and model_is_in_turn(budget, payments, first, day)
+        and model_is_safe(budget, sooner, day))
+    }
+  }
+}
+
+test "in every plan, a normal bill's installments take what's safe from the clients, and no more" (
+  seed: u64,
+) {
+  has_repeats = each(false, true)
+  for offset in 0..20 {
+    budget = installment_budget(seed +% u64(offset))
+    advice = advise(if has_repeats { with_repeats(seed +% u64(offset), budget) } else { budget })
+    for (schedule, start) in all_plans(advice) {
+      expect_safe_installments(schedule.plan, start)
+      expect_no_needless_wait(schedule.plan, start)
+    }
+  }
 }

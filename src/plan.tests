@@ -1,6 +1,6 @@
 import random
 import ./model { model_shortchanges_essentials }
-import ./samples { Kind, last_sample_day, short_budget }
+import ./samples { Kind }
 
 // There's 100 to spend at first, and 500 more from day 20.
 fn plan_for(bills: List<Bill>) -> Plan {

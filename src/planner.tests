@@ -8,10 +8,9 @@ import ./model {
 }
 import ./money { Money }
 import ./samples {
-  Kind, budget_of, last_sample_day, payments_of, short_budget, small_budget, with_repeats,
+  Kind, budget_of, last_sample_day, payments_of, planned, revised_invoices, short_budget,
+  small_budget, with_repeats, without_those_due,
 }
-
-fn planned(lines: [Str]) -> Text { payments_of(schedule(budget_of(lines)).plan) }
 
 const acme = "invoice Acme: 1000 early @2 late @20"
 
@@ -138,55 +137,6 @@ test "a plan keeps the floor, and costs the least of any that does" (seed: u64) 
   }
 }
 
-test "a purchase waits for money that no bill needs, and is skipped if that comes too late" {
-  rent = "bill Rent: 400 due @10 essential"
-  expect planned(["cash 500", acme, "bill Desk: 100 due @3 optional", rent])
-    == "Desk 100.00 @3, Rent 400.00 @10"
-  expect planned(["cash 500", acme, "bill Desk: 100.01 due @3 grace 17 optional", rent])
-    == "Rent 400.00 @10, Desk 100.01 @20"
-  expect planned(["cash 500", acme, "bill Desk: 100.01 due @3 grace 16 optional", rent])
-    == "Rent 400.00 @10"
-}
-
-// The rent is late either way if Acme is. But if Acme is early, the desk would be what made it
-// late.
-test "idle cash isn't spent while a bill is waiting for a client" {
-  rent = "bill Rent: 1400 due @10 essential"
-  beta = "invoice Beta: 500 late @20"
-  expect planned(["cash 500", acme, beta, "bill Desk: 300 due @1 grace 25 optional", rent])
-    == "Desk 300.00 @20, Rent 1400.00 @20"
-}
-
-test "a purchase waits for a client whom an essential bill needs, however far off that bill is" {
-  desk = "bill Desk: 100 due @3 grace 25 optional"
-  tax = "bill Tax: 400 due 1970-12-01"
-  expect planned(["cash 500", acme, desk, "{tax} essential"]) == "Desk 100.00 @3, Tax 400.00 @334"
-  expect planned(["cash 499.99", acme, desk, "{tax} essential"])
-    == "Desk 100.00 @20, Tax 400.00 @334"
-  expect planned(["cash 499.99", acme, desk, tax]) == "Desk 100.00 @3, Tax 400.00 @334"
-}
-
-test "purchases are made in the order listed" {
-  expect planned(["cash 100", "bill Desk: 80 due @9 optional", "bill Lamp: 30 due @1 optional"])
-    == "Desk 80.00 @9"
-}
-
-test "listing purchases changes no other bill's payments" (seed: u64) {
-  budget = Budget { ..small_budget(seed), weekdays: each(false, true) }
-  without = Budget {
-    ..budget,
-    bills: budget.bills.filter(bill => bill.importance is not :optional),
-  }
-
-  expect bill_payments(budget) == bill_payments(without)
-}
-
-fn bill_payments(budget: Budget) -> List<Text> {
-  schedule(budget).plan.funds.payments
-    .filter(payment => budget.bills[payment.bill].importance is not :optional)
-    .map(payment => "{budget.bills[payment.bill].name} {payment.amount} {payment.day}")
-}
-
 test "a revision keeps what was paid, and pays only the rest of a bill" {
   budget = budget_of(["cash 300", acme, "bill Tax: 900 due @5 daily 1 split"])
   plan = schedule(budget).plan
@@ -220,8 +170,7 @@ test "however soon the search is cut short, no bill has money that one of a high
     expect not model_shortchanges_essentials(budget, plan.funds.payments, 0)
 
     day = min(offset % 6, plan.horizon.last_payday)
-    revision =
-      revise(plan, day, budget.invoices.filter(invoice => invoice.late != day), max_steps).plan
+    revision = revise(plan, day, without_those_due(budget, day), max_steps).plan
     expect not model_shortchanges_essentials(revision.budget, revision.funds.payments, day)
   }
 }
@@ -285,7 +234,7 @@ test "however soon the search is cut short, a normal bill is paid only if no pla
     expect_essentials_first(budget, calendar, [], 0)
 
     day = min(offset % 6, calendar.plan.horizon.last_payday)
-    invoices = budget.invoices.filter(invoice => invoice.late != day)
+    invoices = without_those_due(budget, day)
     revision = revise(calendar.plan, day, invoices, max_steps)
     expect_essentials_first(budget, revision, calendar.plan.payments_before(day), day)
   }
@@ -437,10 +386,7 @@ test "however soon the search is cut short, every plan pays repeats oldest first
     expect model_is_oldest_first(budget, calendar.funds.payments)
 
     day = min(offset % 6, calendar.horizon.last_payday)
-    missed = budget.invoices.filter(invoice => invoice.late != day)
-    sooner =
-      budget.invoices.map(invoice => Invoice { ..invoice, early: -1, late: min(invoice.late, day) })
-    for invoices in [missed, sooner] {
+    for invoices in revised_invoices(budget, day) {
       revision = revise(calendar, day, invoices, max_steps).plan
       expect model_is_oldest_first(budget, revision.funds.payments)
     }

@@ -1,9 +1,11 @@
-// Budgets for tests, written out or drawn from a seed.
+// Budgets for tests, written out or drawn from a seed, and ways to look at their plans.
 import random
+import ./advice { Advice }
 import ./budget { Bill, Budget, Day, Importance, Invoice }
 import ./budget_file
 import ./money { Money }
 import ./plan { Plan }
+import ./planner { Schedule }
 
 // Reads a budget for January 1970, in which `@5` stands for day 5. Today is day 0.
 pub fn budget_of(lines: [Str]) -> Budget {
@@ -23,9 +25,20 @@ pub fn payments_of(plan: Plan) -> Text {
     .join(", ")
 }
 
-// A small budget in which money is usually tight. No date is after `last_sample_day`.
+// The calendar's payments for a budget that's written out.
+pub fn planned(lines: [Str]) -> Text { payments_of(planner.schedule(budget_of(lines)).plan) }
+
+// Each plan, and the day on which it begins.
+pub fn all_plans(advice: Advice) -> List<(Schedule, Day)> {
+  [(advice.schedule, advice.schedule.plan.budget.today)]
+    + advice.fallbacks.map(fallback => (fallback.schedule, fallback.invoice.late))
+    + advice.early.plans.map(early => (early.schedule, early.begins_on))
+}
+
+// No date in a drawn budget is after this.
 pub const last_sample_day = 6
 
+// A small budget in which money is usually tight.
 pub fn small_budget(seed: u64) -> Budget {
   var rng = random.new(seed), invoices = List<Invoice>(), bills = List<Bill>()
   for at in 0..rng.between(0, 3) {
@@ -198,4 +211,16 @@ pub table Kind  | has_far_bills: Bool | has_repeats: Bool {
 pub fn Kind.budget(self, seed: u64, count: Int) -> Budget {
   budget = short_budget(seed, count, @has_far_bills)
   if @has_repeats { with_repeats(seed, budget) } else { budget }
+}
+
+// The invoices that are left if those that are due on `day` are missed.
+pub fn without_those_due(budget: Budget, day: Day) -> List<Invoice> {
+  budget.invoices.filter(invoice => invoice.late != day)
+}
+
+// What two revisions from `day` count on: one with less money, and one with all of it by that day.
+pub fn revised_invoices(budget: Budget, day: Day) -> List<List<Invoice>> {
+  sooner =
+    budget.invoices.map(invoice => Invoice { ..invoice, early: -1, late: min(invoice.late, day) })
+  [without_those_due(budget, day), sooner]
 }

@@ -1,15 +1,14 @@
 // Day 8 is a Friday, 9 a Saturday and 10 a Sunday. So are days 1, 2 and 3.
 import ./advice
-import ./budget { Invoice }
 import ./budget_file
 import ./model { model_on_fridays, model_settled_on }
 import ./money { Money }
 import ./planner
-import ./samples { Kind, budget_of, payments_of, risky_budget, small_budget }
-
-fn planned(lines: [Str]) -> Text {
-  payments_of(planner.schedule(budget_of(["weekdays"] + lines)).plan)
+import ./samples {
+  Kind, budget_of, payments_of, planned, revised_invoices, risky_budget, small_budget,
 }
+
+fn with_weekdays(lines: [Str]) -> Text { planned(["weekdays"] + lines) }
 
 test "only a Saturday or a Sunday has a Friday before it" {
   week = each(-700, 0, 700)
@@ -19,7 +18,7 @@ test "only a Saturday or a Sunday has a Friday before it" {
 
 test "a bill that's due at a weekend is paid on the Friday, whatever its grace" {
   (due, paid) = each((8, 8), (9, 8), (10, 8), (11, 11))
-  expect planned(["cash 100", "bill Rent: 100 due @{due} grace {each(0, 5)}"])
+  expect with_weekdays(["cash 100", "bill Rent: 100 due @{due} grace {each(0, 5)}"])
     == "Rent 100.00 @{paid}"
 }
 
@@ -34,23 +33,24 @@ test "the Friday may be today, but no sooner" {
 }
 
 test "a purchase stays at a weekend, and so does a payment that's after its due date" {
-  expect planned(["cash 100", "bill Desk: 100 due @9 optional"]) == "Desk 100.00 @9"
-  expect planned(["cash 0", "invoice A: 100 late @10", "bill Rent: 100 due @9 grace 1"])
+  expect with_weekdays(["cash 100", "bill Desk: 100 due @9 optional"]) == "Desk 100.00 @9"
+  expect with_weekdays(["cash 0", "invoice A: 100 late @10", "bill Rent: 100 due @9 grace 1"])
     == "Rent 100.00 @10"
 }
 
 test "a payment stays on its due date if Friday's money would be a cent short" {
   rent = "bill Rent: 100 due @10 fee 5 {each("split", "")}"
-  expect planned(["cash 99.99", "invoice A: 9 late @8", rent]) == "Rent 100.00 @8"
-  expect planned(["cash 99.99", "invoice A: 9 late @{each(9, 10)}", rent]) == "Rent 100.00 @10"
+  expect with_weekdays(["cash 99.99", "invoice A: 9 late @8", rent]) == "Rent 100.00 @8"
+  expect with_weekdays(["cash 99.99", "invoice A: 9 late @{each(9, 10)}", rent])
+    == "Rent 100.00 @10"
 }
 
 test "a move doesn't take the money for another payment, on Saturday or before" {
   lines: List<Str> = ["cash 0", "invoice A: 100 late @7", "invoice B: 100 late @10"]
   rent = "bill Rent: 100 due @10 essential"
-  expect planned(lines + [rent, "bill Card: 100 due @5 grace 9"])
+  expect with_weekdays(lines + [rent, "bill Card: 100 due @5 grace 9"])
     == "Card 100.00 @7, Rent 100.00 @10"
-  expect planned(lines + [rent, "invoice C: 1 late @9", "bill Card: 101 due @5"])
+  expect with_weekdays(lines + [rent, "invoice C: 1 late @9", "bill Card: 101 due @5"])
     == "Card 101.00 @9, Rent 100.00 @10"
 }
 
@@ -60,7 +60,7 @@ test "Friday's money goes to essential bills, then to those due first, and then 
     ("due @9", "B 60.00 @8, C 40.00 @8, A 60.00 @10"),
     ("due @10 fee 50", "A 60.00 @8, C 40.00 @8, B 60.00 @10"),
   )
-  expect planned([
+  expect with_weekdays([
     "cash 100",
     "invoice Acme: 60 late @9",
     "bill A: 60 due @10",
@@ -71,7 +71,7 @@ test "Friday's money goes to essential bills, then to those due first, and then 
 
 // There's money for the second repeat on Friday, but the first waits for Saturday's invoice.
 test "a repeat isn't moved ahead of an older one" {
-  expect planned([
+  expect with_weekdays([
     "cash 100",
     "invoice A: 110 late @9",
     "bill Rent: 100 due 1969-12-28 fee 10 every 2 weeks times 2",
@@ -79,7 +79,7 @@ test "a repeat isn't moved ahead of an older one" {
 }
 
 test "a bill has Friday's money before a purchase does" {
-  expect planned([
+  expect with_weekdays([
     "cash 500",
     "invoice A: 500 late @9",
     "bill Chair: 450 due @7 grace 5 optional",
@@ -89,7 +89,7 @@ test "a bill has Friday's money before a purchase does" {
 
 // Once the card is paid, it can't give way to the rent if A is missed on Saturday.
 test "a purchase waits if a moved payment leaves an essential bill depending on a client" {
-  expect planned([
+  expect with_weekdays([
     "cash 250",
     "invoice A: 100 late @9",
     "bill Lamp: 100 due @7 grace 5 optional",
@@ -179,10 +179,7 @@ test "every plan moves just the payments that the model does, even if it's cut s
     expect_moved(calendar, planner.schedule(plain, max_steps).plan, 0)
 
     day = min(offset % 4, calendar.horizon.last_payday)
-    missed = plain.invoices.filter(invoice => invoice.late != day)
-    sooner =
-      plain.invoices.map(invoice => Invoice { ..invoice, early: -1, late: min(invoice.late, day) })
-    for invoices in [missed, sooner] {
+    for invoices in revised_invoices(plain, day) {
       revision = planner.revise(calendar, day, invoices, max_steps).plan
       without = planner.revise(without_weekdays(calendar), day, invoices, max_steps).plan
       expect_moved(revision, without, day)
