@@ -1,7 +1,7 @@
 import ./budget { Budget, Invoice }
 import ./budget_file
 import ./model { model_cost, model_fees, model_fees_stop_on, model_least_cost }
-import ./samples { Kind, all_plans, budget_of }
+import ./samples { Kind, all_plans, budget_of, seeds }
 
 fn chase_for(lines: [Str]) -> Text {
   chase = advise(budget_of(lines)).chase() else return "none"
@@ -70,11 +70,11 @@ test "an invoice may be worth chasing only for a purchase, or not at all" {
 }
 
 test "when money runs out, the model agrees on which early payments help, and which helps most" (
-  seed: u64,
+  first_seed: u64,
 ) {
   (kind, weekdays) = (each(Kind.all), each(false, true))
-  for offset in 0..6 {
-    budget = Budget { ..kind.budget(seed +% u64(offset), 3), weekdays }
+  for seed in seeds(first_seed, 6) {
+    budget = Budget { ..kind.budget(seed, 3), weekdays }
     advice = advise(budget)
     calendar = advice.schedule.plan
     var gains = List<List<Int>>()
@@ -105,11 +105,11 @@ fn cost_by_model(budget: Budget, schedule: Schedule) -> List<Int> {
 }
 
 test "in every plan, an unpaid bill's fees stop on the day that the whole budget gives" (
-  seed: u64,
+  first_seed: u64,
 ) {
   kind = each(Kind.all)
-  for offset in 0..6 {
-    budget = kind.budget(seed +% u64(offset), 5)
+  for seed in seeds(first_seed, 6) {
+    budget = kind.budget(seed, 5)
     for (schedule, _) in all_plans(advise(budget)) {
       for at, account in schedule.plan.accounts {
         bill = budget.bills[at]

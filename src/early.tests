@@ -1,7 +1,8 @@
 import ./budget { Budget }
 import ./model { keeps_the_floor, model_cost, model_least_cost }
 import ./samples {
-  Kind, budget_of, payments_of, risky_budget, shopping_budget, short_budget, small_budget,
+  Kind, budget_of, payments_of, risky_budget, seeds, shopping_budget, short_budget, small_budget,
+  with_seeds,
 }
 
 fn early_plans_for(lines: [Str]) -> Text {
@@ -37,10 +38,12 @@ test "a purchase can be the only gain" {
     == "Acme by @10: Lamp 90.00 @10"
 }
 
-test "switching plans keeps the floor if the client pays on the last day asked for" (seed: u64) {
+test "switching plans keeps the floor if the client pays on the last day asked for" (
+  first_seed: u64,
+) {
   weekdays = each(false, true)
-  for offset in 0..10 {
-    budget = Budget { ..small_budget(seed +% u64(offset)), weekdays }
+  for seed in seeds(first_seed, 10) {
+    budget = Budget { ..small_budget(seed), weekdays }
     schedule = planner.schedule(budget)
     calendar = schedule.plan
     for early in early_plans(schedule).plans {
@@ -86,10 +89,12 @@ test "an invoice is undecided if its search is cut short before it finds a gain"
     and finished.undecided.is_empty()
 }
 
-test "however soon the search is cut short, an invoice that would help is mentioned" (seed: u64) {
+test "however soon the search is cut short, an invoice that would help is mentioned" (
+  first_seed: u64,
+) {
   kind = each(Kind.all)
-  for offset, max_steps in [0, 0, 0, 0, 5, 20] {
-    budget = kind.budget(seed +% u64(offset), 4)
+  for (seed, max_steps) in with_seeds(first_seed, [0, 0, 0, 0, 5, 20]) {
+    budget = kind.budget(seed, 4)
     schedule = planner.schedule(budget)
     calendar = schedule.plan
     found = early_plans(schedule, max_steps)
@@ -158,18 +163,20 @@ fn expect_plans_for_purchases(budget: Budget) {
 }
 
 test "an invoice has an early plan if it would gain a purchase, on any day that it could come" (
-  seed: u64,
+  first_seed: u64,
 ) {
   weekdays = each(false, true)
-  for offset in 0..200 {
-    expect_plans_for_purchases(Budget { ..shopping_budget(seed +% u64(offset)), weekdays })
-    expect_plans_for_purchases(Budget { ..risky_budget(seed +% u64(offset)), weekdays })
+  for seed in seeds(first_seed, 200) {
+    expect_plans_for_purchases(Budget { ..shopping_budget(seed), weekdays })
+    expect_plans_for_purchases(Budget { ..risky_budget(seed), weekdays })
   }
 }
 
-test "after a calendar that was cut short, every early plan needs its money early" (seed: u64) {
-  for offset, max_steps in [0, 0, 0, 0, 20, 100] {
-    budget = short_budget(seed +% u64(offset), 5 + offset)
+test "after a calendar that was cut short, every early plan needs its money early" (
+  first_seed: u64,
+) {
+  for offset, (seed, max_steps) in with_seeds(first_seed, [0, 0, 0, 0, 20, 100]) {
+    budget = short_budget(seed, 5 + offset)
     calendar = planner.schedule(budget, max_steps)
     if calendar.is_cheapest { continue }
 
@@ -195,11 +202,11 @@ fn gains_as_much(calendar: Plan, early: EarlyPlan, day: Day) -> Bool {
 
 // Day 1 is a Friday.
 test "money is asked for on the last day that will do, but with `weekdays` by Friday if it can be" (
-  seed: u64,
+  first_seed: u64,
 ) {
   weekdays = each(false, true)
-  for offset in 0..20 {
-    for plain in [risky_budget(seed +% u64(offset)), short_budget(seed +% u64(offset), 4)] {
+  for seed in seeds(first_seed, 20) {
+    for plain in [risky_budget(seed), short_budget(seed, 4)] {
       schedule = planner.schedule(Budget { ..plain, weekdays })
       for early in early_plans(schedule).plans {
         last = last_good_day(schedule.plan, early)

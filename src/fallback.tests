@@ -1,5 +1,5 @@
 import ./model { keeps_the_floor, model_settled_on }
-import ./samples { budget_of, payments_of, risky_budget, small_budget, with_repeats }
+import ./samples { budget_of, payments_of, risky_budget, seeds, small_budget, with_repeats }
 
 fn fallbacks_for(lines: [Str]) -> Text {
   fallbacks(planner.schedule(budget_of(lines)).plan)
@@ -75,11 +75,11 @@ test "following the calendar and its fallback keeps the floor when a client stop
   }
 }
 
-test "after any purchase, a fallback has no essential bill that's late" (seed: u64) {
+test "after any purchase, a fallback has no essential bill that's late" (first_seed: u64) {
   (has_repeats, weekdays) = (each(false, true), each(false, true))
-  for offset in 0..30 {
-    var budget = Budget { ..risky_budget(seed +% u64(offset)), weekdays }
-    if has_repeats { budget = with_repeats(seed +% u64(offset), budget) }
+  for offset, seed in seeds(first_seed, 30) {
+    var budget = Budget { ..risky_budget(seed), weekdays }
+    if has_repeats { budget = with_repeats(seed, budget) }
     calendar = planner.schedule(budget, max_steps: [0, planner.max_search_steps][offset % 2]).plan
     for fallback in fallbacks(calendar) {
       payments = fallback.schedule.plan.funds.payments

@@ -1,6 +1,6 @@
 import ./advice { advise }
 import ./model { keeps_the_floor, model_is_in_turn, model_is_safe, model_settled_on }
-import ./samples { all_plans, installment_budget, planned, with_repeats }
+import ./samples { all_plans, installment_budget, planned, seeds, with_repeats }
 
 const acme = "invoice Acme: 1000 late @20"
 const rent = "bill Rent: 400 due @25 essential"
@@ -114,12 +114,12 @@ fn expect_no_needless_wait(plan: Plan, start: Int) {
 }
 
 test "in every plan, a normal bill's installments take what's safe from the clients, and no more" (
-  seed: u64,
+  first_seed: u64,
 ) {
   has_repeats = each(false, true)
-  for offset in 0..20 {
-    budget = installment_budget(seed +% u64(offset))
-    advice = advise(if has_repeats { with_repeats(seed +% u64(offset), budget) } else { budget })
+  for seed in seeds(first_seed, 20) {
+    budget = installment_budget(seed)
+    advice = advise(if has_repeats { with_repeats(seed, budget) } else { budget })
     for (schedule, start) in all_plans(advice) {
       expect_safe_installments(schedule.plan, start)
       expect_no_needless_wait(schedule.plan, start)

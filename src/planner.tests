@@ -8,8 +8,8 @@ import ./model {
 }
 import ./money { Money }
 import ./samples {
-  Kind, budget_of, last_sample_day, payments_of, planned, revised_invoices, short_budget,
-  small_budget, with_repeats, without_those_due,
+  Kind, budget_of, last_sample_day, payments_of, planned, revised_invoices, seeds, short_budget,
+  small_budget, with_repeats, with_seeds, without_those_due,
 }
 
 const acme = "invoice Acme: 1000 early @2 late @20"
@@ -116,16 +116,14 @@ test "dates may be far apart, and there may be no bills" {
   expect planned(["cash 0"]) == ""
 }
 
-fn sample_budgets(seed: u64) -> List<Budget> {
-  List.filled_by(10, offset => small_budget(seed +% u64(offset)))
-    + List.filled_by(6, offset => short_budget(seed +% u64(offset), 4))
-    + List.filled_by(6, offset => short_budget(seed +% u64(offset), 4, has_far_bills: true))
-    + List.filled_by(
-      6,
-      offset => with_repeats(seed +% u64(offset), small_budget(seed +% u64(offset))),
-    )
-    + List.filled_by(6, offset => Kind.repeating.budget(seed +% u64(offset), 4))
-    + List.filled_by(6, offset => Kind.far_repeating.budget(seed +% u64(offset), 4))
+fn sample_budgets(first_seed: u64) -> List<Budget> {
+  few = seeds(first_seed, 6)
+  seeds(first_seed, 10).map(seed => small_budget(seed))
+    + few.map(seed => short_budget(seed, 4))
+    + few.map(seed => short_budget(seed, 4, has_far_bills: true))
+    + few.map(seed => with_repeats(seed, small_budget(seed)))
+    + few.map(seed => Kind.repeating.budget(seed, 4))
+    + few.map(seed => Kind.far_repeating.budget(seed, 4))
 }
 
 test "a plan keeps the floor, and costs the least of any that does" (seed: u64) {
@@ -161,11 +159,11 @@ test "a revision costs the least of any plan with the same past" (seed: u64) {
 }
 
 test "however soon the search is cut short, no bill has money that one of a higher rank could use" (
-  seed: u64,
+  first_seed: u64,
 ) {
   kind = each(Kind.all)
-  for offset, max_steps in [0, 0, 0, 10, 50, 200, 1000, 5000] {
-    budget = kind.budget(seed +% u64(offset), 6 + 3 * offset)
+  for offset, (seed, max_steps) in with_seeds(first_seed, [0, 0, 0, 10, 50, 200, 1000, 5000]) {
+    budget = kind.budget(seed, 6 + 3 * offset)
     plan = schedule(budget, max_steps).plan
     expect not model_shortchanges_essentials(budget, plan.funds.payments, 0)
 
@@ -225,11 +223,11 @@ fn expect_essentials_first(budget: Budget, result: Schedule, made: [Payment], st
 }
 
 test "however soon the search is cut short, a normal bill is paid only if no plan leaves less unpaid" (
-  seed: u64,
+  first_seed: u64,
 ) {
   kind = each(Kind.all)
-  for offset, max_steps in [0, 0, 0, 0, 0, 0, 4, 8, 16, 32] {
-    budget = kind.budget(seed +% u64(offset), 4)
+  for offset, (seed, max_steps) in with_seeds(first_seed, [0, 0, 0, 0, 0, 0, 4, 8, 16, 32]) {
+    budget = kind.budget(seed, 4)
     calendar = schedule(budget, max_steps)
     expect_essentials_first(budget, calendar, [], 0)
 
@@ -241,11 +239,11 @@ test "however soon the search is cut short, a normal bill is paid only if no pla
 }
 
 test "only the first bill that's never paid off gets installments, and no cent could go sooner" (
-  seed: u64,
+  first_seed: u64,
 ) {
   kind = each(Kind.all)
-  for offset, max_steps in [0, 50, 5000, 5000] {
-    budget = kind.budget(seed +% u64(offset), 8)
+  for (seed, max_steps) in with_seeds(first_seed, [0, 50, 5000, 5000]) {
+    budget = kind.budget(seed, 8)
     payments = schedule(budget, max_steps).plan.funds.payments
     unsettled = List.filled_by(8, at => at).filter(at => {
       bill = budget.bills[at]
@@ -328,13 +326,13 @@ fn essential_cost(plan: Plan) -> List<Int> {
 }
 
 test "however soon the search is cut short, listing normal bills costs the essential ones nothing" (
-  seed: u64,
+  first_seed: u64,
 ) {
   kind = each(Kind.all)
-  for offset, max_steps in [0, 20, 100, 300, 1000, 3000] {
+  for offset, (seed, max_steps) in with_seeds(first_seed, [0, 20, 100, 300, 1000, 3000]) {
     // The last invoice gives both budgets the same horizon. If it's large, every bill gets paid.
-    var budget = kind.budget(seed +% u64(offset), 8 + 3 * offset)
-    amount: Amount = if (seed +% u64(offset)) % 3 == 0 { 0.01 } else { 100 }
+    var budget = kind.budget(seed, 8 + 3 * offset)
+    amount: Amount = if seed % 3 == 0 { 0.01 } else { 100 }
     budget.invoices.push(Invoice {
       name: "Last",
       amount,
@@ -352,10 +350,12 @@ test "however soon the search is cut short, listing normal bills costs the essen
   }
 }
 
-test "listing a normal bill, due on any day, changes no total on essential bills" (seed: u64) {
+test "listing a normal bill, due on any day, changes no total on essential bills" (
+  first_seed: u64,
+) {
   (kind, weekdays) = (each(Kind.all), each(false, true))
-  for offset, due in [-1, 2, last_sample_day + 1, 40, 400] {
-    budget = Budget { ..kind.budget(seed +% u64(offset), 5), weekdays }
+  for offset, (seed, due) in with_seeds(first_seed, [-1, 2, last_sample_day + 1, 40, 400]) {
+    budget = Budget { ..kind.budget(seed, 5), weekdays }
     extra = Bill { name: "Extra", amount: 0.03, due, grace_end: due + offset, daily_fee: 0.01 }
     longer = Budget { ..budget, bills: budget.bills + [extra] }
     expect essential_totals(longer) == essential_totals(budget)
@@ -378,10 +378,12 @@ test "what's left over goes to the oldest repeat that's open" {
     == "Tax 100.00 @1, Tax 100.00 @8, Tax 50.00 @15"
 }
 
-test "however soon the search is cut short, every plan pays repeats oldest first" (seed: u64) {
+test "however soon the search is cut short, every plan pays repeats oldest first" (
+  first_seed: u64,
+) {
   kind = each(Kind.repeating, Kind.far_repeating)
-  for offset, max_steps in [0, 0, 10, 50, 200, 1000, 5000, 20_000] {
-    budget = kind.budget(seed +% u64(offset), 6 + 3 * offset)
+  for offset, (seed, max_steps) in with_seeds(first_seed, [0, 0, 10, 50, 200, 1000, 5000, 20_000]) {
+    budget = kind.budget(seed, 6 + 3 * offset)
     calendar = schedule(budget, max_steps).plan
     expect model_is_oldest_first(budget, calendar.funds.payments)
 

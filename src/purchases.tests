@@ -2,7 +2,7 @@ import ./advice { advise }
 import ./budget { Budget }
 import ./model { model_purchases }
 import ./planner
-import ./samples { all_plans, planned, risky_budget, small_budget, with_repeats }
+import ./samples { all_plans, planned, risky_budget, seeds, small_budget, with_repeats }
 
 const acme = "invoice Acme: 1000 early @2 late @20"
 
@@ -55,11 +55,13 @@ fn bill_payments(budget: Budget) -> List<Text> {
     .map(payment => "{budget.bills[payment.bill].name} {payment.amount} {payment.day}")
 }
 
-test "every plan makes each purchase on the first day that meets all the conditions" (seed: u64) {
+test "every plan makes each purchase on the first day that meets all the conditions" (
+  first_seed: u64,
+) {
   (has_repeats, weekdays) = (each(false, true), each(false, true))
-  for offset in 0..30 {
-    budget = Budget { ..risky_budget(seed +% u64(offset)), weekdays }
-    advice = advise(if has_repeats { with_repeats(seed +% u64(offset), budget) } else { budget })
+  for seed in seeds(first_seed, 30) {
+    budget = Budget { ..risky_budget(seed), weekdays }
+    advice = advise(if has_repeats { with_repeats(seed, budget) } else { budget })
     for (schedule, start) in all_plans(advice) {
       (payments, stopped) = model_purchases(schedule.plan, start)
       expect Set.of(schedule.plan.funds.payments) == Set.of(payments)

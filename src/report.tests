@@ -1,7 +1,7 @@
 import random
 import ./budget { Budget }
 import ./model { keeps_the_floor }
-import ./samples { budget_of, installment_budget, shopping_budget, small_budget }
+import ./samples { budget_of, installment_budget, seeds, shopping_budget, small_budget }
 
 fn report_on(lines: [Str]) -> Text { write(advice.advise(budget_of(lines))) }
 
@@ -235,9 +235,9 @@ test "a report's only fallback says that it counts on the other invoices" {
   expect text.count("  If ") == 1 and text.contains(assumption)
 }
 
-test "if a fallback or an early plan needs another invoice, the report says so" (seed: u64) {
-  for offset in 0..10 {
-    result = advice.advise(small_budget(seed +% u64(offset)))
+test "if a fallback or an early plan needs another invoice, the report says so" (first_seed: u64) {
+  for seed in seeds(first_seed, 10) {
+    result = advice.advise(small_budget(seed))
     revisions = result.fallbacks.map(fallback => (fallback.invoice.name, fallback.schedule.plan))
       + result.early.plans.map(early => (early.invoice.name, early.schedule.plan))
     for (name, plan) in revisions {
@@ -273,10 +273,12 @@ fn table_pays_at_weekend(header: Str, rows: [Str]) -> Bool {
   })
 }
 
-test "with `weekdays`, just the plans that pay a bill at a weekend end with a warning" (seed: u64) {
+test "with `weekdays`, just the plans that pay a bill at a weekend end with a warning" (
+  first_seed: u64,
+) {
   (weekdays, is_cheapest) = (each(false, true), each(false, true))
-  for offset in 0..10 {
-    var result = advice.advise(Budget { ..installment_budget(seed +% u64(offset)), weekdays })
+  for seed in seeds(first_seed, 10) {
+    var result = advice.advise(Budget { ..installment_budget(seed), weekdays })
     result.schedule.is_cheapest = is_cheapest
     for edit fallback in result.fallbacks { fallback.schedule.is_cheapest = is_cheapest }
     for edit early in result.early.plans { early.schedule.is_cheapest = is_cheapest }

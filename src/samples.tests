@@ -35,6 +35,17 @@ pub fn all_plans(advice: Advice) -> List<(Schedule, Day)> {
     + advice.early.plans.map(early => (early.schedule, early.begins_on))
 }
 
+// Seeds for a test that draws several budgets in each run.
+pub fn seeds(first: u64, count: Size) -> List<u64> {
+  List.filled_by(count, offset => first +% u64(offset))
+}
+
+// The same, for a test that draws one budget for each of some settings.
+pub fn with_seeds(first: u64, settings: [Int]) -> List<(u64, Int)> {
+  drawn = seeds(first, settings.size)
+  List.filled_by(settings.size, at => (drawn[at], settings[at]))
+}
+
 // No date in a drawn budget is after this.
 pub const last_sample_day = 6
 
