@@ -1,12 +1,12 @@
 #!/usr/bin/env python3
 # Runs the built program on generated budgets, up to far more than a freelancer has, and checks the
 # rules on what it prints: the calendar, and each fallback and early plan as she would follow it.
-import calendar as months
 import datetime
 import os
 import random
 import re
 import subprocess
+from calendar import monthrange
 from collections import defaultdict, namedtuple
 from concurrent.futures import ThreadPoolExecutor
 from itertools import accumulate, count, takewhile
@@ -95,7 +95,7 @@ def monthly_budget(seed, months, invoice_count, income):
 def months_after(day, month_count):
     first = date(day)
     year, month = divmod(first.year * 12 + first.month - 1 + month_count, 12)
-    last = months.monthrange(year, month + 1)[1]
+    last = monthrange(year, month + 1)[1]
     return (datetime.date(year, month + 1, min(first.day, last)) - TODAY).days
 
 
@@ -268,6 +268,12 @@ def can_miss(budget, plan, missed):
     return keeps_the_floor(without_client(budget, missed), needed)
 
 
+# She can do without any one invoice that's expected after one of these days.
+def check_safe(budget, plan, days):
+    for name, invoice in budget.invoices.items():
+        assert invoice.late <= min(days, default=NEVER) or can_miss(budget, plan, name)
+
+
 # A payment is on a weekend due date only if it couldn't be made on the Friday, purchases or not.
 def check_weekends(budget, plan, start):
     names = {name for name, bill in budget.bills.items() if bill.importance != "optional"}
@@ -289,25 +295,36 @@ def check_installments(budget, plan, start):
         day for name, bill in budget.bills.items() for day, _ in unmoved[name]
         if bill.importance == "normal" and start <= day < settled_on(bill, unmoved[name])
     ]
-    for name, invoice in budget.invoices.items():
-        assert invoice.late <= min(days, default=NEVER) or can_miss(budget, unmoved, name)
+    check_safe(budget, unmoved, days)
 
 
-# Payments before `start` were made under the calendar.
-def check_rules(budget, plan, start):
-    assert keeps_the_floor(budget, plan)
-    check_weekends(budget, plan, start)
-    check_installments(budget, plan, start)
+# A bill's payments are in order, none is before its due date but for `weekdays`, and none is zero.
+def check_payments(budget, plan):
+    for name, bill in budget.bills.items():
+        days = [day for day, _ in plan[name]]
+        assert days == sorted(days)
+        assert all(day >= bill.due or day == first_day(budget, bill) for day in days)
+        assert all(part > 0 for _, part in plan[name])
 
+
+def check_oldest_first(budget, plan):
+    for name, bill in budget.bills.items():
+        assert all(day >= turn_begins(budget, plan, bill) for day, _ in plan[name])
+
+
+# A bill is settled or has something left unpaid. Without `split`, it's paid at once or not at all.
+def check_amounts(budget, plan):
+    for name, bill in budget.bills.items():
+        is_settled = settled_on(bill, plan[name]) != NEVER
+        assert (account(budget, name, plan[name])[1] > 0) != is_settled
+        assert bill.can_split or len(plan[name]) == is_settled
+
+
+# A purchase is made within its grace, once no bill is waiting, and when it's safe from the clients.
+def check_purchases(budget, plan, start):
     last_late, purchases = 0, []
     for name, bill in budget.bills.items():
-        parts, settled = plan[name], settled_on(bill, plan[name])
-        days = [day for day, _ in parts]
-        assert days == sorted(days) and all(part > 0 for _, part in parts)
-        assert all(day >= bill.due or day == first_day(budget, bill) for day in days)
-        assert all(day >= turn_begins(budget, plan, bill) for day in days)
-        assert bill.can_split or len(parts) == (settled != NEVER)
-        assert (account(budget, name, parts)[1] > 0) == (settled == NEVER)
+        days, settled = [day for day, _ in plan[name]], settled_on(bill, plan[name])
         if bill.importance == "optional":
             assert not any(days_late(bill, day) for day in days)
             purchases += [day for day in days if day >= start]
@@ -315,24 +332,41 @@ def check_rules(budget, plan, start):
             last_late = max(last_late, settled)
 
     assert all(day >= last_late for day in purchases)
-    for name, invoice in budget.invoices.items():
-        assert invoice.late <= min(purchases, default=NEVER) or can_miss(budget, plan, name)
+    check_safe(budget, plan, purchases)
 
-    essential = {name for name, bill in budget.bills.items() if bill.importance == "essential"}
-    near = {name for name in essential if is_near(budget.bills[name])}
-    check_come_first(budget, plan, start, near)
-    check_come_first(budget, plan, start, essential)
 
-    # Nor could a late essential bill have been settled any sooner with the other bills' money.
+# No late essential bill could have been settled any sooner with the other bills' money.
+def check_no_needless_lateness(budget, plan, start, essential):
     balances = headroom_for(budget, plan, start, essential)
-    for name, bill in budget.bills.items():
+    for name in essential:
+        bill = budget.bills[name]
         spare, settled = NEVER, settled_on(bill, plan[name])
-        if bill.importance != "essential" or settled == NEVER:
+        if settled == NEVER:
             continue
         first = max(start, bill.due + bill.grace, turn_begins(budget, plan, bill))
         for day in reversed(range(first, settled)):
             spare = min(spare, balances[day] + paid_by(plan[name], day))
             assert spare < bill.amount + fees_on(bill, day)
+
+
+def check_essentials_first(budget, plan, start):
+    essential = {name for name, bill in budget.bills.items() if bill.importance == "essential"}
+    near = {name for name in essential if is_near(budget.bills[name])}
+    check_come_first(budget, plan, start, near)
+    check_come_first(budget, plan, start, essential)
+    check_no_needless_lateness(budget, plan, start, essential)
+
+
+# Payments before `start` were made under the calendar.
+def check_rules(budget, plan, start):
+    assert keeps_the_floor(budget, plan)
+    check_payments(budget, plan)
+    check_amounts(budget, plan)
+    check_oldest_first(budget, plan)
+    check_essentials_first(budget, plan, start)
+    check_installments(budget, plan, start)
+    check_weekends(budget, plan, start)
+    check_purchases(budget, plan, start)
 
 
 def check_status(budget, name, payments, fees, status):
