@@ -1,27 +1,18 @@
-// Reads a budget from the text format that README.md describes.
+// Reads a budget from the text format that README.md describes. This reads the lines, and
+// listing.stet turns those that repeat into bills and invoices.
 import printf
 import time
 import unicode
 import ./budget { Amount, Bill, Budget, Day, Fee, Importance, Invoice, max_day }
+import ./listing { Line, end_of_grace, list_bills, list_invoices }
+import ./mistake { BadLine, Mistake }
 import ./money { Money }
 import ./repeats { Count, Recurrence, Unit }
-import ./weekends { friday_before }
-
-// `line` is none if no single line is at fault.
-pub data Mistake { line: Int?, message: Text }
-
-// A mistake whose line isn't known yet.
-type BadLine { message: Text }
 
 // Everything in a budget may add up to this, which leaves room for any sum that planning makes.
 const max_total: Money = 1_000_000_000_000_000
 
 const default_days_ahead = 60
-const max_bill_repeats = 1000
-const max_invoice_repeats = 100
-
-// An invoice or a bill as it's written.
-type Line<T> { number: Int, item: T, recurrence: Recurrence? }
 
 // The lines that have been read so far.
 type Draft {
@@ -39,9 +30,7 @@ pub fn parse(text: Str) -> Budget {
 
   var draft = Draft {}
   for index, line in text.trim_prefix("\u{feff}").lines() {
-    draft.add(index + 1, line.trim()) catch e {
-      fail Mistake { line: index + 1, message: e.message }
-    }
+    draft.add(index + 1, line.trim()) catch e { fail e.on_line(index + 1) }
   }
 
   today = draft.today else fail missing_line("today 2027-03-01")
@@ -72,73 +61,6 @@ pub fn parse(text: Str) -> Budget {
 fn Draft.has_repeats(self) -> Bool {
   @invoices.any(line => line.recurrence is not none)
     or @bills.any(line => line.recurrence is not none)
-}
-
-// The invoices, with each line's repeats in its place.
-fn list_invoices(lines: [Line<Invoice>], until: Day) -> List<Invoice> {
-  var invoices = List<Invoice>(), repeat_count = 0
-  for line in lines {
-    written = line.item
-    recurrence = line.recurrence else {
-      invoices.push(written)
-      continue
-    }
-
-    (start, end) = recurrence.kept(written.late, until)
-    repeat_count += end - start
-    if repeat_count > max_invoice_repeats { fail too_many(max_invoice_repeats, "invoices") }
-    for number in start..end {
-      early = recurrence.moved(written.early, number)
-      invoices.push(Invoice { ..written, early, late: recurrence.moved(written.late, number) })
-    }
-  }
-
-  invoices
-}
-
-// The bills, with each line's repeats in its place.
-fn list_bills(lines: [Line<Bill>], until: Day, weekdays: Bool) -> List<Bill> {
-  var bills = List<Bill>(), repeat_count = 0
-  for line in lines {
-    written = line.item
-    recurrence = line.recurrence else {
-      bills.push(written)
-      continue
-    }
-
-    (start, end) = recurrence.kept(written.due, until)
-    repeat_count += end - start
-    if repeat_count > max_bill_repeats { fail too_many(max_bill_repeats, "bills") }
-    series = bills.size
-    for number in start..end {
-      due = recurrence.moved(written.due, number)
-      if weekdays and may_be_paid(due, recurrence) {
-        message = "the repeat due {time.Date.from_day_number(due)} may have been paid before the "
-          + "weekend, but 'paid through' takes the due date of the last repeat paid"
-        fail Mistake { line: line.number, message }
-      }
-
-      grace_end = end_of_grace(due, written.grace_end - written.due) catch e {
-        fail Mistake { line: line.number, message: e.message }
-      }
-
-      bills.push(Bill { ..written, due, grace_end, series })
-    }
-  }
-
-  bills
-}
-
-// Whether `paid through` could be the day on which she paid this weekend repeat, and not a due
-// date.
-fn may_be_paid(due: Day, recurrence: Recurrence) -> Bool {
-  friday_before(due) is some(friday) and recurrence.paid_through is some(paid) and paid >= friday
-}
-
-fn too_many(limit: Int, kind: Str) -> Mistake {
-  message = "there are more than {limit.with_commas()} repeats of {kind}: "
-    + "give an earlier 'until', or a later 'paid through'"
-  Mistake { line: none, message }
 }
 
 fn missing_line(example: Str) -> Mistake {
@@ -257,11 +179,6 @@ fn parse_bill(number: Int, text: Str) -> Line<Bill> {
 
   bill = Bill { name, amount, due, grace_end, late_fee, daily_fee, importance, can_split }
   Line { number, item: bill, recurrence }
-}
-
-fn end_of_grace(due: Day, grace_days: Int) -> Day {
-  time.Date.from_day_number(due).plus_days(grace_days)?.day_number()
-    else fail BadLine { message: "the grace period ends after the year 9999" }
 }
 
 // What a line has said so far about repeating.
