@@ -1,24 +1,99 @@
 # paydays
 
-Picks a payment date for each of a freelancer's bills, when she only roughly knows when her clients
-will pay.
+A freelancer knows what she is owed, but only roughly when her clients will pay. This command reads
+her cash, invoices and bills, and picks a day to pay each bill, so that her cash never drops below a
+floor that she chooses. It also tells her what to do if a client pays early or not at all, and which
+invoice to chase.
 
-    stet build                       # writes tmp/main
-    tmp/main examples/march.txt      # or give the budget on standard input
+## A first plan
 
-[examples/march.out](examples/march.out) is what that prints:
+This budget is in [examples/first.txt](examples/first.txt). She has 1,200, and wants to keep 200 of
+it. Acme will pay 900 on some day from March 5 to March 19. The card charges 25 if it's paid late.
 
-- **A calendar** that holds even if every client pays on the latest date, and where each bill
-  stands.
-- **The payments that depend on a client,** and a **fallback** for each invoice, in case it misses
-  even its latest date.
-- **A better plan** for each invoice that would help by coming early, and the day it's needed by.
-- **The invoice most worth chasing.**
+```text
+today 2027-03-01
+cash 1,200
+floor 200
+invoice Acme: 900 early 2027-03-05 late 2027-03-19
+bill Rent: 800 due 2027-03-03 essential
+bill Card: 300 due 2027-03-10 fee 25
+```
 
-It exits with 0 if it printed a plan, even one that leaves bills unpaid, with 1 for a mistake in the
-budget, 2 if it can't read its arguments or the file, and 3 if it can't write.
+Build the program with the Stet toolchain, and give it the budget:
 
-## The budget
+    stet build
+    tmp/main examples/first.txt
+
+It prints this report:
+
+```text
+You have 1,200.00 on 2027-03-01, and your floor is 200.00.
+This calendar holds even if every client pays on the latest date.
+Late fees come to 25.00.
+
+CALENDAR
+  Date            What              In     Out      Cash  Note
+  Mon 2027-03-01  Cash in hand                  1,200.00
+  Wed 2027-03-03  Rent                  800.00    400.00
+  Fri 2027-03-19  Acme          900.00          1,300.00  at the latest
+  Fri 2027-03-19  Card                  325.00    975.00  9 days late
+
+BILLS
+  Bill  Importance  Due         Amount   Fees    Paid  Unpaid  Status
+  Rent  essential   2027-03-03  800.00   0.00  800.00    0.00  on time
+  Card  normal      2027-03-10  300.00  25.00  325.00    0.00  9 days late
+
+PAYMENTS THAT DEPEND ON A CLIENT
+  Date            Bill  Amount  Depends on
+  Fri 2027-03-19  Card  325.00  Acme
+
+IF A CLIENT MISSES THE LATEST DATE
+  If Acme hasn't paid by Fri 2027-03-19, count on nothing more from Acme:
+    Bill  Due                   Instead of      Pay   Fees  Status
+    Card  2027-03-10  325.00 on 2027-03-19  nothing  25.00  325.00 left unpaid
+
+IF A CLIENT PAYS EARLY
+  If Acme has paid by Wed 2027-03-10:
+    Bill  Due                   Instead of                   Pay  Fees  Status
+    Card  2027-03-10  325.00 on 2027-03-19  300.00 on 2027-03-10        on time
+
+INVOICE MOST WORTH CHASING
+  Acme, 900.00. If it's paid by Wed 2027-03-10:
+    Late fees go from 25.00 to 0.00.
+    Late bills go from 1 to 0.
+    Days late go from 9 to 0.
+
+Each "If" assumes that the other invoices are paid on their latest dates. Don't combine two:
+once you've switched plans, update your budget and plan again.
+```
+
+The report has these parts:
+
+- **The calendar** counts on each invoice only from its latest date. Here the rent leaves too little
+  for the card, which waits for Acme. The table of bills then says where each one stands.
+- **The payments that depend on a client** are those that can't be made as planned if that client
+  doesn't pay.
+- **A fallback** says what to change if an invoice misses even its latest date. It begins on that
+  day, and counts on nothing more from that client.
+- **An early plan** is a better one that she can switch to if an invoice is paid by the day it
+  names. Here that saves the card's fee.
+- **The invoice most worth chasing** is the one that gains most by coming early, or else the one
+  that she'd miss most.
+
+It's proved that no payment takes her below the floor, so long as the invoices that its plan counts
+on are paid in time, and that each bill's payments and remainder add up to the cent. That the fees
+are the lowest possible is only tested, and so are reading the budget and printing the report. The
+full lists begin at [What's proved](#whats-proved).
+
+With no file, the program reads the budget from standard input. It exits with 0 if it printed a
+plan, even one that leaves bills unpaid. It exits with 1 for a mistake in the budget, with 2 if it
+can't read its arguments or the file, and with 3 if it can't write.
+
+## Writing a budget
+
+A budget gives today's date and her cash, and then has a line for each invoice and each bill.
+[examples/march.txt](examples/march.txt) is a fuller one, and
+[examples/march.out](examples/march.out) is its report.
 
     today 2027-03-01
     cash 2,300
@@ -41,7 +116,9 @@ A bill needs a `due` date, and may have these in any order:
 | `essential`, `normal` | Essential bills come first. The default is normal. |
 | `optional` | It's a purchase, made between its due date and the end of its grace, or skipped. |
 
-## Repeats
+### Bills and invoices that repeat
+
+One line can stand for a bill or an invoice that comes every week or month.
 
     until 2027-05-31    # optional, and 60 days after today if it's left out
     invoice Acme: 1,900 early 2027-03-05 late 2027-03-20 every month
@@ -60,20 +137,24 @@ date in `paid through`. Other past bills are overdue, and other past invoices ar
 invoice's two dates both move. Months count from the written date, and a short month uses its last
 day: January 31, February 28, March 31.
 
-Repeats dated after `until` are left out, even a first one, and no money is kept for them. A
-purchase may take the money for one of them, so put `until` at least a month past a purchase's last
-day. `until` doesn't affect lines that don't repeat.
+Repeats dated after `until` are left out, even a first one, and no money is kept for them. `until`
+doesn't affect lines that don't repeat. **Put it far enough ahead:**
+
+- It should reach past the end of every bill's grace. Otherwise an invoice's repeat that would pay
+  the bill is left out.
+- It should be at least a month past a purchase's last day. Otherwise the purchase may take the
+  money for a bill's repeat that's left out.
 
 There may be up to 1,000 repeats of bills and 100 of invoices, not counting those left out. Repeats
 take their line's place in the list, in date order, and each is an ordinary bill or invoice. Where a
 table has no Due column, a bill's repeat is named like `Loan (due 2027-03-31)`.
 
-**Oldest first.** Nothing is paid on a bill's repeat, not even an installment, until every earlier
-repeat of that line is settled. The same day will do. This holds even if it costs more fees or
-leaves money idle, and the best plan is the best of those that keep it. Separate lines are
-unrelated, even with the same name.
+**Repeats are paid oldest first.** Nothing is paid on a bill's repeat, not even an installment,
+until every earlier repeat of that line is settled. The same day will do. This holds even if it
+costs more fees or leaves money idle, and the best plan is the best of those that keep it. Separate
+lines are unrelated, even with the same name.
 
-## Weekends
+### Weekends
 
     weekdays    # optional, for a bank that sends no transfers at weekends
 
@@ -93,6 +174,9 @@ payment also stays on its due date if:
 Bills have Friday's money before purchases do, so if an invoice falls on that weekend, a purchase
 may have to wait or be skipped.
 
+**A payment at a weekend still counts as on time.** So she gets the warning, but no early plan is
+made just to bring that payment to Friday.
+
 An early plan that would ask for its money by a Saturday or Sunday asks by the Friday before, and
 begins then, if the invoice can come by then and that gains as much. The invoice to chase gives the
 same day.
@@ -101,7 +185,12 @@ same day.
 So a bill's is refused if it's the Friday or Saturday just before a weekend repeat that would be
 planned, since that repeat may or may not have been paid.
 
-## The best plan
+## How a plan is chosen
+
+If there's money to pay every bill on time, the plan does so. Otherwise essential bills come first,
+and purchases come last. The rest of this section gives the exact order, and its exceptions.
+
+### When money is short
 
 A bill is *near* if it's overdue, or due at most 30 days after the budget's `today`. Grace doesn't
 count, and the same bills are near in every fallback and early plan.
@@ -128,6 +217,8 @@ is, and so may change which bill goes unpaid.
 - Money that's too little for any unpaid essential bill without `split` may still pay normal bills.
   So may money that would only be enough for a repeat that's waiting for an earlier one.
 
+### Purchases and installments
+
 Purchases are tried in the order listed, each on the first day that there's money for it, no bill is
 waiting to be paid late, and it's safe from the clients. It's safe if she could follow the plan
 until any one later invoice's latest date, get nothing more from that client, and still pay every
@@ -135,10 +226,15 @@ open essential bill by the end of its grace, above the floor. Normal bills and l
 give way. A fallback's or an early plan's purchases wait in the same way, for the invoices that it
 counts on.
 
+**A purchase is safe from one missed invoice, not two.** If one client misses and the calendar still
+stands, a later purchase may leave an essential bill depending on a second client.
+
 An installment that doesn't settle a normal bill takes only as much as is safe by that same test,
 which may be nothing. It's judged before any move to Friday. What's held back goes in a later
 installment, once it's safe or settles the bill, so no fee or lateness changes. Payments that settle
 a bill, and essential bills' installments, needn't be safe.
+
+### Large budgets
 
 With tight money there may be too many choices to try. That depends on the paydays as well as the
 bills. It's common with 11 bills and a dozen invoices, and has been seen with 5 bills and 40
@@ -146,8 +242,11 @@ invoices. The report then says so, and gives the best plan that it found, in whi
 still come first, and near ones before the rest. If it can't rule out a plan that leaves less unpaid
 on essential bills, it pays no normal bill, and says that too. It names each invoice for which such
 a search found no early plan. If the calendar's own search was cut short, an early plan that would
-keep the floor without its early money isn't shown, and its invoice is named with those. 1,000 bills
-and 100 invoices take about ten seconds, whether or not they're repeats.
+keep the floor without its early money isn't shown, and its invoice is named with those.
+
+1,000 bills and 100 invoices usually take about ten seconds, whether or not they're repeats, but
+**purchases that she can't afford can make that much longer.** With 988 repeats and 100 invoices
+that could all come today, twelve such purchases took the run from 0.4 to 41 seconds.
 
 ## What's proved
 
@@ -212,18 +311,18 @@ them in the budget, once each and with the line's terms, is only tested.
 The planner never stops because one of its own payments is refused, or because a fallback or an
 early plan can't repeat the calendar's earlier payments.
 
-The claims begin at `advise` in src/advice.stet, and the longer arguments are in src/proofs/.
-
 ## What's checked at run time
 
-On every plan, even if its search was cut short: the money that it leaves idle couldn't have paid an
-unpaid essential bill, or any part of one with `split`, and nor could what it spends on other bills.
-Nor could what it spends on essential bills that aren't near have paid a near one. That check leaves
-the remaining essential payments as they are, and doesn't count what was paid before a fallback or
-an early plan begins. A repeat counts only from the day that the earlier ones are settled. If the
-check failed, the program would stop without printing a plan.
+The program checks every plan, even if its search was cut short. The money that it leaves idle
+couldn't have paid an unpaid essential bill, or any part of one with `split`, and nor could what it
+spends on other bills. Nor could what it spends on essential bills that aren't near have paid a near
+one. That check leaves the remaining essential payments as they are, and doesn't count what was paid
+before a fallback or an early plan begins. A repeat counts only from the day that the earlier ones
+are settled. If the check failed, the program would stop without printing a plan.
 
 ## What's only tested
+
+Tests check the following, and no proof does:
 
 - That searches finish on small budgets, and that normal bills get paid at all. The proofs would
   allow a program that always said that it was cut short.
@@ -249,3 +348,13 @@ check failed, the program would stop without printing a plan.
   for up to 1,000 bills, and checks the floor, the sums, the purchases and installments, the
   repeats' dates and order, the moves to Friday, the weekend warnings, and that essential bills come
   first.
+
+## Working on the program
+
+`stet test --scripts` runs the tests, and `stet prove` checks the proofs. NOTES.md has the rules
+that must always hold, and the smaller ones that this page leaves out.
+
+Start reading at `advise` in src/advice.stet, where the claims begin. It asks src/planner.stet for
+the calendar, and `complete` there lists the steps that every plan goes through, each in its own
+module. The longer arguments for the claims are in src/proofs/, and the slow model that the tests
+compare with is in src/model.tests.

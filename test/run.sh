@@ -22,6 +22,15 @@ examples=$(dirname "$0")/../examples
 expect_exit 0 "$PROGRAM" "$examples/march.txt"
 diff "$examples/march.out" out
 
+# README.md's first two fenced blocks are this budget and its report.
+readme_block() {
+  awk -v wanted="$1" '/^```/ { fences++; next } fences == 2 * wanted - 1' "$examples/../README.md"
+}
+
+expect_exit 0 "$PROGRAM" "$examples/first.txt"
+readme_block 1 | diff - "$examples/first.txt"
+readme_block 2 | diff - out
+
 echo 'bill Rent 900' > bad.txt
 expect_exit 1 "$PROGRAM" bad.txt
 expect_text err 'line 1: expected a name and a colon'
