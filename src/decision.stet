@@ -44,7 +44,6 @@ pub fn decide(past: Plan, paydays: Paydays, max_steps: Int) -> Decision {
 
   prove past.must_leave_unpaid(least, paydays.start) by {
     count = search.essential_count(choices)
-    prove every at, bill in open[..count] { are_choices_for(choices[at], past, paydays, bill) }
     repeats_begin_in_order(past, paydays, open[..count], choices[..count])
     no_plan_beats_the_search(least, past, paydays, slack, open[..count], choices[..count])
   }

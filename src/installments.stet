@@ -111,6 +111,7 @@ fn pay_safe_parts(
   var rest = amount
   proof each_payment_leads_on(draft, at)
   for done, day in days {
+    // No other bill is touched, and nor is the past.
     invariant has_only_paid(plan, old plan, bill, start)
     invariant rest >= 0 and plan.accounts[bill].paid.units + rest.units == paid_through(draft, at)
     invariant is_ready_for(plan, draft, at, days[max(done - 1, 0)])
